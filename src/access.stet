@@ -1,0 +1,68 @@
+// Who is calling, and which tables they may change. Everyone works at one plant and may read its
+// records, so what differs between callers is what they may write.
+
+import json { Json }
+import keys
+import sql { Row }
+import server/auth
+import server/http { SignedIn, Staff }
+import server/row_ids { Id }
+import server/tables
+
+// ## Callers
+
+// In order of rank, since the library knows a role by its number.
+pub type Role = operator | manager
+pub Role is Json
+pub Role is Row
+
+// A handler's first parameter is one of these. A manager can do all that an operator can.
+pub type Operator = SignedIn<Text>
+pub type Manager = Staff<Text>
+
+// The first migration adds this account, which is a manager's.
+const admin_id: Str = "1"
+
+data TokenOwner is Row { id: Int, role: Role }
+
+// The admin's token is a setting. Every other is stored, as its hash.
+pub fn sign_in(request: http.SignInRequest, admin_token: keys.Key) -> auth.SignIn<Text> {
+  proof = auth.verify_key("ADMIN_TOKEN", request.bearer(), admin_token) catch e {
+    return auth.key_unavailable(e)
+  }
+
+  if proof is not none {
+    return auth.by_proof_lookup(proof, _ => :found(copy admin_id, Int(Role.manager)))
+  }
+
+  auth.by_hash(request.bearer(), hash => {
+    owner = Accounts.whole().find_by_token<TokenOwner>("token_hash", hash) else return :unknown
+    :found("{owner.id}", Int(owner.role))
+  })
+}
+
+// ## Tables
+
+pub type Accounts {}
+
+Accounts is tables.OfMember {
+  name = "account"
+  member_column = "id"
+}
+
+pub fn accounts(manager: Manager) -> sql.Writable<Accounts, sql.Everyone> {
+  Accounts.whole().for_staff(manager)
+}
+
+pub type Bins {}
+
+Bins is tables.Shared {
+  name = "bin"
+  fixed = ["code"]
+}
+
+pub Bins is row_ids.Table {
+  fn column() -> row_ids.Column { Bins.whole().ids_in("code") }
+}
+
+pub fn bins(_: Operator) -> sql.Writable<Bins, sql.Everyone> { Bins.rows() }

@@ -1,0 +1,18 @@
+// The plain values that records are made of. Each is checked where it comes in.
+
+// What a lot, a bin, a batch or a customer goes by. There's no lower case and no space, so one
+// thing can't be entered under two spellings that look alike.
+pub type Code = Text
+  where is_code(it),
+    "must be 1 to 64 capitals, digits, '-', '_' or '.', and start with a capital or a digit"
+
+pub type Name = Text where 1 <= it.char_count() <= 200
+
+fn is_code(text: Str) -> Bool {
+  1 <= text.size <= 64
+    and text[0] is 'A'..='Z' | '0'..='9'
+    and text.bytes.all(byte => byte is 'A'..='Z' | '0'..='9' | '-' | '_' | '.')
+}
+
+expect is_code("PAP-27.01_B") and is_code("7") and is_code("A".repeat(64))
+expect not is_code(each("", "pap", "A B", "A/B", "..", "É", "A".repeat(65)))
