@@ -66,3 +66,29 @@ pub Bins is row_ids.Table {
 }
 
 pub fn bins(_: Operator) -> sql.Writable<Bins, sql.Everyone> { Bins.rows() }
+
+pub type Lots {}
+
+Lots is tables.Shared {
+  name = "lot"
+  fixed = ["code"]
+}
+
+pub Lots is row_ids.Table {
+  fn column() -> row_ids.Column { Lots.whole().ids_in("code") }
+}
+
+pub fn lots(_: Operator) -> sql.Writable<Lots, sql.Everyone> { Lots.rows() }
+
+pub type Batches {}
+
+Batches is tables.Shared {
+  name = "batch"
+  fixed = ["code"]
+}
+
+pub Batches is row_ids.Table {
+  fn column() -> row_ids.Column { Batches.whole().ids_in("code") }
+}
+
+pub fn batches(_: Operator) -> sql.Writable<Batches, sql.Everyone> { Batches.rows() }

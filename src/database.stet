@@ -24,5 +24,16 @@ pub Migrations is db.Schema {
         """,
     ),
     db.step("create_bin", "create table bin (code text primary key, name text not null)"),
+    db.step(
+      "create_lot",
+      """
+        create table lot (
+          code text primary key,
+          ingredient text not null,
+          supplier text not null,
+          grams bigint not null check (grams between 1 and 1000000000))
+        """,
+    ),
+    db.step("create_batch", "create table batch (code text primary key, product text not null)"),
   ]
 }

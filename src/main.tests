@@ -45,11 +45,39 @@ fn add_bin(code: Str) -> Reply {
   admin().post("/bins", json.object().put("code", code).put("name", "Bin {code}").finish())
 }
 
+fn add_lot(code: Str, grams: Int) -> Reply {
+  body = json.object().put("code", code).put("ingredient", "paprika").put("supplier", "Vega")
+  admin().post("/lots", body.put("grams", grams).finish())
+}
+
+fn add_batch(code: Str) -> Reply {
+  admin().post("/batches", json.object().put("code", code).put("product", "Rub").finish())
+}
+
 test "a bin is registered once, under one spelling" {
   with_server(() => {
     expect add_bin("A").status() == 201
     expect add_bin("A").text_at("code") == "code_taken"
     expect add_bin("a").status() == 400
     expect admin().get("/bins").json_at("items") == `[{"code":"A","name":"Bin A"}]`
+  })
+}
+
+test "a lot is registered once, with a weight that's in range" {
+  with_server(() => {
+    for grams in [-1, 0, 1_000_000_001] { expect add_lot("L", grams).status() == 400 }
+    expect add_lot("L", 100).status() == 201 and add_lot("L", 5).status() == 409
+    expect admin().get("/lots").json_at("items")
+      == `[{"code":"L","ingredient":"paprika","supplier":"Vega","grams":100}]`
+  })
+}
+
+test "batches are listed a page at a time, in order of their codes" {
+  with_server(() => {
+    for code in ["B2", "B1"] { expect add_batch(code).status() == 201 }
+    expect add_batch("B1").status() == 409
+    first = admin().get("/batches?limit=1")
+    expect first.json_at("items") == `[{"code":"B1","product":"Rub"}]`
+    expect admin().get("/batches?after={first.text_at("next")}").text_at("items.0.code") == "B2"
   })
 }

@@ -8,12 +8,16 @@ import server/http { Created }
 import server/owned
 import server/row_ids { Id }
 import server/verbs { Verbs }
-import ./access { Bins, Operator }
-import ./terms { Code, Name }
+import ./access { Batches, Bins, Lots, Operator }
+import ./terms { Code, Grams, Name }
 
 pub fn add_routes(edit router: http.Router<Text>) {
   router.change("POST /bins", add_bin)
   router.read("GET /bins", list_bins)
+  router.change("POST /lots", add_lot)
+  router.read("GET /lots", list_lots)
+  router.change("POST /batches", add_batch)
+  router.read("GET /batches", list_batches)
 }
 
 // Reads a list's `after` and `limit` from the query string.
@@ -38,4 +42,38 @@ fn add_bin(operator: Operator, edit tx: Tx, new: NewBin) -> Created<Bin> {
 
 fn list_bins(operator: Operator, paging: Paging) -> Page<Bin> {
   db.page<Bin>(access.bins(operator), "code", paging.page())
+}
+
+// ## Lots
+
+data NewLot is Json { code: Code, ingredient: Name, supplier: Name, grams: Grams }
+pub data Lot is Json, Row { code: Id<Lots>, ingredient: Text, supplier: Text, grams: Grams }
+
+fn add_lot(operator: Operator, edit tx: Tx, new: NewLot) -> Created<Lot> {
+  created(tx.execute_one<Lot>("""
+    insert into {access.lots(operator)} (code, ingredient, supplier, grams)
+    values ({new.code}, {new.ingredient}, {new.supplier}, {new.grams})
+    on conflict (code) do nothing returning *
+    """))
+}
+
+fn list_lots(operator: Operator, paging: Paging) -> Page<Lot> {
+  db.page<Lot>(access.lots(operator), "code", paging.page())
+}
+
+// ## Batches
+// A batch has no weight of its own. It weighs what was drawn for it.
+
+data NewBatch is Json { code: Code, product: Name }
+pub data Batch is Json, Row { code: Id<Batches>, product: Text }
+
+fn add_batch(operator: Operator, edit tx: Tx, new: NewBatch) -> Created<Batch> {
+  created(tx.execute_one<Batch>("""
+    insert into {access.batches(operator)} (code, product) values ({new.code}, {new.product})
+    on conflict (code) do nothing returning *
+    """))
+}
+
+fn list_batches(operator: Operator, paging: Paging) -> Page<Batch> {
+  db.page<Batch>(access.batches(operator), "code", paging.page())
 }

@@ -8,6 +8,9 @@ pub type Code = Text
 
 pub type Name = Text where 1 <= it.char_count() <= 200
 
+// A recorded weight, of up to a thousand tonnes.
+pub type Grams = Int where 1 <= it <= 1_000_000_000
+
 fn is_code(text: Str) -> Bool {
   1 <= text.size <= 64
     and text[0] is 'A'..='Z' | '0'..='9'
