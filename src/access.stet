@@ -41,6 +41,10 @@ pub fn sign_in(request: http.SignInRequest, admin_token: keys.Key) -> auth.SignI
   })
 }
 
+pub fn account_id(operator: Operator) -> Int {
+  operator.id.to_int() else panic("sign_in gives each caller their account's number")
+}
+
 // ## Tables
 
 pub type Accounts {}
@@ -92,3 +96,8 @@ pub Batches is row_ids.Table {
 }
 
 pub fn batches(_: Operator) -> sql.Writable<Batches, sql.Everyone> { Batches.rows() }
+
+pub type Movements {}
+Movements is tables.Shared { name = "movement" }
+
+pub fn movements(_: Operator) -> sql.Writable<Movements, sql.Everyone> { Movements.rows() }

@@ -1,5 +1,6 @@
 // The tables, and the rules that the database keeps whichever route or program writes to it.
 import server/db
+import server/db_rules
 import server/idempotency_sql
 
 pub type Migrations {}
@@ -35,5 +36,48 @@ pub Migrations is db.Schema {
         """,
     ),
     db.step("create_batch", "create table batch (code text primary key, product text not null)"),
+    db.step(
+      "create_movement",
+      """
+        create table movement (
+          id bigserial primary key,
+          at timestamptz not null,
+          kind text not null check (kind in ('pour', 'draw', 'transfer', 'cleanout')),
+          lot text references lot check ((lot is not null) = (kind = 'pour')),
+          from_bin text references bin check ((from_bin is null) = (kind = 'pour')),
+          to_bin text references bin check ((to_bin is not null) = (kind in ('pour', 'transfer'))),
+          batch text references batch check ((batch is not null) = (kind = 'draw')),
+          grams bigint check ((grams is null) = (kind = 'cleanout')),
+          recorded_by bigint not null references account,
+          recorded_at timestamptz not null default now(),
+          check (grams between 1 and 1000000000),
+          check (from_bin <> to_bin));
+        create index on movement (at, id);
+        create index on movement (from_bin, at, id);
+        create index on movement (to_bin, at, id);
+        create index on movement (lot);
+        create index on movement (batch)
+        """,
+    ),
+
+    // With this, each bin's movements have one order, whatever order they were entered in.
+    db_rules.on_insert(
+      "one_movement_at_a_time",
+      "movement",
+      """
+        not exists (
+          select 1 from movement other
+          where other.at = new.at and other.id <> new.id
+            and (other.from_bin in (new.from_bin, new.to_bin)
+              or other.to_bin in (new.from_bin, new.to_bin)))
+        """,
+      message: "That bin already has a movement at that time. If this is another, give it its own.",
+    ),
+    db_rules.always(
+      "pours_fit_their_lot",
+      "lot",
+      "grams >= (select coalesce(sum(grams), 0) from movement where movement.lot = lot.code)",
+      message: "The lot's pours would add up to more than it weighs.",
+    ),
   ]
 }

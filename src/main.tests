@@ -1,9 +1,12 @@
 // These tests run the real server beside an empty database, on a simulated network and clock.
 import json
 import keys { FakeKeys }
+import tasks
 import server/db { Schema }
-import server/scenarios { Reply, TestClient, anonymous, as_user }
+import server/scenarios { Reply, TestClient, anonymous, as_user, kill, start }
 import server/test_db
+import ./fixtures { cleanout, draw, pour, transfer }
+import ./movement { Movement }
 
 with scenarios
 
@@ -79,5 +82,121 @@ test "batches are listed a page at a time, in order of their codes" {
     first = admin().get("/batches?limit=1")
     expect first.json_at("items") == `[{"code":"B1","product":"Rub"}]`
     expect admin().get("/batches?after={first.text_at("next")}").text_at("items.0.code") == "B2"
+  })
+}
+
+// ## Movements
+
+// Has bins A, B and C, lots L and M of 1,000 g each, and batches X, Y and Z.
+fn with_plant(scene: fn()) {
+  with_server(() => {
+    for code in ["A", "B", "C"] { expect add_bin(code).status() == 201 }
+    for code in ["L", "M"] { expect add_lot(code, 1000).status() == 201 }
+    for code in ["X", "Y", "Z"] { expect add_batch(code).status() == 201 }
+    scene()
+  })
+}
+
+// A time in the hour before a scene's clock starts.
+fn minute(number: Int) -> Text { "2027-03-01T08:{number.zero_pad(2)}:00Z" }
+
+fn movement_body(at: Str, movement: Movement) -> Text {
+  "\{\"at\":\"{at}\",{json.encode(movement).trim_prefix("\{")}"
+}
+
+fn record(at_minute: Int, movement: Movement, client: TestClient = admin()) -> Reply {
+  client.post("/movements", movement_body(minute(at_minute), movement))
+}
+
+fn count_movements(query: Str = "") -> Int { admin().get("/movements{query}").int_at("items.size") }
+
+test "movements are listed in the order that they happened, with who recorded them" {
+  with_plant(() => {
+    ann = add_account("ann", :operator)
+    expect record(4, cleanout("B"), ann).status() == 201
+    expect record(2, transfer("A", "B", 30), ann).status() == 201
+    expect record(3, draw("B", "X", 20), ann).status() == 201
+    expect record(1, pour("L", "A", 100), ann).status() == 201
+
+    listed = ann.get("/movements")
+    for index, kind in ["pour", "transfer", "draw", "cleanout"] {
+      expect listed.text_at("items.{index}.kind") == kind
+      expect listed.int_at("items.{index}.recorded_by") == 2
+    }
+
+    expect listed.json_at("items.1").contains(`"from":"A","to":"B","grams":30`)
+    expect count_movements("?bin=A") == 2 and count_movements("?bin=B") == 3
+    expect count_movements("?lot=L") == 1 and count_movements("?batch=X") == 1
+  })
+}
+
+test "a movement that names something unregistered is refused, and says which field" {
+  with_plant(() => {
+    for (movement, field) in [
+      (pour("Q", "A", 1), "lot"),
+      (pour("L", "Q", 1), "bin"),
+      (draw("Q", "X", 1), "bin"),
+      (draw("A", "Q", 1), "batch"),
+      (transfer("Q", "A", 1), "from"),
+      (transfer("A", "Q", 1), "to"),
+      (cleanout("Q"), "bin"),
+    ] {
+      reply = record(1, movement)
+      expect reply.status() == 400 and reply.text_at("field") == field
+    }
+  })
+}
+
+test "a movement that makes no sense is refused" {
+  with_plant(() => {
+    for rest in [
+      `"kind":"transfer","from":"A","to":"A","grams":1`,
+      `"kind":"draw","bin":"A","batch":"X","grams":0`,
+      `"kind":"cleanout","bin":"A","grams":5`,  // It would be taken for a complete one.
+      `"kind":"spill","bin":"A"`,
+    ] {
+      expect admin().post("/movements", "\{\"at\":\"{minute(1)}\",{rest}}").status() == 400
+    }
+
+    future = admin().post("/movements", movement_body("2027-03-01T09:10:00Z", cleanout("A")))
+    expect future.status() == 400 and future.text_at("field") == "at"
+    expect count_movements() == 0
+  })
+}
+
+test "a bin has one movement at a time" {
+  with_plant(() => {
+    expect record(1, transfer("A", "B", 5)).status() == 201
+    for movement in [cleanout("A"), cleanout("B"), pour("L", "A", 1), transfer("C", "B", 1)] {
+      expect record(1, movement).status() == 409
+    }
+
+    expect record(1, cleanout("C")).status() == 201
+  })
+}
+
+test "of two movements that race for a bin's moment, one is kept" {
+  with_plant(() => {
+    movements = [pour("L", "A", 5), cleanout("A")]
+    expect tasks.map_index(2, i => record(1, movements[i]).status()).sorted() == [201, 409]
+  })
+}
+
+test "pours that race can't add up to more than their lot" {
+  with_plant(() => {
+    statuses = tasks.map_index(3, i => record(i, pour("L", "A", 500)).status())
+    expect statuses.sorted() == [201, 201, 409]
+    expect record(9, pour("L", "B", 1)).status() == 409
+  })
+}
+
+test "a retry records a movement once, and it outlasts a kill" {
+  with_plant(() => {
+    client = admin().with_header("idempotency-key", "k")
+    _ = simulate(only: [:lost_reply], () => record(1, pour("L", "A", 5), client))
+    expect record(1, pour("L", "A", 5), client).status() == 201
+    kill()
+    start([])
+    expect count_movements() == 1
   })
 }

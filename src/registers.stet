@@ -28,6 +28,9 @@ fn created<T>(take added: T?) -> Created<T> {
   Created(added else fail error.conflict("That code is already registered.", code: "code_taken"))
 }
 
+// Fails with 400 if looking up the request's `field` found nothing.
+fn check_found(field: Str, found: Text?) { _ = error.check_field(field, found, "isn't registered") }
+
 // ## Bins
 
 data NewBin is Json { code: Code, name: Name }
@@ -42,6 +45,10 @@ fn add_bin(operator: Operator, edit tx: Tx, new: NewBin) -> Created<Bin> {
 
 fn list_bins(operator: Operator, paging: Paging) -> Page<Bin> {
   db.page<Bin>(access.bins(operator), "code", paging.page())
+}
+
+pub fn check_bin(operator: Operator, edit tx: Tx, code: Code, field: Str = "bin") {
+  check_found(field, tx.one<Text>("select code from {access.bins(operator)} where code = {code}"))
 }
 
 // ## Lots
@@ -61,6 +68,10 @@ fn list_lots(operator: Operator, paging: Paging) -> Page<Lot> {
   db.page<Lot>(access.lots(operator), "code", paging.page())
 }
 
+pub fn check_lot(operator: Operator, edit tx: Tx, code: Code) {
+  check_found("lot", tx.one<Text>("select code from {access.lots(operator)} where code = {code}"))
+}
+
 // ## Batches
 // A batch has no weight of its own. It weighs what was drawn for it.
 
@@ -76,4 +87,9 @@ fn add_batch(operator: Operator, edit tx: Tx, new: NewBatch) -> Created<Batch> {
 
 fn list_batches(operator: Operator, paging: Paging) -> Page<Batch> {
   db.page<Batch>(access.batches(operator), "code", paging.page())
+}
+
+pub fn check_batch(operator: Operator, edit tx: Tx, code: Code) {
+  batches = access.batches(operator)
+  check_found("batch", tx.one<Text>("select code from {batches} where code = {code}"))
 }

@@ -1,0 +1,151 @@
+// The record of movements. They may be entered late and in any order, since each says when it
+// happened. No balance is checked here: a draw that the books can't explain still happened, and
+// refusing it would lose a path.
+import error
+import format { Flat }
+import json { Json }
+import sql { Row }
+import server/db { Page, Tx }
+import server/http { Created }
+import server/row
+import server/verbs { Verbs }
+import ./access { Operator }
+import ./movement { Cleanout, Draw, Movement, Pour, Transfer }
+import ./registers { Paging }
+import ./terms { Code, Grams }
+
+pub fn add_routes(edit router: http.Router<Text>) {
+  router.change("POST /movements", add_movement)
+  router.read("GET /movements", list_movements)
+}
+
+// ## How a movement is stored
+
+type Kind = pour | draw | transfer | cleanout
+Kind is Row
+
+// A cleanout's bin is its `from_bin`.
+data Columns is Row {
+  kind: Kind,
+  lot: Code? = none,
+  from_bin: Code? = none,
+  to_bin: Code? = none,
+  batch: Code? = none,
+  grams: Grams? = none,
+}
+
+fn Columns.of(movement: Movement) -> Columns {
+  claim result.movement() == some(movement)
+
+  match movement {
+    :pour(Pour { lot, bin, grams }) => Columns { kind: :pour, lot, to_bin: bin, grams }
+    :draw(Draw { bin, batch, grams }) => Columns { kind: :draw, from_bin: bin, batch, grams }
+    :transfer(Transfer { from, to, grams }) => Columns {
+      kind: :transfer,
+      from_bin: from,
+      to_bin: to,
+      grams,
+    }
+    :cleanout(Cleanout { bin }) => Columns { kind: :cleanout, from_bin: bin }
+  }
+}
+
+fn Columns.movement(self) -> Movement? {
+  match @kind {
+    :pour => :pour(Pour { lot: try @lot, bin: try @to_bin, grams: try @grams })
+    :draw => :draw(Draw { bin: try @from_bin, batch: try @batch, grams: try @grams })
+    :transfer => :transfer(Transfer { from: try @from_bin, to: try @to_bin, grams: try @grams })
+    :cleanout => :cleanout(Cleanout { bin: try @from_bin })
+  }
+}
+
+fn Columns.stored_movement(self) -> Movement {
+  @movement() else panic("the table's checks give each kind its columns")
+}
+
+// ## Recording
+
+data NewMovement is Json { at: Moment, movement: Flat<Movement> }
+data Added is Json, Row { id: Int }
+
+// How far ahead of the server's clock an operator's may be.
+const clock_allowance = 5m
+
+fn add_movement(operator: Operator, edit tx: Tx, new: NewMovement) -> Created<Added> {
+  // A pour that's misdated into the future would clear the batches that really followed it.
+  if new.at > Clock.now() + clock_allowance {
+    fail error.with_field(error.bad_request("That time is in the future."), "at")
+  }
+
+  check_codes(operator, edit tx, new.movement.value)
+  Columns { kind, lot, from_bin, to_bin, batch, grams } = Columns.of(new.movement.value)
+  Created(row.required(tx.execute_one<Added>("""
+    insert into {access.movements(operator)}
+      (at, kind, lot, from_bin, to_bin, batch, grams, recorded_by)
+    values ({new.at}, {kind}, {lot}, {from_bin}, {to_bin}, {batch}, {grams},
+      {access.account_id(operator)})
+    returning *
+    """)))
+}
+
+fn check_codes(operator: Operator, edit tx: Tx, movement: Movement) {
+  match movement {
+    :pour(pour) => {
+      registers.check_lot(operator, edit tx, pour.lot)
+      registers.check_bin(operator, edit tx, pour.bin)
+    }
+    :draw(draw) => {
+      registers.check_bin(operator, edit tx, draw.bin)
+      registers.check_batch(operator, edit tx, draw.batch)
+    }
+    :transfer(transfer) => {
+      registers.check_bin(operator, edit tx, transfer.from, field: "from")
+      registers.check_bin(operator, edit tx, transfer.to, field: "to")
+    }
+    :cleanout(cleanout) => registers.check_bin(operator, edit tx, cleanout.bin)
+  }
+}
+
+// ## Reading
+
+data EntryRow is Row {
+  id: Int,
+  at: Moment,
+  columns: Columns,
+  recorded_by: Int,
+  recorded_at: Moment,
+}
+
+data Entry is Json {
+  id: Int,
+  at: Moment,
+  movement: Flat<Movement>,
+  recorded_by: Int,
+  recorded_at: Moment,
+}
+
+fn EntryRow.entry(self) -> Entry {
+  Entry {
+    id: @id,
+    at: @at,
+    movement: Flat(@columns.stored_movement()),
+    recorded_by: @recorded_by,
+    recorded_at: @recorded_at,
+  }
+}
+
+// A blank filter is refused, so that it isn't mistaken for a narrow one.
+data Filter { bin: Code? = none, lot: Code? = none, batch: Code? = none }
+Filter is http.Query { null_is_none = false }
+
+fn list_movements(operator: Operator, filter: Filter, paging: Paging) -> Page<Entry> {
+  var rows = access.movements(operator).read_only()
+  if filter.bin is some(bin) {
+    rows = rows.where_any(["from_bin = {bin}", "to_bin = {bin}"])
+  }
+
+  if filter.lot is some(lot) { rows = rows.where("lot = {lot}") }
+  if filter.batch is some(batch) { rows = rows.where("batch = {batch}") }
+  page = db.page<EntryRow>(rows, "at, id", paging.page())
+  Page { items: page.items.map(found => found.entry()), next: page.next }
+}
