@@ -1,0 +1,92 @@
+// Follows one lot through a history of movements. Nothing is assumed about how a bin mixes, or
+// about what leaves it first.
+//
+// The two limits rest on different things. The upper one trusts no balance, so all of the lot that
+// could have entered a bin could be there until its cleanout. The lower one goes by the books.
+import json { Json }
+import ./movement { Movement }
+import ./terms { Code, Grams }
+
+pub type Status = certainly_affected | possibly_affected | clear
+pub Status is Json
+
+// Some material, and the limits on how many of its grams are from the lot. For a bin, `grams` is
+// its calculated balance, which `at_most` may exceed.
+pub data Portion { grams: Int = 0, at_least: Int = 0, at_most: Int = 0 }
+
+pub fn Portion.status(self) -> Status {
+  if @at_most == 0 {
+    :clear
+  } else if @at_least > 0 {
+    :certainly_affected
+  } else {
+    :possibly_affected
+  }
+}
+
+// What's known of `grams` that are taken from this. The rest of what's here may all go first.
+pub fn Portion.part(self, grams: Int) -> Portion {
+  left_behind = max(@grams - grams, 0)
+  Portion { grams, at_least: max(@at_least - left_behind, 0), at_most: min(@at_most, grams) }
+}
+
+// What's known of a bin once `grams` have left it. They may have been all of the lot, or none.
+fn Portion.without(self, grams: Int) -> Portion {
+  Portion { grams: max(@grams - grams, 0), at_least: max(@at_least - grams, 0), at_most: @at_most }
+}
+
+// The same grams of the lot can be counted in both, as when they've come by two paths. So the upper
+// limit stops at `poured`, which is all of the lot that there is to find.
+pub fn Portion.plus(self, added: Portion, poured: Int) -> Portion {
+  Portion {
+    grams: @grams + added.grams,
+    at_least: @at_least + added.at_least,
+    at_most: min(@at_most + added.at_most, poured),
+  }
+}
+
+// Where a lot may be. Every bin starts clean and empty.
+pub type Trace {
+  lot: Code,
+  pub readonly poured: Int = 0,
+  bins: Map<Code, Portion> = Map(),
+  batches: Map<Code, Portion> = Map(),
+}
+
+// `history` is in time order.
+pub fn follow(lot: Code, history: [Movement]) -> Trace {
+  var trace = Trace { lot }
+  for movement in history { trace.apply(movement) }
+  trace
+}
+
+pub fn Trace.bin(self, code: Code) -> Portion { @bins.get(code) else Portion {} }
+
+pub fn Trace.batch(self, code: Code) -> Portion { @batches.get(code) else Portion {} }
+
+fn Trace.apply(edit self, movement: Movement) {
+  match movement {
+    :pour(pour) => {
+      of_lot = if pour.lot == @lot { pour.grams } else { 0 }
+      @poured += of_lot
+      @fill(pour.bin, Portion { grams: pour.grams, at_least: of_lot, at_most: of_lot })
+    }
+    :draw(draw) => {
+      drawn = @remove(draw.bin, draw.grams)
+      @batches[draw.batch] = @batch(draw.batch).plus(drawn, @poured)
+    }
+    :transfer(transfer) => {
+      moved = @remove(transfer.from, transfer.grams)
+      @fill(transfer.to, moved)
+    }
+    :cleanout(cleanout) => @bins[cleanout.bin] = Portion {}
+  }
+}
+
+fn Trace.fill(edit self, bin: Code, added: Portion) { @bins[bin] = @bin(bin).plus(added, @poured) }
+
+fn Trace.remove(edit self, bin: Code, grams: Grams) -> Portion {
+  held = @bin(bin)
+  @bins[bin] = held.without(grams)
+  held.part(grams)
+}
