@@ -41,6 +41,8 @@ pub fn sign_in(request: http.SignInRequest, admin_token: keys.Key) -> auth.SignI
   })
 }
 
+pub fn as_operator(manager: Manager) -> Operator { http.caller_of_staff(manager) }
+
 pub fn account_id(operator: Operator) -> Int {
   operator.id.to_int() else panic("sign_in gives each caller their account's number")
 }
@@ -101,3 +103,16 @@ pub type Movements {}
 Movements is tables.Shared { name = "movement" }
 
 pub fn movements(_: Operator) -> sql.Writable<Movements, sql.Everyone> { Movements.rows() }
+
+pub type Recalls {}
+
+Recalls is tables.Shared {
+  name = "recall"
+  fixed = ["lot"]
+}
+
+pub Recalls is row_ids.Table {
+  fn column() -> row_ids.Column { Recalls.whole().ids_in("lot") }
+}
+
+pub fn recalls(_: Manager) -> sql.Writable<Recalls, sql.Everyone> { Recalls.rows() }

@@ -79,5 +79,15 @@ pub Migrations is db.Schema {
       "grams >= (select coalesce(sum(grams), 0) from movement where movement.lot = lot.code)",
       message: "The lot's pours would add up to more than it weighs.",
     ),
+    db.step(
+      "create_recall",
+      """
+        create table recall (
+          lot text primary key references lot,
+          reason text not null,
+          recorded_by bigint not null references account,
+          recorded_at timestamptz not null default now())
+        """,
+    ),
   ]
 }

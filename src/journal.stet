@@ -149,3 +149,10 @@ fn list_movements(operator: Operator, filter: Filter, paging: Paging) -> Page<En
   page = db.page<EntryRow>(rows, "at, id", paging.page())
   Page { items: page.items.map(found => found.entry()), next: page.next }
 }
+
+// Every movement, in time order. Those of one moment share no bin, so they can go in any order, and
+// going by their bins keeps it the same however they were entered.
+pub fn history(operator: Operator, edit tx: Tx) -> List<Movement> {
+  tx.all<Columns>("select * from {access.movements(operator)} order by at, from_bin, to_bin")
+    .map(columns => columns.stored_movement())
+}

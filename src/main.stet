@@ -12,12 +12,14 @@ import ./access { Role }
 import ./accounts
 import ./database
 import ./journal
+import ./recalls
 import ./registers
 
 fn add_routes(edit router: http.Router<Text>) {
   accounts.add_routes(edit router)
   registers.add_routes(edit router)
   journal.add_routes(edit router)
+  recalls.add_routes(edit router)
   router.health("/healthz", () => true)
 }
 

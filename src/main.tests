@@ -200,3 +200,100 @@ test "a retry records a movement once, and it outlasts a kill" {
     expect count_movements() == 1
   })
 }
+
+// ## Recalls
+
+fn withdraw(lot: Str, client: TestClient = admin()) -> Reply {
+  client.post("/recalls", json.object().put("lot", lot).put("reason", "Salmonella").finish())
+}
+
+// Records these at minutes 10, 20, 30 and so on, but enters the last one first.
+fn record_all(history: [Movement]) {
+  for index, movement in reverse history {
+    expect record(10 * (index + 1), movement).status() == 201
+  }
+}
+
+// Lot L is withdrawn. X was drawn before it came, Y is mostly made of it, and Z followed a top-up.
+fn with_recall(scene: fn()) {
+  with_plant(() => {
+    expect record(1, pour("M", "A", 300)).status() == 201
+    record_all([
+      draw("A", "X", 200),
+      pour("L", "A", 400),
+      draw("A", "Y", 450),
+      pour("M", "A", 700),
+      draw("A", "Z", 600),
+    ])
+    expect withdraw("L").status() == 201
+    scene()
+  })
+}
+
+fn finding_at(reply: Reply, path: Str) -> Text {
+  (least, most) = (reply.int_at("{path}.at_least_grams"), reply.int_at("{path}.at_most_grams"))
+  "{reply.text_at("{path}.status")} {least}..{most} of {reply.int_at("{path}.grams")}"
+}
+
+fn marked_batches(query: Str = "") -> List<Text> {
+  reply = admin().get("/recalls/L/batches{query}")
+  List.filled_by(reply.int_at("items.size"), index => {
+    "{reply.text_at("items.{index}.batch")} {finding_at(reply, "items.{index}")}"
+  })
+}
+
+test "a manager withdraws a registered lot, once" {
+  with_plant(() => {
+    expect admin().get("/recalls/L").status() == 404
+    expect withdraw("L", add_account("ann", :operator)).status() == 403
+    expect withdraw("Q").status() == 400
+    expect withdraw("L").status() == 201 and withdraw("L").status() == 409
+    expect admin().get("/recalls").text_at("items.0.reason") == "Salmonella"
+    expect admin().get("/recalls/M").status() == 404
+
+    // No batch has a draw yet.
+    expect marked_batches().is_empty()
+    expect admin().get("/recalls/L").int_at("totals.clear.batches") == 0
+  })
+}
+
+test "a recall marks each batch" {
+  with_recall(() => {
+    expect marked_batches() == [
+      "X clear 0..0 of 200",
+      "Y certainly_affected 350..400 of 450",
+      "Z possibly_affected 0..400 of 600",
+    ]
+    expect marked_batches("?status=clear") == ["X clear 0..0 of 200"]
+
+    summary = admin().get("/recalls/L")
+    expect summary.int_at("poured_grams") == 400 and summary.int_at("unpoured_grams") == 600
+    for (status, grams) in [
+      ("clear", 200),
+      ("certainly_affected", 450),
+      ("possibly_affected", 600),
+    ] {
+      expect summary.int_at("totals.{status}.batches") == 1
+      expect summary.int_at("totals.{status}.grams") == grams
+    }
+  })
+}
+
+test "a bin is listed as suspect, even with no balance, until it's cleaned out" {
+  with_recall(() => {
+    expect record(55, draw("A", "Z", 150)).status() == 201
+    expect admin().get("/recalls/L").json_at("suspect_bins")
+      == `[{"bin":"A","balance_grams":0,"at_most_grams":400}]`
+    expect record(56, cleanout("A")).status() == 201
+    expect admin().get("/recalls/L").json_at("suspect_bins") == "[]"
+  })
+}
+
+test "records that come after the withdrawal widen the recall" {
+  with_recall(() => {
+    expect record(5, transfer("B", "A", 50)).status() == 201
+    expect marked_batches()[0] == "X clear 0..0 of 200"
+    expect record(4, pour("L", "B", 20)).status() == 201
+    expect marked_batches()[0] == "X possibly_affected 0..20 of 200"
+  })
+}

@@ -7,6 +7,7 @@ pub type Code = Text
     "must be 1 to 64 capitals, digits, '-', '_' or '.', and start with a capital or a digit"
 
 pub type Name = Text where 1 <= it.char_count() <= 200
+pub type Reason = Text where 1 <= it.char_count() <= 2000
 
 // A recorded weight, of up to a thousand tonnes.
 pub type Grams = Int where 1 <= it <= 1_000_000_000

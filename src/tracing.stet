@@ -60,6 +60,8 @@ pub fn follow(lot: Code, history: [Movement]) -> Trace {
   trace
 }
 
+pub fn Trace.used_bins(self) -> List<Code> { @bins.keys() }
+
 pub fn Trace.bin(self, code: Code) -> Portion { @bins.get(code) else Portion {} }
 
 pub fn Trace.batch(self, code: Code) -> Portion { @batches.get(code) else Portion {} }

@@ -1,0 +1,105 @@
+// Withdrawn lots, and the reports on them. No verdict is stored. Each report is worked out from the
+// records as they are when it's asked for, so one that's entered late can't be missed.
+import error
+import json { Json }
+import sql { Row }
+import server/db { Page, Tx }
+import server/http { Created }
+import server/row_ids { Id }
+import server/verbs { Verbs }
+import ./access { Manager, Recalls }
+import ./journal
+import ./movement { Movement }
+import ./registers { Lot, Paging }
+import ./report { MarkedBatch, SuspectBin, Totals }
+import ./terms { Code, Reason }
+import ./tracing { Status, Trace }
+
+pub fn add_routes(edit router: http.Router<Text>) {
+  router.change("POST /recalls", withdraw)
+  router.read("GET /recalls", list_recalls)
+
+  // A report reads the plant's whole history.
+  router.with(http.Options { time_limit: 2m, memory: 2 << 30 }, reports => {
+    reports.read("GET /recalls/:lot", show_summary)
+    reports.read("GET /recalls/:lot/batches", show_batches)
+  })
+}
+
+// ## Withdrawals
+
+data NewRecall is Json { lot: Code, reason: Reason }
+data Recall is Json, Row { lot: Id<Recalls>, reason: Text, recorded_by: Int, recorded_at: Moment }
+
+fn withdraw(manager: Manager, edit tx: Tx, new: NewRecall) -> Created<Recall> {
+  registers.check_lot(access.as_operator(manager), edit tx, new.lot)
+  added = tx.execute_one<Recall>("""
+    insert into {access.recalls(manager)} (lot, reason, recorded_by)
+    values ({new.lot}, {new.reason}, {access.account_id(access.as_operator(manager))})
+    on conflict (lot) do nothing returning *
+    """)
+  Created(added else fail error.conflict("That lot is already withdrawn.", code: "withdrawn"))
+}
+
+fn list_recalls(manager: Manager, paging: Paging) -> Page<Recall> {
+  db.page<Recall>(access.recalls(manager), "lot", paging.page())
+}
+
+// ## Reports
+
+// All that a report is made from, as it was at one moment.
+data Records { lot: Lot, history: List<Movement>, batches: List<report.Batch> }
+
+fn read_records(manager: Manager, lot: Code) -> Records {
+  operator = access.as_operator(manager)
+  db.snapshot(tx => Records {
+    lot: error.found(tx.one<Lot>("""
+      select * from {access.lots(operator)}
+      where code = {lot} and code in (select lot from {access.recalls(manager)})
+      """)),
+    history: journal.history(operator, edit tx),
+    batches: tx.all<report.Batch>("select * from {access.batches(operator)} order by code"),
+  })
+}
+
+data Summary is Json {
+  lot: Lot,
+  poured_grams: Int,
+  unpoured_grams: Int,
+  totals: Totals,
+  suspect_bins: List<SuspectBin>,
+}
+
+fn show_summary(manager: Manager, request: http.Request, lot: Code) -> Summary {
+  records = read_records(manager, lot)
+  request.compute(() => {
+    trace = tracing.follow(lot, records.history)
+    Summary {
+      lot: records.lot,
+      poured_grams: trace.poured,
+      unpoured_grams: records.lot.grams - trace.poured,
+      totals: report.totals(trace, records.batches),
+      suspect_bins: report.suspect_bins(trace),
+    }
+  })
+}
+
+data BatchFilter is http.Query { status: Status? = none }
+
+// A report's list is never split into pages, since those could disagree with each other.
+data Items<T> { items: List<T> }
+Items<T: Json> is Json
+
+fn show_batches(
+  manager: Manager,
+  request: http.Request,
+  lot: Code,
+  filter: BatchFilter,
+) -> Items<MarkedBatch> {
+  records = read_records(manager, lot)
+  request.compute(() => {
+    var items = report.mark_batches(tracing.follow(lot, records.history), records.batches)
+    if filter.status is some(status) { items.retain(batch => batch.finding.value.status == status) }
+    Items { items }
+  })
+}
