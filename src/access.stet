@@ -116,3 +116,21 @@ pub Recalls is row_ids.Table {
 }
 
 pub fn recalls(_: Manager) -> sql.Writable<Recalls, sql.Everyone> { Recalls.rows() }
+
+pub type Customers {}
+
+Customers is tables.Shared {
+  name = "customer"
+  fixed = ["code"]
+}
+
+pub Customers is row_ids.Table {
+  fn column() -> row_ids.Column { Customers.whole().ids_in("code") }
+}
+
+pub fn customers(_: Operator) -> sql.Writable<Customers, sql.Everyone> { Customers.rows() }
+
+pub type Shipments {}
+Shipments is tables.Shared { name = "shipment" }
+
+pub fn shipments(_: Operator) -> sql.Writable<Shipments, sql.Everyone> { Shipments.rows() }

@@ -89,5 +89,34 @@ pub Migrations is db.Schema {
           recorded_at timestamptz not null default now())
         """,
     ),
+    db.step("create_customer", "create table customer (code text primary key, name text not null)"),
+    db.step(
+      "create_shipment",
+      """
+        create table shipment (
+          id bigserial primary key,
+          note text not null,
+          customer text not null references customer,
+          batch text not null references batch,
+          grams bigint not null check (grams between 1 and 1000000000),
+          shipped_on date not null,
+          recorded_by bigint not null references account,
+          recorded_at timestamptz not null default now());
+        create unique index shipped_once on shipment (note, batch);
+        create index on shipment (customer, id);
+        create index on shipment (batch, id)
+        """,
+    ),
+
+    // Product with no draw behind it would be called clear, wherever it had come from.
+    db_rules.always(
+      "shipments_fit_their_batch",
+      "batch",
+      """
+        (select coalesce(sum(grams), 0) from shipment where shipment.batch = batch.code)
+          <= (select coalesce(sum(grams), 0) from movement where movement.batch = batch.code)
+        """,
+      message: "The batch's shipments would add up to more than its draws.",
+    ),
   ]
 }

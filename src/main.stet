@@ -14,11 +14,13 @@ import ./database
 import ./journal
 import ./recalls
 import ./registers
+import ./shipments
 
 fn add_routes(edit router: http.Router<Text>) {
   accounts.add_routes(edit router)
   registers.add_routes(edit router)
   journal.add_routes(edit router)
+  shipments.add_routes(edit router)
   recalls.add_routes(edit router)
   router.health("/healthz", () => true)
 }

@@ -57,6 +57,10 @@ fn add_batch(code: Str) -> Reply {
   admin().post("/batches", json.object().put("code", code).put("product", "Rub").finish())
 }
 
+fn add_customer(code: Str) -> Reply {
+  admin().post("/customers", json.object().put("code", code).put("name", "{code} Ltd").finish())
+}
+
 test "a bin is registered once, under one spelling" {
   with_server(() => {
     expect add_bin("A").status() == 201
@@ -85,14 +89,22 @@ test "batches are listed a page at a time, in order of their codes" {
   })
 }
 
+test "a customer is registered once" {
+  with_server(() => {
+    expect add_customer("DELI").status() == 201 and add_customer("DELI").status() == 409
+    expect admin().get("/customers").json_at("items") == `[{"code":"DELI","name":"DELI Ltd"}]`
+  })
+}
+
 // ## Movements
 
-// Has bins A, B and C, lots L and M of 1,000 g each, and batches X, Y and Z.
+// Has bins A, B and C, lots L and M of 1,000 g each, batches X, Y and Z, and two customers.
 fn with_plant(scene: fn()) {
   with_server(() => {
     for code in ["A", "B", "C"] { expect add_bin(code).status() == 201 }
     for code in ["L", "M"] { expect add_lot(code, 1000).status() == 201 }
     for code in ["X", "Y", "Z"] { expect add_batch(code).status() == 201 }
+    for code in ["DELI", "MART"] { expect add_customer(code).status() == 201 }
     scene()
   })
 }
@@ -198,6 +210,40 @@ test "a retry records a movement once, and it outlasts a kill" {
     kill()
     start([])
     expect count_movements() == 1
+  })
+}
+
+// ## Shipments
+
+fn shipment_body(note: Str, customer: Str, batch: Str, grams: Int) -> Text {
+  body = json.object().put("note", note).put("customer", customer).put("batch", batch)
+  body.put("grams", grams).put("shipped_on", "2027-03-01").finish()
+}
+
+fn ship(note: Str, customer: Str, batch: Str, grams: Int) -> Reply {
+  admin().post("/shipments", shipment_body(note, customer, batch, grams))
+}
+
+test "a shipment is recorded once, for a customer and a batch that are registered" {
+  with_plant(() => {
+    expect record(1, draw("A", "X", 100)).status() == 201
+    expect ship("N1", "Q", "X", 10).text_at("field") == "customer"
+    expect ship("N1", "DELI", "Q", 10).text_at("field") == "batch"
+    expect ship("N1", "DELI", "X", 10).status() == 201
+    expect ship("N1", "DELI", "X", 10).text_at("code") == "shipped"
+    expect ship("N2", "MART", "X", 20).status() == 201
+    expect admin().get("/shipments?customer=MART").int_at("items.0.grams") == 20
+    expect admin().get("/shipments?batch=X").int_at("items.size") == 2
+    expect admin().get("/shipments?batch=Y").int_at("items.size") == 0
+  })
+}
+
+test "shipments that race can't add up to more than was drawn" {
+  with_plant(() => {
+    expect ship("N", "DELI", "X", 1).status() == 409
+    expect record(1, draw("A", "X", 100)).status() == 201
+    statuses = tasks.map_index(3, i => ship("N{i}", "DELI", "X", 50).status())
+    expect statuses.sorted() == [201, 201, 409]
   })
 }
 

@@ -8,7 +8,7 @@ import server/http { Created }
 import server/owned
 import server/row_ids { Id }
 import server/verbs { Verbs }
-import ./access { Batches, Bins, Lots, Operator }
+import ./access { Batches, Bins, Customers, Lots, Operator }
 import ./terms { Code, Grams, Name }
 
 pub fn add_routes(edit router: http.Router<Text>) {
@@ -18,6 +18,8 @@ pub fn add_routes(edit router: http.Router<Text>) {
   router.read("GET /lots", list_lots)
   router.change("POST /batches", add_batch)
   router.read("GET /batches", list_batches)
+  router.change("POST /customers", add_customer)
+  router.read("GET /customers", list_customers)
 }
 
 // Reads a list's `after` and `limit` from the query string.
@@ -76,7 +78,7 @@ pub fn check_lot(operator: Operator, edit tx: Tx, code: Code) {
 // A batch has no weight of its own. It weighs what was drawn for it.
 
 data NewBatch is Json { code: Code, product: Name }
-pub data Batch is Json, Row { code: Id<Batches>, product: Text }
+data Batch is Json, Row { code: Id<Batches>, product: Text }
 
 fn add_batch(operator: Operator, edit tx: Tx, new: NewBatch) -> Created<Batch> {
   created(tx.execute_one<Batch>("""
@@ -92,4 +94,25 @@ fn list_batches(operator: Operator, paging: Paging) -> Page<Batch> {
 pub fn check_batch(operator: Operator, edit tx: Tx, code: Code) {
   batches = access.batches(operator)
   check_found("batch", tx.one<Text>("select code from {batches} where code = {code}"))
+}
+
+// ## Customers
+
+data NewCustomer is Json { code: Code, name: Name }
+data Customer is Json, Row { code: Id<Customers>, name: Text }
+
+fn add_customer(operator: Operator, edit tx: Tx, new: NewCustomer) -> Created<Customer> {
+  created(tx.execute_one<Customer>("""
+    insert into {access.customers(operator)} (code, name) values ({new.code}, {new.name})
+    on conflict (code) do nothing returning *
+    """))
+}
+
+fn list_customers(operator: Operator, paging: Paging) -> Page<Customer> {
+  db.page<Customer>(access.customers(operator), "code", paging.page())
+}
+
+pub fn check_customer(operator: Operator, edit tx: Tx, code: Code) {
+  customers = access.customers(operator)
+  check_found("customer", tx.one<Text>("select code from {customers} where code = {code}"))
 }

@@ -1,0 +1,52 @@
+// The record of what went to customers. A delivery note has one shipment for each of its batches.
+import error
+import json { Json }
+import sql { Row }
+import time { Date }
+import server/db { Page, Tx }
+import server/http { Created }
+import server/verbs { Verbs }
+import ./access { Operator }
+import ./registers { Paging }
+import ./terms { Code, Grams }
+
+pub fn add_routes(edit router: http.Router<Text>) {
+  router.change("POST /shipments", add_shipment)
+  router.read("GET /shipments", list_shipments)
+}
+
+data NewShipment is Json { note: Code, customer: Code, batch: Code, grams: Grams, shipped_on: Date }
+data Added is Json, Row { id: Int }
+
+fn add_shipment(operator: Operator, edit tx: Tx, new: NewShipment) -> Created<Added> {
+  registers.check_customer(operator, edit tx, new.customer)
+  registers.check_batch(operator, edit tx, new.batch)
+  added = tx.execute_one<Added>("""
+    insert into {access.shipments(operator)} (note, customer, batch, grams, shipped_on, recorded_by)
+    values ({new.note}, {new.customer}, {new.batch}, {new.grams}, {new.shipped_on},
+      {access.account_id(operator)})
+    on conflict (note, batch) do nothing returning *
+    """)
+  Created(added else fail error.conflict("That note already has that batch.", code: "shipped"))
+}
+
+data Entry is Json, Row {
+  id: Int,
+  note: Code,
+  customer: Code,
+  batch: Code,
+  grams: Grams,
+  shipped_on: Date,
+  recorded_by: Int,
+  recorded_at: Moment,
+}
+
+data Filter { customer: Code? = none, batch: Code? = none }
+Filter is http.Query { null_is_none = false }
+
+fn list_shipments(operator: Operator, filter: Filter, paging: Paging) -> Page<Entry> {
+  var rows = access.shipments(operator).read_only()
+  if filter.customer is some(customer) { rows = rows.where("customer = {customer}") }
+  if filter.batch is some(batch) { rows = rows.where("batch = {batch}") }
+  db.page<Entry>(rows, "id", paging.page())
+}
