@@ -343,3 +343,31 @@ test "records that come after the withdrawal widen the recall" {
     expect marked_batches()[0] == "X possibly_affected 0..20 of 200"
   })
 }
+
+fn ship_everything() {
+  expect ship("N1", "MART", "X", 200).status() == 201
+  expect ship("N2", "DELI", "Y", 50).status() == 201
+  expect ship("N2", "DELI", "Z", 100).status() == 201
+  expect ship("N3", "MART", "Z", 500).status() == 201
+}
+
+fn quantities_at(reply: Reply, path: Str) -> (Int, Int, Int) {
+  (
+    reply.int_at("{path}.certainly_affected_grams"),
+    reply.int_at("{path}.possibly_affected_grams"),
+    reply.int_at("{path}.at_most_grams"),
+  )
+}
+
+test "a recall gives each customer's quantities, and a limit for each shipment" {
+  with_recall(() => {
+    ship_everything()
+    reply = admin().get("/recalls/L/customers")
+    expect reply.int_at("items.size") == 2 and reply.text_at("items.0.name") == "DELI Ltd"
+    expect quantities_at(reply, "items.0") == (50, 100, 150)
+    expect quantities_at(reply, "items.1") == (0, 500, 400)
+    expect reply.json_at("items.1.shipments")
+      == `[{"id":4,"note":"N3","shipped_on":"2027-03-01",`
+        + `"batch":"Z","batch_status":"possibly_affected","grams":500,"at_most_grams":400}]`
+  })
+}

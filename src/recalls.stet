@@ -11,7 +11,8 @@ import ./access { Manager, Recalls }
 import ./journal
 import ./movement { Movement }
 import ./registers { Lot, Paging }
-import ./report { MarkedBatch, SuspectBin, Totals }
+import ./report { AffectedCustomer, MarkedBatch, Shipment, SuspectBin, Totals }
+import ./shipments
 import ./terms { Code, Reason }
 import ./tracing { Status, Trace }
 
@@ -23,6 +24,7 @@ pub fn add_routes(edit router: http.Router<Text>) {
   router.with(http.Options { time_limit: 2m, memory: 2 << 30 }, reports => {
     reports.read("GET /recalls/:lot", show_summary)
     reports.read("GET /recalls/:lot/batches", show_batches)
+    reports.read("GET /recalls/:lot/customers", show_customers)
   })
 }
 
@@ -48,7 +50,12 @@ fn list_recalls(manager: Manager, paging: Paging) -> Page<Recall> {
 // ## Reports
 
 // All that a report is made from, as it was at one moment.
-data Records { lot: Lot, history: List<Movement>, batches: List<report.Batch> }
+data Records {
+  lot: Lot,
+  history: List<Movement>,
+  batches: List<report.Batch>,
+  shipments: List<Shipment>,
+}
 
 fn read_records(manager: Manager, lot: Code) -> Records {
   operator = access.as_operator(manager)
@@ -59,6 +66,7 @@ fn read_records(manager: Manager, lot: Code) -> Records {
       """)),
     history: journal.history(operator, edit tx),
     batches: tx.all<report.Batch>("select * from {access.batches(operator)} order by code"),
+    shipments: shipments.all(operator, edit tx),
   })
 }
 
@@ -101,5 +109,12 @@ fn show_batches(
     var items = report.mark_batches(tracing.follow(lot, records.history), records.batches)
     if filter.status is some(status) { items.retain(batch => batch.finding.value.status == status) }
     Items { items }
+  })
+}
+
+fn show_customers(manager: Manager, request: http.Request, lot: Code) -> Items<AffectedCustomer> {
+  records = read_records(manager, lot)
+  request.compute(() => Items {
+    items: report.affected_customers(tracing.follow(lot, records.history), records.shipments),
   })
 }

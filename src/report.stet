@@ -2,7 +2,8 @@
 import format { Flat }
 import json { Json }
 import sql { Row }
-import ./terms { Code }
+import time { Date }
+import ./terms { Code, Grams }
 import ./tracing { Portion, Status, Trace }
 
 // Some finished product, and how many of its grams may be from the lot.
@@ -61,4 +62,90 @@ pub fn suspect_bins(trace: Trace) -> List<SuspectBin> {
     held = trace.bin(bin)
     SuspectBin { bin, balance_grams: held.grams, at_most_grams: held.at_most }
   })
+}
+
+// ## Customers
+
+pub data Shipment is Row {
+  id: Int,
+  note: Code,
+  customer: Code,
+  customer_name: Text,
+  batch: Code,
+  grams: Grams,
+  shipped_on: Date,
+}
+
+// The status is its batch's, since a small part of an affected batch may have none of the lot.
+pub data MarkedShipment is Json {
+  id: Int,
+  note: Code,
+  shipped_on: Date,
+  batch: Code,
+  batch_status: Status,
+  grams: Grams,
+  at_most_grams: Int,
+}
+
+// The product that a customer was sent from each kind of batch, and the most of the lot in it all.
+pub data Quantities is Json {
+  certainly_affected_grams: Int,
+  possibly_affected_grams: Int,
+  at_most_grams: Int,
+}
+
+pub data AffectedCustomer is Json {
+  customer: Code,
+  name: Text,
+  quantities: Flat<Quantities>,
+  shipments: List<MarkedShipment>,
+}
+
+// Those who were sent any of a batch that isn't clear, with just those shipments.
+pub fn affected_customers(trace: Trace, shipments: [Shipment]) -> List<AffectedCustomer> {
+  affected = shipments.filter(shipment => trace.batch(shipment.batch).status() != :clear)
+  affected.group_by(shipment => shipment.customer).map((customer, sent) => AffectedCustomer {
+    customer,
+    name: sent[0].customer_name,
+    quantities: Flat(quantities(trace, sent)),
+    shipments: sent.map(shipment => mark_shipment(trace, shipment)),
+  })
+}
+
+fn mark_shipment(trace: Trace, shipment: Shipment) -> MarkedShipment {
+  batch = trace.batch(shipment.batch)
+  MarkedShipment {
+    id: shipment.id,
+    note: shipment.note,
+    shipped_on: shipment.shipped_on,
+    batch: shipment.batch,
+    batch_status: batch.status(),
+    grams: shipment.grams,
+    at_most_grams: batch.part(shipment.grams).at_most,
+  }
+}
+
+// Shipments of one batch share its limit, and all of them share the lot. So the limit here can be
+// less than the sum of theirs.
+fn quantities(trace: Trace, sent: [Shipment]) -> Quantities {
+  var grams_by_batch = Map<Code, Int>(), received = Portion {}
+  for shipment in sent {
+    grams_by_batch.get_or_insert(shipment.batch, 0) += shipment.grams
+  }
+
+  for batch, grams in grams_by_batch {
+    received = received.plus(trace.batch(batch).part(grams), trace.poured)
+  }
+
+  Quantities {
+    certainly_affected_grams: grams_sent(trace, sent, :certainly_affected),
+    possibly_affected_grams: grams_sent(trace, sent, :possibly_affected),
+    at_most_grams: received.at_most,
+  }
+}
+
+fn grams_sent(trace: Trace, sent: [Shipment], status: Status) -> Int {
+  sent
+    .filter(shipment => trace.batch(shipment.batch).status() == status)
+    .sum(shipment => shipment.grams)
 }

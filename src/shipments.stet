@@ -8,6 +8,7 @@ import server/http { Created }
 import server/verbs { Verbs }
 import ./access { Operator }
 import ./registers { Paging }
+import ./report { Shipment }
 import ./terms { Code, Grams }
 
 pub fn add_routes(edit router: http.Router<Text>) {
@@ -49,4 +50,14 @@ fn list_shipments(operator: Operator, filter: Filter, paging: Paging) -> Page<En
   if filter.customer is some(customer) { rows = rows.where("customer = {customer}") }
   if filter.batch is some(batch) { rows = rows.where("batch = {batch}") }
   db.page<Entry>(rows, "id", paging.page())
+}
+
+// Every shipment, in order of customer and then of date.
+pub fn all(operator: Operator, edit tx: Tx) -> List<Shipment> {
+  tx.all<Shipment>("""
+    select shipment.*, customer.name as customer_name
+    from {access.shipments(operator)}
+    join {access.customers(operator)} on customer.code = shipment.customer
+    order by shipment.customer, shipment.shipped_on, shipment.id
+    """)
 }
