@@ -156,3 +156,8 @@ pub fn history(operator: Operator, edit tx: Tx) -> List<Movement> {
   tx.all<Columns>("select * from {access.movements(operator)} order by at, from_bin, to_bin")
     .map(columns => columns.stored_movement())
 }
+
+// How many of the history's movements happened by `at`, including those at that very moment.
+pub fn count_until(operator: Operator, edit tx: Tx, at: Moment) -> Size {
+  row.required(tx.one<Size>("select count(*) from {access.movements(operator)} where at <= {at}"))
+}

@@ -371,3 +371,40 @@ test "a recall gives each customer's quantities, and a limit for each shipment" 
         + `"batch":"Z","batch_status":"possibly_affected","grams":500,"at_most_grams":400}]`
   })
 }
+
+// ## An extra cleanout
+
+fn try_cleanout_at(bin: Str, at_minute: Int) -> Reply {
+  admin().get("/recalls/L/extra-cleanout?bin={bin}&at={minute(at_minute)}")
+}
+
+test "an extra cleanout shows what it would have spared and cost, and records nothing" {
+  with_recall(() => {
+    ship_everything()
+    before = marked_batches()
+
+    reply = try_cleanout_at("A", 30)  // That's when Y was drawn.
+    expect reply.int_at("discarded_grams") == 50
+    expect reply.int_at("as_recorded.clear.grams") == 200
+    expect reply.int_at("with_cleanout.clear.grams") == 800
+    expect reply.int_at("batches.size") == 1 and reply.text_at("batches.0.batch") == "Z"
+    expect finding_at(reply, "batches.0.as_recorded") == "possibly_affected 0..400 of 600"
+    expect finding_at(reply, "batches.0.with_cleanout") == "clear 0..0 of 600"
+    expect quantities_at(reply, "customers.0.with_cleanout") == (50, 0, 50)
+    expect quantities_at(reply, "customers.1.as_recorded") == (0, 500, 400)
+    expect quantities_at(reply, "customers.1.with_cleanout") == (0, 0, 0)
+
+    expect marked_batches() == before and count_movements() == 6
+  })
+}
+
+test "an extra cleanout of another bin, or after the last draw, spares nothing" {
+  with_recall(() => {
+    ship_everything()
+    for reply in [try_cleanout_at("B", 30), try_cleanout_at("A", 50), try_cleanout_at("A", 0)] {
+      expect reply.json_at("batches") == "[]" and reply.json_at("customers") == "[]"
+    }
+
+    expect try_cleanout_at("Q", 30).status() == 400
+  })
+}

@@ -14,7 +14,8 @@ import ./registers { Lot, Paging }
 import ./report { AffectedCustomer, MarkedBatch, Shipment, SuspectBin, Totals }
 import ./shipments
 import ./terms { Code, Reason }
-import ./tracing { Status, Trace }
+import ./tracing { Status }
+import ./what_if { Comparison, ExtraCleanout }
 
 pub fn add_routes(edit router: http.Router<Text>) {
   router.change("POST /recalls", withdraw)
@@ -25,6 +26,7 @@ pub fn add_routes(edit router: http.Router<Text>) {
     reports.read("GET /recalls/:lot", show_summary)
     reports.read("GET /recalls/:lot/batches", show_batches)
     reports.read("GET /recalls/:lot/customers", show_customers)
+    reports.read("GET /recalls/:lot/extra-cleanout", try_cleanout)
   })
 }
 
@@ -57,9 +59,9 @@ data Records {
   shipments: List<Shipment>,
 }
 
-fn read_records(manager: Manager, lot: Code) -> Records {
+fn read_records(manager: Manager, edit tx: Tx, lot: Code) -> Records {
   operator = access.as_operator(manager)
-  db.snapshot(tx => Records {
+  Records {
     lot: error.found(tx.one<Lot>("""
       select * from {access.lots(operator)}
       where code = {lot} and code in (select lot from {access.recalls(manager)})
@@ -67,7 +69,7 @@ fn read_records(manager: Manager, lot: Code) -> Records {
     history: journal.history(operator, edit tx),
     batches: tx.all<report.Batch>("select * from {access.batches(operator)} order by code"),
     shipments: shipments.all(operator, edit tx),
-  })
+  }
 }
 
 data Summary is Json {
@@ -79,7 +81,7 @@ data Summary is Json {
 }
 
 fn show_summary(manager: Manager, request: http.Request, lot: Code) -> Summary {
-  records = read_records(manager, lot)
+  records = db.snapshot(tx => read_records(manager, edit tx, lot))
   request.compute(() => {
     trace = tracing.follow(lot, records.history)
     Summary {
@@ -104,7 +106,7 @@ fn show_batches(
   lot: Code,
   filter: BatchFilter,
 ) -> Items<MarkedBatch> {
-  records = read_records(manager, lot)
+  records = db.snapshot(tx => read_records(manager, edit tx, lot))
   request.compute(() => {
     var items = report.mark_batches(tracing.follow(lot, records.history), records.batches)
     if filter.status is some(status) { items.retain(batch => batch.finding.value.status == status) }
@@ -113,8 +115,29 @@ fn show_batches(
 }
 
 fn show_customers(manager: Manager, request: http.Request, lot: Code) -> Items<AffectedCustomer> {
-  records = read_records(manager, lot)
+  records = db.snapshot(tx => read_records(manager, edit tx, lot))
   request.compute(() => Items {
     items: report.affected_customers(tracing.follow(lot, records.history), records.shipments),
   })
+}
+
+// The cleanout goes just after `at`, so a movement's own time means "right after that".
+data CleanoutQuery is http.Query { bin: Code, at: Moment }
+
+fn try_cleanout(
+  manager: Manager,
+  request: http.Request,
+  lot: Code,
+  query: CleanoutQuery,
+) -> Comparison {
+  operator = access.as_operator(manager)
+  (records, position) = db.snapshot(tx => {
+    registers.check_bin(operator, edit tx, query.bin)
+    (read_records(manager, edit tx, lot), journal.count_until(operator, edit tx, query.at))
+  })
+
+  extra = ExtraCleanout { bin: query.bin, position }
+  request.compute(
+    () => what_if.compare(lot, records.history, records.batches, records.shipments, extra)
+  )
 }

@@ -9,7 +9,7 @@ import ./tracing { Portion, Status, Trace }
 // Some finished product, and how many of its grams may be from the lot.
 pub data Finding is Json { status: Status, grams: Int, at_least_grams: Int, at_most_grams: Int }
 
-fn Finding.of(portion: Portion) -> Finding {
+pub fn Finding.of(portion: Portion) -> Finding {
   Finding {
     status: portion.status(),
     grams: portion.grams,
@@ -127,7 +127,7 @@ fn mark_shipment(trace: Trace, shipment: Shipment) -> MarkedShipment {
 
 // Shipments of one batch share its limit, and all of them share the lot. So the limit here can be
 // less than the sum of theirs.
-fn quantities(trace: Trace, sent: [Shipment]) -> Quantities {
+pub fn quantities(trace: Trace, sent: [Shipment]) -> Quantities {
   var grams_by_batch = Map<Code, Int>(), received = Portion {}
   for shipment in sent {
     grams_by_batch.get_or_insert(shipment.batch, 0) += shipment.grams

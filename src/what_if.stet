@@ -1,0 +1,82 @@
+// How a recall would differ, had one bin been cleaned out once more.
+//
+// The cleanout throws away what the bin held. Later draws keep their recorded weights, so any
+// shortfall is taken to be made up with other material.
+import json { Json }
+import ./movement { Cleanout, Movement }
+import ./report { Batch, Finding, Quantities, Shipment, Totals }
+import ./terms { Code }
+import ./tracing { Trace }
+
+// `position` is how many of the history's movements come before it.
+pub data ExtraCleanout { bin: Code, position: Size }
+
+pub data BatchChange is Json { batch: Code, as_recorded: Finding, with_cleanout: Finding }
+
+pub data CustomerChange is Json {
+  customer: Code,
+  as_recorded: Quantities,
+  with_cleanout: Quantities,
+}
+
+// It lists only the batches and the customers that would differ.
+pub data Comparison is Json {
+  discarded_grams: Int,
+  as_recorded: Totals,
+  with_cleanout: Totals,
+  batches: List<BatchChange>,
+  customers: List<CustomerChange>,
+}
+
+pub fn compare(
+  lot: Code,
+  history: [Movement],
+  batches: [Batch],
+  shipments: [Shipment],
+  extra: ExtraCleanout,
+) -> Comparison {
+  require extra.position <= history.size
+
+  recorded = tracing.follow(lot, history)
+  cleaned = tracing.follow(lot, with_cleanout(history, extra))
+  Comparison {
+    discarded_grams: tracing.follow(lot, history[..extra.position]).bin(extra.bin).grams,
+    as_recorded: report.totals(recorded, batches),
+    with_cleanout: report.totals(cleaned, batches),
+    batches: changed_batches(recorded, cleaned, batches),
+    customers: changed_customers(recorded, cleaned, shipments),
+  }
+}
+
+fn with_cleanout(history: [Movement], extra: ExtraCleanout) -> List<Movement> {
+  require extra.position <= history.size
+
+  var changed = copy history
+  changed.insert(extra.position, :cleanout(Cleanout { bin: extra.bin }))
+  changed
+}
+
+fn changed_batches(recorded: Trace, cleaned: Trace, batches: [Batch]) -> List<BatchChange> {
+  batches
+    .filter(batch => recorded.batch(batch.code) != cleaned.batch(batch.code))
+    .map(batch => BatchChange {
+      batch: batch.code,
+      as_recorded: Finding.of(recorded.batch(batch.code)),
+      with_cleanout: Finding.of(cleaned.batch(batch.code)),
+    })
+}
+
+fn changed_customers(
+  recorded: Trace,
+  cleaned: Trace,
+  shipments: [Shipment],
+) -> List<CustomerChange> {
+  shipments
+    .group_by(shipment => shipment.customer)
+    .map((customer, sent) => CustomerChange {
+      customer,
+      as_recorded: report.quantities(recorded, sent),
+      with_cleanout: report.quantities(cleaned, sent),
+    })
+    .filter(change => change.as_recorded != change.with_cleanout)
+}
