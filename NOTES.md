@@ -23,4 +23,4 @@
 4. No upper limit exceeds the batch's weight or the lot's.
 5. A batch is called certainly affected only if it can't have missed the lot.
 6. Trying an extra cleanout never widens the recall, and changes no record.
-7. A record that was accepted is never lost, rewritten or counted twice.
+7. A movement or a shipment that was accepted is never lost, rewritten or counted twice.

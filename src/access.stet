@@ -102,7 +102,12 @@ pub fn batches(_: Operator) -> sql.Writable<Batches, sql.Everyone> { Batches.row
 pub type Movements {}
 Movements is tables.Shared { name = "movement" }
 
-pub fn movements(_: Operator) -> sql.Writable<Movements, sql.Everyone> { Movements.rows() }
+// Those that count.
+pub fn movements(_: Operator) -> sql.Writable<Movements, sql.Everyone> {
+  Movements.rows().where("voided_at is null")
+}
+
+pub fn movements_with_voided(_: Operator) -> sql.Rows<Movements> { Movements.rows().read_only() }
 
 pub type Recalls {}
 
@@ -133,4 +138,9 @@ pub fn customers(_: Operator) -> sql.Writable<Customers, sql.Everyone> { Custome
 pub type Shipments {}
 Shipments is tables.Shared { name = "shipment" }
 
-pub fn shipments(_: Operator) -> sql.Writable<Shipments, sql.Everyone> { Shipments.rows() }
+// Those that count.
+pub fn shipments(_: Operator) -> sql.Writable<Shipments, sql.Everyone> {
+  Shipments.rows().where("voided_at is null")
+}
+
+pub fn shipments_with_voided(_: Operator) -> sql.Rows<Shipments> { Shipments.rows().read_only() }

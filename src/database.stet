@@ -50,6 +50,11 @@ pub Migrations is db.Schema {
           grams bigint check ((grams is null) = (kind = 'cleanout')),
           recorded_by bigint not null references account,
           recorded_at timestamptz not null default now(),
+          replaces bigint unique references movement,
+          voided_by bigint references account,
+          voided_at timestamptz,
+          void_reason text,
+          check (num_nulls(voided_by, voided_at, void_reason) in (0, 3)),
           check (grams between 1 and 1000000000),
           check (from_bin <> to_bin));
         create index on movement (at, id);
@@ -67,7 +72,7 @@ pub Migrations is db.Schema {
       """
         not exists (
           select 1 from movement other
-          where other.at = new.at and other.id <> new.id
+          where other.at = new.at and other.id <> new.id and other.voided_at is null
             and (other.from_bin in (new.from_bin, new.to_bin)
               or other.to_bin in (new.from_bin, new.to_bin)))
         """,
@@ -76,7 +81,11 @@ pub Migrations is db.Schema {
     db_rules.always(
       "pours_fit_their_lot",
       "lot",
-      "grams >= (select coalesce(sum(grams), 0) from movement where movement.lot = lot.code)",
+      """
+        grams >= (
+          select coalesce(sum(grams), 0) from movement
+          where movement.lot = lot.code and movement.voided_at is null)
+        """,
       message: "The lot's pours would add up to more than it weighs.",
     ),
     db.step(
@@ -101,8 +110,12 @@ pub Migrations is db.Schema {
           grams bigint not null check (grams between 1 and 1000000000),
           shipped_on date not null,
           recorded_by bigint not null references account,
-          recorded_at timestamptz not null default now());
-        create unique index shipped_once on shipment (note, batch);
+          recorded_at timestamptz not null default now(),
+          voided_by bigint references account,
+          voided_at timestamptz,
+          void_reason text,
+          check (num_nulls(voided_by, voided_at, void_reason) in (0, 3)));
+        create unique index shipped_once on shipment (note, batch) where voided_at is null;
         create index on shipment (customer, id);
         create index on shipment (batch, id)
         """,
@@ -113,10 +126,37 @@ pub Migrations is db.Schema {
       "shipments_fit_their_batch",
       "batch",
       """
-        (select coalesce(sum(grams), 0) from shipment where shipment.batch = batch.code)
-          <= (select coalesce(sum(grams), 0) from movement where movement.batch = batch.code)
+        (select coalesce(sum(grams), 0) from shipment
+          where shipment.batch = batch.code and shipment.voided_at is null)
+        <= (select coalesce(sum(grams), 0) from movement
+          where movement.batch = batch.code and movement.voided_at is null)
         """,
       message: "The batch's shipments would add up to more than its draws.",
+    ),
+    db_rules.on_delete("movement_is_kept", "movement", "false"),
+    db_rules.on_update(
+      "movement_is_only_voided",
+      "movement",
+      """
+        old.voided_at is null
+          and (new.id, new.at, new.kind, new.lot, new.from_bin, new.to_bin, new.batch, new.grams,
+            new.recorded_by, new.recorded_at, new.replaces)
+          is not distinct from
+          (old.id, old.at, old.kind, old.lot, old.from_bin, old.to_bin, old.batch, old.grams,
+            old.recorded_by, old.recorded_at, old.replaces)
+        """,
+    ),
+    db_rules.on_delete("shipment_is_kept", "shipment", "false"),
+    db_rules.on_update(
+      "shipment_is_only_voided",
+      "shipment",
+      """
+        old.voided_at is null
+          and (new.id, new.note, new.customer, new.batch, new.grams, new.shipped_on,
+            new.recorded_by, new.recorded_at)
+          = (old.id, old.note, old.customer, old.batch, old.grams, old.shipped_on,
+            old.recorded_by, old.recorded_at)
+        """,
     ),
   ]
 }

@@ -9,14 +9,17 @@ import server/db { Page, Tx }
 import server/http { Created }
 import server/row
 import server/verbs { Verbs }
-import ./access { Operator }
+import ./access { Manager, Operator }
 import ./movement { Cleanout, Draw, Movement, Pour, Transfer }
 import ./registers { Paging }
-import ./terms { Code, Grams }
+import ./terms { Code, Grams, Reason }
+import ./voiding { Void, Voiding }
 
 pub fn add_routes(edit router: http.Router<Text>) {
   router.change("POST /movements", add_movement)
   router.read("GET /movements", list_movements)
+  router.change("POST /movements/:id/void", void_movement)
+  router.change("POST /movements/:id/replace", replace_movement)
 }
 
 // ## How a movement is stored
@@ -72,6 +75,10 @@ data Added is Json, Row { id: Int }
 const clock_allowance = 5m
 
 fn add_movement(operator: Operator, edit tx: Tx, new: NewMovement) -> Created<Added> {
+  Created(record(operator, edit tx, new, replaces: none))
+}
+
+fn record(operator: Operator, edit tx: Tx, new: NewMovement, replaces: Int?) -> Added {
   // A pour that's misdated into the future would clear the batches that really followed it.
   if new.at > Clock.now() + clock_allowance {
     fail error.with_field(error.bad_request("That time is in the future."), "at")
@@ -79,13 +86,13 @@ fn add_movement(operator: Operator, edit tx: Tx, new: NewMovement) -> Created<Ad
 
   check_codes(operator, edit tx, new.movement.value)
   Columns { kind, lot, from_bin, to_bin, batch, grams } = Columns.of(new.movement.value)
-  Created(row.required(tx.execute_one<Added>("""
+  row.required(tx.execute_one<Added>("""
     insert into {access.movements(operator)}
-      (at, kind, lot, from_bin, to_bin, batch, grams, recorded_by)
-    values ({new.at}, {kind}, {lot}, {from_bin}, {to_bin}, {batch}, {grams},
+      (at, kind, lot, from_bin, to_bin, batch, grams, replaces, recorded_by)
+    values ({new.at}, {kind}, {lot}, {from_bin}, {to_bin}, {batch}, {grams}, {replaces},
       {access.account_id(operator)})
     returning *
-    """)))
+    """))
 }
 
 fn check_codes(operator: Operator, edit tx: Tx, movement: Movement) {
@@ -106,6 +113,33 @@ fn check_codes(operator: Operator, edit tx: Tx, movement: Movement) {
   }
 }
 
+// ## Correcting
+// A correction can clear a batch, so only a manager makes one.
+
+data Replacing is Json { reason: Reason, replacement: NewMovement }
+
+// It's 404 if the movement is already void.
+fn void_movement(manager: Manager, edit tx: Tx, id: Int, voiding: Voiding) {
+  operator = access.as_operator(manager)
+  tx.must_change("""
+    update {access.movements(operator)}
+    set voided_by = {access.account_id(operator)}, voided_at = now(), void_reason = {voiding.reason}
+    where id = {id}
+    """)
+}
+
+// This is one change, so no report sees the gap, and a draw can be corrected after its batch has
+// been shipped.
+fn replace_movement(
+  manager: Manager,
+  edit tx: Tx,
+  id: Int,
+  replacing: Replacing,
+) -> Created<Added> {
+  void_movement(manager, edit tx, id, Voiding { reason: replacing.reason })
+  Created(record(access.as_operator(manager), edit tx, replacing.replacement, replaces: id))
+}
+
 // ## Reading
 
 data EntryRow is Row {
@@ -114,6 +148,8 @@ data EntryRow is Row {
   columns: Columns,
   recorded_by: Int,
   recorded_at: Moment,
+  replaces: Int?,
+  void: Void,
 }
 
 data Entry is Json {
@@ -122,6 +158,8 @@ data Entry is Json {
   movement: Flat<Movement>,
   recorded_by: Int,
   recorded_at: Moment,
+  replaces: Int?,
+  void: Flat<Void>,
 }
 
 fn EntryRow.entry(self) -> Entry {
@@ -131,6 +169,8 @@ fn EntryRow.entry(self) -> Entry {
     movement: Flat(@columns.stored_movement()),
     recorded_by: @recorded_by,
     recorded_at: @recorded_at,
+    replaces: @replaces,
+    void: Flat(@void),
   }
 }
 
@@ -139,7 +179,7 @@ data Filter { bin: Code? = none, lot: Code? = none, batch: Code? = none }
 Filter is http.Query { null_is_none = false }
 
 fn list_movements(operator: Operator, filter: Filter, paging: Paging) -> Page<Entry> {
-  var rows = access.movements(operator).read_only()
+  var rows = access.movements_with_voided(operator)
   if filter.bin is some(bin) {
     rows = rows.where_any(["from_bin = {bin}", "to_bin = {bin}"])
   }
@@ -150,8 +190,8 @@ fn list_movements(operator: Operator, filter: Filter, paging: Paging) -> Page<En
   Page { items: page.items.map(found => found.entry()), next: page.next }
 }
 
-// Every movement, in time order. Those of one moment share no bin, so they can go in any order, and
-// going by their bins keeps it the same however they were entered.
+// Every movement that counts, in time order. Those of one moment share no bin, so they can go in
+// any order, and going by their bins keeps it the same however they were entered.
 pub fn history(operator: Operator, edit tx: Tx) -> List<Movement> {
   tx.all<Columns>("select * from {access.movements(operator)} order by at, from_bin, to_bin")
     .map(columns => columns.stored_movement())

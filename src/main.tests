@@ -1,6 +1,7 @@
 // These tests run the real server beside an empty database, on a simulated network and clock.
 import json
 import keys { FakeKeys }
+import sql
 import tasks
 import server/db { Schema }
 import server/scenarios { Reply, TestClient, anonymous, as_user, kill, start }
@@ -406,5 +407,90 @@ test "an extra cleanout of another bin, or after the last draw, spares nothing" 
     }
 
     expect try_cleanout_at("Q", 30).status() == 400
+  })
+}
+
+// ## Corrections
+
+fn void(path: Str, client: TestClient = admin()) -> Reply {
+  client.post("{path}/void", `{"reason":"Typo"}`)
+}
+
+fn replace_with(id: Int, at_minute: Int, movement: Movement) -> Reply {
+  replacement = json.decode<json.RawJson>(movement_body(minute(at_minute), movement))
+  body = json.object().put("reason", "Typo").put("replacement", replacement).finish()
+  admin().post("/movements/{id}/replace", body)
+}
+
+test "a voided cleanout stays on record, and no longer clears anything" {
+  with_recall(() => {
+    path = "/movements/{record(35, cleanout("A")).int_at("id")}"
+    expect marked_batches()[2] == "Z clear 0..0 of 600"
+    expect void(path, add_account("ann", :operator)).status() == 403
+    expect void(path).status() == 204 and void(path).status() == 404
+    expect marked_batches()[2] == "Z possibly_affected 0..400 of 600"
+    expect admin().get("/movements").text_at("items.4.void_reason") == "Typo"
+
+    // It doesn't take up a place in the history either.
+    expect try_cleanout_at("A", 36).int_at("discarded_grams") == 50
+  })
+}
+
+test "a shipped batch's draw can be replaced, but not taken away" {
+  with_recall(() => {
+    ship_everything()
+    id = admin().get("/movements?batch=Z").int_at("items.0.id")
+    expect void("/movements/{id}").status() == 409
+    expect replace_with(id, 50, draw("A", "Z", 599)).status() == 409
+    expect replace_with(id, 50, draw("Q", "Z", 600)).status() == 400
+    expect marked_batches()[2] == "Z possibly_affected 0..400 of 600"
+
+    expect replace_with(id, 50, draw("A", "Z", 610)).status() == 201
+    expect marked_batches()[2] == "Z possibly_affected 0..400 of 610"
+    expect admin().get("/movements?batch=Z").int_at("items.1.replaces") == id
+  })
+}
+
+test "of two replacements that race, one is kept" {
+  with_plant(() => {
+    id = record(1, pour("L", "A", 1000)).int_at("id")
+    statuses = tasks.map_index(2, i => replace_with(id, 2 + i, pour("L", "B", 400)).status())
+    expect statuses.sorted() == [201, 404] and count_movements() == 2
+  })
+}
+
+test "a voided shipment leaves the recall, and can be entered again" {
+  with_recall(() => {
+    path = "/shipments/{ship("N1", "DELI", "Z", 600).int_at("id")}"
+    expect void(path).status() == 204 and void(path).status() == 404
+    expect admin().get("/recalls/L/customers").json_at("items") == "[]"
+    expect ship("N1", "MART", "Z", 600).status() == 201
+    expect admin().get("/shipments").int_at("items.0.voided_by") == 1
+  })
+}
+
+// Sends a statement as another program might.
+fn is_accepted(statement: Sql) -> Bool {
+  with db.Pool = db.new_pool(), Db = test_db.of_scene() {
+    db.transaction(tx => tx.execute(db.unchecked(statement))) catch _ { return false }
+  }
+
+  true
+}
+
+test "the database refuses to lose or rewrite a record" {
+  with_recall(() => {
+    expect ship("N1", "DELI", "Z", 10).status() == 201
+    expect record(59, cleanout("A")).status() == 201
+    expect is_accepted("""
+      update movement set voided_by = 1, voided_at = now(), void_reason = 'Typo'
+      where kind = 'cleanout'
+      """)
+
+    expect not is_accepted("update movement set void_reason = 'Other' where kind = 'cleanout'")
+    expect not is_accepted("update movement set at = at + interval '1 second' where lot = 'L'")
+    expect not is_accepted("delete from movement where lot = 'L'")
+    expect not is_accepted("update shipment set customer = 'MART'")
+    expect not is_accepted("delete from shipment")
   })
 }
