@@ -469,6 +469,16 @@ test "a voided shipment leaves the recall, and can be entered again" {
   })
 }
 
+test "a lot's weight can be corrected, but not to less than was poured" {
+  with_recall(() => {
+    expect admin().put("/lots/L/weight", `{"grams":399}`).status() == 409
+    expect admin().put("/lots/Q/weight", `{"grams":400}`).status() == 404
+    expect record(55, pour("L", "B", 601)).status() == 409
+    expect admin().put("/lots/L/weight", `{"grams":1001}`).int_at("grams") == 1001
+    expect record(55, pour("L", "B", 601)).status() == 201
+  })
+}
+
 // Sends a statement as another program might.
 fn is_accepted(statement: Sql) -> Bool {
   with db.Pool = db.new_pool(), Db = test_db.of_scene() {

@@ -8,7 +8,7 @@ import server/http { Created }
 import server/owned
 import server/row_ids { Id }
 import server/verbs { Verbs }
-import ./access { Batches, Bins, Customers, Lots, Operator }
+import ./access { Batches, Bins, Customers, Lots, Manager, Operator }
 import ./terms { Code, Grams, Name }
 
 pub fn add_routes(edit router: http.Router<Text>) {
@@ -16,6 +16,7 @@ pub fn add_routes(edit router: http.Router<Text>) {
   router.read("GET /bins", list_bins)
   router.change("POST /lots", add_lot)
   router.read("GET /lots", list_lots)
+  router.change("PUT /lots/:code/weight", correct_weight)
   router.change("POST /batches", add_batch)
   router.read("GET /batches", list_batches)
   router.change("POST /customers", add_customer)
@@ -68,6 +69,16 @@ fn add_lot(operator: Operator, edit tx: Tx, new: NewLot) -> Created<Lot> {
 
 fn list_lots(operator: Operator, paging: Paging) -> Page<Lot> {
   db.page<Lot>(access.lots(operator), "code", paging.page())
+}
+
+data Weight is Json { grams: Grams }
+
+// Without this, a weight that was entered too low would keep real pours off the record.
+fn correct_weight(manager: Manager, edit tx: Tx, code: Code, weight: Weight) -> Lot {
+  lots = access.lots(access.as_operator(manager))
+  error.found(
+    tx.execute_one<Lot>("update {lots} set grams = {weight.grams} where code = {code} returning *")
+  )
 }
 
 pub fn check_lot(operator: Operator, edit tx: Tx, code: Code) {
