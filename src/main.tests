@@ -504,3 +504,97 @@ test "the database refuses to lose or rewrite a record" {
     expect not is_accepted("delete from shipment")
   })
 }
+
+// ## Roles
+
+test "an operator records, but doesn't correct, withdraw or read a recall" {
+  with_recall(() => {
+    ship_everything()
+    ann = add_account("ann", :operator)
+    for path in ["", "/L", "/L/batches", "/L/customers", "/L/extra-cleanout?bin=A&at={minute(1)}"] {
+      expect admin().get("/recalls{path}").status() == 200
+      expect ann.get("/recalls{path}").status() == 403
+      expect anonymous().get("/recalls{path}").status() == 401
+    }
+
+    for path in ["/movements/1/void", "/movements/1/replace", "/shipments/1/void", "/accounts"] {
+      expect ann.post(path, "\{}").status() == 403
+    }
+
+    expect ann.put("/lots/L/weight", `{"grams":2000}`).status() == 403
+    for path in ["/bins", "/lots", "/batches", "/customers", "/movements", "/shipments"] {
+      expect ann.get(path).status() == 200
+      expect anonymous().get(path).status() == 401 and anonymous().post(path, "\{}").status() == 401
+    }
+  })
+}
+
+// ## Against a search for paths
+// The model is written from the spec's words, and shares nothing with the server.
+
+type Bin = a | b | c
+type Made = x | y | z
+type Deed = add_suspect(Bin) | add_other(Bin) | fill(Bin, Made) | move(Bin, Bin) | clean(Bin)
+type Minute = Int where 0 <= it <= 9
+data Done { at: Minute, deed: Deed }
+type Entered = List<Done> where it.size <= 16
+
+fn Bin.code(self) -> Text { @name.upper_ascii() }
+
+fn Deed.bins(self) -> List<Bin> {
+  match self {
+    :add_suspect(bin) | :add_other(bin) | :fill(bin, _) | :clean(bin) => [bin]
+    :move(from, to) => [from, to]
+  }
+}
+
+fn Deed.movement(self) -> Movement {
+  match self {
+    :add_suspect(bin) => pour("L", bin.code(), 50)
+    :add_other(bin) => pour("M", bin.code(), 50)
+    :fill(bin, made) => draw(bin.code(), made.name.upper_ascii(), 50)
+    :move(from, to) => transfer(from.code(), to.code(), 50)
+    :clean(bin) => cleanout(bin.code())
+  }
+}
+
+// Searches back from a bin at some minute, for a way to a pour of the lot.
+fn has_path(kept: [Done], bin: Bin, at: Int) -> Bool {
+  kept.any(done => {
+    is_wiped = kept.any(later => later.deed == :clean(bin) and done.at < later.at < at)
+    done.at < at and not is_wiped and match done.deed {
+      :add_suspect(into) => into == bin
+      :move(from, into) => into == bin and has_path(kept, from, done.at)
+      else => false
+    }
+  })
+}
+
+test "a batch is clear just when no path reaches it, in whatever order records come" (
+  entered: Entered,
+) {
+  set_time_limit(5m)
+  with_plant(() => {
+    expect withdraw("L").status() == 201
+    var kept = List<Done>()
+    for done in entered {
+      if done.deed is :move(from, to) and from == to { continue }
+      is_busy = kept.any(
+        other => other.at == done.at and other.deed.bins().any(bin => done.deed.bins().has(bin))
+      )
+      expect record(done.at, done.deed.movement()).status() == if is_busy { 409 } else { 201 }
+      if not is_busy { kept.push(done) }
+    }
+
+    marked = marked_batches()
+    for made in Made.all {
+      is_drawn = kept.any(done => done.deed is :fill(_, into) and into == made)
+      is_reached = kept.any(
+        done => done.deed is :fill(bin, into) and into == made and has_path(kept, bin, done.at)
+      )
+      lines = marked.filter(line => line.starts_with(made.name.upper_ascii()))
+      expect lines.size == if is_drawn { 1 } else { 0 }
+      expect lines.any(line => line.contains("affected")) == is_reached
+    }
+  })
+}
