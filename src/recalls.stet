@@ -21,8 +21,8 @@ pub fn add_routes(edit router: http.Router<Text>) {
   router.change("POST /recalls", withdraw)
   router.read("GET /recalls", list_recalls)
 
-  // A report reads the plant's whole history.
-  router.with(http.Options { time_limit: 2m, memory: 2 << 30 }, reports => {
+  // A report reads the plant's whole history. A million movements take about 2 s and 500 MB.
+  router.with(http.Options { time_limit: 2m, cpu: 5s, memory: 2 << 30 }, reports => {
     reports.read("GET /recalls/:lot", show_summary)
     reports.read("GET /recalls/:lot/batches", show_batches)
     reports.read("GET /recalls/:lot/customers", show_customers)

@@ -1,0 +1,111 @@
+#!/usr/bin/env python3
+"""Runs the built server on a long history, checks each report's figures, and prints its time.
+
+Each round is a pour, a transfer, two draws and two shipments, and every tenth ends in a cleanout
+of both its bins. Set ROUNDS for a larger plant than the default.
+"""
+import json
+import os
+import subprocess
+import time
+import urllib.request
+
+ROUNDS = int(os.environ.get("ROUNDS", 25_000))
+TOKEN = "a-token-for-this-script-only"
+
+# The rows go straight into the tables, since that is much faster. The rules still check them.
+# A round's line, which is a pair of bins, changes every ten rounds.
+PLANT = f"""
+create temp view round as
+  select n, n / 10 % 20 as line, timestamptz '2010-01-01Z' + n * interval '10 minutes' as at
+  from generate_series(0, {ROUNDS - 1}) n;
+insert into bin select kind || n, 'Bin' from generate_series(0, 19) n, unnest('{{S,H}}'::text[]) kind;
+insert into customer select 'C' || n, 'Shop' from generate_series(0, 499) n;
+insert into lot values ('EARLY', 'paprika', 'Vega', 1000), ('REST', 'paprika', 'Vega', 1000000000);
+insert into batch select 'B' || n, 'Rub' from round;
+insert into movement (at, kind, lot, from_bin, to_bin, batch, grams, recorded_by)
+  select at, 'pour', case when n = 13 then 'EARLY' else 'REST' end, null, 'S' || line, null, 1000, 1
+    from round
+  union all select at + '1 min', 'transfer', null, 'S' || line, 'H' || line, null, 1000, 1 from round
+  union all select at + '2 min', 'draw', null, 'H' || line, null, 'B' || n, 600, 1 from round
+  union all select at + '3 min', 'draw', null, 'H' || line, null, 'B' || n, 400, 1 from round
+  union all select at + '4 min', 'cleanout', null, kind || line, null, null, null, 1
+    from round, unnest('{{S,H}}'::text[]) kind where n % 10 = 9;
+insert into shipment (note, customer, batch, grams, shipped_on, recorded_by)
+  select 'N' || half, 'C' || (2 * n + half) % 500, 'B' || n, 500, at::date, 1
+  from round, generate_series(0, 1) half;
+analyze bin, lot, batch, customer, movement, shipment;
+"""
+
+
+def call(path, body=None):
+    request = urllib.request.Request(
+        os.environ["URL"] + path,
+        data=None if body is None else json.dumps(body).encode(),
+        headers={"authorization": f"Bearer {TOKEN}", "content-type": "application/json"},
+    )
+    began = time.monotonic()
+    with urllib.request.urlopen(request, timeout=150) as reply:
+        content = reply.read()
+    print(f"{time.monotonic() - began:6.2f} s {len(content):>10} bytes  {path}")
+    return json.loads(content)
+
+
+def wait_until_up():
+    for _ in range(600):
+        try:
+            return urllib.request.urlopen(os.environ["URL"] + "/healthz").close()
+        except OSError:
+            time.sleep(0.1)
+    raise SystemExit("the server didn't start")
+
+
+def check_narrow_recall():
+    """The lot went into round 13, and its bins were next cleaned out after round 19."""
+    call("/recalls", {"lot": "EARLY", "reason": "Salmonella"})
+    assert call("/recalls/EARLY")["totals"] == {
+        "certainly_affected": {"batches": 1, "grams": 1000},
+        "possibly_affected": {"batches": 6, "grams": 6000},
+        "clear": {"batches": ROUNDS - 7, "grams": (ROUNDS - 7) * 1000},
+    }
+    assert len(call("/recalls/EARLY/customers")["items"]) == 14
+
+    # After round 15, the other bin of the pair would have kept the lot going.
+    tried = call("/recalls/EARLY/extra-cleanout?bin=S1&at=2010-01-01T02:33:00Z")
+    assert tried["with_cleanout"] == tried["as_recorded"]
+
+    # Right after its pour, all of it would have been thrown away.
+    tried = call("/recalls/EARLY/extra-cleanout?bin=S1&at=2010-01-01T02:10:00Z")
+    assert tried["discarded_grams"] == 1000 and tried["with_cleanout"]["clear"]["batches"] == ROUNDS
+
+
+def check_widest_recall():
+    """All but one batch are made of this lot."""
+    call("/recalls", {"lot": "REST", "reason": "Lead"})
+    assert len(call("/recalls/REST/batches?status=certainly_affected")["items"]) == ROUNDS - 1
+    customers = call("/recalls/REST/customers")["items"]
+    assert sum(each["certainly_affected_grams"] for each in customers) == (ROUNDS - 1) * 1000
+    assert sum(len(each["shipments"]) for each in customers) == 2 * ROUNDS
+
+
+def check_recording():
+    """A record that's years late is taken, and shows in the next report."""
+    pour = {"kind": "pour", "at": "2010-01-01T00:05:00Z", "lot": "REST", "bin": "S0", "grams": 1}
+    call("/movements", pour)
+    assert call("/recalls/REST")["poured_grams"] == (ROUNDS - 1) * 1000 + 1
+    assert len(call("/movements?bin=S0")["items"]) == 500
+
+
+server = subprocess.Popen([os.environ["PROGRAM"]], env={**os.environ, "ADMIN_TOKEN": TOKEN})
+try:
+    wait_until_up()
+    subprocess.run(
+        ["psql", "-qX1", "-v", "ON_ERROR_STOP=1", os.environ["DATABASE_URL"]],
+        input=PLANT, text=True, check=True,
+    )
+    check_narrow_recall()
+    check_widest_recall()
+    check_recording()
+finally:
+    server.terminate()
+    server.wait()
