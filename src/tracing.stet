@@ -3,6 +3,8 @@
 //
 // The two limits rest on different things. The upper one trusts no balance, so all of the lot that
 // could have entered a bin could be there until its cleanout. The lower one goes by the books.
+part paths
+
 import json { Json }
 import ./movement { Movement }
 import ./terms { Code, Grams }
@@ -52,11 +54,51 @@ pub type Trace {
   bins: Map<Code, Portion> = Map(),
   batches: Map<Code, Portion> = Map(),
 }
+  claim @poured >= 0
+  claim every _, bin in @bins {
+    bin.grams >= 0 and bin.at_least >= 0 and 0 <= bin.at_most <= @poured
+  }
+  claim every _, batch in @batches { 0 <= batch.at_most <= min(batch.grams, @poured) }
 
 // `history` is in time order.
 pub fn follow(lot: Code, history: [Movement]) -> Trace {
+  // A batch is clear just when no path in time order connects it to the lot.
+  claim every batch: Code {
+    (result.batch(batch).status() == :clear) == not reaches_batch(lot, history, history.size, batch)
+  }
+
+  // A bin is suspect from when the lot reaches it until its cleanout, whatever its balance.
+  claim every bin: Code {
+    (result.bin(bin).status() == :clear) == not reaches_bin(lot, history, history.size, bin)
+  }
+
+  // No upper limit exceeds the batch's weight, or what was poured of the lot.
+  claim result.poured == history.sum(movement => grams_poured(lot, movement))
+  claim every batch: Code {
+    result.batch(batch).grams == history.sum(movement => grams_drawn(batch, movement))
+      and result.batch(batch).at_most <= min(result.batch(batch).grams, result.poured)
+  }
+
   var trace = Trace { lot }
-  for movement in history { trace.apply(movement) }
+  for done, movement in history {
+    invariant trace.lot == lot
+      and trace.poured == history[..done].sum(earlier => grams_poured(lot, earlier))
+    invariant every batch: Code {
+      trace.batch(batch).grams == history[..done].sum(earlier => grams_drawn(batch, earlier))
+    }
+
+    invariant every bin: Code {
+      (trace.bin(bin).at_most > 0) == reaches_bin(lot, history, done, bin)
+    }
+
+    invariant every batch: Code {
+      (trace.batch(batch).at_most > 0) == reaches_batch(lot, history, done, batch)
+    }
+
+    proof paths_step(lot, history, done)
+    trace.apply(movement)
+  }
+
   trace
 }
 
@@ -71,7 +113,8 @@ fn Trace.apply(edit self, movement: Movement) {
     :pour(pour) => {
       of_lot = if pour.lot == @lot { pour.grams } else { 0 }
       @poured += of_lot
-      @fill(pour.bin, Portion { grams: pour.grams, at_least: of_lot, at_most: of_lot })
+      added = Portion { grams: pour.grams, at_least: of_lot, at_most: of_lot }
+      @bins[pour.bin] = @bin(pour.bin).plus(added, @poured)
     }
     :draw(draw) => {
       drawn = @remove(draw.bin, draw.grams)
@@ -79,13 +122,11 @@ fn Trace.apply(edit self, movement: Movement) {
     }
     :transfer(transfer) => {
       moved = @remove(transfer.from, transfer.grams)
-      @fill(transfer.to, moved)
+      @bins[transfer.to] = @bin(transfer.to).plus(moved, @poured)
     }
     :cleanout(cleanout) => @bins[cleanout.bin] = Portion {}
   }
 }
-
-fn Trace.fill(edit self, bin: Code, added: Portion) { @bins[bin] = @bin(bin).plus(added, @poured) }
 
 fn Trace.remove(edit self, bin: Code, grams: Grams) -> Portion {
   held = @bin(bin)
