@@ -46,21 +46,3 @@ spec fn grams_poured(lot: Code, movement: Movement) -> Int {
 spec fn grams_drawn(batch: Code, movement: Movement) -> Int {
   if movement is :draw(draw) and draw.batch == batch { draw.grams } else { 0 }
 }
-
-proof fn paths_step(lot: Code, history: [Movement], done: Int) {
-  require 0 <= done < history.size
-
-  claim every bin: Code {
-    reaches_bin(lot, history, done + 1, bin)
-      == ((reaches_bin(lot, history, done, bin) and not cleans(history[done], bin))
-        or (fills(history[done], bin) and is_on_path(lot, history, done)))
-  }
-
-  claim every batch: Code {
-    reaches_batch(lot, history, done + 1, batch)
-      == (reaches_batch(lot, history, done, batch)
-        or (history[done] is :draw(draw)
-          and draw.batch == batch
-          and is_on_path(lot, history, done)))
-  }
-}

@@ -3,10 +3,10 @@
 //
 // The two limits rest on different things. The upper one trusts no balance, so all of the lot that
 // could have entered a bin could be there until its cleanout. The lower one goes by the books.
-part paths
+part amounts, paths, proofs/tracing
 
 import json { Json }
-import ./movement { Movement }
+import ./movement { Draw, Movement, Pour }
 import ./terms { Code, Grams }
 
 pub type Status = certainly_affected | possibly_affected | clear
@@ -79,23 +79,35 @@ pub fn follow(lot: Code, history: [Movement]) -> Trace {
       and result.batch(batch).at_most <= min(result.batch(batch).grams, result.poured)
   }
 
+  // However the bins mixed, no batch has more of the lot than its upper limit.
+  claim every real: Reality {
+    if real.explains(lot, history) {
+      every batch: Code {
+        real.in_batch(history.size, batch) <= result.batch(batch).at_most
+      }
+    }
+  }
+
+  // If the books are right, none has less than its lower limit, so a certain one has some.
+  claim every real: Reality {
+    if real.explains(lot, history) and real.fits_the_books() {
+      every batch: Code {
+        real.in_batch(history.size, batch) >= result.batch(batch).at_least
+          and if result.batch(batch).status() == :certainly_affected {
+            real.in_batch(history.size, batch) > 0
+          }
+      }
+    }
+  }
+
   var trace = Trace { lot }
   for done, movement in history {
-    invariant trace.lot == lot
-      and trace.poured == history[..done].sum(earlier => grams_poured(lot, earlier))
-    invariant every batch: Code {
-      trace.batch(batch).grams == history[..done].sum(earlier => grams_drawn(batch, earlier))
-    }
-
-    invariant every bin: Code {
-      (trace.bin(bin).at_most > 0) == reaches_bin(lot, history, done, bin)
-    }
-
-    invariant every batch: Code {
-      (trace.batch(batch).at_most > 0) == reaches_batch(lot, history, done, batch)
-    }
+    invariant trace.lot == lot and trace.has_weights_of(history, done)
+    invariant trace.has_paths_of(history, done)
+    invariant trace.has_limits_for(history, done)
 
     proof paths_step(lot, history, done)
+    proof none_is_multiplied(lot, history, done)
     trace.apply(movement)
   }
 

@@ -1,0 +1,67 @@
+// What may really have happened to a lot. It's for claims alone.
+part of tracing
+
+// `carried` has the grams of the lot that each movement really took, which nobody knows.
+spec data Reality { lot: Code, history: List<Movement>, carried: List<Int> }
+
+// No movement carried more of the lot than it weighed, or than its bin had. It may have carried
+// less, as when a draw was weighed too high and some stayed behind.
+spec fn Reality.is_possible(self) -> Bool {
+  @carried.size == @history.size and every index in 0..@history.size { @is_possible_at(index) }
+}
+
+spec fn Reality.is_possible_at(self, index: Int) -> Bool {
+  grams = @carried_by(index)
+  0 <= index < @history.size and grams >= 0 and match @history[index] {
+    :pour(pour) => grams <= if pour.lot == @lot { pour.grams } else { 0 }
+    :draw(draw) => grams <= draw.grams and grams <= @in_bin(index, draw.bin)
+    :transfer(transfer) => grams <= transfer.grams and grams <= @in_bin(index, transfer.from)
+    :cleanout(_) => true
+  }
+}
+
+spec fn Reality.explains(self, lot: Code, history: [Movement]) -> Bool {
+  @lot == lot and @history == history and @is_possible()
+}
+
+// The lot's pours were as heavy as recorded, and no bin had more of it than its balance.
+spec fn Reality.fits_the_books(self) -> Bool {
+  every index in 0..@history.size {
+    @carried_by(index) >= grams_poured(@lot, @history[index])
+      and every bin: Code { @in_bin(index + 1, bin) <= balance(@history, index + 1, bin) }
+  }
+}
+
+spec fn Reality.carried_by(self, index: Int) -> Int { @carried.get(index) else 0 }
+
+// The grams of the lot in a bin after the first `count` movements.
+spec fn Reality.in_bin(self, count: Int, bin: Code) -> Int {
+  if count <= 0 or count > @history.size or cleans(@history[count - 1], bin) { return 0 }
+  (movement, grams) = (@history[count - 1], @carried_by(count - 1))
+  @in_bin(count - 1, bin)
+    + if fills(movement, bin) { grams } else if takes_from(movement, bin) { -grams } else { 0 }
+}
+
+spec fn Reality.in_batch(self, count: Int, batch: Code) -> Int {
+  if count <= 0 or count > @history.size { return 0 }
+  is_for_batch = @history[count - 1] is :draw(draw) and draw.batch == batch
+  @in_batch(count - 1, batch) + if is_for_batch { @carried_by(count - 1) } else { 0 }
+}
+
+spec fn takes_from(movement: Movement, bin: Code) -> Bool {
+  (movement is :draw(draw) and draw.bin == bin)
+    or (movement is :transfer(transfer) and transfer.from == bin)
+}
+
+spec fn balance(history: [Movement], count: Int, bin: Code) -> Int {
+  if count <= 0 or count > history.size { return 0 }
+  before = balance(history, count - 1, bin)
+  match history[count - 1] {
+    :pour(pour) if pour.bin == bin => before + pour.grams
+    :transfer(transfer) if transfer.to == bin => before + transfer.grams
+    :transfer(transfer) if transfer.from == bin => max(before - transfer.grams, 0)
+    :draw(draw) if draw.bin == bin => max(before - draw.grams, 0)
+    :cleanout(cleanout) if cleanout.bin == bin => 0
+    else => before
+  }
+}

@@ -1,0 +1,177 @@
+// The lemmas behind the claims on `follow`.
+part of tracing
+
+// ## What a trace knows after the first `count` movements
+
+spec fn Trace.has_weights_of(self, history: [Movement], count: Int) -> Bool {
+  0 <= count <= history.size
+    and @poured == history[..count].sum(movement => grams_poured(@lot, movement))
+    and (every bin: Code { @bin(bin).grams == balance(history, count, bin) })
+    and every batch: Code {
+      @batch(batch).grams == history[..count].sum(movement => grams_drawn(batch, movement))
+    }
+}
+
+spec fn Trace.has_paths_of(self, history: [Movement], count: Int) -> Bool {
+  (every bin: Code {
+    (@bin(bin).at_most > 0) == reaches_bin(@lot, history, count, bin)
+  })
+    and every batch: Code {
+      (@batch(batch).at_most > 0) == reaches_batch(@lot, history, count, batch)
+    }
+}
+
+spec fn Trace.has_limits_for(self, history: [Movement], count: Int) -> Bool {
+  every real: Reality {
+    if real.explains(@lot, history) {
+      real.is_under(count, self) and if real.fits_the_books() { real.is_over(count, self) }
+    }
+  }
+}
+
+spec fn Reality.is_under(self, count: Int, trace: Trace) -> Bool {
+  (every bin: Code { @in_bin(count, bin) <= trace.bin(bin).at_most })
+    and every batch: Code { @in_batch(count, batch) <= trace.batch(batch).at_most }
+}
+
+spec fn Reality.is_over(self, count: Int, trace: Trace) -> Bool {
+  (every bin: Code { @in_bin(count, bin) >= trace.bin(bin).at_least })
+    and every batch: Code { @in_batch(count, batch) >= trace.batch(batch).at_least }
+}
+
+// ## Paths
+
+proof fn paths_step(lot: Code, history: [Movement], done: Int) {
+  require 0 <= done < history.size
+
+  claim every bin: Code {
+    reaches_bin(lot, history, done + 1, bin)
+      == ((reaches_bin(lot, history, done, bin) and not cleans(history[done], bin))
+        or (fills(history[done], bin) and is_on_path(lot, history, done)))
+  }
+
+  claim every batch: Code {
+    reaches_batch(lot, history, done + 1, batch)
+      == (reaches_batch(lot, history, done, batch)
+        or (history[done] is :draw(draw)
+          and draw.batch == batch
+          and is_on_path(lot, history, done)))
+  }
+}
+
+// ## The lot isn't multiplied
+
+spec fn Reality.in_bins(self, count: Int, bins: [Code]) -> Int {
+  bins.sum(bin => @in_bin(count, bin))
+}
+
+spec fn Reality.poured(self, count: Int) -> Int {
+  if count <= 0 or count > @history.size { return 0 }
+  @history[..count].sum(movement => grams_poured(@lot, movement))
+}
+
+spec fn has_no_repeat(bins: [Code]) -> Bool {
+  every i in 0..bins.size {
+    every j in 0..i { bins[i] != bins[j] }
+  }
+}
+
+proof fn never_negative(real: Reality, count: Int, bin: Code) {
+  require real.is_possible()
+  claim real.in_bin(count, bin) >= 0
+
+  if count > 0 { never_negative(real, count - 1, bin) }
+}
+
+// One movement adds to one bin at most, and takes as much from its source.
+proof fn one_movement(real: Reality, index: Int, bins: [Code]) {
+  require real.is_possible(), 0 <= index < real.history.size, has_no_repeat(bins)
+
+  claim real.in_bins(index + 1, bins)
+    <= real.in_bins(index, bins)
+      + (if any bin in bins { fills(real.history[index], bin) } {
+        real.carried_by(index)
+      } else {
+        0
+      })
+      - (if any bin in bins { takes_from(real.history[index], bin) } {
+        real.carried_by(index)
+      } else {
+        0
+      })
+
+  if bins.last() is some(last) {
+    never_negative(real, index, last)
+    one_movement(real, index, bins[..bins.size - 1])
+  }
+}
+
+// Any bins and a batch together have no more of the lot than has been poured.
+proof fn conserved(real: Reality, count: Int, bins: [Code], batch: Code) {
+  require real.is_possible(), 0 <= count <= real.history.size, has_no_repeat(bins)
+  claim real.in_bins(count, bins) + real.in_batch(count, batch) <= real.poured(count)
+
+  if count > 0 {
+    one_movement(real, count - 1, bins)
+    conserved(real, count - 1, bins, batch)
+    match real.history[count - 1] {
+      :draw(draw) => if not bins.has(draw.bin) {
+        conserved(real, count - 1, bins + [draw.bin], batch)
+      }
+      :transfer(transfer) => if not bins.has(transfer.from) {
+        conserved(real, count - 1, bins + [transfer.from], batch)
+      }
+      else => {}
+    }
+  }
+}
+
+proof fn no_more_than_poured(real: Reality, count: Int) {
+  require real.is_possible(), 0 <= count <= real.history.size
+  claim every bin: Code { 0 <= real.in_bin(count, bin) <= real.poured(count) } by {
+    never_negative(real, count, bin)
+    conserved(real, count, [bin], bin)
+    batch_never_negative(real, count, bin)
+  }
+
+  claim every batch: Code { real.in_batch(count, batch) <= real.poured(count) } by {
+    conserved(real, count, [], batch)
+  }
+}
+
+proof fn batch_never_negative(real: Reality, count: Int, batch: Code) {
+  require real.is_possible()
+  claim real.in_batch(count, batch) >= 0
+}
+
+proof fn none_is_multiplied(lot: Code, history: [Movement], done: Int) {
+  require 0 <= done < history.size
+
+  claim every real: Reality {
+    if real.explains(lot, history) {
+      every code: Code {
+        real.in_bin(done, code) >= 0
+          and 0 <= real.in_bin(done + 1, code) <= real.poured(done + 1)
+          and real.in_batch(done + 1, code) <= real.poured(done + 1)
+      }
+    }
+  } by {
+    no_more_than_poured(real, done)
+    no_more_than_poured(real, done + 1)
+  }
+}
+
+// ## The claims aren't empty
+
+// A bin's books may say that all of the lot has gone, while some stays for the next draw.
+pub proof fn some_can_stay_behind(real: Reality) {
+  require real.history == [
+    :pour(Pour { lot: real.lot, bin: "A", grams: 100 }),
+    :draw(Draw { bin: "A", batch: "X", grams: 100 }),
+    :draw(Draw { bin: "A", batch: "Y", grams: 50 }),
+  ]
+  require real.carried == [100, 90, 10] or real.carried == [100, 100, 0]
+
+  claim real.is_possible() and real.in_batch(3, "Y") == real.carried[2]
+  claim if real.carried[2] == 0 { real.fits_the_books() }
+}
