@@ -25,6 +25,22 @@ pub data MarkedBatch is Json { batch: Code, product: Text, finding: Flat<Finding
 
 // A batch with no draws is left out. Its records may be still to come, so it isn't called clear.
 pub fn mark_batches(trace: Trace, batches: [Batch]) -> List<MarkedBatch> {
+  claim every marked in result {
+    traced = trace.batch(marked.batch)
+    marked.finding.value == Finding {
+      status: traced.status(),
+      grams: traced.grams,
+      at_least_grams: traced.at_least,
+      at_most_grams: traced.at_most,
+    }
+  }
+
+  claim every batch in batches {
+    if trace.batch(batch.code).grams > 0 {
+      any marked in result { marked.batch == batch.code }
+    }
+  }
+
   batches.filter(batch => trace.batch(batch.code).grams > 0).map(batch => MarkedBatch {
     batch: batch.code,
     product: batch.product,
@@ -113,6 +129,9 @@ pub fn affected_customers(trace: Trace, shipments: [Shipment]) -> List<AffectedC
 }
 
 fn mark_shipment(trace: Trace, shipment: Shipment) -> MarkedShipment {
+  // All of the lot that its batch may have could be in this one shipment, if it fits.
+  claim result.at_most_grams == min(shipment.grams, trace.batch(shipment.batch).at_most)
+
   batch = trace.batch(shipment.batch)
   MarkedShipment {
     id: shipment.id,
@@ -128,6 +147,8 @@ fn mark_shipment(trace: Trace, shipment: Shipment) -> MarkedShipment {
 // Shipments of one batch share its limit, and all of them share the lot. So the limit here can be
 // less than the sum of theirs.
 pub fn quantities(trace: Trace, sent: [Shipment]) -> Quantities {
+  claim result.at_most_grams <= trace.poured
+
   var grams_by_batch = Map<Code, Int>(), received = Portion {}
   for shipment in sent {
     grams_by_batch.get_or_insert(shipment.batch, 0) += shipment.grams
