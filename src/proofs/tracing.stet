@@ -131,17 +131,9 @@ proof fn no_more_than_poured(real: Reality, count: Int) {
   claim every bin: Code { 0 <= real.in_bin(count, bin) <= real.poured(count) } by {
     never_negative(real, count, bin)
     conserved(real, count, [bin], bin)
-    batch_never_negative(real, count, bin)
   }
 
-  claim every batch: Code { real.in_batch(count, batch) <= real.poured(count) } by {
-    conserved(real, count, [], batch)
-  }
-}
-
-proof fn batch_never_negative(real: Reality, count: Int, batch: Code) {
-  require real.is_possible()
-  claim real.in_batch(count, batch) >= 0
+  claim every batch: Code { real.in_batch(count, batch) <= real.poured(count) }
 }
 
 proof fn none_is_multiplied(lot: Code, history: [Movement], done: Int) {
@@ -156,7 +148,6 @@ proof fn none_is_multiplied(lot: Code, history: [Movement], done: Int) {
       }
     }
   } by {
-    no_more_than_poured(real, done)
     no_more_than_poured(real, done + 1)
   }
 }
