@@ -24,3 +24,23 @@
 5. A batch is called certainly affected only if it can't have missed the lot.
 6. Trying an extra cleanout never widens the recall, and changes no record.
 7. A movement or a shipment that was accepted is never lost, rewritten or counted twice.
+
+## Other rules
+- One database is one plant. Any operator can read all of its movements and shipments.
+- A code has 1 to 64 capitals, digits, `-`, `_` or `.`, and starts with a capital or a digit. A
+  lot's code is unique across suppliers. A name has up to 200 characters, and a reason 2,000.
+- One weight is 1 g to 1,000 tonnes.
+- A bin starts clean and empty. Record what's already in it as a pour.
+- A movement can be entered at any later time, but not dated over 5 minutes ahead of the server.
+- A draw or a transfer of more than a bin's balance is accepted, and leaves a balance of zero. The
+  excess counts toward upper limits, and not toward lower ones.
+- A batch with no draws is in no report, and so isn't called clear.
+- A delivery note has each batch once. A shipment's date is shown, and affects no result.
+- A shipment counts toward its customer's certainly affected grams if its batch is certainly
+  affected, even though those particular jars may have none of the lot.
+- A withdrawal can't be undone, and blocks nothing: later pours and shipments are still recorded,
+  and show in the next report. No report is stored. One for a lot that isn't withdrawn is 404.
+- An extra cleanout goes just after any movement at the same time. It discards the bin's balance,
+  and later draws keep their weights, with any shortfall made up from other material.
+- A draw can't be voided if its batch's shipments need it, but it can be replaced. Voiding a record
+  a second time is 404.
