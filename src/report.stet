@@ -119,6 +119,25 @@ pub data AffectedCustomer is Json {
 
 // Those who were sent any of a batch that isn't clear, with just those shipments.
 pub fn affected_customers(trace: Trace, shipments: [Shipment]) -> List<AffectedCustomer> {
+  // Nobody is left out, and nobody is listed twice.
+  claim every shipment in shipments {
+    if trace.batch(shipment.batch).status() != :clear {
+      any listed in result { listed.customer == shipment.customer }
+    }
+  }
+
+  claim every i in 0..result.size {
+    every j in 0..i { result[i].customer != result[j].customer }
+  }
+
+  // Each has their own shipments, once each, and no others.
+  claim every listed in result {
+    owed = to_return(trace, shipments, listed.customer)
+    listed.shipments.size == owed.size > 0
+      and listed.name == owed[0].customer_name
+      and every index, shipment in owed { listed.shipments[index].shows(shipment, trace) }
+  }
+
   affected = shipments.filter(shipment => trace.batch(shipment.batch).status() != :clear)
   affected.group_by(shipment => shipment.customer).map((customer, sent) => AffectedCustomer {
     customer,
@@ -126,6 +145,20 @@ pub fn affected_customers(trace: Trace, shipments: [Shipment]) -> List<AffectedC
     quantities: Flat(quantities(trace, sent)),
     shipments: sent.map(shipment => mark_shipment(trace, shipment)),
   })
+}
+
+// What a customer was sent of batches that aren't clear.
+spec fn to_return(trace: Trace, shipments: [Shipment], customer: Code) -> [Shipment] {
+  shipments
+    .filter(shipment => trace.batch(shipment.batch).status() != :clear)
+    .filter(shipment => shipment.customer == customer)
+}
+
+spec fn MarkedShipment.shows(self, shipment: Shipment, trace: Trace) -> Bool {
+  (@id, @note, @shipped_on) == (shipment.id, shipment.note, shipment.shipped_on)
+    and (@batch, @grams) == (shipment.batch, shipment.grams)
+    and @batch_status == trace.batch(shipment.batch).status()
+    and @at_most_grams == min(shipment.grams, trace.batch(shipment.batch).at_most)
 }
 
 fn mark_shipment(trace: Trace, shipment: Shipment) -> MarkedShipment {
