@@ -1,4 +1,6 @@
 // What a trace means for the finished batches.
+part returns
+
 import format { Flat }
 import json { Json }
 import sql { Row }
@@ -138,6 +140,10 @@ pub fn affected_customers(trace: Trace, shipments: [Shipment]) -> List<AffectedC
       and every index, shipment in owed { listed.shipments[index].shows(shipment, trace) }
   }
 
+  claim every listed in result {
+    listed.quantities.value.are_for(to_return(trace, shipments, listed.customer), trace)
+  }
+
   affected = shipments.filter(shipment => trace.batch(shipment.batch).status() != :clear)
   affected.group_by(shipment => shipment.customer).map((customer, sent) => AffectedCustomer {
     customer,
@@ -145,20 +151,6 @@ pub fn affected_customers(trace: Trace, shipments: [Shipment]) -> List<AffectedC
     quantities: Flat(quantities(trace, sent)),
     shipments: sent.map(shipment => mark_shipment(trace, shipment)),
   })
-}
-
-// What a customer was sent of batches that aren't clear.
-spec fn to_return(trace: Trace, shipments: [Shipment], customer: Code) -> [Shipment] {
-  shipments
-    .filter(shipment => trace.batch(shipment.batch).status() != :clear)
-    .filter(shipment => shipment.customer == customer)
-}
-
-spec fn MarkedShipment.shows(self, shipment: Shipment, trace: Trace) -> Bool {
-  (@id, @note, @shipped_on) == (shipment.id, shipment.note, shipment.shipped_on)
-    and (@batch, @grams) == (shipment.batch, shipment.grams)
-    and @batch_status == trace.batch(shipment.batch).status()
-    and @at_most_grams == min(shipment.grams, trace.batch(shipment.batch).at_most)
 }
 
 fn mark_shipment(trace: Trace, shipment: Shipment) -> MarkedShipment {
@@ -181,13 +173,23 @@ fn mark_shipment(trace: Trace, shipment: Shipment) -> MarkedShipment {
 // less than the sum of theirs.
 pub fn quantities(trace: Trace, sent: [Shipment]) -> Quantities {
   claim result.at_most_grams <= trace.poured
+  claim result.are_for(sent, trace)
 
   var grams_by_batch = Map<Code, Int>(), received = Portion {}
-  for shipment in sent {
+  for done, shipment in sent {
+    invariant grams_by_batch.entry_list().map(entry => entry.key) == batches_in(sent[..done])
+    invariant every batch: Code {
+      (grams_by_batch.get(batch) else 0) == grams_of(batch, sent[..done])
+    }
+
     grams_by_batch.get_or_insert(shipment.batch, 0) += shipment.grams
   }
 
   for batch, grams in grams_by_batch {
+    invariant received.at_most == min(trace.poured, grams_by_batch.entry_list().sum(entry => {
+      if _rest.has(entry.key) { 0 } else { min(trace.batch(entry.key).at_most, entry.value) }
+    }))
+
     received = received.plus(trace.batch(batch).part(grams), trace.poured)
   }
 
