@@ -2,7 +2,7 @@
 part of tracing
 
 // `carried` has the grams of the lot that each movement really took, which nobody knows.
-spec data Reality { lot: Code, history: List<Movement>, carried: List<Int> }
+pub spec data Reality { lot: Code, history: List<Movement>, carried: List<Int> }
 
 // No movement carried more of the lot than it weighed, or than its bin had. It may have carried
 // less, as when a draw was weighed too high and some stayed behind.
@@ -20,7 +20,7 @@ spec fn Reality.is_possible_at(self, index: Int) -> Bool {
   }
 }
 
-spec fn Reality.explains(self, lot: Code, history: [Movement]) -> Bool {
+pub spec fn Reality.explains(self, lot: Code, history: [Movement]) -> Bool {
   @lot == lot and @history == history and @is_possible()
 }
 
@@ -42,10 +42,20 @@ spec fn Reality.in_bin(self, count: Int, bin: Code) -> Int {
     + if fills(movement, bin) { grams } else if takes_from(movement, bin) { -grams } else { 0 }
 }
 
-spec fn Reality.in_batch(self, count: Int, batch: Code) -> Int {
+pub spec fn Reality.in_batch(self, count: Int, batch: Code) -> Int {
   if count <= 0 or count > @history.size { return 0 }
   is_for_batch = @history[count - 1] is :draw(draw) and draw.batch == batch
   @in_batch(count - 1, batch) + if is_for_batch { @carried_by(count - 1) } else { 0 }
+}
+
+pub spec fn Reality.in_batches(self, count: Int, batches: [Code]) -> Int {
+  batches.sum(batch => @in_batch(count, batch))
+}
+
+pub spec fn has_no_repeat(codes: [Code]) -> Bool {
+  every i in 0..codes.size {
+    every j in 0..i { codes[i] != codes[j] }
+  }
 }
 
 spec fn takes_from(movement: Movement, bin: Code) -> Bool {

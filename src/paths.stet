@@ -39,7 +39,7 @@ spec fn reaches_batch(lot: Code, history: [Movement], count: Int, batch: Code) -
   }
 }
 
-spec fn grams_poured(lot: Code, movement: Movement) -> Int {
+pub spec fn grams_poured(lot: Code, movement: Movement) -> Int {
   if movement is :pour(pour) and pour.lot == lot { pour.grams } else { 0 }
 }
 

@@ -1,12 +1,13 @@
 // What a trace means for the finished batches.
-part returns
+part returns, proofs/report
 
 import format { Flat }
 import json { Json }
 import sql { Row }
 import time { Date }
+import ./movement { Movement }
 import ./terms { Code, Grams }
-import ./tracing { Portion, Status, Trace }
+import ./tracing { Portion, Reality, Status, Trace }
 
 // Some finished product, and how many of its grams may be from the lot.
 pub data Finding is Json { status: Status, grams: Int, at_least_grams: Int, at_most_grams: Int }
@@ -142,6 +143,18 @@ pub fn affected_customers(trace: Trace, shipments: [Shipment]) -> List<AffectedC
 
   claim every listed in result {
     listed.quantities.value.are_for(to_return(trace, shipments, listed.customer), trace)
+  }
+
+  // Nobody has more of the lot than they're told.
+  claim every real: Reality {
+    every packing: Packing {
+      if bounds(trace, real) and packing.fits(real, shipments) {
+        packing.is_within(result, shipments)
+      }
+    }
+  } by {
+    shipments_are_under(real, packing, trace, shipments)
+    customers_are_under(real, packing, trace, shipments)
   }
 
   affected = shipments.filter(shipment => trace.batch(shipment.batch).status() != :clear)

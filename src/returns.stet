@@ -44,3 +44,61 @@ spec fn batches_in(sent: [Shipment]) -> [Code] {
   earlier = batches_in(sent[..sent.size - 1])
   if earlier.has(last.batch) { earlier } else { earlier + [last.batch] }
 }
+
+// ## What customers really have
+
+// The grams of the lot that really went into each shipment, by its id.
+pub spec data Packing { grams_by_id: Map<Int, Int> }
+
+spec fn Packing.in_shipment(self, id: Int) -> Int { @grams_by_id.get(id) else 0 }
+
+spec fn Packing.in_all(self, sent: [Shipment]) -> Int {
+  sent.sum(shipment => @in_shipment(shipment.id))
+}
+
+spec fn Packing.from_batch(self, batch: Code, sent: [Shipment]) -> Int {
+  sent.sum(shipment => if shipment.batch == batch { @in_shipment(shipment.id) } else { 0 })
+}
+
+// No shipment has more of the lot than it weighs, and a batch's have no more than it had.
+spec fn Packing.fits(self, real: Reality, shipments: [Shipment]) -> Bool {
+  every shipment in shipments {
+    0 <= @in_shipment(shipment.id) <= shipment.grams
+      and @from_batch(shipment.batch, shipments) <= real.in_batch(real.history.size, shipment.batch)
+  }
+}
+
+// What the claims on `follow` say of its trace.
+spec fn bounds(trace: Trace, real: Reality) -> Bool {
+  real.explains(real.lot, real.history)
+    and trace.poured == real.history.sum(movement => tracing.grams_poured(real.lot, movement))
+    and every batch: Code {
+      real.in_batch(real.history.size, batch) <= trace.batch(batch).at_most
+    }
+}
+
+// Each shipment and each customer is within their limit, and whoever isn't listed has none.
+spec fn Packing.is_within(self, customers: [AffectedCustomer], shipments: [Shipment]) -> Bool {
+  (every listed in customers {
+    @in_all(shipments.filter(shipment => shipment.customer == listed.customer))
+        <= listed.quantities.value.at_most_grams
+      and every marked in listed.shipments { @in_shipment(marked.id) <= marked.at_most_grams }
+  })
+    and every shipment in shipments {
+      @in_shipment(shipment.id) == 0
+        or any listed in customers { listed.customer == shipment.customer }
+    }
+}
+
+// However the bins mixed and the batches were packed, nobody has more of the lot than they're told.
+pub proof fn nobody_has_more_than_their_limit(
+  lot: Code,
+  history: [Movement],
+  shipments: [Shipment],
+  real: Reality,
+  packing: Packing,
+) {
+  require real.explains(lot, history), packing.fits(real, shipments)
+
+  claim packing.is_within(affected_customers(tracing.follow(lot, history), shipments), shipments)
+}

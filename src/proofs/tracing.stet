@@ -70,12 +70,6 @@ spec fn Reality.poured(self, count: Int) -> Int {
   @history[..count].sum(movement => grams_poured(@lot, movement))
 }
 
-spec fn has_no_repeat(bins: [Code]) -> Bool {
-  every i in 0..bins.size {
-    every j in 0..i { bins[i] != bins[j] }
-  }
-}
-
 proof fn never_negative(real: Reality, count: Int, bin: Code) {
   require real.is_possible()
   claim real.in_bin(count, bin) >= 0
@@ -106,20 +100,33 @@ proof fn one_movement(real: Reality, index: Int, bins: [Code]) {
   }
 }
 
-// Any bins and a batch together have no more of the lot than has been poured.
-proof fn conserved(real: Reality, count: Int, bins: [Code], batch: Code) {
-  require real.is_possible(), 0 <= count <= real.history.size, has_no_repeat(bins)
-  claim real.in_bins(count, bins) + real.in_batch(count, batch) <= real.poured(count)
+// One draw adds to one batch.
+proof fn one_draw(real: Reality, index: Int, batches: [Code]) {
+  require 0 <= index < real.history.size, has_no_repeat(batches)
+
+  spec is_for_them = real.history[index] is :draw(draw) and batches.has(draw.batch)
+  claim real.in_batches(index + 1, batches)
+    == real.in_batches(index, batches) + if is_for_them { real.carried_by(index) } else { 0 }
+
+  if batches.size > 0 { one_draw(real, index, batches[..batches.size - 1]) }
+}
+
+// Any bins and batches together have no more of the lot than has been poured.
+proof fn conserved(real: Reality, count: Int, bins: [Code], batches: [Code]) {
+  require real.is_possible(), 0 <= count <= real.history.size
+  require has_no_repeat(bins), has_no_repeat(batches)
+  claim real.in_bins(count, bins) + real.in_batches(count, batches) <= real.poured(count)
 
   if count > 0 {
     one_movement(real, count - 1, bins)
-    conserved(real, count - 1, bins, batch)
+    one_draw(real, count - 1, batches)
+    conserved(real, count - 1, bins, batches)
     match real.history[count - 1] {
       :draw(draw) => if not bins.has(draw.bin) {
-        conserved(real, count - 1, bins + [draw.bin], batch)
+        conserved(real, count - 1, bins + [draw.bin], batches)
       }
       :transfer(transfer) => if not bins.has(transfer.from) {
-        conserved(real, count - 1, bins + [transfer.from], batch)
+        conserved(real, count - 1, bins + [transfer.from], batches)
       }
       else => {}
     }
@@ -130,10 +137,12 @@ proof fn no_more_than_poured(real: Reality, count: Int) {
   require real.is_possible(), 0 <= count <= real.history.size
   claim every bin: Code { 0 <= real.in_bin(count, bin) <= real.poured(count) } by {
     never_negative(real, count, bin)
-    conserved(real, count, [bin], bin)
+    conserved(real, count, [bin], [])
   }
 
-  claim every batch: Code { real.in_batch(count, batch) <= real.poured(count) }
+  claim every batch: Code { real.in_batch(count, batch) <= real.poured(count) } by {
+    conserved(real, count, [], [batch])
+  }
 }
 
 proof fn none_is_multiplied(lot: Code, history: [Movement], done: Int) {
@@ -150,6 +159,15 @@ proof fn none_is_multiplied(lot: Code, history: [Movement], done: Int) {
   } by {
     no_more_than_poured(real, done + 1)
   }
+}
+
+// For the proof of a customer's limit, which may span several batches.
+pub proof fn batches_share_the_lot(lot: Code, history: [Movement], real: Reality, batches: [Code]) {
+  require real.explains(lot, history), has_no_repeat(batches)
+  claim real.in_batches(history.size, batches)
+    <= history.sum(movement => grams_poured(lot, movement))
+
+  conserved(real, history.size, [], batches)
 }
 
 // ## The claims aren't empty

@@ -1,0 +1,93 @@
+// The lemmas behind the claims on customers' limits.
+part of report
+
+proof fn batches_are_complete(sent: [Shipment]) {
+  claim tracing.has_no_repeat(batches_in(sent))
+  claim every shipment in sent { batches_in(sent).has(shipment.batch) }
+  claim every batch in batches_in(sent) {
+    any shipment in sent { shipment.batch == batch }
+  }
+
+  if sent.size > 0 { batches_are_complete(sent[..sent.size - 1]) }
+}
+
+// A shipment counts under its own batch, and no other.
+proof fn one_shipment(packing: Packing, sent: [Shipment], batches: [Code]) {
+  require sent.size > 0, tracing.has_no_repeat(batches)
+
+  spec last = sent[sent.size - 1]
+  claim batches.sum(batch => packing.from_batch(batch, sent))
+    == batches.sum(batch => packing.from_batch(batch, sent[..sent.size - 1]))
+      + if batches.has(last.batch) { packing.in_shipment(last.id) } else { 0 }
+
+  if batches.size > 0 { one_shipment(packing, sent, batches[..batches.size - 1]) }
+}
+
+proof fn adds_up_by_batch(packing: Packing, sent: [Shipment], batches: [Code]) {
+  require tracing.has_no_repeat(batches), every shipment in sent { batches.has(shipment.batch) }
+  claim packing.in_all(sent) == batches.sum(batch => packing.from_batch(batch, sent))
+
+  if sent.size > 0 {
+    one_shipment(packing, sent, batches)
+    adds_up_by_batch(packing, sent[..sent.size - 1], batches)
+  }
+}
+
+proof fn shipments_are_under(real: Reality, packing: Packing, trace: Trace, shipments: [Shipment]) {
+  require bounds(trace, real), packing.fits(real, shipments)
+
+  claim every shipment in shipments {
+    packing.in_shipment(shipment.id) <= trace.batch(shipment.batch).at_most
+  } by {
+    prove packing.in_shipment(shipment.id) <= packing.from_batch(shipment.batch, shipments)
+  }
+}
+
+proof fn some_still_fit(
+  real: Reality,
+  packing: Packing,
+  trace: Trace,
+  shipments: [Shipment],
+  customer: Code,
+) {
+  require packing.fits(real, shipments)
+
+  spec owed = to_return(trace, shipments, customer)
+  claim packing.fits(real, owed)
+
+  prove every batch: Code {
+    packing.from_batch(batch, owed) <= packing.from_batch(batch, shipments)
+  }
+}
+
+proof fn all_are_under(real: Reality, packing: Packing, trace: Trace, sent: [Shipment]) {
+  require bounds(trace, real), packing.fits(real, sent)
+  claim packing.in_all(sent) <= min(trace.poured, sum_of_limits(batches_in(sent), sent, trace))
+
+  spec batches = batches_in(sent)
+  batches_are_complete(sent)
+  adds_up_by_batch(packing, sent, batches)
+  tracing.batches_share_the_lot(real.lot, real.history, real, batches)
+  prove every batch in batches {
+    packing.from_batch(batch, sent) <= real.in_batch(real.history.size, batch)
+  }
+
+  prove every batch in batches { packing.from_batch(batch, sent) <= grams_of(batch, sent) }
+  prove packing.in_all(sent) <= real.in_batches(real.history.size, batches)
+}
+
+proof fn customers_are_under(real: Reality, packing: Packing, trace: Trace, shipments: [Shipment]) {
+  require bounds(trace, real), packing.fits(real, shipments)
+
+  claim every customer: Code {
+    owed = to_return(trace, shipments, customer)
+    packing.in_all(shipments.filter(shipment => shipment.customer == customer))
+      <= min(trace.poured, sum_of_limits(batches_in(owed), owed, trace))
+  } by {
+    shipments_are_under(real, packing, trace, shipments)
+    some_still_fit(real, packing, trace, shipments, customer)
+    all_are_under(real, packing, trace, to_return(trace, shipments, customer))
+    prove packing.in_all(shipments.filter(shipment => shipment.customer == customer))
+      == packing.in_all(to_return(trace, shipments, customer))
+  }
+}
