@@ -1,5 +1,7 @@
-// Short ways for tests to write movements.
+// Short ways for tests to write movements and shipments.
+import time { Date }
 import ./movement { Cleanout, Draw, Movement, Pour, Transfer }
+import ./report { Shipment }
 import ./terms { Code, Grams }
 
 pub fn pour(lot: Code, bin: Code, grams: Grams) -> Movement { :pour(Pour { lot, bin, grams }) }
@@ -11,3 +13,8 @@ pub fn transfer(from: Code, to: Code, grams: Grams) -> Movement {
 }
 
 pub fn cleanout(bin: Code) -> Movement { :cleanout(Cleanout { bin }) }
+
+pub fn shipment(customer: Code, batch: Code, grams: Grams, id: Int = 1) -> Shipment {
+  shipped_on = Date.of(2027, 3, 1) else panic("that's a date")
+  Shipment { id, note: "N", customer, customer_name: customer, batch, grams, shipped_on }
+}

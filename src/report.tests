@@ -1,9 +1,5 @@
-import ./fixtures { draw, pour }
-
-fn shipment(customer: Code, batch: Code, grams: Grams) -> Shipment {
-  shipped_on = Date.of(2027, 3, 1) else panic("that's a date")
-  Shipment { id: 1, note: "N", customer, customer_name: customer, batch, grams, shipped_on }
-}
+import ./fixtures { draw, pour, shipment }
+import ./plant { Action, Buyer, Plant }
 
 // Of the 25 g of lot L, 10 g may be in X, 20 g in Y, and 15 g surely are in Z. W is clear.
 fn traced() -> Trace {
@@ -31,7 +27,6 @@ test "a customer's limit counts each batch once, and the lot once" {
     == 25
 }
 
-type Buyer = deli | mart
 type Made = w | x | y | z
 type Few = Int where 1 <= it <= 15
 
@@ -56,6 +51,32 @@ test "a customer is listed with just what they were sent of batches that aren't 
         certainly_affected_grams: z,
         possibly_affected_grams: x + y,
         at_most_grams: min(min(x, 10) + min(y, 20) + min(z, 15), 25),
+      }
+    }
+  }
+}
+
+// ## Against a plant where every gram is known
+
+test "what a customer really has is listed, and is within their limits" (actions: List<Action>) {
+  var plant = Plant()
+  for action in actions {
+    plant.apply(action)
+    listed = affected_customers(tracing.follow("L", plant.history), plant.shipments)
+    for buyer in Buyer.all {
+      sent = plant.shipments.filter(each => each.customer == buyer.code())
+      received = sent.sum(each => plant.lot_in_shipment(each.id))
+      customer = listed.first_where(entry => entry.customer == buyer.code()) else {
+        expect received == 0
+        continue
+      }
+
+      told = customer.quantities.value
+      expect received <= told.at_most_grams
+      expect 0 < told.at_most_grams <= told.certainly_affected_grams + told.possibly_affected_grams
+      expect customer.shipments.sum(marked => plant.lot_in_shipment(marked.id)) == received
+      for marked in customer.shipments {
+        expect plant.lot_in_shipment(marked.id) <= marked.at_most_grams <= marked.grams
       }
     }
   }

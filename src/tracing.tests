@@ -1,5 +1,5 @@
-import sim
 import ./fixtures { cleanout, draw, pour, transfer }
+import ./plant { Action, Made, Plant }
 
 // What's known of lot L in batch X.
 fn batch_x(history: [Movement]) -> (Status, Int, Int) {
@@ -46,51 +46,15 @@ test "going round in circles doesn't multiply the lot" {
 
 // ## Against a plant where every gram is known
 
-type Bin = a | b | c
-type Few = Int where 1 <= it <= 6
-
-type Action =
-  | add(is_suspect: Bool, Bin, Few)
-  | fill_batch(Bin, is_x: Bool, Few)
-  | move(Bin, Bin, Few)
-  | clean(Bin)
-
-// Each item is a gram, and is true if that's from lot L.
-type Grains = List<Bool>
-
-// Takes any grams at all. If the bin runs out, the rest come from a pour that nobody recorded.
-fn scoop(edit bin: Grains, grams: Int) -> Grains {
-  List.filled_by(grams, _ => not bin.is_empty() and bin.swap_remove(Sim.below(bin.size)))
-}
-
-fn Bin.code(self) -> Code { @name.upper_ascii() }
-
 test "what a batch really has is within its limits" (actions: List<Action>) {
-  var bins = List.filled(3, Grains()), (x, y) = (Grains(), Grains()), history = List<Movement>()
+  var plant = Plant()
   for action in actions {
-    match action {
-      :add(is_suspect, bin, grams) => {
-        bins[Int(bin)].grow_by(grams, is_suspect)
-        history.push(pour(if is_suspect { "L" } else { "M" }, bin.code(), grams))
-      }
-      :fill_batch(bin, is_x, grams) => {
-        edit batch = if is_x { x } else { y }
-        batch.append(scoop(edit bins[Int(bin)], grams))
-        history.push(draw(bin.code(), if is_x { "X" } else { "Y" }, grams))
-      }
-      :move(from, to, grams) => if from != to {
-        moved = scoop(edit bins[Int(from)], grams)
-        bins[Int(to)].append(moved)
-        history.push(transfer(from.code(), to.code(), grams))
-      }
-      :clean(bin) => {
-        bins[Int(bin)].clear()
-        history.push(cleanout(bin.code()))
-      }
+    plant.apply(action)
+    trace = follow("L", plant.history)
+    for made in Made.all {
+      batch = trace.batch(made.code())
+      expect batch.at_least <= plant.lot_in_batch(made) <= batch.at_most <= batch.grams
+      expect batch.grams == plant.weight_of(made)
     }
-
-    batch = follow("L", history).batch("X")
-    expect batch.at_least <= x.count(grain => grain) <= batch.at_most <= batch.grams
-    expect batch.grams == x.size
   }
 }
