@@ -23,7 +23,7 @@ spec fn is_on_path(lot: Code, history: [Movement], index: Int) -> Bool {
 }
 
 // Whether a path led into the bin in the first `count` movements, with no cleanout since.
-spec fn reaches_bin(lot: Code, history: [Movement], count: Int, bin: Code) -> Bool {
+pub spec fn reaches_bin(lot: Code, history: [Movement], count: Int, bin: Code) -> Bool {
   decreases (count, 0)
 
   0 <= count <= history.size and any index in 0..count {

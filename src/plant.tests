@@ -74,6 +74,8 @@ fn scoop(edit grains: Grains, grams: Int) -> Grains {
 
 pub fn Plant.weight_of(self, made: Made) -> Int { @batches[Int(made)].size }
 
+pub fn Plant.lot_in_bin(self, bin: Bin) -> Int { @bins[Int(bin)].count(grain => grain) }
+
 pub fn Plant.lot_in_batch(self, made: Made) -> Int { @batches[Int(made)].count(grain => grain) }
 
 pub fn Plant.lot_in_shipment(self, id: Int) -> Int { @shipped[id].count(grain => grain) }

@@ -81,8 +81,16 @@ data Summary is Json {
 }
 
 fn show_summary(manager: Manager, request: http.Request, lot: Code) -> Summary {
+  // A bin is listed from when the lot reaches it until its cleanout, whatever its balance.
+  claim if succeeds {
+    last journal.history returned history and every bin: Code {
+      (any listed in result.suspect_bins { listed.bin == bin })
+        == tracing.reaches_bin(lot, history, history.size, bin)
+    }
+  }
+
   records = db.snapshot(tx => read_records(manager, edit tx, lot))
-  request.compute(() => {
+  summary = request.compute(() => {
     trace = tracing.follow(lot, records.history)
     Summary {
       lot: records.lot,
@@ -92,6 +100,9 @@ fn show_summary(manager: Manager, request: http.Request, lot: Code) -> Summary {
       suspect_bins: report.suspect_bins(trace),
     }
   })
+
+  prove summary.suspect_bins == report.suspect_bins(tracing.follow(lot, records.history))
+  summary
 }
 
 data BatchFilter is http.Query { status: Status? = none }

@@ -77,6 +77,16 @@ pub data SuspectBin is Json { bin: Code, balance_grams: Int, at_most_grams: Int 
 
 // The bins that need a cleanout, in order of their codes.
 pub fn suspect_bins(trace: Trace) -> List<SuspectBin> {
+  claim every bin: Code {
+    (any listed in result { listed.bin == bin }) == (trace.bin(bin).status() != :clear)
+  }
+
+  claim tracing.has_no_repeat(result.map(listed => listed.bin))
+  claim every listed in result {
+    listed.balance_grams == trace.bin(listed.bin).grams
+      and listed.at_most_grams == trace.bin(listed.bin).at_most
+  }
+
   trace.used_bins().sorted().filter(bin => trace.bin(bin).status() != :clear).map(bin => {
     held = trace.bin(bin)
     SuspectBin { bin, balance_grams: held.grams, at_most_grams: held.at_most }

@@ -1,5 +1,5 @@
 import ./fixtures { draw, pour, shipment }
-import ./plant { Action, Buyer, Plant }
+import ./plant { Action, Bin, Buyer, Plant }
 
 // Of the 25 g of lot L, 10 g may be in X, 20 g in Y, and 15 g surely are in Z. W is clear.
 fn traced() -> Trace {
@@ -78,6 +78,22 @@ test "what a customer really has is listed, and is within their limits" (actions
       for marked in customer.shipments {
         expect plant.lot_in_shipment(marked.id) <= marked.at_most_grams <= marked.grams
       }
+    }
+  }
+}
+
+test "a bin that really has some of the lot is listed, until it's cleaned out" (
+  actions: List<Action>,
+) {
+  var plant = Plant()
+  for action in actions {
+    plant.apply(action)
+    listed = suspect_bins(tracing.follow("L", plant.history))
+    expect listed.map(entry => entry.bin).is_sorted()
+    for bin in Bin.all {
+      limit = listed.first_where(entry => entry.bin == bin.code())?.at_most_grams
+      expect plant.lot_in_bin(bin) <= (limit else 0)
+      if action == :clean(bin) { expect limit is none }
     }
   }
 }

@@ -114,7 +114,12 @@ pub fn follow(lot: Code, history: [Movement]) -> Trace {
   trace
 }
 
-pub fn Trace.used_bins(self) -> List<Code> { @bins.keys() }
+pub fn Trace.used_bins(self) -> List<Code> {
+  claim every bin: Code { result.has(bin) or @bin(bin) == Portion {} }
+  claim has_no_repeat(result)
+
+  @bins.keys()
+}
 
 pub fn Trace.bin(self, code: Code) -> Portion { @bins.get(code) else Portion {} }
 
