@@ -33,7 +33,7 @@ pub spec fn reaches_bin(lot: Code, history: [Movement], count: Int, bin: Code) -
   }
 }
 
-spec fn reaches_batch(lot: Code, history: [Movement], count: Int, batch: Code) -> Bool {
+pub spec fn reaches_batch(lot: Code, history: [Movement], count: Int, batch: Code) -> Bool {
   0 <= count <= history.size and any index in 0..count {
     history[index] is :draw(draw) and draw.batch == batch and is_on_path(lot, history, index)
   }

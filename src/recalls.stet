@@ -60,6 +60,11 @@ data Records {
 }
 
 fn read_records(manager: Manager, edit tx: Tx, lot: Code) -> Records {
+  claim if succeeds {
+    (last journal.history returned history and result.history == history)
+      and (last shipments.all returned sent and result.shipments == sent)
+  }
+
   operator = access.as_operator(manager)
   Records {
     lot: error.found(tx.one<Lot>("""
@@ -87,6 +92,13 @@ fn show_summary(manager: Manager, request: http.Request, lot: Code) -> Summary {
       (any listed in result.suspect_bins { listed.bin == bin })
         == tracing.reaches_bin(lot, history, history.size, bin)
     }
+  }
+
+  claim if succeeds {
+    last read_records(lot: lot) returned found
+      and result.totals == report.totals(tracing.follow(lot, found.history), found.batches)
+      and result.poured_grams == tracing.follow(lot, found.history).poured
+      and result.poured_grams + result.unpoured_grams == found.lot.grams
   }
 
   records = db.snapshot(tx => read_records(manager, edit tx, lot))
@@ -117,19 +129,48 @@ fn show_batches(
   lot: Code,
   filter: BatchFilter,
 ) -> Items<MarkedBatch> {
+  claim if succeeds {
+    last read_records returned found
+      and result.items
+        == report.mark_batches(tracing.follow(lot, found.history), found.batches)
+          .filter(marked => filter.status is none or filter.status == marked.finding.value.status)
+  }
+
+  // A batch is called clear just when no path in time order connects it to the lot.
+  claim if succeeds {
+    last journal.history returned history and every marked in result.items {
+      (marked.finding.value.status == :clear)
+        == not tracing.reaches_batch(lot, history, history.size, marked.batch)
+    }
+  }
+
   records = db.snapshot(tx => read_records(manager, edit tx, lot))
-  request.compute(() => {
+  reply = request.compute(() => {
     var items = report.mark_batches(tracing.follow(lot, records.history), records.batches)
     if filter.status is some(status) { items.retain(batch => batch.finding.value.status == status) }
     Items { items }
   })
+
+  prove reply.items.size
+    <= report.mark_batches(tracing.follow(lot, records.history), records.batches).size
+  reply
 }
 
 fn show_customers(manager: Manager, request: http.Request, lot: Code) -> Items<AffectedCustomer> {
+  claim if succeeds {
+    last read_records returned found
+      and result.items
+        == report.affected_customers(tracing.follow(lot, found.history), found.shipments)
+  }
+
   records = db.snapshot(tx => read_records(manager, edit tx, lot))
-  request.compute(() => Items {
+  reply = request.compute(() => Items {
     items: report.affected_customers(tracing.follow(lot, records.history), records.shipments),
   })
+
+  prove reply.items
+    == report.affected_customers(tracing.follow(lot, records.history), records.shipments)
+  reply
 }
 
 // The cleanout goes just after `at`, so a movement's own time means "right after that".

@@ -44,6 +44,9 @@ pub fn mark_batches(trace: Trace, batches: [Batch]) -> List<MarkedBatch> {
     }
   }
 
+  claim result.map(marked => marked.batch)
+    == batches.map(batch => batch.code).filter(code => trace.batch(code).grams > 0)
+
   batches.filter(batch => trace.batch(batch.code).grams > 0).map(batch => MarkedBatch {
     batch: batch.code,
     product: batch.product,
@@ -57,11 +60,27 @@ pub data Total is Json { batches: Int, grams: Int }
 pub data Totals is Json { certainly_affected: Total, possibly_affected: Total, clear: Total }
 
 pub fn totals(trace: Trace, batches: [Batch]) -> Totals {
+  claim result.certainly_affected.counts(:certainly_affected, batches, trace)
+  claim result.possibly_affected.counts(:possibly_affected, batches, trace)
+  claim result.clear.counts(:clear, batches, trace)
+
   Totals {
     certainly_affected: total(trace, batches, :certainly_affected),
     possibly_affected: total(trace, batches, :possibly_affected),
     clear: total(trace, batches, :clear),
   }
+}
+
+spec fn Total.counts(self, status: Status, batches: [Batch], trace: Trace) -> Bool {
+  @batches == batches.count(batch => is_counted(trace.batch(batch.code), status))
+    and @grams == batches.sum(batch => {
+      portion = trace.batch(batch.code)
+      if is_counted(portion, status) { portion.grams } else { 0 }
+    })
+}
+
+spec fn is_counted(portion: Portion, status: Status) -> Bool {
+  portion.grams > 0 and portion.status() == status
 }
 
 fn total(trace: Trace, batches: [Batch], status: Status) -> Total {
