@@ -63,7 +63,7 @@ spec fn takes_from(movement: Movement, bin: Code) -> Bool {
     or (movement is :transfer(transfer) and transfer.from == bin)
 }
 
-spec fn balance(history: [Movement], count: Int, bin: Code) -> Int {
+pub spec fn balance(history: [Movement], count: Int, bin: Code) -> Int {
   if count <= 0 or count > history.size { return 0 }
   before = balance(history, count - 1, bin)
   match history[count - 1] {

@@ -43,6 +43,6 @@ pub spec fn grams_poured(lot: Code, movement: Movement) -> Int {
   if movement is :pour(pour) and pour.lot == lot { pour.grams } else { 0 }
 }
 
-spec fn grams_drawn(batch: Code, movement: Movement) -> Int {
+pub spec fn grams_drawn(batch: Code, movement: Movement) -> Int {
   if movement is :draw(draw) and draw.batch == batch { draw.grams } else { 0 }
 }

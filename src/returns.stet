@@ -15,10 +15,17 @@ spec fn MarkedShipment.shows(self, shipment: Shipment, trace: Trace) -> Bool {
     and @at_most_grams == min(shipment.grams, trace.batch(shipment.batch).at_most)
 }
 
-spec fn Quantities.are_for(self, sent: [Shipment], trace: Trace) -> Bool {
+pub spec fn Quantities.are_for(self, sent: [Shipment], trace: Trace) -> Bool {
   @certainly_affected_grams == grams_marked(:certainly_affected, sent, trace)
     and @possibly_affected_grams == grams_marked(:possibly_affected, sent, trace)
     and @at_most_grams == min(trace.poured, sum_of_limits(batches_in(sent), sent, trace))
+}
+
+// No more product to return, and no higher limit.
+pub spec fn Quantities.are_within(self, other: Quantities) -> Bool {
+  @at_most_grams <= other.at_most_grams
+    and @certainly_affected_grams + @possibly_affected_grams
+      <= other.certainly_affected_grams + other.possibly_affected_grams
 }
 
 spec fn grams_marked(status: Status, sent: [Shipment], trace: Trace) -> Int {

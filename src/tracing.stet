@@ -3,7 +3,7 @@
 //
 // The two limits rest on different things. The upper one trusts no balance, so all of the lot that
 // could have entered a bin could be there until its cleanout. The lower one goes by the books.
-part amounts, paths, proofs/tracing
+part amounts, limits, paths, proofs/tracing
 
 import json { Json }
 import ./movement { Draw, Movement, Pour }
@@ -79,6 +79,11 @@ pub fn follow(lot: Code, history: [Movement]) -> Trace {
       and result.batch(batch).at_most <= min(result.batch(batch).grams, result.poured)
   }
 
+  claim every bin: Code { result.bin(bin).grams == balance(history, history.size, bin) }
+  claim every batch: Code {
+    result.batch(batch).at_most == batch_limit(lot, history, history.size, batch)
+  }
+
   // However the bins mixed, no batch has more of the lot than its upper limit.
   claim every real: Reality {
     if real.explains(lot, history) {
@@ -105,6 +110,7 @@ pub fn follow(lot: Code, history: [Movement]) -> Trace {
     invariant trace.lot == lot and trace.has_weights_of(history, done)
     invariant trace.has_paths_of(history, done)
     invariant trace.has_limits_for(history, done)
+    invariant trace.has_exact_limits(history, done)
 
     proof paths_step(lot, history, done)
     proof none_is_multiplied(lot, history, done)

@@ -37,8 +37,26 @@ pub fn compare(
 ) -> Comparison {
   require extra.position <= history.size
 
+  // It never widens the recall. No limit rises, no clear batch is drawn in, and no customer has
+  // more to return.
+  claim every change in result.batches {
+    change.with_cleanout.at_most_grams <= change.as_recorded.at_most_grams
+      and change.with_cleanout.grams == change.as_recorded.grams
+      and if change.as_recorded.status == :clear { change.with_cleanout.status == :clear }
+  }
+
+  claim result.with_cleanout.clear.batches >= result.as_recorded.clear.batches
+  claim result.with_cleanout.clear.grams >= result.as_recorded.clear.grams
+  claim every change in result.customers { change.with_cleanout.are_within(change.as_recorded) }
+
+  claim result.discarded_grams
+    == tracing.balance(history[..extra.position], extra.position, extra.bin)
+
+  changed = with_cleanout(history, extra)
   recorded = tracing.follow(lot, history)
-  cleaned = tracing.follow(lot, with_cleanout(history, extra))
+  cleaned = tracing.follow(lot, changed)
+  proof tracing.cleanout_raises_no_limit(lot, changed, history, extra.position)
+  prove cleaned.is_within(recorded)
   Comparison {
     discarded_grams: tracing.follow(lot, history[..extra.position]).bin(extra.bin).grams,
     as_recorded: report.totals(recorded, batches),
@@ -50,6 +68,10 @@ pub fn compare(
 
 fn with_cleanout(history: [Movement], extra: ExtraCleanout) -> List<Movement> {
   require extra.position <= history.size
+  claim result
+    == history[..extra.position]
+      + [:cleanout(Cleanout { bin: extra.bin })]
+      + history[extra.position..]
 
   var changed = copy history
   changed.insert(extra.position, :cleanout(Cleanout { bin: extra.bin }))
@@ -71,6 +93,11 @@ fn changed_customers(
   cleaned: Trace,
   shipments: [Shipment],
 ) -> List<CustomerChange> {
+  claim if cleaned.is_within(recorded) {
+    every change in result { change.with_cleanout.are_within(change.as_recorded) }
+  }
+
+  proof report.limits_carry_over(cleaned, recorded)
   shipments
     .group_by(shipment => shipment.customer)
     .map((customer, sent) => CustomerChange {

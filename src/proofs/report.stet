@@ -91,3 +91,31 @@ proof fn customers_are_under(real: Reality, packing: Packing, trace: Trace, ship
       == packing.in_all(to_return(trace, shipments, customer))
   }
 }
+
+// ## Lower limits on batches are lower ones on customers
+
+proof fn no_more_to_return(narrow: Trace, wide: Trace, sent: [Shipment]) {
+  require narrow.is_within(wide)
+
+  claim grams_marked(:certainly_affected, sent, narrow)
+      + grams_marked(:possibly_affected, sent, narrow)
+    <= grams_marked(:certainly_affected, sent, wide) + grams_marked(:possibly_affected, sent, wide)
+
+  if sent.size > 0 { no_more_to_return(narrow, wide, sent[..sent.size - 1]) }
+}
+
+pub proof fn limits_carry_over(narrow: Trace, wide: Trace) {
+  claim every sent: List<Shipment> {
+    every less: Quantities {
+      every more: Quantities {
+        if narrow.is_within(wide) and less.are_for(sent, narrow) and more.are_for(sent, wide) {
+          less.are_within(more)
+        }
+      }
+    }
+  } by {
+    no_more_to_return(narrow, wide, sent)
+    prove sum_of_limits(batches_in(sent), sent, narrow)
+      <= sum_of_limits(batches_in(sent), sent, wide)
+  }
+}

@@ -29,6 +29,13 @@ spec fn Trace.has_limits_for(self, history: [Movement], count: Int) -> Bool {
   }
 }
 
+spec fn Trace.has_exact_limits(self, history: [Movement], count: Int) -> Bool {
+  (every bin: Code { @bin(bin).at_most == bin_limit(@lot, history, count, bin) })
+    and every batch: Code {
+      @batch(batch).at_most == batch_limit(@lot, history, count, batch)
+    }
+}
+
 spec fn Reality.is_under(self, count: Int, trace: Trace) -> Bool {
   (every bin: Code { @in_bin(count, bin) <= trace.bin(bin).at_most })
     and every batch: Code { @in_batch(count, batch) <= trace.batch(batch).at_most }
@@ -168,6 +175,107 @@ pub proof fn batches_share_the_lot(lot: Code, history: [Movement], real: Reality
     <= history.sum(movement => grams_poured(lot, movement))
 
   conserved(real, history.size, [], batches)
+}
+
+// ## One more cleanout
+
+// `changed` is `history` with a cleanout put in after its first `position` movements.
+pub spec fn has_one_more_cleanout(changed: [Movement], history: [Movement], position: Int) -> Bool {
+  0 <= position <= history.size
+    and changed.size == history.size + 1
+    and changed[position] is :cleanout(_)
+    and (every index in 0..position { changed[index] == history[index] })
+    and every index in position..history.size { changed[index + 1] == history[index] }
+}
+
+spec fn is_no_wider(
+  lot: Code,
+  changed: [Movement],
+  steps: Int,
+  history: [Movement],
+  count: Int,
+) -> Bool {
+  0 <= steps <= changed.size
+    and 0 <= count <= history.size
+    and poured_by(lot, changed, steps) == poured_by(lot, history, count)
+    and (every bin: Code {
+      bin_limit(lot, changed, steps, bin) <= bin_limit(lot, history, count, bin)
+    })
+    and every batch: Code {
+      batch_limit(lot, changed, steps, batch) <= batch_limit(lot, history, count, batch)
+        and changed[..steps].sum(movement => grams_drawn(batch, movement))
+          == history[..count].sum(movement => grams_drawn(batch, movement))
+    }
+}
+
+proof fn limit_is_not_negative(lot: Code, history: [Movement], count: Int) {
+  claim every bin: Code { bin_limit(lot, history, count, bin) >= 0 }
+
+  if count > 0 { limit_is_not_negative(lot, history, count - 1) }
+}
+
+proof fn same_movement(
+  lot: Code,
+  changed: [Movement],
+  steps: Int,
+  history: [Movement],
+  count: Int,
+) {
+  require is_no_wider(lot, changed, steps, history, count)
+  require steps < changed.size, count < history.size, changed[steps] == history[count]
+  claim is_no_wider(lot, changed, steps + 1, history, count + 1)
+
+  prove movement_limit(lot, changed, steps) <= movement_limit(lot, history, count)
+  prove poured_by(lot, changed, steps + 1) == poured_by(lot, history, count + 1)
+}
+
+proof fn the_cleanout(lot: Code, changed: [Movement], history: [Movement], count: Int) {
+  require is_no_wider(lot, changed, count, history, count)
+  require count < changed.size, changed[count] is :cleanout(_)
+  claim is_no_wider(lot, changed, count + 1, history, count)
+
+  limit_is_not_negative(lot, history, count)
+}
+
+proof fn stays_no_wider(
+  lot: Code,
+  changed: [Movement],
+  history: [Movement],
+  position: Int,
+  steps: Int,
+) {
+  require has_one_more_cleanout(changed, history, position), 0 <= steps <= changed.size
+  claim is_no_wider(lot, changed, steps, history, if steps > position { steps - 1 } else { steps })
+
+  if steps > 0 {
+    stays_no_wider(lot, changed, history, position, steps - 1)
+    if steps - 1 < position {
+      same_movement(lot, changed, steps - 1, history, steps - 1)
+    } else if steps - 1 == position {
+      the_cleanout(lot, changed, history, position)
+    } else {
+      same_movement(lot, changed, steps - 1, history, steps - 2)
+    }
+  }
+}
+
+pub proof fn cleanout_raises_no_limit(
+  lot: Code,
+  changed: [Movement],
+  history: [Movement],
+  position: Int,
+) {
+  require has_one_more_cleanout(changed, history, position)
+
+  claim changed.sum(movement => grams_poured(lot, movement))
+    == history.sum(movement => grams_poured(lot, movement))
+  claim every batch: Code {
+    batch_limit(lot, changed, changed.size, batch) <= batch_limit(lot, history, history.size, batch)
+      and changed.sum(movement => grams_drawn(batch, movement))
+        == history.sum(movement => grams_drawn(batch, movement))
+  }
+
+  stays_no_wider(lot, changed, history, position, changed.size)
 }
 
 // ## The claims aren't empty
