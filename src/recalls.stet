@@ -182,6 +182,21 @@ fn try_cleanout(
   lot: Code,
   query: CleanoutQuery,
 ) -> Comparison {
+  claim never uses db.Db.write
+  claim if succeeds {
+    any what_if.compare(_, _, _, _, _) returned compared { result == compared }
+  }
+
+  claim before what_if.compare(traced, history, batches, sent, tried) {
+    (last read_records returned found
+        and history == found.history
+        and batches == found.batches
+        and sent == found.shipments)
+      and (last journal.count_until(at: query.at) returned count and tried.position == count)
+      and traced == lot
+      and tried.bin == query.bin
+  }
+
   operator = access.as_operator(manager)
   (records, position) = db.snapshot(tx => {
     registers.check_bin(operator, edit tx, query.bin)

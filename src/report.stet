@@ -21,6 +21,11 @@ pub fn Finding.of(portion: Portion) -> Finding {
   }
 }
 
+pub spec fn Finding.shows(self, portion: Portion) -> Bool {
+  (@status, @grams) == (portion.status(), portion.grams)
+    and (@at_least_grams, @at_most_grams) == (portion.at_least, portion.at_most)
+}
+
 // ## Batches
 
 pub data Batch is Row { code: Code, product: Text }
@@ -28,16 +33,7 @@ pub data MarkedBatch is Json { batch: Code, product: Text, finding: Flat<Finding
 
 // A batch with no draws is left out. Its records may be still to come, so it isn't called clear.
 pub fn mark_batches(trace: Trace, batches: [Batch]) -> List<MarkedBatch> {
-  claim every marked in result {
-    traced = trace.batch(marked.batch)
-    marked.finding.value == Finding {
-      status: traced.status(),
-      grams: traced.grams,
-      at_least_grams: traced.at_least,
-      at_most_grams: traced.at_most,
-    }
-  }
-
+  claim every marked in result { marked.finding.value.shows(trace.batch(marked.batch)) }
   claim every batch in batches {
     if trace.batch(batch.code).grams > 0 {
       any marked in result { marked.batch == batch.code }
@@ -60,15 +56,19 @@ pub data Total is Json { batches: Int, grams: Int }
 pub data Totals is Json { certainly_affected: Total, possibly_affected: Total, clear: Total }
 
 pub fn totals(trace: Trace, batches: [Batch]) -> Totals {
-  claim result.certainly_affected.counts(:certainly_affected, batches, trace)
-  claim result.possibly_affected.counts(:possibly_affected, batches, trace)
-  claim result.clear.counts(:clear, batches, trace)
+  claim result.count(batches, trace)
 
   Totals {
     certainly_affected: total(trace, batches, :certainly_affected),
     possibly_affected: total(trace, batches, :possibly_affected),
     clear: total(trace, batches, :clear),
   }
+}
+
+pub spec fn Totals.count(self, batches: [Batch], trace: Trace) -> Bool {
+  @certainly_affected.counts(:certainly_affected, batches, trace)
+    and @possibly_affected.counts(:possibly_affected, batches, trace)
+    and @clear.counts(:clear, batches, trace)
 }
 
 spec fn Total.counts(self, status: Status, batches: [Batch], trace: Trace) -> Bool {

@@ -21,6 +21,13 @@ pub spec fn Quantities.are_for(self, sent: [Shipment], trace: Trace) -> Bool {
     and @at_most_grams == min(trace.poured, sum_of_limits(batches_in(sent), sent, trace))
 }
 
+pub spec fn has_same_quantities(sent: [Shipment], one: Trace, other: Trace) -> Bool {
+  grams_marked(:certainly_affected, sent, one) == grams_marked(:certainly_affected, sent, other)
+    and grams_marked(:possibly_affected, sent, one) == grams_marked(:possibly_affected, sent, other)
+    and min(one.poured, sum_of_limits(batches_in(sent), sent, one))
+      == min(other.poured, sum_of_limits(batches_in(sent), sent, other))
+}
+
 // No more product to return, and no higher limit.
 pub spec fn Quantities.are_within(self, other: Quantities) -> Bool {
   @at_most_grams <= other.at_most_grams

@@ -2,6 +2,8 @@
 //
 // The cleanout throws away what the bin held. Later draws keep their recorded weights, so any
 // shortfall is taken to be made up with other material.
+part differences
+
 import json { Json }
 import ./movement { Cleanout, Movement }
 import ./report { Batch, Finding, Quantities, Shipment, Totals }
@@ -49,14 +51,26 @@ pub fn compare(
   claim result.with_cleanout.clear.grams >= result.as_recorded.clear.grams
   claim every change in result.customers { change.with_cleanout.are_within(change.as_recorded) }
 
+  // It sets the report as it is beside the one that recording the cleanout would give.
+  claim result.compares(
+    tracing.follow(lot, history),
+    tracing.follow(lot, with_cleanout(history, extra)),
+    batches,
+    shipments,
+  )
   claim result.discarded_grams
     == tracing.balance(history[..extra.position], extra.position, extra.bin)
 
-  changed = with_cleanout(history, extra)
   recorded = tracing.follow(lot, history)
-  cleaned = tracing.follow(lot, changed)
-  proof tracing.cleanout_raises_no_limit(lot, changed, history, extra.position)
+  cleaned = tracing.follow(lot, with_cleanout(history, extra))
+  proof tracing.cleanout_raises_no_limit(
+    lot,
+    with_cleanout(history, extra),
+    history,
+    extra.position,
+  )
   prove cleaned.is_within(recorded)
+  proof report.clear_stays_clear(cleaned, recorded, batches)
   Comparison {
     discarded_grams: tracing.follow(lot, history[..extra.position]).bin(extra.bin).grams,
     as_recorded: report.totals(recorded, batches),
@@ -79,6 +93,8 @@ fn with_cleanout(history: [Movement], extra: ExtraCleanout) -> List<Movement> {
 }
 
 fn changed_batches(recorded: Trace, cleaned: Trace, batches: [Batch]) -> List<BatchChange> {
+  claim lists_batches(result, recorded, cleaned, batches)
+
   batches
     .filter(batch => recorded.batch(batch.code) != cleaned.batch(batch.code))
     .map(batch => BatchChange {
@@ -96,6 +112,8 @@ fn changed_customers(
   claim if cleaned.is_within(recorded) {
     every change in result { change.with_cleanout.are_within(change.as_recorded) }
   }
+
+  claim lists_customers(result, recorded, cleaned, shipments)
 
   proof report.limits_carry_over(cleaned, recorded)
   shipments

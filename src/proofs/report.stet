@@ -119,3 +119,15 @@ pub proof fn limits_carry_over(narrow: Trace, wide: Trace) {
       <= sum_of_limits(batches_in(sent), sent, wide)
   }
 }
+
+pub proof fn clear_stays_clear(narrow: Trace, wide: Trace, batches: [Batch]) {
+  require narrow.is_within(wide)
+
+  claim every more: Total {
+    every fewer: Total {
+      if more.counts(:clear, batches, narrow) and fewer.counts(:clear, batches, wide) {
+        more.batches >= fewer.batches and more.grams >= fewer.grams
+      }
+    }
+  }
+}
