@@ -42,5 +42,8 @@
   and show in the next report. No report is stored. One for a lot that isn't withdrawn is 404.
 - An extra cleanout goes just after any movement at the same time. It discards the bin's balance,
   and later draws keep their weights, with any shortfall made up from other material.
+- An extra cleanout can turn a possibly affected batch into a certainly affected one, by throwing
+  away what would have diluted the lot. That isn't widening: no more is recalled, and no upper limit
+  rises.
 - A draw can't be voided if its batch's shipments need it, but it can be replaced. Voiding a record
   a second time is 404.

@@ -23,6 +23,9 @@ pub type Action =
   | clean(Bin)
   | ship(Made, Buyer, Few)
 
+// A drawn list is mostly too short for the lot to get as far as a customer.
+pub type BusyDay = [Action; 30]
+
 // Each item is a gram, and is true if that's from lot L.
 type Grains = List<Bool>
 

@@ -1,5 +1,5 @@
 import ./fixtures { draw, pour, shipment }
-import ./plant { Action, Bin, Buyer, Plant }
+import ./plant { Action, Bin, BusyDay, Buyer, Plant }
 
 // Of the 25 g of lot L, 10 g may be in X, 20 g in Y, and 15 g surely are in Z. W is clear.
 fn traced() -> Trace {
@@ -58,7 +58,7 @@ test "a customer is listed with just what they were sent of batches that aren't 
 
 // ## Against a plant where every gram is known
 
-test "what a customer really has is listed, and is within their limits" (actions: List<Action>) {
+test "what a customer really has is listed, and is within their limits" (actions: BusyDay) {
   var plant = Plant()
   for action in actions {
     plant.apply(action)
