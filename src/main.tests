@@ -6,8 +6,10 @@ import tasks
 import server/db { Schema }
 import server/scenarios { Reply, TestClient, anonymous, as_user, kill, start }
 import server/test_db
+import ./books { Books, Done, Kept, Lot, Minute, Recall, Sale }
 import ./fixtures { cleanout, draw, pour, transfer }
 import ./movement { Movement }
+import ./plant { Bin, Buyer, Made }
 
 with scenarios
 
@@ -345,6 +347,17 @@ test "records that come after the withdrawal widen the recall" {
   })
 }
 
+test "movements of two bins at one moment give the same limits, whichever is entered first" {
+  tied = [pour("L", "B", 10), draw("A", "X", 100)]
+  first = each(0, 1)
+  with_plant(() => {
+    record_all([pour("M", "A", 900), pour("L", "A", 10), draw("A", "X", 100)])
+    expect record(40, tied[first]).status() == 201 and record(40, tied[1 - first]).status() == 201
+    expect withdraw("L").status() == 201
+    expect marked_batches() == ["X possibly_affected 0..10 of 200"]
+  })
+}
+
 fn ship_everything() {
   expect ship("N1", "MART", "X", 200).status() == 201
   expect ship("N2", "DELI", "Y", 50).status() == 201
@@ -529,72 +542,192 @@ test "an operator records, but doesn't correct, withdraw or read a recall" {
   })
 }
 
-// ## Against a search for paths
-// The model is written from the spec's words, and shares nothing with the server.
+// ## Against a plain model
 
-type Bin = a | b | c
-type Made = x | y | z
-type Deed = add_suspect(Bin) | add_other(Bin) | fill(Bin, Made) | move(Bin, Bin) | clean(Bin)
-type Minute = Int where 0 <= it <= 9
-data Done { at: Minute, deed: Deed }
-type Entered = List<Done> where it.size <= 16
+// Picks one of the records so far, whether or not it's void.
+type Pick = u8
+type Weight = Int where 1 <= it <= 30
 
-fn Bin.code(self) -> Text { @name.upper_ascii() }
+type Correction =
+  | void_movement(Pick)
+  | replace_movement(Pick, Done)
+  | void_sale(Pick)
+  | reweigh(Lot, Weight)
 
-fn Deed.bins(self) -> List<Bin> {
-  match self {
-    :add_suspect(bin) | :add_other(bin) | :fill(bin, _) | :clean(bin) => [bin]
-    :move(from, to) => [from, to]
-  }
+data Round { done: [Done; 5], sales: [Sale; 2], correction: Correction, extra: (Bin, Minute) }
+
+// A request is accepted just when the books would still be valid, and otherwise changes nothing.
+fn settle(edit books: Books, take wanted: Books, reply: Reply, accepted: Int) {
+  expect reply.status() == if wanted.are_valid() { accepted } else { 409 }
+  if wanted.are_valid() { books = wanted }
 }
 
-fn Deed.movement(self) -> Movement {
-  match self {
-    :add_suspect(bin) => pour("L", bin.code(), 50)
-    :add_other(bin) => pour("M", bin.code(), 50)
-    :fill(bin, made) => draw(bin.code(), made.name.upper_ascii(), 50)
-    :move(from, to) => transfer(from.code(), to.code(), 50)
-    :clean(bin) => cleanout(bin.code())
-  }
+fn id_in(reply: Reply) -> Int {
+  if reply.status() == 201 { reply.int_at("id") } else { 0 }
 }
 
-// Searches back from a bin at some minute, for a way to a pour of the lot.
-fn has_path(kept: [Done], bin: Bin, at: Int) -> Bool {
-  kept.any(done => {
-    is_wiped = kept.any(later => later.deed == :clean(bin) and done.at < later.at < at)
-    done.at < at and not is_wiped and match done.deed {
-      :add_suspect(into) => into == bin
-      :move(from, into) => into == bin and has_path(kept, from, done.at)
-      else => false
+// A transfer within one bin can't be written as a Movement. A plain test has it refused.
+fn is_nonsense(done: Done) -> Bool { done.deed is :move(from, to, _) and from == to }
+
+fn enter(edit books: Books, done: Done) {
+  if is_nonsense(done) { return }
+  reply = record(done.at, done.deed.movement())
+  var wanted = copy books
+  wanted.movements.push(Kept { id: id_in(reply), record: done })
+  settle(edit books, wanted, reply, 201)
+}
+
+fn sell(edit books: Books, sale: Sale) {
+  reply = ship(sale.note.name.upper_ascii(), sale.buyer.code(), sale.made.code(), sale.grams)
+  var wanted = copy books
+  wanted.sales.push(Kept { id: id_in(reply), record: sale })
+  settle(edit books, wanted, reply, 201)
+}
+
+// Returns an id that no record has if there's none to pick, and whether that record counted.
+fn strike<T>(edit records: List<Kept<T>>, pick: Pick) -> (Int, Bool) {
+  if records.is_empty() { return (0, false) }
+  edit picked = records[Int(pick) % records.size]
+  (picked.id, not replace(edit picked.is_void, true))
+}
+
+fn correct(edit books: Books, correction: Correction) {
+  var wanted = copy books
+  (reply, is_found, accepted) = match correction {
+    :void_movement(pick) => {
+      (id, counted) = strike(edit wanted.movements, pick)
+      (void("/movements/{id}"), counted, 204)
     }
-  })
+    :replace_movement(pick, done) => {
+      if is_nonsense(done) { return }
+      (id, counted) = strike(edit wanted.movements, pick)
+      replaced = replace_with(id, done.at, done.deed.movement())
+      wanted.movements.push(Kept { id: id_in(replaced), record: done })
+      (replaced, counted, 201)
+    }
+    :void_sale(pick) => {
+      (id, counted) = strike(edit wanted.sales, pick)
+      (void("/shipments/{id}"), counted, 204)
+    }
+    :reweigh(lot, grams) => {
+      wanted.weights[Int(lot)] = grams
+      (
+        admin().put("/lots/{lot.code()}/weight", json.object().put("grams", grams).finish()),
+        true,
+        200,
+      )
+    }
+  }
+
+  if is_found { settle(edit books, wanted, reply, accepted) } else { expect reply.status() == 404 }
 }
 
-test "a batch is clear just when no path reaches it, in whatever order records come" (
-  entered: Entered,
+// Reads each item of one of a reply's lists, given its path.
+fn items_at<T: Owned>(reply: Reply, path: Str, item: fn(Str) -> T) -> List<T> {
+  List.filled_by(reply.int_at("{path}.size"), index => item("{path}.{index}"))
+}
+
+fn check_records(books: Books) {
+  listed = admin().get("/movements")
+  in_order = books.movements.sorted_by(kept => kept.record.at)
+  expect listed.int_at("items.size") == in_order.size
+  for index, kept in in_order {
+    entry = listed.json_at("items.{index}")
+    expect listed.int_at("items.{index}.id") == kept.id
+    expect json.try_decode<Movement>(entry) == kept.record.deed.movement()
+    expect entry.contains("voided_at") == kept.is_void
+  }
+
+  sold = admin().get("/shipments")
+  expect items_at(sold, "items", path => {
+    (
+      sold.int_at("{path}.id"),
+      sold.int_at("{path}.grams"),
+      sold.json_at(path).contains("voided_at"),
+    )
+  }) == books.sales.map(kept => (kept.id, Int(kept.record.grams), kept.is_void))
+}
+
+fn check_batches(recall: Recall) {
+  drawn = Made.all.filter(made => recall.batch(made).grams > 0)
+  expect marked_batches() == drawn.map(made => "{made.code()} {recall.finding(made)}")
+
+  summary = admin().get("/recalls/L")
+  expect summary.int_at("poured_grams") == recall.books.poured(:l)
+  expect summary.int_at("unpoured_grams") == recall.books.weights[0] - recall.books.poured(:l)
+  check_totals(summary, "totals", recall)
+  expect items_at(summary, "suspect_bins", path => {
+    (
+      summary.text_at("{path}.bin"),
+      summary.int_at("{path}.balance_grams"),
+      summary.int_at("{path}.at_most_grams"),
+    )
+  })
+    == Bin.all.filter(bin => recall.has_path(bin, 60)).map(bin => {
+      (Text(bin.code()), recall.held(bin, 60).grams, recall.held(bin, 60).most)
+    })
+}
+
+fn check_totals(reply: Reply, path: Str, recall: Recall) {
+  for status in ["certainly_affected", "possibly_affected", "clear"] {
+    weights =
+      Made.all.filter(made => recall.status(made) == status).map(made => recall.batch(made).grams)
+    expect reply.int_at("{path}.{status}.batches") == weights.count(grams => grams > 0)
+    expect reply.int_at("{path}.{status}.grams") == weights.sum()
+  }
+}
+
+fn check_customers(recall: Recall) {
+  reply = admin().get("/recalls/L/customers")
+  affected = Buyer.all.filter(buyer => not recall.to_return(buyer).is_empty())
+  expect reply.int_at("items.size") == affected.size
+  for index, buyer in affected {
+    expect reply.text_at("items.{index}.name") == "{buyer.code()} Ltd"
+    expect quantities_at(reply, "items.{index}") == recall.quantities(buyer)
+    expect items_at(reply, "items.{index}.shipments", path => {
+      (reply.int_at("{path}.id"), reply.int_at("{path}.at_most_grams"))
+    })
+      == recall.to_return(buyer).map(kept => {
+        (kept.id, min(Int(kept.record.grams), recall.batch(kept.record.made).most))
+      })
+  }
+}
+
+fn check_extra_cleanout(recall: Recall, bin: Bin, at: Minute) {
+  cleaned = Recall { books: recall.books, extra: (bin, at) }
+  reply = try_cleanout_at(bin.code(), at)
+  expect reply.int_at("discarded_grams") == recall.held(bin, at + 1).grams
+  check_totals(reply, "with_cleanout", cleaned)
+  expect items_at(reply, "batches", path => {
+    "{reply.text_at("{path}.batch")} {finding_at(reply, "{path}.with_cleanout")}"
+  })
+    == Made.all
+      .filter(made => cleaned.finding(made) != recall.finding(made))
+      .map(made => "{made.code()} {cleaned.finding(made)}")
+  expect items_at(reply, "customers", path => quantities_at(reply, "{path}.with_cleanout"))
+    == Buyer.all
+      .filter(buyer => cleaned.quantities(buyer) != recall.quantities(buyer))
+      .map(buyer => cleaned.quantities(buyer))
+}
+
+test "each report agrees with a plain model, in whatever order records come and are corrected" (
+  rounds: [Round; 6],
 ) {
   set_time_limit(5m)
   with_plant(() => {
+    var books = Books { weights: [1000, 1000] }
+    correct(edit books, :reweigh(:l, 15))  // It's light enough for its pours to reach that.
     expect withdraw("L").status() == 201
-    var kept = List<Done>()
-    for done in entered {
-      if done.deed is :move(from, to) and from == to { continue }
-      is_busy = kept.any(
-        other => other.at == done.at and other.deed.bins().any(bin => done.deed.bins().has(bin))
-      )
-      expect record(done.at, done.deed.movement()).status() == if is_busy { 409 } else { 201 }
-      if not is_busy { kept.push(done) }
-    }
+    for round in rounds {
+      for done in round.done { enter(edit books, done) }
+      for sale in round.sales { sell(edit books, sale) }
+      correct(edit books, round.correction)
 
-    marked = marked_batches()
-    for made in Made.all {
-      is_drawn = kept.any(done => done.deed is :fill(_, into) and into == made)
-      is_reached = kept.any(
-        done => done.deed is :fill(bin, into) and into == made and has_path(kept, bin, done.at)
-      )
-      lines = marked.filter(line => line.starts_with(made.name.upper_ascii()))
-      expect lines.size == if is_drawn { 1 } else { 0 }
-      expect lines.any(line => line.contains("affected")) == is_reached
+      recall = Recall { books }
+      check_extra_cleanout(recall, round.extra.0, round.extra.1)
+      check_batches(recall)
+      check_customers(recall)
+      check_records(books)
     }
   })
 }

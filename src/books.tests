@@ -1,0 +1,171 @@
+// A plain model of the service, which keeps its records in lists. It's written from the words of
+// SPEC.md, NOTES.md and README.md, and shares no code with the server.
+import ./fixtures { cleanout, draw, pour, transfer }
+import ./movement { Movement }
+import ./plant { Bin, Buyer, Few, Made }
+
+pub type Lot = l | m
+
+pub fn Lot.code(self) -> Text { @name.upper_ascii() }
+
+pub type Deed = add(Lot, Bin, Few) | fill(Bin, Made, Few) | move(Bin, Bin, Few) | clean(Bin)
+pub type Minute = Int where 0 <= it <= 19
+pub data Done { at: Minute, deed: Deed }
+
+pub type Note = first | second | third
+pub data Sale { note: Note, buyer: Buyer, made: Made, grams: Few }
+
+pub fn Deed.movement(self) -> Movement {
+  match self {
+    :add(lot, bin, grams) => pour(lot.code(), bin.code(), grams)
+    :fill(bin, made, grams) => draw(bin.code(), made.code(), grams)
+    :move(from, to, grams) => transfer(from.code(), to.code(), grams)
+    :clean(bin) => cleanout(bin.code())
+  }
+}
+
+fn Deed.bins(self) -> List<Bin> {
+  match self {
+    :add(_, bin, _) | :fill(bin, _, _) | :clean(bin) => [bin]
+    :move(from, to, _) => [from, to]
+  }
+}
+
+// ## What's accepted
+
+// A record that the server accepted, under the id that it gave.
+pub data Kept<T> { id: Int, record: T, is_void: Bool = false }
+
+pub data Books { weights: [Int; 2], movements: List<Kept<Done>> = [], sales: List<Kept<Sale>> = [] }
+
+fn counted<T: Copy>(all: [Kept<T>]) -> List<T> {
+  all.filter(kept => not kept.is_void).map(kept => kept.record)
+}
+
+pub fn Books.are_valid(self) -> Bool {
+  (done, sales) = (counted(@movements), counted(@sales))
+  Lot.all.all(lot => @poured(lot) <= @weights[Int(lot)])
+    and done.all(one => one.deed.bins().all(bin => {
+      done.count(other => other.at == one.at and other.deed.bins().has(bin)) == 1
+    }))
+    and sales.all(
+      one => sales.count(other => (other.note, other.made) == (one.note, one.made)) == 1
+    )
+    and Made.all.all(made => {
+      sales.filter(sale => sale.made == made).sum(sale => sale.grams) <= @drawn(made)
+    })
+}
+
+// Without a `before`, it counts every pour.
+pub fn Books.poured(self, lot: Lot, before: Int = 60) -> Int {
+  counted(@movements).sum(done => {
+    if done.deed is :add(from, _, grams) and from == lot and done.at < before { grams } else { 0 }
+  })
+}
+
+fn Books.drawn(self, made: Made) -> Int {
+  counted(@movements)
+    .sum(done => if done.deed is :fill(_, into, grams) and into == made { grams } else { 0 })
+}
+
+// ## What's reported of lot L
+
+pub data Mix { grams: Int = 0, least: Int = 0, most: Int = 0 }
+
+// The books, and perhaps an extra cleanout just after some minute.
+pub data Recall { books: Books, extra: (Bin, Minute)? = none }
+
+fn Recall.is_wiped(self, bin: Bin, after: Int, before: Int) -> Bool {
+  (@extra is some((cleaned, at)) and cleaned == bin and after <= at < before)
+    or counted(@books.movements).any(done => done.deed == :clean(bin) and after < done.at < before)
+}
+
+// Searches back from a bin at some minute, for a way to a pour of the lot.
+pub fn Recall.has_path(self, bin: Bin, at: Int) -> Bool {
+  counted(@books.movements).any(done => {
+    done.at < at and not @is_wiped(bin, done.at, at) and match done.deed {
+      :add(lot, into, _) => lot == :l and into == bin
+      :move(from, into, _) => into == bin and @has_path(from, done.at)
+      else => false
+    }
+  })
+}
+
+// What a bin held just before some minute, worked back from its last movement.
+pub fn Recall.held(self, bin: Bin, at: Int) -> Mix {
+  last = counted(@books.movements)
+      .filter(done => done.at < at and done.deed.bins().has(bin))
+      .max_by(done => done.at)
+    else return Mix {}
+  if @is_wiped(bin, last.at, at) { return Mix {} }
+
+  had = @held(bin, last.at)
+  match last.deed {
+    :clean(_) => Mix {}
+    :add(:l, _, grams) => Mix {
+      grams: had.grams + grams,
+      least: had.least + grams,
+      most: had.most + grams,
+    }
+    :add(:m, _, grams) => Mix { ..had, grams: had.grams + grams }
+    :move(from, to, grams) if to == bin => @with_some(had, from, grams, last.at)
+    :move(_, _, grams) | :fill(_, _, grams) => Mix {
+      grams: max(had.grams - grams, 0),
+      least: max(had.least - grams, 0),
+      most: had.most,
+    }
+  }
+}
+
+// Adds `grams` from a bin, of which only what its other material can't cover is surely the lot.
+fn Recall.with_some(self, had: Mix, from: Bin, grams: Int, at: Int) -> Mix {
+  source = @held(from, at)
+  Mix {
+    grams: had.grams + grams,
+    least: had.least + max(min(grams, source.grams) - (source.grams - source.least), 0),
+    most: min(had.most + min(source.most, grams), @books.poured(:l, before: at)),
+  }
+}
+
+pub fn Recall.batch(self, made: Made) -> Mix {
+  var mix = Mix {}
+  for done in counted(@books.movements).sorted_by(done => done.at) {
+    if done.deed is :fill(bin, into, grams) and into == made {
+      mix = @with_some(mix, bin, grams, done.at)
+    }
+  }
+
+  mix
+}
+
+pub fn Recall.status(self, made: Made) -> Str {
+  is_reached = counted(@books.movements)
+    .any(done => done.deed is :fill(bin, into, _) and into == made and @has_path(bin, done.at))
+  if not is_reached { return "clear" }
+  if @batch(made).least > 0 { "certainly_affected" } else { "possibly_affected" }
+}
+
+pub fn Recall.finding(self, made: Made) -> Text {
+  mix = @batch(made)
+  "{@status(made)} {mix.least}..{mix.most} of {mix.grams}"
+}
+
+pub fn Recall.to_return(self, buyer: Buyer) -> List<Kept<Sale>> {
+  @books.sales.filter(kept => {
+    not kept.is_void and kept.record.buyer == buyer and @status(kept.record.made) != "clear"
+  })
+}
+
+// The grams that are certainly affected, those that are possibly affected, and the upper limit.
+pub fn Recall.quantities(self, buyer: Buyer) -> (Int, Int, Int) {
+  sales = counted(@to_return(buyer))
+  most = Made.all.sum(made => {
+    min(@batch(made).most, sales.filter(sale => sale.made == made).sum(sale => sale.grams))
+  })
+
+  (
+    sales.filter(sale => @status(sale.made) == "certainly_affected").sum(sale => sale.grams),
+    sales.filter(sale => @status(sale.made) == "possibly_affected").sum(sale => sale.grams),
+    min(most, @books.poured(:l)),
+  )
+}
