@@ -16,7 +16,23 @@ import ./recalls
 import ./registers
 import ./shipments
 
+// All that an operator may call.
+spec fn is_for_operators(route: Str) -> Bool {
+  any path in ["/bins", "/lots", "/batches", "/customers", "/movements", "/shipments"] {
+    route == "GET {path}" or route == "POST {path}"
+  }
+}
+
 fn add_routes(edit router: http.Router<Text>) {
+  // Any other route is for managers, including one that's added later.
+  claim before http.Router.adds(_, route, _) {
+    if is_for_operators(route.text) {
+      route.entry is :credential
+    } else {
+      route.entry is :staff or route.text == "GET /healthz"
+    }
+  }
+
   accounts.add_routes(edit router)
   registers.add_routes(edit router)
   journal.add_routes(edit router)

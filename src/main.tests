@@ -3,6 +3,7 @@ import json
 import keys { FakeKeys }
 import sql
 import tasks
+import server/access_test { Customer }
 import server/db { Schema }
 import server/scenarios { Reply, TestClient, anonymous, as_user, kill, start }
 import server/test_db
@@ -540,6 +541,49 @@ test "an operator records, but doesn't correct, withdraw or read a recall" {
       expect anonymous().get(path).status() == 401 and anonymous().post(path, "\{}").status() == 401
     }
   })
+}
+
+// Adds an operator and a manager, and one of each kind of record and correction. Everyone
+// shares one plant, so what the library calls a customer is only a shift.
+fn set_up_shift(name: Str) -> Customer {
+  (operator, manager) =
+    (add_account("{name} operator", :operator), add_account("{name} manager", :manager))
+  code = name.upper_ascii()
+  for reply in [add_bin(code), add_lot(code, 1000), add_batch(code), add_customer(code)] {
+    expect reply.status() == 201
+  }
+
+  expect add_bin("{code}-2").status() == 201
+  for index, movement in [
+    pour(code, code, 50),
+    draw(code, code, 400),
+    transfer(code, "{code}-2", 50),
+    cleanout(code),
+  ] {
+    id = record(index, movement, operator).int_at("id")
+    expect replace_with(id, 10 + index, movement).status() == 201
+  }
+
+  expect void("/shipments/{ship(code, code, code, 10).int_at("id")}", manager).status() == 204
+  expect void("/movements/{record(20, cleanout(code)).int_at("id")}", manager).status() == 204
+  expect operator.post("/shipments", shipment_body(code, code, code, 10)).status() == 201
+  expect withdraw(code, manager).status() == 201
+  Customer {
+    people: [manager, operator],
+    refused: [(operator, "/* except /bins /lots /batches /customers /movements /shipments")],
+    never_changes: [
+      ([operator], "select account::text from account"),
+      ([operator], "select recall::text from recall"),
+      ([operator], "select grams from lot where code = {code}"),
+      ([operator], "select id from movement where voided_at is not null"),
+      ([operator], "select id from shipment where voided_at is not null"),
+    ],
+  }
+}
+
+test "every route, even a new one, keeps an operator to recording and a stranger out" {
+  set_time_limit(5m)
+  access_test.run(with_server, set_up_shift, [:shared("/*")], read_rows: test_db.rows)
 }
 
 // ## Against a plain model
