@@ -5,6 +5,7 @@ import sql
 import tasks
 import server/access_test { Customer }
 import server/db { Schema }
+import server/request_search
 import server/scenarios { Reply, TestClient, anonymous, as_user, kill, start }
 import server/test_db
 import ./books { Books, Done, Kept, Lot, Minute, Recall, Sale }
@@ -584,6 +585,11 @@ fn set_up_shift(name: Str) -> Customer {
 test "every route, even a new one, keeps an operator to recording and a stranger out" {
   set_time_limit(5m)
   access_test.run(with_server, set_up_shift, [:shared("/*")], read_rows: test_db.rows)
+}
+
+test "no request makes the server panic or answer 500" (seed: request_search.Seed) {
+  set_time_limit(5m)
+  request_search.run(with_server, seed, set_up_shift, requests: 100)
 }
 
 // ## Against a plain model
