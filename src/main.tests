@@ -431,10 +431,15 @@ fn void(path: Str, client: TestClient = admin()) -> Reply {
   client.post("{path}/void", `{"reason":"Typo"}`)
 }
 
-fn replace_with(id: Int, at_minute: Int, movement: Movement) -> Reply {
+fn replace_with(
+  id: Int,
+  at_minute: Int,
+  movement: Movement,
+  client: TestClient = admin(),
+) -> Reply {
   replacement = json.decode<json.RawJson>(movement_body(minute(at_minute), movement))
   body = json.object().put("reason", "Typo").put("replacement", replacement).finish()
-  admin().post("/movements/{id}/replace", body)
+  client.post("/movements/{id}/replace", body)
 }
 
 test "a voided cleanout stays on record, and no longer clears anything" {
@@ -517,6 +522,133 @@ test "the database refuses to lose or rewrite a record" {
     expect not is_accepted("delete from movement where lot = 'L'")
     expect not is_accepted("update shipment set customer = 'MART'")
     expect not is_accepted("delete from shipment")
+  })
+}
+
+// Voids the one record that `which` picks, and in the same statement sets a column to `value`.
+fn can_void_with(table: Literal, which: Sql, column: Literal, value: Sql) -> Bool {
+  is_accepted("""
+    update {Sql.name(table)} set voided_by = 1, voided_at = now(), void_reason = 'Typo',
+      {Sql.name(column)} = {value}
+    where {which}
+    """)
+}
+
+// Tries a change to each column that isn't about voiding. A new column fails this until it has one.
+fn check_columns_are_kept(table: Literal, changes: [(Sql, Literal, Sql)]) {
+  columns = test_db.rows("""
+    select column_name::text from information_schema.columns
+    where table_name = {table} and column_name not like 'void%' order by ordinal_position
+    """)
+  expect columns.map(row => row[0] else "").join(" ")
+    == changes.map(change => "{change.1}").join(" ")
+  for (which, column, value) in changes { expect not can_void_with(table, which, column, value) }
+
+  // It's the change that was refused, and not the voiding.
+  for which in changes.map(change => change.0) {
+    expect can_void_with(table, "{which} and voided_at is null", "id", "id")
+  }
+}
+
+test "no column of a record can be rewritten under cover of voiding it" {
+  with_recall(() => {
+    _ = add_account("ann", :operator)
+    expect record(58, transfer("A", "B", 5)).status() == 201
+    expect ship("N1", "DELI", "Z", 10).status() == 201
+    check_columns_are_kept("shipment", [
+      ("true", "id", "id + 100"),
+      ("true", "note", "'N2'"),
+      ("true", "customer", "'MART'"),
+      ("true", "batch", "'Y'"),
+      ("true", "grams", "9"),
+      ("true", "shipped_on", "shipped_on - 1"),
+      ("true", "recorded_by", "2"),
+      ("true", "recorded_at", "recorded_at - interval '1 second'"),
+    ])
+
+    check_columns_are_kept("movement", [
+      ("lot = 'L'", "id", "id + 100"),
+      ("lot = 'L'", "at", "at + interval '1 second'"),
+      ("lot = 'L'", "kind", "'draw'"),
+      ("lot = 'L'", "lot", "'M'"),
+      ("kind = 'transfer'", "from_bin", "'C'"),
+      ("kind = 'transfer'", "to_bin", "'C'"),
+      ("batch = 'X'", "batch", "'Y'"),
+      ("lot = 'L'", "grams", "399"),
+      ("lot = 'L'", "recorded_by", "2"),
+      ("lot = 'L'", "recorded_at", "recorded_at - interval '1 second'"),
+      ("lot = 'L'", "replaces", "1"),
+    ])
+  })
+}
+
+test "the database refuses to empty a table of records" {
+  with_recall(() => {
+    expect ship("N1", "DELI", "Z", 10).status() == 201
+    expect is_accepted("truncate recall")  // That table has no such rule.
+    expect not is_accepted("truncate shipment")
+    expect not is_accepted("truncate movement, shipment")
+    expect not is_accepted("truncate bin, batch cascade")
+    expect count_movements() == 6 and admin().get("/shipments").int_at("items.size") == 1
+  })
+}
+
+// ## Corrections that race, and failures
+
+test "a draw isn't voided while it's being shipped" {
+  with_plant(() => {
+    id = record(1, draw("A", "X", 100)).int_at("id")
+    statuses = simulate(only: [], () => tasks.map_index(2, i => {
+      if i == 0 { void("/movements/{id}").status() } else { ship("N", "DELI", "X", 50).status() }
+    }))
+
+    expect statuses == [204, 409] or statuses == [409, 201]
+  })
+}
+
+test "a lot's weight isn't lowered while it's being poured" {
+  with_plant(() => {
+    statuses = simulate(only: [], () => tasks.map_index(2, i => {
+      if i == 0 {
+        admin().put("/lots/L/weight", `{"grams":100}`).status()
+      } else {
+        record(1, pour("L", "A", 101)).status()
+      }
+    }))
+
+    expect statuses == [200, 409] or statuses == [409, 201]
+  })
+}
+
+test "a report never sees the gap between a pour and its replacement" {
+  with_recall(() => {
+    id = admin().get("/movements?lot=L").int_at("items.0.id")
+    simulate(only: [], () => {
+      _ = tasks.map_index(3, i => if i == 0 {
+        expect replace_with(id, 20, pour("L", "A", 390)).status() == 201
+      } else {
+        expect admin().get("/recalls/L").int_at("poured_grams") is 390 | 400
+      })
+    })
+  })
+}
+
+test "whatever fails, a shipment and a replacement that are retried each count once" {
+  with_recall(() => {
+    id = admin().get("/movements?lot=L").int_at("items.0.id")
+    (packer, manager) =
+      (admin().with_header("idempotency-key", "s"), admin().with_header("idempotency-key", "r"))
+    body = shipment_body("N1", "DELI", "Z", 10)
+    simulate(() => {
+      _ = packer.post("/shipments", body)
+      _ = replace_with(id, 20, pour("L", "A", 390), manager)
+    })
+
+    expect admin().get("/recalls/L").int_at("poured_grams") is 390 | 400
+    expect packer.post("/shipments", body).status() == 201
+    expect replace_with(id, 20, pour("L", "A", 390), manager).status() == 201
+    expect admin().get("/recalls/L").int_at("poured_grams") == 390 and count_movements() == 7
+    expect quantities_at(admin().get("/recalls/L/customers"), "items.0") == (0, 10, 10)
   })
 }
 
