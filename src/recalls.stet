@@ -113,6 +113,8 @@ fn show_summary(manager: Manager, request: http.Request, lot: Code) -> Summary {
     }
   })
 
+  // The prover only looks inside `compute` if a step names its result. The next two routes have
+  // such a step too.
   prove summary.suspect_bins == report.suspect_bins(tracing.follow(lot, records.history))
   summary
 }

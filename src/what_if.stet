@@ -69,6 +69,8 @@ pub fn compare(
     history,
     extra.position,
   )
+
+  // The claims about totals and customers follow from this.
   prove cleaned.is_within(recorded)
   proof report.clear_stays_clear(cleaned, recorded, batches)
   Comparison {

@@ -1,5 +1,7 @@
-// The lemmas behind the claims on customers' limits.
+// The lemmas behind the claims on customers' limits and on an extra cleanout.
 part of report
+
+// ## A customer's limit is high enough
 
 proof fn batches_are_complete(sent: [Shipment]) {
   claim tracing.has_no_repeat(batches_in(sent))
@@ -11,26 +13,11 @@ proof fn batches_are_complete(sent: [Shipment]) {
   if sent.size > 0 { batches_are_complete(sent[..sent.size - 1]) }
 }
 
-// A shipment counts under its own batch, and no other.
-proof fn one_shipment(packing: Packing, sent: [Shipment], batches: [Code]) {
-  require sent.size > 0, tracing.has_no_repeat(batches)
-
-  spec last = sent[sent.size - 1]
-  claim batches.sum(batch => packing.from_batch(batch, sent))
-    == batches.sum(batch => packing.from_batch(batch, sent[..sent.size - 1]))
-      + if batches.has(last.batch) { packing.in_shipment(last.id) } else { 0 }
-
-  if batches.size > 0 { one_shipment(packing, sent, batches[..batches.size - 1]) }
-}
-
 proof fn adds_up_by_batch(packing: Packing, sent: [Shipment], batches: [Code]) {
   require tracing.has_no_repeat(batches), every shipment in sent { batches.has(shipment.batch) }
   claim packing.in_all(sent) == batches.sum(batch => packing.from_batch(batch, sent))
 
-  if sent.size > 0 {
-    one_shipment(packing, sent, batches)
-    adds_up_by_batch(packing, sent[..sent.size - 1], batches)
-  }
+  if sent.size > 0 { adds_up_by_batch(packing, sent[..sent.size - 1], batches) }
 }
 
 proof fn shipments_are_under(real: Reality, packing: Packing, trace: Trace, shipments: [Shipment]) {
@@ -38,8 +25,6 @@ proof fn shipments_are_under(real: Reality, packing: Packing, trace: Trace, ship
 
   claim every shipment in shipments {
     packing.in_shipment(shipment.id) <= trace.batch(shipment.batch).at_most
-  } by {
-    prove packing.in_shipment(shipment.id) <= packing.from_batch(shipment.batch, shipments)
   }
 }
 
@@ -60,6 +45,7 @@ proof fn some_still_fit(
   }
 }
 
+// Batch by batch, the shipments have no more than the batch had, and the batches share one lot.
 proof fn all_are_under(real: Reality, packing: Packing, trace: Trace, sent: [Shipment]) {
   require bounds(trace, real), packing.fits(real, sent)
   claim packing.in_all(sent) <= min(trace.poured, sum_of_limits(batches_in(sent), sent, trace))
@@ -73,7 +59,6 @@ proof fn all_are_under(real: Reality, packing: Packing, trace: Trace, sent: [Shi
   }
 
   prove every batch in batches { packing.from_batch(batch, sent) <= grams_of(batch, sent) }
-  prove packing.in_all(sent) <= real.in_batches(real.history.size, batches)
 }
 
 proof fn customers_are_under(real: Reality, packing: Packing, trace: Trace, shipments: [Shipment]) {
@@ -87,12 +72,10 @@ proof fn customers_are_under(real: Reality, packing: Packing, trace: Trace, ship
     shipments_are_under(real, packing, trace, shipments)
     some_still_fit(real, packing, trace, shipments, customer)
     all_are_under(real, packing, trace, to_return(trace, shipments, customer))
-    prove packing.in_all(shipments.filter(shipment => shipment.customer == customer))
-      == packing.in_all(to_return(trace, shipments, customer))
   }
 }
 
-// ## Lower limits on batches are lower ones on customers
+// ## If no batch's limit rises, no customer's does
 
 proof fn no_more_to_return(narrow: Trace, wide: Trace, sent: [Shipment]) {
   require narrow.is_within(wide)
@@ -115,8 +98,6 @@ pub proof fn limits_carry_over(narrow: Trace, wide: Trace) {
     }
   } by {
     no_more_to_return(narrow, wide, sent)
-    prove sum_of_limits(batches_in(sent), sent, narrow)
-      <= sum_of_limits(batches_in(sent), sent, wide)
   }
 }
 

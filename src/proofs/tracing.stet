@@ -143,7 +143,6 @@ proof fn conserved(real: Reality, count: Int, bins: [Code], batches: [Code]) {
 proof fn no_more_than_poured(real: Reality, count: Int) {
   require real.is_possible(), 0 <= count <= real.history.size
   claim every bin: Code { 0 <= real.in_bin(count, bin) <= real.poured(count) } by {
-    never_negative(real, count, bin)
     conserved(real, count, [bin], [])
   }
 
@@ -188,6 +187,8 @@ pub spec fn has_one_more_cleanout(changed: [Movement], history: [Movement], posi
     and every index in position..history.size { changed[index + 1] == history[index] }
 }
 
+// After `steps` of `changed`, as much is poured and drawn as after `count` of `history`, and no
+// limit is higher.
 spec fn is_no_wider(
   lot: Code,
   changed: [Movement],
@@ -214,21 +215,6 @@ proof fn limit_is_not_negative(lot: Code, history: [Movement], count: Int) {
   if count > 0 { limit_is_not_negative(lot, history, count - 1) }
 }
 
-proof fn same_movement(
-  lot: Code,
-  changed: [Movement],
-  steps: Int,
-  history: [Movement],
-  count: Int,
-) {
-  require is_no_wider(lot, changed, steps, history, count)
-  require steps < changed.size, count < history.size, changed[steps] == history[count]
-  claim is_no_wider(lot, changed, steps + 1, history, count + 1)
-
-  prove movement_limit(lot, changed, steps) <= movement_limit(lot, history, count)
-  prove poured_by(lot, changed, steps + 1) == poured_by(lot, history, count + 1)
-}
-
 proof fn the_cleanout(lot: Code, changed: [Movement], history: [Movement], count: Int) {
   require is_no_wider(lot, changed, count, history, count)
   require count < changed.size, changed[count] is :cleanout(_)
@@ -249,13 +235,7 @@ proof fn stays_no_wider(
 
   if steps > 0 {
     stays_no_wider(lot, changed, history, position, steps - 1)
-    if steps - 1 < position {
-      same_movement(lot, changed, steps - 1, history, steps - 1)
-    } else if steps - 1 == position {
-      the_cleanout(lot, changed, history, position)
-    } else {
-      same_movement(lot, changed, steps - 1, history, steps - 2)
-    }
+    if steps - 1 == position { the_cleanout(lot, changed, history, position) }
   }
 }
 
