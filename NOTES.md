@@ -24,6 +24,8 @@
 5. A batch is called certainly affected only if it can't have missed the lot.
 6. Trying an extra cleanout never widens the recall, and changes no record.
 7. A movement or a shipment that was accepted is never lost, rewritten or counted twice.
+8. Every shipment of a batch that isn't clear is listed once, under its customer.
+9. Only a manager corrects a record, withdraws a lot, reads a recall or hands out a token.
 
 ## Other rules
 - One database is one plant. Any operator can read all of its movements and shipments.
