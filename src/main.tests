@@ -47,6 +47,13 @@ test "only a manager hands out tokens, and a new token ends the last one" {
   })
 }
 
+test "the admin's account isn't given a token, since that couldn't end ADMIN_TOKEN" {
+  with_server(() => {
+    expect admin().post("/accounts/1/token", "").status() == 409
+    expect admin().get("/recalls").status() == 200
+  })
+}
+
 // ## Registers
 
 fn add_bin(code: Str) -> Reply {
