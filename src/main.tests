@@ -54,6 +54,27 @@ test "the admin's account isn't given a token, since that couldn't end ADMIN_TOK
   })
 }
 
+// The admin, a manager and an operator, in order of their accounts.
+type Holder = Int where 0 <= it <= 2
+
+test "each account has one token that works, whoever asks for new ones" (
+  requests: [(Holder, Holder); 6],
+) {
+  with_server(() => {
+    var current = [admin(), add_account("bo", :manager), add_account("ann", :operator)]
+    var ended = List<TestClient>()
+    for (asker, holder) in requests {
+      reply = current[asker].post("/accounts/{holder + 1}/token", "")
+      if reply.status() == 201 {
+        ended.push(replace(edit current[holder], with_token("next", reply.text_at("token"))))
+      }
+
+      for client in current { expect client.get("/bins").status() == 200 }
+      for client in ended { expect client.get("/bins").status() == 401 }
+    }
+  })
+}
+
 // ## Registers
 
 fn add_bin(code: Str) -> Reply {
