@@ -26,6 +26,7 @@
 7. A movement or a shipment that was accepted is never lost, rewritten or counted twice.
 8. Every shipment of a batch that isn't clear is listed once, under its customer.
 9. Only a manager corrects a record, withdraws a lot, reads a recall or hands out a token.
+10. An account has one token at most. The admin's is `ADMIN_TOKEN`.
 
 ## Other rules
 - One database is one plant. Any operator can read all of its movements and shipments.

@@ -26,7 +26,8 @@ fn add_account(manager: Manager, edit tx: Tx, new: NewAccount) -> Created<Added>
     """)))
 }
 
-// The account's last token stops working. `must_change` fails with 404 if no row matches.
+// The account's last token stops working. `must_change` fails with 404 if no row matches, and the
+// database refuses a token for the admin.
 fn replace_token(manager: Manager, edit tx: Tx, id: Int) -> http.Response {
   token = auth.new_token()
   tx.must_change("update {access.accounts(manager)} set token_hash = {token.hash} where id = {id}")

@@ -158,5 +158,14 @@ pub Migrations is db.Schema {
             old.recorded_by, old.recorded_at)
         """,
     ),
+
+    // A stored token for the admin would work beside ADMIN_TOKEN, and outlast a change to it.
+    db.step("end_stored_admin_token", "update account set token_hash = null where id = 1"),
+    db_rules.always(
+      "admin_token_is_not_stored",
+      "account",
+      "id <> 1 or token_hash is null",
+      message: "The admin's token is the ADMIN_TOKEN setting. To end it, change that and restart.",
+    ),
   ]
 }

@@ -54,6 +54,19 @@ test "the admin's account isn't given a token, since that couldn't end ADMIN_TOK
   })
 }
 
+test "an upgrade ends a token that was stored for the admin, and no other" {
+  inserts: List<Sql> = [
+    "update account set token_hash = sha256('for-admin')",
+    "insert into account (name, role, token_hash) values ('bo', 'manager', sha256('for-bo'))",
+  ]
+
+  // The first 17 steps are those from before that was refused.
+  test_db.run(main, database.Migrations.steps[..17], inserts: inserts, () => {
+    expect with_token("old admin", "for-admin").get("/bins").status() == 401
+    expect with_token("bo", "for-bo").get("/bins").status() == 200
+  })
+}
+
 // The admin, a manager and an operator, in order of their accounts.
 type Holder = Int where 0 <= it <= 2
 
