@@ -17,6 +17,24 @@ test "a draw is certain only if the rest of the bin couldn't have filled it" {
   expect batch_x(topped_up + [draw("A", "X", 31)]) == (:certainly_affected, 1, 31)
 }
 
+test "a batch is certain if the other material couldn't have filled all of its draws together" {
+  topped_up: List<Movement> = [pour("M", "A", 100), pour("L", "A", 100)]
+  expect batch_x(topped_up + [draw("A", "X", 100), draw("A", "X", 100)])
+    == (:certainly_affected, 100, 100)
+
+  // Through a hopper that's filled twice before the draw, or between two draws.
+  expect batch_x(
+    topped_up + [transfer("A", "B", 100), transfer("A", "B", 100), draw("B", "X", 200)]
+  ) == (:certainly_affected, 100, 100)
+  scoop: List<Movement> = [transfer("A", "B", 60), draw("B", "X", 60)]
+  expect batch_x(topped_up + scoop + scoop) == (:certainly_affected, 20, 100)
+
+  // Through two bins.
+  split: List<Movement> = [transfer("A", "B", 100), transfer("A", "C", 100)]
+  expect batch_x(topped_up + split + [draw("B", "X", 100), draw("C", "X", 100)])
+    == (:certainly_affected, 100, 100)
+}
+
 test "a draw before the pour is clear" {
   expect batch_x([pour("M", "A", 50), draw("A", "X", 20), pour("L", "A", 100)]) == (:clear, 0, 0)
 }
