@@ -1,6 +1,7 @@
 // A plain model of the service, which keeps its records in lists. It's written from the words of
 // SPEC.md, NOTES.md and README.md, and shares no code with the server.
 import ./fixtures { cleanout, draw, pour, transfer }
+import ./mixings
 import ./movement { Movement }
 import ./plant { Bin, Buyer, Few, Made }
 
@@ -70,7 +71,7 @@ fn Books.drawn(self, made: Made) -> Int {
 
 // ## What's reported of lot L
 
-pub data Mix { grams: Int = 0, least: Int = 0, most: Int = 0 }
+pub data Mix { grams: Int = 0, most: Int = 0 }
 
 // The books, and perhaps an extra cleanout just after some minute.
 pub data Recall { books: Books, extra: (Bin, Minute)? = none }
@@ -102,27 +103,21 @@ pub fn Recall.held(self, bin: Bin, at: Int) -> Mix {
   had = @held(bin, last.at)
   match last.deed {
     :clean(_) => Mix {}
-    :add(:l, _, grams) => Mix {
-      grams: had.grams + grams,
-      least: had.least + grams,
-      most: had.most + grams,
-    }
+    :add(:l, _, grams) => Mix { grams: had.grams + grams, most: had.most + grams }
     :add(:m, _, grams) => Mix { ..had, grams: had.grams + grams }
     :move(from, to, grams) if to == bin => @with_some(had, from, grams, last.at)
     :move(_, _, grams) | :fill(_, _, grams) => Mix {
       grams: max(had.grams - grams, 0),
-      least: max(had.least - grams, 0),
       most: had.most,
     }
   }
 }
 
-// Adds `grams` from a bin, of which only what its other material can't cover is surely the lot.
+// Adds `grams` from a bin, which may bring all of the lot that the bin may have.
 fn Recall.with_some(self, had: Mix, from: Bin, grams: Int, at: Int) -> Mix {
   source = @held(from, at)
   Mix {
     grams: had.grams + grams,
-    least: had.least + max(min(grams, source.grams) - (source.grams - source.least), 0),
     most: min(had.most + min(source.most, grams), @books.poured(:l, before: at)),
   }
 }
@@ -138,16 +133,22 @@ pub fn Recall.batch(self, made: Made) -> Mix {
   mix
 }
 
+fn Recall.least(self, made: Made) -> Int {
+  var done = counted(@books.movements)
+  if @extra is some((bin, at)) { done.push(Done { at, deed: :clean(bin) }) }
+  mixings.least_in(made.code(), done.sorted_by(one => one.at).map(one => one.deed.movement()))
+}
+
 pub fn Recall.status(self, made: Made) -> Str {
   is_reached = counted(@books.movements)
     .any(done => done.deed is :fill(bin, into, _) and into == made and @has_path(bin, done.at))
   if not is_reached { return "clear" }
-  if @batch(made).least > 0 { "certainly_affected" } else { "possibly_affected" }
+  if @least(made) > 0 { "certainly_affected" } else { "possibly_affected" }
 }
 
 pub fn Recall.finding(self, made: Made) -> Text {
   mix = @batch(made)
-  "{@status(made)} {mix.least}..{mix.most} of {mix.grams}"
+  "{@status(made)} {@least(made)}..{mix.most} of {mix.grams}"
 }
 
 pub fn Recall.to_return(self, buyer: Buyer) -> List<Kept<Sale>> {

@@ -1,5 +1,6 @@
 import ./fixtures { cleanout, draw, pour, transfer }
-import ./plant { Action, Made, Plant }
+import ./mixings
+import ./plant { Action, Bin, BusyDay, Few, Made, Plant }
 
 // What's known of lot L in batch X.
 fn batch_x(history: [Movement]) -> (Status, Int, Int) {
@@ -74,5 +75,28 @@ test "what a batch really has is within its limits" (actions: List<Action>) {
       expect batch.at_least <= plant.lot_in_batch(made) <= batch.at_most <= batch.grams
       expect batch.grams == plant.weight_of(made)
     }
+  }
+}
+
+// ## Against every way of mixing
+
+// Each bin starts with some of the lot and some of another, so that most draws could take either.
+test "a batch's lower limit is the least that any way of mixing leaves in it" (
+  stock: [(Few, Few); 3],
+  actions: BusyDay,
+) {
+  var plant = Plant()
+  for bin in Bin.all {
+    plant.apply(:add(false, bin, stock[Int(bin)].0))
+    plant.apply(:add(true, bin, stock[Int(bin)].1))
+  }
+
+  for action in actions { plant.apply(action) }
+
+  trace = follow("L", plant.history)
+  for made in Made.all {
+    least = mixings.least_in(made.code(), plant.history)
+    expect trace.batch(made.code()).at_least == least
+    expect (trace.batch(made.code()).status() == :certainly_affected) == (least > 0)
   }
 }
