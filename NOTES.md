@@ -6,8 +6,9 @@
    a cleanout, all of the lot that could have entered a bin could still be in it. If 90 kg of a
    100 kg lot were drawn before a top-up, a later 50 kg draw has a limit of 50 kg, and not 10 kg.
    A trusted figure for each bin's residue would allow tighter limits.
-2. **What is "certainly affected"?** Here, that by the recorded weights there wasn't enough other
-   material in the bin to fill the draw. Nothing is assumed about mixing or about what leaves first.
+2. **What is "certainly affected"?** Here, that by the recorded weights too little other material
+   could have reached the batch to fill its draws, taken together. Nothing is assumed about mixing
+   or about what leaves first.
 3. **What does a batch weigh?** Here, the sum of its draws. So every ingredient has to pass through
    a recorded bin, and no more can be shipped than was drawn.
 4. **Is a finished batch ever poured back into a bin?** The spec lists no such movement, so there
@@ -21,7 +22,8 @@
 2. A bin stays suspect until a recorded cleanout, even if its calculated balance reaches zero.
 3. No batch, shipment or customer has more of the lot than its upper limit says.
 4. No upper limit exceeds the batch's weight or the lot's.
-5. A batch is called certainly affected only if it can't have missed the lot.
+5. A batch is called certainly affected only if it can't have missed the lot. If it can't have, it's
+   called that, except late in a very long run of one lot (see README.md).
 6. Trying an extra cleanout never widens the recall, and changes no record.
 7. A movement or a shipment that was accepted is never lost, rewritten or counted twice.
 8. Every shipment of a batch that isn't clear is listed once, under its customer.

@@ -21,7 +21,7 @@ pub fn add_routes(edit router: http.Router<Text>) {
   router.change("POST /recalls", withdraw)
   router.read("GET /recalls", list_recalls)
 
-  // A report reads the plant's whole history. A million movements take about 2 s and 500 MB.
+  // A report reads the plant's whole history. A million movements take about 2 s and 700 MB.
   router.with(http.Options { time_limit: 2m, cpu: 5s, memory: 2 << 30 }, reports => {
     reports.read("GET /recalls/:lot", show_summary)
     reports.read("GET /recalls/:lot/batches", show_batches)

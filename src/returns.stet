@@ -114,5 +114,7 @@ pub proof fn nobody_has_more_than_their_limit(
 ) {
   require real.explains(lot, history), packing.fits(real, shipments)
 
-  claim packing.is_within(affected_customers(tracing.follow(lot, history), shipments), shipments)
+  claim if tracing.follow(lot, history) returns trace {
+    packing.is_within(affected_customers(trace, shipments), shipments)
+  }
 }

@@ -3,7 +3,7 @@
 //
 // The two limits rest on different things. The upper one trusts no balance, so all of the lot that
 // could have entered a bin could be there until its cleanout. The lower one goes by the books.
-part amounts, limits, paths, proofs/tracing
+part amounts, dilution, limits, parcels, paths, search, proofs/tracing
 
 import json { Json }
 import ./movement { Draw, Movement, Pour }
@@ -13,7 +13,7 @@ pub type Status = certainly_affected | possibly_affected | clear
 pub Status is Json
 
 // Some material, and the limits on how many of its grams are from the lot. For a bin, `grams` is
-// its calculated balance, which `at_most` may exceed.
+// its calculated balance, which `at_most` may exceed. Only a whole batch is given a lower limit.
 pub data Portion { grams: Int = 0, at_least: Int = 0, at_most: Int = 0 }
 
 pub fn Portion.status(self) -> Status {
@@ -26,25 +26,20 @@ pub fn Portion.status(self) -> Status {
   }
 }
 
-// What's known of `grams` that are taken from this. The rest of what's here may all go first.
+// What's known of `grams` that are taken from this.
 pub fn Portion.part(self, grams: Int) -> Portion {
-  left_behind = max(@grams - grams, 0)
-  Portion { grams, at_least: max(@at_least - left_behind, 0), at_most: min(@at_most, grams) }
+  Portion { grams, at_most: min(@at_most, grams) }
 }
 
 // What's known of a bin once `grams` have left it. They may have been all of the lot, or none.
 fn Portion.without(self, grams: Int) -> Portion {
-  Portion { grams: max(@grams - grams, 0), at_least: max(@at_least - grams, 0), at_most: @at_most }
+  Portion { grams: max(@grams - grams, 0), at_most: @at_most }
 }
 
 // The same grams of the lot can be counted in both, as when they've come by two paths. So the upper
 // limit stops at `poured`, which is all of the lot that there is to find.
 pub fn Portion.plus(self, added: Portion, poured: Int) -> Portion {
-  Portion {
-    grams: @grams + added.grams,
-    at_least: @at_least + added.at_least,
-    at_most: min(@at_most + added.at_most, poured),
-  }
+  Portion { grams: @grams + added.grams, at_most: min(@at_most + added.at_most, poured) }
 }
 
 // Where a lot may be. Every bin starts clean and empty.
@@ -55,9 +50,7 @@ pub type Trace {
   batches: Map<Code, Portion> = Map(),
 }
   claim @poured >= 0
-  claim every _, bin in @bins {
-    bin.grams >= 0 and bin.at_least >= 0 and 0 <= bin.at_most <= @poured
-  }
+  claim every _, bin in @bins { bin.grams >= 0 and 0 <= bin.at_most <= @poured }
   claim every _, batch in @batches { 0 <= batch.at_most <= min(batch.grams, @poured) }
 
 // `history` is in time order.
@@ -105,6 +98,22 @@ pub fn follow(lot: Code, history: [Movement]) -> Trace {
     }
   }
 
+  var trace = follow_upper_limits(lot, history)
+  for batch, least in lower_limits(trace, history, effort_per_report) {
+    trace.batches[batch] = Portion { ..trace.batch(batch), at_least: least }
+  }
+
+  trace
+}
+
+// All of a trace but its lower limits, which take longer.
+pub fn follow_upper_limits(lot: Code, history: [Movement]) -> Trace {
+  claim result.lot == lot and result.has_weights_of(history, history.size)
+  claim result.has_paths_of(history, history.size)
+  claim result.has_limits_for(history, history.size)
+  claim result.has_exact_limits(history, history.size)
+  claim every batch: Code { result.batch(batch).at_least == 0 }
+
   var trace = Trace { lot }
   for done, movement in history {
     invariant trace.lot == lot and trace.has_weights_of(history, done)
@@ -136,7 +145,7 @@ fn Trace.apply(edit self, movement: Movement) {
     :pour(pour) => {
       of_lot = if pour.lot == @lot { pour.grams } else { 0 }
       @poured += of_lot
-      added = Portion { grams: pour.grams, at_least: of_lot, at_most: of_lot }
+      added = Portion { grams: pour.grams, at_most: of_lot }
       @bins[pour.bin] = @bin(pour.bin).plus(added, @poured)
     }
     :draw(draw) => {

@@ -63,6 +63,28 @@ test "going round in circles doesn't multiply the lot" {
     == (:possibly_affected, 0, 10)
 }
 
+test "when a long run uses up the search's effort, its limits stay safe and others stay exact" {
+  // Either bin could hold back its other material for any batch, so each search goes to the start.
+  var history: List<Movement> = [
+    pour("M", "A", 700),
+    pour("L", "A", 300_000),
+    pour("M", "B", 200),
+    pour("L", "B", 3000),
+  ]
+  for number in 0..300 {
+    history.push(transfer("A", "B", 1000))
+    for _ in 0..2 { history.push(draw("B", "B{number}", 500)) }
+  }
+
+  history.extend([pour("M", "C", 10), pour("L", "C", 10), draw("C", "X", 10), draw("C", "X", 10)])
+  trace = follow("L", history)
+  for number in 0..300 { expect trace.batch("B{number}").at_least == 100 }
+
+  hurried = lower_limits(trace, history, effort: 0)
+  expect (hurried.get("B0"), hurried.get("B299"), hurried.get("X")) == (100, 0, 10)
+  for number in 0..300 { expect hurried.get("B{number}") is some(0 | 100) }
+}
+
 // ## Against a plant where every gram is known
 
 test "what a batch really has is within its limits" (actions: List<Action>) {

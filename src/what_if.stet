@@ -74,7 +74,8 @@ pub fn compare(
   prove cleaned.is_within(recorded)
   proof report.clear_stays_clear(cleaned, recorded, batches)
   Comparison {
-    discarded_grams: tracing.follow(lot, history[..extra.position]).bin(extra.bin).grams,
+    discarded_grams: tracing.follow_upper_limits(lot, history[..extra.position])
+      .bin(extra.bin).grams,
     as_recorded: report.totals(recorded, batches),
     with_cleanout: report.totals(cleaned, batches),
     batches: changed_batches(recorded, cleaned, batches),

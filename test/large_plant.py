@@ -2,7 +2,8 @@
 """Runs the built server on a long history, checks each report's figures, and prints its time.
 
 Each round is a pour, a transfer, two draws and two shipments, and every tenth ends in a cleanout
-of both its bins. Set ROUNDS for a larger plant than the default.
+of both its bins. Another lot then has as many rounds with no cleanout. Set ROUNDS for a larger
+plant than the default.
 """
 import json
 import os
@@ -36,6 +37,31 @@ insert into shipment (note, customer, batch, grams, shipped_on, recorded_by)
   from round, generate_series(0, 1) half;
 analyze bin, lot, batch, customer, movement, shipment;
 """
+
+# The hardest shape for the lower limits: either bin could keep its other material for any batch.
+LONG_RUN = f"""
+create temp view round as
+  select n, timestamptz '2009-01-01Z' + n * interval '1 minute' as at
+  from generate_series(0, {ROUNDS - 1}) n;
+insert into bin values ('SILO', 'Bin'), ('HOPPER', 'Bin');
+insert into lot values ('LONG', 'salt', 'Vega', 1000000000);
+insert into batch select 'LONG' || n, 'Rub' from round;
+insert into movement (at, kind, lot, from_bin, to_bin, batch, grams, recorded_by)
+  values (timestamptz '2008-01-01Z', 'pour', 'REST', null, 'SILO', null, 700, 1),
+    ('2008-01-01Z', 'pour', 'REST', null, 'HOPPER', null, 200, 1),
+    ('2008-01-02Z', 'pour', 'LONG', null, 'SILO', null, {ROUNDS * 1000}, 1),
+    ('2008-01-02Z', 'pour', 'LONG', null, 'HOPPER', null, 3000, 1)
+  union all select at, 'transfer', null, 'SILO', 'HOPPER', null, 1000, 1 from round
+  union all select at + '1 s', 'draw', null, 'HOPPER', null, 'LONG' || n, 500, 1 from round
+  union all select at + '2 s', 'draw', null, 'HOPPER', null, 'LONG' || n, 500, 1 from round;
+"""
+
+
+def insert(rows):
+    subprocess.run(
+        ["psql", "-qX1", "-v", "ON_ERROR_STOP=1", os.environ["DATABASE_URL"]],
+        input=rows, text=True, check=True,
+    )
 
 
 def call(path, body=None):
@@ -96,16 +122,25 @@ def check_recording():
     assert len(call("/movements?bin=S0")["items"]) == 500
 
 
+def check_long_run():
+    """Other material could make up 900 g of any batch. The search gives up after 3,000 or so."""
+    call("/recalls", {"lot": "LONG", "reason": "Glass"})
+    found = {each["batch"]: each for each in call("/recalls/LONG/batches")["items"]}
+    for n in range(ROUNDS):
+        batch = found[f"LONG{n}"]
+        assert batch["at_most_grams"] == 1000
+        assert batch["at_least_grams"] == 100 or (n >= 3000 and batch["at_least_grams"] == 0)
+
+
 server = subprocess.Popen([os.environ["PROGRAM"]], env={**os.environ, "ADMIN_TOKEN": TOKEN})
 try:
     wait_until_up()
-    subprocess.run(
-        ["psql", "-qX1", "-v", "ON_ERROR_STOP=1", os.environ["DATABASE_URL"]],
-        input=PLANT, text=True, check=True,
-    )
+    insert(PLANT)
     check_narrow_recall()
     check_widest_recall()
     check_recording()
+    insert(LONG_RUN)
+    check_long_run()
 finally:
     server.terminate()
     server.wait()

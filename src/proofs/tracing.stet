@@ -23,9 +23,7 @@ spec fn Trace.has_paths_of(self, history: [Movement], count: Int) -> Bool {
 
 spec fn Trace.has_limits_for(self, history: [Movement], count: Int) -> Bool {
   every real: Reality {
-    if real.explains(@lot, history) {
-      real.is_under(count, self) and if real.fits_the_books() { real.is_over(count, self) }
-    }
+    if real.explains(@lot, history) { real.is_under(count, self) }
   }
 }
 
@@ -39,11 +37,6 @@ spec fn Trace.has_exact_limits(self, history: [Movement], count: Int) -> Bool {
 spec fn Reality.is_under(self, count: Int, trace: Trace) -> Bool {
   (every bin: Code { @in_bin(count, bin) <= trace.bin(bin).at_most })
     and every batch: Code { @in_batch(count, batch) <= trace.batch(batch).at_most }
-}
-
-spec fn Reality.is_over(self, count: Int, trace: Trace) -> Bool {
-  (every bin: Code { @in_bin(count, bin) >= trace.bin(bin).at_least })
-    and every batch: Code { @in_batch(count, batch) >= trace.batch(batch).at_least }
 }
 
 // ## Paths

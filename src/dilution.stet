@@ -1,0 +1,133 @@
+// The lower limits. By the books, a batch has at least as much of the lot as other material
+// couldn't have made up, across all of its draws.
+part of tracing
+
+data Stock { grams: Int = 0, parcel: Size = nothing }
+data Drawn { grams: Int = 0, parcels: List<Size> = [] }
+
+type Dilution {
+  network: Network = Network(),
+  bins: Map<Code, Stock> = Map(),
+  batches: Map<Code, Drawn> = Map(),
+}
+
+// A limit for each batch that the trace doesn't call clear.
+fn lower_limits(trace: Trace, history: [Movement], effort: Int) -> Map<Code, Int> {
+  claim every real: Reality {
+    if real.explains(trace.lot, history) and real.fits_the_books() {
+      every batch, least in result { least <= real.in_batch(history.size, batch) }
+    }
+  }
+
+  dilution = Dilution.of(trace.lot, history)
+  var search = Search(dilution.network, effort), limits = Map<Code, Int>()
+  for batch, drawn in dilution.batches {
+    if trace.batch(batch).status() == :clear { continue }
+    cut = search.find_cut(dilution.network, drawn.parcels)
+    limits[batch] = drawn.grams - dilution.network.most_other(drawn.parcels, cut)
+  }
+
+  limits
+}
+
+fn Dilution.of(lot: Code, history: [Movement]) -> Dilution {
+  claim every real: Reality {
+    if real.explains(lot, history) and real.fits_the_books() {
+      result.describes(real, history.size)
+    }
+  }
+
+  var dilution = Dilution {}
+  for done, movement in history {
+    invariant every real: Reality {
+      if real.explains(lot, history) and real.fits_the_books() { dilution.describes(real, done) }
+    }
+
+    dilution.apply(lot, movement, done)
+  }
+
+  dilution
+}
+
+fn Dilution.apply(edit self, lot: Code, movement: Movement, index: Size) {
+  claim every real: Reality {
+    if real.is_possible()
+        and real.fits_the_books()
+        and real.lot == lot
+        and real.history.get(index) == some(movement)
+        and (old self).describes(real, index) {
+      @describes(real, index + 1)
+    }
+  }
+
+  // By the books, the lot in a bin is between nothing and its balance, so the rest is too.
+  prove every real: Reality {
+    if real.is_possible() and real.fits_the_books() and index < real.history.size {
+      every bin: Code {
+        0 <= real.other_at(:held(index + 1, bin)) <= balance(real.history, index + 1, bin)
+      }
+    }
+  } by {
+    no_more_than_poured(real, index + 1)
+  }
+
+  match movement {
+    :pour(pour) => {
+      fresh = if pour.lot == lot { 0 } else { pour.grams }
+      @fill(pour.bin, pour.grams, nothing, fresh, index)
+    }
+    :draw(draw) => {
+      parcel = @remove(draw.bin, draw.grams, index)
+      edit drawn = @batches.get_or_insert(draw.batch, Drawn {})
+      drawn.grams += draw.grams
+      drawn.parcels.push(parcel)
+    }
+    :transfer(transfer) => {
+      parcel = @remove(transfer.from, transfer.grams, index)
+      @fill(transfer.to, transfer.grams, parcel, 0, index)
+    }
+    :cleanout(cleanout) => @bins[cleanout.bin] = Stock {}
+  }
+}
+
+fn Dilution.stock(self, bin: Code) -> Stock { @bins.get(bin) else Stock {} }
+
+fn Dilution.fill(edit self, bin: Code, grams: Grams, added: Size, fresh: Int, index: Size) {
+  held = @stock(bin)
+  balance = held.grams + grams
+  step = Step { held: held.parcel, added, fresh }
+  (kept, _) =
+    @network.add(step, balance, proof_only(:held(index + 1, bin)), 0, proof_only(:nowhere))
+  @bins[bin] = Stock { grams: balance, parcel: kept }
+}
+
+// Whatever the bin's balance doesn't cover is other material.
+fn Dilution.remove(edit self, bin: Code, grams: Grams, index: Size) -> Size {
+  held = @stock(bin)
+  balance = max(held.grams - grams, 0)
+  step = Step { held: held.parcel, added: nothing, fresh: max(grams - held.grams, 0) }
+  (kept, moved) = @network.add(
+    step,
+    balance,
+    proof_only(:held(index + 1, bin)),
+    grams,
+    proof_only(:carried(index)),
+  )
+  @bins[bin] = Stock { grams: balance, parcel: kept }
+  moved
+}
+
+spec fn Dilution.describes(self, real: Reality, count: Int) -> Bool {
+  @network.fits(real)
+    and @network.other_in(real, nothing) == 0
+    and (every bin: Code {
+      @stock(bin).grams == balance(real.history, count, bin)
+        and @stock(bin).parcel < @network.parcels.size
+        and @network.other_in(real, @stock(bin).parcel) == real.other_at(:held(count, bin))
+    })
+    and every batch: Code {
+      drawn = @batches.get(batch) else Drawn {}
+      (every parcel in drawn.parcels { parcel < @network.parcels.size })
+        and drawn.grams - @network.other_in_all(real, drawn.parcels) == real.in_batch(count, batch)
+    }
+}

@@ -1,0 +1,141 @@
+// The routes by which other material, meaning any that isn't the lot, could pass through the bins.
+// A parcel is what a bin held between two movements, or what one movement carried. A step turns
+// two parcels into two new ones.
+part of tracing
+
+// What a parcel stands for. `held` is a bin after so many movements.
+spec type Place = nowhere | held(Int, Code) | carried(Int)
+
+data Parcel { most_other: Int, place: ProofOnly<Place> }
+
+// Step n makes parcels 2n and 2n + 1. `fresh` is other material that comes from no parcel.
+data Step { held: Size, added: Size, fresh: Int }
+
+// The first step makes this parcel, which stands in wherever there's none.
+const nothing: Size = 0
+
+type Network { steps: List<Step>, parcels: List<Parcel> }
+  claim @parcels.size == 2 * @steps.size > 0
+  claim every step in @steps { step.held < @parcels.size and step.added < @parcels.size }
+
+fn Network.new() -> Network {
+  claim every real: Reality { result.fits(real) and result.other_in(real, nothing) == 0 }
+
+  empty = Parcel { most_other: 0, place: proof_only(:nowhere) }
+  Network { steps: [Step { held: nothing, added: nothing, fresh: 0 }], parcels: [empty, empty] }
+}
+
+// Adds a step, and returns the parcels that stay in the bin and that leave it. They weigh `kept`
+// and `moved`.
+fn Network.add(
+  edit self,
+  step: Step,
+  kept: Int,
+  kept_at: ProofOnly<Place>,
+  moved: Int,
+  moved_at: ProofOnly<Place>,
+) -> (Size, Size) {
+  require step.held < @parcels.size, step.added < @parcels.size
+
+  claim result.0 == old @parcels.size and result.1 == result.0 + 1 == @parcels.size - 1
+  claim every real: Reality {
+    @other_in(real, result.0) == real.other_at(kept_at)
+      and @other_in(real, result.1) == real.other_at(moved_at)
+      and every parcel in 0..result.0 {
+        @other_in(real, parcel) == (old self).other_in(real, parcel)
+      }
+  }
+
+  claim every real: Reality {
+    if (old self).fits(real)
+        and 0 <= real.other_at(kept_at) <= kept
+        and 0 <= real.other_at(moved_at) <= moved
+        and real.other_at(kept_at) + real.other_at(moved_at) <= (old self).other_into(real, step) {
+      @fits(real)
+    }
+  }
+
+  other = @parcels[step.held].most_other + @parcels[step.added].most_other + step.fresh
+  @steps.push(step)
+  @parcels.push(Parcel { most_other: min(other, kept), place: kept_at })
+  @parcels.push(Parcel { most_other: min(other, moved), place: moved_at })
+  (@parcels.size - 2, @parcels.size - 1)
+}
+
+// The most other material that could be in `drawn`, all together. What passes through the steps
+// of `cut` is counted just once, where it enters them. The answer is safe for any steps at all.
+fn Network.most_other(self, drawn: [Size], cut: [Size]) -> Int {
+  claim every real: Reality {
+    if @fits(real) { @other_in_all(real, drawn) <= result }
+  }
+
+  var most = 0, counted = Set<Size>()
+  for index in cut {
+    invariant every real: Reality {
+      if @fits(real) { @other_in_all(real, counted.keys()) <= most }
+    }
+
+    step = @steps[index]
+    most += @uncounted(edit counted, step.held) + @uncounted(edit counted, step.added) + step.fresh
+    counted.add(2 * index)
+    counted.add(2 * index + 1)
+  }
+
+  for done, parcel in drawn {
+    invariant every real: Reality {
+      if @fits(real) {
+        @other_in_all(real, drawn[..done]) + @other_in_all(real, counted.keys()) <= most
+      }
+    }
+
+    most += @uncounted(edit counted, parcel)
+  }
+
+  most
+}
+
+// Uses a parcel up, and returns the most other material in it that hasn't been counted.
+fn Network.uncounted(self, edit counted: Set<Size>, parcel: Size) -> Int {
+  claim every real: Reality {
+    if @fits(real) {
+      @other_in(real, parcel) + @other_in_all(real, counted.keys())
+        <= result + @other_in_all(real, (old counted).keys())
+    }
+  }
+
+  if counted.swap_remove(parcel) { 0 } else { @parcels[parcel].most_other }
+}
+
+// ## For claims
+
+spec fn Reality.other_at(self, place: Place) -> Int {
+  match place {
+    :nowhere => 0
+    :held(count, bin) => balance(@history, count, bin) - @in_bin(count, bin)
+    :carried(index) => match @history.get(index) {
+      some(:draw(draw)) => draw.grams - @carried_by(index)
+      some(:transfer(transfer)) => transfer.grams - @carried_by(index)
+      else => 0
+    }
+  }
+}
+
+spec fn Network.other_in(self, real: Reality, parcel: Int) -> Int {
+  if 0 <= parcel < @parcels.size { real.other_at(@parcels[parcel].place) } else { 0 }
+}
+
+spec fn Network.other_in_all(self, real: Reality, parcels: [Size]) -> Int {
+  parcels.sum(parcel => @other_in(real, parcel))
+}
+
+spec fn Network.other_into(self, real: Reality, step: Step) -> Int {
+  @other_in(real, step.held) + @other_in(real, step.added) + step.fresh
+}
+
+// Each parcel is within its limit, and no step gives out more other material than it takes in.
+spec fn Network.fits(self, real: Reality) -> Bool {
+  (every id, parcel in @parcels { 0 <= @other_in(real, id) <= parcel.most_other })
+    and every index, step in @steps {
+      @other_in(real, 2 * index) + @other_in(real, 2 * index + 1) <= @other_into(real, step)
+    }
+}

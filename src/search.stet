@@ -1,0 +1,130 @@
+// Finds the cut that gives a batch its highest lower limit, by steering as much other material into
+// the batch as can get there. That's a maximum flow, and the steps that run dry are a minimum cut.
+// A mistake here can only make a limit too low, since `Network.most_other` works the limit out.
+part of tracing
+
+// How many steps the search may look at for each draw, and how many more in a whole report. Most
+// draws need a few, but one may need all since the lot was poured, and so a long run is quadratic.
+const effort_per_draw = 100
+const effort_per_report = 20_000_000
+
+// One batch's flow is where the next one's starts, so material that's brought from far back stays
+// near at hand.
+type Search {
+  effort_left: Int,
+  visits: List<Visit>,   // by step
+  flows: List<Int>,      // by parcel
+  taken_by: List<Size>,  // by parcel
+  round: Int = 0,
+  queue: List<Size> = [],
+}
+
+data Visit {
+  spare: Int,  // Other material that has got this far, and isn't going anywhere yet.
+  seen_in: Int = 0,
+  is_dry: Bool = false,
+  by_parcel: Size = nothing,  // The way from here toward the draw, in the last round that saw it.
+}
+
+fn maker_of(parcel: Size) -> Size { parcel / 2 }
+
+fn Search.new(network: Network, effort: Int) -> Search {
+  var taken_by = List<Size>.filled(network.parcels.size, 0)
+  for index, step in network.steps {
+    taken_by[step.held] = index
+    taken_by[step.added] = index
+  }
+
+  Search {
+    effort_left: effort,
+    visits: network.steps.map(step => Visit { spare: step.fresh }),
+    flows: List.filled(network.parcels.size, 0),
+    taken_by,
+  }
+}
+
+// Returns steps in time order. If the effort runs out there are none, so each draw counts alone.
+fn Search.find_cut(edit self, network: Network, drawn: [Size]) -> List<Size> {
+  @effort_left = max(@effort_left, 0) + effort_per_draw * drawn.size
+  var dry = List<Size>()
+  for parcel in drawn { @fill(network, parcel, edit dry) }
+
+  for parcel in drawn {
+    @visits[maker_of(parcel)].spare += replace(edit @flows[parcel], 0)
+  }
+
+  for step in dry { @visits[step].is_dry = false }
+  if @effort_left < 0 { return [] }
+  dry.sort()
+  dry
+}
+
+// Brings other material to one draw, until it's full or no more can reach it.
+fn Search.fill(edit self, network: Network, parcel: Size, edit dry: List<Size>) {
+  draw = maker_of(parcel)
+  most = network.parcels[parcel].most_other
+  while @flows[parcel] < most and not @visits[draw].is_dry and @effort_left >= 0 {
+    source = @nearest_spare(network, draw) else {
+      for step in @queue { @visits[step].is_dry = true }
+      dry.extend(@queue)
+      return
+    }
+
+    var at = source
+    while at != draw { at = @pass_on(network, at) }
+    grams = min(@visits[draw].spare, most - @flows[parcel])
+    @visits[draw].spare -= grams
+    @flows[parcel] += grams
+  }
+}
+
+// Looks outward from the draw, back along parcels that have room, and forward along those whose
+// flow could be taken back. It leaves the steps that it saw in the queue.
+fn Search.nearest_spare(edit self, network: Network, draw: Size) -> Size? {
+  @round += 1
+  @queue.clear()
+  @see(draw, nothing)
+  var next = 0
+  while next < @queue.size and @effort_left >= 0 {
+    at = @queue[next]
+    if @visits[at].spare > 0 { return at }
+    next += 1
+    @effort_left -= 1
+    for parcel in [network.steps[at].held, network.steps[at].added] {
+      if @flows[parcel] < network.parcels[parcel].most_other { @see(maker_of(parcel), parcel) }
+    }
+
+    // No step takes a draw's parcel, so `taken_by` leads to the first step, which is a dead end.
+    for parcel in [2 * at, 2 * at + 1] {
+      if @flows[parcel] > 0 { @see(@taken_by[parcel], parcel) }
+    }
+  }
+
+  none
+}
+
+fn Search.see(edit self, step: Size, by_parcel: Size) {
+  edit visit = @visits[step]
+  if visit.is_dry or visit.seen_in == @round { return }
+  visit.seen_in = @round
+  visit.by_parcel = by_parcel
+  @queue.push(step)
+}
+
+// Moves what it can of a step's spare material one step nearer the draw, and returns that step.
+fn Search.pass_on(edit self, network: Network, from: Size) -> Size {
+  Visit { spare, by_parcel: parcel, .. } = @visits[from]
+  is_forward = maker_of(parcel) == from
+  room = if is_forward {
+    network.parcels[parcel].most_other - @flows[parcel]
+  } else {
+    @flows[parcel]
+  }
+
+  to = if is_forward { @taken_by[parcel] } else { maker_of(parcel) }
+  grams = min(spare, room)
+  @flows[parcel] += if is_forward { grams } else { -grams }
+  @visits[from].spare -= grams
+  @visits[to].spare += grams
+  to
+}
