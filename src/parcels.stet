@@ -71,6 +71,7 @@ fn Network.most_other(self, drawn: [Size], cut: [Size]) -> Int {
 
   var most = 0, counted = Set<Size>()
   for index in cut {
+    // `counted` has what the steps so far gave out, and no later one took in.
     invariant every real: Reality {
       if @fits(real) { @other_in_all(real, counted.keys()) <= most }
     }
