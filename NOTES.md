@@ -5,7 +5,9 @@
    clear a bin, and gives no figure for what can stay behind. So no balance lowers a limit: until
    a cleanout, all of the lot that could have entered a bin could still be in it. If 90 kg of a
    100 kg lot were drawn before a top-up, a later 50 kg draw has a limit of 50 kg, and not 10 kg.
-   A trusted figure for each bin's residue would allow tighter limits.
+   A trusted figure for each bin's residue would allow tighter limits. Each draw is also counted
+   in full, up to all that was poured of the lot: if only 10 g of it went into this bin and more
+   went elsewhere, a batch of three draws has a limit of 30 g.
 2. **What is "certainly affected"?** Here, that by the recorded weights too little other material
    could have reached the batch to fill its draws, taken together. Nothing is assumed about mixing
    or about what leaves first.
@@ -15,6 +17,18 @@
    is none. Entering rework as a new lot would hide the lots that are in it.
 5. **Which came first, if two movements of one bin have the same time?** A guess could clear a batch
    wrongly, so the second is refused until it's given a time of its own.
+6. **Should a time be refused for being too early?** None is. A draw that's dated 0026 or 1970 by
+   mistake sorts before the lot's pour, and its batch is called clear. A start date for the plant
+   would catch those, though not a wrong day.
+7. **Should a clear batch be flagged if the books can't explain its draws?** It isn't. A draw from a
+   bin with nothing on record is clear, though that suggests a misdated draw or a missing pour. A
+   pour that was refused for exceeding its lot's weight leaves no trace in a report either.
+8. **May an operator backdate a cleanout after a withdrawal?** They may, as with any late record.
+   That can turn a certainly affected batch clear, with no manager involved, and only `recorded_at`
+   in the list of movements shows it. The alternative is to need a manager for those.
+9. **Is a new token enough to shut someone out?** Accounts can't be listed or closed, and a manager
+   can issue a token for any but the admin's. So when a manager leaves, every account's token has to
+   be replaced, counting up from 2. A request that's under way can still finish for about 3 s.
 
 ## Rules that must always hold
 1. A batch is called clear only when no path in time order connects it to the lot, in whatever
