@@ -147,14 +147,14 @@ fn show_batches(
   }
 
   records = db.snapshot(tx => read_records(manager, edit tx, lot))
-  reply = request.compute(() => {
-    var items = report.mark_batches(tracing.follow(lot, records.history), records.batches)
-    if filter.status is some(status) { items.retain(batch => batch.finding.value.status == status) }
-    Items { items }
+  reply = request.compute(() => Items {
+    items: report.mark_batches(tracing.follow(lot, records.history), records.batches)
+      .filter(marked => filter.status is none or filter.status == marked.finding.value.status),
   })
 
-  prove reply.items.size
-    <= report.mark_batches(tracing.follow(lot, records.history), records.batches).size
+  prove reply.items
+    == report.mark_batches(tracing.follow(lot, records.history), records.batches)
+      .filter(marked => filter.status is none or filter.status == marked.finding.value.status)
   reply
 }
 
