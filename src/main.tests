@@ -693,6 +693,42 @@ test "whatever fails, a shipment and a replacement that are retried each count o
   })
 }
 
+// ## Late cleanouts
+
+// A time such as "08:30", on the day of `with_paprika`.
+fn on_the_day(time: Str) -> Text { "2026-05-04T{time}:00Z" }
+
+fn record_at(time: Str, movement: Movement, client: TestClient = admin()) -> Reply {
+  client.post("/movements", movement_body(on_the_day(time), movement))
+}
+
+// All of lot P1 went into bin A at 08:00, and B1 drew most of it at 09:00. Nothing has been done
+// with bin H, lot P2, or batches B2 and B3. The scene is given an operator.
+fn with_paprika(withdrawn: [Str] = ["P1"], scene: fn(TestClient)) {
+  with_server(() => {
+    for code in ["A", "H"] { expect add_bin(code).status() == 201 }
+    expect add_lot("P1", 25_000).status() == 201 and add_lot("P2", 50_000).status() == 201
+    for code in ["B1", "B2", "B3"] { expect add_batch(code).status() == 201 }
+    expect record_at("08:00", pour("P1", "A", 25_000)).status() == 201
+    expect record_at("09:00", draw("A", "B1", 20_000)).status() == 201
+    for lot in withdrawn { expect withdraw(lot).status() == 201 }
+    scene(add_account("ann", :operator))
+  })
+}
+
+fn status_of_b1() -> Text { admin().get("/recalls/P1/batches").text_at("items.0.status") }
+
+test "it takes a manager to record a cleanout that clears a recalled batch" {
+  with_paprika(ann => {
+    refused = record_at("08:30", cleanout("A"), ann)
+    expect refused.status() == 403 and refused.text_at("error").contains("manager has to record")
+    expect count_movements() == 2 and status_of_b1() == "certainly_affected"
+
+    expect record_at("08:30", cleanout("A"), add_account("bo", :manager)).status() == 201
+    expect status_of_b1() == "clear"
+  })
+}
+
 // ## Roles
 
 test "an operator records, but doesn't correct, withdraw or read a recall" {
