@@ -32,12 +32,24 @@ fn Deed.bins(self) -> List<Bin> {
   }
 }
 
+fn Deed.source(self) -> Bin? {
+  match self {
+    :fill(from, _, _) | :move(from, _, _) => from
+    :add(_, _, _) | :clean(_) => none
+  }
+}
+
 // ## What's accepted
 
 // A record that the server accepted, under the id that it gave.
 pub data Kept<T> { id: Int, record: T, is_void: Bool = false }
 
-pub data Books { weights: [Int; 2], movements: List<Kept<Done>> = [], sales: List<Kept<Sale>> = [] }
+pub data Books {
+  weights: [Int; 2],
+  movements: List<Kept<Done>> = [],
+  sales: List<Kept<Sale>> = [],
+  withdrawn: List<Lot> = [],
+}
 
 fn counted<T: Copy>(all: [Kept<T>]) -> List<T> {
   all.filter(kept => not kept.is_void).map(kept => kept.record)
@@ -55,6 +67,16 @@ pub fn Books.are_valid(self) -> Bool {
     and Made.all.all(made => {
       sales.filter(sale => sale.made == made).sum(sale => sale.grams) <= @drawn(made)
     })
+}
+
+// Whether it's a cleanout of a bin that's suspect for a withdrawn lot, and that something leaves
+// before its next cleanout.
+pub fn Books.needs_manager(self, new: Done) -> Bool {
+  :clean(bin) = new.deed else return false
+  recall = Recall { books: self }
+  @withdrawn.any(lot => recall.has_path(bin, new.at + 1, lot)) and counted(@movements).any(done => {
+    done.at > new.at and done.deed.source() == bin and not recall.is_wiped(bin, new.at, done.at)
+  })
 }
 
 // Without a `before`, it counts every pour.
@@ -82,11 +104,11 @@ fn Recall.is_wiped(self, bin: Bin, after: Int, before: Int) -> Bool {
 }
 
 // Searches back from a bin at some minute, for a way to a pour of the lot.
-pub fn Recall.has_path(self, bin: Bin, at: Int) -> Bool {
+pub fn Recall.has_path(self, bin: Bin, at: Int, sought: Lot = :l) -> Bool {
   counted(@books.movements).any(done => {
     done.at < at and not @is_wiped(bin, done.at, at) and match done.deed {
-      :add(lot, into, _) => lot == :l and into == bin
-      :move(from, into, _) => into == bin and @has_path(from, done.at)
+      :add(lot, into, _) => lot == sought and into == bin
+      :move(from, into, _) => into == bin and @has_path(from, done.at, sought)
       else => false
     }
   })

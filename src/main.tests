@@ -1,6 +1,7 @@
 // These tests run the real server beside an empty database, on a simulated network and clock.
 import json
 import keys { FakeKeys }
+import sim
 import sql
 import tasks
 import server/access_test { Customer }
@@ -8,7 +9,7 @@ import server/db { Schema }
 import server/request_search
 import server/scenarios { Reply, TestClient, anonymous, as_user, kill, start }
 import server/test_db
-import ./books { Books, Done, Kept, Lot, Minute, Recall, Sale }
+import ./books { Books, Deed, Done, Kept, Lot, Minute, Recall, Sale }
 import ./fixtures { cleanout, draw, pour, transfer }
 import ./movement { Movement }
 import ./plant { Bin, Buyer, Made }
@@ -813,7 +814,12 @@ type Correction =
   | void_sale(Pick)
   | reweigh(Lot, Weight)
 
-data Round { done: [Done; 5], sales: [Sale; 2], correction: Correction, extra: (Bin, Minute) }
+data Round {
+  done: [(Done, Role); 5],
+  sales: [Sale; 2],
+  correction: Correction,
+  extra: (Bin, Minute),
+}
 
 // A request is accepted just when the books would still be valid, and otherwise changes nothing.
 fn settle(edit books: Books, take wanted: Books, reply: Reply, accepted: Int) {
@@ -828,12 +834,22 @@ fn id_in(reply: Reply) -> Int {
 // A transfer within one bin can't be written as a Movement. A plain test has it refused.
 fn is_nonsense(done: Done) -> Bool { done.deed is :move(from, to, _) and from == to }
 
-fn enter(edit books: Books, done: Done) {
+fn enter(edit books: Books, done: Done, role: Role, client: TestClient) {
   if is_nonsense(done) { return }
-  reply = record(done.at, done.deed.movement())
+  reply = record(done.at, done.deed.movement(), client)
+  if role == :operator and books.needs_manager(done) {
+    expect reply.status() == 403
+    return
+  }
+
   var wanted = copy books
   wanted.movements.push(Kept { id: id_in(reply), record: done })
   settle(edit books, wanted, reply, 201)
+}
+
+fn withdraw_in(edit books: Books, lot: Lot) {
+  expect withdraw(lot.code()).status() == if books.withdrawn.has(lot) { 409 } else { 201 }
+  books.withdrawn.push_unique(lot)
 }
 
 fn sell(edit books: Books, sale: Sale) {
@@ -976,9 +992,10 @@ test "each report agrees with a plain model, in whatever order records come and 
   with_plant(() => {
     var books = Books { weights: [1000, 1000] }
     correct(edit books, :reweigh(:l, 15))  // It's light enough for its pours to reach that.
-    expect withdraw("L").status() == 201
+    withdraw_in(edit books, :l)
+    staff = Role.all.map(role => add_account(role.name, role))
     for round in rounds {
-      for done in round.done { enter(edit books, done) }
+      for (done, role) in round.done { enter(edit books, done, role, staff[Int(role)]) }
       for sale in round.sales { sell(edit books, sale) }
       correct(edit books, round.correction)
 
@@ -988,5 +1005,53 @@ test "each report agrees with a plain model, in whatever order records come and 
       check_customers(recall)
       check_records(books)
     }
+  })
+}
+
+// The upper limit of each batch that has a draw, for each withdrawn lot. A clear batch's is 0.
+fn upper_limits(books: Books) -> Map<(Lot, Text), Int> {
+  Map.of_pairs(books.withdrawn.flat_map(lot => {
+    reply = admin().get("/recalls/{lot.code()}/batches")
+    items_at(reply, "items", path => {
+      ((lot, reply.text_at("{path}.batch")), reply.int_at("{path}.at_most_grams"))
+    })
+  }))
+}
+
+// Enters a record as an operator, and expects that no batch's upper limit falls.
+fn enter_without_narrowing(edit books: Books, done: Done, operator: TestClient) {
+  before = upper_limits(books)
+  enter(edit books, done, :operator, operator)
+  after = upper_limits(books)
+  for batch, limit in before { expect after.get(batch) is some(now) and now >= limit }
+}
+
+// Drawn minutes often tie, and few drawn histories take a lot as far as a batch. So each lot is
+// poured first, each deed has a minute of its own, and most of the late records are cleanouts.
+test "nothing that an operator records narrows a recall, and a cleanout is refused just by the rule" (
+  deeds: [Deed; 9],
+  withdrawn: [Lot; 2],
+  late: [Deed; 6],
+) {
+  set_time_limit(5m)
+  with_plant(() => {
+    ann = add_account("ann", :operator)
+    var books = Books { weights: [1000, 1000] }
+    for lot in Lot.all {
+      enter(edit books, Done { at: 0, deed: :add(lot, Bin.all[Int(lot)], 6) }, :operator, ann)
+    }
+
+    for index, deed in deeds {
+      enter(edit books, Done { at: 2 * index + 2, deed }, :operator, ann)
+    }
+
+    for lot in withdrawn { withdraw_in(edit books, lot) }
+    for other in late {
+      for deed in Bin.all.map(bin => Deed.clean(bin)) + [other] {
+        enter_without_narrowing(edit books, Done { at: Sim.below(20), deed }, ann)
+      }
+    }
+
+    check_records(books)
   })
 }
