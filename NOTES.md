@@ -23,10 +23,7 @@
 7. **Should a clear batch be flagged if the books can't explain its draws?** It isn't. A draw from a
    bin with nothing on record is clear, though that suggests a misdated draw or a missing pour. A
    pour that was refused for exceeding its lot's weight leaves no trace in a report either.
-8. **May an operator backdate a cleanout after a withdrawal?** They may, as with any late record.
-   That can turn a certainly affected batch clear, with no manager involved, and only `recorded_at`
-   in the list of movements shows it. The alternative is to need a manager for those.
-9. **Is a new token enough to shut someone out?** Accounts can't be listed or closed, and a manager
+8. **Is a new token enough to shut someone out?** Accounts can't be listed or closed, and a manager
    can issue a token for any but the admin's. So when a manager leaves, every account's token has to
    be replaced, counting up from 2. A request that's under way can still finish for about 3 s.
 
@@ -43,6 +40,8 @@
 8. Every shipment of a batch that isn't clear is listed once, under its customer.
 9. Only a manager corrects a record, withdraws a lot, reads a recall or hands out a token.
 10. An account has one token at most. The admin's is `ADMIN_TOKEN`.
+11. Once a lot is withdrawn, nothing that an operator records takes a batch out of its recall or
+    lowers a batch's upper limit.
 
 ## Other rules
 - One database is one plant. Any operator can read all of its movements and shipments.
@@ -51,14 +50,19 @@
 - One weight is 1 g to 1,000 tonnes.
 - A bin starts clean and empty. Record what's already in it as a pour.
 - A movement can be entered at any later time, but not dated over 5 minutes ahead of the server.
+- An operator's cleanout at the time of another of its bin's movements is judged as if it came just
+  after that. So it gets 403 if it would need a manager, and otherwise 409, as a manager's does.
+- An operator's late record can still turn a certainly affected batch into a possibly affected one,
+  as a pour of another lot does. The batch stays in the recall.
 - A draw or a transfer of more than a bin's balance is accepted, and leaves a balance of zero. The
   excess counts toward upper limits, and not toward lower ones.
 - A batch with no draws is in no report, and so isn't called clear.
 - A delivery note has each batch once. A shipment's date is shown, and affects no result.
 - A shipment counts toward its customer's certainly affected grams if its batch is certainly
   affected, even though those particular jars may have none of the lot.
-- A withdrawal can't be undone, and blocks nothing: later pours and shipments are still recorded,
-  and show in the next report. No report is stored. One for a lot that isn't withdrawn is 404.
+- A withdrawal can't be undone, and blocks nothing but some of an operator's late cleanouts. Later
+  pours and shipments are still recorded, and show in the next report. No report is stored. One for
+  a lot that isn't withdrawn is 404.
 - An extra cleanout goes just after any movement at the same time. It discards the bin's balance,
   and later draws keep their weights, with any shortfall made up from other material.
 - An extra cleanout can turn a possibly affected batch into a certainly affected one, by throwing

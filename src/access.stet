@@ -43,6 +43,8 @@ pub fn sign_in(request: http.SignInRequest, admin_token: keys.Key) -> auth.SignI
 
 pub fn as_operator(manager: Manager) -> Operator { http.caller_of_staff(manager) }
 
+pub fn is_manager(operator: Operator) -> Bool { operator.role >= Int(Role.manager) }
+
 pub fn account_id(operator: Operator) -> Int {
   operator.id.to_int() else panic("sign_in gives each caller their account's number")
 }
@@ -121,6 +123,9 @@ pub Recalls is row_ids.Table {
 }
 
 pub fn recalls(_: Manager) -> sql.Writable<Recalls, sql.Everyone> { Recalls.rows() }
+
+// For checking an operator's record, and not for showing to them.
+pub fn recalls_to_check(_: Operator) -> sql.Rows<Recalls> { Recalls.rows().read_only() }
 
 pub type Customers {}
 

@@ -13,10 +13,15 @@ import ./access { Manager, Operator }
 import ./movement { Cleanout, Draw, Movement, Pour, Transfer }
 import ./registers { Paging }
 import ./terms { Code, Grams, Reason }
+import ./tracing
 import ./voiding { Void, Voiding }
 
 pub fn add_routes(edit router: http.Router<Text>) {
-  router.change("POST /movements", add_movement)
+  // To check a late cleanout, it may read as much of the history as a report does.
+  router.with(http.Options { cpu: 5s, memory: 2 << 30 }, group => {
+    group.change("POST /movements", add_movement)
+  })
+
   router.read("GET /movements", list_movements)
   router.change("POST /movements/:id/void", void_movement)
   router.change("POST /movements/:id/replace", replace_movement)
@@ -85,6 +90,10 @@ fn record(operator: Operator, edit tx: Tx, new: NewMovement, replaces: Int?) -> 
   }
 
   check_codes(operator, edit tx, new.movement.value)
+  if new.movement.value is :cleanout(cleanout) and not access.is_manager(operator) {
+    check_late_cleanout(operator, edit tx, cleanout.bin, new.at)
+  }
+
   Columns { kind, lot, from_bin, to_bin, batch, grams } = Columns.of(new.movement.value)
   row.required(tx.execute_one<Added>("""
     insert into {access.movements(operator)}
@@ -111,6 +120,42 @@ fn check_codes(operator: Operator, edit tx: Tx, movement: Movement) {
     }
     :cleanout(cleanout) => registers.check_bin(operator, edit tx, cleanout.bin)
   }
+}
+
+// ## Late cleanouts
+// A cleanout is the one movement that can narrow a recall, and one that could needs a manager.
+
+fn check_late_cleanout(operator: Operator, edit tx: Tx, bin: Code, at: Moment) {
+  // The first question is the quick one, and settles any cleanout that's entered on time.
+  if is_taken_from_after(operator, edit tx, bin, at) and is_suspect(operator, edit tx, bin, at) {
+    fail error.forbidden(
+      "That cleanout could narrow a recall, so a manager has to record it.",
+      code: "needs_manager",
+    )
+  }
+}
+
+// Whether a draw or a transfer leaves the bin after `at`, and before its next cleanout.
+fn is_taken_from_after(operator: Operator, edit tx: Tx, bin: Code, at: Moment) -> Bool {
+  next = tx.one<Kind>("""
+    select kind from {access.movements(operator)} where from_bin = {bin} and at > {at}
+    order by at limit 1
+    """)
+  next is some(:draw | :transfer)
+}
+
+// Whether a withdrawn lot has reached the bin by `at`. Draws and other lots' pours can't change
+// that, so they aren't read.
+fn is_suspect(operator: Operator, edit tx: Tx, bin: Code, at: Moment) -> Bool {
+  lots = tx.all<Code>("select lot from {access.recalls_to_check(operator)}")
+  if lots.is_empty() { return false }
+
+  earlier = tx.all<Columns>("""
+    select * from {access.movements(operator)}
+    where at <= {at} and (kind in ('transfer', 'cleanout') or lot = any({lots}))
+    order by at
+    """)
+  tracing.bins_reached(Set.of(lots), earlier.map(columns => columns.stored_movement())).has(bin)
 }
 
 // ## Correcting

@@ -730,6 +730,68 @@ test "it takes a manager to record a cleanout that clears a recalled batch" {
   })
 }
 
+test "a cleanout needs a manager for whichever lot is withdrawn, and for no other" {
+  cases: List<(List<Str>, Int)> = [
+    ([], 201),
+    (["P2"], 201),
+    (["P1", "P2"], 403),
+    (["P2", "P1"], 403),
+  ]
+  (withdrawn, status) = cases[each(0..4)]
+  with_paprika(withdrawn, ann => {
+    expect record_at("08:30", cleanout("A"), ann).status() == status
+  })
+}
+
+test "an operator records a cleanout from before the lot came, or after the last draw" {
+  with_paprika(ann => {
+    for time in ["07:00", "10:00"] { expect record_at(time, cleanout("A"), ann).status() == 201 }
+    expect status_of_b1() == "certainly_affected"
+    expect admin().get("/recalls/P1").json_at("suspect_bins") == "[]"
+  })
+}
+
+test "a cleanout needs a manager before a transfer, and in a bin that one made suspect" {
+  with_paprika(ann => {
+    expect record_at("10:00", transfer("A", "H", 5000)).status() == 201
+    id = record_at("11:00", draw("H", "B2", 5000)).int_at("id")
+    expect record_at("09:30", cleanout("A"), ann).status() == 403
+    expect record_at("10:30", cleanout("H"), ann).status() == 403
+    expect record_at("09:30", cleanout("H"), ann).status() == 201
+    expect void("/movements/{id}").status() == 204
+    expect record_at("10:30", cleanout("H"), ann).status() == 201
+  })
+}
+
+test "a cleanout needs no manager for a draw that's after the bin's next one" {
+  with_paprika(ann => {
+    expect record_at("10:00", cleanout("A")).status() == 201
+    expect record_at("11:00", pour("P2", "A", 1000)).status() == 201
+    expect record_at("12:00", draw("A", "B2", 1000)).status() == 201
+    expect record_at("09:30", cleanout("A"), ann).status() == 201
+  })
+}
+
+test "a voided cleanout or pour doesn't count toward needing a manager" {
+  with_paprika(ann => {
+    expect record_at("12:00", draw("A", "B2", 1000)).status() == 201
+    expect void("/movements/{record_at("10:00", cleanout("A")).int_at("id")}").status() == 204
+    for time in ["09:30", "11:00"] { expect record_at(time, cleanout("A"), ann).status() == 403 }
+
+    expect void("/movements/1").status() == 204  // That's the pour.
+    expect record_at("08:30", cleanout("A"), ann).status() == 201
+  })
+}
+
+test "a cleanout at another movement's time is judged as if it came just after that" {
+  with_paprika(ann => {
+    expect record_at("08:00", cleanout("A"), ann).status() == 403
+    expect record_at("09:00", cleanout("A"), ann).status() == 409
+    expect record_at("08:30", cleanout("A")).status() == 201
+    expect record_at("08:30", cleanout("A"), ann).status() == 409
+  })
+}
+
 // ## Roles
 
 test "an operator records, but doesn't correct, withdraw or read a recall" {

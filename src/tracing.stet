@@ -129,6 +129,29 @@ pub fn follow_upper_limits(lot: Code, history: [Movement]) -> Trace {
   trace
 }
 
+// The bins that are suspect for any of the lots, in one pass however many of those there are.
+pub fn bins_reached(lots: Set<Code>, history: [Movement]) -> Set<Code> {
+  claim every bin: Code {
+    result.has(bin) == any lot in lots { reaches_bin(lot, history, history.size, bin) }
+  }
+
+  var reached = Set<Code>()
+  for done, movement in history {
+    invariant every bin: Code {
+      reached.has(bin) == any lot in lots { reaches_bin(lot, history, done, bin) }
+    }
+
+    match movement {
+      :pour(pour) => if lots.has(pour.lot) { reached.add(pour.bin) }
+      :transfer(transfer) => if reached.has(transfer.from) { reached.add(transfer.to) }
+      :cleanout(cleanout) => _ = reached.swap_remove(cleanout.bin)
+      :draw(_) => {}
+    }
+  }
+
+  reached
+}
+
 pub fn Trace.used_bins(self) -> List<Code> {
   claim every bin: Code { result.has(bin) or @bin(bin) == Portion {} }
   claim has_no_repeat(result)
