@@ -792,6 +792,41 @@ test "a cleanout at another movement's time is judged as if it came just after t
   })
 }
 
+// Once all of these are done, in any order, B2 is in the recall of P2.
+type Widening = withdrawal | pouring | drawing | voiding
+
+fn widen(step: Widening, wrong_cleanout: Int) {
+  match step {
+    :withdrawal => expect withdraw("P2").status() == 201
+    :pouring => expect record_at("11:00", pour("P2", "H", 1000)).status() == 201
+    :drawing => expect record_at("12:00", draw("H", "B2", 1000)).status() == 201
+    :voiding => expect void("/movements/{wrong_cleanout}").status() == 204
+  }
+}
+
+fn is_any_recalled(lot: Str) -> Bool {
+  admin().get("/recalls/{lot}").int_at("totals.certainly_affected.batches") > 0
+}
+
+test "a batch that a report has shown isn't cleared by an operator's cleanout that was under way" {
+  last = each(Widening.all)
+  with_paprika([], ann => {
+    wrong_cleanout = record_at("11:15", cleanout("H")).int_at("id")
+    for step in Widening.all.filter(step => step != last) { widen(step, wrong_cleanout) }
+
+    [is_refused, was_recalled] = simulate(only: [], () => tasks.map_index(2, i => {
+      if i == 0 {
+        return record_at("11:30", cleanout("H"), ann).status() == 403
+      }
+
+      widen(last, wrong_cleanout)
+      is_any_recalled("P2")
+    })) else panic("there are two tasks")
+
+    expect is_any_recalled("P2") == was_recalled and is_refused == was_recalled
+  })
+}
+
 // ## Roles
 
 test "an operator records, but doesn't correct, withdraw or read a recall" {
