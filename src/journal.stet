@@ -92,6 +92,8 @@ fn record(operator: Operator, edit tx: Tx, new: NewMovement, replaces: Int?) -> 
   check_codes(operator, edit tx, new.movement.value)
   if new.movement.value is :cleanout(cleanout) and not access.is_manager(operator) {
     check_late_cleanout(operator, edit tx, cleanout.bin, new.at)
+  } else {
+    conflict_with_cleanouts(operator, edit tx)
   }
 
   Columns { kind, lot, from_bin, to_bin, batch, grams } = Columns.of(new.movement.value)
@@ -133,6 +135,17 @@ fn check_late_cleanout(operator: Operator, edit tx: Tx, bin: Code, at: Moment) {
       code: "needs_manager",
     )
   }
+
+  // This changes nothing. It's the write that `conflict_with_cleanouts` reads.
+  tx.execute("update {access.bins(operator)} set name = name where code = {bin}")
+}
+
+// Every change that can widen a recall calls this. Otherwise a cleanout that had just passed its
+// check could commit after that change, and clear a batch that a report had already shown. Postgres
+// would count the cleanout as the earlier. But if each of the two reads what the other writes, it
+// has one of them run again.
+pub fn conflict_with_cleanouts(operator: Operator, edit tx: Tx) {
+  _ = tx.one<Int>("select count(name) from {access.bins(operator)}")
 }
 
 // Whether a draw or a transfer leaves the bin after `at`, and before its next cleanout.
@@ -166,6 +179,7 @@ data Replacing is Json { reason: Reason, replacement: NewMovement }
 // It's 404 if the movement is already void.
 fn void_movement(manager: Manager, edit tx: Tx, id: Int, voiding: Voiding) {
   operator = access.as_operator(manager)
+  conflict_with_cleanouts(operator, edit tx)
   tx.must_change("""
     update {access.movements(operator)}
     set voided_by = {access.account_id(operator)}, voided_at = now(), void_reason = {voiding.reason}
