@@ -173,11 +173,7 @@ pub proof fn batches_share_the_lot(lot: Code, history: [Movement], real: Reality
 
 // `changed` is `history` with a cleanout put in after its first `position` movements.
 pub spec fn has_one_more_cleanout(changed: [Movement], history: [Movement], position: Int) -> Bool {
-  0 <= position <= history.size
-    and changed.size == history.size + 1
-    and changed[position] is :cleanout(_)
-    and (every index in 0..position { changed[index] == history[index] })
-    and every index in position..history.size { changed[index + 1] == history[index] }
+  has_one_more(changed, history, position) and changed[position] is :cleanout(_)
 }
 
 // After `steps` of `changed`, as much is poured and drawn as after `count` of `history`, and no
