@@ -479,7 +479,11 @@ fn replace_with(
   movement: Movement,
   client: TestClient = admin(),
 ) -> Reply {
-  replacement = json.decode<json.RawJson>(movement_body(minute(at_minute), movement))
+  replace_with_body(id, movement_body(minute(at_minute), movement), client)
+}
+
+fn replace_with_body(id: Int, new: Str, client: TestClient = admin()) -> Reply {
+  replacement = json.decode<json.RawJson>(new)
   body = json.object().put("reason", "Typo").put("replacement", replacement).finish()
   client.post("/movements/{id}/replace", body)
 }
@@ -824,6 +828,23 @@ test "a batch that a report has shown isn't cleared by an operator's cleanout th
     })) else panic("there are two tasks")
 
     expect is_any_recalled("P2") == was_recalled and is_refused == was_recalled
+  })
+}
+
+// ## Mistyped years
+
+test "a draw dated before 2000 is refused, as a new movement or as a replacement" {
+  with_paprika(ann => {
+    for at in ["0026-05-04T09:30:00Z", "1999-12-31T23:59:59Z", "2000-01-01T00:30:00+01:00"] {
+      body = movement_body(at, draw("A", "B1", 20_000))
+      for reply in [ann.post("/movements", body), replace_with_body(2, body)] {
+        expect reply.status() == 400 and reply.text_at("field") == "at"
+      }
+    }
+
+    expect count_movements() == 2 and status_of_b1() == "certainly_affected"
+    earliest = movement_body("2000-01-01T00:00:00Z", draw("A", "B2", 1000))
+    expect ann.post("/movements", earliest).status() == 201
   })
 }
 
