@@ -848,6 +848,40 @@ test "a draw dated before 2000 is refused, as a new movement or as a replacement
   })
 }
 
+type Year = Int where 0 <= it <= 9999
+type HoursAhead = Int where -23 <= it <= 23
+
+// Each time is the first or the last instant of a year, on a clock that's some hours from UTC.
+test "a movement of any kind is taken just if it's dated from 2000 until now" (
+  dated: [(Year, Bool, HoursAhead, Deed); 4],
+) {
+  with_plant(() => {
+    id = record(1, cleanout("A")).int_at("id")
+    for (drawn_year, is_start, ahead, deed) in dated {
+      if is_nonsense(Done { at: 0, deed }) { continue }
+      for year in [drawn_year, 1999, 2000] {
+        day = if is_start { "01-01T00:00:00" } else { "12-31T23:59:59.999999" }
+        zone = "{if ahead < 0 { "-" } else { "+" }}{ahead.abs().zero_pad(2)}:00"
+        body = movement_body("{year.zero_pad(4)}-{day}{zone}", deed.movement())
+
+        year_in_utc = year
+          + if is_start and ahead > 0 { -1 } else if not is_start and ahead < 0 { 1 } else { 0 }
+        is_past = year <= if is_start { 2027 } else { 2026 }
+        if year_in_utc >= 2000 and is_past {
+          added = admin().post("/movements", body).int_at("id")
+          expect void("/movements/{replace_with_body(added, body).int_at("id")}").status() == 204
+        } else {
+          for reply in [admin().post("/movements", body), replace_with_body(id, body)] {
+            expect reply.status() == 400 and reply.text_at("field") == "at"
+          }
+        }
+      }
+    }
+
+    expect test_db.rows("select id from movement where voided_at is null") == [["{id}"]]
+  })
+}
+
 // ## Roles
 
 test "an operator records, but doesn't correct, withdraw or read a recall" {
