@@ -17,13 +17,10 @@
    is none. Entering rework as a new lot would hide the lots that are in it.
 5. **Which came first, if two movements of one bin have the same time?** A guess could clear a batch
    wrongly, so the second is refused until it's given a time of its own.
-6. **Should a time be refused for being too early?** None is. A draw that's dated 0026 or 1970 by
-   mistake sorts before the lot's pour, and its batch is called clear. A start date for the plant
-   would catch those, though not a wrong day.
-7. **Should a clear batch be flagged if the books can't explain its draws?** It isn't. A draw from a
+6. **Should a clear batch be flagged if the books can't explain its draws?** It isn't. A draw from a
    bin with nothing on record is clear, though that suggests a misdated draw or a missing pour. A
    pour that was refused for exceeding its lot's weight leaves no trace in a report either.
-8. **Is a new token enough to shut someone out?** Accounts can't be listed or closed, and a manager
+7. **Is a new token enough to shut someone out?** Accounts can't be listed or closed, and a manager
    can issue a token for any but the admin's. So when a manager leaves, every account's token has to
    be replaced, counting up from 2. A request that's under way can still finish for about 3 s.
 
@@ -50,6 +47,7 @@
 - One weight is 1 g to 1,000 tonnes.
 - A bin starts clean and empty. Record what's already in it as a pour.
 - A movement can be entered at any later time, but not dated over 5 minutes ahead of the server.
+- A movement that's already stored with a date before 2000 counts, and can be voided or replaced.
 - An operator's cleanout at the time of another of its bin's movements is judged as if it came just
   after that. So it gets 403 if it would need a manager, and otherwise 409, as a manager's does.
 - An operator's late record can still turn a certainly affected batch into a possibly affected one,

@@ -79,16 +79,14 @@ data Added is Json, Row { id: Int }
 // How far ahead of the server's clock an operator's may be.
 const clock_allowance = 5m
 
+const start_of_2000 = Moment.from_seconds(946_684_800)
+
 fn add_movement(operator: Operator, edit tx: Tx, new: NewMovement) -> Created<Added> {
   Created(record(operator, edit tx, new, replaces: none))
 }
 
 fn record(operator: Operator, edit tx: Tx, new: NewMovement, replaces: Int?) -> Added {
-  // A pour that's misdated into the future would clear the batches that really followed it.
-  if new.at > Clock.now() + clock_allowance {
-    fail error.with_field(error.bad_request("That time is in the future."), "at")
-  }
-
+  check_time(new.at)
   check_codes(operator, edit tx, new.movement.value)
   if new.movement.value is :cleanout(cleanout) and not access.is_manager(operator) {
     check_late_cleanout(operator, edit tx, cleanout.bin, new.at)
@@ -104,6 +102,18 @@ fn record(operator: Operator, edit tx: Tx, new: NewMovement, replaces: Int?) -> 
       {access.account_id(operator)})
     returning *
     """))
+}
+
+// A pour that's misdated into the future would clear the batches that really followed it, and a
+// draw that's misdated into the past would clear its own.
+fn check_time(at: Moment) {
+  if at > Clock.now() + clock_allowance {
+    fail error.with_field(error.bad_request("That time is in the future."), "at")
+  }
+
+  if at < start_of_2000 {
+    fail error.with_field(error.bad_request("That time is before the year 2000."), "at")
+  }
 }
 
 fn check_codes(operator: Operator, edit tx: Tx, movement: Movement) {

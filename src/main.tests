@@ -848,6 +848,28 @@ test "a draw dated before 2000 is refused, as a new movement or as a replacement
   })
 }
 
+// As the server once would have, stores a draw of 100 g from bin A for B2 in the year 26.
+fn store_misdated_draw() {
+  expect is_accepted("""
+    insert into movement (at, kind, from_bin, batch, grams, recorded_by)
+    values ('0026-05-04T09:30:00Z', 'draw', 'A', 'B2', 100, 1)
+    """)
+}
+
+test "a movement that was stored with an earlier date counts until it's voided or replaced" {
+  with_paprika(_ => {
+    store_misdated_draw()
+    expect admin().get("/recalls/P1").int_at("totals.clear.grams") == 100
+    expect void("/movements/3").status() == 204
+    expect admin().get("/recalls/P1").int_at("totals.clear.grams") == 0
+
+    store_misdated_draw()
+    corrected = movement_body(on_the_day("09:30"), draw("A", "B2", 100))
+    expect replace_with_body(4, corrected).status() == 201
+    expect admin().get("/recalls/P1").int_at("totals.certainly_affected.grams") == 20_100
+  })
+}
+
 type Year = Int where 0 <= it <= 9999
 type HoursAhead = Int where -23 <= it <= 23
 
