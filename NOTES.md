@@ -1,28 +1,8 @@
 # Notes
 
 ## Open questions
-1. **May a calculated balance lower an upper limit?** The spec says that a balance of zero doesn't
-   clear a bin, and gives no figure for what can stay behind. So no balance lowers a limit: until
-   a cleanout, all of the lot that could have entered a bin could still be in it. If 90 kg of a
-   100 kg lot were drawn before a top-up, a later 50 kg draw has a limit of 50 kg, and not 10 kg.
-   A trusted figure for each bin's residue would allow tighter limits. Each draw is also counted
-   in full, up to all that was poured of the lot: if only 10 g of it went into this bin and more
-   went elsewhere, a batch of three draws has a limit of 30 g.
-2. **What is "certainly affected"?** Here, that by the recorded weights too little other material
-   could have reached the batch to fill its draws, taken together. Nothing is assumed about mixing
-   or about what leaves first.
-3. **What does a batch weigh?** Here, the sum of its draws. So every ingredient has to pass through
-   a recorded bin, and no more can be shipped than was drawn.
-4. **Is a finished batch ever poured back into a bin?** The spec lists no such movement, so there
-   is none. Entering rework as a new lot would hide the lots that are in it.
-5. **Which came first, if two movements of one bin have the same time?** A guess could clear a batch
-   wrongly, so the second is refused until it's given a time of its own.
-6. **Should a clear batch be flagged if the books can't explain its draws?** It isn't. A draw from a
-   bin with nothing on record is clear, though that suggests a misdated draw or a missing pour. A
-   pour that was refused for exceeding its lot's weight leaves no trace in a report either.
-7. **Is a new token enough to shut someone out?** Accounts can't be listed or closed, and a manager
-   can issue a token for any but the admin's. So when a manager leaves, every account's token has to
-   be replaced, counting up from 2. A request that's under way can still finish for about 3 s.
+- **Is a finished batch ever poured back into a bin?** The spec lists no such movement, so there is
+  none. Entering rework as a new lot would hide the lots that are in it.
 
 ## Rules that must always hold
 1. A batch is called clear only when no path in time order connects it to the lot, in whatever
@@ -35,16 +15,27 @@
 6. Trying an extra cleanout never widens the recall, and changes no record.
 7. A movement or a shipment that was accepted is never lost, rewritten or counted twice.
 8. Every shipment of a batch that isn't clear is listed once, under its customer.
-9. Only a manager corrects a record, withdraws a lot, reads a recall or hands out a token.
+9. Only a manager corrects a record, withdraws a lot, reads a recall, lists accounts or hands out a
+   token.
 10. An account has one token at most. The admin's is `ADMIN_TOKEN`.
 11. Once a lot is withdrawn, nothing that an operator records takes a batch out of its recall or
     lowers a batch's upper limit.
+12. Every draw or transfer that exceeds its bin's balance is listed once in the summary, and no
+    other movement is.
 
 ## Other rules
 - One database is one plant. Any operator can read all of its movements and shipments.
 - A code has 1 to 64 capitals, digits, `-`, `_` or `.`, and starts with a capital or a digit. A
   lot's code is unique across suppliers. A name has up to 200 characters, and a reason 2,000.
 - One weight is 1 g to 1,000 tonnes.
+- No balance lowers an upper limit. If 90 kg of a 100 kg lot were drawn before a top-up, a later
+  50 kg draw has a limit of 50 kg, and not 10 kg.
+- Each draw counts in full toward an upper limit, up to all that was poured of the lot. If only 10 g
+  of it went into this bin and more went elsewhere, a batch of three draws has a limit of 30 g.
+- "Certainly affected" assumes nothing about mixing, or about what leaves a bin first.
+- A batch weighs the sum of its draws. So every ingredient has to pass through a recorded bin, and
+  no more can be shipped than was drawn.
+- If two movements of one bin have the same time, the second is refused until it has its own.
 - A bin starts clean and empty. Record what's already in it as a pour.
 - A movement can be entered at any later time, but not dated over 5 minutes ahead of the server.
 - A movement that's already stored with a date before 2000 counts, and can be voided or replaced.
@@ -53,7 +44,9 @@
 - An operator's late record can still turn a certainly affected batch into a possibly affected one,
   as a pour of another lot does. The batch stays in the recall.
 - A draw or a transfer of more than a bin's balance is accepted, and leaves a balance of zero. The
-  excess counts toward upper limits, and not toward lower ones.
+  excess counts toward upper limits, and not toward lower ones. It's a shortfall once, and isn't
+  carried on to the bin's next movement. A transfer's destination gets its whole weight.
+- A pour that's refused leaves no record.
 - A batch with no draws is in no report, and so isn't called clear.
 - A delivery note has each batch once. A shipment's date is shown, and affects no result.
 - A shipment counts toward its customer's certainly affected grams if its batch is certainly
@@ -68,3 +61,4 @@
   rises.
 - A draw can't be voided if its batch's shipments need it, but it can be replaced. Voiding a record
   a second time is 404.
+- Accounts aren't closed. A request that's under way can finish for about 3 s after its token ends.
