@@ -64,6 +64,8 @@ spec fn takes_from(movement: Movement, bin: Code) -> Bool {
 }
 
 pub spec fn balance(history: [Movement], count: Int, bin: Code) -> Int {
+  claim result >= 0
+
   if count <= 0 or count > history.size { return 0 }
   before = balance(history, count - 1, bin)
   match history[count - 1] {

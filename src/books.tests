@@ -192,3 +192,18 @@ pub fn Recall.quantities(self, buyer: Buyer) -> (Int, Int, Int) {
     min(most, @books.poured(:l)),
   )
 }
+
+// The id, minute, bin, batch and excess of each draw or transfer that took more than its bin held.
+pub fn Recall.shortfalls(self) -> List<(Int, Minute, Bin, Made?, Int)> {
+  in_order = @books.movements.sorted_by(kept => (kept.record.at, kept.id))
+  in_order.filter(kept => not kept.is_void).filter_map(kept => {
+    (bin, made, grams): (Bin, Made?, Few) = match kept.record.deed {
+      :fill(from, into, grams) => (from, some(into), grams)
+      :move(from, _, grams) => (from, none, grams)
+      else => return none
+    }
+
+    excess = grams - @held(bin, kept.record.at).grams
+    if excess > 0 { (kept.id, kept.record.at, bin, made, excess) } else { none }
+  })
+}

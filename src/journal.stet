@@ -10,7 +10,7 @@ import server/http { Created }
 import server/row
 import server/verbs { Verbs }
 import ./access { Manager, Operator }
-import ./movement { Cleanout, Draw, Movement, Pour, Transfer }
+import ./movement { Cleanout, Draw, History, Movement, Pour, Stamp, Transfer }
 import ./registers { Paging }
 import ./terms { Code, Grams, Reason }
 import ./tracing
@@ -259,11 +259,17 @@ fn list_movements(operator: Operator, filter: Filter, paging: Paging) -> Page<En
   Page { items: page.items.map(found => found.entry()), next: page.next }
 }
 
+data HistoryRow is Row { id: Int, at: Moment, columns: Columns }
+
 // Every movement that counts, in time order. Those of one moment share no bin, so they can go in
 // any order, and going by their bins keeps it the same however they were entered.
-pub fn history(operator: Operator, edit tx: Tx) -> List<Movement> {
-  tx.all<Columns>("select * from {access.movements(operator)} order by at, from_bin, to_bin")
-    .map(columns => columns.stored_movement())
+pub fn history(operator: Operator, edit tx: Tx) -> History {
+  rows =
+    tx.all<HistoryRow>("select * from {access.movements(operator)} order by at, from_bin, to_bin")
+  History {
+    movements: rows.map(found => found.columns.stored_movement()),
+    stamps: rows.map(found => Stamp { id: found.id, at: found.at }),
+  }
 }
 
 // How many of the history's movements happened by `at`, including those at that very moment.

@@ -728,9 +728,12 @@ test "it takes a manager to record a cleanout that clears a recalled batch" {
     refused = record_at("08:30", cleanout("A"), ann)
     expect refused.status() == 403 and refused.text_at("error").contains("manager has to record")
     expect count_movements() == 2 and status_of_b1() == "certainly_affected"
+    expect admin().get("/recalls/P1").json_at("shortfalls") == "[]"
 
     expect record_at("08:30", cleanout("A"), add_account("bo", :manager)).status() == 201
     expect status_of_b1() == "clear"
+    expect admin().get("/recalls/P1").json_at("shortfalls")
+      == `[{"id":2,"at":"2026-05-04T09:00:00.000Z","bin":"A","batch":"B1","short_grams":20000}]`
   })
 }
 
@@ -860,6 +863,7 @@ test "a movement that was stored with an earlier date counts until it's voided o
   with_paprika(_ => {
     store_misdated_draw()
     expect admin().get("/recalls/P1").int_at("totals.clear.grams") == 100
+    expect listed_shortfalls("P1") == [shortfall(3, "0026-05-04T09:30:00Z", "A", "B2", 100)]
     expect void("/movements/3").status() == 204
     expect admin().get("/recalls/P1").int_at("totals.clear.grams") == 0
 
@@ -901,6 +905,47 @@ test "a movement of any kind is taken just if it's dated from 2000 until now" (
     }
 
     expect test_db.rows("select id from movement where voided_at is null") == [["{id}"]]
+  })
+}
+
+// ## Shortfalls
+
+// An entry as the summary writes it.
+fn shortfall(id: Int, at: Str, bin: Str, batch: Str?, grams: Int) -> Text {
+  var entry = json.object().put("id", id).put("at", at.replace("Z", ".000Z")).put("bin", bin)
+  if batch is some(code) { entry = entry.put("batch", code) }
+  entry.put("short_grams", grams).finish()
+}
+
+fn listed_shortfalls(lot: Str) -> List<Text> {
+  summary = admin().get("/recalls/{lot}")
+  items_at(summary, "shortfalls", path => summary.json_at(path))
+}
+
+test "the summary lists what took more than its bin had, until the records are put right" {
+  with_paprika(_ => {
+    last = record_at("12:00", draw("H", "B3", 2000)).int_at("id")
+    expect record_at("11:00", draw("H", "B2", 8000)).status() == 201
+    moved = record_at("10:00", transfer("A", "H", 8000)).int_at("id")
+    short_draw = shortfall(last, on_the_day("12:00"), "H", "B3", 2000)
+    expect listed_shortfalls("P1")
+      == [shortfall(moved, on_the_day("10:00"), "A", none, 3000), short_draw]
+
+    expect record_at("09:30", pour("P2", "A", 3000)).status() == 201
+    expect listed_shortfalls("P1") == [short_draw]
+    expect void("/movements/{last}").status() == 204
+    expect listed_shortfalls("P1").is_empty()
+  })
+}
+
+test "shortfalls of one moment go by id, and are listed for a lot that never reached their bins" {
+  with_paprika(["P2"], _ => {
+    expect record_at("07:00", draw("H", "B2", 1)).int_at("id") == 3
+    expect record_at("07:00", draw("A", "B3", 2)).int_at("id") == 4
+    expect listed_shortfalls("P2") == [
+      shortfall(3, on_the_day("07:00"), "H", "B2", 1),
+      shortfall(4, on_the_day("07:00"), "A", "B3", 2),
+    ]
   })
 }
 
@@ -1117,6 +1162,12 @@ fn check_batches(recall: Recall) {
     })
 }
 
+fn check_shortfalls(recall: Recall) {
+  expect listed_shortfalls("L") == recall.shortfalls().map(((id, at, bin, made, grams)) => {
+    shortfall(id, minute(at), bin.code(), made?.code(), grams)
+  })
+}
+
 fn check_totals(reply: Reply, path: Str, recall: Recall) {
   for status in ["certainly_affected", "possibly_affected", "clear"] {
     weights =
@@ -1176,6 +1227,7 @@ test "each report agrees with a plain model, in whatever order records come and 
       recall = Recall { books }
       check_extra_cleanout(recall, round.extra.0, round.extra.1)
       check_batches(recall)
+      check_shortfalls(recall)
       check_customers(recall)
       check_records(books)
     }

@@ -13,3 +13,10 @@ pub data Transfer { from: Code, to: Code, grams: Grams }
 
 // A complete one, which leaves nothing in the bin.
 pub data Cleanout { bin: Code }
+
+// Which record a movement is, and when it happened.
+pub data Stamp { id: Int, at: Moment }
+
+// Movements in time order, and each one's stamp. Tracing needs only the first list.
+pub data History { movements: List<Movement>, stamps: List<Stamp> }
+  where movements.size == stamps.size

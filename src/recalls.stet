@@ -9,10 +9,11 @@ import server/row_ids { Id }
 import server/verbs { Verbs }
 import ./access { Manager, Recalls }
 import ./journal
-import ./movement { Movement }
+import ./movement { History }
 import ./registers { Lot, Paging }
 import ./report { AffectedCustomer, MarkedBatch, Shipment, SuspectBin, Totals }
 import ./shipments
+import ./shortfalls { Shortfall }
 import ./terms { Code, Reason }
 import ./tracing { Status }
 import ./what_if { Comparison, ExtraCleanout }
@@ -53,12 +54,7 @@ fn list_recalls(manager: Manager, paging: Paging) -> Page<Recall> {
 // ## Reports
 
 // All that a report is made from, as it was at one moment.
-data Records {
-  lot: Lot,
-  history: List<Movement>,
-  batches: List<report.Batch>,
-  shipments: List<Shipment>,
-}
+data Records { lot: Lot, history: History, batches: List<report.Batch>, shipments: List<Shipment> }
 
 fn read_records(manager: Manager, edit tx: Tx, lot: Code) -> Records {
   claim if succeeds {
@@ -84,6 +80,7 @@ data Summary is Json {
   unpoured_grams: Int,
   totals: Totals,
   suspect_bins: List<SuspectBin>,
+  shortfalls: List<Shortfall>,
 }
 
 fn show_summary(manager: Manager, request: http.Request, lot: Code) -> Summary {
@@ -91,32 +88,38 @@ fn show_summary(manager: Manager, request: http.Request, lot: Code) -> Summary {
   claim if succeeds {
     last journal.history returned history and every bin: Code {
       (any listed in result.suspect_bins { listed.bin == bin })
-        == tracing.reaches_bin(lot, history, history.size, bin)
+        == tracing.reaches_bin(lot, history.movements, history.movements.size, bin)
     }
   }
 
   claim if succeeds {
     last read_records(lot: lot) returned found
-      and result.totals == report.totals(tracing.follow(lot, found.history), found.batches)
-      and result.poured_grams == tracing.follow(lot, found.history).poured
+      and result.totals
+        == report.totals(tracing.follow(lot, found.history.movements), found.batches)
+      and result.poured_grams == tracing.follow(lot, found.history.movements).poured
       and result.poured_grams + result.unpoured_grams == found.lot.grams
+  }
+
+  claim if succeeds {
+    last journal.history returned history and shortfalls.are_listed(result.shortfalls, history)
   }
 
   records = db.snapshot(tx => read_records(manager, edit tx, lot))
   summary = request.compute(() => {
-    trace = tracing.follow(lot, records.history)
+    trace = tracing.follow(lot, records.history.movements)
     Summary {
       lot: records.lot,
       poured_grams: trace.poured,
       unpoured_grams: records.lot.grams - trace.poured,
       totals: report.totals(trace, records.batches),
       suspect_bins: report.suspect_bins(trace),
+      shortfalls: shortfalls.find(records.history),
     }
   })
 
   // The prover only looks inside `compute` if a step names its result. The next two routes have
   // such a step too.
-  prove summary.suspect_bins == report.suspect_bins(tracing.follow(lot, records.history))
+  prove summary.suspect_bins == report.suspect_bins(tracing.follow(lot, records.history.movements))
   summary
 }
 
@@ -135,7 +138,7 @@ fn show_batches(
   claim if succeeds {
     last read_records returned found
       and result.items
-        == report.mark_batches(tracing.follow(lot, found.history), found.batches)
+        == report.mark_batches(tracing.follow(lot, found.history.movements), found.batches)
           .filter(marked => filter.status is none or filter.status == marked.finding.value.status)
   }
 
@@ -143,18 +146,18 @@ fn show_batches(
   claim if succeeds {
     last journal.history returned history and every marked in result.items {
       (marked.finding.value.status == :clear)
-        == not tracing.reaches_batch(lot, history, history.size, marked.batch)
+        == not tracing.reaches_batch(lot, history.movements, history.movements.size, marked.batch)
     }
   }
 
   records = db.snapshot(tx => read_records(manager, edit tx, lot))
   reply = request.compute(() => Items {
-    items: report.mark_batches(tracing.follow(lot, records.history), records.batches)
+    items: report.mark_batches(tracing.follow(lot, records.history.movements), records.batches)
       .filter(marked => filter.status is none or filter.status == marked.finding.value.status),
   })
 
   prove reply.items
-    == report.mark_batches(tracing.follow(lot, records.history), records.batches)
+    == report.mark_batches(tracing.follow(lot, records.history.movements), records.batches)
       .filter(marked => filter.status is none or filter.status == marked.finding.value.status)
   reply
 }
@@ -163,16 +166,19 @@ fn show_customers(manager: Manager, request: http.Request, lot: Code) -> Items<A
   claim if succeeds {
     last read_records returned found
       and result.items
-        == report.affected_customers(tracing.follow(lot, found.history), found.shipments)
+        == report.affected_customers(tracing.follow(lot, found.history.movements), found.shipments)
   }
 
   records = db.snapshot(tx => read_records(manager, edit tx, lot))
   reply = request.compute(() => Items {
-    items: report.affected_customers(tracing.follow(lot, records.history), records.shipments),
+    items: report.affected_customers(
+      tracing.follow(lot, records.history.movements),
+      records.shipments,
+    ),
   })
 
   prove reply.items
-    == report.affected_customers(tracing.follow(lot, records.history), records.shipments)
+    == report.affected_customers(tracing.follow(lot, records.history.movements), records.shipments)
   reply
 }
 
@@ -192,7 +198,7 @@ fn try_cleanout(
 
   claim before what_if.compare(traced, history, batches, sent, tried) {
     (last read_records returned found
-        and history == found.history
+        and history == found.history.movements
         and batches == found.batches
         and sent == found.shipments)
       and (last journal.count_until(at: query.at) returned count and tried.position == count)
@@ -208,6 +214,6 @@ fn try_cleanout(
 
   extra = ExtraCleanout { bin: query.bin, position }
   request.compute(
-    () => what_if.compare(lot, records.history, records.batches, records.shipments, extra)
+    () => what_if.compare(lot, records.history.movements, records.batches, records.shipments, extra)
   )
 }
