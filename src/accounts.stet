@@ -1,16 +1,18 @@
-// Managers add accounts, and hand out their tokens.
+// Managers add and list accounts, and hand out their tokens.
 import json { Json }
 import sql { Row }
 import server/auth
-import server/db { Tx }
+import server/db { Page, Tx }
 import server/http { Created }
 import server/row
 import server/verbs { Verbs }
 import ./access { Manager, Role }
+import ./registers { Paging }
 import ./terms { Name }
 
 pub fn add_routes(edit router: http.Router<Text>) {
   router.change("POST /accounts", add_account)
+  router.read("GET /accounts", list_accounts)
 
   // A token is never stored, so a retry can't be sent the same one. It gets a new one.
   router.change("POST /accounts/:id/token", replace_token, key: :ignored)
@@ -24,6 +26,12 @@ fn add_account(manager: Manager, edit tx: Tx, new: NewAccount) -> Created<Added>
     insert into {access.accounts(manager)} (name, role) values ({new.name}, {new.role})
     returning *
     """)))
+}
+
+data Account is Json, Row { id: Int, name: Text, role: Role }
+
+fn list_accounts(manager: Manager, paging: Paging) -> Page<Account> {
+  db.page<Account>(access.accounts(manager), "id", paging.page())
 }
 
 // The account's last token stops working. `must_change` fails with 404 if no row matches, and the

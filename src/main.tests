@@ -48,6 +48,40 @@ test "only a manager hands out tokens, and a new token ends the last one" {
   })
 }
 
+test "a manager lists the accounts a page at a time, with nothing of their tokens" {
+  with_server(() => {
+    (ana, ben) = (add_account("Ana", :operator), add_account("Ben", :manager))
+    first_two = `{"id":1,"name":"admin","role":"manager"},{"id":2,"name":"Ana","role":"operator"}`
+    third = `{"id":3,"name":"Ben","role":"manager"}`
+    expect ben.get("/accounts").json_at("items") == "[{first_two},{third}]"
+
+    page = admin().get("/accounts?limit=2")
+    expect page.json_at("items") == "[{first_two}]"
+    expect admin().get("/accounts?limit=2&after={page.text_at("next")}").json_at("items")
+      == "[{third}]"
+    expect ana.get("/accounts").status() == 403 and anonymous().get("/accounts").status() == 401
+  })
+}
+
+test "a new token for each listed account shuts out a manager who had issued others" {
+  with_server(() => {
+    ben = add_account("Ben", :manager)
+    _ = add_account("Ana", :operator)
+    spare = ben.post("/accounts", `{"name":"Spare","role":"manager"}`).int_at("id")
+    kept =
+      [3, spare].map(id => with_token("Ben", ben.post("/accounts/{id}/token", "").text_at("token")))
+
+    listed = admin().get("/accounts")
+    for id in items_at(listed, "items", path => listed.int_at("{path}.id")) {
+      if id != 1 {
+        expect admin().post("/accounts/{id}/token", "").status() == 201
+      }
+    }
+
+    for client in [ben, kept[0], kept[1]] { expect client.get("/bins").status() == 401 }
+  })
+}
+
 test "the admin's account isn't given a token, since that couldn't end ADMIN_TOKEN" {
   with_server(() => {
     expect admin().post("/accounts/1/token", "").status() == 409
