@@ -9,7 +9,9 @@ import json
 import os
 import subprocess
 import time
+import urllib.error
 import urllib.request
+from datetime import datetime, timedelta
 
 ROUNDS = int(os.environ.get("ROUNDS", 25_000))
 TOKEN = "a-token-for-this-script-only"
@@ -64,11 +66,11 @@ def insert(rows):
     )
 
 
-def call(path, body=None):
+def call(path, body=None, token=TOKEN):
     request = urllib.request.Request(
         os.environ["URL"] + path,
         data=None if body is None else json.dumps(body).encode(),
-        headers={"authorization": f"Bearer {TOKEN}", "content-type": "application/json"},
+        headers={"authorization": f"Bearer {token}", "content-type": "application/json"},
     )
     began = time.monotonic()
     with urllib.request.urlopen(request, timeout=150) as reply:
@@ -89,7 +91,9 @@ def wait_until_up():
 def check_narrow_recall():
     """The lot went into round 13, and its bins were next cleaned out after round 19."""
     call("/recalls", {"lot": "EARLY", "reason": "Salmonella"})
-    assert call("/recalls/EARLY")["totals"] == {
+    summary = call("/recalls/EARLY")
+    assert summary["shortfalls"] == []
+    assert summary["totals"] == {
         "certainly_affected": {"batches": 1, "grams": 1000},
         "possibly_affected": {"batches": 6, "grams": 6000},
         "clear": {"batches": ROUNDS - 7, "grams": (ROUNDS - 7) * 1000},
@@ -122,6 +126,37 @@ def check_recording():
     assert len(call("/movements?bin=S0")["items"]) == 500
 
 
+def check_late_cleanouts():
+    """To check a late cleanout near the end, the server reads back to the start."""
+    account = call("/accounts", {"name": "Ana", "role": "operator"})["id"]
+    operator = call(f"/accounts/{account}/token", {})["token"]
+
+    def clean_hopper(n, seconds):
+        at = datetime(2010, 1, 1) + timedelta(minutes=10 * n, seconds=seconds)
+        cleanout = {"kind": "cleanout", "at": f"{at.isoformat()}Z", "bin": f"H{n // 10 % 20}"}
+        try:
+            call("/movements", cleanout, operator)
+            return 201
+        except urllib.error.HTTPError as refusal:
+            return refusal.code
+
+    last_run = (ROUNDS - 1) // 10 * 10
+    assert clean_hopper(last_run, 90) == 403  # between its first transfer and the draws
+    assert clean_hopper(last_run, 30) == 201  # before that transfer
+    assert clean_hopper(ROUNDS - 1, 210) == 201  # after its last draw
+
+
+def check_shortfalls():
+    """With a cleanout before each round's transfer, every one of those is short."""
+    insert("""
+        insert into movement (at, kind, from_bin, recorded_by)
+          select at - interval '20 s', 'cleanout', from_bin, 1 from movement where kind = 'transfer'
+        """)
+    shortfalls = call("/recalls/EARLY")["shortfalls"]
+    assert len(shortfalls) == ROUNDS and all(each["short_grams"] == 1000 for each in shortfalls)
+    assert [each["at"] for each in shortfalls] == sorted(each["at"] for each in shortfalls)
+
+
 def check_long_run():
     """Other material could make up 900 g of any batch. The search gives up after 3,000 or so."""
     call("/recalls", {"lot": "LONG", "reason": "Glass"})
@@ -139,6 +174,8 @@ try:
     check_narrow_recall()
     check_widest_recall()
     check_recording()
+    check_late_cleanouts()
+    check_shortfalls()
     insert(LONG_RUN)
     check_long_run()
 finally:
