@@ -868,6 +868,18 @@ test "a batch that a report has shown isn't cleared by an operator's cleanout th
   })
 }
 
+test "operators' late cleanouts that race are each judged as they would be alone" {
+  with_paprika(ann => {
+    expect record_at("11:00", draw("H", "B2", 10)).status() == 201
+    wanted = [("07:00", "A"), ("08:30", "A"), ("10:00", "A"), ("10:00", "H")]
+    statuses = simulate(only: [], () => tasks.map_index(4, i => {
+      record_at(wanted[i].0, cleanout(wanted[i].1), ann).status()
+    }))
+
+    expect statuses == [201, 403, 201, 201] and status_of_b1() == "certainly_affected"
+  })
+}
+
 // ## Mistyped years
 
 test "a draw dated before 2000 is refused, as a new movement or as a replacement" {

@@ -22,8 +22,8 @@ pub fn find(history: History) -> List<Shortfall> {
     Stamp { id, at } = history.stamps[done]
     match movement {
       :pour(pour) => balances.get_or_insert(pour.bin, 0) += pour.grams
-      :draw(Draw { bin, batch, grams }) => if remove(edit balances, bin, grams)
-          is some(short_grams) {
+      :draw(Draw { bin, batch, grams }) => {
+        short_grams = remove(edit balances, bin, grams) else continue
         found.push(Shortfall { id, at, bin, batch, short_grams })
       }
       :transfer(Transfer { from, to, grams }) => {
