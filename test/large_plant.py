@@ -11,6 +11,7 @@ import subprocess
 import time
 import urllib.error
 import urllib.request
+from concurrent.futures import ThreadPoolExecutor
 from datetime import datetime, timedelta
 
 ROUNDS = int(os.environ.get("ROUNDS", 25_000))
@@ -76,7 +77,7 @@ def call(path, body=None, token=TOKEN):
     with urllib.request.urlopen(request, timeout=150) as reply:
         content = reply.read()
     print(f"{time.monotonic() - began:6.2f} s {len(content):>10} bytes  {path}")
-    return json.loads(content)
+    return json.loads(content) if content else None
 
 
 def wait_until_up():
@@ -126,24 +127,83 @@ def check_recording():
     assert len(call("/movements?bin=S0")["items"]) == 500
 
 
-def check_late_cleanouts():
-    """To check a late cleanout near the end, the server reads back to the start."""
+def add_operator():
     account = call("/accounts", {"name": "Ana", "role": "operator"})["id"]
-    operator = call(f"/accounts/{account}/token", {})["token"]
+    return call(f"/accounts/{account}/token", {})["token"]
+
+
+def clean_out(bin, at, operator):
+    try:
+        call("/movements", {"kind": "cleanout", "at": at, "bin": bin}, operator)
+        return 201
+    except urllib.error.HTTPError as refusal:
+        return refusal.code
+
+
+def check_late_cleanouts(operator):
+    """To check a late cleanout near the end, the server reads back to the start."""
 
     def clean_hopper(n, seconds):
         at = datetime(2010, 1, 1) + timedelta(minutes=10 * n, seconds=seconds)
-        cleanout = {"kind": "cleanout", "at": f"{at.isoformat()}Z", "bin": f"H{n // 10 % 20}"}
-        try:
-            call("/movements", cleanout, operator)
-            return 201
-        except urllib.error.HTTPError as refusal:
-            return refusal.code
+        return clean_out(f"H{n // 10 % 20}", f"{at.isoformat()}Z", operator)
 
     last_run = (ROUNDS - 1) // 10 * 10
     assert clean_hopper(last_run, 90) == 403  # between its first transfer and the draws
     assert clean_hopper(last_run, 30) == 201  # before that transfer
     assert clean_hopper(ROUNDS - 1, 210) == 201  # after its last draw
+
+
+def clean_out_during(widen, bin, at, operator):
+    """Holds a cleanout after its check, by locking its bin's row, until `widen` has committed."""
+    command = ["psql", "-qXAt", os.environ["DATABASE_URL"]]
+    pipes = {"stdin": subprocess.PIPE, "stdout": subprocess.PIPE, "text": True}
+    with ThreadPoolExecutor() as pool:
+        with subprocess.Popen(command, **pipes) as session:
+            def ask(statement):
+                print(statement, file=session.stdin, flush=True)
+                return session.stdout.readline().strip()
+
+            ask(f"begin; select code from bin where code = '{bin}' for no key update;")
+            status = pool.submit(clean_out, bin, at, operator)
+            while ask("select count(*) from pg_locks where not granted and "
+                      "pg_backend_pid() = any(pg_blocking_pids(pid));") == "0":
+                assert not status.done()
+                time.sleep(0.01)
+            widen()
+        return status.result()
+
+
+def check_racing_cleanouts(operator):
+    """Writes to small tables conflict by chance, so only large ones show that these are made to."""
+    def record(day, movement):
+        return call("/movements", {"at": f"2010-{day}T00:00:05Z", **movement})["id"]
+
+    insert("""
+        insert into bin values ('T1', 'Bin'), ('T2', 'Bin'), ('T3', 'Bin');
+        insert into lot values ('RACE', 'salt', 'Vega', 10);
+        insert into batch values ('RACE', 'Rub')
+        """)
+    call("/recalls", {"lot": "RACE", "reason": "Glass"})
+    record("01-05", {"kind": "pour", "lot": "RACE", "bin": "T1", "grams": 10})
+    record("02-05", {"kind": "transfer", "from": "T2", "to": "T3", "grams": 5})
+    wrong = record("02-20", {"kind": "cleanout", "bin": "T1"})
+    for bin in ["T1", "T3"]:
+        record("04-05", {"kind": "draw", "bin": bin, "batch": "RACE", "grams": 5})
+
+    # These keep the rows above off the index pages that a new cleanout writes to.
+    insert("""
+        insert into bin select 'SPARE' || n, 'Bin' from generate_series(1, 2000) n;
+        insert into movement (at, kind, from_bin, recorded_by)
+          select timestamptz '2007-01-01Z' + n * interval '1 s', 'cleanout', 'SPARE' || n, 1
+          from generate_series(1, 2000) n;
+        analyze bin
+        """)
+    upstream = {"kind": "transfer", "from": "T1", "to": "T2", "grams": 5}
+    for bin, widen in [
+        ("T3", lambda: record("01-20", upstream)),
+        ("T1", lambda: call(f"/movements/{wrong}/void", {"reason": "Typo"})),
+    ]:
+        assert clean_out_during(widen, bin, "2010-03-05T00:00:05Z", operator) == 403, bin
 
 
 def check_shortfalls():
@@ -174,8 +234,10 @@ try:
     check_narrow_recall()
     check_widest_recall()
     check_recording()
-    check_late_cleanouts()
+    operator = add_operator()
+    check_late_cleanouts(operator)
     check_shortfalls()
+    check_racing_cleanouts(operator)
     insert(LONG_RUN)
     check_long_run()
 finally:
