@@ -75,10 +75,7 @@ proof fn limits_follow_paths(lot: Code, history: [Movement], count: Int) {
     0 <= batch_limit(lot, history, count, batch) <= poured_by(lot, history, count)
   }
 
-  if count > 0 {
-    limits_follow_paths(lot, history, count - 1)
-    paths_step(lot, history, count - 1)
-  }
+  if count > 0 { limits_follow_paths(lot, history, count - 1) }
 }
 
 proof fn stays_as_wide(
