@@ -1,12 +1,11 @@
 # Notes
 
 ## Open questions
-- **Is a finished batch ever poured back into a bin?** The spec lists no such movement, so there is
-  none. Entering rework as a new lot would hide the lots that are in it.
+None.
 
 ## Rules that must always hold
 1. A batch is called clear only when no path in time order connects it to the lot, in whatever
-   order the records were entered.
+   order the records were entered, and however often the lot was reworked.
 2. A bin stays suspect until a recorded cleanout, even if its calculated balance reaches zero.
 3. No batch, shipment or customer has more of the lot than its upper limit says.
 4. No upper limit exceeds the batch's weight or the lot's.
@@ -22,6 +21,11 @@
     lowers a batch's upper limit.
 12. Every draw or transfer that exceeds its bin's balance is listed once in the summary, and no
     other movement is.
+13. A batch's shipments and reworks together weigh no more than its draws, and each of its reworks
+    is later than all of its draws, whatever is entered, corrected or sent at once.
+14. A recall's shipped, reworked and on-hand grams add up to the weight of its certainly and
+    possibly affected batches.
+15. Every rework of a batch that isn't clear is listed once in the summary, and no other is.
 
 ## Other rules
 - One database is one plant. Any operator can read all of its movements and shipments.
@@ -34,7 +38,13 @@
   of it went into this bin and more went elsewhere, a batch of three draws has a limit of 30 g.
 - "Certainly affected" assumes nothing about mixing, or about what leaves a bin first.
 - A batch weighs the sum of its draws. So every ingredient has to pass through a recorded bin, and
-  no more can be shipped than was drawn.
+  no more can be shipped or reworked than was drawn.
+- A reworked batch keeps its weight, status and limits, even if all of it was reworked.
+- Each rework counts in full toward its bin's upper limit, as a transfer does. Two reworks of a
+  batch with a limit of 10 g add 20 g, up to all that was poured of the lot.
+- Nothing is assumed about which part of a batch was reworked or shipped. So a rework lowers no
+  shipment's limit, and a shipment lowers no rework's.
+- A rework isn't compared with the dates of its batch's shipments.
 - If two movements of one bin have the same time, the second is refused until it has its own.
 - A bin starts clean and empty. Record what's already in it as a pour.
 - A movement can be entered at any later time, but not dated over 5 minutes ahead of the server.
@@ -55,10 +65,11 @@
   pours and shipments are still recorded, and show in the next report. No report is stored. One for
   a lot that isn't withdrawn is 404.
 - An extra cleanout goes just after any movement at the same time. It discards the bin's balance,
-  and later draws keep their weights, with any shortfall made up from other material.
+  and later draws and reworks keep their weights, with any shortfall made up from other material.
 - An extra cleanout can turn a possibly affected batch into a certainly affected one, by throwing
   away what would have diluted the lot. That isn't widening: no more is recalled, and no upper limit
   rises.
-- A draw can't be voided if its batch's shipments need it, but it can be replaced. Voiding a record
-  a second time is 404.
+- A draw can't be voided if its batch's shipments or reworks need it, but it can be replaced.
+  Voiding a record a second time is 404.
+- A request that breaks several rules gets the error for one of them.
 - Accounts aren't closed. A request that's under way can finish for about 3 s after its token ends.
