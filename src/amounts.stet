@@ -4,8 +4,9 @@ part of tracing
 // `carried` has the grams of the lot that each movement really took, which nobody knows.
 pub spec data Reality { lot: Code, history: List<Movement>, carried: List<Int> }
 
-// No movement carried more of the lot than it weighed, or than its bin had. It may have carried
-// less, as when a draw was weighed too high and some stayed behind.
+// No movement carried more of the lot than it weighed, or than its bin or batch had. It may have
+// carried less, as when a draw was weighed too high and some stayed behind. No batch was drawn for
+// once some of the lot had been reworked from it.
 spec fn Reality.is_possible(self) -> Bool {
   @carried.size == @history.size and every index in 0..@history.size { @is_possible_at(index) }
 }
@@ -14,9 +15,12 @@ spec fn Reality.is_possible_at(self, index: Int) -> Bool {
   grams = @carried_by(index)
   0 <= index < @history.size and grams >= 0 and match @history[index] {
     :pour(pour) => grams <= if pour.lot == @lot { pour.grams } else { 0 }
-    :draw(draw) => grams <= draw.grams and grams <= @in_bin(index, draw.bin)
+    :draw(draw) => grams <= draw.grams
+      and grams <= @in_bin(index, draw.bin)
+      and @reworked_from(index, draw.batch) == 0
     :transfer(transfer) => grams <= transfer.grams and grams <= @in_bin(index, transfer.from)
     :cleanout(_) => true
+    :rework(rework) => grams <= rework.grams and grams <= @left_in_batch(index, rework.batch)
   }
 }
 
@@ -42,10 +46,21 @@ spec fn Reality.in_bin(self, count: Int, bin: Code) -> Int {
     + if fills(movement, bin) { grams } else if takes_from(movement, bin) { -grams } else { 0 }
 }
 
+// The grams of the lot that were drawn for a batch, including any that have been reworked since.
 pub spec fn Reality.in_batch(self, count: Int, batch: Code) -> Int {
   if count <= 0 or count > @history.size { return 0 }
   is_for_batch = @history[count - 1] is :draw(draw) and draw.batch == batch
   @in_batch(count - 1, batch) + if is_for_batch { @carried_by(count - 1) } else { 0 }
+}
+
+spec fn Reality.reworked_from(self, count: Int, batch: Code) -> Int {
+  if count <= 0 or count > @history.size { return 0 }
+  is_from_batch = @history[count - 1] is :rework(rework) and rework.batch == batch
+  @reworked_from(count - 1, batch) + if is_from_batch { @carried_by(count - 1) } else { 0 }
+}
+
+pub spec fn Reality.left_in_batch(self, count: Int, batch: Code) -> Int {
+  @in_batch(count, batch) - @reworked_from(count, batch)
 }
 
 pub spec fn Reality.in_batches(self, count: Int, batches: [Code]) -> Int {
@@ -74,6 +89,7 @@ pub spec fn balance(history: [Movement], count: Int, bin: Code) -> Int {
     :transfer(transfer) if transfer.from == bin => max(before - transfer.grams, 0)
     :draw(draw) if draw.bin == bin => max(before - draw.grams, 0)
     :cleanout(cleanout) if cleanout.bin == bin => 0
+    :rework(rework) if rework.bin == bin => before + rework.grams
     else => before
   }
 }

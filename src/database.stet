@@ -167,5 +167,36 @@ pub Migrations is db.Schema {
       "id <> 1 or token_hash is null",
       message: "The admin's token is the ADMIN_TOKEN setting. To end it, change that and restart.",
     ),
+
+    // An older build can't read a rework, and would check a late cleanout without it. The checks
+    // that are dropped have the names that Postgres gave them.
+    db.step(
+      "allow_rework",
+      """
+        alter table movement
+          drop constraint movement_kind_check,
+          add constraint movement_kind_check
+            check (kind in ('pour', 'draw', 'transfer', 'cleanout', 'rework')) not valid,
+          drop constraint movement_check1,
+          add constraint movement_check1
+            check ((from_bin is null) = (kind in ('pour', 'rework'))) not valid,
+          drop constraint movement_check2,
+          add constraint movement_check2
+            check ((to_bin is not null) = (kind in ('pour', 'transfer', 'rework'))) not valid,
+          drop constraint movement_check3,
+          add constraint movement_check3
+            check ((batch is not null) = (kind in ('draw', 'rework'))) not valid
+        """,
+    ).block_rollback(),
+    db.step(
+      "validate_allow_rework",
+      """
+        alter table movement
+          validate constraint movement_kind_check,
+          validate constraint movement_check1,
+          validate constraint movement_check2,
+          validate constraint movement_check3
+        """,
+    ),
   ]
 }

@@ -87,6 +87,8 @@ fn Dilution.apply(edit self, lot: Code, movement: Movement, index: Size) {
       @fill(transfer.to, transfer.grams, parcel, 0, index)
     }
     :cleanout(cleanout) => @bins[cleanout.bin] = Stock {}
+    // It's safe to take all of it for other material, though a limit may then be too low.
+    :rework(rework) => @fill(rework.bin, rework.grams, nothing, rework.grams, index)
   }
 }
 

@@ -1,6 +1,6 @@
 // Short ways for tests to write movements and shipments.
 import time { Date }
-import ./movement { Cleanout, Draw, Movement, Pour, Transfer }
+import ./movement { Cleanout, Draw, Movement, Pour, Rework, Transfer }
 import ./report { Shipment }
 import ./terms { Code, Grams }
 
@@ -13,6 +13,10 @@ pub fn transfer(from: Code, to: Code, grams: Grams) -> Movement {
 }
 
 pub fn cleanout(bin: Code) -> Movement { :cleanout(Cleanout { bin }) }
+
+pub fn rework(batch: Code, bin: Code, grams: Grams) -> Movement {
+  :rework(Rework { batch, bin, grams })
+}
 
 pub fn shipment(customer: Code, batch: Code, grams: Grams, id: Int = 1) -> Shipment {
   shipped_on = Date.of(2027, 3, 1) else panic("that's a date")

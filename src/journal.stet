@@ -10,7 +10,7 @@ import server/http { Created }
 import server/row
 import server/verbs { Verbs }
 import ./access { Manager, Operator }
-import ./movement { Cleanout, Draw, History, Movement, Pour, Stamp, Transfer }
+import ./movement { Cleanout, Draw, History, Movement, Pour, Rework, Stamp, Transfer }
 import ./registers { Paging }
 import ./terms { Code, Grams, Reason }
 import ./tracing
@@ -29,7 +29,7 @@ pub fn add_routes(edit router: http.Router<Text>) {
 
 // ## How a movement is stored
 
-type Kind = pour | draw | transfer | cleanout
+type Kind = pour | draw | transfer | cleanout | rework
 Kind is Row
 
 // A cleanout's bin is its `from_bin`.
@@ -55,6 +55,7 @@ fn Columns.of(movement: Movement) -> Columns {
       grams,
     }
     :cleanout(Cleanout { bin }) => Columns { kind: :cleanout, from_bin: bin }
+    :rework(Rework { batch, bin, grams }) => Columns { kind: :rework, batch, to_bin: bin, grams }
   }
 }
 
@@ -64,6 +65,7 @@ fn Columns.movement(self) -> Movement? {
     :draw => :draw(Draw { bin: try @from_bin, batch: try @batch, grams: try @grams })
     :transfer => :transfer(Transfer { from: try @from_bin, to: try @to_bin, grams: try @grams })
     :cleanout => :cleanout(Cleanout { bin: try @from_bin })
+    :rework => :rework(Rework { batch: try @batch, bin: try @to_bin, grams: try @grams })
   }
 }
 
@@ -131,6 +133,10 @@ fn check_codes(operator: Operator, edit tx: Tx, movement: Movement) {
       registers.check_bin(operator, edit tx, transfer.to, field: "to")
     }
     :cleanout(cleanout) => registers.check_bin(operator, edit tx, cleanout.bin)
+    :rework(rework) => {
+      registers.check_batch(operator, edit tx, rework.batch)
+      registers.check_bin(operator, edit tx, rework.bin)
+    }
   }
 }
 
@@ -262,10 +268,12 @@ fn list_movements(operator: Operator, filter: Filter, paging: Paging) -> Page<En
 data HistoryRow is Row { id: Int, at: Moment, columns: Columns }
 
 // Every movement that counts, in time order. Those of one moment share no bin, so they can go in
-// any order, and going by their bins keeps it the same however they were entered.
+// any order, and going by their bins keeps it the same however they were entered. Pours go last,
+// since nothing else at that moment can carry what they add to the lot.
 pub fn history(operator: Operator, edit tx: Tx) -> History {
-  rows =
-    tx.all<HistoryRow>("select * from {access.movements(operator)} order by at, from_bin, to_bin")
+  rows = tx.all<HistoryRow>("""
+    select * from {access.movements(operator)} order by at, kind = 'pour', from_bin, to_bin
+    """)
   History {
     movements: rows.map(found => found.columns.stored_movement()),
     stamps: rows.map(found => Stamp { id: found.id, at: found.at }),

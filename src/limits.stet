@@ -16,6 +16,7 @@ spec fn movement_limit(lot: Code, history: [Movement], index: Int) -> Int {
     :draw(draw) => min(bin_limit(lot, history, index, draw.bin), draw.grams)
     :transfer(transfer) => min(bin_limit(lot, history, index, transfer.from), transfer.grams)
     :cleanout(_) => 0
+    :rework(rework) => min(batch_limit(lot, history, index, rework.batch), rework.grams)
   }
 }
 
@@ -29,6 +30,8 @@ spec fn bin_limit(lot: Code, history: [Movement], count: Int, bin: Code) -> Int 
 }
 
 pub spec fn batch_limit(lot: Code, history: [Movement], count: Int, batch: Code) -> Int {
+  decreases (count, 0)
+
   if count <= 0 or count > history.size { return 0 }
   before = batch_limit(lot, history, count - 1, batch)
   if grams_drawn(batch, history[count - 1]) == 0 { return before }

@@ -10,7 +10,7 @@ import server/request_search
 import server/scenarios { Reply, TestClient, anonymous, as_user, kill, start }
 import server/test_db
 import ./books { Books, Deed, Done, Kept, Lot, Minute, Recall, Sale }
-import ./fixtures { cleanout, draw, pour, transfer }
+import ./fixtures { cleanout, draw, pour, rework, transfer }
 import ./movement { Movement }
 import ./plant { Bin, Buyer, Made }
 
@@ -233,6 +233,8 @@ test "a movement that names something unregistered is refused, and says which fi
       (transfer("Q", "A", 1), "from"),
       (transfer("A", "Q", 1), "to"),
       (cleanout("Q"), "bin"),
+      (rework("Q", "A", 1), "batch"),
+      (rework("X", "Q", 1), "bin"),
     ] {
       reply = record(1, movement)
       expect reply.status() == 400 and reply.text_at("field") == field
@@ -246,6 +248,8 @@ test "a movement that makes no sense is refused" {
       `"kind":"transfer","from":"A","to":"A","grams":1`,
       `"kind":"draw","bin":"A","batch":"X","grams":0`,
       `"kind":"cleanout","bin":"A","grams":5`,  // It would be taken for a complete one.
+      `"kind":"rework","batch":"X","bin":"A","grams":0`,
+      `"kind":"rework","batch":"X","bin":"A","lot":"L","grams":1`,
       `"kind":"spill","bin":"A"`,
     ] {
       expect admin().post("/movements", "\{\"at\":\"{minute(1)}\",{rest}}").status() == 400
@@ -362,8 +366,8 @@ fn finding_at(reply: Reply, path: Str) -> Text {
   "{reply.text_at("{path}.status")} {least}..{most} of {reply.int_at("{path}.grams")}"
 }
 
-fn marked_batches(query: Str = "") -> List<Text> {
-  reply = admin().get("/recalls/L/batches{query}")
+fn marked_batches(query: Str = "", lot: Str = "L") -> List<Text> {
+  reply = admin().get("/recalls/{lot}/batches{query}")
   List.filled_by(reply.int_at("items.size"), index => {
     "{reply.text_at("items.{index}.batch")} {finding_at(reply, "items.{index}")}"
   })
@@ -992,6 +996,171 @@ test "shortfalls of one moment go by id, and are listed for a lot that never rea
       shortfall(3, on_the_day("07:00"), "H", "B2", 1),
       shortfall(4, on_the_day("07:00"), "A", "B3", 2),
     ]
+  })
+}
+
+// ## Rework
+
+// As `with_paprika`, with a bin K and a customer, and with A cleaned out at 09:30.
+fn with_b1_packed(scene: fn(TestClient)) {
+  with_paprika(ann => {
+    expect add_bin("K").status() == 201 and add_customer("DELI").status() == 201
+    expect record_at("09:30", cleanout("A")).status() == 201
+    scene(ann)
+  })
+}
+
+fn record_each(movements: [(Str, Movement)], client: TestClient) {
+  for (time, movement) in movements { expect record_at(time, movement, client).status() == 201 }
+}
+
+// H is filled with P2 for B2, and then takes 4,000 g of B1 before B3 is drawn. The scene is given
+// an operator and the rework's id.
+fn with_rework(is_entered_last: Bool = false, scene: fn(TestClient, Int)) {
+  with_b1_packed(ann => {
+    record_each([("10:00", pour("P2", "H", 30_000)), ("10:30", draw("H", "B2", 10_000))], ann)
+    last_draw: List<(Str, Movement)> = [("12:00", draw("H", "B3", 12_000))]
+    if is_entered_last { record_each(last_draw, ann) }
+    id = record_at("11:00", rework("B1", "H", 4000), ann).int_at("id")
+    if not is_entered_last { record_each(last_draw, ann) }
+    scene(ann, id)
+  })
+}
+
+test "a rework takes a recall on to the next batch from its bin, until it's voided" {
+  with_rework(each(false, true), (_, id) => {
+    expect marked_batches(lot: "P1") == [
+      "B1 certainly_affected 20000..20000 of 20000",
+      "B2 clear 0..0 of 10000",
+      "B3 possibly_affected 0..4000 of 12000",
+    ]
+
+    summary = admin().get("/recalls/P1")
+    expect summary.json_at("suspect_bins")
+      == `[{"bin":"H","balance_grams":12000,"at_most_grams":4000}]`
+    expect summary.int_at("poured_grams") == 25_000 and summary.json_at("shortfalls") == "[]"
+
+    expect void("/movements/{id}").status() == 204
+    expect marked_batches(lot: "P1")[2] == "B3 clear 0..0 of 12000"
+  })
+}
+
+test "a rework is listed under its batch and its bin, and under no lot" {
+  with_rework((ann, _) => {
+    for (query, path) in [("batch=B1", "items.1"), ("bin=H", "items.2")] {
+      entry = ann.get("/movements?{query}").json_at(path)
+      expect json.try_decode<Movement>(entry) == rework("B1", "H", 4000)
+    }
+
+    for query in ["lot=P1", "batch=B3", "bin=A"] {
+      expect not ann.get("/movements?{query}").contains("rework")
+    }
+  })
+}
+
+test "an extra cleanout follows a rework" {
+  with_rework((_, _) => {
+    for (bin, time, discarded, cleared) in [
+      ("H", "11:30", 24_000, "B3"),
+      ("A", "08:30", 25_000, "B1 B3"),
+    ] {
+      reply = admin().get("/recalls/P1/extra-cleanout?bin={bin}&at={on_the_day(time)}")
+      expect reply.int_at("discarded_grams") == discarded
+      expect items_at(reply, "batches", path => {
+        expect reply.text_at("{path}.with_cleanout.status") == "clear"
+        reply.text_at("{path}.batch")
+      }).join(" ") == cleared
+    }
+  })
+}
+
+test "a draw that was missed takes a recall through a rework that had been clear" {
+  with_b1_packed(ann => {
+    record_each(
+      [
+        ("08:00", pour("P2", "H", 10_000)),
+        ("09:00", draw("H", "B2", 10_000)),
+        ("10:00", rework("B2", "K", 3000)),
+        ("11:00", draw("K", "B3", 3000)),
+      ],
+      ann,
+    )
+    expect marked_batches(lot: "P1")[1..] == ["B2 clear 0..0 of 10000", "B3 clear 0..0 of 3000"]
+
+    expect record_at("09:15", draw("A", "B2", 1000), ann).status() == 201
+    expect marked_batches(lot: "P1")[1..]
+      == ["B2 certainly_affected 1000..1000 of 11000", "B3 possibly_affected 0..1000 of 3000"]
+    expect admin().get("/recalls/P1").json_at("suspect_bins")
+      == `[{"bin":"K","balance_grams":0,"at_most_grams":1000}]`
+  })
+}
+
+test "as with a transfer, a pour elsewhere at the same moment doesn't raise a rework's bin's limit" {
+  with_plant(() => {
+    record_all([pour("L", "C", 10), draw("C", "X", 10), rework("X", "C", 5)])
+    expect record(40, pour("L", "A", 100)).status() == 201
+    expect record(40, rework("X", "C", 5)).status() == 201 and withdraw("L").status() == 201
+    expect admin().get("/recalls/L").json_at("suspect_bins.1")
+      == `{"bin":"C","balance_grams":10,"at_most_grams":10}`
+  })
+}
+
+test "a database from before rework keeps its records, and takes a rework" {
+  inserts: List<Sql> = [
+    "insert into bin values ('A', 'Bin'), ('B', 'Bin')",
+    "insert into lot values ('L', 'paprika', 'Vega', 100)",
+    "insert into batch values ('X', 'Rub'), ('Y', 'Rub')",
+    "insert into customer values ('DELI', 'Deli')",
+    """
+      insert into movement (at, kind, lot, from_bin, to_bin, batch, grams, recorded_by) values
+        ('2026-05-04T08:00Z', 'pour', 'L', null, 'A', null, 100, 1),
+        ('2026-05-04T08:30Z', 'transfer', null, 'A', 'B', null, 90, 1),
+        ('2026-05-04T09:00Z', 'draw', null, 'B', null, 'X', 80, 1),
+        ('2026-05-04T09:30Z', 'cleanout', null, 'B', null, null, null, 1)
+      """,
+    """
+      insert into shipment (note, customer, batch, grams, shipped_on, recorded_by)
+      values ('N1', 'DELI', 'X', 50, '2026-05-05', 1)
+      """,
+  ]
+
+  // The first 19 steps are those from before rework.
+  test_db.run(main, database.Migrations.steps[..19], inserts: inserts, () => {
+    expect count_movements() == 4 and withdraw("L").status() == 201
+    record_all([rework("X", "B", 30), draw("B", "Y", 40)])
+    expect marked_batches()
+      == ["X certainly_affected 80..80 of 80", "Y possibly_affected 0..30 of 40"]
+  })
+}
+
+// Stores a row of that kind, which has just the columns that are true.
+fn can_store(kind: Str, lot: Bool, from_bin: Bool, to_bin: Bool, batch: Bool, grams: Bool) -> Bool {
+  is_accepted("""
+    insert into movement (at, kind, lot, from_bin, to_bin, batch, grams, recorded_by)
+    select max(at) + interval '1 second', {kind}, case when {lot} then 'L' end,
+      case when {from_bin} then 'A' end, case when {to_bin} then 'B' end,
+      case when {batch} then 'X' end, case when {grams} then 1 end, 1
+    from movement
+    """)
+}
+
+test "the database takes each kind of movement with just its own columns" {
+  with_plant(() => {
+    expect record(1, draw("A", "X", 100)).status() == 201
+    for (kind, wanted) in [
+      ("pour", "10101"),
+      ("draw", "01011"),
+      ("transfer", "01101"),
+      ("cleanout", "01000"),
+      ("rework", "00111"),
+      ("spill", ""),
+    ] {
+      for number in 0..32 {
+        given = number.to_radix(2, 5)
+        has = given.bytes.map(digit => digit == '1')
+        expect can_store(kind, has[0], has[1], has[2], has[3], has[4]) == (given == wanted)
+      }
+    }
   })
 }
 

@@ -36,6 +36,7 @@ fn weight_of(movement: Movement) -> Int {
     :draw(draw) => draw.grams
     :transfer(transfer) => transfer.grams
     :cleanout(_) => 0
+    :rework(rework) => rework.grams
   }
 }
 
@@ -44,6 +45,7 @@ fn choices(lot_in: Bins, movement: Movement) -> List<Int> {
   from = match movement {
     :pour(pour) => return [if pour.lot == "L" { pour.grams } else { 0 }]
     :cleanout(_) => return [0]
+    :rework(_) => panic("this doesn't follow a rework yet")
     :draw(draw) => draw.bin
     :transfer(transfer) => transfer.from
   }
@@ -60,6 +62,7 @@ fn moved(take bins: Bins, movement: Movement, grams: Int) -> Bins {
       bins[place_of(transfer.to)] += grams
     }
     :cleanout(cleanout) => bins[place_of(cleanout.bin)] = 0
+    :rework(rework) => bins[place_of(rework.bin)] += grams
   }
 
   [max(bins[0], 0), max(bins[1], 0), max(bins[2], 0)]

@@ -2,7 +2,13 @@
 import json { Json }
 import ./terms { Code, Grams }
 
-pub type Movement = pour(Pour) | draw(Draw) | transfer(Transfer) | cleanout(Cleanout)
+pub type Movement =
+  | pour(Pour)
+  | draw(Draw)
+  | transfer(Transfer)
+  | cleanout(Cleanout)
+  | rework(Rework)
+
 pub Movement is Json { tag = :member("kind") }
 
 pub data Pour { lot: Code, bin: Code, grams: Grams }
@@ -13,6 +19,9 @@ pub data Transfer { from: Code, to: Code, grams: Grams }
 
 // A complete one, which leaves nothing in the bin.
 pub data Cleanout { bin: Code }
+
+// Some of a batch, tipped back into a bin.
+pub data Rework { batch: Code, bin: Code, grams: Grams }
 
 // Which record a movement is, and when it happened.
 pub data Stamp { id: Int, at: Moment }

@@ -4,6 +4,7 @@ part of tracing
 spec fn fills(movement: Movement, bin: Code) -> Bool {
   (movement is :pour(pour) and pour.bin == bin)
     or (movement is :transfer(transfer) and transfer.to == bin)
+    or (movement is :rework(rework) and rework.bin == bin)
 }
 
 spec fn cleans(movement: Movement, bin: Code) -> Bool {
@@ -19,6 +20,7 @@ spec fn is_on_path(lot: Code, history: [Movement], index: Int) -> Bool {
     :draw(draw) => reaches_bin(lot, history, index, draw.bin)
     :transfer(transfer) => reaches_bin(lot, history, index, transfer.from)
     :cleanout(_) => false
+    :rework(rework) => reaches_batch(lot, history, index, rework.batch)
   }
 }
 
@@ -34,6 +36,8 @@ pub spec fn reaches_bin(lot: Code, history: [Movement], count: Int, bin: Code) -
 }
 
 pub spec fn reaches_batch(lot: Code, history: [Movement], count: Int, batch: Code) -> Bool {
+  decreases (count, 0)
+
   0 <= count <= history.size and any index in 0..count {
     history[index] is :draw(draw) and draw.batch == batch and is_on_path(lot, history, index)
   }
@@ -45,4 +49,8 @@ pub spec fn grams_poured(lot: Code, movement: Movement) -> Int {
 
 pub spec fn grams_drawn(batch: Code, movement: Movement) -> Int {
   if movement is :draw(draw) and draw.batch == batch { draw.grams } else { 0 }
+}
+
+pub spec fn grams_reworked(batch: Code, movement: Movement) -> Int {
+  if movement is :rework(rework) and rework.batch == batch { rework.grams } else { 0 }
 }

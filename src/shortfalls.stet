@@ -34,6 +34,7 @@ pub fn find(history: History) -> List<Shortfall> {
         balances.get_or_insert(to, 0) += grams
       }
       :cleanout(cleanout) => balances[cleanout.bin] = 0
+      :rework(rework) => balances.get_or_insert(rework.bin, 0) += rework.grams
     }
   }
 
@@ -64,7 +65,7 @@ spec fn shortfall_at(history: History, index: Int) -> Shortfall? {
   (bin, batch, grams): (Code, Code?, Grams) = match try history.movements.get(index) {
     :draw(draw) => (draw.bin, some(draw.batch), draw.grams)
     :transfer(transfer) => (transfer.from, none, transfer.grams)
-    :pour(_) | :cleanout(_) => return none
+    :pour(_) | :cleanout(_) | :rework(_) => return none
   }
 
   held = tracing.balance(history.movements, index, bin)

@@ -135,17 +135,22 @@ pub fn bins_reached(lots: Set<Code>, history: [Movement]) -> Set<Code> {
     result.has(bin) == any lot in lots { reaches_bin(lot, history, history.size, bin) }
   }
 
-  var reached = Set<Code>()
+  var reached = Set<Code>(), batches = Set<Code>()
   for done, movement in history {
     invariant every bin: Code {
       reached.has(bin) == any lot in lots { reaches_bin(lot, history, done, bin) }
+    }
+
+    invariant every batch: Code {
+      batches.has(batch) == any lot in lots { reaches_batch(lot, history, done, batch) }
     }
 
     match movement {
       :pour(pour) => if lots.has(pour.lot) { reached.add(pour.bin) }
       :transfer(transfer) => if reached.has(transfer.from) { reached.add(transfer.to) }
       :cleanout(cleanout) => _ = reached.swap_remove(cleanout.bin)
-      :draw(_) => {}
+      :draw(draw) => if reached.has(draw.bin) { batches.add(draw.batch) }
+      :rework(rework) => if batches.has(rework.batch) { reached.add(rework.bin) }
     }
   }
 
@@ -180,6 +185,10 @@ fn Trace.apply(edit self, movement: Movement) {
       @bins[transfer.to] = @bin(transfer.to).plus(moved, @poured)
     }
     :cleanout(cleanout) => @bins[cleanout.bin] = Portion {}
+    :rework(rework) => {
+      tipped = @batch(rework.batch).part(rework.grams)
+      @bins[rework.bin] = @bin(rework.bin).plus(tipped, @poured)
+    }
   }
 }
 

@@ -1,4 +1,4 @@
-import ./fixtures { cleanout, draw, pour, transfer }
+import ./fixtures { cleanout, draw, pour, rework, transfer }
 import ./mixings
 import ./plant { Action, Bin, BusyDay, Few, Made, Plant }
 
@@ -61,6 +61,24 @@ test "going round in circles doesn't multiply the lot" {
   history = [pour("L", "A", 10), pour("M", "A", 990)] + lap + lap + lap
   expect batch_x(history + [draw("A", "X", 400), draw("B", "X", 400)])
     == (:possibly_affected, 0, 10)
+}
+
+test "a rework carries the lot from its batch to its bin, through any number of generations" {
+  var history: List<Movement> = [pour("L", "A", 100), draw("A", "G0", 80)]
+  for number in 0..50 {
+    history.extend([cleanout("A"), rework("G{number}", "A", 30), pour("M", "A", 50)])
+    history.push(draw("A", "G{number + 1}", 80))
+  }
+
+  expect batch_x(history + [draw("A", "X", 50)]) == (:possibly_affected, 0, 30)
+  expect batch_x(history + [cleanout("A"), draw("A", "X", 50)]) == (:clear, 0, 0)
+}
+
+test "reworking a batch doesn't multiply the lot, or take any from the batch's own limits" {
+  made: List<Movement> = [pour("L", "A", 10), pour("M", "A", 90), draw("A", "Y", 100)]
+  history = made + [rework("Y", "B", 50), rework("Y", "B", 50), draw("B", "X", 60)]
+  expect batch_x(history) == (:possibly_affected, 0, 10)
+  expect follow("L", history).batch("Y") == Portion { grams: 100, at_least: 10, at_most: 10 }
 }
 
 test "when a long run uses up the search's effort, its limits stay safe and others stay exact" {
