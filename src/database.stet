@@ -198,5 +198,32 @@ pub Migrations is db.Schema {
           validate constraint movement_check3
         """,
     ),
+
+    // `shipments_fit_their_batch` takes a rework for a draw, so it's only enough for a batch that
+    // has none. This is the rule for the others.
+    db_rules.always(
+      "reworks_fit_their_batch",
+      "batch",
+      """
+        (select sum(grams) filter (where kind = 'rework') is null
+          or sum(case kind when 'draw' then grams else -grams end) >= (
+            select coalesce(sum(grams), 0) from shipment
+            where shipment.batch = batch.code and shipment.voided_at is null)
+        from movement where movement.batch = batch.code and movement.voided_at is null)
+        """,
+      message: "The batch's shipments and reworks would add up to more than its draws.",
+    ),
+
+    // Otherwise the same grams could be drawn for one batch twice, and exceed its limit.
+    db_rules.always(
+      "reworks_follow_their_draws",
+      "batch",
+      """
+        (select
+          (min(at) filter (where kind = 'rework') > max(at) filter (where kind = 'draw')) is not false
+        from movement where movement.batch = batch.code and movement.voided_at is null)
+        """,
+      message: "A batch's reworks have to be later than all of its draws. Packing that goes on after a rework takes a new batch code.",
+    ),
   ]
 }

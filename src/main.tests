@@ -326,6 +326,7 @@ test "a shipment is recorded once, for a customer and a batch that are registere
 test "shipments that race can't add up to more than was drawn" {
   with_plant(() => {
     expect ship("N", "DELI", "X", 1).status() == 409
+    expect ship("N", "DELI", "X", 1).contains("shipments would add up to more than its draws")
     expect record(1, draw("A", "X", 100)).status() == 201
     statuses = tasks.map_index(3, i => ship("N{i}", "DELI", "X", 50).status())
     expect statuses.sorted() == [201, 201, 409]
@@ -1097,11 +1098,88 @@ test "a draw that was missed takes a recall through a rework that had been clear
 
 test "as with a transfer, a pour elsewhere at the same moment doesn't raise a rework's bin's limit" {
   with_plant(() => {
-    record_all([pour("L", "C", 10), draw("C", "X", 10), rework("X", "C", 5)])
+    record_all([pour("L", "C", 10), draw("C", "X", 10)])
+    expect record(30, rework("X", "C", 5)).status() == 201
     expect record(40, pour("L", "A", 100)).status() == 201
     expect record(40, rework("X", "C", 5)).status() == 201 and withdraw("L").status() == 201
     expect admin().get("/recalls/L").json_at("suspect_bins.1")
       == `{"bin":"C","balance_grams":10,"at_most_grams":10}`
+  })
+}
+
+// The error says which of a batch's two rules a request would have broken.
+fn is_too_heavy(reply: Reply) -> Bool {
+  reply.status() == 409 and reply.text_at("error").contains("reworks would add up to more")
+}
+
+fn is_out_of_order(reply: Reply) -> Bool {
+  reply.status() == 409 and reply.text_at("error").contains("later than all of its draws")
+}
+
+test "a rework has to follow its batch's draws, and have a moment of its own in its bin" {
+  with_b1_packed(ann => {
+    for time in ["08:30", "09:00"] {
+      expect is_out_of_order(record_at(time, rework("B1", "H", 1000), ann))
+    }
+
+    expect record_at("09:30", rework("B1", "A", 1000), ann).status() == 409
+    expect is_too_heavy(record_at("10:00", rework("B2", "H", 1000), ann))
+    expect count_movements() == 3
+  })
+}
+
+test "a reworked batch takes no later draw, and keeps the draws that its reworks need" {
+  with_b1_packed(ann => {
+    id = record_at("10:00", rework("B1", "H", 4000), ann).int_at("id")
+    for time in ["10:00", "11:00"] {
+      expect is_out_of_order(record_at(time, draw("K", "B1", 100), ann))
+    }
+
+    redraw = [("09:00", 3999), ("10:15", 20_000), ("09:00", 4000)].map(
+      ((time, grams)) => movement_body(on_the_day(time), draw("A", "B1", grams))
+    )
+    expect is_too_heavy(void("/movements/2")) and is_too_heavy(replace_with_body(2, redraw[0]))
+    expect is_out_of_order(replace_with_body(2, redraw[1]))
+    expect marked_batches(lot: "P1") == ["B1 certainly_affected 20000..20000 of 20000"]
+
+    expect replace_with_body(2, redraw[2]).status() == 201
+    expect void("/movements/{id}").status() == 204
+    expect record_at("11:00", draw("K", "B1", 100), ann).status() == 201
+  })
+}
+
+test "a batch's shipments and reworks share its weight, even when they're sent at once" {
+  with_rework((ann, _) => {
+    expect ship("N1", "DELI", "B1", 15_000).status() == 201
+    expect is_too_heavy(ship("N2", "DELI", "B1", 1001))
+    expect is_too_heavy(record_at("13:00", rework("B1", "K", 1001), ann))
+
+    statuses = simulate(only: [], () => tasks.map_index(3, i => {
+      if i == 0 { return ship("N2", "DELI", "B1", 1000).status() }
+      record_at("13:0{i}", rework("B1", ["A", "K"][i - 1], 1000), ann).status()
+    }))
+
+    expect statuses.sorted() == [201, 409, 409]
+  })
+}
+
+test "of a rework and a draw or a correction that would clash with it, one is kept" {
+  rival = each(0..3)
+  with_b1_packed(ann => {
+    moved = movement_body(on_the_day("10:15"), draw("A", "B1", 20_000))
+    statuses = simulate(only: [], () => tasks.map_index(2, i => {
+      if i == 0 {
+        return record_at("10:00", rework("B1", "H", 4000), ann).status()
+      }
+
+      match rival {
+        0 => record_at("11:00", draw("K", "B1", 100), ann).status()
+        1 => replace_with_body(2, moved).status()
+        else => void("/movements/2").status()
+      }
+    }))
+
+    expect statuses == [201, 409] or statuses == [409, if rival == 2 { 204 } else { 201 }]
   })
 }
 
@@ -1208,6 +1286,8 @@ fn set_up_shift(name: Str) -> Customer {
     id = record(index, movement, operator).int_at("id")
     expect replace_with(id, 10 + index, movement).status() == 201
   }
+
+  expect record(15, rework(code, "{code}-2", 10), operator).status() == 201
 
   expect void("/shipments/{ship(code, code, code, 10).int_at("id")}", manager).status() == 204
   expect void("/movements/{record(20, cleanout(code)).int_at("id")}", manager).status() == 204
