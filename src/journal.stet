@@ -173,15 +173,20 @@ fn is_taken_from_after(operator: Operator, edit tx: Tx, bin: Code, at: Moment) -
   next is some(:draw | :transfer)
 }
 
-// Whether a withdrawn lot has reached the bin by `at`. Draws and other lots' pours can't change
-// that, so they aren't read.
+// Whether a withdrawn lot has reached the bin by `at`. Other lots' pours can't change that, and nor
+// can the draws of a batch that's never reworked, so they aren't read.
 fn is_suspect(operator: Operator, edit tx: Tx, bin: Code, at: Moment) -> Bool {
   lots = tx.all<Code>("select lot from {access.recalls_to_check(operator)}")
   if lots.is_empty() { return false }
 
+  // With an `or` in place of the union, Postgres may search the reworks again for each movement.
+  movements = access.movements(operator)
   earlier = tx.all<Columns>("""
-    select * from {access.movements(operator)}
+    select * from {movements}
     where at <= {at} and (kind in ('transfer', 'cleanout') or lot = any({lots}))
+    union all
+    select * from {movements}
+    where at <= {at} and batch in (select batch from {movements} where kind = 'rework')
     order by at
     """)
   tracing.bins_reached(Set.of(lots), earlier.map(columns => columns.stored_movement())).has(bin)

@@ -838,8 +838,13 @@ test "a cleanout at another movement's time is judged as if it came just after t
   })
 }
 
-// Once all of these are done, in any order, B2 is in the recall of P2.
-type Widening = withdrawal | pouring | drawing | voiding
+type Widening = withdrawal | pouring | drawing | voiding | packing | reworking
+
+// Once all of one of these lists are done, in any order, B2 is in the recall of P2.
+const widenings: List<List<Widening>> = [
+  [:withdrawal, :pouring, :drawing, :voiding],
+  [:withdrawal, :packing, :reworking, :drawing, :voiding],
+]
 
 fn widen(step: Widening, wrong_cleanout: Int) {
   match step {
@@ -847,18 +852,24 @@ fn widen(step: Widening, wrong_cleanout: Int) {
     :pouring => expect record_at("11:00", pour("P2", "H", 1000)).status() == 201
     :drawing => expect record_at("12:00", draw("H", "B2", 1000)).status() == 201
     :voiding => expect void("/movements/{wrong_cleanout}").status() == 204
+    :packing => expect record_at("10:00", draw("K", "B3", 1000)).status() == 201
+    :reworking => expect record_at("11:00", rework("B3", "H", 10)).status() == 201
   }
 }
 
-fn is_any_recalled(lot: Str) -> Bool {
-  admin().get("/recalls/{lot}").int_at("totals.certainly_affected.batches") > 0
+fn is_b2_recalled() -> Bool {
+  marked_batches(lot: "P2").any(line => line.starts_with("B2 ") and line.contains("affected"))
 }
 
 test "a batch that a report has shown isn't cleared by an operator's cleanout that was under way" {
   last = each(Widening.all)
+  steps = widenings.first_where(list => list.has(last)) else panic("each step is in a list")
   with_paprika([], ann => {
+    // B3 has a draw from before P2 came, so that it can be reworked before it's packed with P2.
+    expect add_bin("K").status() == 201
+    record_each([("07:00", draw("K", "B3", 10)), ("08:00", pour("P2", "K", 1000))], ann)
     wrong_cleanout = record_at("11:15", cleanout("H")).int_at("id")
-    for step in Widening.all.filter(step => step != last) { widen(step, wrong_cleanout) }
+    for step in steps.filter(step => step != last) { widen(step, wrong_cleanout) }
 
     [is_refused, was_recalled] = simulate(only: [], () => tasks.map_index(2, i => {
       if i == 0 {
@@ -866,10 +877,10 @@ test "a batch that a report has shown isn't cleared by an operator's cleanout th
       }
 
       widen(last, wrong_cleanout)
-      is_any_recalled("P2")
+      is_b2_recalled()
     })) else panic("there are two tasks")
 
-    expect is_any_recalled("P2") == was_recalled and is_refused == was_recalled
+    expect is_b2_recalled() == was_recalled and is_refused == was_recalled
   })
 }
 
@@ -1104,6 +1115,22 @@ test "as with a transfer, a pour elsewhere at the same moment doesn't raise a re
     expect record(40, rework("X", "C", 5)).status() == 201 and withdraw("L").status() == 201
     expect admin().get("/recalls/L").json_at("suspect_bins.1")
       == `{"bin":"C","balance_grams":10,"at_most_grams":10}`
+  })
+}
+
+test "an operator's cleanout needs a manager in a bin that a rework made suspect" {
+  with_rework((ann, id) => {
+    expect record_at("11:30", cleanout("H"), ann).text_at("code") == "needs_manager"
+    expect record_at("10:45", cleanout("H"), ann).status() == 201
+
+    // B2 is clear, and B3 has the lot only by way of B1.
+    record_each([("13:00", rework("B2", "K", 100)), ("14:00", rework("B3", "K", 100))], ann)
+    expect record_at("15:00", transfer("K", "A", 100), ann).status() == 201
+    expect record_at("13:30", cleanout("K"), ann).status() == 201
+    expect record_at("14:30", cleanout("K"), ann).status() == 403
+
+    expect void("/movements/{id}").status() == 204
+    expect record_at("14:30", cleanout("K"), ann).status() == 201
   })
 }
 
