@@ -28,11 +28,14 @@ pub spec fn Reality.explains(self, lot: Code, history: [Movement]) -> Bool {
   @lot == lot and @history == history and @is_possible()
 }
 
-// The lot's pours were as heavy as recorded, and no bin had more of it than its balance.
+// The lot's pours were as heavy as recorded, and no bin or batch had more of it than its balance.
 spec fn Reality.fits_the_books(self) -> Bool {
   every index in 0..@history.size {
     @carried_by(index) >= grams_poured(@lot, @history[index])
-      and every bin: Code { @in_bin(index + 1, bin) <= balance(@history, index + 1, bin) }
+      and (every bin: Code { @in_bin(index + 1, bin) <= balance(@history, index + 1, bin) })
+      and every batch: Code {
+        @left_in_batch(index + 1, batch) <= batch_balance(@history, index + 1, batch)
+      }
   }
 }
 
@@ -92,4 +95,13 @@ pub spec fn balance(history: [Movement], count: Int, bin: Code) -> Int {
     :rework(rework) if rework.bin == bin => before + rework.grams
     else => before
   }
+}
+
+// What was drawn for a batch, less what was reworked.
+spec fn batch_balance(history: [Movement], count: Int, batch: Code) -> Int {
+  claim result >= 0
+
+  if count <= 0 or count > history.size { return 0 }
+  (before, movement) = (batch_balance(history, count - 1, batch), history[count - 1])
+  max(before + grams_drawn(batch, movement) - grams_reworked(batch, movement), 0)
 }

@@ -3,12 +3,18 @@
 part of tracing
 
 data Stock { grams: Int = 0, parcel: Size = nothing }
-data Drawn { grams: Int = 0, parcels: List<Size> = [] }
+
+// `reworks_before` is how many reworks the plant had made by the batch's last draw.
+data Drawn { grams: Int = 0, parcels: List<Size> = [], reworks_before: Int = 0 }
 
 type Dilution {
   network: Network = Network(),
   bins: Map<Code, Stock> = Map(),
   batches: Map<Code, Drawn> = Map(),
+
+  // A batch that's ever reworked is also like a bin, which its draws fill and its reworks empty.
+  reworkable: Map<Code, Stock>,
+  reworks: Int = 0,
 }
 
 // A limit for each batch that the trace doesn't call clear.
@@ -21,8 +27,15 @@ fn lower_limits(trace: Trace, history: [Movement], effort: Int) -> Map<Code, Int
 
   dilution = Dilution.of(trace.lot, history)
   var search = Search(dilution.network, effort), limits = Map<Code, Int>()
-  for batch, drawn in dilution.batches {
-    if trace.batch(batch).status() == :clear { continue }
+
+  // The search has to finish with a batch before it brings anything through that batch's reworks.
+  var affected = dilution.batches.filter_map((batch, drawn) => {
+    if trace.batch(batch).status() == :clear { none } else { (batch, drawn.reworks_before) }
+  })
+
+  affected.sort_by_int(entry => entry.1)
+  for (batch, _) in affected {
+    drawn = dilution.batches[batch]
     cut = search.find_cut(dilution.network, drawn.parcels)
     limits[batch] = drawn.grams - dilution.network.most_other(drawn.parcels, cut)
   }
@@ -37,7 +50,12 @@ fn Dilution.of(lot: Code, history: [Movement]) -> Dilution {
     }
   }
 
-  var dilution = Dilution {}
+  var reworkable = Map<Code, Stock>()
+  for movement in history {
+    if movement is :rework(rework) { reworkable[rework.batch] = Stock {} }
+  }
+
+  var dilution = Dilution { reworkable }
   for done, movement in history {
     invariant every real: Reality {
       if real.explains(lot, history) and real.fits_the_books() { dilution.describes(real, done) }
@@ -81,41 +99,64 @@ fn Dilution.apply(edit self, lot: Code, movement: Movement, index: Size) {
       edit drawn = @batches.get_or_insert(draw.batch, Drawn {})
       drawn.grams += draw.grams
       drawn.parcels.push(parcel)
+      drawn.reworks_before = @reworks
+      if edit @reworkable.get(draw.batch) is some(stock) {
+        stock.fill(edit @network, draw.grams, parcel, 0, proof_only(:left(index + 1, draw.batch)))
+      }
     }
     :transfer(transfer) => {
       parcel = @remove(transfer.from, transfer.grams, index)
       @fill(transfer.to, transfer.grams, parcel, 0, index)
     }
     :cleanout(cleanout) => @bins[cleanout.bin] = Stock {}
-    // It's safe to take all of it for other material, though a limit may then be too low.
-    :rework(rework) => @fill(rework.bin, rework.grams, nothing, rework.grams, index)
+    :rework(rework) => {
+      edit stock = @reworkable[rework.batch]
+      parcel =
+        stock.remove(edit @network, rework.grams, proof_only(:left(index + 1, rework.batch)), index)
+      @fill(rework.bin, rework.grams, parcel, 0, index)
+      @reworks += 1
+    }
   }
 }
 
-fn Dilution.stock(self, bin: Code) -> Stock { @bins.get(bin) else Stock {} }
+spec fn Dilution.stock(self, bin: Code) -> Stock { @bins.get(bin) else Stock {} }
 
 fn Dilution.fill(edit self, bin: Code, grams: Grams, added: Size, fresh: Int, index: Size) {
-  held = @stock(bin)
-  balance = held.grams + grams
-  step = Step { held: held.parcel, added, fresh }
-  (kept, _) =
-    @network.add(step, balance, proof_only(:held(index + 1, bin)), 0, proof_only(:nowhere))
-  @bins[bin] = Stock { grams: balance, parcel: kept }
+  edit stock = @bins.get_or_insert(bin, Stock {})
+  stock.fill(edit @network, grams, added, fresh, proof_only(:held(index + 1, bin)))
 }
 
-// Whatever the bin's balance doesn't cover is other material.
 fn Dilution.remove(edit self, bin: Code, grams: Grams, index: Size) -> Size {
-  held = @stock(bin)
-  balance = max(held.grams - grams, 0)
-  step = Step { held: held.parcel, added: nothing, fresh: max(grams - held.grams, 0) }
-  (kept, moved) = @network.add(
-    step,
-    balance,
-    proof_only(:held(index + 1, bin)),
-    grams,
-    proof_only(:carried(index)),
-  )
-  @bins[bin] = Stock { grams: balance, parcel: kept }
+  edit stock = @bins.get_or_insert(bin, Stock {})
+  stock.remove(edit @network, grams, proof_only(:held(index + 1, bin)), index)
+}
+
+fn Stock.fill(
+  edit self,
+  edit network: Network,
+  grams: Grams,
+  added: Size,
+  fresh: Int,
+  place: ProofOnly<Place>,
+) {
+  balance = @grams + grams
+  step = Step { held: @parcel, added, fresh }
+  (kept, _) = network.add(step, balance, place, 0, proof_only(:nowhere))
+  self = Stock { grams: balance, parcel: kept }
+}
+
+// Whatever the balance doesn't cover is other material.
+fn Stock.remove(
+  edit self,
+  edit network: Network,
+  grams: Grams,
+  place: ProofOnly<Place>,
+  index: Size,
+) -> Size {
+  balance = max(@grams - grams, 0)
+  step = Step { held: @parcel, added: nothing, fresh: max(grams - @grams, 0) }
+  (kept, moved) = network.add(step, balance, place, grams, proof_only(:carried(index)))
+  self = Stock { grams: balance, parcel: kept }
   moved
 }
 
@@ -126,6 +167,11 @@ spec fn Dilution.describes(self, real: Reality, count: Int) -> Bool {
       @stock(bin).grams == balance(real.history, count, bin)
         and @stock(bin).parcel < @network.parcels.size
         and @network.other_in(real, @stock(bin).parcel) == real.other_at(:held(count, bin))
+    })
+    and (every batch, stock in @reworkable {
+      stock.grams == batch_balance(real.history, count, batch)
+        and stock.parcel < @network.parcels.size
+        and @network.other_in(real, stock.parcel) == real.other_at(:left(count, batch))
     })
     and every batch: Code {
       drawn = @batches.get(batch) else Drawn {}

@@ -1086,6 +1086,47 @@ test "an extra cleanout follows a rework" {
   })
 }
 
+test "a lot is followed through two generations of rework" {
+  with_b1_packed(ann => {
+    record_each(
+      [
+        ("10:00", rework("B1", "H", 20_000)),
+        ("11:00", draw("H", "B2", 10_000)),
+        ("12:00", rework("B2", "K", 6000)),
+        ("12:30", pour("P2", "K", 2000)),
+        ("13:00", draw("K", "B3", 8000)),
+      ],
+      ann,
+    )
+    expect marked_batches(lot: "P1") == [
+      "B1 certainly_affected 20000..20000 of 20000",
+      "B2 certainly_affected 10000..10000 of 10000",
+      "B3 certainly_affected 6000..6000 of 8000",
+    ]
+
+    expect withdraw("P2").status() == 201
+    expect marked_batches(lot: "P2") == [
+      "B1 clear 0..0 of 20000",
+      "B2 clear 0..0 of 10000",
+      "B3 certainly_affected 2000..2000 of 8000",
+    ]
+  })
+}
+
+test "a lower limit takes a batch's reworks together" {
+  cases: List<(List<Str>, Str)> = [
+    (["10:00", "10:30"], "B2 certainly_affected 3000..8000 of 8000"),
+    (["10:00"], "B2 possibly_affected 0..4000 of 4000"),
+  ]
+  (times, marked) = cases[each(0..2)]
+  with_b1_packed(ann => {
+    record_each([("08:00", pour("P2", "K", 5000)), ("09:10", draw("K", "B1", 5000))], ann)
+    record_each(times.map(time => (time, rework("B1", "H", 4000))), ann)
+    expect record_at("11:00", draw("H", "B2", 4000 * times.size), ann).status() == 201
+    expect marked_batches(lot: "P1")[1] == marked
+  })
+}
+
 test "a draw that was missed takes a recall through a rework that had been clear" {
   with_b1_packed(ann => {
     record_each(
@@ -1234,7 +1275,7 @@ test "a database from before rework keeps its records, and takes a rework" {
     expect count_movements() == 4 and withdraw("L").status() == 201
     record_all([rework("X", "B", 30), draw("B", "Y", 40)])
     expect marked_batches()
-      == ["X certainly_affected 80..80 of 80", "Y possibly_affected 0..30 of 40"]
+      == ["X certainly_affected 80..80 of 80", "Y certainly_affected 30..30 of 40"]
   })
 }
 

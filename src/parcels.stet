@@ -1,10 +1,10 @@
 // The routes by which other material, meaning any that isn't the lot, could pass through the bins.
-// A parcel is what a bin held between two movements, or what one movement carried. A step turns
-// two parcels into two new ones.
+// A parcel is what a bin or a reworked batch held between two movements, or what one movement
+// carried. A step turns two parcels into two new ones.
 part of tracing
 
-// What a parcel stands for. `held` is a bin after so many movements.
-spec type Place = nowhere | held(Int, Code) | carried(Int)
+// What a parcel stands for. `held` is a bin after so many movements, and `left` is a batch.
+spec type Place = nowhere | held(Int, Code) | left(Int, Code) | carried(Int)
 
 data Parcel { most_other: Int, place: ProofOnly<Place> }
 
@@ -113,9 +113,11 @@ spec fn Reality.other_at(self, place: Place) -> Int {
   match place {
     :nowhere => 0
     :held(count, bin) => balance(@history, count, bin) - @in_bin(count, bin)
+    :left(count, batch) => batch_balance(@history, count, batch) - @left_in_batch(count, batch)
     :carried(index) => match @history.get(index) {
       some(:draw(draw)) => draw.grams - @carried_by(index)
       some(:transfer(transfer)) => transfer.grams - @carried_by(index)
+      some(:rework(rework)) => rework.grams - @carried_by(index)
       else => 0
     }
   }

@@ -1,6 +1,6 @@
 // A small plant where every gram is known, for tests that draw its history.
 import sim
-import ./fixtures { cleanout, draw, pour, shipment, transfer }
+import ./fixtures { cleanout, draw, pour, rework, shipment, transfer }
 import ./movement { Movement }
 import ./report { Shipment }
 import ./terms { Code }
@@ -22,20 +22,26 @@ pub type Action =
   | move(Bin, Bin, Few)
   | clean(Bin)
   | ship(Made, Buyer, Few)
+  | tip(Pick, Bin, Few)
+
+// Picks one of the batches so far.
+pub type Pick = u8
 
 // A drawn list is mostly too short for the lot to get as far as a customer.
-pub type BusyDay = [Action; 30]
+pub type BusyDay = [Action; 36]
 
 // Each item is a gram, and is true if that's from lot L.
 type Grains = List<Bool>
+
+data Packed { code: Code, drawn: Grains = [], on_hand: Grains = [], is_reworked: Bool = false }
 
 pub type Plant {
   pub readonly history: List<Movement> = [],
   pub readonly shipments: List<Shipment> = [],
   bins: List<Grains> = [[], [], []],
-  batches: List<Grains> = [[], [], []],
-  unshipped: List<Grains> = [[], [], []],
-  shipped: List<Grains> = [],  // A shipment's id is its place here.
+  batches: List<Packed> = Made.all.map(made => Packed { code: made.code() }),
+  latest: [Size; 3] = [0, 1, 2],  // Packing that goes on after a rework starts a new batch.
+  shipped: List<Grains> = [],     // A shipment's id is its place here.
 }
 
 pub fn Plant.new() -> Plant { Plant {} }
@@ -47,10 +53,16 @@ pub fn Plant.apply(edit self, action: Action) {
       @history.push(pour(if is_suspect { "L" } else { "M" }, bin.code(), grams))
     }
     :fill(bin, made, grams) => {
+      if @batches[@latest[Int(made)]].is_reworked {
+        @latest[Int(made)] = @batches.size
+        @batches.push(Packed { code: "{made.code()}{@batches.size}" })
+      }
+
       drawn = scoop(edit @bins[Int(bin)], grams)
-      @batches[Int(made)].extend(drawn)
-      @unshipped[Int(made)].extend(drawn)
-      @history.push(draw(bin.code(), made.code(), grams))
+      edit batch = @batches[@latest[Int(made)]]
+      batch.drawn.extend(drawn)
+      batch.on_hand.extend(drawn)
+      @history.push(draw(bin.code(), batch.code, grams))
     }
     :move(from, to, grams) => if from != to {
       moved = scoop(edit @bins[Int(from)], grams)
@@ -62,10 +74,19 @@ pub fn Plant.apply(edit self, action: Action) {
       @history.push(cleanout(bin.code()))
     }
     :ship(made, buyer, wanted) => {
-      grams = min(wanted, @unshipped[Int(made)].size)
+      edit batch = @batches[@latest[Int(made)]]
+      grams = min(wanted, batch.on_hand.size)
       if grams == 0 { return }
-      @shipments.push(shipment(buyer.code(), made.code(), grams, id: @shipped.size))
-      @shipped.push(scoop(edit @unshipped[Int(made)], grams))
+      @shipments.push(shipment(buyer.code(), batch.code, grams, id: @shipped.size))
+      @shipped.push(scoop(edit batch.on_hand, grams))
+    }
+    :tip(pick, bin, wanted) => {
+      edit batch = @batches[Int(pick) % @batches.size]
+      grams = min(wanted, batch.on_hand.size)
+      if grams == 0 { return }
+      batch.is_reworked = true
+      @bins[Int(bin)].append(scoop(edit batch.on_hand, grams))
+      @history.push(rework(batch.code, bin.code(), grams))
     }
   }
 }
@@ -75,10 +96,16 @@ fn scoop(edit grains: Grains, grams: Int) -> Grains {
   List.filled_by(grams, _ => not grains.is_empty() and grains.swap_remove(Sim.below(grains.size)))
 }
 
-pub fn Plant.weight_of(self, made: Made) -> Int { @batches[Int(made)].size }
+pub fn Plant.batch_codes(self) -> List<Code> { @batches.map(batch => batch.code) }
+
+fn Plant.batch(self, code: Code) -> read Packed {
+  @batches.first_where(batch => batch.code == code) else panic("it's one of batch_codes")
+}
+
+pub fn Plant.weight_of(self, code: Code) -> Int { @batch(code).drawn.size }
 
 pub fn Plant.lot_in_bin(self, bin: Bin) -> Int { @bins[Int(bin)].count(grain => grain) }
 
-pub fn Plant.lot_in_batch(self, made: Made) -> Int { @batches[Int(made)].count(grain => grain) }
+pub fn Plant.lot_in_batch(self, code: Code) -> Int { @batch(code).drawn.count(grain => grain) }
 
 pub fn Plant.lot_in_shipment(self, id: Int) -> Int { @shipped[id].count(grain => grain) }

@@ -44,12 +44,17 @@ fn Search.new(network: Network, effort: Int) -> Search {
 }
 
 // Returns steps in time order. If the effort runs out there are none, so each draw counts alone.
+// A reworked batch has to be searched before any that's drawn after its reworks.
 fn Search.find_cut(edit self, network: Network, drawn: [Size]) -> List<Size> {
   @effort_left = max(@effort_left, 0) + effort_per_draw * drawn.size
+
+  // For now the flow ends at the draws, even if a rework could take it further.
+  takers = drawn.map(parcel => replace(edit @taken_by[parcel], 0))
   var dry = List<Size>()
   for parcel in drawn { @fill(network, parcel, edit dry) }
 
-  for parcel in drawn {
+  for index, parcel in drawn {
+    @taken_by[parcel] = takers[index]
     @visits[maker_of(parcel)].spare += replace(edit @flows[parcel], 0)
   }
 
@@ -94,7 +99,7 @@ fn Search.nearest_spare(edit self, network: Network, draw: Size) -> Size? {
       if @flows[parcel] < network.parcels[parcel].most_other { @see(maker_of(parcel), parcel) }
     }
 
-    // No step takes a draw's parcel, so `taken_by` leads to the first step, which is a dead end.
+    // For the batch's own draws, `taken_by` leads to the first step, which is a dead end.
     for parcel in [2 * at, 2 * at + 1] {
       if @flows[parcel] > 0 { @see(@taken_by[parcel], parcel) }
     }

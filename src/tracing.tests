@@ -81,6 +81,38 @@ test "reworking a batch doesn't multiply the lot, or take any from the batch's o
   expect follow("L", history).batch("Y") == Portion { grams: 100, at_least: 10, at_most: 10 }
 }
 
+test "a batch is certain if other material couldn't have filled all of a batch's reworks together" {
+  made: List<Movement> = [
+    pour("L", "A", 20),
+    pour("M", "B", 5),
+    draw("A", "Y", 20),
+    draw("B", "Y", 5),
+  ]
+  expect batch_x(made + [rework("Y", "C", 4), draw("C", "X", 4)]) == (:possibly_affected, 0, 4)
+  expect batch_x(made + [rework("Y", "C", 4), rework("Y", "C", 4), draw("C", "X", 8)])
+    == (:certainly_affected, 3, 8)
+
+  // Through two bins.
+  split: List<Movement> = [rework("Y", "A", 4), rework("Y", "B", 4)]
+  expect batch_x(made + split + [draw("A", "X", 4), draw("B", "X", 4)])
+    == (:certainly_affected, 3, 8)
+}
+
+test "a batch that began before the one that's reworked into it leaves every limit exact" {
+  trace = follow("L", [
+    pour("L", "C", 1),
+    draw("C", "X", 1),
+    pour("M", "A", 5),
+    pour("L", "A", 15),
+    draw("A", "Y", 10),
+    draw("A", "Y", 10),
+    rework("Y", "B", 20),
+    draw("B", "X", 8),
+    draw("B", "Z", 12),
+  ])
+  expect ["Y", "X", "Z"].map(code => trace.batch(code).at_least) == [15, 4, 7]
+}
+
 test "when a long run uses up the search's effort, its limits stay safe and others stay exact" {
   // Either bin could hold back its other material for any batch, so each search goes to the start.
   var history: List<Movement> = [
@@ -110,10 +142,10 @@ test "what a batch really has is within its limits" (actions: List<Action>) {
   for action in actions {
     plant.apply(action)
     trace = follow("L", plant.history)
-    for made in Made.all {
-      batch = trace.batch(made.code())
-      expect batch.at_least <= plant.lot_in_batch(made) <= batch.at_most <= batch.grams
-      expect batch.grams == plant.weight_of(made)
+    for code in plant.batch_codes() {
+      batch = trace.batch(code)
+      expect batch.at_least <= plant.lot_in_batch(code) <= batch.at_most <= batch.grams
+      expect batch.grams == plant.weight_of(code)
     }
   }
 }
@@ -134,9 +166,9 @@ test "a batch's lower limit is the least that any way of mixing leaves in it" (
   for action in actions { plant.apply(action) }
 
   trace = follow("L", plant.history)
-  for made in Made.all {
-    least = mixings.least_in(made.code(), plant.history)
-    expect trace.batch(made.code()).at_least == least
-    expect (trace.batch(made.code()).status() == :certainly_affected) == (least > 0)
+  for code in plant.batch_codes() {
+    least = mixings.least_in(code, plant.history)
+    expect trace.batch(code).at_least == least
+    expect (trace.batch(code).status() == :certainly_affected) == (least > 0)
   }
 }

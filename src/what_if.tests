@@ -1,4 +1,4 @@
-import ./fixtures { cleanout, draw, pour, shipment, transfer }
+import ./fixtures { cleanout, draw, pour, rework, shipment, transfer }
 import ./plant { Action, Bin, BusyDay, Buyer, Made, Plant }
 
 // Each draw has a batch of its own.
@@ -14,6 +14,11 @@ fn history_of(actions: [Action]) -> List<Movement> {
       }
       :clean(bin) => history.push(cleanout(bin.code()))
       :ship(_, _, _) => {}
+      :tip(pick, bin, grams) => {
+        draws = history.filter_map(movement => if movement is :draw(one) { one } else { none })
+        if draws.is_empty() { continue }
+        history.push(rework(draws[Int(pick) % draws.size].batch, bin.code(), grams))
+      }
     }
   }
 
@@ -55,7 +60,7 @@ test "an extra cleanout never gives a customer more to return, and shows each ch
   for action in actions { plant.apply(action) }
 
   (history, shipments) = (plant.history, plant.shipments)
-  batches = Made.all.map(made => Batch { code: made.code(), product: "Rub" })
+  batches = plant.batch_codes().map(code => Batch { code, product: "Rub" })
   for position in 0..=history.size {
     compared =
       compare("L", history, batches, shipments, ExtraCleanout { bin: bin.code(), position })
