@@ -1,6 +1,6 @@
 // A plain model of the service, which keeps its records in lists. It's written from the words of
 // SPEC.md, NOTES.md and README.md, and shares no code with the server.
-import ./fixtures { cleanout, draw, pour, transfer }
+import ./fixtures { cleanout, draw, pour, rework, transfer }
 import ./mixings
 import ./movement { Movement }
 import ./plant { Bin, Buyer, Few, Made }
@@ -9,7 +9,13 @@ pub type Lot = l | m
 
 pub fn Lot.code(self) -> Text { @name.upper_ascii() }
 
-pub type Deed = add(Lot, Bin, Few) | fill(Bin, Made, Few) | move(Bin, Bin, Few) | clean(Bin)
+pub type Deed =
+  | add(Lot, Bin, Few)
+  | fill(Bin, Made, Few)
+  | move(Bin, Bin, Few)
+  | clean(Bin)
+  | tip(Made, Bin, Few)
+
 pub type Minute = Int where 0 <= it <= 19
 pub data Done { at: Minute, deed: Deed }
 
@@ -22,12 +28,13 @@ pub fn Deed.movement(self) -> Movement {
     :fill(bin, made, grams) => draw(bin.code(), made.code(), grams)
     :move(from, to, grams) => transfer(from.code(), to.code(), grams)
     :clean(bin) => cleanout(bin.code())
+    :tip(made, bin, grams) => rework(made.code(), bin.code(), grams)
   }
 }
 
 fn Deed.bins(self) -> List<Bin> {
   match self {
-    :add(_, bin, _) | :fill(bin, _, _) | :clean(bin) => [bin]
+    :add(_, bin, _) | :fill(bin, _, _) | :clean(bin) | :tip(_, bin, _) => [bin]
     :move(from, to, _) => [from, to]
   }
 }
@@ -35,7 +42,7 @@ fn Deed.bins(self) -> List<Bin> {
 fn Deed.source(self) -> Bin? {
   match self {
     :fill(from, _, _) | :move(from, _, _) => from
-    :add(_, _, _) | :clean(_) => none
+    :add(_, _, _) | :clean(_) | :tip(_, _, _) => none
   }
 }
 
@@ -64,8 +71,10 @@ pub fn Books.are_valid(self) -> Bool {
     and sales.all(
       one => sales.count(other => (other.note, other.made) == (one.note, one.made)) == 1
     )
-    and Made.all.all(made => {
-      sales.filter(sale => sale.made == made).sum(sale => sale.grams) <= @drawn(made)
+    and Made.all.all(made => @shipped(made) + @reworked(made) <= @drawn(made))
+    and done.all(one => {
+      :tip(made, _, _) = one.deed else return true
+      not done.any(other => other.deed is :fill(_, into, _) and into == made and other.at >= one.at)
     })
 }
 
@@ -91,6 +100,15 @@ fn Books.drawn(self, made: Made) -> Int {
     .sum(done => if done.deed is :fill(_, into, grams) and into == made { grams } else { 0 })
 }
 
+pub fn Books.shipped(self, made: Made) -> Int {
+  counted(@sales).filter(sale => sale.made == made).sum(sale => sale.grams)
+}
+
+pub fn Books.reworked(self, made: Made) -> Int {
+  counted(@movements)
+    .sum(done => if done.deed is :tip(from, _, grams) and from == made { grams } else { 0 })
+}
+
 // ## What's reported of lot L
 
 pub data Mix { grams: Int = 0, most: Int = 0 }
@@ -109,8 +127,15 @@ pub fn Recall.has_path(self, bin: Bin, at: Int, sought: Lot = :l) -> Bool {
     done.at < at and not @is_wiped(bin, done.at, at) and match done.deed {
       :add(lot, into, _) => lot == sought and into == bin
       :move(from, into, _) => into == bin and @has_path(from, done.at, sought)
+      :tip(made, into, _) => into == bin and @is_reached(made, sought)
       else => false
     }
+  })
+}
+
+fn Recall.is_reached(self, made: Made, sought: Lot = :l) -> Bool {
+  counted(@books.movements).any(done => {
+    done.deed is :fill(bin, into, _) and into == made and @has_path(bin, done.at, sought)
   })
 }
 
@@ -127,7 +152,8 @@ pub fn Recall.held(self, bin: Bin, at: Int) -> Mix {
     :clean(_) => Mix {}
     :add(:l, _, grams) => Mix { grams: had.grams + grams, most: had.most + grams }
     :add(:m, _, grams) => Mix { ..had, grams: had.grams + grams }
-    :move(from, to, grams) if to == bin => @with_some(had, from, grams, last.at)
+    :move(from, to, grams) if to == bin => @with_some(had, @held(from, last.at), grams, last.at)
+    :tip(made, _, grams) => @with_some(had, @batch(made), grams, last.at)
     :move(_, _, grams) | :fill(_, _, grams) => Mix {
       grams: max(had.grams - grams, 0),
       most: had.most,
@@ -135,9 +161,8 @@ pub fn Recall.held(self, bin: Bin, at: Int) -> Mix {
   }
 }
 
-// Adds `grams` from a bin, which may bring all of the lot that the bin may have.
-fn Recall.with_some(self, had: Mix, from: Bin, grams: Int, at: Int) -> Mix {
-  source = @held(from, at)
+// Adds `grams` from a bin or a batch, which may bring all of the lot that it may have.
+fn Recall.with_some(self, had: Mix, source: Mix, grams: Int, at: Int) -> Mix {
   Mix {
     grams: had.grams + grams,
     most: min(had.most + min(source.most, grams), @books.poured(:l, before: at)),
@@ -148,7 +173,7 @@ pub fn Recall.batch(self, made: Made) -> Mix {
   var mix = Mix {}
   for done in counted(@books.movements).sorted_by(done => done.at) {
     if done.deed is :fill(bin, into, grams) and into == made {
-      mix = @with_some(mix, bin, grams, done.at)
+      mix = @with_some(mix, @held(bin, done.at), grams, done.at)
     }
   }
 
@@ -162,9 +187,7 @@ fn Recall.least(self, made: Made) -> Int {
 }
 
 pub fn Recall.status(self, made: Made) -> Str {
-  is_reached = counted(@books.movements)
-    .any(done => done.deed is :fill(bin, into, _) and into == made and @has_path(bin, done.at))
-  if not is_reached { return "clear" }
+  if not @is_reached(made) { return "clear" }
   if @least(made) > 0 { "certainly_affected" } else { "possibly_affected" }
 }
 

@@ -12,7 +12,7 @@ import server/test_db
 import ./books { Books, Deed, Done, Kept, Lot, Minute, Recall, Sale }
 import ./fixtures { cleanout, draw, pour, rework, transfer }
 import ./movement { Movement }
-import ./plant { Bin, Buyer, Made }
+import ./plant { Bin, Buyer, Few, Made }
 
 with scenarios
 
@@ -944,6 +944,13 @@ test "a movement of any kind is taken just if it's dated from 2000 until now" (
   dated: [(Year, Bool, HoursAhead, Deed); 4],
 ) {
   with_plant(() => {
+    // Each batch has a draw for a rework to follow, however early that is.
+    expect is_accepted("""
+      insert into movement (at, kind, from_bin, batch, grams, recorded_by)
+      values ('1990-01-01Z', 'draw', 'A', 'X', 6, 1), ('1990-01-01Z', 'draw', 'B', 'Y', 6, 1),
+        ('1990-01-01Z', 'draw', 'C', 'Z', 6, 1)
+      """)
+
     id = record(1, cleanout("A")).int_at("id")
     for (drawn_year, is_start, ahead, deed) in dated {
       if is_nonsense(Done { at: 0, deed }) { continue }
@@ -966,7 +973,8 @@ test "a movement of any kind is taken just if it's dated from 2000 until now" (
       }
     }
 
-    expect test_db.rows("select id from movement where voided_at is null") == [["{id}"]]
+    expect test_db.rows("select id from movement where voided_at is null and id >= {id}")
+      == [["{id}"]]
   })
 }
 
@@ -1397,7 +1405,7 @@ type Correction =
   | reweigh(Lot, Weight)
 
 data Round {
-  done: [(Done, Role); 5],
+  done: [(Done, Role); 6],
   sales: [Sale; 2],
   correction: Correction,
   extra: (Bin, Minute),
@@ -1573,6 +1581,19 @@ fn check_extra_cleanout(recall: Recall, bin: Bin, at: Minute) {
       .map(buyer => cleaned.quantities(buyer))
 }
 
+fn play(edit books: Books, round: Round, staff: [TestClient]) {
+  for (done, role) in round.done { enter(edit books, done, role, staff[Int(role)]) }
+  for sale in round.sales { sell(edit books, sale) }
+  correct(edit books, round.correction)
+
+  recall = Recall { books }
+  check_extra_cleanout(recall, round.extra.0, round.extra.1)
+  check_batches(recall)
+  check_shortfalls(recall)
+  check_customers(recall)
+  check_records(books)
+}
+
 test "each report agrees with a plain model, in whatever order records come and are corrected" (
   rounds: [Round; 6],
 ) {
@@ -1582,18 +1603,37 @@ test "each report agrees with a plain model, in whatever order records come and 
     correct(edit books, :reweigh(:l, 15))  // It's light enough for its pours to reach that.
     withdraw_in(edit books, :l)
     staff = Role.all.map(role => add_account(role.name, role))
-    for round in rounds {
-      for (done, role) in round.done { enter(edit books, done, role, staff[Int(role)]) }
-      for sale in round.sales { sell(edit books, sale) }
-      correct(edit books, round.correction)
+    for round in rounds { play(edit books, round, staff) }
+  })
+}
 
-      recall = Recall { books }
-      check_extra_cleanout(recall, round.extra.0, round.extra.1)
-      check_batches(recall)
-      check_shortfalls(recall)
-      check_customers(recall)
-      check_records(books)
+// A batch's two draws, and then its two reworks.
+type Generation = [(Bin, Few); 4]
+
+// Few drawn reworks follow all of their batch's draws. So this packs and reworks each batch in
+// turn.
+fn pack_and_rework(edit books: Books, generations: [Generation; 3], client: TestClient) {
+  enter(edit books, Done { at: 0, deed: :add(:l, :a, 6) }, :operator, client)
+  enter(edit books, Done { at: 0, deed: :add(:m, :b, 6) }, :operator, client)
+  for made in Made.all {
+    for index, (bin, grams) in generations[Int(made)] {
+      deed: Deed = if index < 2 { :fill(bin, made, grams) } else { :tip(made, bin, grams) }
+      enter(edit books, Done { at: 6 * Int(made) + [1, 2, 4, 6][index], deed }, :operator, client)
     }
+  }
+}
+
+test "each report agrees with the plain model on a plant that reworks every batch" (
+  generations: [Generation; 3],
+  rounds: [Round; 3],
+) {
+  set_time_limit(5m)
+  with_plant(() => {
+    var books = Books { weights: [1000, 1000] }
+    withdraw_in(edit books, :l)
+    staff = Role.all.map(role => add_account(role.name, role))
+    pack_and_rework(edit books, generations, staff[0])
+    for round in rounds { play(edit books, round, staff) }
   })
 }
 
@@ -1615,8 +1655,19 @@ fn enter_without_narrowing(edit books: Books, done: Done, operator: TestClient) 
   for batch, limit in before { expect after.get(batch) is some(now) and now >= limit }
 }
 
+// Most of the late records are cleanouts, which are the ones that could narrow a recall.
+fn enter_late(edit books: Books, others: [Deed], operator: TestClient) {
+  for other in others {
+    for deed in Bin.all.map(bin => Deed.clean(bin)) + [other] {
+      enter_without_narrowing(edit books, Done { at: Sim.below(20), deed }, operator)
+    }
+  }
+
+  check_records(books)
+}
+
 // Drawn minutes often tie, and few drawn histories take a lot as far as a batch. So each lot is
-// poured first, each deed has a minute of its own, and most of the late records are cleanouts.
+// poured first, and each deed has a minute of its own.
 test "nothing that an operator records narrows a recall, and a cleanout is refused just by the rule" (
   deeds: [Deed; 9],
   withdrawn: [Lot; 2],
@@ -1635,12 +1686,21 @@ test "nothing that an operator records narrows a recall, and a cleanout is refus
     }
 
     for lot in withdrawn { withdraw_in(edit books, lot) }
-    for other in late {
-      for deed in Bin.all.map(bin => Deed.clean(bin)) + [other] {
-        enter_without_narrowing(edit books, Done { at: Sim.below(20), deed }, ann)
-      }
-    }
+    enter_late(edit books, late, ann)
+  })
+}
 
-    check_records(books)
+test "nothing that an operator records narrows a recall that has spread by rework" (
+  generations: [Generation; 3],
+  withdrawn: [Lot; 2],
+  late: [Deed; 3],
+) {
+  set_time_limit(5m)
+  with_plant(() => {
+    ann = add_account("ann", :operator)
+    var books = Books { weights: [1000, 1000] }
+    pack_and_rework(edit books, generations, ann)
+    for lot in withdrawn { withdraw_in(edit books, lot) }
+    enter_late(edit books, late, ann)
   })
 }
