@@ -100,13 +100,19 @@ fn Books.drawn(self, made: Made) -> Int {
     .sum(done => if done.deed is :fill(_, into, grams) and into == made { grams } else { 0 })
 }
 
-pub fn Books.shipped(self, made: Made) -> Int {
+fn Books.shipped(self, made: Made) -> Int {
   counted(@sales).filter(sale => sale.made == made).sum(sale => sale.grams)
 }
 
-pub fn Books.reworked(self, made: Made) -> Int {
+fn Books.reworked(self, made: Made) -> Int {
   counted(@movements)
     .sum(done => if done.deed is :tip(from, _, grams) and from == made { grams } else { 0 })
+}
+
+// The grams of these batches that are shipped, reworked and on hand.
+pub fn Books.stock(self, batches: [Made]) -> [Int; 3] {
+  (shipped, reworked) = (batches.sum(made => @shipped(made)), batches.sum(made => @reworked(made)))
+  [shipped, reworked, batches.sum(made => @drawn(made)) - shipped - reworked]
 }
 
 // ## What's reported of lot L

@@ -1,4 +1,5 @@
 // These tests run the real server beside an empty database, on a simulated network and clock.
+import arrays
 import json
 import keys { FakeKeys }
 import sim
@@ -1112,6 +1113,8 @@ test "a lot is followed through two generations of rework" {
       "B3 certainly_affected 6000..6000 of 8000",
     ]
 
+    expect batch_stocks("P1")[0] == [0, 20_000, 0]
+
     expect withdraw("P2").status() == 201
     expect marked_batches(lot: "P2") == [
       "B1 clear 0..0 of 20000",
@@ -1164,6 +1167,30 @@ test "as with a transfer, a pour elsewhere at the same moment doesn't raise a re
     expect record(40, rework("X", "C", 5)).status() == 201 and withdraw("L").status() == 201
     expect admin().get("/recalls/L").json_at("suspect_bins.1")
       == `{"bin":"C","balance_grams":10,"at_most_grams":10}`
+  })
+}
+
+// The grams that are shipped, reworked and on hand.
+fn stock_at(reply: Reply, path: Str) -> [Int; 3] {
+  arrays.map(["shipped", "reworked", "on_hand"], field => reply.int_at("{path}.{field}_grams"))
+}
+
+fn batch_stocks(lot: Str) -> List<[Int; 3]> {
+  reply = admin().get("/recalls/{lot}/batches")
+  items_at(reply, "items", path => stock_at(reply, path))
+}
+
+test "a recall accounts for each gram as shipped, reworked or on hand" {
+  with_rework((_, _) => {
+    expect ship("N1", "DELI", "B1", 15_000).status() == 201
+    expect ship("N1", "DELI", "B3", 9000).status() == 201
+    expect batch_stocks("P1") == [[15_000, 4000, 1000], [0, 0, 10_000], [9000, 0, 3000]]
+    expect stock_at(admin().get("/recalls/P1"), "affected_stock") == [24_000, 4000, 4000]
+    expect quantities_at(admin().get("/recalls/P1/customers"), "items.0") == (15_000, 9000, 19_000)
+
+    expect add_lot("P3", 10).status() == 201 and withdraw("P3").status() == 201
+    expect stock_at(admin().get("/recalls/P3"), "affected_stock") == [0, 0, 0]
+    expect batch_stocks("P3") == batch_stocks("P1")
   })
 }
 
@@ -1533,6 +1560,18 @@ fn check_batches(recall: Recall) {
     })
 }
 
+fn check_stock(recall: Recall) {
+  drawn = Made.all.filter(made => recall.batch(made).grams > 0)
+  expect batch_stocks("L") == drawn.map(made => recall.books.stock([made]))
+
+  summary = admin().get("/recalls/L")
+  stock = stock_at(summary, "affected_stock")
+  expect stock == recall.books.stock(drawn.filter(made => recall.status(made) != "clear"))
+  expect stock.sum()
+    == summary.int_at("totals.certainly_affected.grams")
+      + summary.int_at("totals.possibly_affected.grams")
+}
+
 fn check_shortfalls(recall: Recall) {
   expect listed_shortfalls("L") == recall.shortfalls().map(((id, at, bin, made, grams)) => {
     shortfall(id, minute(at), bin.code(), made?.code(), grams)
@@ -1589,6 +1628,7 @@ fn play(edit books: Books, round: Round, staff: [TestClient]) {
   recall = Recall { books }
   check_extra_cleanout(recall, round.extra.0, round.extra.1)
   check_batches(recall)
+  check_stock(recall)
   check_shortfalls(recall)
   check_customers(recall)
   check_records(books)

@@ -11,7 +11,7 @@ import ./access { Manager, Recalls }
 import ./journal
 import ./movement { History }
 import ./registers { Lot, Paging }
-import ./report { AffectedCustomer, MarkedBatch, Shipment, SuspectBin, Totals }
+import ./report { AffectedCustomer, MarkedBatch, Outgoings, Shipment, Stock, SuspectBin, Totals }
 import ./shipments
 import ./shortfalls { Shortfall }
 import ./terms { Code, Reason }
@@ -74,11 +74,14 @@ fn read_records(manager: Manager, edit tx: Tx, lot: Code) -> Records {
   }
 }
 
+fn Records.outgoings(self) -> Outgoings { Outgoings.of(@history.movements, @shipments) }
+
 data Summary is Json {
   lot: Lot,
   poured_grams: Int,
   unpoured_grams: Int,
   totals: Totals,
+  affected_stock: Stock,
   suspect_bins: List<SuspectBin>,
   shortfalls: List<Shortfall>,
 }
@@ -112,6 +115,7 @@ fn show_summary(manager: Manager, request: http.Request, lot: Code) -> Summary {
       poured_grams: trace.poured,
       unpoured_grams: records.lot.grams - trace.poured,
       totals: report.totals(trace, records.batches),
+      affected_stock: report.affected_stock(trace, records.batches, records.outgoings()),
       suspect_bins: report.suspect_bins(trace),
       shortfalls: shortfalls.find(records.history),
     }
@@ -138,8 +142,11 @@ fn show_batches(
   claim if succeeds {
     last read_records returned found
       and result.items
-        == report.mark_batches(tracing.follow(lot, found.history.movements), found.batches)
-          .filter(marked => filter.status is none or filter.status == marked.finding.value.status)
+        == report.mark_batches(
+          tracing.follow(lot, found.history.movements),
+          found.batches,
+          found.outgoings(),
+        ).filter(marked => filter.status is none or filter.status == marked.finding.value.status)
   }
 
   // A batch is called clear just when no path in time order connects it to the lot.
@@ -152,13 +159,19 @@ fn show_batches(
 
   records = db.snapshot(tx => read_records(manager, edit tx, lot))
   reply = request.compute(() => Items {
-    items: report.mark_batches(tracing.follow(lot, records.history.movements), records.batches)
-      .filter(marked => filter.status is none or filter.status == marked.finding.value.status),
+    items: report.mark_batches(
+      tracing.follow(lot, records.history.movements),
+      records.batches,
+      records.outgoings(),
+    ).filter(marked => filter.status is none or filter.status == marked.finding.value.status),
   })
 
   prove reply.items
-    == report.mark_batches(tracing.follow(lot, records.history.movements), records.batches)
-      .filter(marked => filter.status is none or filter.status == marked.finding.value.status)
+    == report.mark_batches(
+      tracing.follow(lot, records.history.movements),
+      records.batches,
+      records.outgoings(),
+    ).filter(marked => filter.status is none or filter.status == marked.finding.value.status)
   reply
 }
 

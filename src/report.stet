@@ -1,5 +1,5 @@
 // What a trace means for the finished batches.
-part returns, proofs/report
+part returns, stock, proofs/report
 
 import format { Flat }
 import json { Json }
@@ -29,10 +29,16 @@ pub spec fn Finding.shows(self, portion: Portion) -> Bool {
 // ## Batches
 
 pub data Batch is Row { code: Code, product: Text }
-pub data MarkedBatch is Json { batch: Code, product: Text, finding: Flat<Finding> }
+
+pub data MarkedBatch is Json {
+  batch: Code,
+  product: Text,
+  finding: Flat<Finding>,
+  stock: Flat<Stock>,
+}
 
 // A batch with no draws is left out. Its records may be still to come, so it isn't called clear.
-pub fn mark_batches(trace: Trace, batches: [Batch]) -> List<MarkedBatch> {
+pub fn mark_batches(trace: Trace, batches: [Batch], outgoings: Outgoings) -> List<MarkedBatch> {
   claim every marked in result { marked.finding.value.shows(trace.batch(marked.batch)) }
   claim every batch in batches {
     if trace.batch(batch.code).grams > 0 {
@@ -47,6 +53,7 @@ pub fn mark_batches(trace: Trace, batches: [Batch]) -> List<MarkedBatch> {
     batch: batch.code,
     product: batch.product,
     finding: Flat(Finding.of(trace.batch(batch.code))),
+    stock: Flat(outgoings.stock_of(batch.code, trace.batch(batch.code).grams)),
   })
 }
 
