@@ -236,3 +236,12 @@ pub fn Recall.shortfalls(self) -> List<(Int, Minute, Bin, Made?, Int)> {
     if excess > 0 { (kept.id, kept.record.at, bin, made, excess) } else { none }
   })
 }
+
+// The id, minute, batch, bin, weight and upper limit of each rework of a batch that isn't clear.
+pub fn Recall.reworks(self) -> List<(Int, Minute, Made, Bin, Few, Int)> {
+  @books.movements.sorted_by(kept => (kept.record.at, kept.id)).filter_map(kept => {
+    :tip(made, bin, grams) = kept.record.deed else return none
+    if kept.is_void or @status(made) == "clear" { return none }
+    (kept.id, kept.record.at, made, bin, grams, min(Int(grams), @batch(made).most))
+  })
+}

@@ -1048,6 +1048,17 @@ fn with_rework(is_entered_last: Bool = false, scene: fn(TestClient, Int)) {
   })
 }
 
+// An entry as the summary writes it.
+fn marked_rework(id: Int, at: Str, batch: Str, bin: Str, grams: Int, at_most: Int) -> Text {
+  entry = json.object().put("id", id).put("at", at.replace("Z", ".000Z")).put("batch", batch)
+  entry.put("bin", bin).put("grams", grams).put("at_most_grams", at_most).finish()
+}
+
+fn listed_reworks(lot: Str) -> List<Text> {
+  summary = admin().get("/recalls/{lot}")
+  items_at(summary, "reworks", path => summary.json_at(path))
+}
+
 test "a rework takes a recall on to the next batch from its bin, until it's voided" {
   with_rework(each(false, true), (_, id) => {
     expect marked_batches(lot: "P1") == [
@@ -1060,9 +1071,11 @@ test "a rework takes a recall on to the next batch from its bin, until it's void
     expect summary.json_at("suspect_bins")
       == `[{"bin":"H","balance_grams":12000,"at_most_grams":4000}]`
     expect summary.int_at("poured_grams") == 25_000 and summary.json_at("shortfalls") == "[]"
+    expect listed_reworks("P1") == [marked_rework(id, on_the_day("11:00"), "B1", "H", 4000, 4000)]
 
     expect void("/movements/{id}").status() == 204
     expect marked_batches(lot: "P1")[2] == "B3 clear 0..0 of 12000"
+    expect admin().get("/recalls/P1").json_at("reworks") == "[]"
   })
 }
 
@@ -1114,8 +1127,12 @@ test "a lot is followed through two generations of rework" {
     ]
 
     expect batch_stocks("P1")[0] == [0, 20_000, 0]
+    expect listed_reworks("P1") == [
+      marked_rework(4, on_the_day("10:00"), "B1", "H", 20_000, 20_000),
+      marked_rework(6, on_the_day("12:00"), "B2", "K", 6000, 6000),
+    ]
 
-    expect withdraw("P2").status() == 201
+    expect withdraw("P2").status() == 201 and listed_reworks("P2").is_empty()
     expect marked_batches(lot: "P2") == [
       "B1 clear 0..0 of 20000",
       "B2 clear 0..0 of 10000",
@@ -1150,12 +1167,23 @@ test "a draw that was missed takes a recall through a rework that had been clear
       ann,
     )
     expect marked_batches(lot: "P1")[1..] == ["B2 clear 0..0 of 10000", "B3 clear 0..0 of 3000"]
+    expect listed_reworks("P1").is_empty()
 
     expect record_at("09:15", draw("A", "B2", 1000), ann).status() == 201
     expect marked_batches(lot: "P1")[1..]
       == ["B2 certainly_affected 1000..1000 of 11000", "B3 possibly_affected 0..1000 of 3000"]
     expect admin().get("/recalls/P1").json_at("suspect_bins")
       == `[{"bin":"K","balance_grams":0,"at_most_grams":1000}]`
+    expect listed_reworks("P1") == [marked_rework(6, on_the_day("10:00"), "B2", "K", 3000, 1000)]
+  })
+}
+
+test "the summary's reworks go by time, and by id within one moment" {
+  with_b1_packed(ann => {
+    entered = [("11:00", "K"), ("11:00", "H"), ("10:00", "K")]
+    record_each(entered.map(((time, bin)) => (time, rework("B1", bin, 1))), ann)
+    summary = admin().get("/recalls/P1")
+    expect items_at(summary, "reworks", path => summary.int_at("{path}.id")) == [6, 4, 5]
   })
 }
 
@@ -1572,6 +1600,12 @@ fn check_stock(recall: Recall) {
       + summary.int_at("totals.possibly_affected.grams")
 }
 
+fn check_reworks(recall: Recall) {
+  expect listed_reworks("L") == recall.reworks().map(((id, at, made, bin, grams, most)) => {
+    marked_rework(id, minute(at), made.code(), bin.code(), grams, most)
+  })
+}
+
 fn check_shortfalls(recall: Recall) {
   expect listed_shortfalls("L") == recall.shortfalls().map(((id, at, bin, made, grams)) => {
     shortfall(id, minute(at), bin.code(), made?.code(), grams)
@@ -1629,6 +1663,7 @@ fn play(edit books: Books, round: Round, staff: [TestClient]) {
   check_extra_cleanout(recall, round.extra.0, round.extra.1)
   check_batches(recall)
   check_stock(recall)
+  check_reworks(recall)
   check_shortfalls(recall)
   check_customers(recall)
   check_records(books)

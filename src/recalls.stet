@@ -12,6 +12,7 @@ import ./journal
 import ./movement { History }
 import ./registers { Lot, Paging }
 import ./report { AffectedCustomer, MarkedBatch, Outgoings, Shipment, Stock, SuspectBin, Totals }
+import ./reworks { MarkedRework }
 import ./shipments
 import ./shortfalls { Shortfall }
 import ./terms { Code, Reason }
@@ -83,6 +84,7 @@ data Summary is Json {
   totals: Totals,
   affected_stock: Stock,
   suspect_bins: List<SuspectBin>,
+  reworks: List<MarkedRework>,
   shortfalls: List<Shortfall>,
 }
 
@@ -117,6 +119,7 @@ fn show_summary(manager: Manager, request: http.Request, lot: Code) -> Summary {
       totals: report.totals(trace, records.batches),
       affected_stock: report.affected_stock(trace, records.batches, records.outgoings()),
       suspect_bins: report.suspect_bins(trace),
+      reworks: reworks.find(trace, records.history),
       shortfalls: shortfalls.find(records.history),
     }
   })
