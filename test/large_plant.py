@@ -2,8 +2,8 @@
 """Runs the built server on a long history, checks each report's figures, and prints its time.
 
 Each round is a pour, a transfer, two draws and two shipments, and every tenth ends in a cleanout
-of both its bins. Another lot then has as many rounds with no cleanout. Set ROUNDS for a larger
-plant than the default.
+of both its bins. One lot is then reworked over and over, and another has as many rounds with no
+cleanout. Set ROUNDS for a larger plant than the default, as slow/million_movements.sh does.
 """
 import json
 import os
@@ -15,6 +15,7 @@ from concurrent.futures import ThreadPoolExecutor
 from datetime import datetime, timedelta
 
 ROUNDS = int(os.environ.get("ROUNDS", 25_000))
+GENERATIONS = ROUNDS // 50
 TOKEN = "a-token-for-this-script-only"
 
 # The rows go straight into the tables, since that is much faster. The rules still check them.
@@ -57,6 +58,24 @@ insert into movement (at, kind, lot, from_bin, to_bin, batch, grams, recorded_by
   union all select at, 'transfer', null, 'SILO', 'HOPPER', null, 1000, 1 from round
   union all select at + '1 s', 'draw', null, 'HOPPER', null, 'LONG' || n, 500, 1 from round
   union all select at + '2 s', 'draw', null, 'HOPPER', null, 'LONG' || n, 500, 1 from round;
+"""
+
+# The first batch has 900 g of the lot and 100 g of another. Each batch is reworked whole, in two
+# halves, into a clean bin that the next is drawn from.
+REWORKS = f"""
+create temp view generation as
+  select n, timestamptz '2020-01-01Z' + n * interval '1 minute' as at
+  from generate_series(0, {GENERATIONS}) n;
+insert into bin values ('MIXER', 'Bin');
+insert into lot values ('AGAIN', 'salt', 'Vega', 900), ('FILLER', 'salt', 'Vega', 100);
+insert into batch select 'G' || n, 'Rub' from generation;
+insert into movement (at, kind, lot, from_bin, to_bin, batch, grams, recorded_by)
+  values (timestamptz '2019-01-01Z', 'pour', 'AGAIN', null, 'MIXER', null, 900, 1),
+    ('2019-01-02Z', 'pour', 'FILLER', null, 'MIXER', null, 100, 1)
+  union all select at, 'draw', null, 'MIXER', null, 'G' || n, 1000, 1 from generation
+  union all select at + '1 s', 'cleanout', null, 'MIXER', null, null, null, 1 from generation
+  union all select at + half, 'rework', null, null, 'MIXER', 'G' || n, 500, 1
+    from generation, unnest('{{10 s,20 s}}'::interval[]) half where n < {GENERATIONS};
 """
 
 
@@ -217,6 +236,30 @@ def check_shortfalls():
     assert [each["at"] for each in shortfalls] == sorted(each["at"] for each in shortfalls)
 
 
+def check_reworks(operator):
+    """Every batch has all 900 g of the lot. The search gives up after 2,000 or so."""
+    call("/recalls", {"lot": "AGAIN", "reason": "Glass"})
+    summary = call("/recalls/AGAIN")
+    assert [each["at_most_grams"] for each in summary["reworks"]] == [500] * 2 * GENERATIONS
+    assert summary["affected_stock"] == {
+        "shipped_grams": 0, "reworked_grams": GENERATIONS * 1000, "on_hand_grams": 1000,
+    }
+    found = {each["batch"]: each for each in call("/recalls/AGAIN/batches")["items"]}
+    for n in range(GENERATIONS + 1):
+        batch = found[f"G{n}"]
+        assert batch["at_most_grams"] == 900
+        assert batch["at_least_grams"] == 900 or (n >= 2000 and batch["at_least_grams"] == 0)
+    assert call("/recalls/AGAIN/customers")["items"] == []
+
+    tried = call("/recalls/AGAIN/extra-cleanout?bin=MIXER&at=2020-01-01T00:00:30Z")
+    assert tried["discarded_grams"] == 1000 and len(tried["batches"]) == GENERATIONS
+
+    last = datetime(2020, 1, 1) + timedelta(minutes=GENERATIONS - 1)
+    for seconds, status in [(30, 403), (5, 201)]:  # after the last reworks, and before them
+        at = last + timedelta(seconds=seconds)
+        assert clean_out("MIXER", f"{at.isoformat()}Z", operator) == status
+
+
 def check_long_run():
     """Other material could make up 900 g of any batch. The search gives up after 3,000 or so."""
     call("/recalls", {"lot": "LONG", "reason": "Glass"})
@@ -238,6 +281,8 @@ try:
     check_late_cleanouts(operator)
     check_shortfalls()
     check_racing_cleanouts(operator)
+    insert(REWORKS)
+    check_reworks(operator)
     insert(LONG_RUN)
     check_long_run()
 finally:
