@@ -66,8 +66,8 @@ pub spec fn Reality.left_in_batch(self, count: Int, batch: Code) -> Int {
   @in_batch(count, batch) - @reworked_from(count, batch)
 }
 
-pub spec fn Reality.in_batches(self, count: Int, batches: [Code]) -> Int {
-  batches.sum(batch => @in_batch(count, batch))
+pub spec fn Reality.left_in_batches(self, count: Int, batches: [Code]) -> Int {
+  batches.sum(batch => @left_in_batch(count, batch))
 }
 
 pub spec fn has_no_repeat(codes: [Code]) -> Bool {

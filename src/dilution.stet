@@ -78,11 +78,15 @@ fn Dilution.apply(edit self, lot: Code, movement: Movement, index: Size) {
     }
   }
 
-  // By the books, the lot in a bin is between nothing and its balance, so the rest is too.
+  // By the books, the lot in a bin or a batch is between nothing and its balance, so the rest is
+  // too.
   prove every real: Reality {
     if real.is_possible() and real.fits_the_books() and index < real.history.size {
-      every bin: Code {
-        0 <= real.other_at(:held(index + 1, bin)) <= balance(real.history, index + 1, bin)
+      every code: Code {
+        0 <= real.other_at(:held(index + 1, code)) <= balance(real.history, index + 1, code)
+          and 0
+            <= real.other_at(:left(index + 1, code))
+            <= batch_balance(real.history, index + 1, code)
       }
     }
   } by {

@@ -74,11 +74,12 @@ spec fn Packing.from_batch(self, batch: Code, sent: [Shipment]) -> Int {
   sent.sum(shipment => if shipment.batch == batch { @in_shipment(shipment.id) } else { 0 })
 }
 
-// No shipment has more of the lot than it weighs, and a batch's have no more than it had.
+// No shipment has more of the lot than it weighs, and a batch's have no more than its reworks left.
 spec fn Packing.fits(self, real: Reality, shipments: [Shipment]) -> Bool {
   every shipment in shipments {
     0 <= @in_shipment(shipment.id) <= shipment.grams
-      and @from_batch(shipment.batch, shipments) <= real.in_batch(real.history.size, shipment.batch)
+      and @from_batch(shipment.batch, shipments)
+        <= real.left_in_batch(real.history.size, shipment.batch)
   }
 }
 

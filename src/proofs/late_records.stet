@@ -73,6 +73,9 @@ proof fn limits_follow_paths(lot: Code, history: [Movement], count: Int) {
 
   claim every batch: Code {
     0 <= batch_limit(lot, history, count, batch) <= poured_by(lot, history, count)
+      and if batch_limit(lot, history, count, batch) > 0 {
+        reaches_batch(lot, history, count, batch)
+      }
   }
 
   if count > 0 { limits_follow_paths(lot, history, count - 1) }

@@ -25,6 +25,8 @@ proof fn shipments_are_under(real: Reality, packing: Packing, trace: Trace, ship
 
   claim every shipment in shipments {
     packing.in_shipment(shipment.id) <= trace.batch(shipment.batch).at_most
+  } by {
+    tracing.rework_only_takes(real, real.history.size, shipment.batch)
   }
 }
 
@@ -55,7 +57,13 @@ proof fn all_are_under(real: Reality, packing: Packing, trace: Trace, sent: [Shi
   adds_up_by_batch(packing, sent, batches)
   tracing.batches_share_the_lot(real.lot, real.history, real, batches)
   prove every batch in batches {
-    packing.from_batch(batch, sent) <= real.in_batch(real.history.size, batch)
+    packing.from_batch(batch, sent) <= real.left_in_batch(real.history.size, batch)
+  }
+
+  prove every batch in batches {
+    packing.from_batch(batch, sent) <= trace.batch(batch).at_most
+  } by {
+    tracing.rework_only_takes(real, real.history.size, batch)
   }
 
   prove every batch in batches { packing.from_batch(batch, sent) <= grams_of(batch, sent) }

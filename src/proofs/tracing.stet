@@ -77,6 +77,13 @@ proof fn never_negative(real: Reality, count: Int, bin: Code) {
   if count > 0 { never_negative(real, count - 1, bin) }
 }
 
+pub proof fn rework_only_takes(real: Reality, count: Int, batch: Code) {
+  require real.is_possible()
+  claim 0 <= real.left_in_batch(count, batch) <= real.in_batch(count, batch)
+
+  if count > 0 { rework_only_takes(real, count - 1, batch) }
+}
+
 // One movement adds to one bin at most, and takes as much from its source.
 proof fn one_movement(real: Reality, index: Int, bins: [Code]) {
   require real.is_possible(), 0 <= index < real.history.size, has_no_repeat(bins)
@@ -100,26 +107,29 @@ proof fn one_movement(real: Reality, index: Int, bins: [Code]) {
   }
 }
 
-// One draw adds to one batch.
-proof fn one_draw(real: Reality, index: Int, batches: [Code]) {
+// One draw adds to one batch, and one rework takes from one.
+proof fn one_batch(real: Reality, index: Int, batches: [Code]) {
   require 0 <= index < real.history.size, has_no_repeat(batches)
 
   spec is_for_them = real.history[index] is :draw(draw) and batches.has(draw.batch)
-  claim real.in_batches(index + 1, batches)
-    == real.in_batches(index, batches) + if is_for_them { real.carried_by(index) } else { 0 }
+  spec is_from_them = real.history[index] is :rework(rework) and batches.has(rework.batch)
+  claim real.left_in_batches(index + 1, batches)
+    == real.left_in_batches(index, batches)
+      + (if is_for_them { real.carried_by(index) } else { 0 })
+      - (if is_from_them { real.carried_by(index) } else { 0 })
 
-  if batches.size > 0 { one_draw(real, index, batches[..batches.size - 1]) }
+  if batches.size > 0 { one_batch(real, index, batches[..batches.size - 1]) }
 }
 
 // Any bins and batches together have no more of the lot than has been poured.
 proof fn conserved(real: Reality, count: Int, bins: [Code], batches: [Code]) {
   require real.is_possible(), 0 <= count <= real.history.size
   require has_no_repeat(bins), has_no_repeat(batches)
-  claim real.in_bins(count, bins) + real.in_batches(count, batches) <= real.poured(count)
+  claim real.in_bins(count, bins) + real.left_in_batches(count, batches) <= real.poured(count)
 
   if count > 0 {
     one_movement(real, count - 1, bins)
-    one_draw(real, count - 1, batches)
+    one_batch(real, count - 1, batches)
     conserved(real, count - 1, bins, batches)
     match real.history[count - 1] {
       :draw(draw) => if not bins.has(draw.bin) {
@@ -127,6 +137,9 @@ proof fn conserved(real: Reality, count: Int, bins: [Code], batches: [Code]) {
       }
       :transfer(transfer) => if not bins.has(transfer.from) {
         conserved(real, count - 1, bins + [transfer.from], batches)
+      }
+      :rework(rework) => if not batches.has(rework.batch) {
+        conserved(real, count - 1, bins, batches + [rework.batch])
       }
       else => {}
     }
@@ -139,9 +152,21 @@ proof fn no_more_than_poured(real: Reality, count: Int) {
     conserved(real, count, [bin], [])
   }
 
-  claim every batch: Code { real.in_batch(count, batch) <= real.poured(count) } by {
-    conserved(real, count, [], [batch])
+  claim every batch: Code {
+    0 <= real.left_in_batch(count, batch) <= real.in_batch(count, batch) <= real.poured(count)
+  } by {
+    rework_only_takes(real, count, batch)
+    drawn_once(real, count, batch)
   }
+}
+
+// At its last draw, a batch still had all of the lot that it was ever given.
+proof fn drawn_once(real: Reality, count: Int, batch: Code) {
+  require real.is_possible(), 0 <= count <= real.history.size
+  claim real.in_batch(count, batch) <= real.poured(count)
+
+  conserved(real, count, [], [batch])
+  if count > 0 { drawn_once(real, count - 1, batch) }
 }
 
 proof fn none_is_multiplied(lot: Code, history: [Movement], done: Int) {
@@ -151,11 +176,13 @@ proof fn none_is_multiplied(lot: Code, history: [Movement], done: Int) {
     if real.explains(lot, history) {
       every code: Code {
         real.in_bin(done, code) >= 0
+          and real.left_in_batch(done, code) <= real.in_batch(done, code)
           and 0 <= real.in_bin(done + 1, code) <= real.poured(done + 1)
           and real.in_batch(done + 1, code) <= real.poured(done + 1)
       }
     }
   } by {
+    no_more_than_poured(real, done)
     no_more_than_poured(real, done + 1)
   }
 }
@@ -163,7 +190,7 @@ proof fn none_is_multiplied(lot: Code, history: [Movement], done: Int) {
 // For the proof of a customer's limit, which may span several batches.
 pub proof fn batches_share_the_lot(lot: Code, history: [Movement], real: Reality, batches: [Code]) {
   require real.explains(lot, history), has_no_repeat(batches)
-  claim real.in_batches(history.size, batches)
+  claim real.left_in_batches(history.size, batches)
     <= history.sum(movement => grams_poured(lot, movement))
 
   conserved(real, history.size, [], batches)
@@ -200,6 +227,7 @@ spec fn is_no_wider(
 
 proof fn limit_is_not_negative(lot: Code, history: [Movement], count: Int) {
   claim every bin: Code { bin_limit(lot, history, count, bin) >= 0 }
+  claim every batch: Code { batch_limit(lot, history, count, batch) >= 0 }
 
   if count > 0 { limit_is_not_negative(lot, history, count - 1) }
 }
