@@ -109,6 +109,27 @@ fn show_summary(manager: Manager, request: http.Request, lot: Code) -> Summary {
     last journal.history returned history and shortfalls.are_listed(result.shortfalls, history)
   }
 
+  claim if succeeds {
+    last journal.history returned history
+      and reworks.are_listed(result.reworks, tracing.follow(lot, history.movements), history)
+  }
+
+  claim if succeeds {
+    last read_records returned found
+      and result.affected_stock.is_of_recall(
+        tracing.follow(lot, found.history.movements),
+        found.batches,
+        found.history.movements,
+        found.shipments,
+      )
+  }
+
+  // What's shipped, reworked and on hand adds up to the weight of the affected batches.
+  claim if succeeds {
+    result.affected_stock.grams()
+      == result.totals.certainly_affected.grams + result.totals.possibly_affected.grams
+  }
+
   records = db.snapshot(tx => read_records(manager, edit tx, lot))
   summary = request.compute(() => {
     trace = tracing.follow(lot, records.history.movements)
@@ -157,6 +178,12 @@ fn show_batches(
     last journal.history returned history and every marked in result.items {
       (marked.finding.value.status == :clear)
         == not tracing.reaches_batch(lot, history.movements, history.movements.size, marked.batch)
+    }
+  }
+
+  claim if succeeds {
+    last read_records returned found and every marked in result.items {
+      marked.stock.value.is_of(marked.batch, found.history.movements, found.shipments)
     }
   }
 

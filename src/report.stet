@@ -80,10 +80,14 @@ pub spec fn Totals.count(self, batches: [Batch], trace: Trace) -> Bool {
 
 spec fn Total.counts(self, status: Status, batches: [Batch], trace: Trace) -> Bool {
   @batches == batches.count(batch => is_counted(trace.batch(batch.code), status))
-    and @grams == batches.sum(batch => {
-      portion = trace.batch(batch.code)
-      if is_counted(portion, status) { portion.grams } else { 0 }
-    })
+    and @grams == weight_marked(status, batches, trace)
+}
+
+spec fn weight_marked(status: Status, batches: [Batch], trace: Trace) -> Int {
+  batches.sum(batch => {
+    portion = trace.batch(batch.code)
+    if is_counted(portion, status) { portion.grams } else { 0 }
+  })
 }
 
 spec fn is_counted(portion: Portion, status: Status) -> Bool {

@@ -36,14 +36,44 @@ fn Outgoings.stock_of(self, batch: Code, grams: Int) -> Stock {
 
 // The stock of all the batches that aren't clear.
 pub fn affected_stock(trace: Trace, batches: [Batch], outgoings: Outgoings) -> Stock {
-  stocks = batches
-    .filter(batch => trace.batch(batch.code).status() != :clear)
-    .map(batch => outgoings.stock_of(batch.code, trace.batch(batch.code).grams))
-  Stock {
-    shipped_grams: stocks.sum(stock => stock.shipped_grams),
-    reworked_grams: stocks.sum(stock => stock.reworked_grams),
-    on_hand_grams: stocks.sum(stock => stock.on_hand_grams),
+  claim every history: List<Movement> {
+    every shipments: List<Shipment> {
+      if outgoings.add_up(history, shipments) {
+        result.is_of_recall(trace, batches, history, shipments)
+      }
+    }
   }
+
+  // Every gram of the recall is accounted for.
+  claim every counted: Totals {
+    if counted.count(batches, trace) {
+      result.grams() == counted.certainly_affected.grams + counted.possibly_affected.grams
+    }
+  }
+
+  var sum = Stock { shipped_grams: 0, reworked_grams: 0, on_hand_grams: 0 }
+  for done, batch in batches {
+    invariant every history: List<Movement> {
+      every shipments: List<Shipment> {
+        if outgoings.add_up(history, shipments) {
+          sum.is_of_recall(trace, batches[..done], history, shipments)
+        }
+      }
+    }
+
+    invariant sum.grams()
+      == weight_marked(:certainly_affected, batches[..done], trace)
+        + weight_marked(:possibly_affected, batches[..done], trace)
+
+    portion = trace.batch(batch.code)
+    if portion.status() == :clear { continue }
+    stock = outgoings.stock_of(batch.code, portion.grams)
+    sum.shipped_grams += stock.shipped_grams
+    sum.reworked_grams += stock.reworked_grams
+    sum.on_hand_grams += stock.on_hand_grams
+  }
+
+  sum
 }
 
 // ## For claims
@@ -57,4 +87,24 @@ spec fn Outgoings.add_up(self, history: [Movement], shipments: [Shipment]) -> Bo
     (@shipped.get(batch) else 0) == grams_of(batch, shipments)
       and (@reworked.get(batch) else 0) == reworked_from(batch, history)
   }
+}
+
+pub spec fn Stock.grams(self) -> Int { @shipped_grams + @reworked_grams + @on_hand_grams }
+
+pub spec fn Stock.is_of(self, batch: Code, history: [Movement], shipments: [Shipment]) -> Bool {
+  @shipped_grams == grams_of(batch, shipments)
+    and @reworked_grams == reworked_from(batch, history)
+    and @grams() == history.sum(movement => tracing.grams_drawn(batch, movement))
+}
+
+pub spec fn Stock.is_of_recall(
+  self,
+  trace: Trace,
+  batches: [Batch],
+  history: [Movement],
+  shipments: [Shipment],
+) -> Bool {
+  affected = batches.filter(batch => trace.batch(batch.code).status() != :clear)
+  @shipped_grams == affected.sum(batch => grams_of(batch.code, shipments))
+    and @reworked_grams == affected.sum(batch => reworked_from(batch.code, history))
 }

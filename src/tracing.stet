@@ -6,7 +6,7 @@
 part amounts, dilution, limits, parcels, paths, search, proofs/late_records, proofs/tracing
 
 import json { Json }
-import ./movement { Draw, Movement, Pour }
+import ./movement { Draw, Movement, Pour, Rework }
 import ./terms { Code, Grams }
 
 pub type Status = certainly_affected | possibly_affected | clear

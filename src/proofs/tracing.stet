@@ -196,6 +196,36 @@ pub proof fn batches_share_the_lot(lot: Code, history: [Movement], real: Reality
   conserved(real, history.size, [], batches)
 }
 
+// ## A rework's limit
+
+// However the bins mixed, and whichever part of its batch it was, a rework had no more of the lot
+// than the summary says. So one of a clear batch had none.
+pub proof fn no_rework_has_more_than_its_limit(
+  lot: Code,
+  history: [Movement],
+  real: Reality,
+  index: Int,
+  rework: Rework,
+) {
+  require real.explains(lot, history), 0 <= index < history.size, history[index] == :rework(rework)
+
+  claim if follow(lot, history) returns trace {
+    real.carried_by(index) <= min(rework.grams, trace.batch(rework.batch).at_most)
+  }
+
+  reworks_add_up(real, index, history.size, rework.batch)
+  rework_only_takes(real, history.size, rework.batch)
+}
+
+proof fn reworks_add_up(real: Reality, index: Int, count: Int, batch: Code) {
+  require real.is_possible(), 0 <= index < count <= real.history.size
+  require real.history[index] is :rework(rework) and rework.batch == batch
+  claim real.carried_by(index) <= real.reworked_from(count, batch)
+
+  rework_only_takes(real, index, batch)
+  if count > index + 1 { reworks_add_up(real, index, count - 1, batch) }
+}
+
 // ## One more cleanout
 
 // `changed` is `history` with a cleanout put in after its first `position` movements.
@@ -288,4 +318,18 @@ pub proof fn some_can_stay_behind(real: Reality) {
 
   claim real.is_possible() and real.in_batch(3, "Y") == real.carried[2]
   claim if real.carried[2] == 0 { real.fits_the_books() }
+}
+
+// The part of a batch that's reworked may have all of the batch's share of the lot, or none.
+pub proof fn any_part_can_be_reworked(real: Reality) {
+  require real.history == [
+    :pour(Pour { lot: real.lot, bin: "A", grams: 10 }),
+    :draw(Draw { bin: "A", batch: "X", grams: 100 }),
+    :rework(Rework { batch: "X", bin: "B", grams: 50 }),
+    :draw(Draw { bin: "B", batch: "Y", grams: 50 }),
+  ]
+  require real.carried == [10, 10, 10, 10] or real.carried == [10, 10, 0, 0]
+
+  claim real.is_possible() and real.fits_the_books()
+  claim real.in_batch(4, "X") == 10 and real.in_batch(4, "Y") == real.carried[2]
 }
