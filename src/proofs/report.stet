@@ -25,8 +25,6 @@ proof fn shipments_are_under(real: Reality, packing: Packing, trace: Trace, ship
 
   claim every shipment in shipments {
     packing.in_shipment(shipment.id) <= trace.batch(shipment.batch).at_most
-  } by {
-    tracing.rework_only_takes(real, real.history.size, shipment.batch)
   }
 }
 
@@ -62,8 +60,6 @@ proof fn all_are_under(real: Reality, packing: Packing, trace: Trace, sent: [Shi
 
   prove every batch in batches {
     packing.from_batch(batch, sent) <= trace.batch(batch).at_most
-  } by {
-    tracing.rework_only_takes(real, real.history.size, batch)
   }
 
   prove every batch in batches { packing.from_batch(batch, sent) <= grams_of(batch, sent) }

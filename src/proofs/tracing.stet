@@ -77,7 +77,7 @@ proof fn never_negative(real: Reality, count: Int, bin: Code) {
   if count > 0 { never_negative(real, count - 1, bin) }
 }
 
-pub proof fn rework_only_takes(real: Reality, count: Int, batch: Code) {
+proof fn rework_only_takes(real: Reality, count: Int, batch: Code) {
   require real.is_possible()
   claim 0 <= real.left_in_batch(count, batch) <= real.in_batch(count, batch)
 
@@ -155,7 +155,6 @@ proof fn no_more_than_poured(real: Reality, count: Int) {
   claim every batch: Code {
     0 <= real.left_in_batch(count, batch) <= real.in_batch(count, batch) <= real.poured(count)
   } by {
-    rework_only_takes(real, count, batch)
     drawn_once(real, count, batch)
   }
 }
@@ -182,7 +181,6 @@ proof fn none_is_multiplied(lot: Code, history: [Movement], done: Int) {
       }
     }
   } by {
-    no_more_than_poured(real, done)
     no_more_than_poured(real, done + 1)
   }
 }
@@ -222,7 +220,6 @@ proof fn reworks_add_up(real: Reality, index: Int, count: Int, batch: Code) {
   require real.history[index] is :rework(rework) and rework.batch == batch
   claim real.carried_by(index) <= real.reworked_from(count, batch)
 
-  rework_only_takes(real, index, batch)
   if count > index + 1 { reworks_add_up(real, index, count - 1, batch) }
 }
 
