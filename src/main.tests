@@ -1,5 +1,4 @@
 // These tests run the real server beside an empty database, on a simulated network and clock.
-import arrays
 import json
 import keys { FakeKeys }
 import sim
@@ -1200,7 +1199,11 @@ test "as with a transfer, a pour elsewhere at the same moment doesn't raise a re
 
 // The grams that are shipped, reworked and on hand.
 fn stock_at(reply: Reply, path: Str) -> [Int; 3] {
-  arrays.map(["shipped", "reworked", "on_hand"], field => reply.int_at("{path}.{field}_grams"))
+  [
+    reply.int_at("{path}.shipped_grams"),
+    reply.int_at("{path}.reworked_grams"),
+    reply.int_at("{path}.on_hand_grams"),
+  ]
 }
 
 fn batch_stocks(lot: Str) -> List<[Int; 3]> {
