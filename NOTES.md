@@ -1,7 +1,9 @@
 # Notes
 
 ## Open questions
-None.
+- May an operator take back a slip if that narrows a recall? The ticket that lets them void their
+  own movements says "of any kind", and doesn't mention rule 11. So that rule stands, and such a void
+  gets 403 with `needs_manager`. On a shift with no manager, that slip stays until morning.
 
 ## Rules that must always hold
 1. A batch is called clear only when no path in time order connects it to the lot, in whatever
@@ -15,10 +17,10 @@ None.
 7. A movement or a shipment that was accepted is never lost, rewritten or counted twice.
 8. Every shipment of a batch that isn't clear is listed once, under its customer.
 9. Only a manager corrects a record, withdraws a lot, reads a recall, lists accounts or hands out a
-   token.
+   token. The one exception is that an operator can void a movement, within rules 11 and 16.
 10. An account has one token at most. The admin's is `ADMIN_TOKEN`.
-11. Once a lot is withdrawn, nothing that an operator records takes a batch out of its recall or
-    lowers a batch's upper limit.
+11. Once a lot is withdrawn, nothing that an operator records or voids takes a batch out of its
+    recall or lowers a batch's upper limit.
 12. Every draw or transfer that exceeds its bin's balance is listed once in the summary, and no
     other movement is.
 13. A batch's shipments and reworks together weigh no more than its draws, and each of its reworks
@@ -26,6 +28,9 @@ None.
 14. A recall's shipped, reworked and on-hand grams add up to the weight of its certainly and
     possibly affected batches.
 15. Every rework of a batch that isn't clear is listed once in the summary, and no other is.
+16. An operator never voids a movement that another account recorded, or one that was recorded more
+    than 15 minutes ago.
+17. A voided movement stays on record, with who voided it, when and why.
 
 ## Other rules
 - One database is one plant. Any operator can read all of its movements and shipments.
@@ -52,7 +57,15 @@ None.
 - An operator's cleanout at the time of another of its bin's movements is judged as if it came just
   after that. So it gets 403 if it would need a manager, and otherwise 409, as a manager's does.
 - An operator's late record can still turn a certainly affected batch into a possibly affected one,
-  as a pour of another lot does. The batch stays in the recall.
+  as a pour of another lot does. So can their void. The batch stays in the recall.
+- An operator's 15 minutes run from `recorded_at` by the database's clock, and include their last
+  instant. A replacement was recorded by the manager who made it.
+- An operator's void is judged against the recall as it is then. So it needs a manager even if the
+  slip itself is what put a batch in the recall.
+- An operator's void that lowers no batch's upper limit is accepted, even if it leaves a bin no
+  longer suspect, or a recalled batch lighter.
+- An operator's void of a draw that shipments or reworks need gets 409, even if it would also narrow
+  a recall.
 - A draw or a transfer of more than a bin's balance is accepted, and leaves a balance of zero. The
   excess counts toward upper limits, and not toward lower ones. It's a shortfall once, and isn't
   carried on to the bin's next movement. A transfer's destination gets its whole weight.
@@ -61,9 +74,9 @@ None.
 - A delivery note has each batch once. A shipment's date is shown, and affects no result.
 - A shipment counts toward its customer's certainly affected grams if its batch is certainly
   affected, even though those particular jars may have none of the lot.
-- A withdrawal can't be undone, and blocks nothing but some of an operator's late cleanouts. Later
-  pours and shipments are still recorded, and show in the next report. No report is stored. One for
-  a lot that isn't withdrawn is 404.
+- A withdrawal can't be undone, and blocks nothing but some of an operator's late cleanouts and
+  voids. Later pours and shipments are still recorded, and show in the next report. No report is
+  stored. One for a lot that isn't withdrawn is 404.
 - An extra cleanout goes just after any movement at the same time. It discards the bin's balance,
   and later draws and reworks keep their weights, with any shortfall made up from other material.
 - An extra cleanout can turn a possibly affected batch into a certainly affected one, by throwing
