@@ -135,6 +135,62 @@ test "when a long run uses up the search's effort, its limits stay safe and othe
   for number in 0..300 { expect hurried.get("B{number}") is some(0 | 100) }
 }
 
+// ## Without one movement
+
+// The positions of the movements that the recall of lot L would be narrower without.
+fn needed(history: [Movement]) -> List<Int> {
+  var found = List<Int>()
+  for position in 0..history.size {
+    if is_narrower_without(Set.of(["L"]), history, position) { found.push(position) }
+  }
+
+  found
+}
+
+test "a recall needs each movement on its way to a batch, and none that leads nowhere" {
+  expect needed([
+    pour("L", "A", 100),
+    pour("M", "A", 100),
+    transfer("A", "B", 50),
+    draw("B", "X", 50),
+    draw("C", "X", 50),
+    cleanout("B"),
+    rework("X", "B", 10),
+    draw("B", "Y", 10),
+    rework("X", "C", 10),
+    transfer("A", "C", 10),
+  ]) == [0, 2, 3, 6, 7]
+}
+
+test "a recall needs a movement that only raises a limit, and not one that finds it at its most" {
+  expect needed([pour("L", "A", 100), draw("A", "X", 60), draw("A", "X", 60)]) == [0, 1, 2]
+  expect needed([pour("L", "A", 60), draw("A", "X", 60), draw("A", "X", 60)]) == [0]
+
+  // The pour into B leads to no batch, but X's limit stops at what was poured.
+  expect needed([pour("L", "A", 60), pour("L", "B", 1), draw("A", "X", 60), draw("A", "X", 60)])
+    == [0, 1, 2, 3]
+}
+
+test "a recall is narrower without a movement just when following it again says so" (
+  actions: BusyDay,
+) {
+  var plant = Plant()
+  for action in actions { plant.apply(action) }
+
+  history = plant.history
+  withdrawals: List<List<Code>> = [[], ["L"], ["M", "Q"], ["L", "M"]]
+  for position in 0..history.size {
+    rest = history[..position] + history[position + 1..]
+    for lots in withdrawals {
+      expect is_narrower_without(Set.of(lots), history, position) == lots.any(lot => {
+        (with_it, without_it) = (follow(lot, history), follow(lot, rest))
+        plant.batch_codes()
+          .any(code => without_it.batch(code).at_most < with_it.batch(code).at_most)
+      })
+    }
+  }
+}
+
 // ## Against a plant where every gram is known
 
 test "what a batch really has is within its limits" (actions: List<Action>) {
