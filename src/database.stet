@@ -225,5 +225,16 @@ pub Migrations is db.Schema {
         """,
       message: "A batch's reworks have to be later than all of its draws. Packing that goes on after a rework takes a new batch code.",
     ),
+
+    // The route checks this first, so that it can say why with a 403.
+    db_rules.on_update(
+      "operator_voids_only_a_slip",
+      "movement",
+      """
+        new.voided_by is null
+          or exists (select 1 from account where account.id = new.voided_by and role = 'manager')
+          or (new.voided_by = old.recorded_by and now() <= old.recorded_at + interval '15 minutes')
+        """,
+    ),
   ]
 }

@@ -7,7 +7,7 @@ import tasks
 import server/access_test { Customer }
 import server/db { Schema }
 import server/request_search
-import server/scenarios { Reply, TestClient, anonymous, as_user, kill, start }
+import server/scenarios { Reply, TestClient, anonymous, as_user, kill, move_clock, start }
 import server/test_db
 import ./books { Books, Deed, Done, Kept, Lot, Minute, Recall, Sale }
 import ./fixtures { cleanout, draw, pour, rework, transfer }
@@ -675,6 +675,25 @@ test "the database refuses to empty a table of records" {
     expect not is_accepted("truncate movement, shipment")
     expect not is_accepted("truncate bin, batch cascade")
     expect count_movements() == 6 and admin().get("/shipments").int_at("items.size") == 1
+  })
+}
+
+fn can_void_as(account: Int, id: Int) -> Bool {
+  is_accepted("""
+    update movement set voided_by = {account}, voided_at = now(), void_reason = 'Typo'
+    where id = {id}
+    """)
+}
+
+test "the database lets an operator void only their own movement, and only for 15 minutes" {
+  with_plant(() => {
+    (ann, _) = (add_account("ann", :operator), add_account("bo", :operator))
+    for id in 1..=2 { expect record(id, cleanout("A"), ann).int_at("id") == id }
+
+    move_clock(15m - 1s)
+    expect not can_void_as(account: 3, id: 1) and can_void_as(account: 2, id: 1)
+    move_clock(2s)
+    expect not can_void_as(account: 2, id: 2) and can_void_as(account: 1, id: 2)
   })
 }
 
