@@ -17,13 +17,14 @@ import ./tracing
 import ./voiding { Void, Voiding }
 
 pub fn add_routes(edit router: http.Router<Text>) {
-  // To check a late cleanout, it may read as much of the history as a report does.
+  // To check an operator's void or late cleanout, these may read as much of the history as a report
+  // does.
   router.with(http.Options { cpu: 5s, memory: 2 << 30 }, group => {
     group.change("POST /movements", add_movement)
+    group.change("POST /movements/:id/void", void_movement)
   })
 
   router.read("GET /movements", list_movements)
-  router.change("POST /movements/:id/void", void_movement)
   router.change("POST /movements/:id/replace", replace_movement)
 }
 
@@ -146,20 +147,23 @@ fn check_codes(operator: Operator, edit tx: Tx, movement: Movement) {
 fn check_late_cleanout(operator: Operator, edit tx: Tx, bin: Code, at: Moment) {
   // The first question is the quick one, and settles any cleanout that's entered on time.
   if is_taken_from_after(operator, edit tx, bin, at) and is_suspect(operator, edit tx, bin, at) {
-    fail error.forbidden(
-      "That cleanout could narrow a recall, so a manager has to record it.",
-      code: "needs_manager",
-    )
+    fail needs_manager("That cleanout could narrow a recall, so a manager has to record it.")
   }
 
-  // This changes nothing. It's the write that `conflict_with_cleanouts` reads.
+  conflict_with_widenings(operator, edit tx, bin)
+}
+
+fn needs_manager(why: error.Sentence) -> error.Error { error.forbidden(why, code: "needs_manager") }
+
+// This changes nothing. It's the write that `conflict_with_cleanouts` reads.
+fn conflict_with_widenings(operator: Operator, edit tx: Tx, bin: Code) {
   tx.execute("update {access.bins(operator)} set name = name where code = {bin}")
 }
 
 // Every change that can widen a recall calls this. Otherwise a cleanout that had just passed its
 // check could commit after that change, and clear a batch that a report had already shown. Postgres
 // would count the cleanout as the earlier. But if each of the two reads what the other writes, it
-// has one of them run again.
+// has one of them run again. The same goes for an operator's void.
 pub fn conflict_with_cleanouts(operator: Operator, edit tx: Tx) {
   _ = tx.one<Int>("select count(name) from {access.bins(operator)}")
 }
@@ -173,10 +177,14 @@ fn is_taken_from_after(operator: Operator, edit tx: Tx, bin: Code, at: Moment) -
   next is some(:draw | :transfer)
 }
 
+fn withdrawn_lots(operator: Operator, edit tx: Tx) -> List<Code> {
+  tx.all<Code>("select lot from {access.recalls_to_check(operator)}")
+}
+
 // Whether a withdrawn lot has reached the bin by `at`. Other lots' pours can't change that, and nor
 // can the draws of a batch that's never reworked, so they aren't read.
 fn is_suspect(operator: Operator, edit tx: Tx, bin: Code, at: Moment) -> Bool {
-  lots = tx.all<Code>("select lot from {access.recalls_to_check(operator)}")
+  lots = withdrawn_lots(operator, edit tx)
   if lots.is_empty() { return false }
 
   // With an `or` in place of the union, Postgres may search the reworks again for each movement.
@@ -193,19 +201,86 @@ fn is_suspect(operator: Operator, edit tx: Tx, bin: Code, at: Moment) -> Bool {
 }
 
 // ## Correcting
-// A correction can clear a batch, so only a manager makes one.
+// A correction can clear a batch, so it takes a manager. But an operator can take back a slip,
+// which is a movement that they've just recorded, unless that would narrow a recall.
 
 data Replacing is Json { reason: Reason, replacement: NewMovement }
 
 // It's 404 if the movement is already void.
-fn void_movement(manager: Manager, edit tx: Tx, id: Int, voiding: Voiding) {
-  operator = access.as_operator(manager)
+fn void_movement(operator: Operator, edit tx: Tx, id: Int, voiding: Voiding) {
+  var narrows = false
+  if not access.is_manager(operator) {
+    slip = find_slip(operator, edit tx, id)
+    narrows = narrows_a_recall(operator, edit tx, slip)
+    conflict_with_widenings(operator, edit tx, slip.bin)
+  }
+
   conflict_with_cleanouts(operator, edit tx)
   tx.must_change("""
     update {access.movements(operator)}
     set voided_by = {access.account_id(operator)}, voided_at = now(), void_reason = {voiding.reason}
     where id = {id}
     """)
+  if narrows {
+    // If a manager would get 409, that's the better answer. So the database's rules go first.
+    _ = tx.execute_and_count("set constraints all immediate")
+    fail needs_manager("Voiding that movement would narrow a recall, so a manager has to do it.")
+  }
+}
+
+const time_to_take_back = 15m
+
+// `bin` is either of a transfer's.
+data Slip is Row {
+  id: Int,
+  at: Moment,
+  kind: Kind,
+  lot: Code?,
+  bin: Code,
+  recorded_by: Int,
+  is_recent: Bool,
+}
+
+// Its age goes by the database's clock, which is the one that `recorded_at` came from.
+fn find_slip(operator: Operator, edit tx: Tx, id: Int) -> Slip {
+  found = error.found(tx.one<Slip>("""
+    select *, coalesce(from_bin, to_bin) as bin, now() - recorded_at <= {time_to_take_back} as is_recent
+    from {access.movements(operator)} where id = {id}
+    """))
+  if found.recorded_by != access.account_id(operator) {
+    fail needs_manager("Another account recorded that movement, so a manager has to void it.")
+  }
+
+  if not found.is_recent {
+    fail needs_manager("That was recorded more than 15 minutes ago, so a manager has to void it.")
+  }
+
+  found
+}
+
+// Whether some batch would have a lower upper limit for a withdrawn lot. Other lots' pours can't
+// change that, and nor can a batch that was finished before the slip and is never reworked, so they
+// aren't read.
+fn narrows_a_recall(operator: Operator, edit tx: Tx, slip: Slip) -> Bool {
+  lots = withdrawn_lots(operator, edit tx)
+  if lots.is_empty() or slip.kind == :cleanout or (slip.lot is some(lot) and not lots.has(lot)) {
+    return false
+  }
+
+  movements = access.movements(operator)
+  rows = tx.all<HistoryRow>("""
+    select * from (
+      select * from {movements} where kind in ('transfer', 'cleanout') or lot = any({lots})
+      union all
+      select * from {movements}
+      where batch in (select batch from {movements} where kind = 'rework' or at >= {slip.at})
+    ) needed order by {time_order}
+    """)
+  tracing.is_narrower_without(
+    Set.of(lots),
+    rows.map(found => found.columns.stored_movement()),
+    rows.find_where(found => found.id == slip.id) else panic("the slip is among those read"),
+  )
 }
 
 // This is one change, so no report sees the gap, and a draw can be corrected after its batch has
@@ -216,8 +291,9 @@ fn replace_movement(
   id: Int,
   replacing: Replacing,
 ) -> Created<Added> {
-  void_movement(manager, edit tx, id, Voiding { reason: replacing.reason })
-  Created(record(access.as_operator(manager), edit tx, replacing.replacement, replaces: id))
+  operator = access.as_operator(manager)
+  void_movement(operator, edit tx, id, Voiding { reason: replacing.reason })
+  Created(record(operator, edit tx, replacing.replacement, replaces: id))
 }
 
 // ## Reading
@@ -272,13 +348,14 @@ fn list_movements(operator: Operator, filter: Filter, paging: Paging) -> Page<En
 
 data HistoryRow is Row { id: Int, at: Moment, columns: Columns }
 
-// Every movement that counts, in time order. Those of one moment share no bin, so they can go in
-// any order, and going by their bins keeps it the same however they were entered. Pours go last,
-// since nothing else at that moment can carry what they add to the lot.
+// Movements of one moment share no bin, so they can go in any order, and going by their bins keeps
+// it the same however they were entered. Pours go last, since nothing else at that moment can carry
+// what they add to the lot.
+const time_order: Sql = "at, kind = 'pour', from_bin, to_bin"
+
+// Every movement that counts, in time order.
 pub fn history(operator: Operator, edit tx: Tx) -> History {
-  rows = tx.all<HistoryRow>("""
-    select * from {access.movements(operator)} order by at, kind = 'pour', from_bin, to_bin
-    """)
+  rows = tx.all<HistoryRow>("select * from {access.movements(operator)} order by {time_order}")
   History {
     movements: rows.map(found => found.columns.stored_movement()),
     stamps: rows.map(found => Stamp { id: found.id, at: found.at }),

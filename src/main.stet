@@ -18,9 +18,10 @@ import ./shipments
 
 // All that an operator may call.
 spec fn is_for_operators(route: Str) -> Bool {
-  any path in ["/bins", "/lots", "/batches", "/customers", "/movements", "/shipments"] {
-    route == "GET {path}" or route == "POST {path}"
-  }
+  route == "POST /movements/:id/void"
+    or any path in ["/bins", "/lots", "/batches", "/customers", "/movements", "/shipments"] {
+      route == "GET {path}" or route == "POST {path}"
+    }
 }
 
 fn add_routes(edit router: http.Router<Text>) {

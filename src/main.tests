@@ -1395,9 +1395,161 @@ test "the database takes each kind of movement with just its own columns" {
   })
 }
 
+// ## Taking back a slip
+
+// Ana, who is account 2, has just poured all of P1 into A at 08:00, and drawn 20,000 g of it for B1
+// at 09:00. Those are movements 1 and 2. The scene is given Ana and Ben, who are both operators.
+fn with_shift(scene: fn(TestClient, TestClient)) {
+  with_server(() => {
+    for code in ["A", "H"] { expect add_bin(code).status() == 201 }
+    expect add_lot("P1", 25_000).status() == 201 and add_lot("P2", 50_000).status() == 201
+    for code in ["B1", "B2"] { expect add_batch(code).status() == 201 }
+    expect add_customer("DELI").status() == 201
+    (ana, ben) = (add_account("Ana", :operator), add_account("Ben", :operator))
+    record_each([("08:00", pour("P1", "A", 25_000)), ("09:00", draw("A", "B1", 20_000))], ana)
+    scene(ana, ben)
+  })
+}
+
+fn path_of(added: Reply) -> Text { "/movements/{added.int_at("id")}" }
+
+// Whether a void is refused with an error that has `why` in it, and changes nothing.
+fn is_left_to_manager(path: Str, operator: TestClient, why: Str) -> Bool {
+  before = operator.get("/movements").json_at("items")
+  reply = void(path, operator)
+  reply.status() == 403
+    and reply.text_at("code") == "needs_manager"
+    and reply.text_at("error").contains(why)
+    and operator.get("/movements").json_at("items") == before
+}
+
+test "an operator takes back a pour into the wrong bin, which stays on record" {
+  with_shift((ana, ben) => {
+    wrong = path_of(record_at("10:00", pour("P2", "A", 50_000), ana))
+    expect record_at("10:00", pour("P2", "H", 50_000), ana).status() == 409
+    expect ana.post("{wrong}/void", `{"reason":"Wrong bin"}`).status() == 204
+    expect record_at("10:00", pour("P2", "H", 50_000), ana).status() == 201
+
+    listed = ana.get("/movements?lot=P2")
+    expect listed.int_at("items.size") == 2 and not listed.json_at("items.1").contains("void")
+    expect listed.int_at("items.0.voided_by") == 2
+    expect listed.text_at("items.0.voided_at").starts_with("2027-03-01T09:0")
+    expect listed.text_at("items.0.void_reason") == "Wrong bin"
+    for client in [ana, ben] { expect void(wrong, client).status() == 404 }
+  })
+}
+
+test "an operator doesn't void another's movement, or a manager's replacement of their own" {
+  with_shift((ana, ben) => {
+    expect is_left_to_manager("/movements/2", ben, "Another account")
+    replaced = replace_with_body(2, movement_body(on_the_day("09:00"), draw("A", "B1", 19_000)))
+    expect is_left_to_manager(path_of(replaced), ana, "Another account")
+    expect void("/movements/2", ana).status() == 404
+  })
+}
+
+test "an operator has 15 minutes from when a movement was recorded, and a manager has longer" {
+  (first_age, second_age) = each((16m, 14m), (15m + 1s, 15m - 1s))
+  with_shift((ana, _) => {
+    first = path_of(record_at("10:00", pour("P2", "H", 1000), ana))
+    move_clock(first_age - second_age)
+    second = path_of(record_at("10:05", pour("P2", "H", 1000), ana))
+    move_clock(second_age)
+
+    expect is_left_to_manager(first, ana, "more than 15 minutes ago")
+    expect void(second, ana).status() == 204
+    expect void(first, add_account("Cy", :manager)).status() == 204
+    expect void(first, ana).status() == 404
+  })
+}
+
+test "an operator doesn't void a draw that was shipped, or the shipment, or replace the draw" {
+  is_withdrawn = each(false, true)
+  with_shift((ana, _) => {
+    if is_withdrawn { expect withdraw("P1").status() == 201 }
+    shipped = ana.post("/shipments", shipment_body("N1", "DELI", "B1", 15_000)).int_at("id")
+    refused = void("/movements/2", ana)
+    expect refused.status() == 409 and refused.contains("shipments would add up to more")
+    expect void("/shipments/{shipped}", ana).status() == 403
+    lighter = movement_body(on_the_day("09:00"), draw("A", "B1", 19_000))
+    expect replace_with_body(2, lighter, ana).status() == 403
+    expect not ana.get("/movements").contains("voided_at")
+  })
+}
+
+test "an operator takes back a rework, and not the draw that it needs" {
+  with_shift((ana, _) => {
+    tipped = path_of(record_at("10:00", rework("B1", "H", 4000), ana))
+    expect is_too_heavy(void("/movements/2", ana))
+    expect void(tipped, ana).status() == 204 and withdraw("P1").status() == 201
+
+    summary = admin().get("/recalls/P1")
+    expect summary.json_at("reworks") == "[]"
+    expect stock_at(summary, "affected_stock") == [0, 0, 20_000]
+    expect items_at(summary, "suspect_bins", path => summary.text_at("{path}.bin")) == ["A"]
+  })
+}
+
+test "an operator takes back a cleanout, which widens a recall" {
+  with_shift((ana, _) => {
+    wrong = path_of(record_at("09:30", cleanout("A"), ana))
+    record_each([("10:00", pour("P2", "A", 50_000)), ("11:00", draw("A", "B2", 40_000))], ana)
+    expect withdraw("P1").status() == 201
+    expect marked_batches(lot: "P1")[1] == "B2 clear 0..0 of 40000"
+    expect void(wrong, ana).status() == 204
+    expect marked_batches(lot: "P1")[1] == "B2 possibly_affected 0..25000 of 40000"
+  })
+}
+
+test "an operator's void takes a reason, a token and a movement that exists" {
+  with_shift((ana, _) => {
+    blank = ana.post("/movements/2/void", `{"reason":""}`)
+    expect blank.status() == 400 and blank.text_at("field") == "reason"
+    expect void("/movements/2", anonymous()).status() == 401
+    expect void("/movements/999999", ana).status() == 404
+  })
+}
+
+test "it takes a manager to void any step of a withdrawn lot's way to a batch" {
+  with_shift((ana, _) => {
+    record_each(
+      [
+        ("10:00", rework("B1", "H", 4000)),
+        ("10:30", cleanout("A")),
+        ("11:00", transfer("H", "A", 4000)),
+        ("12:00", draw("A", "B2", 4000)),
+      ],
+      ana,
+    )
+    expect withdraw("P1").status() == 201
+    for id in [1, 3, 5, 6] {
+      expect is_left_to_manager("/movements/{id}", ana, "narrow a recall")
+    }
+
+    // Once a manager has taken B2 out, the steps that led to it narrow nothing.
+    expect void("/movements/6").status() == 204
+    for id in [5, 3] { expect void("/movements/{id}", ana).status() == 204 }
+    expect is_left_to_manager("/movements/2", ana, "narrow a recall")
+  })
+}
+
+test "during a recall, an operator takes back what lowers no batch's limit" {
+  with_shift((ana, _) => {
+    expect withdraw("P1").status() == 201 and withdraw("P2").status() == 201
+    for slip in [pour("P2", "A", 50_000), draw("H", "B1", 10), transfer("A", "H", 10)] {
+      expect void(path_of(record_at("10:00", slip, ana)), ana).status() == 204
+    }
+
+    // This raises B1's limit to all of the lot. A third draw can't raise it further.
+    second = path_of(record_at("10:00", draw("A", "B1", 5000), ana))
+    expect void(path_of(record_at("11:00", draw("A", "B1", 5000), ana)), ana).status() == 204
+    expect is_left_to_manager(second, ana, "narrow a recall")
+  })
+}
+
 // ## Roles
 
-test "an operator records, but doesn't correct, withdraw or read a recall" {
+test "an operator records, but doesn't correct others' records, withdraw or read a recall" {
   with_recall(() => {
     ship_everything()
     ann = add_account("ann", :operator)
@@ -1407,7 +1559,8 @@ test "an operator records, but doesn't correct, withdraw or read a recall" {
       expect anonymous().get("/recalls{path}").status() == 401
     }
 
-    for path in ["/movements/1/void", "/movements/1/replace", "/shipments/1/void", "/accounts"] {
+    expect void("/movements/1", ann).status() == 403
+    for path in ["/movements/1/replace", "/shipments/1/void", "/accounts"] {
       expect ann.post(path, "\{}").status() == 403
     }
 
@@ -1444,16 +1597,28 @@ fn set_up_shift(name: Str) -> Customer {
 
   expect void("/shipments/{ship(code, code, code, 10).int_at("id")}", manager).status() == 204
   expect void("/movements/{record(20, cleanout(code)).int_at("id")}", manager).status() == 204
+  slip = record(21, cleanout(code), operator).int_at("id")
+  expect void("/movements/{slip}", operator).status() == 204
   expect operator.post("/shipments", shipment_body(code, code, code, 10)).status() == 201
   expect withdraw(code, manager).status() == 201
+  account = operator.get("/movements?bin={code}").int_at("items.0.recorded_by")
   Customer {
     people: [manager, operator],
-    refused: [(operator, "/* except /bins /lots /batches /customers /movements /shipments")],
+    refused: [
+      (
+        operator,
+        "/* except /bins /lots /batches /customers /movements /shipments /movements/:id/void",
+      ),
+    ],
     never_changes: [
       ([operator], "select account::text from account"),
       ([operator], "select recall::text from recall"),
       ([operator], "select grams from lot where code = {code}"),
-      ([operator], "select id from movement where voided_at is not null"),
+      (
+        [operator],
+        "select id from movement where voided_at is not null and recorded_by <> {account}",
+      ),
+      ([operator], "select id from movement where replaces is not null"),
       ([operator], "select id from shipment where voided_at is not null"),
     ],
   }

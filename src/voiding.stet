@@ -1,4 +1,4 @@
-// A movement or a shipment is never edited or deleted. A manager voids a wrong one, which stays on
+// A movement or a shipment is never edited or deleted. A wrong one is voided, and then stays on
 // record and stops counting.
 import json { Json }
 import sql { Row }
