@@ -48,8 +48,9 @@ fn Deed.source(self) -> Bin? {
 
 // ## What's accepted
 
-// A record that the server accepted, under the id that it gave.
-pub data Kept<T> { id: Int, record: T, is_void: Bool = false }
+// A record that the server accepted, under the id that it gave. `is_slip` is whether the operator
+// recorded it in the last 15 minutes.
+pub data Kept<T> { id: Int, record: T, is_void: Bool = false, is_slip: Bool = false }
 
 pub data Books {
   weights: [Int; 2],
@@ -86,6 +87,26 @@ pub fn Books.needs_manager(self, new: Done) -> Bool {
   @withdrawn.any(lot => recall.has_path(bin, new.at + 1, lot)) and counted(@movements).any(done => {
     done.at > new.at and done.deed.source() == bin and not recall.is_wiped(bin, new.at, done.at)
   })
+}
+
+// Whether some batch has a lower upper limit in these books, for any withdrawn lot.
+pub fn Books.are_narrower_than(self, other: Books) -> Bool {
+  @withdrawn.any(lot => {
+    (now, before) = (Recall { books: @with_as_l(lot) }, Recall { books: other.with_as_l(lot) })
+    Made.all.any(made => now.batch(made).most < before.batch(made).most)
+  })
+}
+
+// A `Recall` is of lot L, so this gives that name to the lot that's wanted.
+fn Books.with_as_l(self, wanted: Lot) -> Books {
+  var renamed = copy self
+  for edit kept in renamed.movements {
+    if kept.record.deed is :add(lot, bin, grams) {
+      kept.record.deed = :add(if lot == wanted { :l } else { :m }, bin, grams)
+    }
+  }
+
+  renamed
 }
 
 // Without a `before`, it counts every pour.

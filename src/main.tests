@@ -1650,6 +1650,8 @@ data Round {
   done: [(Done, Role); 6],
   sales: [Sale; 2],
   correction: Correction,
+  taken_back: [Pick; 2],
+  is_followed_by_a_break: Bool,
   extra: (Bin, Minute),
 }
 
@@ -1675,7 +1677,7 @@ fn enter(edit books: Books, done: Done, role: Role, client: TestClient) {
   }
 
   var wanted = copy books
-  wanted.movements.push(Kept { id: id_in(reply), record: done })
+  wanted.movements.push(Kept { id: id_in(reply), record: done, is_slip: role == :operator })
   settle(edit books, wanted, reply, 201)
 }
 
@@ -1727,6 +1729,25 @@ fn correct(edit books: Books, correction: Correction) {
   }
 
   if is_found { settle(edit books, wanted, reply, accepted) } else { expect reply.status() == 404 }
+}
+
+fn take_back(edit books: Books, pick: Pick, operator: TestClient) {
+  var wanted = copy books
+  (id, counted) = strike(edit wanted.movements, pick)
+  reply = void("/movements/{id}", operator)
+  if not counted {
+    expect reply.status() == 404
+  } else if not books.movements.any(kept => kept.id == id and kept.is_slip)
+      or (wanted.are_valid() and wanted.are_narrower_than(books)) {
+    expect reply.status() == 403 and reply.text_at("code") == "needs_manager"
+  } else {
+    settle(edit books, wanted, reply, 204)
+  }
+}
+
+fn take_a_break(edit books: Books) {
+  move_clock(16m)
+  for edit kept in books.movements { kept.is_slip = false }
 }
 
 // Reads each item of one of a reply's lists, given its path.
@@ -1845,6 +1866,8 @@ fn play(edit books: Books, round: Round, staff: [TestClient]) {
   for (done, role) in round.done { enter(edit books, done, role, staff[Int(role)]) }
   for sale in round.sales { sell(edit books, sale) }
   correct(edit books, round.correction)
+  for pick in round.taken_back { take_back(edit books, pick, staff[Int(Role.operator)]) }
+  if round.is_followed_by_a_break { take_a_break(edit books) }
 
   recall = Recall { books }
   check_extra_cleanout(recall, round.extra.0, round.extra.1)
@@ -1917,6 +1940,22 @@ fn enter_without_narrowing(edit books: Books, done: Done, operator: TestClient) 
   for batch, limit in before { expect after.get(batch) is some(now) and now >= limit }
 }
 
+// Has an operator try to void every movement, and expects that no batch's upper limit falls. A
+// clear batch may lose its last draw, and so not be listed.
+fn take_all_back(edit books: Books, operator: TestClient) {
+  count = books.movements.size
+  first = Sim.below(count)
+  var before = upper_limits(books)
+  for step in 0..count {
+    take_back(edit books, u8((first + step) % count), operator)
+    after = upper_limits(books)
+    for batch, limit in before { expect (after.get(batch) else 0) >= limit }
+    before = after
+  }
+
+  check_records(books)
+}
+
 // Most of the late records are cleanouts, which are the ones that could narrow a recall.
 fn enter_late(edit books: Books, others: [Deed], operator: TestClient) {
   for other in others {
@@ -1930,7 +1969,7 @@ fn enter_late(edit books: Books, others: [Deed], operator: TestClient) {
 
 // Drawn minutes often tie, and few drawn histories take a lot as far as a batch. So each lot is
 // poured first, and each deed has a minute of its own.
-test "nothing that an operator records narrows a recall, and a cleanout is refused just by the rule" (
+test "nothing that an operator records or voids narrows a recall, and each is refused just by the rule" (
   deeds: [Deed; 9],
   withdrawn: [Lot; 2],
   late: [Deed; 6],
@@ -1949,10 +1988,11 @@ test "nothing that an operator records narrows a recall, and a cleanout is refus
 
     for lot in withdrawn { withdraw_in(edit books, lot) }
     enter_late(edit books, late, ann)
+    take_all_back(edit books, ann)
   })
 }
 
-test "nothing that an operator records narrows a recall that has spread by rework" (
+test "nothing that an operator records or voids narrows a recall that has spread by rework" (
   generations: [Generation; 3],
   withdrawn: [Lot; 2],
   late: [Deed; 3],
@@ -1964,5 +2004,6 @@ test "nothing that an operator records narrows a recall that has spread by rewor
     pack_and_rework(edit books, generations, ann)
     for lot in withdrawn { withdraw_in(edit books, lot) }
     enter_late(edit books, late, ann)
+    take_all_back(edit books, ann)
   })
 }
