@@ -857,22 +857,24 @@ test "a cleanout at another movement's time is judged as if it came just after t
   })
 }
 
-type Widening = withdrawal | pouring | drawing | voiding | packing | reworking
+type Widening = withdrawal | pouring | drawing | voiding | packing | reworking | taking_back
 
 // Once all of one of these lists are done, in any order, B2 is in the recall of P2.
 const widenings: List<List<Widening>> = [
   [:withdrawal, :pouring, :drawing, :voiding],
   [:withdrawal, :packing, :reworking, :drawing, :voiding],
+  [:withdrawal, :pouring, :drawing, :taking_back],
 ]
 
-fn widen(step: Widening, wrong_cleanout: Int) {
+fn widen(step: Widening, wrong_cleanout: Int, operator: TestClient) {
   match step {
     :withdrawal => expect withdraw("P2").status() == 201
-    :pouring => expect record_at("11:00", pour("P2", "H", 1000)).status() == 201
-    :drawing => expect record_at("12:00", draw("H", "B2", 1000)).status() == 201
+    :pouring => expect record_at("11:00", pour("P2", "H", 1000), operator).status() == 201
+    :drawing => expect record_at("12:00", draw("H", "B2", 1000), operator).status() == 201
     :voiding => expect void("/movements/{wrong_cleanout}").status() == 204
     :packing => expect record_at("10:00", draw("K", "B3", 1000)).status() == 201
     :reworking => expect record_at("11:00", rework("B3", "H", 10)).status() == 201
+    :taking_back => expect void("/movements/{wrong_cleanout}", operator).status() == 204
   }
 }
 
@@ -880,27 +882,32 @@ fn is_b2_recalled() -> Bool {
   marked_batches(lot: "P2").any(line => line.starts_with("B2 ") and line.contains("affected"))
 }
 
-test "a batch that a report has shown isn't cleared by an operator's cleanout that was under way" {
-  last = each(Widening.all)
+// Does all of a list but `last`, and races that against an operator's try at keeping B2 out of the
+// recall, which returns whether it was refused.
+fn race_with_widening(last: Widening, narrow: fn(TestClient) -> Bool) {
   steps = widenings.first_where(list => list.has(last)) else panic("each step is in a list")
   with_paprika([], ann => {
     // B3 has a draw from before P2 came, so that it can be reworked before it's packed with P2.
     expect add_bin("K").status() == 201
     record_each([("07:00", draw("K", "B3", 10)), ("08:00", pour("P2", "K", 1000))], ann)
-    wrong_cleanout = record_at("11:15", cleanout("H")).int_at("id")
-    for step in steps.filter(step => step != last) { widen(step, wrong_cleanout) }
+    wrong_cleanout = record_at("11:15", cleanout("H"), ann).int_at("id")
+    for step in steps.filter(step => step != last) { widen(step, wrong_cleanout, ann) }
 
     [is_refused, was_recalled] = simulate(only: [], () => tasks.map_index(2, i => {
-      if i == 0 {
-        return record_at("11:30", cleanout("H"), ann).status() == 403
-      }
-
-      widen(last, wrong_cleanout)
+      if i == 0 { return narrow(ann) }
+      widen(last, wrong_cleanout, ann)
       is_b2_recalled()
     })) else panic("there are two tasks")
 
     expect is_b2_recalled() == was_recalled and is_refused == was_recalled
   })
+}
+
+test "a batch that a report has shown isn't cleared by an operator's cleanout that was under way" {
+  race_with_widening(
+    each(Widening.all),
+    ann => record_at("11:30", cleanout("H"), ann).status() == 403,
+  )
 }
 
 test "operators' late cleanouts that race are each judged as they would be alone" {
@@ -1544,6 +1551,60 @@ test "during a recall, an operator takes back what lowers no batch's limit" {
     second = path_of(record_at("10:00", draw("A", "B1", 5000), ana))
     expect void(path_of(record_at("11:00", draw("A", "B1", 5000), ana)), ana).status() == 204
     expect is_left_to_manager(second, ana, "narrow a recall")
+  })
+}
+
+test "a batch that a report has shown isn't taken out by an operator's void that was under way" {
+  last = each(Widening.all)
+
+  // The slip is B2's draw, or if that's still to come, the pour before it.
+  race_with_widening(last, ann => {
+    query = if last == :drawing { "bin=H&lot=P2" } else { "batch=B2" }
+    void("/movements/{ann.get("/movements?{query}").int_at("items.0.id")}", ann).status() == 403
+  })
+}
+
+test "of two voids that would narrow a recall together, one is kept" {
+  with_shift((ana, ben) => {
+    expect withdraw("P1").status() == 201
+    operators = [ana, ben]
+    paths = [0, 1].map(i => path_of(record_at("10:0{i}", draw("A", "B2", 25_000), operators[i])))
+    statuses =
+      simulate(only: [], () => tasks.map_index(2, i => void(paths[i], operators[i]).status()))
+    expect statuses.sorted() == [204, 403]
+    expect marked_batches(lot: "P1")[1].ends_with("..25000 of 25000")
+  })
+}
+
+test "of an operator's void and a manager's void or a shipment that races it, one is kept" {
+  is_shipment = each(false, true)
+  with_shift((ana, _) => {
+    statuses = simulate(only: [], () => tasks.map_index(2, i => {
+      if i == 0 { return void("/movements/2", ana).status() }
+      if is_shipment {
+        ship("N1", "DELI", "B1", 10).status()
+      } else {
+        void("/movements/2").status()
+      }
+    }))
+
+    expect if is_shipment {
+      statuses == [204, 409] or statuses == [409, 201]
+    } else {
+      statuses.sorted() == [204, 404]
+        and ana.get("/movements").int_at("items.1.voided_by")
+          == if statuses[0] == 204 { 2 } else { 1 }
+    }
+  })
+}
+
+test "an operator's void that's retried gets its first answer, even after the 15 minutes" {
+  with_shift((ana, _) => {
+    client = ana.with_header("idempotency-key", "k")
+    _ = simulate(only: [:lost_reply], () => void("/movements/2", client))
+    expect void("/movements/2", client).status() == 204
+    move_clock(16m)
+    expect void("/movements/2", client).status() == 204
   })
 }
 
