@@ -78,6 +78,20 @@ insert into movement (at, kind, lot, from_bin, to_bin, batch, grams, recorded_by
     from generation, unnest('{{10 s,20 s}}'::interval[]) half where n < {GENERATIONS};
 """
 
+# A thousand small lots went into one bin, and all are withdrawn. Ten came after its only cleanout.
+MANY_RECALLS = """
+insert into bin values ('VAT', 'Bin'), ('TUB', 'Bin');
+insert into batch values ('BLEND', 'Rub');
+insert into lot select 'V' || n, 'salt', 'Vega', 10 from generate_series(1, 1000) n;
+insert into movement (at, kind, lot, to_bin, grams, recorded_by)
+  select timestamptz '2005-01-01Z' + n * interval '1 s', 'pour', 'V' || n, 'VAT', 10, 1
+  from generate_series(1, 1000) n;
+insert into movement (at, kind, from_bin, recorded_by)
+  values (timestamptz '2005-01-01Z' + interval '990.5 s', 'cleanout', 'VAT', 1);
+insert into recall (lot, reason, recorded_by)
+  select 'V' || n, 'Lead', 1 from generate_series(1, 1000) n;
+"""
+
 
 def insert(rows):
     subprocess.run(
@@ -172,8 +186,8 @@ def check_late_cleanouts(operator):
     assert clean_hopper(ROUNDS - 1, 210) == 201  # after its last draw
 
 
-def clean_out_during(widen, bin, at, operator):
-    """Holds a cleanout after its check, by locking its bin's row, until `widen` has committed."""
+def status_during(widen, bin, narrow):
+    """Holds `narrow` after its check, by locking its bin's row, until `widen` has committed."""
     command = ["psql", "-qXAt", os.environ["DATABASE_URL"]]
     pipes = {"stdin": subprocess.PIPE, "stdout": subprocess.PIPE, "text": True}
     with ThreadPoolExecutor() as pool:
@@ -183,7 +197,7 @@ def clean_out_during(widen, bin, at, operator):
                 return session.stdout.readline().strip()
 
             ask(f"begin; select code from bin where code = '{bin}' for no key update;")
-            status = pool.submit(clean_out, bin, at, operator)
+            status = pool.submit(narrow)
             while ask("select count(*) from pg_locks where not granted and "
                       "pg_backend_pid() = any(pg_blocking_pids(pid));") == "0":
                 assert not status.done()
@@ -222,7 +236,8 @@ def check_racing_cleanouts(operator):
         ("T3", lambda: record("01-20", upstream)),
         ("T1", lambda: call(f"/movements/{wrong}/void", {"reason": "Typo"})),
     ]:
-        assert clean_out_during(widen, bin, "2010-03-05T00:00:05Z", operator) == 403, bin
+        narrow = lambda: clean_out(bin, "2010-03-05T00:00:05Z", operator)
+        assert status_during(widen, bin, narrow) == 403, bin
 
 
 def check_shortfalls():
@@ -270,6 +285,37 @@ def check_long_run():
         assert batch["at_least_grams"] == 100 or (n >= 3000 and batch["at_least_grams"] == 0)
 
 
+def enter(at, movement, operator):
+    return call("/movements", {"at": at, **movement}, operator)["id"]
+
+
+def take_back(id, operator):
+    try:
+        call(f"/movements/{id}/void", {"reason": "Typo"}, operator)
+        return 204
+    except urllib.error.HTTPError as refusal:
+        return refusal.code
+
+
+def check_slips(operator):
+    """Ten withdrawn lots reach each of these, and each is followed with and without it."""
+    draw = {"kind": "draw", "bin": "VAT", "batch": "BLEND", "grams": 10}
+    moved = {"kind": "transfer", "from": "VAT", "to": "TUB", "grams": 10}
+
+    # The earlier a slip is dated, the more of the history is read.
+    for year in [2026, 2006]:
+        assert take_back(enter(f"{year}-01-01T00:00:00Z", moved, operator), operator) == 204
+        drawn = [enter(f"{year}-01-0{day}T00:00:00Z", draw, operator) for day in [2, 3]]
+        assert take_back(drawn[1], operator) == 204  # The first could hold all of any lot.
+        assert take_back(drawn[0], operator) == 403
+        call(f"/movements/{drawn[0]}/void", {"reason": "Typo"})
+
+    # This leads nowhere, until a draw is recorded while it's being voided.
+    slip = enter("2026-02-01T00:00:00Z", moved, operator)
+    widen = lambda: enter("2026-02-02T00:00:00Z", {**draw, "bin": "TUB"}, operator)
+    assert status_during(widen, "VAT", lambda: take_back(slip, operator)) == 403
+
+
 server = subprocess.Popen([os.environ["PROGRAM"]], env={**os.environ, "ADMIN_TOKEN": TOKEN})
 try:
     wait_until_up()
@@ -285,6 +331,8 @@ try:
     check_reworks(operator)
     insert(LONG_RUN)
     check_long_run()
+    insert(MANY_RECALLS)
+    check_slips(operator)
 finally:
     server.terminate()
     server.wait()
