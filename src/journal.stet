@@ -208,6 +208,11 @@ data Replacing is Json { reason: Reason, replacement: NewMovement }
 
 // It's 404 if the movement is already void.
 fn void_movement(operator: Operator, edit tx: Tx, id: Int, voiding: Voiding) {
+  claim if succeeds and not access.is_manager(operator) {
+    last find_slip(operator: operator, id: id) returned found
+      and last narrows_a_recall(slip: found) returned false
+  }
+
   var narrows = false
   if not access.is_manager(operator) {
     slip = find_slip(operator, edit tx, id)

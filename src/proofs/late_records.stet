@@ -98,3 +98,47 @@ proof fn stays_as_wide(
     limits_follow_paths(lot, history, if steps - 1 > position { steps - 2 } else { steps - 1 })
   }
 }
+
+// ## Taking a movement out
+
+// Without a movement that no path from the lot ends with, none of the lot's limits is lower.
+proof fn limits_stay_without(
+  lot: Code,
+  history: [Movement],
+  rest: [Movement],
+  position: Int,
+  count: Int,
+) {
+  require has_one_more(history, rest, position), 0 <= count <= rest.size
+  require not is_on_path(lot, history, position)
+
+  spec steps = if count >= position { count + 1 } else { count }
+  claim poured_by(lot, rest, count) == poured_by(lot, history, steps)
+  claim every bin: Code {
+    bin_limit(lot, rest, count, bin) >= bin_limit(lot, history, steps, bin)
+  }
+
+  claim every batch: Code {
+    batch_limit(lot, rest, count, batch) >= batch_limit(lot, history, steps, batch)
+  }
+
+  if count > 0 { limits_stay_without(lot, history, rest, position, count - 1) }
+  limits_follow_paths(lot, history, position)
+}
+
+proof fn paths_have_limits(lot: Code, history: [Movement], count: Int) {
+  require 0 <= count <= history.size
+  claim every bin: Code {
+    if reaches_bin(lot, history, count, bin) { bin_limit(lot, history, count, bin) > 0 }
+  }
+
+  claim every batch: Code {
+    if reaches_batch(lot, history, count, batch) { batch_limit(lot, history, count, batch) > 0 }
+  }
+
+  if count > 0 {
+    paths_have_limits(lot, history, count - 1)
+    limits_follow_paths(lot, history, count - 1)
+    paths_step(lot, history, count - 1)
+  }
+}
