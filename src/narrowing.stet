@@ -21,25 +21,9 @@ pub fn is_narrower_without(lots: Set<Code>, history: [Movement], position: Size)
   var rest = copy history
   _ = rest.remove(position)
   prove rest == without(history, position)
-  prove every lot: Code {
-    if not is_on_path(lot, history, position) { not lowers_a_limit(lot, history, position) }
-  } by {
-    limits_stay_without(lot, history, rest, position, rest.size)
-  }
-
-  prove every lot: Code {
-    every batch: Code {
-      reaches_batch(lot, history, history.size, batch)
-          == (batch_limit(lot, history, history.size, batch) > 0)
-        and reaches_batch(lot, rest, rest.size, batch)
-          == (batch_limit(lot, rest, rest.size, batch) > 0)
-    }
-  } by {
-    paths_have_limits(lot, history, history.size)
-    paths_have_limits(lot, rest, rest.size)
-    limits_follow_paths(lot, history, history.size)
-    limits_follow_paths(lot, rest, rest.size)
-  }
+  proof only_a_path_narrows(history, rest, position)
+  proof a_limit_means_a_path(history)
+  proof a_limit_means_a_path(rest)
 
   // Any number of lots may be withdrawn, but few of them reach one movement.
   lots_reaching(history, position).any(lot => lots.has(lot) and has_lower_limit(lot, rest, history))

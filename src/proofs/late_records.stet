@@ -1,4 +1,5 @@
-// Why it's enough to keep one kind of cleanout for managers.
+// Why it's enough to keep one kind of cleanout for managers, and to check a void against the lots
+// that reach its movement.
 part of tracing
 
 // Any other movement, entered at any place in the history, leaves the recall at least as wide.
@@ -102,6 +103,15 @@ proof fn stays_as_wide(
 // ## Taking a movement out
 
 // Without a movement that no path from the lot ends with, none of the lot's limits is lower.
+proof fn only_a_path_narrows(history: [Movement], rest: [Movement], position: Int) {
+  require 0 <= position < history.size, rest == without(history, position)
+  claim every lot: Code {
+    if not is_on_path(lot, history, position) { not lowers_a_limit(lot, history, position) }
+  } by {
+    limits_stay_without(lot, history, rest, position, rest.size)
+  }
+}
+
 proof fn limits_stay_without(
   lot: Code,
   history: [Movement],
@@ -126,6 +136,18 @@ proof fn limits_stay_without(
   limits_follow_paths(lot, history, position)
 }
 
+proof fn a_limit_means_a_path(history: [Movement]) {
+  claim every lot: Code {
+    every batch: Code {
+      reaches_batch(lot, history, history.size, batch)
+        == (batch_limit(lot, history, history.size, batch) > 0)
+    }
+  } by {
+    paths_have_limits(lot, history, history.size)
+    limits_follow_paths(lot, history, history.size)
+  }
+}
+
 proof fn paths_have_limits(lot: Code, history: [Movement], count: Int) {
   require 0 <= count <= history.size
   claim every bin: Code {
@@ -139,6 +161,5 @@ proof fn paths_have_limits(lot: Code, history: [Movement], count: Int) {
   if count > 0 {
     paths_have_limits(lot, history, count - 1)
     limits_follow_paths(lot, history, count - 1)
-    paths_step(lot, history, count - 1)
   }
 }
