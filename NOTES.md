@@ -2,8 +2,8 @@
 
 ## Open questions
 - May an operator take back a slip if that narrows a recall? The ticket that lets them void their
-  own movements says "of any kind", and doesn't mention rule 11. So that rule stands, and such a void
-  gets 403 with `needs_manager`. On a shift with no manager, that slip stays until morning.
+  own movements says "of any kind", and doesn't mention rule 11. So that rule stands, and such a
+  void gets 403 with `needs_manager`. On a shift with no manager, that slip stays until morning.
 
 ## Rules that must always hold
 1. A batch is called clear only when no path in time order connects it to the lot, in whatever
@@ -59,9 +59,7 @@
 - An operator's late record can still turn a certainly affected batch into a possibly affected one,
   as a pour of another lot does. So can their void. The batch stays in the recall.
 - An operator's 15 minutes run from `recorded_at` by the database's clock, and include their last
-  instant. A replacement was recorded by the manager who made it.
-- An operator's void is judged against the recall as it is then. So it needs a manager even if the
-  slip itself is what put a batch in the recall.
+  instant.
 - An operator's void that lowers no batch's upper limit is accepted, even if it leaves a bin no
   longer suspect, or a recalled batch lighter.
 - An operator's void of a draw that shipments or reworks need gets 409, even if it would also narrow
