@@ -25,8 +25,22 @@ pub fn is_narrower_without(lots: Set<Code>, history: [Movement], position: Size)
   proof a_limit_means_a_path(history)
   proof a_limit_means_a_path(rest)
 
-  // Any number of lots may be withdrawn, but few of them reach one movement.
-  lots_reaching(history, position).any(lot => lots.has(lot) and has_lower_limit(lot, rest, history))
+  // Any number of lots may be withdrawn, but few of them reach one movement, and those few leave
+  // most of the history untouched.
+  reaching = lots_reaching(history, position).intersection(lots)
+  (with_it, without_it) = (touched_by(reaching, history), touched_by(reaching, rest))
+  prove every lot in lots {
+    if lowers_a_limit(lot, history, position) { reaching.has(lot) }
+  }
+
+  prove every lot in reaching {
+    lowers_a_limit(lot, history, position) == any batch: Code {
+      batch_limit(lot, without_it, without_it.size, batch)
+        < batch_limit(lot, with_it, with_it.size, batch)
+    }
+  }
+
+  reaching.any(lot => has_lower_limit(lot, without_it, with_it))
 }
 
 spec fn without(history: [Movement], position: Int) -> [Movement] {
@@ -77,4 +91,34 @@ fn lots_reaching(history: [Movement], position: Size) -> Set<Code> {
   }
 
   lots
+}
+
+// Just the movements that could carry one of the lots, or clean it out.
+fn touched_by(lots: Set<Code>, history: [Movement]) -> List<Movement> {
+  claim every lot in lots { has_same_limits(lot, result, history, history.size) }
+
+  var kept = List<Movement>(), bins = Set<Code>(), batches = Set<Code>()
+  for done, movement in history {
+    invariant every lot in lots { has_same_limits(lot, kept, history, done) }
+    invariant every lot in lots {
+      (every bin: Code { bins.has(bin) or bin_limit(lot, history, done, bin) == 0 })
+        and every batch: Code {
+          batches.has(batch) or batch_limit(lot, history, done, batch) == 0
+        }
+    }
+
+    proof limits_step(kept, history, done)
+    match movement {
+      :pour(pour) if lots.has(pour.lot) => bins.add(pour.bin)
+      :transfer(transfer) if bins.has(transfer.from) => bins.add(transfer.to)
+      :cleanout(cleanout) if bins.has(cleanout.bin) => _ = bins.swap_remove(cleanout.bin)
+      :draw(draw) if bins.has(draw.bin) => batches.add(draw.batch)
+      :rework(rework) if batches.has(rework.batch) => bins.add(rework.bin)
+      else => continue
+    }
+
+    kept.push(movement)
+  }
+
+  kept
 }

@@ -78,7 +78,7 @@ insert into movement (at, kind, lot, from_bin, to_bin, batch, grams, recorded_by
     from generation, unnest('{{10 s,20 s}}'::interval[]) half where n < {GENERATIONS};
 """
 
-# A thousand small lots went into one bin, and all are withdrawn. Ten came after its only cleanout.
+# A thousand small lots went into one bin, and all are withdrawn. A hundred followed its cleanout.
 MANY_RECALLS = """
 insert into bin values ('VAT', 'Bin'), ('TUB', 'Bin');
 insert into batch values ('BLEND', 'Rub');
@@ -87,7 +87,7 @@ insert into movement (at, kind, lot, to_bin, grams, recorded_by)
   select timestamptz '2005-01-01Z' + n * interval '1 s', 'pour', 'V' || n, 'VAT', 10, 1
   from generate_series(1, 1000) n;
 insert into movement (at, kind, from_bin, recorded_by)
-  values (timestamptz '2005-01-01Z' + interval '990.5 s', 'cleanout', 'VAT', 1);
+  values (timestamptz '2005-01-01Z' + interval '900.5 s', 'cleanout', 'VAT', 1);
 insert into recall (lot, reason, recorded_by)
   select 'V' || n, 'Lead', 1 from generate_series(1, 1000) n;
 """
@@ -298,7 +298,7 @@ def take_back(id, operator):
 
 
 def check_slips(operator):
-    """Ten withdrawn lots reach each of these, and each is followed with and without it."""
+    """A hundred withdrawn lots reach each slip, and each is followed with and without it."""
     draw = {"kind": "draw", "bin": "VAT", "batch": "BLEND", "grams": 10}
     moved = {"kind": "transfer", "from": "VAT", "to": "TUB", "grams": 10}
 

@@ -163,3 +163,60 @@ proof fn paths_have_limits(lot: Code, history: [Movement], count: Int) {
     limits_follow_paths(lot, history, count - 1)
   }
 }
+
+// ## Leaving out the movements that a lot doesn't touch
+
+// All of `kept` gives the lot the limits that the first `count` of `history` do.
+spec fn has_same_limits(lot: Code, kept: [Movement], history: [Movement], count: Int) -> Bool {
+  poured_by(lot, kept, kept.size) == poured_by(lot, history, count)
+    and (every bin: Code {
+      bin_limit(lot, kept, kept.size, bin) == bin_limit(lot, history, count, bin)
+    })
+    and every batch: Code {
+      batch_limit(lot, kept, kept.size, batch) == batch_limit(lot, history, count, batch)
+    }
+}
+
+// The next movement can be kept. It can be left out if it carries none of the lot, and cleans none
+// out.
+proof fn limits_step(kept: [Movement], history: [Movement], done: Int) {
+  require 0 <= done < history.size
+  claim every lot: Code {
+    if has_same_limits(lot, kept, history, done) {
+      has_same_limits(lot, kept + [history[done]], history, done + 1)
+    }
+  } by {
+    limits_ignore_what_follows(lot, kept, history[done], kept.size)
+  }
+
+  claim every lot: Code {
+    if has_same_limits(lot, kept, history, done)
+        and movement_limit(lot, history, done) == 0
+        and not (history[done] is :cleanout(cleanout)
+          and bin_limit(lot, history, done, cleanout.bin) != 0) {
+      has_same_limits(lot, kept, history, done + 1)
+    }
+  } by {
+    limits_follow_paths(lot, history, done)
+  }
+
+  claim every lot: Code { poured_by(lot, history, done + 1) >= 0 } by {
+    limits_follow_paths(lot, history, done + 1)
+  }
+}
+
+proof fn limits_ignore_what_follows(lot: Code, history: [Movement], next: Movement, count: Int) {
+  require 0 <= count <= history.size
+
+  spec longer = history + [next]
+  claim poured_by(lot, longer, count) == poured_by(lot, history, count)
+  claim every bin: Code {
+    bin_limit(lot, longer, count, bin) == bin_limit(lot, history, count, bin)
+  }
+
+  claim every batch: Code {
+    batch_limit(lot, longer, count, batch) == batch_limit(lot, history, count, batch)
+  }
+
+  if count > 0 { limits_ignore_what_follows(lot, history, next, count - 1) }
+}
