@@ -20,7 +20,6 @@ pub fn is_narrower_without(lots: Set<Code>, history: [Movement], position: Size)
 
   var rest = copy history
   _ = rest.remove(position)
-  prove rest == without(history, position)
   proof only_a_path_narrows(history, rest, position)
   proof a_limit_means_a_path(history)
   proof a_limit_means_a_path(rest)

@@ -199,10 +199,6 @@ proof fn limits_step(kept: [Movement], history: [Movement], done: Int) {
   } by {
     limits_follow_paths(lot, history, done)
   }
-
-  claim every lot: Code { poured_by(lot, history, done + 1) >= 0 } by {
-    limits_follow_paths(lot, history, done + 1)
-  }
 }
 
 proof fn limits_ignore_what_follows(lot: Code, history: [Movement], next: Movement, count: Int) {
