@@ -63,3 +63,61 @@ README.md or NOTES.md names each of these, and I saw each happen.
 - Killing the server four times while eight callers retried: each movement was stored just once.
 - slow/million_movements.sh, and an operator's void with 1,000 withdrawn lots in a bin of 100,000
   draws (2 s). I didn't reach the 5xx that README.md describes for such a void, or a report's 2 GB.
+
+## 2027-01-09, a second review, of 9f187b8
+The code is the same as above, so that review's bugs and questions are still open. This one looked
+where it didn't. No report gave a wrong answer for the records that it had, and nothing was lost.
+
+### Bugs
+**3. On a very large plant, an operator can't take back a slip while anyone else is recording.**
+- Input: `PLANT` from test/large_plant.py, loaded by SQL with 500,000 rounds, which is 2.1 million
+  movements. Only EARLY is withdrawn. Register new bins X and Y, a batch and a lot. Ben pours that
+  lot into Y once a second. Ana records a draw of 100 g from X for that batch, with the year mistyped
+  as 2006, and voids it at once.
+- Right answer: 204. It's her own movement, it's seconds old, and no withdrawn lot reaches it. The
+  5xx that README.md describes is for lots that reach the movement and take over 3 s to follow.
+- What it did: 503 "it can't be done now" after 26 to 30 s, in four tries of four. The draw still
+  counted. Once Ben stopped, the same request got 204 in 3 s. A manager's void got 204 at once.
+- A slip with the right date failed in the same way with 4.2 million movements, and with 3 million
+  on a plant where half were transfers. There, one other record every 3 s was enough to fail the
+  misdated one. With 1 and 1.6 million movements, each such void got 204 within 7 s.
+
+### For the owner to decide
+README.md or NOTES.md names each of these, and I saw each happen.
+- **A refused pour leaves its batches clear, with no warning.** P1 is registered as 25,000 g, but two
+  such sacks came. The second one's pour into H gets 409, and only a manager can correct the weight.
+  H also has 50,000 g of P2, and a draw of 40,000 g from it was clear, with no `shortfalls` and
+  `unpoured_grams` of 0. Should a summary show refused records?
+- **So does a draw that's refused for following a rework.** B1 is drawn from a clean bin and partly
+  reworked, and its packing goes on from a bin of P1. That draw gets 409. Unless it's entered under a
+  new code, B1 is clear and its customer isn't listed. If the jars say B1, a new code won't find them.
+- **Nothing warns an operator about a withdrawn lot.** After P1's withdrawal, Ana's pour of it and her
+  shipment of a certainly affected batch each got a plain 201. She can't read `GET /recalls`.
+- **An operator's late cleanout needs no manager if she enters it before the draws.** A has P1, which
+  is withdrawn, and was topped up at 02:00. She records a cleanout at 01:00 and then a draw at 03:00.
+  Both got 201, the batch was clear, and A was no longer suspect.
+- **An operator's late pour can make a certainly affected batch only possibly affected.** A pour of
+  20,000 g of P2, dated before B1's draw, took a customer's `certainly_affected_grams` from 20,000 to 0.
+- **One manager can act under another's name.** One issued a token for another's account, and used it
+  to void the withdrawn lot's pour. That cleared the recall, and `voided_by` named the other manager.
+- **A plant can outgrow its reports, and no record can be archived.** With 4.2 million movements, an
+  extra cleanout got 507 for needing over 2 GB. The other reports still worked, in 11 to 15 s and 1.8 GB.
+- **Many withdrawn lots in one bin can stop an operator's void on a small plant.** With 100,000 draws
+  from that bin, voiding an earlier transfer out of it got a 5xx with 500 lots withdrawn. With 300 it
+  did so while Ben was recording. Nothing changed, but the error doesn't say to ask a manager.
+
+### Tried, with nothing found
+- Upgrades from 662aa5c, which had no rework, and from cae0d85, with two new copies starting at once.
+  Records, reports, tokens and idempotency keys carried over, and 662aa5c then refused to start.
+- A dump and restore, onto a database with another time zone and date style. The replies were the
+  same, and pours and shipments that were too heavy were still refused.
+- Codes that look like something else (`NULL`, `TRUE`, `007`, `1E5`, `A..B`) in paths, filters, pages
+  and both of the checks on operators. Shipments' dates from year 0 to 10000, and the longest names
+  and reasons. A reason of one space is accepted.
+- Replacing a movement with another kind or batch, against shipments and reworks. One idempotency key
+  used by two accounts, and for two movements' voids.
+- Cutting the server's database connections 37 times while six callers retried pours, voids and
+  replacements. Each was stored just once.
+- The speed of reports on up to 3 million movements of five-ingredient batches. Twelve at once on a
+  million, while six operators recorded, all got 200. Of 24 at once, two got 503.
+- An operator's late cleanout while others recorded, on up to 4.2 million movements (8 s at most).
