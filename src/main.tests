@@ -1554,6 +1554,69 @@ test "during a recall, an operator takes back what lowers no batch's limit" {
   })
 }
 
+// Ana, who is account 2, has just poured all of P2 into H at 07:00, and all of P1 into A at 08:00.
+// Those are movements 1 and 2. The scene is given Ana and Ben, who are both operators.
+fn with_both_poured(scene: fn(TestClient, TestClient)) {
+  with_server(() => {
+    for code in ["A", "H"] { expect add_bin(code).status() == 201 }
+    expect add_lot("P1", 25_000).status() == 201 and add_lot("P2", 50_000).status() == 201
+    for code in ["B1", "B2"] { expect add_batch(code).status() == 201 }
+    (ana, ben) = (add_account("Ana", :operator), add_account("Ben", :operator))
+    record_each([("07:00", pour("P2", "H", 50_000)), ("08:00", pour("P1", "A", 25_000))], ana)
+    scene(ana, ben)
+  })
+}
+
+fn suspect_for_p1() -> List<Text> {
+  summary = admin().get("/recalls/P1")
+  items_at(summary, "suspect_bins", path => summary.text_at("{path}.bin"))
+}
+
+test "it takes a manager to void what made a bin suspect, even before any draw" {
+  with_both_poured((ana, _) => {
+    expect withdraw("P1").status() == 201
+    expect is_left_to_manager("/movements/2", ana, "narrow a recall")
+    moved = path_of(record_at("08:30", transfer("A", "H", 5000), ana))
+    expect is_left_to_manager(moved, ana, "narrow a recall")
+    expect suspect_for_p1() == ["A", "H"]
+
+    expect record_at("09:00", draw("H", "B1", 20_000), ana).status() == 201
+    expect marked_batches(lot: "P1") == ["B1 possibly_affected 0..5000 of 20000"]
+    expect void(moved).status() == 204
+    expect marked_batches(lot: "P1") == ["B1 clear 0..0 of 20000"]
+  })
+}
+
+test "it takes a manager to void a draw or a rework of a withdrawn lot, even if no limit would fall" {
+  with_both_poured((ana, _) => {
+    expect withdraw("P1").status() == 201
+    first = path_of(record_at("09:00", draw("A", "B1", 25_000), ana))
+    second = path_of(record_at("09:10", draw("A", "B1", 100), ana))
+    expect is_left_to_manager(second, ana, "narrow a recall")
+    tipped = path_of(record_at("10:00", rework("B1", "H", 1000), ana))
+    expect is_left_to_manager(tipped, ana, "narrow a recall")
+    expect is_too_heavy(void(first, ana))
+  })
+}
+
+test "during a recall, an operator takes back what couldn't have carried the lot" {
+  with_both_poured((ana, _) => {
+    expect withdraw("P1").status() == 201
+    [moved, drawn, cleaned, drawn_later] = [
+      ("08:30", transfer("H", "A", 1000)),
+      ("09:00", draw("H", "B1", 1000)),
+      ("09:30", cleanout("A")),
+      ("10:00", draw("A", "B2", 100)),
+    ].map(((time, slip)) => path_of(record_at(time, slip, ana))) else panic("there are four")
+
+    for path in [drawn_later, cleaned, drawn, moved, "/movements/1"] {
+      expect void(path, ana).status() == 204
+    }
+
+    expect suspect_for_p1() == ["A"]
+  })
+}
+
 test "a batch that a report has shown isn't taken out by an operator's void that was under way" {
   last = each(Widening.all)
 
