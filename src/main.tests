@@ -2064,16 +2064,29 @@ fn enter_without_narrowing(edit books: Books, done: Done, operator: TestClient) 
   for batch, limit in before { expect after.get(batch) is some(now) and now >= limit }
 }
 
-// Has an operator try to void every movement, and expects that no batch's upper limit falls. A
-// clear batch may lose its last draw, and so not be listed.
+// The upper limit of each suspect bin, for each withdrawn lot.
+fn bins_limits(books: Books) -> Map<(Lot, Text), Int> {
+  Map.of_pairs(books.withdrawn.flat_map(lot => {
+    reply = admin().get("/recalls/{lot.code()}")
+    items_at(reply, "suspect_bins", path => {
+      ((lot, reply.text_at("{path}.bin")), reply.int_at("{path}.at_most_grams"))
+    })
+  }))
+}
+
+// Has an operator try to void every movement, and expects that no bin's or batch's upper limit
+// falls. A clear batch may lose its last draw, and so not be listed.
 fn take_all_back(edit books: Books, operator: TestClient) {
   count = books.movements.size
   first = Sim.below(count)
-  var before = upper_limits(books)
+  var before = [upper_limits(books), bins_limits(books)]
   for step in 0..count {
     take_back(edit books, u8((first + step) % count), operator)
-    after = upper_limits(books)
-    for batch, limit in before { expect (after.get(batch) else 0) >= limit }
+    after = [upper_limits(books), bins_limits(books)]
+    for index, limits in before {
+      for place, limit in limits { expect (after[index].get(place) else 0) >= limit }
+    }
+
     before = after
   }
 

@@ -7,15 +7,9 @@ pub fn is_narrower_without(lots: Set<Code>, history: [Movement], position: Size)
   require position < history.size
   claim result == any lot in lots { lowers_a_limit(lot, history, position) }
 
-  // If it says no, a batch that the lot reached is still reached.
+  // If it says no, the lots' recalls are as wide without the movement.
   claim if not result {
-    every lot in lots {
-      every batch: Code {
-        if reaches_batch(lot, history, history.size, batch) {
-          reaches_batch(lot, without(history, position), history.size - 1, batch)
-        }
-      }
-    }
+    every lot in lots { is_as_wide_without(lot, history, position) }
   }
 
   var rest = copy history
@@ -44,6 +38,17 @@ pub fn is_narrower_without(lots: Set<Code>, history: [Movement], position: Size)
 
 spec fn without(history: [Movement], position: Int) -> [Movement] {
   if 0 <= position < history.size { history[..position] + history[position + 1..] } else { history }
+}
+
+// No bin or batch has a lower upper limit, and each that the lot reached is still reached.
+spec fn is_as_wide_without(lot: Code, history: [Movement], position: Int) -> Bool {
+  (rest, count) = (without(history, position), history.size)
+  every code: Code {
+    bin_limit(lot, rest, count - 1, code) >= bin_limit(lot, history, count, code)
+      and batch_limit(lot, rest, count - 1, code) >= batch_limit(lot, history, count, code)
+      and (if reaches_bin(lot, history, count, code) { reaches_bin(lot, rest, count - 1, code) })
+      and if reaches_batch(lot, history, count, code) { reaches_batch(lot, rest, count - 1, code) }
+  }
 }
 
 spec fn lowers_a_limit(lot: Code, history: [Movement], position: Int) -> Bool {
