@@ -1,9 +1,7 @@
 # Notes
 
 ## Open questions
-- May an operator take back a slip if that narrows a recall? The ticket that lets them void their
-  own movements says "of any kind", and doesn't mention rule 11. So that rule stands, and such a
-  void gets 403 with `needs_manager`. On a shift with no manager, that slip stays until morning.
+None.
 
 ## Rules that must always hold
 1. A batch is called clear only when no path in time order connects it to the lot, in whatever
@@ -20,7 +18,8 @@
    token. The one exception is that an operator can void a movement, within rules 11 and 16.
 10. An account has one token at most. The admin's is `ADMIN_TOKEN`.
 11. Once a lot is withdrawn, nothing that an operator records or voids takes a batch out of its
-    recall or lowers a batch's upper limit.
+    recall or lowers a batch's upper limit. Their void lowers no bin's upper limit either, so it
+    leaves every suspect bin suspect.
 12. Every draw or transfer that exceeds its bin's balance is listed once in the summary, and no
     other movement is.
 13. A batch's shipments and reworks together weigh no more than its draws, and each of its reworks
@@ -60,10 +59,10 @@
   as a pour of another lot does. So can their void. The batch stays in the recall.
 - An operator's 15 minutes run from `recorded_at` by the database's clock, and include their last
   instant.
-- An operator's void that lowers no batch's upper limit is accepted, even if it leaves a bin no
-  longer suspect, or a recalled batch lighter.
-- An operator's void of a draw that shipments or reworks need gets 409, even if it would also narrow
-  a recall.
+- An operator's void of a draw from a clean bin is accepted, even if it leaves a recalled batch
+  lighter.
+- An operator's void of a draw that shipments or reworks need gets 409, even if the draw could also
+  have carried a withdrawn lot.
 - A draw or a transfer of more than a bin's balance is accepted, and leaves a balance of zero. The
   excess counts toward upper limits, and not toward lower ones. It's a shortfall once, and isn't
   carried on to the bin's next movement. A transfer's destination gets its whole weight.

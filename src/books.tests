@@ -89,24 +89,16 @@ pub fn Books.needs_manager(self, new: Done) -> Bool {
   })
 }
 
-// Whether some batch has a lower upper limit in these books, for any withdrawn lot.
-pub fn Books.are_narrower_than(self, other: Books) -> Bool {
-  @withdrawn.any(lot => {
-    (now, before) = (Recall { books: @with_as_l(lot) }, Recall { books: other.with_as_l(lot) })
-    Made.all.any(made => now.batch(made).most < before.batch(made).most)
+// Whether it's a pour of a withdrawn lot, a draw or a transfer from a bin that's then suspect for
+// one, or a rework of a batch that isn't clear of one.
+pub fn Books.could_carry_a_withdrawn_lot(self, done: Done) -> Bool {
+  recall = Recall { books: self }
+  @withdrawn.any(lot => match done.deed {
+    :add(poured, _, _) => poured == lot
+    :fill(bin, _, _) | :move(bin, _, _) => recall.has_path(bin, done.at, lot)
+    :tip(made, _, _) => recall.is_reached(made, lot)
+    :clean(_) => false
   })
-}
-
-// A `Recall` is of lot L, so this gives that name to the lot that's wanted.
-fn Books.with_as_l(self, wanted: Lot) -> Books {
-  var renamed = copy self
-  for edit kept in renamed.movements {
-    if kept.record.deed is :add(lot, bin, grams) {
-      kept.record.deed = :add(if lot == wanted { :l } else { :m }, bin, grams)
-    }
-  }
-
-  renamed
 }
 
 // Without a `before`, it counts every pour.

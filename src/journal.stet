@@ -181,15 +181,20 @@ fn withdrawn_lots(operator: Operator, edit tx: Tx) -> List<Code> {
   tx.all<Code>("select lot from {access.recalls_to_check(operator)}")
 }
 
-// Whether a withdrawn lot has reached the bin by `at`. Other lots' pours can't change that, and nor
-// can the draws of a batch that's never reworked, so they aren't read.
+// Whether a withdrawn lot has reached the bin by `at`.
 fn is_suspect(operator: Operator, edit tx: Tx, bin: Code, at: Moment) -> Bool {
   lots = withdrawn_lots(operator, edit tx)
-  if lots.is_empty() { return false }
+  tracing.bins_reached(Set.of(lots), ways_until(operator, edit tx, lots, at)).has(bin)
+}
+
+// The movements that decide where the lots may be by `at`, in time order. Other lots' pours can't
+// change that, and nor can the draws of a batch that's never reworked, so they aren't read.
+fn ways_until(operator: Operator, edit tx: Tx, lots: [Code], at: Moment) -> List<Movement> {
+  if lots.is_empty() { return [] }
 
   // With an `or` in place of the union, Postgres may search the reworks again for each movement.
   movements = access.movements(operator)
-  earlier = tx.all<Columns>("""
+  tx.all<Columns>("""
     select * from {movements}
     where at <= {at} and (kind in ('transfer', 'cleanout') or lot = any({lots}))
     union all
@@ -197,12 +202,12 @@ fn is_suspect(operator: Operator, edit tx: Tx, bin: Code, at: Moment) -> Bool {
     where at <= {at} and batch in (select batch from {movements} where kind = 'rework')
     order by at
     """)
-  tracing.bins_reached(Set.of(lots), earlier.map(columns => columns.stored_movement())).has(bin)
+    .map(columns => columns.stored_movement())
 }
 
 // ## Correcting
 // A correction can clear a batch, so it takes a manager. But an operator can take back a slip,
-// which is a movement that they've just recorded, unless that would narrow a recall.
+// which is a movement that they've just recorded, unless it could have carried a withdrawn lot.
 
 data Replacing is Json { reason: Reason, replacement: NewMovement }
 
@@ -210,13 +215,13 @@ data Replacing is Json { reason: Reason, replacement: NewMovement }
 fn void_movement(operator: Operator, edit tx: Tx, id: Int, voiding: Voiding) {
   claim if succeeds and not access.is_manager(operator) {
     last find_slip(operator: operator, id: id) returned found
-      and last narrows_a_recall(slip: found) returned false
+      and last could_carry_a_withdrawn_lot(slip: found) returned false
   }
 
-  var narrows = false
+  var is_refused = false
   if not access.is_manager(operator) {
     slip = find_slip(operator, edit tx, id)
-    narrows = narrows_a_recall(operator, edit tx, slip)
+    is_refused = could_carry_a_withdrawn_lot(operator, edit tx, slip)
     conflict_with_widenings(operator, edit tx, slip.bin)
   }
 
@@ -226,25 +231,17 @@ fn void_movement(operator: Operator, edit tx: Tx, id: Int, voiding: Voiding) {
     set voided_by = {access.account_id(operator)}, voided_at = now(), void_reason = {voiding.reason}
     where id = {id}
     """)
-  if narrows {
+  if is_refused {
     // If a manager would get 409, that's the better answer. So the database's rules go first.
     _ = tx.execute_and_count("set constraints all immediate")
-    fail needs_manager("Voiding that movement would narrow a recall, so a manager has to do it.")
+    fail needs_manager("Voiding that movement could narrow a recall, so a manager has to do it.")
   }
 }
 
 const time_to_take_back = 15m
 
 // `bin` is either of a transfer's.
-data Slip is Row {
-  id: Int,
-  at: Moment,
-  kind: Kind,
-  lot: Code?,
-  bin: Code,
-  recorded_by: Int,
-  is_recent: Bool,
-}
+data Slip is Row { at: Moment, columns: Columns, bin: Code, recorded_by: Int, is_recent: Bool }
 
 // Its age goes by the database's clock, which is the one that `recorded_at` came from.
 fn find_slip(operator: Operator, edit tx: Tx, id: Int) -> Slip {
@@ -263,29 +260,15 @@ fn find_slip(operator: Operator, edit tx: Tx, id: Int) -> Slip {
   found
 }
 
-// Whether some batch would have a lower upper limit for a withdrawn lot. Other lots' pours can't
-// change that, and nor can a batch that was finished before the slip and is never reworked, so they
-// aren't read.
-fn narrows_a_recall(operator: Operator, edit tx: Tx, slip: Slip) -> Bool {
+fn could_carry_a_withdrawn_lot(operator: Operator, edit tx: Tx, slip: Slip) -> Bool {
   lots = withdrawn_lots(operator, edit tx)
-  if lots.is_empty() or slip.kind == :cleanout or (slip.lot is some(lot) and not lots.has(lot)) {
-    return false
+  var history = match slip.columns.kind {
+    :pour | :cleanout => List<Movement>()
+    :draw | :transfer | :rework => ways_until(operator, edit tx, lots, slip.at)
   }
 
-  movements = access.movements(operator)
-  rows = tx.all<HistoryRow>("""
-    select * from (
-      select * from {movements} where kind in ('transfer', 'cleanout') or lot = any({lots})
-      union all
-      select * from {movements}
-      where batch in (select batch from {movements} where kind = 'rework' or at >= {slip.at})
-    ) needed order by {time_order}
-    """)
-  tracing.is_narrower_without(
-    Set.of(lots),
-    rows.map(found => found.columns.stored_movement()),
-    rows.find_where(found => found.id == slip.id) else panic("the slip is among those read"),
-  )
+  history.push(slip.columns.stored_movement())
+  tracing.could_carry(Set.of(lots), history, history.size - 1)
 }
 
 // This is one change, so no report sees the gap, and a draw can be corrected after its batch has

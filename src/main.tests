@@ -1533,24 +1533,26 @@ test "it takes a manager to void any step of a withdrawn lot's way to a batch" {
       expect is_left_to_manager("/movements/{id}", ana, "narrow a recall")
     }
 
-    // Once a manager has taken B2 out, the steps that led to it narrow nothing.
+    // Once a manager has taken B2 out, the steps that led to it still made their bins suspect.
     expect void("/movements/6").status() == 204
-    for id in [5, 3] { expect void("/movements/{id}", ana).status() == 204 }
-    expect is_left_to_manager("/movements/2", ana, "narrow a recall")
+    for id in [5, 3, 2] {
+      expect is_left_to_manager("/movements/{id}", ana, "narrow a recall")
+      expect void("/movements/{id}").status() == 204
+    }
   })
 }
 
-test "during a recall, an operator takes back what lowers no batch's limit" {
+test "a void needs a manager for whichever withdrawn lot its movement could have carried" {
   with_shift((ana, _) => {
     expect withdraw("P1").status() == 201 and withdraw("P2").status() == 201
-    for slip in [pour("P2", "A", 50_000), draw("H", "B1", 10), transfer("A", "H", 10)] {
-      expect void(path_of(record_at("10:00", slip, ana)), ana).status() == 204
+    expect void(path_of(record_at("10:00", draw("H", "B1", 10), ana)), ana).status() == 204
+    for (time, slip) in [
+      ("10:00", pour("P2", "H", 50_000)),
+      ("10:10", draw("H", "B2", 10)),
+      ("10:20", transfer("A", "H", 10)),
+    ] {
+      expect is_left_to_manager(path_of(record_at(time, slip, ana)), ana, "narrow a recall")
     }
-
-    // This raises B1's limit to all of the lot. A third draw can't raise it further.
-    second = path_of(record_at("10:00", draw("A", "B1", 5000), ana))
-    expect void(path_of(record_at("11:00", draw("A", "B1", 5000), ana)), ana).status() == 204
-    expect is_left_to_manager(second, ana, "narrow a recall")
   })
 }
 
@@ -1627,15 +1629,15 @@ test "a batch that a report has shown isn't taken out by an operator's void that
   })
 }
 
-test "of two voids that would narrow a recall together, one is kept" {
+test "of two voids that would narrow a recall together, neither is kept" {
   with_shift((ana, ben) => {
     expect withdraw("P1").status() == 201
     operators = [ana, ben]
     paths = [0, 1].map(i => path_of(record_at("10:0{i}", draw("A", "B2", 25_000), operators[i])))
     statuses =
       simulate(only: [], () => tasks.map_index(2, i => void(paths[i], operators[i]).status()))
-    expect statuses.sorted() == [204, 403]
-    expect marked_batches(lot: "P1")[1].ends_with("..25000 of 25000")
+    expect statuses == [403, 403]
+    expect marked_batches(lot: "P1")[1].ends_with("..25000 of 50000")
   })
 }
 
@@ -1859,10 +1861,11 @@ fn take_back(edit books: Books, pick: Pick, operator: TestClient) {
   var wanted = copy books
   (id, counted) = strike(edit wanted.movements, pick)
   reply = void("/movements/{id}", operator)
+  slip = books.movements.first_where(kept => kept.id == id and kept.is_slip)?.record
   if not counted {
     expect reply.status() == 404
-  } else if not books.movements.any(kept => kept.id == id and kept.is_slip)
-      or (wanted.are_valid() and wanted.are_narrower_than(books)) {
+  } else if slip is not some(done)
+      or (wanted.are_valid() and books.could_carry_a_withdrawn_lot(done)) {
     expect reply.status() == 403 and reply.text_at("code") == "needs_manager"
   } else {
     settle(edit books, wanted, reply, 204)

@@ -137,18 +137,18 @@ test "when a long run uses up the search's effort, its limits stay safe and othe
 
 // ## Without one movement
 
-// The positions of the movements that the recall of lot L would be narrower without.
-fn needed(history: [Movement]) -> List<Int> {
+// The positions of the movements that could have carried lot L.
+fn carriers(history: [Movement]) -> List<Int> {
   var found = List<Int>()
   for position in 0..history.size {
-    if is_narrower_without(Set.of(["L"]), history, position) { found.push(position) }
+    if could_carry(Set.of(["L"]), history, position) { found.push(position) }
   }
 
   found
 }
 
-test "a recall needs each movement on its way to a batch, and none that leads nowhere" {
-  expect needed([
+test "each movement on a path could have carried the lot, even if it leads to no batch" {
+  expect carriers([
     pour("L", "A", 100),
     pour("M", "A", 100),
     transfer("A", "B", 50),
@@ -159,19 +159,14 @@ test "a recall needs each movement on its way to a batch, and none that leads no
     draw("B", "Y", 10),
     rework("X", "C", 10),
     transfer("A", "C", 10),
-  ]) == [0, 2, 3, 6, 7]
+  ]) == [0, 2, 3, 6, 7, 8, 9]
 }
 
-test "a recall needs a movement that only raises a limit, and not one that finds it at its most" {
-  expect needed([pour("L", "A", 100), draw("A", "X", 60), draw("A", "X", 60)]) == [0, 1, 2]
-  expect needed([pour("L", "A", 60), draw("A", "X", 60), draw("A", "X", 60)]) == [0]
-
-  // The pour into B leads to no batch, but X's limit stops at what was poured.
-  expect needed([pour("L", "A", 60), pour("L", "B", 1), draw("A", "X", 60), draw("A", "X", 60)])
-    == [0, 1, 2, 3]
+test "a movement could have carried the lot, even if it finds a limit at its most" {
+  expect carriers([pour("L", "A", 60), draw("A", "X", 60), draw("A", "X", 60)]) == [0, 1, 2]
 }
 
-test "a recall is narrower without a movement just when following it again says so" (
+test "without a movement that couldn't have carried a lot, following it again lowers no limit" (
   actions: BusyDay,
 ) {
   var plant = Plant()
@@ -182,10 +177,11 @@ test "a recall is narrower without a movement just when following it again says 
   for position in 0..history.size {
     rest = history[..position] + history[position + 1..]
     for lots in withdrawals {
-      expect is_narrower_without(Set.of(lots), history, position) == lots.any(lot => {
+      expect could_carry(Set.of(lots), history, position) or lots.all(lot => {
         (with_it, without_it) = (follow(lot, history), follow(lot, rest))
-        plant.batch_codes()
-          .any(code => without_it.batch(code).at_most < with_it.batch(code).at_most)
+        Bin.all.all(bin => without_it.bin(bin.code()).at_most >= with_it.bin(bin.code()).at_most)
+          and plant.batch_codes()
+            .all(code => without_it.batch(code).at_most >= with_it.batch(code).at_most)
       })
     }
   }

@@ -298,22 +298,27 @@ def take_back(id, operator):
 
 
 def check_slips(operator):
-    """A hundred withdrawn lots reach each slip, and each is followed with and without it."""
-    draw = {"kind": "draw", "bin": "VAT", "batch": "BLEND", "grams": 10}
-    moved = {"kind": "transfer", "from": "VAT", "to": "TUB", "grams": 10}
+    """A hundred withdrawn lots reach the vat, and none reaches the tub."""
+    def draw(bin):
+        return {"kind": "draw", "bin": bin, "batch": "BLEND", "grams": 10}
 
-    # The earlier a slip is dated, the more of the history is read.
+    def transfer(source, to):
+        return {"kind": "transfer", "from": source, "to": to, "grams": 10}
+
     for year in [2026, 2006]:
-        assert take_back(enter(f"{year}-01-01T00:00:00Z", moved, operator), operator) == 204
-        drawn = [enter(f"{year}-01-0{day}T00:00:00Z", draw, operator) for day in [2, 3]]
-        assert take_back(drawn[1], operator) == 204  # The first could hold all of any lot.
-        assert take_back(drawn[0], operator) == 403
-        call(f"/movements/{drawn[0]}/void", {"reason": "Typo"})
+        for slip, status in [
+            (transfer("VAT", "TUB"), 403), (draw("VAT"), 403),
+            (transfer("TUB", "VAT"), 204), (draw("TUB"), 204),
+        ]:
+            id = enter(f"{year}-01-01T00:00:00Z", slip, operator)
+            assert take_back(id, operator) == status
+            if status == 403:
+                call(f"/movements/{id}/void", {"reason": "Typo"})
 
-    # This leads nowhere, until a draw is recorded while it's being voided.
-    slip = enter("2026-02-01T00:00:00Z", moved, operator)
-    widen = lambda: enter("2026-02-02T00:00:00Z", {**draw, "bin": "TUB"}, operator)
-    assert status_during(widen, "VAT", lambda: take_back(slip, operator)) == 403
+    # This carries nothing, until a transfer is recorded while it's being voided.
+    slip = enter("2026-02-02T00:00:00Z", draw("TUB"), operator)
+    widen = lambda: enter("2026-02-01T00:00:00Z", transfer("VAT", "TUB"), operator)
+    assert status_during(widen, "TUB", lambda: take_back(slip, operator)) == 403
 
 
 server = subprocess.Popen([os.environ["PROGRAM"]], env={**os.environ, "ADMIN_TOKEN": TOKEN})

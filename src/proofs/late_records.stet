@@ -1,5 +1,5 @@
-// Why it's enough to keep one kind of cleanout for managers, and to check a void against the lots
-// that reach its movement.
+// Why it's enough to keep for managers one kind of cleanout, and the voids of movements that could
+// have carried the lot.
 part of tracing
 
 // Any other movement, entered at any place in the history, leaves the recall at least as wide.
@@ -103,12 +103,16 @@ proof fn stays_as_wide(
 // ## Taking a movement out
 
 // Without a movement that no path from the lot ends with, none of the lot's limits is lower.
-proof fn only_a_path_narrows(history: [Movement], rest: [Movement], position: Int) {
-  require 0 <= position < history.size, rest == without(history, position)
+proof fn only_a_path_narrows(history: [Movement], position: Int) {
+  require 0 <= position < history.size
+
+  spec rest = without(history, position)
   claim every lot: Code {
-    if not is_on_path(lot, history, position) { not lowers_a_limit(lot, history, position) }
+    if not is_on_path(lot, history, position) { is_as_wide_without(lot, history, position) }
   } by {
     limits_stay_without(lot, history, rest, position, rest.size)
+    paths_have_limits(lot, history, history.size)
+    limits_follow_paths(lot, rest, rest.size)
   }
 }
 
@@ -136,18 +140,6 @@ proof fn limits_stay_without(
   limits_follow_paths(lot, history, position)
 }
 
-proof fn a_limit_means_a_path(history: [Movement]) {
-  claim every lot: Code {
-    every batch: Code {
-      reaches_batch(lot, history, history.size, batch)
-        == (batch_limit(lot, history, history.size, batch) > 0)
-    }
-  } by {
-    paths_have_limits(lot, history, history.size)
-    limits_follow_paths(lot, history, history.size)
-  }
-}
-
 proof fn paths_have_limits(lot: Code, history: [Movement], count: Int) {
   require 0 <= count <= history.size
   claim every bin: Code {
@@ -162,57 +154,4 @@ proof fn paths_have_limits(lot: Code, history: [Movement], count: Int) {
     paths_have_limits(lot, history, count - 1)
     limits_follow_paths(lot, history, count - 1)
   }
-}
-
-// ## Leaving out the movements that a lot doesn't touch
-
-// All of `kept` gives the lot the limits that the first `count` of `history` do.
-spec fn has_same_limits(lot: Code, kept: [Movement], history: [Movement], count: Int) -> Bool {
-  poured_by(lot, kept, kept.size) == poured_by(lot, history, count)
-    and (every bin: Code {
-      bin_limit(lot, kept, kept.size, bin) == bin_limit(lot, history, count, bin)
-    })
-    and every batch: Code {
-      batch_limit(lot, kept, kept.size, batch) == batch_limit(lot, history, count, batch)
-    }
-}
-
-// The next movement can be kept. It can be left out if it carries none of the lot, and cleans none
-// out.
-proof fn limits_step(kept: [Movement], history: [Movement], done: Int) {
-  require 0 <= done < history.size
-  claim every lot: Code {
-    if has_same_limits(lot, kept, history, done) {
-      has_same_limits(lot, kept + [history[done]], history, done + 1)
-    }
-  } by {
-    limits_ignore_what_follows(lot, kept, history[done], kept.size)
-  }
-
-  claim every lot: Code {
-    if has_same_limits(lot, kept, history, done)
-        and movement_limit(lot, history, done) == 0
-        and not (history[done] is :cleanout(cleanout)
-          and bin_limit(lot, history, done, cleanout.bin) != 0) {
-      has_same_limits(lot, kept, history, done + 1)
-    }
-  } by {
-    limits_follow_paths(lot, history, done)
-  }
-}
-
-proof fn limits_ignore_what_follows(lot: Code, history: [Movement], next: Movement, count: Int) {
-  require 0 <= count <= history.size
-
-  spec longer = history + [next]
-  claim poured_by(lot, longer, count) == poured_by(lot, history, count)
-  claim every bin: Code {
-    bin_limit(lot, longer, count, bin) == bin_limit(lot, history, count, bin)
-  }
-
-  claim every batch: Code {
-    batch_limit(lot, longer, count, batch) == batch_limit(lot, history, count, batch)
-  }
-
-  if count > 0 { limits_ignore_what_follows(lot, history, next, count - 1) }
 }
