@@ -5,18 +5,17 @@ Each round is a pour, a transfer, two draws and two shipments, and every tenth e
 of both its bins. One lot is then reworked over and over, and another has as many rounds with no
 cleanout. Set ROUNDS for a larger plant than the default, as slow/million_movements.sh does.
 """
-import json
 import os
 import subprocess
 import time
 import urllib.error
-import urllib.request
 from concurrent.futures import ThreadPoolExecutor
 from datetime import datetime, timedelta
 
+from harness import add_operator, call, enter, insert, serving, take_back
+
 ROUNDS = int(os.environ.get("ROUNDS", 25_000))
 GENERATIONS = ROUNDS // 50
-TOKEN = "a-token-for-this-script-only"
 
 # The rows go straight into the tables, since that is much faster. The rules still check them.
 # A round's line, which is a pair of bins, changes every ten rounds.
@@ -93,35 +92,6 @@ insert into recall (lot, reason, recorded_by)
 """
 
 
-def insert(rows):
-    subprocess.run(
-        ["psql", "-qX1", "-v", "ON_ERROR_STOP=1", os.environ["DATABASE_URL"]],
-        input=rows, text=True, check=True,
-    )
-
-
-def call(path, body=None, token=TOKEN):
-    request = urllib.request.Request(
-        os.environ["URL"] + path,
-        data=None if body is None else json.dumps(body).encode(),
-        headers={"authorization": f"Bearer {token}", "content-type": "application/json"},
-    )
-    began = time.monotonic()
-    with urllib.request.urlopen(request, timeout=150) as reply:
-        content = reply.read()
-    print(f"{time.monotonic() - began:6.2f} s {len(content):>10} bytes  {path}")
-    return json.loads(content) if content else None
-
-
-def wait_until_up():
-    for _ in range(600):
-        try:
-            return urllib.request.urlopen(os.environ["URL"] + "/healthz").close()
-        except OSError:
-            time.sleep(0.1)
-    raise SystemExit("the server didn't start")
-
-
 def check_narrow_recall():
     """The lot went into round 13, and its bins were next cleaned out after round 19."""
     call("/recalls", {"lot": "EARLY", "reason": "Salmonella"})
@@ -158,11 +128,6 @@ def check_recording():
     call("/movements", pour)
     assert call("/recalls/REST")["poured_grams"] == (ROUNDS - 1) * 1000 + 1
     assert len(call("/movements?bin=S0")["items"]) == 500
-
-
-def add_operator():
-    account = call("/accounts", {"name": "Ana", "role": "operator"})["id"]
-    return call(f"/accounts/{account}/token", {})["token"]
 
 
 def clean_out(bin, at, operator):
@@ -285,18 +250,6 @@ def check_long_run():
         assert batch["at_least_grams"] == 100 or (n >= 3000 and batch["at_least_grams"] == 0)
 
 
-def enter(at, movement, operator):
-    return call("/movements", {"at": at, **movement}, operator)["id"]
-
-
-def take_back(id, operator):
-    try:
-        call(f"/movements/{id}/void", {"reason": "Typo"}, operator)
-        return 204
-    except urllib.error.HTTPError as refusal:
-        return refusal.code
-
-
 def check_slips(operator):
     """A hundred withdrawn lots reach the vat, and none reaches the tub."""
     def draw(bin):
@@ -321,23 +274,19 @@ def check_slips(operator):
     assert status_during(widen, "TUB", lambda: take_back(slip, operator)) == 403
 
 
-server = subprocess.Popen([os.environ["PROGRAM"]], env={**os.environ, "ADMIN_TOKEN": TOKEN})
-try:
-    wait_until_up()
-    insert(PLANT)
-    check_narrow_recall()
-    check_widest_recall()
-    check_recording()
-    operator = add_operator()
-    check_late_cleanouts(operator)
-    check_shortfalls()
-    check_racing_cleanouts(operator)
-    insert(REWORKS)
-    check_reworks(operator)
-    insert(LONG_RUN)
-    check_long_run()
-    insert(MANY_RECALLS)
-    check_slips(operator)
-finally:
-    server.terminate()
-    server.wait()
+if __name__ == "__main__":
+    with serving():
+        insert(PLANT)
+        check_narrow_recall()
+        check_widest_recall()
+        check_recording()
+        operator = add_operator()
+        check_late_cleanouts(operator)
+        check_shortfalls()
+        check_racing_cleanouts(operator)
+        insert(REWORKS)
+        check_reworks(operator)
+        insert(LONG_RUN)
+        check_long_run()
+        insert(MANY_RECALLS)
+        check_slips(operator)
