@@ -28,6 +28,15 @@ def insert(rows):
     )
 
 
+def insert_unchecked(rows):
+    """For plants where checking the rules on each row would take minutes."""
+    def triggers(verb):
+        tables = ["lot", "batch", "movement", "shipment"]
+        return "".join(f"alter table {table} {verb} trigger user;" for table in tables)
+
+    insert(f"{triggers('disable')} {rows}; {triggers('enable')}")
+
+
 def call(path, body=None, token=TOKEN):
     request = urllib.request.Request(
         os.environ["URL"] + path,
