@@ -6,6 +6,7 @@ of both its bins. One lot is then reworked over and over, and another has as man
 cleanout. Set ROUNDS for a larger plant than the default, as slow/million_movements.sh does.
 """
 import os
+import random
 import subprocess
 import time
 import urllib.error
@@ -171,6 +172,47 @@ def status_during(widen, bin, narrow):
         return status.result()
 
 
+def tables_read_whole():
+    """Postgres marks a whole table or index as read once a transaction has read some 30 pages."""
+    return subprocess.run(
+        ["psql", "-qXAt", os.environ["DATABASE_URL"], "-c", """
+            select distinct relation::regclass from pg_locks
+            where mode = 'SIReadLock' and locktype = 'relation'
+              and pid in (select pid from pg_locks where not granted)
+            """],
+        capture_output=True, text=True, check=True,
+    ).stdout.split()
+
+
+def check_little_is_read(operator):
+    """A check that reads the history at large takes longer as that grows, until it loses to every
+    other write. These records are in the middle of runs from all through the plant's life."""
+    def reading_little(bin, request):
+        def look():
+            assert not [name for name in tables_read_whole() if name.startswith("movement")]
+
+        return status_during(look, bin, request)
+
+    draws = random.Random(1)
+    for n in [5, ROUNDS - 5] + [draws.randrange(2, ROUNDS // 10) * 10 + 5 for _ in range(4)]:
+        at = datetime(2010, 1, 1) + timedelta(minutes=10 * n, seconds=270)
+        at, silo, hopper = f"{at.isoformat()}Z", f"S{n // 10 % 20}", f"H{n // 10 % 20}"
+        spare = {"kind": "draw", "bin": hopper, "batch": f"B{n}", "grams": 1}
+        unshipped = enter(at.replace(":30Z", ":20Z"), spare, operator)  # The rework needs this.
+        for slip in [
+            spare,
+            {**spare, "kind": "rework"},
+            {"kind": "transfer", "from": hopper, "to": silo, "grams": 1},
+        ]:
+            id = enter(at, slip, operator)
+            assert reading_little(hopper, lambda: take_back(id, operator)) == 204
+
+        cleanout = {"kind": "cleanout", "bin": hopper}
+        cleaned = reading_little(hopper, lambda: enter(at, cleanout, operator))
+        for id in [cleaned, unshipped]:
+            assert take_back(id, operator) == 204
+
+
 def check_racing_cleanouts(operator):
     """Writes to small tables conflict by chance, so only large ones show that these are made to."""
     def record(day, movement):
@@ -278,9 +320,10 @@ if __name__ == "__main__":
     with serving():
         insert(PLANT)
         check_narrow_recall()
+        operator = add_operator()
+        check_little_is_read(operator)
         check_widest_recall()
         check_recording()
-        operator = add_operator()
         check_late_cleanouts(operator)
         check_shortfalls()
         check_racing_cleanouts(operator)
