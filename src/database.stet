@@ -236,5 +236,21 @@ pub Migrations is db.Schema {
           or (new.voided_by = old.recorded_by and now() <= old.recorded_at + interval '15 minutes')
         """,
     ),
+
+    // These find a bin's cleanouts and pours without going through its draws and transfers.
+    db.step(
+      "index_cleanouts",
+      """
+        create index concurrently if not exists cleanout_by_bin on movement (from_bin, at)
+        where kind = 'cleanout'
+        """,
+    ),
+    db.step(
+      "index_pours",
+      """
+        create index concurrently if not exists pour_by_bin on movement (to_bin, at)
+        where kind = 'pour'
+        """,
+    ),
   ]
 }

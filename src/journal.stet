@@ -1,6 +1,8 @@
 // The record of movements. They may be entered late and in any order, since each says when it
 // happened. No balance is checked here: a draw that the books can't explain still happened, and
 // refusing it would lose a path.
+part upstream
+
 import error
 import format { Flat }
 import json { Json }
@@ -17,8 +19,7 @@ import ./tracing
 import ./voiding { Void, Voiding }
 
 pub fn add_routes(edit router: http.Router<Text>) {
-  // To check an operator's void or late cleanout, these may read as much of the history as a report
-  // does.
+  // At worst, the check on an operator's void or late cleanout reads as much as a report does.
   router.with(http.Options { cpu: 5s, memory: 2 << 30 }, group => {
     group.change("POST /movements", add_movement)
     group.change("POST /movements/:id/void", void_movement)
@@ -184,25 +185,7 @@ fn withdrawn_lots(operator: Operator, edit tx: Tx) -> List<Code> {
 // Whether a withdrawn lot has reached the bin by `at`.
 fn is_suspect(operator: Operator, edit tx: Tx, bin: Code, at: Moment) -> Bool {
   lots = withdrawn_lots(operator, edit tx)
-  tracing.bins_reached(Set.of(lots), ways_until(operator, edit tx, lots, at)).has(bin)
-}
-
-// The movements that decide where the lots may be by `at`, in time order. Other lots' pours can't
-// change that, and nor can the draws of a batch that's never reworked, so they aren't read.
-fn ways_until(operator: Operator, edit tx: Tx, lots: [Code], at: Moment) -> List<Movement> {
-  if lots.is_empty() { return [] }
-
-  // With an `or` in place of the union, Postgres may search the reworks again for each movement.
-  movements = access.movements(operator)
-  tx.all<Columns>("""
-    select * from {movements}
-    where at <= {at} and (kind in ('transfer', 'cleanout') or lot = any({lots}))
-    union all
-    select * from {movements}
-    where at <= {at} and batch in (select batch from {movements} where kind = 'rework')
-    order by at
-    """)
-    .map(columns => columns.stored_movement())
+  tracing.bins_reached(Set.of(lots), ways_into(operator, edit tx, lots, bin, at)).has(bin)
 }
 
 // ## Correcting
@@ -222,7 +205,7 @@ fn void_movement(operator: Operator, edit tx: Tx, id: Int, voiding: Voiding) {
   if not access.is_manager(operator) {
     slip = find_slip(operator, edit tx, id)
     is_refused = could_carry_a_withdrawn_lot(operator, edit tx, slip)
-    conflict_with_widenings(operator, edit tx, slip.bin)
+    if not is_refused { conflict_with_widenings(operator, edit tx, slip.bin) }
   }
 
   conflict_with_cleanouts(operator, edit tx)
@@ -240,7 +223,7 @@ fn void_movement(operator: Operator, edit tx: Tx, id: Int, voiding: Voiding) {
 
 const time_to_take_back = 15m
 
-// `bin` is either of a transfer's.
+// For a transfer, `bin` is the one that it left.
 data Slip is Row { at: Moment, columns: Columns, bin: Code, recorded_by: Int, is_recent: Bool }
 
 // Its age goes by the database's clock, which is the one that `recorded_at` came from.
@@ -260,11 +243,12 @@ fn find_slip(operator: Operator, edit tx: Tx, id: Int) -> Slip {
   found
 }
 
+// A rework is itself a way into its bin, so its batch's draws are among those read.
 fn could_carry_a_withdrawn_lot(operator: Operator, edit tx: Tx, slip: Slip) -> Bool {
   lots = withdrawn_lots(operator, edit tx)
   var history = match slip.columns.kind {
     :pour | :cleanout => List<Movement>()
-    :draw | :transfer | :rework => ways_until(operator, edit tx, lots, slip.at)
+    :draw | :transfer | :rework => ways_into(operator, edit tx, lots, slip.bin, slip.at)
   }
 
   history.push(slip.columns.stored_movement())

@@ -1619,6 +1619,25 @@ test "during a recall, an operator takes back what couldn't have carried the lot
   })
 }
 
+// A is cleaned out at minutes 10, 20 and 30, and feeds B at 5, 25 and 35, by way of a transfer or
+// of batch X. So it feeds nothing between the first two cleanouts.
+test "a void needs a manager just if the lot was in a source when that fed the bin" {
+  (poured_at, status) = each((1, 403), (6, 204), (15, 204), (21, 403), (26, 204), (31, 403))
+  is_reworked = each(false, true)
+  with_plant(() => {
+    ann = add_account("ann", :operator)
+    for at in [10, 20, 30] { expect record(at, cleanout("A")).status() == 201 }
+    for at in [5, 25, 35] {
+      fed = if is_reworked { draw("A", "X", 1) } else { transfer("A", "B", 1) }
+      expect record(at, fed).status() == 201
+    }
+
+    if is_reworked { expect record(40, rework("X", "B", 1)).status() == 201 }
+    expect record(poured_at, pour("L", "A", 10)).status() == 201 and withdraw("L").status() == 201
+    expect void(path_of(record(50, draw("B", "Y", 1), ann)), ann).status() == status
+  })
+}
+
 test "a batch that a report has shown isn't taken out by an operator's void that was under way" {
   last = each(Widening.all)
 
