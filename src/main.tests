@@ -1692,6 +1692,71 @@ test "an operator's void that's retried gets its first answer, even after the 15
   })
 }
 
+// ## Refused pours
+
+// An entry as the summary writes it.
+fn refused_pour(at: Str, bin: Str, grams: Int, by: Int) -> Text {
+  entry = json.object().put("at", at.replace("Z", ".000Z")).put("bin", bin)
+  entry.put("grams", grams).put("recorded_by", by).finish()
+}
+
+fn listed_refusals(lot: Str) -> List<Text> {
+  summary = admin().get("/recalls/{lot}")
+  items_at(summary, "refused_pours", path => summary.json_at(path))
+}
+
+fn is_over_its_lot(reply: Reply) -> Bool {
+  reply.status() == 409 and reply.text_at("error").contains("manager can correct the lot's weight")
+}
+
+test "a pour that's refused for exceeding its lot is in the summary, until it's recorded" {
+  with_both_poured((ana, ben) => {
+    (keyed, second_sack) = (ana.with_header("idempotency-key", "k"), pour("P1", "H", 25_000))
+    for client in [keyed, ben] {
+      expect is_over_its_lot(record_at("08:30", second_sack, client))
+    }
+
+    expect record_at("09:00", draw("H", "B1", 40_000), ana).status() == 201
+    for lot in ["P1", "P2"] { expect withdraw(lot).status() == 201 }
+    kill()
+    start([])
+
+    listed = [refused_pour(on_the_day("08:30"), "H", 25_000, by: 2)]
+    expect marked_batches(lot: "P1") == ["B1 clear 0..0 of 40000"]
+    expect listed_refusals("P1") == listed and listed_refusals("P2").is_empty()
+    expect admin().put("/lots/P1/weight", `{"grams":50000}`).status() == 200
+    expect listed_refusals("P1") == listed
+
+    added = record_at("08:30", second_sack, keyed)
+    expect added.status() == 201 and listed_refusals("P1").is_empty()
+    expect marked_batches(lot: "P1") == ["B1 possibly_affected 0..25000 of 40000"]
+    expect record_at("08:30", second_sack, keyed).int_at("id") == added.int_at("id")
+    expect void(path_of(added)).status() == 204 and listed_refusals("P1") == listed
+  })
+}
+
+test "refused pours are listed in time order and don't count, and no other refusal is listed" {
+  with_both_poured((ana, _) => {
+    expect withdraw("P1").status() == 201
+    expect is_over_its_lot(record_at("11:00", pour("P1", "H", 300), ana))
+    expect is_over_its_lot(record_at("10:00", pour("P1", "H", 200), ana))
+
+    expect record_at("12:00", pour("P1", "Q", 1), ana).text_at("field") == "bin"
+    too_early = movement_body("1999-05-04T12:00:00Z", pour("P1", "H", 1))
+    expect ana.post("/movements", too_early).text_at("field") == "at"
+    expect record_at("07:00", pour("P1", "H", 1), ana).contains("already has a movement")
+    heavier = movement_body(on_the_day("12:00"), pour("P1", "H", 25_001))
+    expect replace_with_body(2, heavier).status() == 409
+
+    expect listed_refusals("P1") == [
+      refused_pour(on_the_day("10:00"), "H", 200, by: 2),
+      refused_pour(on_the_day("11:00"), "H", 300, by: 2),
+    ]
+    expect count_movements("?lot=P1") == 1
+    expect admin().get("/recalls/P1").int_at("poured_grams") == 25_000
+  })
+}
+
 // ## Roles
 
 test "an operator records, but doesn't correct others' records, withdraw or read a recall" {
