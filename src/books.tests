@@ -57,6 +57,7 @@ pub data Books {
   movements: List<Kept<Done>> = [],
   sales: List<Kept<Sale>> = [],
   withdrawn: List<Lot> = [],
+  refused: List<(Done, Int)> = [],  // Pours that exceeded their lot, and who sent each.
 }
 
 fn counted<T: Copy>(all: [Kept<T>]) -> List<T> {
@@ -77,6 +78,32 @@ pub fn Books.are_valid(self) -> Bool {
       :tip(made, _, _) = one.deed else return true
       not done.any(other => other.deed is :fill(_, into, _) and into == made and other.at >= one.at)
     })
+}
+
+// Whether it's a pour that's refused for its weight. One with no moment of its own is refused for
+// that instead.
+pub fn Books.is_over_its_lot(self, new: Done) -> Bool {
+  :add(lot, bin, grams) = new.deed else return false
+  @poured(lot) + grams > @weights[Int(lot)]
+    and not counted(@movements).any(done => done.at == new.at and done.deed.bins().has(bin))
+}
+
+// The minute, bin, weight and first sender of each of the lot's refused pours that's still missing.
+pub fn Books.refused_pours(self, wanted: Lot) -> List<(Minute, Bin, Few, Int)> {
+  var listed = List<(Minute, Bin, Few, Int)>()
+  for (done, sender) in @refused {
+    :add(lot, bin, grams) = done.deed else continue
+    is_repeat = listed.any(entry => (entry.0, entry.1, entry.2) == (done.at, bin, grams))
+    is_recorded = counted(@movements).any(other => {
+      other.at == done.at and other.deed is :add(same, into, _) and (same, into) == (lot, bin)
+    })
+
+    if lot == wanted and not is_repeat and not is_recorded {
+      listed.push((done.at, bin, grams, sender))
+    }
+  }
+
+  listed.sorted_by(entry => (entry.0, Int(entry.1), entry.2))
 }
 
 // Whether it's a cleanout of a bin that's suspect for a withdrawn lot, and that something leaves

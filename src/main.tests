@@ -1757,6 +1757,32 @@ test "refused pours are listed in time order and don't count, and no other refus
   })
 }
 
+test "of pours that race for the rest of a lot, each one that's refused is listed once" {
+  with_plant(() => {
+    expect withdraw("L").status() == 201
+    statuses = simulate(only: [], () => tasks.map_index(4, i => {
+      record(min(i, 2), pour("L", "A", 600)).status()
+    }))
+
+    expect statuses.sorted() == [201, 409, 409, 409]
+    kept = min(statuses.find(201) else panic("one is kept"), 2)
+    expect listed_refusals("L")
+      == [0, 1, 2].filter(at => at != kept).map(at => refused_pour(minute(at), "A", 600, by: 1))
+  })
+}
+
+test "whatever fails, a pour that's told that it exceeds its lot is listed" {
+  with_plant(() => {
+    expect withdraw("L").status() == 201
+    client = admin().with_header("idempotency-key", "k")
+    reply = simulate(() => record(1, pour("L", "A", 1001), client))
+    listed = [refused_pour(minute(1), "A", 1001, by: 1)]
+    if reply.end is :status(409) { expect listed_refusals("L") == listed }
+    expect is_over_its_lot(record(1, pour("L", "A", 1001), client))
+    expect listed_refusals("L") == listed
+  })
+}
+
 // ## Roles
 
 test "an operator records, but doesn't correct others' records, withdraw or read a recall" {
@@ -1878,6 +1904,7 @@ fn id_in(reply: Reply) -> Int {
 // A transfer within one bin can't be written as a Movement. A plain test has it refused.
 fn is_nonsense(done: Done) -> Bool { done.deed is :move(from, to, _) and from == to }
 
+// The operator is account 2, and the manager is account 3.
 fn enter(edit books: Books, done: Done, role: Role, client: TestClient) {
   if is_nonsense(done) { return }
   reply = record(done.at, done.deed.movement(), client)
@@ -1886,6 +1913,7 @@ fn enter(edit books: Books, done: Done, role: Role, client: TestClient) {
     return
   }
 
+  if books.is_over_its_lot(done) { books.refused.push((done, 2 + Int(role))) }
   var wanted = copy books
   wanted.movements.push(Kept { id: id_in(reply), record: done, is_slip: role == :operator })
   settle(edit books, wanted, reply, 201)
@@ -2031,6 +2059,13 @@ fn check_shortfalls(recall: Recall) {
   })
 }
 
+fn check_refused_pours(books: Books) {
+  for lot in books.withdrawn {
+    expect listed_refusals(lot.code()) == books.refused_pours(lot)
+      .map(((at, bin, grams, by)) => { refused_pour(minute(at), bin.code(), grams, by) })
+  }
+}
+
 fn check_totals(reply: Reply, path: Str, recall: Recall) {
   for status in ["certainly_affected", "possibly_affected", "clear"] {
     weights =
@@ -2086,6 +2121,7 @@ fn play(edit books: Books, round: Round, staff: [TestClient]) {
   check_stock(recall)
   check_reworks(recall)
   check_shortfalls(recall)
+  check_refused_pours(books)
   check_customers(recall)
   check_records(books)
 }
@@ -2100,6 +2136,35 @@ test "each report agrees with a plain model, in whatever order records come and 
     withdraw_in(edit books, :l)
     staff = Role.all.map(role => add_account(role.name, role))
     for round in rounds { play(edit books, round, staff) }
+  })
+}
+
+// There are few of these, so that drawn pours often repeat one, or take its place.
+type Slot = Int where 0 <= it <= 1
+data Sack { lot: Lot, bin: Bin, at: Slot, grams: Few, role: Role }
+
+test "each pour that's refused for its weight is listed until one counts, and changes no limit" (
+  rounds: [([Sack; 5], Correction); 4],
+) {
+  set_time_limit(5m)
+  with_plant(() => {
+    var books = Books { weights: [1000, 1000] }
+    staff = Role.all.map(role => add_account(role.name, role))
+    for lot in Lot.all { correct(edit books, :reweigh(lot, 3)) }
+    for bin in Bin.all {
+      enter(edit books, Done { at: 5, deed: :fill(bin, Made.all[Int(bin)], 3) }, :manager, staff[1])
+    }
+
+    for index, (sacks, correction) in rounds {
+      for Sack { lot, bin, at, grams, role } in sacks {
+        enter(edit books, Done { at, deed: :add(lot, bin, grams) }, role, staff[Int(role)])
+      }
+
+      correct(edit books, correction)
+      withdraw_in(edit books, Lot.all[index % 2])
+      check_refused_pours(books)
+      check_batches(Recall { books })
+    }
   })
 }
 
