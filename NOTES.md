@@ -30,6 +30,8 @@ None.
 16. An operator never voids a movement that another account recorded, or one that was recorded more
     than 15 minutes ago.
 17. A voided movement stays on record, with who voided it, when and why.
+18. A pour that's refused for exceeding its lot's weight changes no status or limit, and is in that
+    lot's summary unless a pour of it counts for that bin and time.
 
 ## Other rules
 - One database is one plant. Any operator can read all of its movements and shipments.
@@ -66,7 +68,10 @@ None.
 - A draw or a transfer of more than a bin's balance is accepted, and leaves a balance of zero. The
   excess counts toward upper limits, and not toward lower ones. It's a shortfall once, and isn't
   carried on to the bin's next movement. A transfer's destination gets its whole weight.
-- A pour that's refused leaves no record.
+- A pour that exceeds its lot and is also at the time of another of its bin's movements is refused
+  for its time, and isn't in `refused_pours`. Nor is a replacement that exceeds its lot.
+- A refused pour is listed again if the pour that took its place is voided. Nothing else dismisses
+  one, even if it was only mistyped.
 - A batch with no draws is in no report, and so isn't called clear.
 - A delivery note has each batch once. A shipment's date is shown, and affects no result.
 - A shipment counts toward its customer's certainly affected grams if its batch is certainly

@@ -111,6 +111,13 @@ pub fn movements(_: Operator) -> sql.Writable<Movements, sql.Everyone> {
 
 pub fn movements_with_voided(_: Operator) -> sql.Rows<Movements> { Movements.rows().read_only() }
 
+pub type RefusedPours {}
+RefusedPours is tables.Shared { name = "refused_pour" }
+
+pub fn refused_pours(_: Operator) -> sql.Writable<RefusedPours, sql.Everyone> {
+  RefusedPours.rows()
+}
+
 pub type Recalls {}
 
 Recalls is tables.Shared {

@@ -252,5 +252,17 @@ pub Migrations is db.Schema {
         where kind = 'pour'
         """,
     ),
+    db.step(
+      "create_refused_pour",
+      """
+        create table refused_pour (
+          lot text not null references lot,
+          at timestamptz not null,
+          bin text not null references bin,
+          grams bigint not null check (grams between 1 and 1000000000),
+          recorded_by bigint not null references account,
+          primary key (lot, at, bin, grams))
+        """,
+    ),
   ]
 }

@@ -1,18 +1,21 @@
 // The record of movements. They may be entered late and in any order, since each says when it
 // happened. No balance is checked here: a draw that the books can't explain still happened, and
 // refusing it would lose a path.
-part upstream
+part posting, upstream
 
 import error
 import format { Flat }
 import json { Json }
 import sql { Row }
 import server/db { Page, Tx }
-import server/http { Created }
+import server/http { Attempt, Created }
+import server/marks
+import server/repeats
 import server/row
 import server/verbs { Verbs }
 import ./access { Manager, Operator }
 import ./movement { Cleanout, Draw, History, Movement, Pour, Rework, Stamp, Transfer }
+import ./refused_pours { OverItsLot }
 import ./registers { Paging }
 import ./terms { Code, Grams, Reason }
 import ./tracing
@@ -21,7 +24,7 @@ import ./voiding { Void, Voiding }
 pub fn add_routes(edit router: http.Router<Text>) {
   // At worst, the check on an operator's void or late cleanout reads as much as a report does.
   router.with(http.Options { cpu: 5s, memory: 2 << 30 }, group => {
-    group.change("POST /movements", add_movement)
+    group.writes(post_movements, answer_new_movement)
     group.change("POST /movements/:id/void", void_movement)
   })
 
@@ -85,13 +88,16 @@ const clock_allowance = 5m
 
 const start_of_2000 = Moment.from_seconds(946_684_800)
 
-fn add_movement(operator: Operator, edit tx: Tx, new: NewMovement) -> Created<Added> {
-  Created(record(operator, edit tx, new, replaces: none))
+fn add_movement(operator: Operator, edit tx: Tx, new: NewMovement) -> Added {
+  check_fields(operator, edit tx, new)
+  if new.movement.value is :pour(pour) {
+    refused_pours.check_weight(operator, edit tx, new.at, pour)
+  }
+
+  record(operator, edit tx, new, replaces: none)
 }
 
 fn record(operator: Operator, edit tx: Tx, new: NewMovement, replaces: Int?) -> Added {
-  check_time(new.at)
-  check_codes(operator, edit tx, new.movement.value)
   if new.movement.value is :cleanout(cleanout) and not access.is_manager(operator) {
     check_late_cleanout(operator, edit tx, cleanout.bin, new.at)
   } else {
@@ -106,6 +112,11 @@ fn record(operator: Operator, edit tx: Tx, new: NewMovement, replaces: Int?) -> 
       {access.account_id(operator)})
     returning *
     """))
+}
+
+fn check_fields(operator: Operator, edit tx: Tx, new: NewMovement) {
+  check_time(new.at)
+  check_codes(operator, edit tx, new.movement.value)
 }
 
 // A pour that's misdated into the future would clear the batches that really followed it, and a
@@ -265,6 +276,7 @@ fn replace_movement(
 ) -> Created<Added> {
   operator = access.as_operator(manager)
   void_movement(operator, edit tx, id, Voiding { reason: replacing.reason })
+  check_fields(operator, edit tx, replacing.replacement)
   Created(record(operator, edit tx, replacing.replacement, replaces: id))
 }
 

@@ -1829,6 +1829,7 @@ fn set_up_shift(name: Str) -> Customer {
     expect replace_with(id, 10 + index, movement).status() == 201
   }
 
+  expect record(14, pour(code, code, 1000), operator).status() == 409
   expect record(15, rework(code, "{code}-2", 10), operator).status() == 201
 
   expect void("/shipments/{ship(code, code, code, 10).int_at("id")}", manager).status() == 204

@@ -10,6 +10,7 @@ import server/verbs { Verbs }
 import ./access { Manager, Recalls }
 import ./journal
 import ./movement { History }
+import ./refused_pours { RefusedPour }
 import ./registers { Lot, Paging }
 import ./report { AffectedCustomer, MarkedBatch, Outgoings, Shipment, Stock, SuspectBin, Totals }
 import ./reworks { MarkedRework }
@@ -86,6 +87,7 @@ data Summary is Json {
   suspect_bins: List<SuspectBin>,
   reworks: List<MarkedRework>,
   shortfalls: List<Shortfall>,
+  refused_pours: List<RefusedPour>,
 }
 
 fn show_summary(manager: Manager, request: http.Request, lot: Code) -> Summary {
@@ -130,7 +132,13 @@ fn show_summary(manager: Manager, request: http.Request, lot: Code) -> Summary {
       == result.totals.certainly_affected.grams + result.totals.possibly_affected.grams
   }
 
-  records = db.snapshot(tx => read_records(manager, edit tx, lot))
+  (records, refused) = db.snapshot(
+    tx => (
+      read_records(manager, edit tx, lot),
+      refused_pours.still_missing(access.as_operator(manager), edit tx, lot),
+    )
+  )
+
   summary = request.compute(() => {
     trace = tracing.follow(lot, records.history.movements)
     Summary {
@@ -142,6 +150,7 @@ fn show_summary(manager: Manager, request: http.Request, lot: Code) -> Summary {
       suspect_bins: report.suspect_bins(trace),
       reworks: reworks.find(trace, records.history),
       shortfalls: shortfalls.find(records.history),
+      refused_pours: refused,
     }
   })
 
