@@ -1,0 +1,60 @@
+#!/usr/bin/env python3
+"""Runs the built server on long runs of one lot, where the search for lower limits works hardest."""
+from harness import call, insert_unchecked, serving
+
+
+def add_lot(code):
+    call("/lots", {"code": code, "ingredient": "paprika", "supplier": "Vega", "grams": 10**9})
+
+
+def add_run(name, lot, year, batches, draws=40):
+    """The silo and the hopper only ever have 900 g of other material for each draw of a batch, and
+    a draw is 1,000 g."""
+    silo, hopper = f"{name}-SILO", f"{name}-HOPPER"
+    insert_unchecked(f"""
+        create temp view scoop as
+          select '{name}' || n / {draws} + 1 as batch,
+            timestamptz '{year}-01-03Z' + n * interval '2 s' as at
+          from generate_series(0, {batches * draws - 1}) n;
+        insert into bin values ('{silo}', 'Bin'), ('{hopper}', 'Bin');
+        insert into batch select distinct batch, 'Rub' from scoop;
+        insert into movement (at, kind, lot, from_bin, to_bin, batch, grams, recorded_by)
+          values (timestamptz '{year}-01-01Z', 'pour', 'P0', null, '{silo}', null, {700 * draws}, 1),
+            ('{year}-01-01Z', 'pour', 'P0', null, '{hopper}', null, {200 * draws}, 1),
+            ('{year}-01-02Z', 'pour', '{lot}', null, '{silo}', null, {1000 * draws * batches}, 1),
+            ('{year}-01-02Z', 'pour', '{lot}', null, '{hopper}', null, {3000 * draws}, 1)
+          union all select at, 'transfer', null, '{silo}', '{hopper}', null, 1000, 1 from scoop
+          union all select at + '1 s', 'draw', null, '{hopper}', null, batch, 1000, 1 from scoop
+        """)
+
+
+def withdraw(lot):
+    call("/recalls", {"lot": lot, "reason": "Salmonella"})
+
+
+def batches_of(lot):
+    return {each["batch"]: each for each in call(f"/recalls/{lot}/batches")["items"]}
+
+
+def check_certain(found, name, batches, least):
+    for n in range(1, batches + 1):
+        batch = found[f"{name}{n}"]
+        assert (batch["status"], batch["at_least_grams"]) == ("certainly_affected", least), batch
+
+
+def check_two_runs():
+    """Nothing passes between the two pairs of bins."""
+    add_lot("P1")
+    withdraw("P1")
+    add_run("C", "P1", 2011, batches=100)
+    check_certain(batches_of("P1"), "C", 100, least=4000)
+    add_run("B", "P1", 2010, batches=600)
+    check_certain(batches_of("P1"), "C", 100, least=4000)
+
+    tried = call("/recalls/P1/extra-cleanout?bin=B-HOPPER&at=2010-01-03T00:00:01Z")
+    assert tried["batches"] and all(each["batch"].startswith("B") for each in tried["batches"])
+
+
+with serving():
+    add_lot("P0")
+    check_two_runs()
