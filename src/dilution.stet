@@ -18,7 +18,7 @@ type Dilution {
 }
 
 // A limit for each batch that the trace doesn't call clear.
-fn lower_limits(trace: Trace, history: [Movement], effort: Int) -> Map<Code, Int> {
+fn lower_limits(trace: Trace, history: [Movement], effort: Effort) -> Map<Code, Int> {
   claim every real: Reality {
     if real.explains(trace.lot, history) and real.fits_the_books() {
       every batch, least in result { least <= real.in_batch(history.size, batch) }

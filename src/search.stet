@@ -5,12 +5,12 @@ part of tracing
 
 // How many steps the search may look at for each draw, and how many more in a whole report. Most
 // draws need a few, but one may need all since the lot was poured, and so a long run is quadratic.
-const effort_per_draw = 100
-const effort_per_report = 20_000_000
+data Effort { per_draw: Int = 100, shared: Int = 20_000_000 }
 
 // One batch's flow is where the next one's starts, so material that's brought from far back stays
 // near at hand.
 type Search {
+  effort: Effort,
   effort_left: Int,
   visits: List<Visit>,   // by step
   flows: List<Int>,      // by parcel
@@ -28,7 +28,7 @@ data Visit {
 
 fn maker_of(parcel: Size) -> Size { parcel / 2 }
 
-fn Search.new(network: Network, effort: Int) -> Search {
+fn Search.new(network: Network, effort: Effort) -> Search {
   var taken_by = List<Size>.filled(network.parcels.size, 0)
   for index, step in network.steps {
     taken_by[step.held] = index
@@ -36,7 +36,8 @@ fn Search.new(network: Network, effort: Int) -> Search {
   }
 
   Search {
-    effort_left: effort,
+    effort,
+    effort_left: effort.shared,
     visits: network.steps.map(step => Visit { spare: step.fresh }),
     flows: List.filled(network.parcels.size, 0),
     taken_by,
@@ -46,7 +47,7 @@ fn Search.new(network: Network, effort: Int) -> Search {
 // Returns steps in time order. If the effort runs out there are none, so each draw counts alone.
 // A reworked batch has to be searched before any that's drawn after its reworks.
 fn Search.find_cut(edit self, network: Network, drawn: [Size]) -> List<Size> {
-  @effort_left = max(@effort_left, 0) + effort_per_draw * drawn.size
+  @effort_left = max(@effort_left, 0) + @effort.per_draw * drawn.size
 
   // For now the flow ends at the draws, even if a rework could take it further.
   takers = drawn.map(parcel => replace(edit @taken_by[parcel], 0))

@@ -100,7 +100,7 @@ pub fn follow(lot: Code, history: [Movement]) -> Trace {
   }
 
   var trace = follow_upper_limits(lot, history)
-  for batch, least in lower_limits(trace, history, effort_per_report) {
+  for batch, least in lower_limits(trace, history, Effort {}) {
     trace.batches[batch] = Portion { ..trace.batch(batch), at_least: least }
   }
 

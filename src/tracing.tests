@@ -1,3 +1,4 @@
+import sim
 import ./fixtures { cleanout, draw, pour, rework, transfer }
 import ./mixings
 import ./plant { Action, Bin, BusyDay, Few, Made, Plant }
@@ -130,9 +131,62 @@ test "when a long run uses up the search's effort, its limits stay safe and othe
   trace = follow("L", history)
   for number in 0..300 { expect trace.batch("B{number}").at_least == 100 }
 
-  hurried = lower_limits(trace, history, effort: 0)
+  hurried = lower_limits(trace, history, Effort { shared: 0 })
   expect (hurried.get("B0"), hurried.get("B299"), hurried.get("X")) == (100, 0, 10)
   for number in 0..300 { expect hurried.get("B{number}") is some(0 | 100) }
+}
+
+// The same movement, in bins and batches of other names.
+fn elsewhere(movement: Movement) -> Movement {
+  match movement {
+    :pour(Pour { lot, bin, grams }) => pour(lot, "{bin}-2", grams)
+    :draw(Draw { bin, batch, grams }) => draw("{bin}-2", "{batch}-2", grams)
+    :transfer(moved) => transfer("{moved.from}-2", "{moved.to}-2", moved.grams)
+    :cleanout(cleaned) => cleanout("{cleaned.bin}-2")
+    :rework(Rework { batch, bin, grams }) => rework("{batch}-2", "{bin}-2", grams)
+  }
+}
+
+// Each bin starts with some of the lot and some of another, so that most draws could take either.
+fn mixed_plant(stock: [(Few, Few); 3], actions: [Action]) -> Plant {
+  var plant = Plant()
+  for bin in Bin.all {
+    plant.apply(:add(false, bin, stock[Int(bin)].0))
+    plant.apply(:add(true, bin, stock[Int(bin)].1))
+  }
+
+  for action in actions { plant.apply(action) }
+
+  plant
+}
+
+// Each is little enough that a busy day can use it up.
+const efforts: List<Effort> = [
+  Effort { per_draw: 0, shared: 1 },
+  Effort { per_draw: 2, shared: 0 },
+  Effort { per_draw: 1, shared: 10 },
+  Effort { per_draw: 1, shared: 40 },
+]
+
+test "movements in bins that aren't linked change no lower limit, however little effort there is" (
+  stock: [(Few, Few); 3],
+  days: [BusyDay; 2],
+) {
+  ours = mixed_plant(stock, days[0]).history
+  var both = copy ours, place = 0
+  for movement in mixed_plant(stock, days[1]).history {
+    place = min(place + Sim.below(3), both.size)
+    both.insert(place, elsewhere(movement))
+    place += 1
+  }
+
+  for effort in efforts {
+    [alone, together] = [ours, both].map(history => {
+      lower_limits(follow_upper_limits("L", history), history, effort)
+    }) else panic("there are two")
+
+    for batch, limit in alone { expect together.get(batch) == limit }
+  }
 }
 
 // ## Without one movement
@@ -204,19 +258,11 @@ test "what a batch really has is within its limits" (actions: List<Action>) {
 
 // ## Against every way of mixing
 
-// Each bin starts with some of the lot and some of another, so that most draws could take either.
 test "a batch's lower limit is the least that any way of mixing leaves in it" (
   stock: [(Few, Few); 3],
   actions: BusyDay,
 ) {
-  var plant = Plant()
-  for bin in Bin.all {
-    plant.apply(:add(false, bin, stock[Int(bin)].0))
-    plant.apply(:add(true, bin, stock[Int(bin)].1))
-  }
-
-  for action in actions { plant.apply(action) }
-
+  plant = mixed_plant(stock, actions)
   trace = follow("L", plant.history)
   for code in plant.batch_codes() {
     least = mixings.least_in(code, plant.history)
