@@ -32,6 +32,8 @@ None.
 17. A voided movement stays on record, with who voided it, when and why.
 18. A pour that's refused for exceeding its lot's weight changes no status or limit, and is in that
     lot's summary unless a pour of it counts for that bin and time.
+19. Movements in other bins change no batch's status or lower limit, unless transfers, reworks or
+    shared batches link those bins to its own. The same goes for an extra cleanout.
 
 ## Other rules
 - One database is one plant. Any operator can read all of its movements and shipments.

@@ -4,8 +4,7 @@ part of tracing
 
 data Stock { grams: Int = 0, parcel: Size = nothing }
 
-// `reworks_before` is how many reworks the plant had made by the batch's last draw.
-data Drawn { grams: Int = 0, parcels: List<Size> = [], reworks_before: Int = 0 }
+data Drawn { grams: Int = 0, parcels: List<Size> = [] }
 
 type Dilution {
   network: Network = Network(),
@@ -14,7 +13,6 @@ type Dilution {
 
   // A batch that's ever reworked is also like a bin, which its draws fill and its reworks empty.
   reworkable: Map<Code, Stock>,
-  reworks: Int = 0,
 }
 
 // A limit for each batch that the trace doesn't call clear.
@@ -26,11 +24,12 @@ fn lower_limits(trace: Trace, history: [Movement], effort: Effort) -> Map<Code, 
   }
 
   dilution = Dilution.of(trace.lot, history)
-  var search = Search(dilution.network, effort), limits = Map<Code, Int>()
+  var search = Search(dilution.network, dilution.batches, effort), limits = Map<Code, Int>()
 
-  // The search has to finish with a batch before it brings anything through that batch's reworks.
+  // The search has to finish with a batch before it brings anything through that batch's reworks,
+  // so they go in order of their last draws.
   var affected = dilution.batches.filter_map((batch, drawn) => {
-    if trace.batch(batch).status() == :clear { none } else { (batch, drawn.reworks_before) }
+    if trace.batch(batch).status() == :clear { none } else { (batch, try drawn.parcels.last()) }
   })
 
   affected.sort_by_int(entry => entry.1)
@@ -103,7 +102,6 @@ fn Dilution.apply(edit self, lot: Code, movement: Movement, index: Size) {
       edit drawn = @batches.get_or_insert(draw.batch, Drawn {})
       drawn.grams += draw.grams
       drawn.parcels.push(parcel)
-      drawn.reworks_before = @reworks
       if edit @reworkable.get(draw.batch) is some(stock) {
         stock.fill(edit @network, draw.grams, parcel, 0, proof_only(:left(index + 1, draw.batch)))
       }
@@ -118,7 +116,6 @@ fn Dilution.apply(edit self, lot: Code, movement: Movement, index: Size) {
       parcel =
         stock.remove(edit @network, rework.grams, proof_only(:left(index + 1, rework.batch)), index)
       @fill(rework.bin, rework.grams, parcel, 0, index)
-      @reworks += 1
     }
   }
 }

@@ -3,15 +3,18 @@
 // A mistake here can only make a limit too low, since `Network.most_other` works the limit out.
 part of tracing
 
-// How many steps the search may look at for each draw, and how many more in a whole report. Most
-// draws need a few, but one may need all since the lot was poured, and so a long run is quadratic.
+// How many steps the search may look at for each draw, and how many more for each group of linked
+// steps. Most draws need a few, but one may need all since the lot was poured, and so a long run is
+// quadratic. No group shares anything with another, so none can spoil another's limits.
 data Effort { per_draw: Int = 100, shared: Int = 20_000_000 }
 
 // One batch's flow is where the next one's starts, so material that's brought from far back stays
 // near at hand.
 type Search {
   effort: Effort,
-  effort_left: Int,
+  effort_left: Int = 0,
+  groups: List<Size>,    // by step
+  efforts: List<Int>,    // what's left, by group
   visits: List<Visit>,   // by step
   flows: List<Int>,      // by parcel
   taken_by: List<Size>,  // by parcel
@@ -28,7 +31,7 @@ data Visit {
 
 fn maker_of(parcel: Size) -> Size { parcel / 2 }
 
-fn Search.new(network: Network, effort: Effort) -> Search {
+fn Search.new(network: Network, batches: Map<Code, Drawn>, effort: Effort) -> Search {
   var taken_by = List<Size>.filled(network.parcels.size, 0)
   for index, step in network.steps {
     taken_by[step.held] = index
@@ -37,17 +40,37 @@ fn Search.new(network: Network, effort: Effort) -> Search {
 
   Search {
     effort,
-    effort_left: effort.shared,
+    groups: groups_of(network, batches),
+    efforts: List.filled(network.steps.size, effort.shared),
     visits: network.steps.map(step => Visit { spare: step.fresh }),
     flows: List.filled(network.parcels.size, 0),
     taken_by,
   }
 }
 
+// Numbers the steps, so that those which are linked by a parcel or by a batch have one number.
+fn groups_of(network: Network, batches: Map<Code, Drawn>) -> List<Size> {
+  var linked = UnionFind()
+  for index, step in network.steps {
+    for parcel in [step.held, step.added] {
+      if parcel != nothing { _ = linked.union(index, maker_of(parcel)) }
+    }
+  }
+
+  for _, drawn in batches {
+    for parcel in drawn.parcels {
+      _ = linked.union(maker_of(drawn.parcels[0]), maker_of(parcel))
+    }
+  }
+
+  linked.labels(network.steps.size)
+}
+
 // Returns steps in time order. If the effort runs out there are none, so each draw counts alone.
 // A reworked batch has to be searched before any that's drawn after its reworks.
 fn Search.find_cut(edit self, network: Network, drawn: [Size]) -> List<Size> {
-  @effort_left = max(@effort_left, 0) + @effort.per_draw * drawn.size
+  group = @groups[maker_of(drawn[0])]
+  @effort_left = max(@efforts[group], 0) + @effort.per_draw * drawn.size
 
   // For now the flow ends at the draws, even if a rework could take it further.
   takers = drawn.map(parcel => replace(edit @taken_by[parcel], 0))
@@ -60,6 +83,7 @@ fn Search.find_cut(edit self, network: Network, drawn: [Size]) -> List<Size> {
   }
 
   for step in dry { @visits[step].is_dry = false }
+  @efforts[group] = @effort_left
   if @effort_left < 0 { return [] }
   dry.sort()
   dry

@@ -6,6 +6,7 @@
 part amounts, dilution, limits, narrowing, parcels, paths, search
 part proofs/late_records, proofs/tracing
 
+import graph { UnionFind }
 import json { Json }
 import ./movement { Draw, Movement, Pour, Rework }
 import ./terms { Code, Grams }
