@@ -40,6 +40,7 @@ def check_certain(found, name, batches, least):
     for n in range(1, batches + 1):
         batch = found[f"{name}{n}"]
         assert (batch["status"], batch["at_least_grams"]) == ("certainly_affected", least), batch
+        assert "search_cut_short" not in batch
 
 
 def check_two_runs():
@@ -49,12 +50,45 @@ def check_two_runs():
     add_run("C", "P1", 2011, batches=100)
     check_certain(batches_of("P1"), "C", 100, least=4000)
     add_run("B", "P1", 2010, batches=600)
-    check_certain(batches_of("P1"), "C", 100, least=4000)
+    found = batches_of("P1")
+    check_certain(found, "C", 100, least=4000)
+    check_certain(found, "B", 600, least=4000)
+    assert call("/recalls/P1")["batches_cut_short"] == 0
 
     tried = call("/recalls/P1/extra-cleanout?bin=B-HOPPER&at=2010-01-03T00:00:01Z")
     assert tried["batches"] and all(each["batch"].startswith("B") for each in tried["batches"])
 
 
+def check_more_draws():
+    add_lot("P2")
+    withdraw("P2")
+    add_run("D", "P2", 2012, batches=600, draws=200)
+    add_run("E", "P2", 2013, batches=100)
+    found = batches_of("P2")
+    check_certain(found, "E", 100, least=4000)
+    check_certain(found, "D", 600, least=20_000)
+    assert call("/recalls/P2")["batches_cut_short"] == 0
+
+
+def check_one_bin():
+    """Each batch is 2,000 draws of 500 g, and the bin only ever has 500 kg of other material."""
+    add_lot("P3")
+    withdraw("P3")
+    insert_unchecked("""
+        insert into bin values ('VAT', 'Bin');
+        insert into batch select 'F' || n, 'Rub' from generate_series(1, 20) n;
+        insert into movement (at, kind, lot, from_bin, to_bin, batch, grams, recorded_by)
+          values (timestamptz '2014-01-01Z', 'pour', 'P0', null, 'VAT', null, 500000, 1),
+            ('2014-01-02Z', 'pour', 'P3', null, 'VAT', null, 20000000, 1)
+          union all select timestamptz '2014-01-03Z' + n * interval '1 s', 'draw', null, 'VAT', null,
+            'F' || n / 2000 + 1, 500, 1 from generate_series(0, 39999) n
+        """)
+    check_certain(batches_of("P3"), "F", 20, least=500_000)
+    assert call("/recalls/P3")["batches_cut_short"] == 0
+
+
 with serving():
     add_lot("P0")
     check_two_runs()
+    check_one_bin()
+    check_more_draws()
