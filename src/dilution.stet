@@ -15,16 +15,19 @@ type Dilution {
   reworkable: Map<Code, Stock>,
 }
 
+// If `is_cut_short`, the books may allow a higher limit.
+data LowerLimit { grams: Int, is_cut_short: Bool }
+
 // A limit for each batch that the trace doesn't call clear.
-fn lower_limits(trace: Trace, history: [Movement], effort: Effort) -> Map<Code, Int> {
+fn lower_limits(trace: Trace, history: [Movement], effort: Effort) -> Map<Code, LowerLimit> {
   claim every real: Reality {
     if real.explains(trace.lot, history) and real.fits_the_books() {
-      every batch, least in result { least <= real.in_batch(history.size, batch) }
+      every batch, least in result { least.grams <= real.in_batch(history.size, batch) }
     }
   }
 
   dilution = Dilution.of(trace.lot, history)
-  var search = Search(dilution.network, dilution.batches, effort), limits = Map<Code, Int>()
+  var search = Search(dilution.network, dilution.batches, effort), limits = Map<Code, LowerLimit>()
 
   // The search has to finish with a batch before it brings anything through that batch's reworks,
   // so they go in order of their last draws.
@@ -36,7 +39,8 @@ fn lower_limits(trace: Trace, history: [Movement], effort: Effort) -> Map<Code, 
   for (batch, _) in affected {
     drawn = dilution.batches[batch]
     cut = search.find_cut(dilution.network, drawn.parcels)
-    limits[batch] = drawn.grams - dilution.network.most_other(drawn.parcels, cut)
+    grams = drawn.grams - dilution.network.most_other(drawn.parcels, cut)
+    limits[batch] = LowerLimit { grams, is_cut_short: false }
   }
 
   limits

@@ -102,7 +102,7 @@ pub fn follow(lot: Code, history: [Movement]) -> Trace {
 
   var trace = follow_upper_limits(lot, history)
   for batch, least in lower_limits(trace, history, Effort {}) {
-    trace.batches[batch] = Portion { ..trace.batch(batch), at_least: least }
+    trace.batches[batch] = Portion { ..trace.batch(batch), at_least: least.grams }
   }
 
   trace

@@ -132,8 +132,8 @@ test "when a long run uses up the search's effort, its limits stay safe and othe
   for number in 0..300 { expect trace.batch("B{number}").at_least == 100 }
 
   hurried = lower_limits(trace, history, Effort { shared: 0 })
-  expect (hurried.get("B0"), hurried.get("B299"), hurried.get("X")) == (100, 0, 10)
-  for number in 0..300 { expect hurried.get("B{number}") is some(0 | 100) }
+  expect ["B0", "B299", "X"].map(code => hurried[code].grams) == [100, 0, 10]
+  for number in 0..300 { expect hurried["B{number}"].grams is 0 | 100 }
 }
 
 // The same movement, in bins and batches of other names.
@@ -268,5 +268,21 @@ test "a batch's lower limit is the least that any way of mixing leaves in it" (
     least = mixings.least_in(code, plant.history)
     expect trace.batch(code).at_least == least
     expect (trace.batch(code).status() == :certainly_affected) == (least > 0)
+  }
+}
+
+test "however little effort there is, a lower limit is the highest or is marked as cut short" (
+  stock: [(Few, Few); 3],
+  actions: BusyDay,
+) {
+  history = mixed_plant(stock, actions).history
+  trace = follow_upper_limits("L", history)
+  hurried = efforts.map(effort => lower_limits(trace, history, effort))
+  for code in hurried[0].keys() {
+    least = mixings.least_in(code, history)
+    for limits in hurried {
+      limit = limits[code]
+      expect limit.grams == least or (limit.is_cut_short and 0 <= limit.grams < least)
+    }
   }
 }
