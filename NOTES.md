@@ -9,8 +9,8 @@ None.
 2. A bin stays suspect until a recorded cleanout, even if its calculated balance reaches zero.
 3. No batch, shipment or customer has more of the lot than its upper limit says.
 4. No upper limit exceeds the batch's weight or the lot's.
-5. A batch is called certainly affected only if it can't have missed the lot. If it can't have, it's
-   called that, except late in a very long run of one lot or of its reworks (see README.md).
+5. A batch is called certainly affected only if it can't have missed the lot. A batch that isn't
+   marked as cut short has the highest lower limit that the books allow.
 6. Trying an extra cleanout never widens the recall, and changes no record.
 7. A movement or a shipment that was accepted is never lost, rewritten or counted twice.
 8. Every shipment of a batch that isn't clear is listed once, under its customer.

@@ -38,9 +38,11 @@ fn lower_limits(trace: Trace, history: [Movement], effort: Effort) -> Map<Code, 
   affected.sort_by_int(entry => entry.1)
   for (batch, _) in affected {
     drawn = dilution.batches[batch]
-    cut = search.find_cut(dilution.network, drawn.parcels)
-    grams = drawn.grams - dilution.network.most_other(drawn.parcels, cut)
-    limits[batch] = LowerLimit { grams, is_cut_short: false }
+    (cut, brought) = search.find_cut(dilution.network, drawn.parcels)
+    most = dilution.network.most_other(drawn.parcels, cut)
+
+    // If the search brought the batch as much as the cut allows, no other cut could allow less.
+    limits[batch] = LowerLimit { grams: drawn.grams - most, is_cut_short: brought < most }
   }
 
   limits

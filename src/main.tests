@@ -362,7 +362,9 @@ fn with_recall(scene: fn()) {
   })
 }
 
+// No plant here is large enough for a search to be cut short. test/long_runs.py has one that is.
 fn finding_at(reply: Reply, path: Str) -> Text {
+  expect not reply.json_at(path).contains("search_cut_short")
   (least, most) = (reply.int_at("{path}.at_least_grams"), reply.int_at("{path}.at_most_grams"))
   "{reply.text_at("{path}.status")} {least}..{most} of {reply.int_at("{path}.grams")}"
 }
@@ -2024,6 +2026,7 @@ fn check_batches(recall: Recall) {
   expect summary.int_at("poured_grams") == recall.books.poured(:l)
   expect summary.int_at("unpoured_grams") == recall.books.weights[0] - recall.books.poured(:l)
   check_totals(summary, "totals", recall)
+  expect summary.int_at("batches_cut_short") == 0
   expect items_at(summary, "suspect_bins", path => {
     (
       summary.text_at("{path}.bin"),

@@ -83,6 +83,7 @@ data Summary is Json {
   poured_grams: Int,
   unpoured_grams: Int,
   totals: Totals,
+  batches_cut_short: Int,
   affected_stock: Stock,
   suspect_bins: List<SuspectBin>,
   reworks: List<MarkedRework>,
@@ -103,6 +104,8 @@ fn show_summary(manager: Manager, request: http.Request, lot: Code) -> Summary {
     last read_records(lot: lot) returned found
       and result.totals
         == report.totals(tracing.follow(lot, found.history.movements), found.batches)
+      and result.batches_cut_short
+        == report.count_cut_short(tracing.follow(lot, found.history.movements), found.batches)
       and result.poured_grams == tracing.follow(lot, found.history.movements).poured
       and result.poured_grams + result.unpoured_grams == found.lot.grams
   }
@@ -146,6 +149,7 @@ fn show_summary(manager: Manager, request: http.Request, lot: Code) -> Summary {
       poured_grams: trace.poured,
       unpoured_grams: records.lot.grams - trace.poured,
       totals: report.totals(trace, records.batches),
+      batches_cut_short: report.count_cut_short(trace, records.batches),
       affected_stock: report.affected_stock(trace, records.batches, records.outgoings()),
       suspect_bins: report.suspect_bins(trace),
       reworks: reworks.find(trace, records.history),

@@ -9,8 +9,15 @@ import ./movement { Movement }
 import ./terms { Code, Grams }
 import ./tracing { Portion, Reality, Status, Trace }
 
-// Some finished product, and how many of its grams may be from the lot.
-pub data Finding is Json { status: Status, grams: Int, at_least_grams: Int, at_most_grams: Int }
+// Some finished product, and how many of its grams may be from the lot. `search_cut_short` is true
+// or left out.
+pub data Finding is Json {
+  status: Status,
+  grams: Int,
+  at_least_grams: Int,
+  at_most_grams: Int,
+  search_cut_short: Bool?,
+}
 
 pub fn Finding.of(portion: Portion) -> Finding {
   Finding {
@@ -18,12 +25,14 @@ pub fn Finding.of(portion: Portion) -> Finding {
     grams: portion.grams,
     at_least_grams: portion.at_least,
     at_most_grams: portion.at_most,
+    search_cut_short: if portion.is_cut_short { true } else { none },
   }
 }
 
 pub spec fn Finding.shows(self, portion: Portion) -> Bool {
   (@status, @grams) == (portion.status(), portion.grams)
     and (@at_least_grams, @at_most_grams) == (portion.at_least, portion.at_most)
+    and if portion.is_cut_short { @search_cut_short == true } else { @search_cut_short is none }
 }
 
 // ## Batches
@@ -99,6 +108,10 @@ fn total(trace: Trace, batches: [Batch], status: Status) -> Total {
     .map(batch => trace.batch(batch.code))
     .filter(portion => portion.grams > 0 and portion.status() == status)
   Total { batches: portions.size, grams: portions.sum(portion => portion.grams) }
+}
+
+pub fn count_cut_short(trace: Trace, batches: [Batch]) -> Int {
+  batches.count(batch => trace.batch(batch.code).is_cut_short)
 }
 
 // ## Bins

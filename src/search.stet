@@ -66,9 +66,10 @@ fn groups_of(network: Network, batches: Map<Code, Drawn>) -> List<Size> {
   linked.labels(network.steps.size)
 }
 
-// Returns steps in time order. If the effort runs out there are none, so each draw counts alone.
+// Returns steps in time order, and how much other material it brought to the draws. If the effort
+// runs out there are no steps, so each draw counts alone.
 // A reworked batch has to be searched before any that's drawn after its reworks.
-fn Search.find_cut(edit self, network: Network, drawn: [Size]) -> List<Size> {
+fn Search.find_cut(edit self, network: Network, drawn: [Size]) -> (List<Size>, Int) {
   group = @groups[maker_of(drawn[0])]
   @effort_left = max(@efforts[group], 0) + @effort.per_draw * drawn.size
 
@@ -77,6 +78,7 @@ fn Search.find_cut(edit self, network: Network, drawn: [Size]) -> List<Size> {
   var dry = List<Size>()
   for parcel in drawn { @fill(network, parcel, edit dry) }
 
+  brought = drawn.sum(parcel => @flows[parcel])
   for index, parcel in drawn {
     @taken_by[parcel] = takers[index]
     @visits[maker_of(parcel)].spare += replace(edit @flows[parcel], 0)
@@ -84,9 +86,9 @@ fn Search.find_cut(edit self, network: Network, drawn: [Size]) -> List<Size> {
 
   for step in dry { @visits[step].is_dry = false }
   @efforts[group] = @effort_left
-  if @effort_left < 0 { return [] }
+  if @effort_left < 0 { return ([], brought) }
   dry.sort()
-  dry
+  (dry, brought)
 }
 
 // Brings other material to one draw, until it's full or no more can reach it.

@@ -15,8 +15,9 @@ pub type Status = certainly_affected | possibly_affected | clear
 pub Status is Json
 
 // Some material, and the limits on how many of its grams are from the lot. For a bin, `grams` is
-// its calculated balance, which `at_most` may exceed. Only a whole batch is given a lower limit.
-pub data Portion { grams: Int = 0, at_least: Int = 0, at_most: Int = 0 }
+// its calculated balance, which `at_most` may exceed. Only a whole batch is given a lower limit,
+// and if the search for that was cut short, the books may allow a higher one.
+pub data Portion { grams: Int = 0, at_least: Int = 0, at_most: Int = 0, is_cut_short: Bool = false }
 
 pub fn Portion.status(self) -> Status {
   if @at_most == 0 {
@@ -102,7 +103,11 @@ pub fn follow(lot: Code, history: [Movement]) -> Trace {
 
   var trace = follow_upper_limits(lot, history)
   for batch, least in lower_limits(trace, history, Effort {}) {
-    trace.batches[batch] = Portion { ..trace.batch(batch), at_least: least.grams }
+    trace.batches[batch] = Portion {
+      ..trace.batch(batch),
+      at_least: least.grams,
+      is_cut_short: least.is_cut_short,
+    }
   }
 
   trace

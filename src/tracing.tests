@@ -133,7 +133,10 @@ test "when a long run uses up the search's effort, its limits stay safe and othe
 
   hurried = lower_limits(trace, history, Effort { shared: 0 })
   expect ["B0", "B299", "X"].map(code => hurried[code].grams) == [100, 0, 10]
-  for number in 0..300 { expect hurried["B{number}"].grams is 0 | 100 }
+  for number in 0..300 {
+    limit = hurried["B{number}"]
+    expect (limit.grams, limit.is_cut_short) is (0, true) | (100, false)
+  }
 }
 
 // The same movement, in bins and batches of other names.
@@ -266,7 +269,7 @@ test "a batch's lower limit is the least that any way of mixing leaves in it" (
   trace = follow("L", plant.history)
   for code in plant.batch_codes() {
     least = mixings.least_in(code, plant.history)
-    expect trace.batch(code).at_least == least
+    expect trace.batch(code).at_least == least and not trace.batch(code).is_cut_short
     expect (trace.batch(code).status() == :certainly_affected) == (least > 0)
   }
 }
