@@ -94,36 +94,39 @@ fn Search.find_cut(edit self, network: Network, drawn: [Size]) -> (List<Size>, I
 // Brings other material to one draw, until it's full or no more can reach it.
 fn Search.fill(edit self, network: Network, parcel: Size, edit dry: List<Size>) {
   draw = maker_of(parcel)
-  most = network.parcels[parcel].most_other
-  while @flows[parcel] < most and not @visits[draw].is_dry and @effort_left >= 0 {
-    source = @nearest_spare(network, draw) else {
+  while @room_in(network, parcel) > 0 and not @visits[draw].is_dry and @effort_left >= 0 {
+    if not @finds_spare(network, draw) {
       for step in @queue { @visits[step].is_dry = true }
       dry.extend(@queue)
       return
     }
 
-    var at = source
-    while at != draw { at = @pass_on(network, at) }
-    grams = min(@visits[draw].spare, most - @flows[parcel])
+    for index in reverse 1..@queue.size { @pass_on(network, @queue[index]) }
+    left_behind = @queue.filter(step => @visits[step].spare > 0).sorted()
+    for step in left_behind { @keep_in_bin(network, step, draw) }
+
+    grams = min(@visits[draw].spare, @room_in(network, parcel))
     @visits[draw].spare -= grams
     @flows[parcel] += grams
   }
 }
 
 // Looks outward from the draw, back along parcels that have room, and forward along those whose
-// flow could be taken back. It leaves the steps that it saw in the queue.
-fn Search.nearest_spare(edit self, network: Network, draw: Size) -> Size? {
+// flow could be taken back. It leaves the steps that it saw in the queue. Once it finds spare
+// material it looks as far again, so that the next draws needn't each come back for their own.
+fn Search.finds_spare(edit self, network: Network, draw: Size) -> Bool {
   @round += 1
   @queue.clear()
   @see(draw, nothing)
-  var next = 0
+  var next = 0, nearest: Int? = none
   while next < @queue.size and @effort_left >= 0 {
     at = @queue[next]
-    if @visits[at].spare > 0 { return at }
+    if nearest is none and @visits[at].spare > 0 { nearest = next }
+    if nearest is some(found) and next >= 2 * found { break }
     next += 1
     @effort_left -= 1
     for parcel in [network.steps[at].held, network.steps[at].added] {
-      if @flows[parcel] < network.parcels[parcel].most_other { @see(maker_of(parcel), parcel) }
+      if @room_in(network, parcel) > 0 { @see(maker_of(parcel), parcel) }
     }
 
     // For the batch's own draws, `taken_by` leads to the first step, which is a dead end.
@@ -132,7 +135,7 @@ fn Search.nearest_spare(edit self, network: Network, draw: Size) -> Size? {
     }
   }
 
-  none
+  nearest is not none
 }
 
 fn Search.see(edit self, step: Size, by_parcel: Size) {
@@ -143,20 +146,36 @@ fn Search.see(edit self, step: Size, by_parcel: Size) {
   @queue.push(step)
 }
 
-// Moves what it can of a step's spare material one step nearer the draw, and returns that step.
-fn Search.pass_on(edit self, network: Network, from: Size) -> Size {
+// Moves what it can of a step's spare material one step nearer the draw.
+fn Search.pass_on(edit self, network: Network, from: Size) {
   Visit { spare, by_parcel: parcel, .. } = @visits[from]
-  is_forward = maker_of(parcel) == from
-  room = if is_forward {
-    network.parcels[parcel].most_other - @flows[parcel]
+  if maker_of(parcel) == from {
+    @send(parcel, min(spare, @room_in(network, parcel)))
   } else {
-    @flows[parcel]
+    @send(parcel, -min(spare, @flows[parcel]))
   }
+}
 
-  to = if is_forward { @taken_by[parcel] } else { maker_of(parcel) }
-  grams = min(spare, room)
-  @flows[parcel] += if is_forward { grams } else { -grams }
-  @visits[from].spare -= grams
-  @visits[to].spare += grams
-  to
+// The shortest way to the draw may be by a small transfer. What didn't fit stays in its bin for as
+// long as it can, which brings it near for the next draws.
+fn Search.keep_in_bin(edit self, network: Network, from: Size, draw: Size) {
+  var at = from
+  loop {
+    (kept, next) = (2 * at, @taken_by[2 * at])
+    grams = min(@visits[at].spare, @room_in(network, kept))
+    if grams == 0 or not (at < next <= draw) or @visits[next].seen_in != @round { return }
+    @send(kept, grams)
+    at = next
+  }
+}
+
+fn Search.room_in(self, network: Network, parcel: Size) -> Int {
+  network.parcels[parcel].most_other - @flows[parcel]
+}
+
+// Moves spare material along a parcel, or back if `grams` is negative.
+fn Search.send(edit self, parcel: Size, grams: Int) {
+  @flows[parcel] += grams
+  @visits[maker_of(parcel)].spare -= grams
+  @visits[@taken_by[parcel]].spare += grams
 }

@@ -114,6 +114,28 @@ test "a batch that began before the one that's reworked into it leaves every lim
   expect ["Y", "X", "Z"].map(code => trace.batch(code).at_least) == [15, 4, 7]
 }
 
+// A silo feeds a hopper for each draw of 1,000 g, and they only ever have 900 g of other material
+// for each draw of a batch. Either could hold that back for any batch.
+fn run_of(batches: Int, draws: Int) -> List<Movement> {
+  var history: List<Movement> = [
+    pour("M", "A", 700 * draws),
+    pour("M", "B", 200 * draws),
+    pour("L", "A", 1000 * draws * batches),
+    pour("L", "B", 3000 * draws),
+  ]
+  for number in 0..batches * draws {
+    history.extend([transfer("A", "B", 1000), draw("B", "B{number / draws}", 1000)])
+  }
+
+  history
+}
+
+test "a batch of many draws takes little effort for each" {
+  history = run_of(batches: 4, draws: 1000)
+  limits = lower_limits(follow_upper_limits("L", history), history, Effort { shared: 0 })
+  expect limits.values() == List.filled(4, LowerLimit { grams: 100_000, is_cut_short: false })
+}
+
 test "when a long run uses up the search's effort, its limits stay safe and others stay exact" {
   // Either bin could hold back its other material for any batch, so each search goes to the start.
   var history: List<Movement> = [
