@@ -28,6 +28,7 @@ fn lower_limits(trace: Trace, history: [Movement], effort: Effort) -> Map<Code, 
 
   dilution = Dilution.of(trace.lot, history)
   var search = Search(dilution.network, dilution.batches, effort), limits = Map<Code, LowerLimit>()
+  var cuts: List<Cut> = [Cut {}]  // The first stands in wherever there's none.
 
   // The search has to finish with a batch before it brings anything through that batch's reworks,
   // so they go in order of their last draws.
@@ -37,9 +38,18 @@ fn lower_limits(trace: Trace, history: [Movement], effort: Effort) -> Map<Code, 
 
   affected.sort_by_int(entry => entry.1)
   for (batch, _) in affected {
+    invariant every real: Reality {
+      if real.explains(trace.lot, history) and real.fits_the_books() {
+        all_hold(cuts, dilution.network, real)
+          and every code, least in limits { least.grams <= real.in_batch(history.size, code) }
+      }
+    }
+
     drawn = dilution.batches[batch]
-    (cut, brought) = search.find_cut(dilution.network, drawn.parcels)
-    most = dilution.network.most_other(drawn.parcels, cut)
+    takers = search.begin(drawn.parcels)
+    most = most_other(edit search, edit cuts, dilution.network, drawn.parcels)
+    brought = search.brought_to(drawn.parcels)
+    search.finish(drawn.parcels, takers)
 
     // If the search brought the batch as much as the cut allows, no other cut could allow less.
     limits[batch] = LowerLimit { grams: drawn.grams - most, is_cut_short: brought < most }
@@ -74,13 +84,7 @@ fn Dilution.of(lot: Code, history: [Movement]) -> Dilution {
 
 fn Dilution.apply(edit self, lot: Code, movement: Movement, index: Size) {
   claim every real: Reality {
-    if real.is_possible()
-        and real.fits_the_books()
-        and real.lot == lot
-        and real.history.get(index) == some(movement)
-        and (old self).describes(real, index) {
-      @describes(real, index + 1)
-    }
+    if (old self).is_ready(real, lot, movement, index) { @describes(real, index + 1) }
   }
 
   // By the books, the lot in a bin or a batch is between nothing and its balance, so the rest is
@@ -102,26 +106,73 @@ fn Dilution.apply(edit self, lot: Code, movement: Movement, index: Size) {
     :pour(pour) => {
       fresh = if pour.lot == lot { 0 } else { pour.grams }
       @fill(pour.bin, pour.grams, nothing, fresh, index)
+      prove every real: Reality {
+        if (old self).is_ready(real, lot, movement, index) { @network.fits(real) }
+      }
+
+      prove every real: Reality {
+        if (old self).is_ready(real, lot, movement, index) { @describes(real, index + 1) }
+      }
     }
     :draw(draw) => {
       parcel = @remove(draw.bin, draw.grams, index)
+      prove every real: Reality {
+        if (old self).is_ready(real, lot, movement, index) {
+          @network.fits(real) and @network.other_in(real, parcel) == real.other_at(:carried(index))
+        }
+      }
+
       edit drawn = @batches.get_or_insert(draw.batch, Drawn {})
       drawn.grams += draw.grams
       drawn.parcels.push(parcel)
       if edit @reworkable.get(draw.batch) is some(stock) {
         stock.fill(edit @network, draw.grams, parcel, 0, proof_only(:left(index + 1, draw.batch)))
       }
+
+      prove every real: Reality {
+        if (old self).is_ready(real, lot, movement, index) { @network.fits(real) }
+      }
+
+      prove every real: Reality {
+        if (old self).is_ready(real, lot, movement, index) { @describes(real, index + 1) }
+      }
     }
     :transfer(transfer) => {
       parcel = @remove(transfer.from, transfer.grams, index)
+      prove every real: Reality {
+        if (old self).is_ready(real, lot, movement, index) {
+          @network.fits(real) and @network.other_in(real, parcel) == real.other_at(:carried(index))
+        }
+      }
+
       @fill(transfer.to, transfer.grams, parcel, 0, index)
+      prove every real: Reality {
+        if (old self).is_ready(real, lot, movement, index) { @network.fits(real) }
+      }
+
+      prove every real: Reality {
+        if (old self).is_ready(real, lot, movement, index) { @describes(real, index + 1) }
+      }
     }
     :cleanout(cleanout) => @bins[cleanout.bin] = Stock {}
     :rework(rework) => {
       edit stock = @reworkable[rework.batch]
       parcel =
         stock.remove(edit @network, rework.grams, proof_only(:left(index + 1, rework.batch)), index)
+      prove every real: Reality {
+        if (old self).is_ready(real, lot, movement, index) {
+          @network.fits(real) and @network.other_in(real, parcel) == real.other_at(:carried(index))
+        }
+      }
+
       @fill(rework.bin, rework.grams, parcel, 0, index)
+      prove every real: Reality {
+        if (old self).is_ready(real, lot, movement, index) { @network.fits(real) }
+      }
+
+      prove every real: Reality {
+        if (old self).is_ready(real, lot, movement, index) { @describes(real, index + 1) }
+      }
     }
   }
 }
@@ -165,6 +216,14 @@ fn Stock.remove(
   (kept, moved) = network.add(step, balance, place, grams, proof_only(:carried(index)))
   self = Stock { grams: balance, parcel: kept }
   moved
+}
+
+spec fn Dilution.is_ready(self, real: Reality, lot: Code, next: Movement, index: Int) -> Bool {
+  real.is_possible()
+    and real.fits_the_books()
+    and real.lot == lot
+    and real.history.get(index) == some(next)
+    and @describes(real, index)
 }
 
 spec fn Dilution.describes(self, real: Reality, count: Int) -> Bool {

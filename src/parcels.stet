@@ -62,51 +62,6 @@ fn Network.add(
   (@parcels.size - 2, @parcels.size - 1)
 }
 
-// The most other material that could be in `drawn`, all together. What passes through the steps
-// of `cut` is counted just once, where it enters them. The answer is safe for any steps at all.
-fn Network.most_other(self, drawn: [Size], cut: [Size]) -> Int {
-  claim every real: Reality {
-    if @fits(real) { @other_in_all(real, drawn) <= result }
-  }
-
-  var most = 0, counted = Set<Size>()
-  for index in cut {
-    // `counted` has what the steps so far gave out, and no later one took in.
-    invariant every real: Reality {
-      if @fits(real) { @other_in_all(real, counted.keys()) <= most }
-    }
-
-    step = @steps[index]
-    most += @uncounted(edit counted, step.held) + @uncounted(edit counted, step.added) + step.fresh
-    counted.add(2 * index)
-    counted.add(2 * index + 1)
-  }
-
-  for done, parcel in drawn {
-    invariant every real: Reality {
-      if @fits(real) {
-        @other_in_all(real, drawn[..done]) + @other_in_all(real, counted.keys()) <= most
-      }
-    }
-
-    most += @uncounted(edit counted, parcel)
-  }
-
-  most
-}
-
-// Uses a parcel up, and returns the most other material in it that hasn't been counted.
-fn Network.uncounted(self, edit counted: Set<Size>, parcel: Size) -> Int {
-  claim every real: Reality {
-    if @fits(real) {
-      @other_in(real, parcel) + @other_in_all(real, counted.keys())
-        <= result + @other_in_all(real, (old counted).keys())
-    }
-  }
-
-  if counted.swap_remove(parcel) { 0 } else { @parcels[parcel].most_other }
-}
-
 // ## For claims
 
 spec fn Reality.other_at(self, place: Place) -> Int {

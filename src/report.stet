@@ -259,6 +259,12 @@ pub fn quantities(trace: Trace, sent: [Shipment]) -> Quantities {
     received = received.plus(trace.batch(batch).part(grams), trace.poured)
   }
 
+  spec entries = grams_by_batch.entry_list()
+  prove received.at_most
+    == min(trace.poured, entries.sum(entry => min(trace.batch(entry.key).at_most, entry.value)))
+  prove every entry in entries { entry.value == grams_of(entry.key, sent) }
+  prove entries.sum(entry => min(trace.batch(entry.key).at_most, entry.value))
+    == sum_of_limits(entries.map(entry => entry.key), sent, trace)
   Quantities {
     certainly_affected_grams: grams_sent(trace, sent, :certainly_affected),
     possibly_affected_grams: grams_sent(trace, sent, :possibly_affected),

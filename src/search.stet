@@ -1,6 +1,6 @@
 // Finds the cut that gives a batch its highest lower limit, by steering as much other material into
 // the batch as can get there. That's a maximum flow, and the steps that run dry are a minimum cut.
-// A mistake here can only make a limit too low, since `Network.most_other` works the limit out.
+// A mistake here can only make a limit too low, since `Cut.most_other` works the limit out.
 part of tracing
 
 // How many steps the search may look at for each draw, and how many more for each group of linked
@@ -26,6 +26,7 @@ data Visit {
   spare: Int,  // Other material that has got this far, and isn't going anywhere yet.
   seen_in: Int = 0,
   is_dry: Bool = false,
+  cut: Size = 0,              // The last one that it was put in.
   by_parcel: Size = nothing,  // The way from here toward the draw, in the last round that saw it.
 }
 
@@ -66,36 +67,51 @@ fn groups_of(network: Network, batches: Map<Code, Drawn>) -> List<Size> {
   linked.labels(network.steps.size)
 }
 
-// Returns steps in time order, and how much other material it brought to the draws. If the effort
-// runs out there are no steps, so each draw counts alone.
-// A reworked batch has to be searched before any that's drawn after its reworks.
-fn Search.find_cut(edit self, network: Network, drawn: [Size]) -> (List<Size>, Int) {
-  group = @groups[maker_of(drawn[0])]
-  @effort_left = max(@efforts[group], 0) + @effort.per_draw * drawn.size
+// A reworked batch has to be searched before any that's drawn after its reworks. Until `finish`,
+// the flow ends at its draws, so this returns the steps that would take it further.
+fn Search.begin(edit self, drawn: [Size]) -> List<Size> {
+  @effort_left = max(@efforts[@group_of(drawn)], 0) + @effort.per_draw * drawn.size
+  drawn.map(parcel => replace(edit @taken_by[parcel], 0))
+}
 
-  // For now the flow ends at the draws, even if a rework could take it further.
-  takers = drawn.map(parcel => replace(edit @taken_by[parcel], 0))
-  var dry = List<Size>()
-  for parcel in drawn { @fill(network, parcel, edit dry) }
-
-  brought = drawn.sum(parcel => @flows[parcel])
+fn Search.finish(edit self, drawn: [Size], takers: [Size]) {
+  @efforts[@group_of(drawn)] = @effort_left
   for index, parcel in drawn {
     @taken_by[parcel] = takers[index]
     @visits[maker_of(parcel)].spare += replace(edit @flows[parcel], 0)
   }
+}
 
+fn Search.group_of(self, drawn: [Size]) -> Size { @groups[maker_of(drawn[0])] }
+
+fn Search.brought_to(self, drawn: [Size]) -> Int { drawn.sum(parcel => @flows[parcel]) }
+
+fn Search.cut_of(self, step: Size) -> Size { @visits[step].cut }
+
+// Returns the cut that it was in.
+fn Search.move_to_cut(edit self, step: Size, cut: Size) -> Size {
+  replace(edit @visits[step].cut, cut)
+}
+
+fn Search.is_closed(self, cuts: [Cut], step: Size) -> Bool {
+  step < cuts[@cut_of(step)].closed_before
+}
+
+// Returns steps in time order. If the effort runs out there are none, so each draw counts alone.
+fn Search.find_dry(edit self, network: Network, cuts: [Cut], drawn: [Size]) -> List<Size> {
+  var dry = List<Size>()
+  for parcel in drawn { @fill(network, cuts, parcel, edit dry) }
   for step in dry { @visits[step].is_dry = false }
-  @efforts[group] = @effort_left
-  if @effort_left < 0 { return ([], brought) }
-  dry.sort()
-  (dry, brought)
+  if @effort_left < 0 { return [] }
+  dry.sort_by_int(step => step)
+  dry
 }
 
 // Brings other material to one draw, until it's full or no more can reach it.
-fn Search.fill(edit self, network: Network, parcel: Size, edit dry: List<Size>) {
+fn Search.fill(edit self, network: Network, cuts: [Cut], parcel: Size, edit dry: List<Size>) {
   draw = maker_of(parcel)
   while @room_in(network, parcel) > 0 and not @visits[draw].is_dry and @effort_left >= 0 {
-    if not @finds_spare(network, draw) {
+    if not @finds_spare(network, cuts, draw) {
       for step in @queue { @visits[step].is_dry = true }
       dry.extend(@queue)
       return
@@ -114,7 +130,7 @@ fn Search.fill(edit self, network: Network, parcel: Size, edit dry: List<Size>) 
 // Looks outward from the draw, back along parcels that have room, and forward along those whose
 // flow could be taken back. It leaves the steps that it saw in the queue. Once it finds spare
 // material it looks as far again, so that the next draws needn't each come back for their own.
-fn Search.finds_spare(edit self, network: Network, draw: Size) -> Bool {
+fn Search.finds_spare(edit self, network: Network, cuts: [Cut], draw: Size) -> Bool {
   @round += 1
   @queue.clear()
   @see(draw, nothing)
@@ -125,11 +141,11 @@ fn Search.finds_spare(edit self, network: Network, draw: Size) -> Bool {
     if nearest is some(found) and next >= 2 * found { break }
     next += 1
     @effort_left -= 1
+    if @is_closed(cuts, at) { continue }
     for parcel in [network.steps[at].held, network.steps[at].added] {
       if @room_in(network, parcel) > 0 { @see(maker_of(parcel), parcel) }
     }
 
-    // For the batch's own draws, `taken_by` leads to the first step, which is a dead end.
     for parcel in [2 * at, 2 * at + 1] {
       if @flows[parcel] > 0 { @see(@taken_by[parcel], parcel) }
     }
@@ -138,9 +154,10 @@ fn Search.finds_spare(edit self, network: Network, draw: Size) -> Bool {
   nearest is not none
 }
 
+// For the batch's own draws, `taken_by` leads to the first step, which is a dead end.
 fn Search.see(edit self, step: Size, by_parcel: Size) {
   edit visit = @visits[step]
-  if visit.is_dry or visit.seen_in == @round { return }
+  if step == maker_of(nothing) or visit.is_dry or visit.seen_in == @round { return }
   visit.seen_in = @round
   visit.by_parcel = by_parcel
   @queue.push(step)

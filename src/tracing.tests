@@ -136,17 +136,22 @@ test "a batch of many draws takes little effort for each" {
   expect limits.values() == List.filled(4, LowerLimit { grams: 100_000, is_cut_short: false })
 }
 
+test "a long run takes little effort for each batch" {
+  history = run_of(batches: 1000, draws: 4)
+  limits = lower_limits(follow_upper_limits("L", history), history, Effort { shared: 0 })
+  expect limits.values() == List.filled(1000, LowerLimit { grams: 400, is_cut_short: false })
+}
+
 test "when a long run uses up the search's effort, its limits stay safe and others stay exact" {
-  // Either bin could hold back its other material for any batch, so each search goes to the start.
-  var history: List<Movement> = [
-    pour("M", "A", 700),
-    pour("L", "A", 300_000),
-    pour("M", "B", 200),
-    pour("L", "B", 3000),
-  ]
+  // A silo feeds two hoppers by turns, so no batch's cut is of use to the next.
+  var history: List<Movement> = [pour("M", "A", 700), pour("L", "A", 300_000)]
+  for hopper in ["H0", "H1"] {
+    history.extend([pour("M", hopper, 200), pour("L", hopper, 3000)])
+  }
+
   for number in 0..300 {
-    history.push(transfer("A", "B", 1000))
-    for _ in 0..2 { history.push(draw("B", "B{number}", 500)) }
+    history.push(transfer("A", "H{number % 2}", 1000))
+    for _ in 0..2 { history.push(draw("H{number % 2}", "B{number}", 500)) }
   }
 
   history.extend([pour("M", "C", 10), pour("L", "C", 10), draw("C", "X", 10), draw("C", "X", 10)])

@@ -42,7 +42,7 @@ insert into shipment (note, customer, batch, grams, shipped_on, recorded_by)
 analyze bin, lot, batch, customer, movement, shipment;
 """
 
-# The hardest shape for the lower limits: either bin could keep its other material for any batch.
+# Either bin could keep its other material for any batch.
 LONG_RUN = f"""
 create temp view round as
   select n, timestamptz '2009-01-01Z' + n * interval '1 minute' as at
@@ -259,7 +259,7 @@ def check_shortfalls():
 
 
 def check_reworks(operator):
-    """Every batch has all 900 g of the lot. The search gives up after 2,000 or so."""
+    """Every batch has all 900 g of the lot."""
     call("/recalls", {"lot": "AGAIN", "reason": "Glass"})
     summary = call("/recalls/AGAIN")
     assert [each["at_most_grams"] for each in summary["reworks"]] == [500] * 2 * GENERATIONS
@@ -270,7 +270,7 @@ def check_reworks(operator):
     for n in range(GENERATIONS + 1):
         batch = found[f"G{n}"]
         assert batch["at_most_grams"] == 900
-        assert batch["at_least_grams"] == 900 or (n >= 2000 and batch["at_least_grams"] == 0)
+        assert batch["at_least_grams"] == 900
     assert call("/recalls/AGAIN/customers")["items"] == []
 
     tried = call("/recalls/AGAIN/extra-cleanout?bin=MIXER&at=2020-01-01T00:00:30Z")
@@ -283,13 +283,13 @@ def check_reworks(operator):
 
 
 def check_long_run():
-    """Other material could make up 900 g of any batch. The search gives up after 3,000 or so."""
+    """Other material could make up 900 g of any batch."""
     call("/recalls", {"lot": "LONG", "reason": "Glass"})
     found = {each["batch"]: each for each in call("/recalls/LONG/batches")["items"]}
     for n in range(ROUNDS):
         batch = found[f"LONG{n}"]
         assert batch["at_most_grams"] == 1000
-        assert batch["at_least_grams"] == 100 or (n >= 3000 and batch["at_least_grams"] == 0)
+        assert batch["at_least_grams"] == 100
 
 
 def check_slips(operator):
