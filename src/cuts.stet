@@ -2,74 +2,86 @@
 // enters them. That's safe for any steps at all, so nothing here depends on the search being right.
 part of tracing
 
-// `counted` has the parcels that its steps gave out and no later one took in, and together they
-// have no more than `most` of other material. None of its steps before `closed_before` has any to
-// spare.
-data Cut { most: Int = 0, counted: Set<Size> = Set(), closed_before: Size = 0 }
+// `counted` has parcels that its steps gave out and no later one took in, and together they have no
+// more than `most` of other material. The next search goes through its `open` steps, and stops at
+// the others, which are those before `closed_before`.
+data Cut {
+  most: Int = 0,
+  counted: Set<Size> = Set(),
+  open: Set<Size> = Set(),
+  closed_before: Size = 0,
+}
 
 // The most other material that could be in `drawn`, all together.
 //
-// In a long run, each batch's cut is the last one's with a few more steps. So the search stops at
-// the closed steps of an earlier cut, and that cut is extended. If it then allows more than the
-// search could bring, it's dropped, and the search goes on through its steps.
-fn most_other(edit search: Search, edit cuts: List<Cut>, network: Network, drawn: [Size]) -> Int {
+// In a long run, a batch's cut is that of the last one from the same bins, with a few more steps.
+// So the search first stops at that cut's steps, and the cut is extended. If the search can then
+// bring as much as that allows, it needn't go back through the run to see that there's no more.
+fn Cut.update(edit self, edit search: Search, network: Network, drawn: [Size]) -> Int {
   claim every real: Reality {
-    if network.fits(real) and all_hold(old cuts, network, real) {
-      all_hold(cuts, network, real) and network.other_in_all(real, drawn) <= result
+    if network.fits(real) and (old self).holds(network, real) {
+      @holds(network, real) and network.other_in_all(real, drawn) <= result
     }
   }
 
-  loop {
-    invariant every real: Reality {
-      if network.fits(real) and all_hold(old cuts, network, real) { all_hold(cuts, network, real) }
+  apart = drawn.sum(parcel => network.parcels[parcel].most_other)
+  var dry = search.find_dry(network, drawn, enough: apart, closed_before: @closed_before)
+  if dry.any(step => search.is_closed(step)) {
+    @extend(network, dry.filter(step => not search.is_closed(step) and not @open.has(step)))
+    most = @most_other(network, drawn)
+    all_dry = search.find_dry(network, drawn, enough: most, closed_before: 0)
+    if search.brought == most {
+      @close(edit search, dry, drawn)
+      return most
     }
 
-    dry = search.find_dry(network, cuts, drawn)
-    earlier = dry.first_where(step => search.is_closed(cuts, step)).map(step => search.cut_of(step))
-    if earlier is none { cuts.push(Cut {}) }
-    id = earlier else cuts.size - 1
-
-    // A step is in one cut at most, so that they take little memory.
-    for step in dry {
-      invariant every real: Reality {
-        if network.fits(real) and all_hold(old cuts, network, real) {
-          all_hold(cuts, network, real)
-        }
-      }
-
-      was_in = search.move_to_cut(step, id)
-      if was_in != id {
-        cuts[was_in] = Cut {}
-        cuts[id].add(network, step)
-      }
-    }
-
-    cuts[id].closed_before = open_from(dry, maker_of(drawn[0]))
-    most = cuts[id].most_other(network, drawn)
-    if earlier is none or most == search.brought_to(drawn) { return most }
-    cuts[id] = Cut {}
+    dry = all_dry
   }
+
+  if dry.is_empty() { return apart }
+  self = Cut {}
+  @extend(network, dry)
+  most = @most_other(network, drawn)
+  @close(edit search, dry, drawn)
+  most
 }
 
-// The next batch will want what this one drew, and may have to take back the transfers that led up
-// to it. So the steps since its first draw stay open, and as many again.
-fn open_from(dry: [Size], first_draw: Size) -> Size {
-  earlier = dry.partition_point(step => step < first_draw)
-  dry.get(max(2 * earlier - dry.size, 0)) else 0
-}
-
-// The limits are tightest if steps are added in time order.
-fn Cut.add(edit self, network: Network, index: Size) {
+// The limits are tightest if the steps are in time order.
+fn Cut.extend(edit self, network: Network, steps: [Size]) {
   claim every real: Reality {
     if network.fits(real) and (old self).holds(network, real) { @holds(network, real) }
   }
 
-  step = network.steps[index]
-  @most += network.uncounted(edit @counted, step.held)
-    + network.uncounted(edit @counted, step.added)
-    + step.fresh
-  @counted.add(2 * index)
-  @counted.add(2 * index + 1)
+  for index in steps {
+    invariant every real: Reality {
+      if network.fits(real) and (old self).holds(network, real) { @holds(network, real) }
+    }
+
+    step = network.steps[index]
+    @most += network.uncounted(edit @counted, step.held)
+      + network.uncounted(edit @counted, step.added)
+      + step.fresh
+    @counted.add(2 * index)
+    @counted.add(2 * index + 1)
+  }
+}
+
+// The next batch will want what this one drew, and may have to take back the transfers that led up
+// to it. So the steps since its first draw stay open, and as many again. The rest are forgotten.
+fn Cut.close(edit self, edit search: Search, dry: [Size], drawn: [Size]) {
+  claim every real: Reality {
+    every network: Network {
+      if network.fits(real) and (old self).holds(network, real) { @holds(network, real) }
+    }
+  }
+
+  for step in dry { search.visits[step].is_in_a_cut = true }
+  earlier = dry.partition_point(step => step < maker_of(drawn[0]))
+  first_open = max(@closed_before, dry[max(2 * earlier - dry.size, 0)])
+  @closed_before = first_open
+  @open = Set.of(dry.filter(step => step >= first_open))
+  @counted.retain(parcel => max(maker_of(parcel), search.taken_by[parcel]) >= first_open)
+  @counted.shrink_to_fit()
 }
 
 fn Cut.most_other(edit self, network: Network, drawn: [Size]) -> Int {
@@ -129,8 +141,4 @@ fn Network.uncounted(self, edit counted: Set<Size>, parcel: Size) -> Int {
 
 spec fn Cut.holds(self, network: Network, real: Reality) -> Bool {
   network.other_in_all(real, @counted.keys()) <= @most
-}
-
-spec fn all_hold(cuts: [Cut], network: Network, real: Reality) -> Bool {
-  every cut in cuts { cut.holds(network, real) }
 }

@@ -4,7 +4,7 @@ part of tracing
 
 data Stock { grams: Int = 0, parcel: Size = nothing }
 
-data Drawn { grams: Int = 0, parcels: List<Size> = [] }
+data Drawn { grams: Int = 0, parcels: List<Size> = [], bins: List<Code> = [] }
 
 type Dilution {
   network: Network = Network(),
@@ -28,7 +28,7 @@ fn lower_limits(trace: Trace, history: [Movement], effort: Effort) -> Map<Code, 
 
   dilution = Dilution.of(trace.lot, history)
   var search = Search(dilution.network, dilution.batches, effort), limits = Map<Code, LowerLimit>()
-  var cuts: List<Cut> = [Cut {}]  // The first stands in wherever there's none.
+  var cuts = Map<List<Code>, Cut>()  // by the bins that a batch was drawn from
 
   // The search has to finish with a batch before it brings anything through that batch's reworks,
   // so they go in order of their last draws.
@@ -40,19 +40,19 @@ fn lower_limits(trace: Trace, history: [Movement], effort: Effort) -> Map<Code, 
   for (batch, _) in affected {
     invariant every real: Reality {
       if real.explains(trace.lot, history) and real.fits_the_books() {
-        all_hold(cuts, dilution.network, real)
+        (every _, cut in cuts { cut.holds(dilution.network, real) })
           and every code, least in limits { least.grams <= real.in_batch(history.size, code) }
       }
     }
 
     drawn = dilution.batches[batch]
     takers = search.begin(drawn.parcels)
-    most = most_other(edit search, edit cuts, dilution.network, drawn.parcels)
-    brought = search.brought_to(drawn.parcels)
+    edit cut = cuts.get_or_insert(Set.of(drawn.bins).keys().sorted(), Cut {})
+    most = cut.update(edit search, dilution.network, drawn.parcels)
     search.finish(drawn.parcels, takers)
 
     // If the search brought the batch as much as the cut allows, no other cut could allow less.
-    limits[batch] = LowerLimit { grams: drawn.grams - most, is_cut_short: brought < most }
+    limits[batch] = LowerLimit { grams: drawn.grams - most, is_cut_short: search.brought < most }
   }
 
   limits
@@ -125,6 +125,7 @@ fn Dilution.apply(edit self, lot: Code, movement: Movement, index: Size) {
       edit drawn = @batches.get_or_insert(draw.batch, Drawn {})
       drawn.grams += draw.grams
       drawn.parcels.push(parcel)
+      if drawn.bins.last() != draw.bin { drawn.bins.push(draw.bin) }
       if edit @reworkable.get(draw.batch) is some(stock) {
         stock.fill(edit @network, draw.grams, parcel, 0, proof_only(:left(index + 1, draw.batch)))
       }

@@ -1,6 +1,6 @@
 // Finds the cut that gives a batch its highest lower limit, by steering as much other material into
 // the batch as can get there. That's a maximum flow, and the steps that run dry are a minimum cut.
-// A mistake here can only make a limit too low, since `Cut.most_other` works the limit out.
+// A mistake here can only make a limit too low, since `Cut` works the limit out.
 part of tracing
 
 // How many steps the search may look at for each draw, and how many more for each group of linked
@@ -18,6 +18,8 @@ type Search {
   visits: List<Visit>,   // by step
   flows: List<Int>,      // by parcel
   taken_by: List<Size>,  // by parcel
+  brought: Int = 0,
+  closed_before: Size = 0,
   round: Int = 0,
   queue: List<Size> = [],
 }
@@ -26,7 +28,7 @@ data Visit {
   spare: Int,  // Other material that has got this far, and isn't going anywhere yet.
   seen_in: Int = 0,
   is_dry: Bool = false,
-  cut: Size = 0,              // The last one that it was put in.
+  is_in_a_cut: Bool = false,
   by_parcel: Size = nothing,  // The way from here toward the draw, in the last round that saw it.
 }
 
@@ -71,6 +73,7 @@ fn groups_of(network: Network, batches: Map<Code, Drawn>) -> List<Size> {
 // the flow ends at its draws, so this returns the steps that would take it further.
 fn Search.begin(edit self, drawn: [Size]) -> List<Size> {
   @effort_left = max(@efforts[@group_of(drawn)], 0) + @effort.per_draw * drawn.size
+  @brought = 0
   drawn.map(parcel => replace(edit @taken_by[parcel], 0))
 }
 
@@ -84,23 +87,23 @@ fn Search.finish(edit self, drawn: [Size], takers: [Size]) {
 
 fn Search.group_of(self, drawn: [Size]) -> Size { @groups[maker_of(drawn[0])] }
 
-fn Search.brought_to(self, drawn: [Size]) -> Int { drawn.sum(parcel => @flows[parcel]) }
-
-fn Search.cut_of(self, step: Size) -> Size { @visits[step].cut }
-
-// Returns the cut that it was in.
-fn Search.move_to_cut(edit self, step: Size, cut: Size) -> Size {
-  replace(edit @visits[step].cut, cut)
+// It may be in another cut than the one that's being extended, and then that won't be tight.
+fn Search.is_closed(self, step: Size) -> Bool {
+  step < @closed_before and @visits[step].is_in_a_cut
 }
 
-fn Search.is_closed(self, cuts: [Cut], step: Size) -> Bool {
-  step < cuts[@cut_of(step)].closed_before
-}
-
-// Returns steps in time order. If the effort runs out there are none, so each draw counts alone.
-fn Search.find_dry(edit self, network: Network, cuts: [Cut], drawn: [Size]) -> List<Size> {
+// Brings other material to the draws until they have `enough`, and returns the steps that ran dry,
+// in time order. If the effort runs out there are none, so each draw counts alone.
+fn Search.find_dry(
+  edit self,
+  network: Network,
+  drawn: [Size],
+  enough: Int,
+  closed_before: Size,
+) -> List<Size> {
+  @closed_before = closed_before
   var dry = List<Size>()
-  for parcel in drawn { @fill(network, cuts, parcel, edit dry) }
+  for parcel in drawn { @fill(network, parcel, enough, edit dry) }
   for step in dry { @visits[step].is_dry = false }
   if @effort_left < 0 { return [] }
   dry.sort_by_int(step => step)
@@ -108,10 +111,13 @@ fn Search.find_dry(edit self, network: Network, cuts: [Cut], drawn: [Size]) -> L
 }
 
 // Brings other material to one draw, until it's full or no more can reach it.
-fn Search.fill(edit self, network: Network, cuts: [Cut], parcel: Size, edit dry: List<Size>) {
+fn Search.fill(edit self, network: Network, parcel: Size, enough: Int, edit dry: List<Size>) {
   draw = maker_of(parcel)
-  while @room_in(network, parcel) > 0 and not @visits[draw].is_dry and @effort_left >= 0 {
-    if not @finds_spare(network, cuts, draw) {
+  while @brought < enough
+      and @room_in(network, parcel) > 0
+      and not @visits[draw].is_dry
+      and @effort_left >= 0 {
+    if not @finds_spare(network, draw) {
       for step in @queue { @visits[step].is_dry = true }
       dry.extend(@queue)
       return
@@ -124,13 +130,14 @@ fn Search.fill(edit self, network: Network, cuts: [Cut], parcel: Size, edit dry:
     grams = min(@visits[draw].spare, @room_in(network, parcel))
     @visits[draw].spare -= grams
     @flows[parcel] += grams
+    @brought += grams
   }
 }
 
 // Looks outward from the draw, back along parcels that have room, and forward along those whose
 // flow could be taken back. It leaves the steps that it saw in the queue. Once it finds spare
 // material it looks as far again, so that the next draws needn't each come back for their own.
-fn Search.finds_spare(edit self, network: Network, cuts: [Cut], draw: Size) -> Bool {
+fn Search.finds_spare(edit self, network: Network, draw: Size) -> Bool {
   @round += 1
   @queue.clear()
   @see(draw, nothing)
@@ -141,7 +148,7 @@ fn Search.finds_spare(edit self, network: Network, cuts: [Cut], draw: Size) -> B
     if nearest is some(found) and next >= 2 * found { break }
     next += 1
     @effort_left -= 1
-    if @is_closed(cuts, at) { continue }
+    if @is_closed(at) { continue }
     for parcel in [network.steps[at].held, network.steps[at].added] {
       if @room_in(network, parcel) > 0 { @see(maker_of(parcel), parcel) }
     }

@@ -114,17 +114,20 @@ test "a batch that began before the one that's reworked into it leaves every lim
   expect ["Y", "X", "Z"].map(code => trace.batch(code).at_least) == [15, 4, 7]
 }
 
-// A silo feeds a hopper for each draw of 1,000 g, and they only ever have 900 g of other material
-// for each draw of a batch. Either could hold that back for any batch.
-fn run_of(batches: Int, draws: Int) -> List<Movement> {
+// A silo feeds its hoppers by turns, for each draw of 1,000 g. It and any one of them only ever
+// have 900 g of other material for each draw of a batch, and could hold that back for any batch.
+fn run_of(batches: Int, draws: Int, hoppers: Int = 1) -> List<Movement> {
   var history: List<Movement> = [
     pour("M", "A", 700 * draws),
-    pour("M", "B", 200 * draws),
     pour("L", "A", 1000 * draws * batches),
-    pour("L", "B", 3000 * draws),
   ]
+  for number in 0..hoppers {
+    history.extend([pour("M", "H{number}", 200 * draws), pour("L", "H{number}", 3000 * draws)])
+  }
+
   for number in 0..batches * draws {
-    history.extend([transfer("A", "B", 1000), draw("B", "B{number / draws}", 1000)])
+    hopper = "H{number / draws % hoppers}"
+    history.extend([transfer("A", hopper, 1000), draw(hopper, "B{number / draws}", 1000)])
   }
 
   history
@@ -137,28 +140,28 @@ test "a batch of many draws takes little effort for each" {
 }
 
 test "a long run takes little effort for each batch" {
-  history = run_of(batches: 1000, draws: 4)
+  history = run_of(batches: 1000, draws: 4, hoppers: each(1, 3))
   limits = lower_limits(follow_upper_limits("L", history), history, Effort { shared: 0 })
   expect limits.values() == List.filled(1000, LowerLimit { grams: 400, is_cut_short: false })
 }
 
 test "when a long run uses up the search's effort, its limits stay safe and others stay exact" {
-  // A silo feeds two hoppers by turns, so no batch's cut is of use to the next.
-  var history: List<Movement> = [pour("M", "A", 700), pour("L", "A", 300_000)]
-  for hopper in ["H0", "H1"] {
-    history.extend([pour("M", hopper, 200), pour("L", hopper, 3000)])
-  }
-
-  for number in 0..300 {
-    history.push(transfer("A", "H{number % 2}", 1000))
-    for _ in 0..2 { history.push(draw("H{number % 2}", "B{number}", 500)) }
+  // All of the batches are begun before any is finished, so each search goes back to the start.
+  var history: List<Movement> = [
+    pour("M", "A", 700),
+    pour("L", "A", 300_000),
+    pour("M", "B", 200),
+    pour("L", "B", 3000),
+  ]
+  for number in 0..600 {
+    history.extend([transfer("A", "B", 500), draw("B", "B{number % 300}", 500)])
   }
 
   history.extend([pour("M", "C", 10), pour("L", "C", 10), draw("C", "X", 10), draw("C", "X", 10)])
   trace = follow("L", history)
   for number in 0..300 { expect trace.batch("B{number}").at_least == 100 }
 
-  hurried = lower_limits(trace, history, Effort { shared: 0 })
+  hurried = lower_limits(trace, history, Effort { shared: 10_000 })
   expect ["B0", "B299", "X"].map(code => hurried[code].grams) == [100, 0, 10]
   for number in 0..300 {
     limit = hurried["B{number}"]
