@@ -45,6 +45,7 @@ None.
 - Each draw counts in full toward an upper limit, up to all that was poured of the lot. If only 10 g
   of it went into this bin and more went elsewhere, a batch of three draws has a limit of 30 g.
 - "Certainly affected" assumes nothing about mixing, or about what leaves a bin first.
+- An extra cleanout lists a batch even if only its `search_cut_short` would differ.
 - A batch weighs the sum of its draws. So every ingredient has to pass through a recorded bin, and
   no more can be shipped or reworked than was drawn.
 - A reworked batch keeps its weight, status and limits, even if all of it was reworked.

@@ -1,9 +1,12 @@
 #!/bin/sh
-# Runs test/large_plant.py on over a million movements, with ten thousand reworks among them. It
-# takes about six minutes. Run it from the project's top, after `stet build`.
+# Runs test/large_plant.py on over a million movements, with ten thousand reworks among them, and
+# test/long_runs.py on as many. It takes about seven minutes. Run it from the project's top, after
+# `stet build`.
 set -eu
-DATA=$(mktemp -d)
-trap 'rm -rf "$DATA"' EXIT
-export DATA PORT="${PORT:-8390}"
-env -u DATABASE_URL ROUNDS=250000 PROGRAM=tmp/main URL="http://127.0.0.1:$PORT" \
-  kit/bin/with-database test/large_plant.py
+TOP=$(mktemp -d)
+trap 'rm -rf "$TOP"' EXIT
+export PORT="${PORT:-8390}"
+for script in large_plant long_runs; do
+  env -u DATABASE_URL DATA="$TOP/$script" ROUNDS=250000 RUNS=200 PROGRAM=tmp/main \
+    URL="http://127.0.0.1:$PORT" kit/bin/with-database "test/$script.py"
+done

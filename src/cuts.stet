@@ -75,9 +75,14 @@ fn Cut.close(edit self, edit search: Search, dry: [Size], drawn: [Size]) {
     }
   }
 
-  for step in dry { search.visits[step].is_in_a_cut = true }
   earlier = dry.partition_point(step => step < maker_of(drawn[0]))
   first_open = max(@closed_before, dry[max(2 * earlier - dry.size, 0)])
+  if first_open == dry[0] and @closed_before == 0 {
+    self = Cut {}  // With nothing closed, it would save no work.
+    return
+  }
+
+  for step in dry { search.visits[step].is_in_a_cut = true }
   @closed_before = first_open
   @open = Set.of(dry.filter(step => step >= first_open))
   @counted.retain(parcel => max(maker_of(parcel), search.taken_by[parcel]) >= first_open)

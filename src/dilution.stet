@@ -31,12 +31,14 @@ fn lower_limits(trace: Trace, history: [Movement], effort: Effort) -> Map<Code, 
   var cuts = Map<List<Code>, Cut>()  // by the bins that a batch was drawn from
 
   // The search has to finish with a batch before it brings anything through that batch's reworks,
-  // so they go in order of their last draws.
+  // so they go in order of their last draws. Taking one group at a time keeps it in the CPU's
+  // cache.
   var affected = dilution.batches.filter_map((batch, drawn) => {
     if trace.batch(batch).status() == :clear { none } else { (batch, try drawn.parcels.last()) }
   })
 
   affected.sort_by_int(entry => entry.1)
+  affected.sort_by_int(entry => search.group_of([entry.1]))
   for (batch, _) in affected {
     invariant every real: Reality {
       if real.explains(trace.lot, history) and real.fits_the_books() {

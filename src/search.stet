@@ -3,10 +3,16 @@
 // A mistake here can only make a limit too low, since `Cut` works the limit out.
 part of tracing
 
-// How many steps the search may look at for each draw, and how many more for each group of linked
-// steps. Most draws need a few, but one may need all since the lot was poured, and so a long run is
-// quadratic. No group shares anything with another, so none can spoil another's limits.
-data Effort { per_draw: Int = 100, shared: Int = 20_000_000 }
+// How many steps the search may look at. Most draws need a few, but one may need all since the lot
+// was poured, and so a long run can be quadratic. Each draw brings some effort of its own, and the
+// rest is its group's. That goes by the group's own size, so that no group can spoil another's
+// limits, and a report on any number of them is still quick.
+data Effort {
+  per_draw: Int = 100,
+  per_group: Int = 250_000,
+  per_step: Int = 100,
+  most_per_group: Int = 20_000_000,
+}
 
 // One batch's flow is where the next one's starts, so material that's brought from far back stays
 // near at hand.
@@ -41,10 +47,16 @@ fn Search.new(network: Network, batches: Map<Code, Drawn>, effort: Effort) -> Se
     taken_by[step.added] = index
   }
 
+  groups = groups_of(network, batches)
+  var efforts = List.filled(groups.size, effort.per_group)
+  for group in groups {
+    efforts[group] = min(efforts[group] + effort.per_step, effort.most_per_group)
+  }
+
   Search {
     effort,
-    groups: groups_of(network, batches),
-    efforts: List.filled(network.steps.size, effort.shared),
+    groups,
+    efforts,
     visits: network.steps.map(step => Visit { spare: step.fresh }),
     flows: List.filled(network.parcels.size, 0),
     taken_by,

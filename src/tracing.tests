@@ -114,6 +114,8 @@ test "a batch that began before the one that's reworked into it leaves every lim
   expect ["Y", "X", "Z"].map(code => trace.batch(code).at_least) == [15, 4, 7]
 }
 
+const draws_own = Effort { most_per_group: 0 }
+
 // A silo feeds its hoppers by turns, for each draw of 1,000 g. It and any one of them only ever
 // have 900 g of other material for each draw of a batch, and could hold that back for any batch.
 fn run_of(batches: Int, draws: Int, hoppers: Int = 1) -> List<Movement> {
@@ -135,13 +137,13 @@ fn run_of(batches: Int, draws: Int, hoppers: Int = 1) -> List<Movement> {
 
 test "a batch of many draws takes little effort for each" {
   history = run_of(batches: 4, draws: 1000)
-  limits = lower_limits(follow_upper_limits("L", history), history, Effort { shared: 0 })
+  limits = lower_limits(follow_upper_limits("L", history), history, draws_own)
   expect limits.values() == List.filled(4, LowerLimit { grams: 100_000, is_cut_short: false })
 }
 
 test "a long run takes little effort for each batch" {
   history = run_of(batches: 1000, draws: 4, hoppers: each(1, 3))
-  limits = lower_limits(follow_upper_limits("L", history), history, Effort { shared: 0 })
+  limits = lower_limits(follow_upper_limits("L", history), history, draws_own)
   expect limits.values() == List.filled(1000, LowerLimit { grams: 400, is_cut_short: false })
 }
 
@@ -161,7 +163,7 @@ test "when a long run uses up the search's effort, its limits stay safe and othe
   trace = follow("L", history)
   for number in 0..300 { expect trace.batch("B{number}").at_least == 100 }
 
-  hurried = lower_limits(trace, history, Effort { shared: 10_000 })
+  hurried = lower_limits(trace, history, Effort { most_per_group: 10_000 })
   expect ["B0", "B299", "X"].map(code => hurried[code].grams) == [100, 0, 10]
   for number in 0..300 {
     limit = hurried["B{number}"]
@@ -195,10 +197,10 @@ fn mixed_plant(stock: [(Few, Few); 3], actions: [Action]) -> Plant {
 
 // Each is little enough that a busy day can use it up.
 const efforts: List<Effort> = [
-  Effort { per_draw: 0, shared: 1 },
-  Effort { per_draw: 2, shared: 0 },
-  Effort { per_draw: 1, shared: 10 },
-  Effort { per_draw: 1, shared: 40 },
+  Effort { per_draw: 0, most_per_group: 1 },
+  Effort { per_draw: 2, most_per_group: 0 },
+  Effort { per_draw: 1, most_per_group: 10 },
+  Effort { per_draw: 0, per_group: 5, per_step: 1 },
 ]
 
 test "movements in bins that aren't linked change no lower limit, however little effort there is" (

@@ -1,19 +1,28 @@
 #!/usr/bin/env python3
-"""Runs the built server on long runs of one lot, where the search for lower limits works hardest."""
+"""Runs the built server on long runs of one lot, where the search for lower limits works hardest.
+
+Set RUNS for a larger plant than the default, as slow/million_movements.sh does.
+"""
+import os
+import time
+
 from harness import call, insert_unchecked, serving
+
+RUNS = int(os.environ.get("RUNS", 5))
 
 
 def add_lot(code):
     call("/lots", {"code": code, "ingredient": "paprika", "supplier": "Vega", "grams": 10**9})
 
 
-def add_run(name, lot, year, batches, draws=40):
+def add_run(name, lot, year, batches, draws=40, is_at_once=False):
     """The silo and the hopper only ever have 900 g of other material for each draw of a batch, and
-    a draw is 1,000 g."""
+    a draw is 1,000 g. Batches are packed in turn, or else all at once."""
     silo, hopper = f"{name}-SILO", f"{name}-HOPPER"
+    number = f"n % {batches}" if is_at_once else f"n / {draws}"
     insert_unchecked(f"""
         create temp view scoop as
-          select '{name}' || n / {draws} + 1 as batch,
+          select '{name}' || {number} + 1 as batch,
             timestamptz '{year}-01-03Z' + n * interval '2 s' as at
           from generate_series(0, {batches * draws - 1}) n;
         insert into bin values ('{silo}', 'Bin'), ('{hopper}', 'Bin');
@@ -87,8 +96,46 @@ def check_one_bin():
     assert call("/recalls/P3")["batches_cut_short"] == 0
 
 
+def check_cut_short():
+    """When batches are packed at once, each one's search goes back to the start."""
+    add_lot("P4")
+    withdraw("P4")
+    add_run("G", "P4", 2015, batches=1000, draws=2, is_at_once=True)
+    add_run("H", "P4", 2016, batches=80, is_at_once=True)
+    found = batches_of("P4")
+    check_certain(found, "H", 80, least=4000)
+    check_certain(found, "G", 100, least=200)
+    marked = {code for code, each in found.items() if each.get("search_cut_short") is True}
+    assert "G1000" in marked and call("/recalls/P4")["batches_cut_short"] == len(marked)
+    for code in (f"G{n}" for n in range(1, 1001)):
+        least = found[code]["at_least_grams"]
+        assert 0 <= least <= 200 if code in marked else least == 200
+
+    changes = call("/recalls/P4/extra-cleanout?bin=G-HOPPER&at=2015-01-02T12:00:00Z")["batches"]
+    assert any(each["batch"] in marked for each in changes)
+    for each in changes:
+        assert each["batch"].startswith("G")
+        assert each["as_recorded"].get("search_cut_short", False) == (each["batch"] in marked)
+
+
+def check_many_runs():
+    """The slowest plant is one of many separate runs, where each uses up its effort."""
+    add_lot("P5")
+    withdraw("P5")
+    for n in range(RUNS):
+        add_run(f"R{n}X", "P5", 2017, batches=250, draws=10, is_at_once=True)
+    began = time.monotonic()
+    found = batches_of("P5")
+    assert time.monotonic() - began < 60
+    for n in range(RUNS):
+        check_certain(found, f"R{n}X", 100, least=1000)
+    assert call("/recalls/P5/extra-cleanout?bin=R0X-HOPPER&at=2017-01-02T12:00:00Z")["batches"]
+
+
 with serving():
     add_lot("P0")
     check_two_runs()
     check_one_bin()
+    check_cut_short()
     check_more_draws()
+    check_many_runs()
