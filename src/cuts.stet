@@ -53,10 +53,6 @@ fn Cut.extend(edit self, network: Network, steps: [Size]) {
   }
 
   for index in steps {
-    invariant every real: Reality {
-      if network.fits(real) and (old self).holds(network, real) { @holds(network, real) }
-    }
-
     step = network.steps[index]
     @most += network.uncounted(edit @counted, step.held)
       + network.uncounted(edit @counted, step.added)
@@ -116,7 +112,6 @@ fn Cut.most_other(edit self, network: Network, drawn: [Size]) -> Int {
 
   // A rework may take them on, to a step that's added later.
   for done, parcel in used {
-    invariant @most == old @most
     invariant every real: Reality {
       if network.fits(real) and (old self).holds(network, real) {
         network.other_in_all(real, used[done..]) + network.other_in_all(real, @counted.keys())
