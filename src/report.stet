@@ -104,6 +104,8 @@ spec fn is_counted(portion: Portion, status: Status) -> Bool {
 }
 
 fn total(trace: Trace, batches: [Batch], status: Status) -> Total {
+  claim result.counts(status, batches, trace)
+
   portions = batches
     .map(batch => trace.batch(batch.code))
     .filter(portion => portion.grams > 0 and portion.status() == status)
