@@ -1,6 +1,6 @@
 // Finds the cut that gives a batch its highest lower limit, by steering as much other material into
 // the batch as can get there. That's a maximum flow, and the steps that run dry are a minimum cut.
-// A mistake here can only make a limit too low, since `Cut` works the limit out.
+// A mistake here can't make a limit too high, since `Cut` works the limit out.
 part of tracing
 
 // How many steps the search may look at. Most draws need a few, but one may need all since the lot
@@ -24,7 +24,7 @@ type Search {
   visits: List<Visit>,   // by step
   flows: List<Int>,      // by parcel
   taken_by: List<Size>,  // by parcel
-  brought: Int = 0,
+  brought: Int = 0,      // to this batch's draws
   closed_before: Size = 0,
   round: Int = 0,
   queue: List<Size> = [],
