@@ -36,6 +36,11 @@ fn add_account(name: Str, role: Role) -> TestClient {
   with_token(name, admin().post("/accounts/{id}/token", "").text_at("token"))
 }
 
+// Reads each item of one of a reply's lists, given its path.
+fn items_at<T: Owned>(reply: Reply, path: Str, item: fn(Str) -> T) -> List<T> {
+  List.filled_by(reply.int_at("{path}.size"), index => item("{path}.{index}"))
+}
+
 // ## Accounts
 
 test "only a manager hands out tokens, and a new token ends the last one" {
@@ -190,15 +195,25 @@ fn with_plant(scene: fn()) {
   })
 }
 
-// A time in the hour before a scene's clock starts.
-fn minute(number: Int) -> Text { "2027-03-01T08:{number.zero_pad(2)}:00Z" }
+// Tests give a time such as "08:30". It's on this day, which is before a scene's clock starts.
+fn on_the_day(time: Str) -> Text { "2026-05-04T{time}:00Z" }
+
+// For a time that's worked out or drawn.
+fn minute(number: Int) -> Text { "08:{number.zero_pad(2)}" }
 
 fn movement_body(at: Str, movement: Movement) -> Text {
   "\{\"at\":\"{at}\",{json.encode(movement).trim_prefix("\{")}"
 }
 
-fn record(at_minute: Int, movement: Movement, client: TestClient = admin()) -> Reply {
-  client.post("/movements", movement_body(minute(at_minute), movement))
+fn record(time: Str, movement: Movement, client: TestClient = admin()) -> Reply {
+  client.post("/movements", movement_body(on_the_day(time), movement))
+}
+
+type Timed = (Str, Movement)
+
+// Enters them in the order that they're given, whatever their times.
+fn record_each(movements: [Timed], client: TestClient = admin()) {
+  for (time, movement) in movements { expect record(time, movement, client).status() == 201 }
 }
 
 fn count_movements(query: Str = "") -> Int { admin().get("/movements{query}").int_at("items.size") }
@@ -206,10 +221,10 @@ fn count_movements(query: Str = "") -> Int { admin().get("/movements{query}").in
 test "movements are listed in the order that they happened, with who recorded them" {
   with_plant(() => {
     ann = add_account("ann", :operator)
-    expect record(4, cleanout("B"), ann).status() == 201
-    expect record(2, transfer("A", "B", 30), ann).status() == 201
-    expect record(3, draw("B", "X", 20), ann).status() == 201
-    expect record(1, pour("L", "A", 100), ann).status() == 201
+    expect record("08:04", cleanout("B"), ann).status() == 201
+    expect record("08:02", transfer("A", "B", 30), ann).status() == 201
+    expect record("08:03", draw("B", "X", 20), ann).status() == 201
+    expect record("08:01", pour("L", "A", 100), ann).status() == 201
 
     listed = ann.get("/movements")
     for index, kind in ["pour", "transfer", "draw", "cleanout"] {
@@ -236,7 +251,7 @@ test "a movement that names something unregistered is refused, and says which fi
       (rework("Q", "A", 1), "batch"),
       (rework("X", "Q", 1), "bin"),
     ] {
-      reply = record(1, movement)
+      reply = record("08:01", movement)
       expect reply.status() == 400 and reply.text_at("field") == field
     }
   })
@@ -252,7 +267,8 @@ test "a movement that makes no sense is refused" {
       `"kind":"rework","batch":"X","bin":"A","lot":"L","grams":1`,
       `"kind":"spill","bin":"A"`,
     ] {
-      expect admin().post("/movements", "\{\"at\":\"{minute(1)}\",{rest}}").status() == 400
+      expect admin().post("/movements", "\{\"at\":\"{on_the_day("08:01")}\",{rest}}").status()
+        == 400
     }
 
     future = admin().post("/movements", movement_body("2027-03-01T09:10:00Z", cleanout("A")))
@@ -263,35 +279,35 @@ test "a movement that makes no sense is refused" {
 
 test "a bin has one movement at a time" {
   with_plant(() => {
-    expect record(1, transfer("A", "B", 5)).status() == 201
+    expect record("08:01", transfer("A", "B", 5)).status() == 201
     for movement in [cleanout("A"), cleanout("B"), pour("L", "A", 1), transfer("C", "B", 1)] {
-      expect record(1, movement).status() == 409
+      expect record("08:01", movement).status() == 409
     }
 
-    expect record(1, cleanout("C")).status() == 201
+    expect record("08:01", cleanout("C")).status() == 201
   })
 }
 
 test "of two movements that race for a bin's moment, one is kept" {
   with_plant(() => {
     movements = [pour("L", "A", 5), cleanout("A")]
-    expect tasks.map_index(2, i => record(1, movements[i]).status()).sorted() == [201, 409]
+    expect tasks.map_index(2, i => record("08:01", movements[i]).status()).sorted() == [201, 409]
   })
 }
 
 test "pours that race can't add up to more than their lot" {
   with_plant(() => {
-    statuses = tasks.map_index(3, i => record(i, pour("L", "A", 500)).status())
+    statuses = tasks.map_index(3, i => record(minute(i), pour("L", "A", 500)).status())
     expect statuses.sorted() == [201, 201, 409]
-    expect record(9, pour("L", "B", 1)).status() == 409
+    expect record("08:09", pour("L", "B", 1)).status() == 409
   })
 }
 
 test "a retry records a movement once, and it outlasts a kill" {
   with_plant(() => {
     client = admin().with_header("idempotency-key", "k")
-    _ = simulate(only: [:lost_reply], () => record(1, pour("L", "A", 5), client))
-    expect record(1, pour("L", "A", 5), client).status() == 201
+    _ = simulate(only: [:lost_reply], () => record("08:01", pour("L", "A", 5), client))
+    expect record("08:01", pour("L", "A", 5), client).status() == 201
     kill()
     start([])
     expect count_movements() == 1
@@ -311,7 +327,7 @@ fn ship(note: Str, customer: Str, batch: Str, grams: Int) -> Reply {
 
 test "a shipment is recorded once, for a customer and a batch that are registered" {
   with_plant(() => {
-    expect record(1, draw("A", "X", 100)).status() == 201
+    expect record("08:01", draw("A", "X", 100)).status() == 201
     expect ship("N1", "Q", "X", 10).text_at("field") == "customer"
     expect ship("N1", "DELI", "Q", 10).text_at("field") == "batch"
     expect ship("N1", "DELI", "X", 10).status() == 201
@@ -327,7 +343,7 @@ test "shipments that race can't add up to more than was drawn" {
   with_plant(() => {
     expect ship("N", "DELI", "X", 1).status() == 409
     expect ship("N", "DELI", "X", 1).contains("shipments would add up to more than its draws")
-    expect record(1, draw("A", "X", 100)).status() == 201
+    expect record("08:01", draw("A", "X", 100)).status() == 201
     statuses = tasks.map_index(3, i => ship("N{i}", "DELI", "X", 50).status())
     expect statuses.sorted() == [201, 201, 409]
   })
@@ -339,24 +355,18 @@ fn withdraw(lot: Str, client: TestClient = admin()) -> Reply {
   client.post("/recalls", json.object().put("lot", lot).put("reason", "Salmonella").finish())
 }
 
-// Records these at minutes 10, 20, 30 and so on, but enters the last one first.
-fn record_all(history: [Movement]) {
-  for index, movement in reverse history {
-    expect record(10 * (index + 1), movement).status() == 201
-  }
-}
-
 // Lot L is withdrawn. X was drawn before it came, Y is mostly made of it, and Z followed a top-up.
 fn with_recall(scene: fn()) {
   with_plant(() => {
-    expect record(1, pour("M", "A", 300)).status() == 201
-    record_all([
-      draw("A", "X", 200),
-      pour("L", "A", 400),
-      draw("A", "Y", 450),
-      pour("M", "A", 700),
-      draw("A", "Z", 600),
-    ])
+    expect record("08:01", pour("M", "A", 300)).status() == 201
+    rest: List<Timed> = [
+      ("08:10", draw("A", "X", 200)),
+      ("08:20", pour("L", "A", 400)),
+      ("08:30", draw("A", "Y", 450)),
+      ("08:40", pour("M", "A", 700)),
+      ("08:50", draw("A", "Z", 600)),
+    ]
+    record_each(rest.reversed())
     expect withdraw("L").status() == 201
     scene()
   })
@@ -371,10 +381,17 @@ fn finding_at(reply: Reply, path: Str) -> Text {
 
 fn marked_batches(query: Str = "", lot: Str = "L") -> List<Text> {
   reply = admin().get("/recalls/{lot}/batches{query}")
-  List.filled_by(reply.int_at("items.size"), index => {
-    "{reply.text_at("items.{index}.batch")} {finding_at(reply, "items.{index}")}"
-  })
+  items_at(reply, "items", path => "{reply.text_at("{path}.batch")} {finding_at(reply, path)}")
 }
+
+// The JSON of each entry in one of the summary's lists.
+fn in_summary(lot: Str, list: Str) -> List<Text> {
+  summary = admin().get("/recalls/{lot}")
+  items_at(summary, list, path => summary.json_at(path))
+}
+
+// As a reply writes it.
+fn written_time(time: Str) -> Text { on_the_day(time).replace("Z", ".000Z") }
 
 test "a manager withdraws a registered lot, once" {
   with_plant(() => {
@@ -415,19 +432,19 @@ test "a recall marks each batch" {
 
 test "a bin is listed as suspect, even with no balance, until it's cleaned out" {
   with_recall(() => {
-    expect record(55, draw("A", "Z", 150)).status() == 201
+    expect record("08:55", draw("A", "Z", 150)).status() == 201
     expect admin().get("/recalls/L").json_at("suspect_bins")
       == `[{"bin":"A","balance_grams":0,"at_most_grams":400}]`
-    expect record(56, cleanout("A")).status() == 201
+    expect record("08:56", cleanout("A")).status() == 201
     expect admin().get("/recalls/L").json_at("suspect_bins") == "[]"
   })
 }
 
 test "records that come after the withdrawal widen the recall" {
   with_recall(() => {
-    expect record(5, transfer("B", "A", 50)).status() == 201
+    expect record("08:05", transfer("B", "A", 50)).status() == 201
     expect marked_batches()[0] == "X clear 0..0 of 200"
-    expect record(4, pour("L", "B", 20)).status() == 201
+    expect record("08:04", pour("L", "B", 20)).status() == 201
     expect marked_batches()[0] == "X possibly_affected 0..20 of 200"
   })
 }
@@ -436,8 +453,13 @@ test "movements of two bins at one moment give the same limits, whichever is ent
   tied = [pour("L", "B", 10), draw("A", "X", 100)]
   first = each(0, 1)
   with_plant(() => {
-    record_all([pour("M", "A", 900), pour("L", "A", 10), draw("A", "X", 100)])
-    expect record(40, tied[first]).status() == 201 and record(40, tied[1 - first]).status() == 201
+    record_each([
+      ("08:30", draw("A", "X", 100)),
+      ("08:20", pour("L", "A", 10)),
+      ("08:10", pour("M", "A", 900)),
+    ])
+    expect record("08:40", tied[first]).status() == 201
+      and record("08:40", tied[1 - first]).status() == 201
     expect withdraw("L").status() == 201
     expect marked_batches() == ["X possibly_affected 0..10 of 200"]
   })
@@ -473,8 +495,8 @@ test "a recall gives each customer's quantities, and a limit for each shipment" 
 
 // ## An extra cleanout
 
-fn try_cleanout_at(bin: Str, at_minute: Int) -> Reply {
-  admin().get("/recalls/L/extra-cleanout?bin={bin}&at={minute(at_minute)}")
+fn try_cleanout_at(bin: Str, time: Str, lot: Str = "L") -> Reply {
+  admin().get("/recalls/{lot}/extra-cleanout?bin={bin}&at={on_the_day(time)}")
 }
 
 test "an extra cleanout shows what it would have spared and cost, and records nothing" {
@@ -482,7 +504,7 @@ test "an extra cleanout shows what it would have spared and cost, and records no
     ship_everything()
     before = marked_batches()
 
-    reply = try_cleanout_at("A", 30)  // That's when Y was drawn.
+    reply = try_cleanout_at("A", "08:30")  // That's when Y was drawn.
     expect reply.int_at("discarded_grams") == 50
     expect reply.int_at("as_recorded.clear.grams") == 200
     expect reply.int_at("with_cleanout.clear.grams") == 800
@@ -500,11 +522,15 @@ test "an extra cleanout shows what it would have spared and cost, and records no
 test "an extra cleanout of another bin, or after the last draw, spares nothing" {
   with_recall(() => {
     ship_everything()
-    for reply in [try_cleanout_at("B", 30), try_cleanout_at("A", 50), try_cleanout_at("A", 0)] {
+    for reply in [
+      try_cleanout_at("B", "08:30"),
+      try_cleanout_at("A", "08:50"),
+      try_cleanout_at("A", "08:00"),
+    ] {
       expect reply.json_at("batches") == "[]" and reply.json_at("customers") == "[]"
     }
 
-    expect try_cleanout_at("Q", 30).status() == 400
+    expect try_cleanout_at("Q", "08:30").status() == 400
   })
 }
 
@@ -514,13 +540,8 @@ fn void(path: Str, client: TestClient = admin()) -> Reply {
   client.post("{path}/void", `{"reason":"Typo"}`)
 }
 
-fn replace_with(
-  id: Int,
-  at_minute: Int,
-  movement: Movement,
-  client: TestClient = admin(),
-) -> Reply {
-  replace_with_body(id, movement_body(minute(at_minute), movement), client)
+fn replace_with(id: Int, time: Str, movement: Movement, client: TestClient = admin()) -> Reply {
+  replace_with_body(id, movement_body(on_the_day(time), movement), client)
 }
 
 fn replace_with_body(id: Int, new: Str, client: TestClient = admin()) -> Reply {
@@ -531,7 +552,7 @@ fn replace_with_body(id: Int, new: Str, client: TestClient = admin()) -> Reply {
 
 test "a voided cleanout stays on record, and no longer clears anything" {
   with_recall(() => {
-    path = "/movements/{record(35, cleanout("A")).int_at("id")}"
+    path = "/movements/{record("08:35", cleanout("A")).int_at("id")}"
     expect marked_batches()[2] == "Z clear 0..0 of 600"
     expect void(path, add_account("ann", :operator)).status() == 403
     expect void(path).status() == 204 and void(path).status() == 404
@@ -539,7 +560,7 @@ test "a voided cleanout stays on record, and no longer clears anything" {
     expect admin().get("/movements").text_at("items.4.void_reason") == "Typo"
 
     // It doesn't take up a place in the history either.
-    expect try_cleanout_at("A", 36).int_at("discarded_grams") == 50
+    expect try_cleanout_at("A", "08:36").int_at("discarded_grams") == 50
   })
 }
 
@@ -548,11 +569,11 @@ test "a shipped batch's draw can be replaced, but not taken away" {
     ship_everything()
     id = admin().get("/movements?batch=Z").int_at("items.0.id")
     expect void("/movements/{id}").status() == 409
-    expect replace_with(id, 50, draw("A", "Z", 599)).status() == 409
-    expect replace_with(id, 50, draw("Q", "Z", 600)).status() == 400
+    expect replace_with(id, "08:50", draw("A", "Z", 599)).status() == 409
+    expect replace_with(id, "08:50", draw("Q", "Z", 600)).status() == 400
     expect marked_batches()[2] == "Z possibly_affected 0..400 of 600"
 
-    expect replace_with(id, 50, draw("A", "Z", 610)).status() == 201
+    expect replace_with(id, "08:50", draw("A", "Z", 610)).status() == 201
     expect marked_batches()[2] == "Z possibly_affected 0..400 of 610"
     expect admin().get("/movements?batch=Z").int_at("items.1.replaces") == id
   })
@@ -560,8 +581,9 @@ test "a shipped batch's draw can be replaced, but not taken away" {
 
 test "of two replacements that race, one is kept" {
   with_plant(() => {
-    id = record(1, pour("L", "A", 1000)).int_at("id")
-    statuses = tasks.map_index(2, i => replace_with(id, 2 + i, pour("L", "B", 400)).status())
+    id = record("08:01", pour("L", "A", 1000)).int_at("id")
+    statuses =
+      tasks.map_index(2, i => replace_with(id, minute(2 + i), pour("L", "B", 400)).status())
     expect statuses.sorted() == [201, 404] and count_movements() == 2
   })
 }
@@ -580,9 +602,9 @@ test "a lot's weight can be corrected, but not to less than was poured" {
   with_recall(() => {
     expect admin().put("/lots/L/weight", `{"grams":399}`).status() == 409
     expect admin().put("/lots/Q/weight", `{"grams":400}`).status() == 404
-    expect record(55, pour("L", "B", 601)).status() == 409
+    expect record("08:55", pour("L", "B", 601)).status() == 409
     expect admin().put("/lots/L/weight", `{"grams":1001}`).int_at("grams") == 1001
-    expect record(55, pour("L", "B", 601)).status() == 201
+    expect record("08:55", pour("L", "B", 601)).status() == 201
   })
 }
 
@@ -598,7 +620,7 @@ fn is_accepted(statement: Sql) -> Bool {
 test "the database refuses to lose or rewrite a record" {
   with_recall(() => {
     expect ship("N1", "DELI", "Z", 10).status() == 201
-    expect record(59, cleanout("A")).status() == 201
+    expect record("08:59", cleanout("A")).status() == 201
     expect is_accepted("""
       update movement set voided_by = 1, voided_at = now(), void_reason = 'Typo'
       where kind = 'cleanout'
@@ -640,7 +662,7 @@ fn check_columns_are_kept(table: Literal, changes: [(Sql, Literal, Sql)]) {
 test "no column of a record can be rewritten under cover of voiding it" {
   with_recall(() => {
     _ = add_account("ann", :operator)
-    expect record(58, transfer("A", "B", 5)).status() == 201
+    expect record("08:58", transfer("A", "B", 5)).status() == 201
     expect ship("N1", "DELI", "Z", 10).status() == 201
     check_columns_are_kept("shipment", [
       ("true", "id", "id + 100"),
@@ -690,7 +712,9 @@ fn can_void_as(account: Int, id: Int) -> Bool {
 test "the database lets an operator void only their own movement, and only for 15 minutes" {
   with_plant(() => {
     (ann, _) = (add_account("ann", :operator), add_account("bo", :operator))
-    for id in 1..=2 { expect record(id, cleanout("A"), ann).int_at("id") == id }
+    for id in 1..=2 {
+      expect record(minute(id), cleanout("A"), ann).int_at("id") == id
+    }
 
     move_clock(15m - 1s)
     expect not can_void_as(account: 3, id: 1) and can_void_as(account: 2, id: 1)
@@ -703,7 +727,7 @@ test "the database lets an operator void only their own movement, and only for 1
 
 test "a draw isn't voided while it's being shipped" {
   with_plant(() => {
-    id = record(1, draw("A", "X", 100)).int_at("id")
+    id = record("08:01", draw("A", "X", 100)).int_at("id")
     statuses = simulate(only: [], () => tasks.map_index(2, i => {
       if i == 0 { void("/movements/{id}").status() } else { ship("N", "DELI", "X", 50).status() }
     }))
@@ -718,7 +742,7 @@ test "a lot's weight isn't lowered while it's being poured" {
       if i == 0 {
         admin().put("/lots/L/weight", `{"grams":100}`).status()
       } else {
-        record(1, pour("L", "A", 101)).status()
+        record("08:01", pour("L", "A", 101)).status()
       }
     }))
 
@@ -731,7 +755,7 @@ test "a report never sees the gap between a pour and its replacement" {
     id = admin().get("/movements?lot=L").int_at("items.0.id")
     simulate(only: [], () => {
       _ = tasks.map_index(3, i => if i == 0 {
-        expect replace_with(id, 20, pour("L", "A", 390)).status() == 201
+        expect replace_with(id, "08:20", pour("L", "A", 390)).status() == 201
       } else {
         expect admin().get("/recalls/L").int_at("poured_grams") is 390 | 400
       })
@@ -747,25 +771,18 @@ test "whatever fails, a shipment and a replacement that are retried each count o
     body = shipment_body("N1", "DELI", "Z", 10)
     simulate(() => {
       _ = packer.post("/shipments", body)
-      _ = replace_with(id, 20, pour("L", "A", 390), manager)
+      _ = replace_with(id, "08:20", pour("L", "A", 390), manager)
     })
 
     expect admin().get("/recalls/L").int_at("poured_grams") is 390 | 400
     expect packer.post("/shipments", body).status() == 201
-    expect replace_with(id, 20, pour("L", "A", 390), manager).status() == 201
+    expect replace_with(id, "08:20", pour("L", "A", 390), manager).status() == 201
     expect admin().get("/recalls/L").int_at("poured_grams") == 390 and count_movements() == 7
     expect quantities_at(admin().get("/recalls/L/customers"), "items.0") == (0, 10, 10)
   })
 }
 
 // ## Late cleanouts
-
-// A time such as "08:30", on the day of `with_paprika`.
-fn on_the_day(time: Str) -> Text { "2026-05-04T{time}:00Z" }
-
-fn record_at(time: Str, movement: Movement, client: TestClient = admin()) -> Reply {
-  client.post("/movements", movement_body(on_the_day(time), movement))
-}
 
 // All of lot P1 went into bin A at 08:00, and B1 drew most of it at 09:00. Nothing has been done
 // with bin H, lot P2, or batches B2 and B3. The scene is given an operator.
@@ -774,8 +791,8 @@ fn with_paprika(withdrawn: [Str] = ["P1"], scene: fn(TestClient)) {
     for code in ["A", "H"] { expect add_bin(code).status() == 201 }
     expect add_lot("P1", 25_000).status() == 201 and add_lot("P2", 50_000).status() == 201
     for code in ["B1", "B2", "B3"] { expect add_batch(code).status() == 201 }
-    expect record_at("08:00", pour("P1", "A", 25_000)).status() == 201
-    expect record_at("09:00", draw("A", "B1", 20_000)).status() == 201
+    expect record("08:00", pour("P1", "A", 25_000)).status() == 201
+    expect record("09:00", draw("A", "B1", 20_000)).status() == 201
     for lot in withdrawn { expect withdraw(lot).status() == 201 }
     scene(add_account("ann", :operator))
   })
@@ -785,12 +802,12 @@ fn status_of_b1() -> Text { admin().get("/recalls/P1/batches").text_at("items.0.
 
 test "it takes a manager to record a cleanout that clears a recalled batch" {
   with_paprika(ann => {
-    refused = record_at("08:30", cleanout("A"), ann)
+    refused = record("08:30", cleanout("A"), ann)
     expect refused.status() == 403 and refused.text_at("error").contains("manager has to record")
     expect count_movements() == 2 and status_of_b1() == "certainly_affected"
     expect admin().get("/recalls/P1").json_at("shortfalls") == "[]"
 
-    expect record_at("08:30", cleanout("A"), add_account("bo", :manager)).status() == 201
+    expect record("08:30", cleanout("A"), add_account("bo", :manager)).status() == 201
     expect status_of_b1() == "clear"
     expect admin().get("/recalls/P1").json_at("shortfalls")
       == `[{"id":2,"at":"2026-05-04T09:00:00.000Z","bin":"A","batch":"B1","short_grams":20000}]`
@@ -806,13 +823,13 @@ test "a cleanout needs a manager for whichever lot is withdrawn, and for no othe
   ]
   (withdrawn, status) = cases[each(0..4)]
   with_paprika(withdrawn, ann => {
-    expect record_at("08:30", cleanout("A"), ann).status() == status
+    expect record("08:30", cleanout("A"), ann).status() == status
   })
 }
 
 test "an operator records a cleanout from before the lot came, or after the last draw" {
   with_paprika(ann => {
-    for time in ["07:00", "10:00"] { expect record_at(time, cleanout("A"), ann).status() == 201 }
+    for time in ["07:00", "10:00"] { expect record(time, cleanout("A"), ann).status() == 201 }
     expect status_of_b1() == "certainly_affected"
     expect admin().get("/recalls/P1").json_at("suspect_bins") == "[]"
   })
@@ -820,42 +837,42 @@ test "an operator records a cleanout from before the lot came, or after the last
 
 test "a cleanout needs a manager before a transfer, and in a bin that one made suspect" {
   with_paprika(ann => {
-    expect record_at("10:00", transfer("A", "H", 5000)).status() == 201
-    id = record_at("11:00", draw("H", "B2", 5000)).int_at("id")
-    expect record_at("09:30", cleanout("A"), ann).status() == 403
-    expect record_at("10:30", cleanout("H"), ann).status() == 403
-    expect record_at("09:30", cleanout("H"), ann).status() == 201
+    expect record("10:00", transfer("A", "H", 5000)).status() == 201
+    id = record("11:00", draw("H", "B2", 5000)).int_at("id")
+    expect record("09:30", cleanout("A"), ann).status() == 403
+    expect record("10:30", cleanout("H"), ann).status() == 403
+    expect record("09:30", cleanout("H"), ann).status() == 201
     expect void("/movements/{id}").status() == 204
-    expect record_at("10:30", cleanout("H"), ann).status() == 201
+    expect record("10:30", cleanout("H"), ann).status() == 201
   })
 }
 
 test "a cleanout needs no manager for a draw that's after the bin's next one" {
   with_paprika(ann => {
-    expect record_at("10:00", cleanout("A")).status() == 201
-    expect record_at("11:00", pour("P2", "A", 1000)).status() == 201
-    expect record_at("12:00", draw("A", "B2", 1000)).status() == 201
-    expect record_at("09:30", cleanout("A"), ann).status() == 201
+    expect record("10:00", cleanout("A")).status() == 201
+    expect record("11:00", pour("P2", "A", 1000)).status() == 201
+    expect record("12:00", draw("A", "B2", 1000)).status() == 201
+    expect record("09:30", cleanout("A"), ann).status() == 201
   })
 }
 
 test "a voided cleanout or pour doesn't count toward needing a manager" {
   with_paprika(ann => {
-    expect record_at("12:00", draw("A", "B2", 1000)).status() == 201
-    expect void("/movements/{record_at("10:00", cleanout("A")).int_at("id")}").status() == 204
-    for time in ["09:30", "11:00"] { expect record_at(time, cleanout("A"), ann).status() == 403 }
+    expect record("12:00", draw("A", "B2", 1000)).status() == 201
+    expect void("/movements/{record("10:00", cleanout("A")).int_at("id")}").status() == 204
+    for time in ["09:30", "11:00"] { expect record(time, cleanout("A"), ann).status() == 403 }
 
     expect void("/movements/1").status() == 204  // That's the pour.
-    expect record_at("08:30", cleanout("A"), ann).status() == 201
+    expect record("08:30", cleanout("A"), ann).status() == 201
   })
 }
 
 test "a cleanout at another movement's time is judged as if it came just after that" {
   with_paprika(ann => {
-    expect record_at("08:00", cleanout("A"), ann).status() == 403
-    expect record_at("09:00", cleanout("A"), ann).status() == 409
-    expect record_at("08:30", cleanout("A")).status() == 201
-    expect record_at("08:30", cleanout("A"), ann).status() == 409
+    expect record("08:00", cleanout("A"), ann).status() == 403
+    expect record("09:00", cleanout("A"), ann).status() == 409
+    expect record("08:30", cleanout("A")).status() == 201
+    expect record("08:30", cleanout("A"), ann).status() == 409
   })
 }
 
@@ -871,11 +888,11 @@ const widenings: List<List<Widening>> = [
 fn widen(step: Widening, wrong_cleanout: Int, operator: TestClient) {
   match step {
     :withdrawal => expect withdraw("P2").status() == 201
-    :pouring => expect record_at("11:00", pour("P2", "H", 1000), operator).status() == 201
-    :drawing => expect record_at("12:00", draw("H", "B2", 1000), operator).status() == 201
+    :pouring => expect record("11:00", pour("P2", "H", 1000), operator).status() == 201
+    :drawing => expect record("12:00", draw("H", "B2", 1000), operator).status() == 201
     :voiding => expect void("/movements/{wrong_cleanout}").status() == 204
-    :packing => expect record_at("10:00", draw("K", "B3", 1000)).status() == 201
-    :reworking => expect record_at("11:00", rework("B3", "H", 10)).status() == 201
+    :packing => expect record("10:00", draw("K", "B3", 1000)).status() == 201
+    :reworking => expect record("11:00", rework("B3", "H", 10)).status() == 201
     :taking_back => expect void("/movements/{wrong_cleanout}", operator).status() == 204
   }
 }
@@ -892,7 +909,7 @@ fn race_with_widening(last: Widening, narrow: fn(TestClient) -> Bool) {
     // B3 has a draw from before P2 came, so that it can be reworked before it's packed with P2.
     expect add_bin("K").status() == 201
     record_each([("07:00", draw("K", "B3", 10)), ("08:00", pour("P2", "K", 1000))], ann)
-    wrong_cleanout = record_at("11:15", cleanout("H"), ann).int_at("id")
+    wrong_cleanout = record("11:15", cleanout("H"), ann).int_at("id")
     for step in steps.filter(step => step != last) { widen(step, wrong_cleanout, ann) }
 
     [is_refused, was_recalled] = simulate(only: [], () => tasks.map_index(2, i => {
@@ -906,18 +923,15 @@ fn race_with_widening(last: Widening, narrow: fn(TestClient) -> Bool) {
 }
 
 test "a batch that a report has shown isn't cleared by an operator's cleanout that was under way" {
-  race_with_widening(
-    each(Widening.all),
-    ann => record_at("11:30", cleanout("H"), ann).status() == 403,
-  )
+  race_with_widening(each(Widening.all), ann => record("11:30", cleanout("H"), ann).status() == 403)
 }
 
 test "operators' late cleanouts that race are each judged as they would be alone" {
   with_paprika(ann => {
-    expect record_at("11:00", draw("H", "B2", 10)).status() == 201
+    expect record("11:00", draw("H", "B2", 10)).status() == 201
     wanted = [("07:00", "A"), ("08:30", "A"), ("10:00", "A"), ("10:00", "H")]
     statuses = simulate(only: [], () => tasks.map_index(4, i => {
-      record_at(wanted[i].0, cleanout(wanted[i].1), ann).status()
+      record(wanted[i].0, cleanout(wanted[i].1), ann).status()
     }))
 
     expect statuses == [201, 403, 201, 201] and status_of_b1() == "certainly_affected"
@@ -953,13 +967,13 @@ test "a movement that was stored with an earlier date counts until it's voided o
   with_paprika(_ => {
     store_misdated_draw()
     expect admin().get("/recalls/P1").int_at("totals.clear.grams") == 100
-    expect listed_shortfalls("P1") == [shortfall(3, "0026-05-04T09:30:00Z", "A", "B2", 100)]
+    expect in_summary("P1", "shortfalls")
+      == [`{"id":3,"at":"0026-05-04T09:30:00.000Z","bin":"A","batch":"B2","short_grams":100}`]
     expect void("/movements/3").status() == 204
     expect admin().get("/recalls/P1").int_at("totals.clear.grams") == 0
 
     store_misdated_draw()
-    corrected = movement_body(on_the_day("09:30"), draw("A", "B2", 100))
-    expect replace_with_body(4, corrected).status() == 201
+    expect replace_with(4, "09:30", draw("A", "B2", 100)).status() == 201
     expect admin().get("/recalls/P1").int_at("totals.certainly_affected.grams") == 20_100
   })
 }
@@ -979,7 +993,7 @@ test "a movement of any kind is taken just if it's dated from 2000 until now" (
         ('1990-01-01Z', 'draw', 'C', 'Z', 6, 1)
       """)
 
-    id = record(1, cleanout("A")).int_at("id")
+    id = record("08:01", cleanout("A")).int_at("id")
     for (drawn_year, is_start, ahead, deed) in dated {
       if is_nonsense(Done { at: 0, deed }) { continue }
       for year in [drawn_year, 1999, 2000] {
@@ -1009,41 +1023,34 @@ test "a movement of any kind is taken just if it's dated from 2000 until now" (
 // ## Shortfalls
 
 // An entry as the summary writes it.
-fn shortfall(id: Int, at: Str, bin: Str, batch: Str?, grams: Int) -> Text {
-  var entry = json.object().put("id", id).put("at", at.replace("Z", ".000Z")).put("bin", bin)
+fn shortfall(id: Int, time: Str, bin: Str, batch: Str?, grams: Int) -> Text {
+  var entry = json.object().put("id", id).put("at", written_time(time)).put("bin", bin)
   if batch is some(code) { entry = entry.put("batch", code) }
   entry.put("short_grams", grams).finish()
 }
 
-fn listed_shortfalls(lot: Str) -> List<Text> {
-  summary = admin().get("/recalls/{lot}")
-  items_at(summary, "shortfalls", path => summary.json_at(path))
-}
-
 test "the summary lists what took more than its bin had, until the records are put right" {
   with_paprika(_ => {
-    last = record_at("12:00", draw("H", "B3", 2000)).int_at("id")
-    expect record_at("11:00", draw("H", "B2", 8000)).status() == 201
-    moved = record_at("10:00", transfer("A", "H", 8000)).int_at("id")
-    short_draw = shortfall(last, on_the_day("12:00"), "H", "B3", 2000)
-    expect listed_shortfalls("P1")
-      == [shortfall(moved, on_the_day("10:00"), "A", none, 3000), short_draw]
+    last = record("12:00", draw("H", "B3", 2000)).int_at("id")
+    expect record("11:00", draw("H", "B2", 8000)).status() == 201
+    moved = record("10:00", transfer("A", "H", 8000)).int_at("id")
+    short_draw = shortfall(last, "12:00", "H", "B3", 2000)
+    expect in_summary("P1", "shortfalls")
+      == [shortfall(moved, "10:00", "A", none, 3000), short_draw]
 
-    expect record_at("09:30", pour("P2", "A", 3000)).status() == 201
-    expect listed_shortfalls("P1") == [short_draw]
+    expect record("09:30", pour("P2", "A", 3000)).status() == 201
+    expect in_summary("P1", "shortfalls") == [short_draw]
     expect void("/movements/{last}").status() == 204
-    expect listed_shortfalls("P1").is_empty()
+    expect in_summary("P1", "shortfalls").is_empty()
   })
 }
 
 test "shortfalls of one moment go by id, and are listed for a lot that never reached their bins" {
   with_paprika(["P2"], _ => {
-    expect record_at("07:00", draw("H", "B2", 1)).int_at("id") == 3
-    expect record_at("07:00", draw("A", "B3", 2)).int_at("id") == 4
-    expect listed_shortfalls("P2") == [
-      shortfall(3, on_the_day("07:00"), "H", "B2", 1),
-      shortfall(4, on_the_day("07:00"), "A", "B3", 2),
-    ]
+    expect record("07:00", draw("H", "B2", 1)).int_at("id") == 3
+    expect record("07:00", draw("A", "B3", 2)).int_at("id") == 4
+    expect in_summary("P2", "shortfalls")
+      == [shortfall(3, "07:00", "H", "B2", 1), shortfall(4, "07:00", "A", "B3", 2)]
   })
 }
 
@@ -1053,13 +1060,9 @@ test "shortfalls of one moment go by id, and are listed for a lot that never rea
 fn with_b1_packed(scene: fn(TestClient)) {
   with_paprika(ann => {
     expect add_bin("K").status() == 201 and add_customer("DELI").status() == 201
-    expect record_at("09:30", cleanout("A")).status() == 201
+    expect record("09:30", cleanout("A")).status() == 201
     scene(ann)
   })
-}
-
-fn record_each(movements: [(Str, Movement)], client: TestClient) {
-  for (time, movement) in movements { expect record_at(time, movement, client).status() == 201 }
 }
 
 // H is filled with P2 for B2, and then takes 4,000 g of B1 before B3 is drawn. The scene is given
@@ -1067,23 +1070,18 @@ fn record_each(movements: [(Str, Movement)], client: TestClient) {
 fn with_rework(is_entered_last: Bool = false, scene: fn(TestClient, Int)) {
   with_b1_packed(ann => {
     record_each([("10:00", pour("P2", "H", 30_000)), ("10:30", draw("H", "B2", 10_000))], ann)
-    last_draw: List<(Str, Movement)> = [("12:00", draw("H", "B3", 12_000))]
+    last_draw: List<Timed> = [("12:00", draw("H", "B3", 12_000))]
     if is_entered_last { record_each(last_draw, ann) }
-    id = record_at("11:00", rework("B1", "H", 4000), ann).int_at("id")
+    id = record("11:00", rework("B1", "H", 4000), ann).int_at("id")
     if not is_entered_last { record_each(last_draw, ann) }
     scene(ann, id)
   })
 }
 
 // An entry as the summary writes it.
-fn marked_rework(id: Int, at: Str, batch: Str, bin: Str, grams: Int, at_most: Int) -> Text {
-  entry = json.object().put("id", id).put("at", at.replace("Z", ".000Z")).put("batch", batch)
+fn marked_rework(id: Int, time: Str, batch: Str, bin: Str, grams: Int, at_most: Int) -> Text {
+  entry = json.object().put("id", id).put("at", written_time(time)).put("batch", batch)
   entry.put("bin", bin).put("grams", grams).put("at_most_grams", at_most).finish()
-}
-
-fn listed_reworks(lot: Str) -> List<Text> {
-  summary = admin().get("/recalls/{lot}")
-  items_at(summary, "reworks", path => summary.json_at(path))
 }
 
 test "a rework takes a recall on to the next batch from its bin, until it's voided" {
@@ -1098,7 +1096,7 @@ test "a rework takes a recall on to the next batch from its bin, until it's void
     expect summary.json_at("suspect_bins")
       == `[{"bin":"H","balance_grams":12000,"at_most_grams":4000}]`
     expect summary.int_at("poured_grams") == 25_000 and summary.json_at("shortfalls") == "[]"
-    expect listed_reworks("P1") == [marked_rework(id, on_the_day("11:00"), "B1", "H", 4000, 4000)]
+    expect in_summary("P1", "reworks") == [marked_rework(id, "11:00", "B1", "H", 4000, 4000)]
 
     expect void("/movements/{id}").status() == 204
     expect marked_batches(lot: "P1")[2] == "B3 clear 0..0 of 12000"
@@ -1125,7 +1123,7 @@ test "an extra cleanout follows a rework" {
       ("H", "11:30", 24_000, "B3"),
       ("A", "08:30", 25_000, "B1 B3"),
     ] {
-      reply = admin().get("/recalls/P1/extra-cleanout?bin={bin}&at={on_the_day(time)}")
+      reply = try_cleanout_at(bin, time, lot: "P1")
       expect reply.int_at("discarded_grams") == discarded
       expect items_at(reply, "batches", path => {
         expect reply.text_at("{path}.with_cleanout.status") == "clear"
@@ -1154,12 +1152,12 @@ test "a lot is followed through two generations of rework" {
     ]
 
     expect batch_stocks("P1")[0] == [0, 20_000, 0]
-    expect listed_reworks("P1") == [
-      marked_rework(4, on_the_day("10:00"), "B1", "H", 20_000, 20_000),
-      marked_rework(6, on_the_day("12:00"), "B2", "K", 6000, 6000),
+    expect in_summary("P1", "reworks") == [
+      marked_rework(4, "10:00", "B1", "H", 20_000, 20_000),
+      marked_rework(6, "12:00", "B2", "K", 6000, 6000),
     ]
 
-    expect withdraw("P2").status() == 201 and listed_reworks("P2").is_empty()
+    expect withdraw("P2").status() == 201 and in_summary("P2", "reworks").is_empty()
     expect marked_batches(lot: "P2") == [
       "B1 clear 0..0 of 20000",
       "B2 clear 0..0 of 10000",
@@ -1177,7 +1175,7 @@ test "a lower limit takes a batch's reworks together" {
   with_b1_packed(ann => {
     record_each([("08:00", pour("P2", "K", 5000)), ("09:10", draw("K", "B1", 5000))], ann)
     record_each(times.map(time => (time, rework("B1", "H", 4000))), ann)
-    expect record_at("11:00", draw("H", "B2", 4000 * times.size), ann).status() == 201
+    expect record("11:00", draw("H", "B2", 4000 * times.size), ann).status() == 201
     expect marked_batches(lot: "P1")[1] == marked
   })
 }
@@ -1194,14 +1192,14 @@ test "a draw that was missed takes a recall through a rework that had been clear
       ann,
     )
     expect marked_batches(lot: "P1")[1..] == ["B2 clear 0..0 of 10000", "B3 clear 0..0 of 3000"]
-    expect listed_reworks("P1").is_empty()
+    expect in_summary("P1", "reworks").is_empty()
 
-    expect record_at("09:15", draw("A", "B2", 1000), ann).status() == 201
+    expect record("09:15", draw("A", "B2", 1000), ann).status() == 201
     expect marked_batches(lot: "P1")[1..]
       == ["B2 certainly_affected 1000..1000 of 11000", "B3 possibly_affected 0..1000 of 3000"]
     expect admin().get("/recalls/P1").json_at("suspect_bins")
       == `[{"bin":"K","balance_grams":0,"at_most_grams":1000}]`
-    expect listed_reworks("P1") == [marked_rework(6, on_the_day("10:00"), "B2", "K", 3000, 1000)]
+    expect in_summary("P1", "reworks") == [marked_rework(6, "10:00", "B2", "K", 3000, 1000)]
   })
 }
 
@@ -1216,10 +1214,10 @@ test "the summary's reworks go by time, and by id within one moment" {
 
 test "as with a transfer, a pour elsewhere at the same moment doesn't raise a rework's bin's limit" {
   with_plant(() => {
-    record_all([pour("L", "C", 10), draw("C", "X", 10)])
-    expect record(30, rework("X", "C", 5)).status() == 201
-    expect record(40, pour("L", "A", 100)).status() == 201
-    expect record(40, rework("X", "C", 5)).status() == 201 and withdraw("L").status() == 201
+    record_each([("08:20", draw("C", "X", 10)), ("08:10", pour("L", "C", 10))])
+    expect record("08:30", rework("X", "C", 5)).status() == 201
+    expect record("08:40", pour("L", "A", 100)).status() == 201
+    expect record("08:40", rework("X", "C", 5)).status() == 201 and withdraw("L").status() == 201
     expect admin().get("/recalls/L").json_at("suspect_bins.1")
       == `{"bin":"C","balance_grams":10,"at_most_grams":10}`
   })
@@ -1255,17 +1253,17 @@ test "a recall accounts for each gram as shipped, reworked or on hand" {
 
 test "an operator's cleanout needs a manager in a bin that a rework made suspect" {
   with_rework((ann, id) => {
-    expect record_at("11:30", cleanout("H"), ann).text_at("code") == "needs_manager"
-    expect record_at("10:45", cleanout("H"), ann).status() == 201
+    expect record("11:30", cleanout("H"), ann).text_at("code") == "needs_manager"
+    expect record("10:45", cleanout("H"), ann).status() == 201
 
     // B2 is clear, and B3 has the lot only by way of B1.
     record_each([("13:00", rework("B2", "K", 100)), ("14:00", rework("B3", "K", 100))], ann)
-    expect record_at("15:00", transfer("K", "A", 100), ann).status() == 201
-    expect record_at("13:30", cleanout("K"), ann).status() == 201
-    expect record_at("14:30", cleanout("K"), ann).status() == 403
+    expect record("15:00", transfer("K", "A", 100), ann).status() == 201
+    expect record("13:30", cleanout("K"), ann).status() == 201
+    expect record("14:30", cleanout("K"), ann).status() == 403
 
     expect void("/movements/{id}").status() == 204
-    expect record_at("14:30", cleanout("K"), ann).status() == 201
+    expect record("14:30", cleanout("K"), ann).status() == 201
   })
 }
 
@@ -1281,32 +1279,30 @@ fn is_out_of_order(reply: Reply) -> Bool {
 test "a rework has to follow its batch's draws, and have a moment of its own in its bin" {
   with_b1_packed(ann => {
     for time in ["08:30", "09:00"] {
-      expect is_out_of_order(record_at(time, rework("B1", "H", 1000), ann))
+      expect is_out_of_order(record(time, rework("B1", "H", 1000), ann))
     }
 
-    expect record_at("09:30", rework("B1", "A", 1000), ann).status() == 409
-    expect is_too_heavy(record_at("10:00", rework("B2", "H", 1000), ann))
+    expect record("09:30", rework("B1", "A", 1000), ann).status() == 409
+    expect is_too_heavy(record("10:00", rework("B2", "H", 1000), ann))
     expect count_movements() == 3
   })
 }
 
 test "a reworked batch takes no later draw, and keeps the draws that its reworks need" {
   with_b1_packed(ann => {
-    id = record_at("10:00", rework("B1", "H", 4000), ann).int_at("id")
+    id = record("10:00", rework("B1", "H", 4000), ann).int_at("id")
     for time in ["10:00", "11:00"] {
-      expect is_out_of_order(record_at(time, draw("K", "B1", 100), ann))
+      expect is_out_of_order(record(time, draw("K", "B1", 100), ann))
     }
 
-    redraw = [("09:00", 3999), ("10:15", 20_000), ("09:00", 4000)].map(
-      ((time, grams)) => movement_body(on_the_day(time), draw("A", "B1", grams))
-    )
-    expect is_too_heavy(void("/movements/2")) and is_too_heavy(replace_with_body(2, redraw[0]))
-    expect is_out_of_order(replace_with_body(2, redraw[1]))
+    expect is_too_heavy(void("/movements/2"))
+    expect is_too_heavy(replace_with(2, "09:00", draw("A", "B1", 3999)))
+    expect is_out_of_order(replace_with(2, "10:15", draw("A", "B1", 20_000)))
     expect marked_batches(lot: "P1") == ["B1 certainly_affected 20000..20000 of 20000"]
 
-    expect replace_with_body(2, redraw[2]).status() == 201
+    expect replace_with(2, "09:00", draw("A", "B1", 4000)).status() == 201
     expect void("/movements/{id}").status() == 204
-    expect record_at("11:00", draw("K", "B1", 100), ann).status() == 201
+    expect record("11:00", draw("K", "B1", 100), ann).status() == 201
   })
 }
 
@@ -1314,11 +1310,11 @@ test "a batch's shipments and reworks share its weight, even when they're sent a
   with_rework((ann, _) => {
     expect ship("N1", "DELI", "B1", 15_000).status() == 201
     expect is_too_heavy(ship("N2", "DELI", "B1", 1001))
-    expect is_too_heavy(record_at("13:00", rework("B1", "K", 1001), ann))
+    expect is_too_heavy(record("13:00", rework("B1", "K", 1001), ann))
 
     statuses = simulate(only: [], () => tasks.map_index(3, i => {
       if i == 0 { return ship("N2", "DELI", "B1", 1000).status() }
-      record_at("13:0{i}", rework("B1", ["A", "K"][i - 1], 1000), ann).status()
+      record("13:0{i}", rework("B1", ["A", "K"][i - 1], 1000), ann).status()
     }))
 
     expect statuses.sorted() == [201, 409, 409]
@@ -1328,15 +1324,14 @@ test "a batch's shipments and reworks share its weight, even when they're sent a
 test "of a rework and a draw or a correction that would clash with it, one is kept" {
   rival = each(0..3)
   with_b1_packed(ann => {
-    moved = movement_body(on_the_day("10:15"), draw("A", "B1", 20_000))
     statuses = simulate(only: [], () => tasks.map_index(2, i => {
       if i == 0 {
-        return record_at("10:00", rework("B1", "H", 4000), ann).status()
+        return record("10:00", rework("B1", "H", 4000), ann).status()
       }
 
       match rival {
-        0 => record_at("11:00", draw("K", "B1", 100), ann).status()
-        1 => replace_with_body(2, moved).status()
+        0 => record("11:00", draw("K", "B1", 100), ann).status()
+        1 => replace_with(2, "10:15", draw("A", "B1", 20_000)).status()
         else => void("/movements/2").status()
       }
     }))
@@ -1367,7 +1362,7 @@ test "a database from before rework keeps its records, and takes a rework" {
   // The first 19 steps are those from before rework.
   test_db.run(main, database.Migrations.steps[..19], inserts: inserts, () => {
     expect count_movements() == 4 and withdraw("L").status() == 201
-    record_all([rework("X", "B", 30), draw("B", "Y", 40)])
+    record_each([("10:20", draw("B", "Y", 40)), ("10:10", rework("X", "B", 30))])
     expect marked_batches()
       == ["X certainly_affected 80..80 of 80", "Y certainly_affected 30..30 of 40"]
   })
@@ -1386,7 +1381,7 @@ fn can_store(kind: Str, lot: Bool, from_bin: Bool, to_bin: Bool, batch: Bool, gr
 
 test "the database takes each kind of movement with just its own columns" {
   with_plant(() => {
-    expect record(1, draw("A", "X", 100)).status() == 201
+    expect record("08:01", draw("A", "X", 100)).status() == 201
     for (kind, wanted) in [
       ("pour", "10101"),
       ("draw", "01011"),
@@ -1434,10 +1429,10 @@ fn is_left_to_manager(path: Str, operator: TestClient, why: Str) -> Bool {
 
 test "an operator takes back a pour into the wrong bin, which stays on record" {
   with_shift((ana, ben) => {
-    wrong = path_of(record_at("10:00", pour("P2", "A", 50_000), ana))
-    expect record_at("10:00", pour("P2", "H", 50_000), ana).status() == 409
+    wrong = path_of(record("10:00", pour("P2", "A", 50_000), ana))
+    expect record("10:00", pour("P2", "H", 50_000), ana).status() == 409
     expect ana.post("{wrong}/void", `{"reason":"Wrong bin"}`).status() == 204
-    expect record_at("10:00", pour("P2", "H", 50_000), ana).status() == 201
+    expect record("10:00", pour("P2", "H", 50_000), ana).status() == 201
 
     listed = ana.get("/movements?lot=P2")
     expect listed.int_at("items.size") == 2 and not listed.json_at("items.1").contains("void")
@@ -1451,7 +1446,7 @@ test "an operator takes back a pour into the wrong bin, which stays on record" {
 test "an operator doesn't void another's movement, or a manager's replacement of their own" {
   with_shift((ana, ben) => {
     expect is_left_to_manager("/movements/2", ben, "Another account")
-    replaced = replace_with_body(2, movement_body(on_the_day("09:00"), draw("A", "B1", 19_000)))
+    replaced = replace_with(2, "09:00", draw("A", "B1", 19_000))
     expect is_left_to_manager(path_of(replaced), ana, "Another account")
     expect void("/movements/2", ana).status() == 404
   })
@@ -1460,9 +1455,9 @@ test "an operator doesn't void another's movement, or a manager's replacement of
 test "an operator has 15 minutes from when a movement was recorded, and a manager has longer" {
   (first_age, second_age) = each((16m, 14m), (15m + 1s, 15m - 1s))
   with_shift((ana, _) => {
-    first = path_of(record_at("10:00", pour("P2", "H", 1000), ana))
+    first = path_of(record("10:00", pour("P2", "H", 1000), ana))
     move_clock(first_age - second_age)
-    second = path_of(record_at("10:05", pour("P2", "H", 1000), ana))
+    second = path_of(record("10:05", pour("P2", "H", 1000), ana))
     move_clock(second_age)
 
     expect is_left_to_manager(first, ana, "more than 15 minutes ago")
@@ -1480,15 +1475,14 @@ test "an operator doesn't void a draw that was shipped, or the shipment, or repl
     refused = void("/movements/2", ana)
     expect refused.status() == 409 and refused.contains("shipments would add up to more")
     expect void("/shipments/{shipped}", ana).status() == 403
-    lighter = movement_body(on_the_day("09:00"), draw("A", "B1", 19_000))
-    expect replace_with_body(2, lighter, ana).status() == 403
+    expect replace_with(2, "09:00", draw("A", "B1", 19_000), ana).status() == 403
     expect not ana.get("/movements").contains("voided_at")
   })
 }
 
 test "an operator takes back a rework, and not the draw that it needs" {
   with_shift((ana, _) => {
-    tipped = path_of(record_at("10:00", rework("B1", "H", 4000), ana))
+    tipped = path_of(record("10:00", rework("B1", "H", 4000), ana))
     expect is_too_heavy(void("/movements/2", ana))
     expect void(tipped, ana).status() == 204 and withdraw("P1").status() == 201
 
@@ -1501,7 +1495,7 @@ test "an operator takes back a rework, and not the draw that it needs" {
 
 test "an operator takes back a cleanout, which widens a recall" {
   with_shift((ana, _) => {
-    wrong = path_of(record_at("09:30", cleanout("A"), ana))
+    wrong = path_of(record("09:30", cleanout("A"), ana))
     record_each([("10:00", pour("P2", "A", 50_000)), ("11:00", draw("A", "B2", 40_000))], ana)
     expect withdraw("P1").status() == 201
     expect marked_batches(lot: "P1")[1] == "B2 clear 0..0 of 40000"
@@ -1547,13 +1541,13 @@ test "it takes a manager to void any step of a withdrawn lot's way to a batch" {
 test "a void needs a manager for whichever withdrawn lot its movement could have carried" {
   with_shift((ana, _) => {
     expect withdraw("P1").status() == 201 and withdraw("P2").status() == 201
-    expect void(path_of(record_at("10:00", draw("H", "B1", 10), ana)), ana).status() == 204
+    expect void(path_of(record("10:00", draw("H", "B1", 10), ana)), ana).status() == 204
     for (time, slip) in [
       ("10:00", pour("P2", "H", 50_000)),
       ("10:10", draw("H", "B2", 10)),
       ("10:20", transfer("A", "H", 10)),
     ] {
-      expect is_left_to_manager(path_of(record_at(time, slip, ana)), ana, "narrow a recall")
+      expect is_left_to_manager(path_of(record(time, slip, ana)), ana, "narrow a recall")
     }
   })
 }
@@ -1580,11 +1574,11 @@ test "it takes a manager to void what made a bin suspect, even before any draw" 
   with_both_poured((ana, _) => {
     expect withdraw("P1").status() == 201
     expect is_left_to_manager("/movements/2", ana, "narrow a recall")
-    moved = path_of(record_at("08:30", transfer("A", "H", 5000), ana))
+    moved = path_of(record("08:30", transfer("A", "H", 5000), ana))
     expect is_left_to_manager(moved, ana, "narrow a recall")
     expect suspect_for_p1() == ["A", "H"]
 
-    expect record_at("09:00", draw("H", "B1", 20_000), ana).status() == 201
+    expect record("09:00", draw("H", "B1", 20_000), ana).status() == 201
     expect marked_batches(lot: "P1") == ["B1 possibly_affected 0..5000 of 20000"]
     expect void(moved).status() == 204
     expect marked_batches(lot: "P1") == ["B1 clear 0..0 of 20000"]
@@ -1594,10 +1588,10 @@ test "it takes a manager to void what made a bin suspect, even before any draw" 
 test "it takes a manager to void a draw or a rework of a withdrawn lot, even if no limit would fall" {
   with_both_poured((ana, _) => {
     expect withdraw("P1").status() == 201
-    first = path_of(record_at("09:00", draw("A", "B1", 25_000), ana))
-    second = path_of(record_at("09:10", draw("A", "B1", 100), ana))
+    first = path_of(record("09:00", draw("A", "B1", 25_000), ana))
+    second = path_of(record("09:10", draw("A", "B1", 100), ana))
     expect is_left_to_manager(second, ana, "narrow a recall")
-    tipped = path_of(record_at("10:00", rework("B1", "H", 1000), ana))
+    tipped = path_of(record("10:00", rework("B1", "H", 1000), ana))
     expect is_left_to_manager(tipped, ana, "narrow a recall")
     expect is_too_heavy(void(first, ana))
   })
@@ -1611,7 +1605,7 @@ test "during a recall, an operator takes back what couldn't have carried the lot
       ("09:00", draw("H", "B1", 1000)),
       ("09:30", cleanout("A")),
       ("10:00", draw("A", "B2", 100)),
-    ].map(((time, slip)) => path_of(record_at(time, slip, ana))) else panic("there are four")
+    ].map(((time, slip)) => path_of(record(time, slip, ana))) else panic("there are four")
 
     for path in [drawn_later, cleaned, drawn, moved, "/movements/1"] {
       expect void(path, ana).status() == 204
@@ -1628,15 +1622,16 @@ test "a void needs a manager just if the lot was in a source when that fed the b
   is_reworked = each(false, true)
   with_plant(() => {
     ann = add_account("ann", :operator)
-    for at in [10, 20, 30] { expect record(at, cleanout("A")).status() == 201 }
+    for at in [10, 20, 30] { expect record(minute(at), cleanout("A")).status() == 201 }
     for at in [5, 25, 35] {
       fed = if is_reworked { draw("A", "X", 1) } else { transfer("A", "B", 1) }
-      expect record(at, fed).status() == 201
+      expect record(minute(at), fed).status() == 201
     }
 
-    if is_reworked { expect record(40, rework("X", "B", 1)).status() == 201 }
-    expect record(poured_at, pour("L", "A", 10)).status() == 201 and withdraw("L").status() == 201
-    expect void(path_of(record(50, draw("B", "Y", 1), ann)), ann).status() == status
+    if is_reworked { expect record("08:40", rework("X", "B", 1)).status() == 201 }
+    expect record(minute(poured_at), pour("L", "A", 10)).status() == 201
+      and withdraw("L").status() == 201
+    expect void(path_of(record("08:50", draw("B", "Y", 1), ann)), ann).status() == status
   })
 }
 
@@ -1654,7 +1649,7 @@ test "of two voids that would narrow a recall together, neither is kept" {
   with_shift((ana, ben) => {
     expect withdraw("P1").status() == 201
     operators = [ana, ben]
-    paths = [0, 1].map(i => path_of(record_at("10:0{i}", draw("A", "B2", 25_000), operators[i])))
+    paths = [0, 1].map(i => path_of(record("10:0{i}", draw("A", "B2", 25_000), operators[i])))
     statuses =
       simulate(only: [], () => tasks.map_index(2, i => void(paths[i], operators[i]).status()))
     expect statuses == [403, 403]
@@ -1697,14 +1692,9 @@ test "an operator's void that's retried gets its first answer, even after the 15
 // ## Refused pours
 
 // An entry as the summary writes it.
-fn refused_pour(at: Str, bin: Str, grams: Int, by: Int) -> Text {
-  entry = json.object().put("at", at.replace("Z", ".000Z")).put("bin", bin)
+fn refused_pour(time: Str, bin: Str, grams: Int, by: Int) -> Text {
+  entry = json.object().put("at", written_time(time)).put("bin", bin)
   entry.put("grams", grams).put("recorded_by", by).finish()
-}
-
-fn listed_refusals(lot: Str) -> List<Text> {
-  summary = admin().get("/recalls/{lot}")
-  items_at(summary, "refused_pours", path => summary.json_at(path))
 }
 
 fn is_over_its_lot(reply: Reply) -> Bool {
@@ -1714,46 +1704,42 @@ fn is_over_its_lot(reply: Reply) -> Bool {
 test "a pour that's refused for exceeding its lot is in the summary, until it's recorded" {
   with_both_poured((ana, ben) => {
     (keyed, second_sack) = (ana.with_header("idempotency-key", "k"), pour("P1", "H", 25_000))
-    for client in [keyed, ben] {
-      expect is_over_its_lot(record_at("08:30", second_sack, client))
-    }
+    for client in [keyed, ben] { expect is_over_its_lot(record("08:30", second_sack, client)) }
 
-    expect record_at("09:00", draw("H", "B1", 40_000), ana).status() == 201
+    expect record("09:00", draw("H", "B1", 40_000), ana).status() == 201
     for lot in ["P1", "P2"] { expect withdraw(lot).status() == 201 }
     kill()
     start([])
 
-    listed = [refused_pour(on_the_day("08:30"), "H", 25_000, by: 2)]
+    listed = [refused_pour("08:30", "H", 25_000, by: 2)]
     expect marked_batches(lot: "P1") == ["B1 clear 0..0 of 40000"]
-    expect listed_refusals("P1") == listed and listed_refusals("P2").is_empty()
+    expect in_summary("P1", "refused_pours") == listed
+      and in_summary("P2", "refused_pours").is_empty()
     expect admin().put("/lots/P1/weight", `{"grams":50000}`).status() == 200
-    expect listed_refusals("P1") == listed
+    expect in_summary("P1", "refused_pours") == listed
 
-    added = record_at("08:30", second_sack, keyed)
-    expect added.status() == 201 and listed_refusals("P1").is_empty()
+    added = record("08:30", second_sack, keyed)
+    expect added.status() == 201 and in_summary("P1", "refused_pours").is_empty()
     expect marked_batches(lot: "P1") == ["B1 possibly_affected 0..25000 of 40000"]
-    expect record_at("08:30", second_sack, keyed).int_at("id") == added.int_at("id")
-    expect void(path_of(added)).status() == 204 and listed_refusals("P1") == listed
+    expect record("08:30", second_sack, keyed).int_at("id") == added.int_at("id")
+    expect void(path_of(added)).status() == 204 and in_summary("P1", "refused_pours") == listed
   })
 }
 
 test "refused pours are listed in time order and don't count, and no other refusal is listed" {
   with_both_poured((ana, _) => {
     expect withdraw("P1").status() == 201
-    expect is_over_its_lot(record_at("11:00", pour("P1", "H", 300), ana))
-    expect is_over_its_lot(record_at("10:00", pour("P1", "H", 200), ana))
+    expect is_over_its_lot(record("11:00", pour("P1", "H", 300), ana))
+    expect is_over_its_lot(record("10:00", pour("P1", "H", 200), ana))
 
-    expect record_at("12:00", pour("P1", "Q", 1), ana).text_at("field") == "bin"
+    expect record("12:00", pour("P1", "Q", 1), ana).text_at("field") == "bin"
     too_early = movement_body("1999-05-04T12:00:00Z", pour("P1", "H", 1))
     expect ana.post("/movements", too_early).text_at("field") == "at"
-    expect record_at("07:00", pour("P1", "H", 1), ana).contains("already has a movement")
-    heavier = movement_body(on_the_day("12:00"), pour("P1", "H", 25_001))
-    expect replace_with_body(2, heavier).status() == 409
+    expect record("07:00", pour("P1", "H", 1), ana).contains("already has a movement")
+    expect replace_with(2, "12:00", pour("P1", "H", 25_001)).status() == 409
 
-    expect listed_refusals("P1") == [
-      refused_pour(on_the_day("10:00"), "H", 200, by: 2),
-      refused_pour(on_the_day("11:00"), "H", 300, by: 2),
-    ]
+    expect in_summary("P1", "refused_pours")
+      == [refused_pour("10:00", "H", 200, by: 2), refused_pour("11:00", "H", 300, by: 2)]
     expect count_movements("?lot=P1") == 1
     expect admin().get("/recalls/P1").int_at("poured_grams") == 25_000
   })
@@ -1763,12 +1749,12 @@ test "of pours that race for the rest of a lot, each one that's refused is liste
   with_plant(() => {
     expect withdraw("L").status() == 201
     statuses = simulate(only: [], () => tasks.map_index(4, i => {
-      record(min(i, 2), pour("L", "A", 600)).status()
+      record(minute(min(i, 2)), pour("L", "A", 600)).status()
     }))
 
     expect statuses.sorted() == [201, 409, 409, 409]
     kept = min(statuses.find(201) else panic("one is kept"), 2)
-    expect listed_refusals("L")
+    expect in_summary("L", "refused_pours")
       == [0, 1, 2].filter(at => at != kept).map(at => refused_pour(minute(at), "A", 600, by: 1))
   })
 }
@@ -1777,11 +1763,11 @@ test "whatever fails, a pour that's told that it exceeds its lot is listed" {
   with_plant(() => {
     expect withdraw("L").status() == 201
     client = admin().with_header("idempotency-key", "k")
-    reply = simulate(() => record(1, pour("L", "A", 1001), client))
-    listed = [refused_pour(minute(1), "A", 1001, by: 1)]
-    if reply.end is :status(409) { expect listed_refusals("L") == listed }
-    expect is_over_its_lot(record(1, pour("L", "A", 1001), client))
-    expect listed_refusals("L") == listed
+    reply = simulate(() => record("08:01", pour("L", "A", 1001), client))
+    listed = [refused_pour("08:01", "A", 1001, by: 1)]
+    if reply.end is :status(409) { expect in_summary("L", "refused_pours") == listed }
+    expect is_over_its_lot(record("08:01", pour("L", "A", 1001), client))
+    expect in_summary("L", "refused_pours") == listed
   })
 }
 
@@ -1791,7 +1777,13 @@ test "an operator records, but doesn't correct others' records, withdraw or read
   with_recall(() => {
     ship_everything()
     ann = add_account("ann", :operator)
-    for path in ["", "/L", "/L/batches", "/L/customers", "/L/extra-cleanout?bin=A&at={minute(1)}"] {
+    for path in [
+      "",
+      "/L",
+      "/L/batches",
+      "/L/customers",
+      "/L/extra-cleanout?bin=A&at={on_the_day("08:01")}",
+    ] {
       expect admin().get("/recalls{path}").status() == 200
       expect ann.get("/recalls{path}").status() == 403
       expect anonymous().get("/recalls{path}").status() == 401
@@ -1827,16 +1819,16 @@ fn set_up_shift(name: Str) -> Customer {
     transfer(code, "{code}-2", 50),
     cleanout(code),
   ] {
-    id = record(index, movement, operator).int_at("id")
-    expect replace_with(id, 10 + index, movement).status() == 201
+    id = record(minute(index), movement, operator).int_at("id")
+    expect replace_with(id, minute(10 + index), movement).status() == 201
   }
 
-  expect record(14, pour(code, code, 1000), operator).status() == 409
-  expect record(15, rework(code, "{code}-2", 10), operator).status() == 201
+  expect record("08:14", pour(code, code, 1000), operator).status() == 409
+  expect record("08:15", rework(code, "{code}-2", 10), operator).status() == 201
 
   expect void("/shipments/{ship(code, code, code, 10).int_at("id")}", manager).status() == 204
-  expect void("/movements/{record(20, cleanout(code)).int_at("id")}", manager).status() == 204
-  slip = record(21, cleanout(code), operator).int_at("id")
+  expect void("/movements/{record("08:20", cleanout(code)).int_at("id")}", manager).status() == 204
+  slip = record("08:21", cleanout(code), operator).int_at("id")
   expect void("/movements/{slip}", operator).status() == 204
   expect operator.post("/shipments", shipment_body(code, code, code, 10)).status() == 201
   expect withdraw(code, manager).status() == 201
@@ -1910,7 +1902,7 @@ fn is_nonsense(done: Done) -> Bool { done.deed is :move(from, to, _) and from ==
 // The operator is account 2, and the manager is account 3.
 fn enter(edit books: Books, done: Done, role: Role, client: TestClient) {
   if is_nonsense(done) { return }
-  reply = record(done.at, done.deed.movement(), client)
+  reply = record(minute(done.at), done.deed.movement(), client)
   if role == :operator and books.needs_manager(done) {
     expect reply.status() == 403
     return
@@ -1951,7 +1943,7 @@ fn correct(edit books: Books, correction: Correction) {
     :replace_movement(pick, done) => {
       if is_nonsense(done) { return }
       (id, counted) = strike(edit wanted.movements, pick)
-      replaced = replace_with(id, done.at, done.deed.movement())
+      replaced = replace_with(id, minute(done.at), done.deed.movement())
       wanted.movements.push(Kept { id: id_in(replaced), record: done })
       (replaced, counted, 201)
     }
@@ -1990,11 +1982,6 @@ fn take_back(edit books: Books, pick: Pick, operator: TestClient) {
 fn take_a_break(edit books: Books) {
   move_clock(16m)
   for edit kept in books.movements { kept.is_slip = false }
-}
-
-// Reads each item of one of a reply's lists, given its path.
-fn items_at<T: Owned>(reply: Reply, path: Str, item: fn(Str) -> T) -> List<T> {
-  List.filled_by(reply.int_at("{path}.size"), index => item("{path}.{index}"))
 }
 
 fn check_records(books: Books) {
@@ -2052,21 +2039,22 @@ fn check_stock(recall: Recall) {
 }
 
 fn check_reworks(recall: Recall) {
-  expect listed_reworks("L") == recall.reworks().map(((id, at, made, bin, grams, most)) => {
+  expect in_summary("L", "reworks") == recall.reworks().map(((id, at, made, bin, grams, most)) => {
     marked_rework(id, minute(at), made.code(), bin.code(), grams, most)
   })
 }
 
 fn check_shortfalls(recall: Recall) {
-  expect listed_shortfalls("L") == recall.shortfalls().map(((id, at, bin, made, grams)) => {
+  expect in_summary("L", "shortfalls") == recall.shortfalls().map(((id, at, bin, made, grams)) => {
     shortfall(id, minute(at), bin.code(), made?.code(), grams)
   })
 }
 
 fn check_refused_pours(books: Books) {
   for lot in books.withdrawn {
-    expect listed_refusals(lot.code()) == books.refused_pours(lot)
-      .map(((at, bin, grams, by)) => { refused_pour(minute(at), bin.code(), grams, by) })
+    expect in_summary(lot.code(), "refused_pours")
+      == books.refused_pours(lot)
+        .map(((at, bin, grams, by)) => { refused_pour(minute(at), bin.code(), grams, by) })
   }
 }
 
@@ -2097,7 +2085,7 @@ fn check_customers(recall: Recall) {
 
 fn check_extra_cleanout(recall: Recall, bin: Bin, at: Minute) {
   cleaned = Recall { books: recall.books, extra: (bin, at) }
-  reply = try_cleanout_at(bin.code(), at)
+  reply = try_cleanout_at(bin.code(), minute(at))
   expect reply.int_at("discarded_grams") == recall.held(bin, at + 1).grams
   check_totals(reply, "with_cleanout", cleaned)
   expect items_at(reply, "batches", path => {
