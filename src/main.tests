@@ -45,11 +45,11 @@ fn items_at<T: Owned>(reply: Reply, path: Str, item: fn(Str) -> T) -> List<T> {
 
 test "only a manager hands out tokens, and a new token ends the last one" {
   with_server(() => {
-    ann = add_account("ann", :operator)
-    expect ann.get("/bins").status() == 200 and anonymous().get("/bins").status() == 401
-    expect ann.post("/accounts/2/token", "").status() == 403
-    expect add_account("bo", :manager).post("/accounts/2/token", "").status() == 201
-    expect ann.get("/bins").status() == 401
+    ana = add_account("Ana", :operator)
+    expect ana.get("/bins").status() == 200 and anonymous().get("/bins").status() == 401
+    expect ana.post("/accounts/2/token", "").status() == 403
+    expect add_account("Ben", :manager).post("/accounts/2/token", "").status() == 201
+    expect ana.get("/bins").status() == 401
   })
 }
 
@@ -114,7 +114,7 @@ test "each account has one token that works, whoever asks for new ones" (
   requests: [(Holder, Holder); 6],
 ) {
   with_server(() => {
-    var current = [admin(), add_account("bo", :manager), add_account("ann", :operator)]
+    var current = [admin(), add_account("Ben", :manager), add_account("Ana", :operator)]
     var ended = List<TestClient>()
     for (asker, holder) in requests {
       reply = current[asker].post("/accounts/{holder + 1}/token", "")
@@ -220,13 +220,13 @@ fn count_movements(query: Str = "") -> Int { admin().get("/movements{query}").in
 
 test "movements are listed in the order that they happened, with who recorded them" {
   with_plant(() => {
-    ann = add_account("ann", :operator)
-    expect record("08:04", cleanout("B"), ann).status() == 201
-    expect record("08:02", transfer("A", "B", 30), ann).status() == 201
-    expect record("08:03", draw("B", "X", 20), ann).status() == 201
-    expect record("08:01", pour("L", "A", 100), ann).status() == 201
+    ana = add_account("Ana", :operator)
+    expect record("08:04", cleanout("B"), ana).status() == 201
+    expect record("08:02", transfer("A", "B", 30), ana).status() == 201
+    expect record("08:03", draw("B", "X", 20), ana).status() == 201
+    expect record("08:01", pour("L", "A", 100), ana).status() == 201
 
-    listed = ann.get("/movements")
+    listed = ana.get("/movements")
     for index, kind in ["pour", "transfer", "draw", "cleanout"] {
       expect listed.text_at("items.{index}.kind") == kind
       expect listed.int_at("items.{index}.recorded_by") == 2
@@ -396,7 +396,7 @@ fn written_time(time: Str) -> Text { on_the_day(time).replace("Z", ".000Z") }
 test "a manager withdraws a registered lot, once" {
   with_plant(() => {
     expect admin().get("/recalls/L").status() == 404
-    expect withdraw("L", add_account("ann", :operator)).status() == 403
+    expect withdraw("L", add_account("Ana", :operator)).status() == 403
     expect withdraw("Q").status() == 400
     expect withdraw("L").status() == 201 and withdraw("L").status() == 409
     expect admin().get("/recalls").text_at("items.0.reason") == "Salmonella"
@@ -554,7 +554,7 @@ test "a voided cleanout stays on record, and no longer clears anything" {
   with_recall(() => {
     path = "/movements/{record("08:35", cleanout("A")).int_at("id")}"
     expect marked_batches()[2] == "Z clear 0..0 of 600"
-    expect void(path, add_account("ann", :operator)).status() == 403
+    expect void(path, add_account("Ana", :operator)).status() == 403
     expect void(path).status() == 204 and void(path).status() == 404
     expect marked_batches()[2] == "Z possibly_affected 0..400 of 600"
     expect admin().get("/movements").text_at("items.4.void_reason") == "Typo"
@@ -661,7 +661,7 @@ fn check_columns_are_kept(table: Literal, changes: [(Sql, Literal, Sql)]) {
 
 test "no column of a record can be rewritten under cover of voiding it" {
   with_recall(() => {
-    _ = add_account("ann", :operator)
+    _ = add_account("Ana", :operator)
     expect record("08:58", transfer("A", "B", 5)).status() == 201
     expect ship("N1", "DELI", "Z", 10).status() == 201
     check_columns_are_kept("shipment", [
@@ -711,9 +711,9 @@ fn can_void_as(account: Int, id: Int) -> Bool {
 
 test "the database lets an operator void only their own movement, and only for 15 minutes" {
   with_plant(() => {
-    (ann, _) = (add_account("ann", :operator), add_account("bo", :operator))
+    (ana, _) = (add_account("Ana", :operator), add_account("Ben", :operator))
     for id in 1..=2 {
-      expect record(minute(id), cleanout("A"), ann).int_at("id") == id
+      expect record(minute(id), cleanout("A"), ana).int_at("id") == id
     }
 
     move_clock(15m - 1s)
@@ -784,30 +784,43 @@ test "whatever fails, a shipment and a replacement that are retried each count o
 
 // ## Late cleanouts
 
-// All of lot P1 went into bin A at 08:00, and B1 drew most of it at 09:00. Nothing has been done
-// with bin H, lot P2, or batches B2 and B3. The scene is given an operator.
-fn with_paprika(withdrawn: [Str] = ["P1"], scene: fn(TestClient)) {
+// All of P1 goes into A, and B1 draws most of it.
+const b1_drawn: List<Timed> = [
+  ("08:00", pour("P1", "A", 25_000)),
+  ("09:00", draw("A", "B1", 20_000)),
+]
+
+const both_poured: List<Timed> = [
+  ("07:00", pour("P2", "H", 50_000)),
+  ("08:00", pour("P1", "A", 25_000)),
+]
+
+// Has bins A, H and K, lots P1 of 25,000 g and P2 of 50,000 g, batches B1, B2 and B3, and customer
+// DELI. The scene is given Ana, an operator whose account is 2. She has just recorded `history`, as
+// movements 1, 2 and so on.
+fn with_paprika(history: [Timed], withdrawn: [Str] = [], scene: fn(TestClient)) {
   with_server(() => {
-    for code in ["A", "H"] { expect add_bin(code).status() == 201 }
+    for code in ["A", "H", "K"] { expect add_bin(code).status() == 201 }
     expect add_lot("P1", 25_000).status() == 201 and add_lot("P2", 50_000).status() == 201
     for code in ["B1", "B2", "B3"] { expect add_batch(code).status() == 201 }
-    expect record("08:00", pour("P1", "A", 25_000)).status() == 201
-    expect record("09:00", draw("A", "B1", 20_000)).status() == 201
+    expect add_customer("DELI").status() == 201
+    ana = add_account("Ana", :operator)
+    record_each(history, ana)
     for lot in withdrawn { expect withdraw(lot).status() == 201 }
-    scene(add_account("ann", :operator))
+    scene(ana)
   })
 }
 
 fn status_of_b1() -> Text { admin().get("/recalls/P1/batches").text_at("items.0.status") }
 
 test "it takes a manager to record a cleanout that clears a recalled batch" {
-  with_paprika(ann => {
-    refused = record("08:30", cleanout("A"), ann)
+  with_paprika(b1_drawn, withdrawn: ["P1"], ana => {
+    refused = record("08:30", cleanout("A"), ana)
     expect refused.status() == 403 and refused.text_at("error").contains("manager has to record")
     expect count_movements() == 2 and status_of_b1() == "certainly_affected"
     expect admin().get("/recalls/P1").json_at("shortfalls") == "[]"
 
-    expect record("08:30", cleanout("A"), add_account("bo", :manager)).status() == 201
+    expect record("08:30", cleanout("A"), add_account("Ben", :manager)).status() == 201
     expect status_of_b1() == "clear"
     expect admin().get("/recalls/P1").json_at("shortfalls")
       == `[{"id":2,"at":"2026-05-04T09:00:00.000Z","bin":"A","batch":"B1","short_grams":20000}]`
@@ -822,57 +835,57 @@ test "a cleanout needs a manager for whichever lot is withdrawn, and for no othe
     (["P2", "P1"], 403),
   ]
   (withdrawn, status) = cases[each(0..4)]
-  with_paprika(withdrawn, ann => {
-    expect record("08:30", cleanout("A"), ann).status() == status
+  with_paprika(b1_drawn, withdrawn, ana => {
+    expect record("08:30", cleanout("A"), ana).status() == status
   })
 }
 
 test "an operator records a cleanout from before the lot came, or after the last draw" {
-  with_paprika(ann => {
-    for time in ["07:00", "10:00"] { expect record(time, cleanout("A"), ann).status() == 201 }
+  with_paprika(b1_drawn, withdrawn: ["P1"], ana => {
+    for time in ["07:00", "10:00"] { expect record(time, cleanout("A"), ana).status() == 201 }
     expect status_of_b1() == "certainly_affected"
     expect admin().get("/recalls/P1").json_at("suspect_bins") == "[]"
   })
 }
 
 test "a cleanout needs a manager before a transfer, and in a bin that one made suspect" {
-  with_paprika(ann => {
+  with_paprika(b1_drawn, withdrawn: ["P1"], ana => {
     expect record("10:00", transfer("A", "H", 5000)).status() == 201
     id = record("11:00", draw("H", "B2", 5000)).int_at("id")
-    expect record("09:30", cleanout("A"), ann).status() == 403
-    expect record("10:30", cleanout("H"), ann).status() == 403
-    expect record("09:30", cleanout("H"), ann).status() == 201
+    expect record("09:30", cleanout("A"), ana).status() == 403
+    expect record("10:30", cleanout("H"), ana).status() == 403
+    expect record("09:30", cleanout("H"), ana).status() == 201
     expect void("/movements/{id}").status() == 204
-    expect record("10:30", cleanout("H"), ann).status() == 201
+    expect record("10:30", cleanout("H"), ana).status() == 201
   })
 }
 
 test "a cleanout needs no manager for a draw that's after the bin's next one" {
-  with_paprika(ann => {
+  with_paprika(b1_drawn, withdrawn: ["P1"], ana => {
     expect record("10:00", cleanout("A")).status() == 201
     expect record("11:00", pour("P2", "A", 1000)).status() == 201
     expect record("12:00", draw("A", "B2", 1000)).status() == 201
-    expect record("09:30", cleanout("A"), ann).status() == 201
+    expect record("09:30", cleanout("A"), ana).status() == 201
   })
 }
 
 test "a voided cleanout or pour doesn't count toward needing a manager" {
-  with_paprika(ann => {
+  with_paprika(b1_drawn, withdrawn: ["P1"], ana => {
     expect record("12:00", draw("A", "B2", 1000)).status() == 201
     expect void("/movements/{record("10:00", cleanout("A")).int_at("id")}").status() == 204
-    for time in ["09:30", "11:00"] { expect record(time, cleanout("A"), ann).status() == 403 }
+    for time in ["09:30", "11:00"] { expect record(time, cleanout("A"), ana).status() == 403 }
 
     expect void("/movements/1").status() == 204  // That's the pour.
-    expect record("08:30", cleanout("A"), ann).status() == 201
+    expect record("08:30", cleanout("A"), ana).status() == 201
   })
 }
 
 test "a cleanout at another movement's time is judged as if it came just after that" {
-  with_paprika(ann => {
-    expect record("08:00", cleanout("A"), ann).status() == 403
-    expect record("09:00", cleanout("A"), ann).status() == 409
+  with_paprika(b1_drawn, withdrawn: ["P1"], ana => {
+    expect record("08:00", cleanout("A"), ana).status() == 403
+    expect record("09:00", cleanout("A"), ana).status() == 409
     expect record("08:30", cleanout("A")).status() == 201
-    expect record("08:30", cleanout("A"), ann).status() == 409
+    expect record("08:30", cleanout("A"), ana).status() == 409
   })
 }
 
@@ -905,16 +918,15 @@ fn is_b2_recalled() -> Bool {
 // recall, which returns whether it was refused.
 fn race_with_widening(last: Widening, narrow: fn(TestClient) -> Bool) {
   steps = widenings.first_where(list => list.has(last)) else panic("each step is in a list")
-  with_paprika([], ann => {
+  with_paprika(b1_drawn, ana => {
     // B3 has a draw from before P2 came, so that it can be reworked before it's packed with P2.
-    expect add_bin("K").status() == 201
-    record_each([("07:00", draw("K", "B3", 10)), ("08:00", pour("P2", "K", 1000))], ann)
-    wrong_cleanout = record("11:15", cleanout("H"), ann).int_at("id")
-    for step in steps.filter(step => step != last) { widen(step, wrong_cleanout, ann) }
+    record_each([("07:00", draw("K", "B3", 10)), ("08:00", pour("P2", "K", 1000))], ana)
+    wrong_cleanout = record("11:15", cleanout("H"), ana).int_at("id")
+    for step in steps.filter(step => step != last) { widen(step, wrong_cleanout, ana) }
 
     [is_refused, was_recalled] = simulate(only: [], () => tasks.map_index(2, i => {
-      if i == 0 { return narrow(ann) }
-      widen(last, wrong_cleanout, ann)
+      if i == 0 { return narrow(ana) }
+      widen(last, wrong_cleanout, ana)
       is_b2_recalled()
     })) else panic("there are two tasks")
 
@@ -923,15 +935,15 @@ fn race_with_widening(last: Widening, narrow: fn(TestClient) -> Bool) {
 }
 
 test "a batch that a report has shown isn't cleared by an operator's cleanout that was under way" {
-  race_with_widening(each(Widening.all), ann => record("11:30", cleanout("H"), ann).status() == 403)
+  race_with_widening(each(Widening.all), ana => record("11:30", cleanout("H"), ana).status() == 403)
 }
 
 test "operators' late cleanouts that race are each judged as they would be alone" {
-  with_paprika(ann => {
+  with_paprika(b1_drawn, withdrawn: ["P1"], ana => {
     expect record("11:00", draw("H", "B2", 10)).status() == 201
     wanted = [("07:00", "A"), ("08:30", "A"), ("10:00", "A"), ("10:00", "H")]
     statuses = simulate(only: [], () => tasks.map_index(4, i => {
-      record(wanted[i].0, cleanout(wanted[i].1), ann).status()
+      record(wanted[i].0, cleanout(wanted[i].1), ana).status()
     }))
 
     expect statuses == [201, 403, 201, 201] and status_of_b1() == "certainly_affected"
@@ -941,17 +953,17 @@ test "operators' late cleanouts that race are each judged as they would be alone
 // ## Mistyped years
 
 test "a draw dated before 2000 is refused, as a new movement or as a replacement" {
-  with_paprika(ann => {
+  with_paprika(b1_drawn, withdrawn: ["P1"], ana => {
     for at in ["0026-05-04T09:30:00Z", "1999-12-31T23:59:59Z", "2000-01-01T00:30:00+01:00"] {
       body = movement_body(at, draw("A", "B1", 20_000))
-      for reply in [ann.post("/movements", body), replace_with_body(2, body)] {
+      for reply in [ana.post("/movements", body), replace_with_body(2, body)] {
         expect reply.status() == 400 and reply.text_at("field") == "at"
       }
     }
 
     expect count_movements() == 2 and status_of_b1() == "certainly_affected"
     earliest = movement_body("2000-01-01T00:00:00Z", draw("A", "B2", 1000))
-    expect ann.post("/movements", earliest).status() == 201
+    expect ana.post("/movements", earliest).status() == 201
   })
 }
 
@@ -964,7 +976,7 @@ fn store_misdated_draw() {
 }
 
 test "a movement that was stored with an earlier date counts until it's voided or replaced" {
-  with_paprika(_ => {
+  with_paprika(b1_drawn, withdrawn: ["P1"], _ => {
     store_misdated_draw()
     expect admin().get("/recalls/P1").int_at("totals.clear.grams") == 100
     expect in_summary("P1", "shortfalls")
@@ -1030,7 +1042,7 @@ fn shortfall(id: Int, time: Str, bin: Str, batch: Str?, grams: Int) -> Text {
 }
 
 test "the summary lists what took more than its bin had, until the records are put right" {
-  with_paprika(_ => {
+  with_paprika(b1_drawn, withdrawn: ["P1"], _ => {
     last = record("12:00", draw("H", "B3", 2000)).int_at("id")
     expect record("11:00", draw("H", "B2", 8000)).status() == 201
     moved = record("10:00", transfer("A", "H", 8000)).int_at("id")
@@ -1046,7 +1058,7 @@ test "the summary lists what took more than its bin had, until the records are p
 }
 
 test "shortfalls of one moment go by id, and are listed for a lot that never reached their bins" {
-  with_paprika(["P2"], _ => {
+  with_paprika(b1_drawn, withdrawn: ["P2"], _ => {
     expect record("07:00", draw("H", "B2", 1)).int_at("id") == 3
     expect record("07:00", draw("A", "B3", 2)).int_at("id") == 4
     expect in_summary("P2", "shortfalls")
@@ -1056,25 +1068,21 @@ test "shortfalls of one moment go by id, and are listed for a lot that never rea
 
 // ## Rework
 
-// As `with_paprika`, with a bin K and a customer, and with A cleaned out at 09:30.
+// P1 is withdrawn, and A was cleaned out once B1 was drawn. So only a rework can take it further.
 fn with_b1_packed(scene: fn(TestClient)) {
-  with_paprika(ann => {
-    expect add_bin("K").status() == 201 and add_customer("DELI").status() == 201
-    expect record("09:30", cleanout("A")).status() == 201
-    scene(ann)
-  })
+  with_paprika(b1_drawn + [("09:30", cleanout("A"))], withdrawn: ["P1"], scene)
 }
 
 // H is filled with P2 for B2, and then takes 4,000 g of B1 before B3 is drawn. The scene is given
 // an operator and the rework's id.
 fn with_rework(is_entered_last: Bool = false, scene: fn(TestClient, Int)) {
-  with_b1_packed(ann => {
-    record_each([("10:00", pour("P2", "H", 30_000)), ("10:30", draw("H", "B2", 10_000))], ann)
+  with_b1_packed(ana => {
+    record_each([("10:00", pour("P2", "H", 30_000)), ("10:30", draw("H", "B2", 10_000))], ana)
     last_draw: List<Timed> = [("12:00", draw("H", "B3", 12_000))]
-    if is_entered_last { record_each(last_draw, ann) }
-    id = record("11:00", rework("B1", "H", 4000), ann).int_at("id")
-    if not is_entered_last { record_each(last_draw, ann) }
-    scene(ann, id)
+    if is_entered_last { record_each(last_draw, ana) }
+    id = record("11:00", rework("B1", "H", 4000), ana).int_at("id")
+    if not is_entered_last { record_each(last_draw, ana) }
+    scene(ana, id)
   })
 }
 
@@ -1105,14 +1113,14 @@ test "a rework takes a recall on to the next batch from its bin, until it's void
 }
 
 test "a rework is listed under its batch and its bin, and under no lot" {
-  with_rework((ann, _) => {
+  with_rework((ana, _) => {
     for (query, path) in [("batch=B1", "items.1"), ("bin=H", "items.2")] {
-      entry = ann.get("/movements?{query}").json_at(path)
+      entry = ana.get("/movements?{query}").json_at(path)
       expect json.try_decode<Movement>(entry) == rework("B1", "H", 4000)
     }
 
     for query in ["lot=P1", "batch=B3", "bin=A"] {
-      expect not ann.get("/movements?{query}").contains("rework")
+      expect not ana.get("/movements?{query}").contains("rework")
     }
   })
 }
@@ -1134,7 +1142,7 @@ test "an extra cleanout follows a rework" {
 }
 
 test "a lot is followed through two generations of rework" {
-  with_b1_packed(ann => {
+  with_b1_packed(ana => {
     record_each(
       [
         ("10:00", rework("B1", "H", 20_000)),
@@ -1143,7 +1151,7 @@ test "a lot is followed through two generations of rework" {
         ("12:30", pour("P2", "K", 2000)),
         ("13:00", draw("K", "B3", 8000)),
       ],
-      ann,
+      ana,
     )
     expect marked_batches(lot: "P1") == [
       "B1 certainly_affected 20000..20000 of 20000",
@@ -1172,16 +1180,16 @@ test "a lower limit takes a batch's reworks together" {
     (["10:00"], "B2 possibly_affected 0..4000 of 4000"),
   ]
   (times, marked) = cases[each(0..2)]
-  with_b1_packed(ann => {
-    record_each([("08:00", pour("P2", "K", 5000)), ("09:10", draw("K", "B1", 5000))], ann)
-    record_each(times.map(time => (time, rework("B1", "H", 4000))), ann)
-    expect record("11:00", draw("H", "B2", 4000 * times.size), ann).status() == 201
+  with_b1_packed(ana => {
+    record_each([("08:00", pour("P2", "K", 5000)), ("09:10", draw("K", "B1", 5000))], ana)
+    record_each(times.map(time => (time, rework("B1", "H", 4000))), ana)
+    expect record("11:00", draw("H", "B2", 4000 * times.size), ana).status() == 201
     expect marked_batches(lot: "P1")[1] == marked
   })
 }
 
 test "a draw that was missed takes a recall through a rework that had been clear" {
-  with_b1_packed(ann => {
+  with_b1_packed(ana => {
     record_each(
       [
         ("08:00", pour("P2", "H", 10_000)),
@@ -1189,12 +1197,12 @@ test "a draw that was missed takes a recall through a rework that had been clear
         ("10:00", rework("B2", "K", 3000)),
         ("11:00", draw("K", "B3", 3000)),
       ],
-      ann,
+      ana,
     )
     expect marked_batches(lot: "P1")[1..] == ["B2 clear 0..0 of 10000", "B3 clear 0..0 of 3000"]
     expect in_summary("P1", "reworks").is_empty()
 
-    expect record("09:15", draw("A", "B2", 1000), ann).status() == 201
+    expect record("09:15", draw("A", "B2", 1000), ana).status() == 201
     expect marked_batches(lot: "P1")[1..]
       == ["B2 certainly_affected 1000..1000 of 11000", "B3 possibly_affected 0..1000 of 3000"]
     expect admin().get("/recalls/P1").json_at("suspect_bins")
@@ -1204,9 +1212,9 @@ test "a draw that was missed takes a recall through a rework that had been clear
 }
 
 test "the summary's reworks go by time, and by id within one moment" {
-  with_b1_packed(ann => {
+  with_b1_packed(ana => {
     entered = [("11:00", "K"), ("11:00", "H"), ("10:00", "K")]
-    record_each(entered.map(((time, bin)) => (time, rework("B1", bin, 1))), ann)
+    record_each(entered.map(((time, bin)) => (time, rework("B1", bin, 1))), ana)
     summary = admin().get("/recalls/P1")
     expect items_at(summary, "reworks", path => summary.int_at("{path}.id")) == [6, 4, 5]
   })
@@ -1252,18 +1260,18 @@ test "a recall accounts for each gram as shipped, reworked or on hand" {
 }
 
 test "an operator's cleanout needs a manager in a bin that a rework made suspect" {
-  with_rework((ann, id) => {
-    expect record("11:30", cleanout("H"), ann).text_at("code") == "needs_manager"
-    expect record("10:45", cleanout("H"), ann).status() == 201
+  with_rework((ana, id) => {
+    expect record("11:30", cleanout("H"), ana).text_at("code") == "needs_manager"
+    expect record("10:45", cleanout("H"), ana).status() == 201
 
     // B2 is clear, and B3 has the lot only by way of B1.
-    record_each([("13:00", rework("B2", "K", 100)), ("14:00", rework("B3", "K", 100))], ann)
-    expect record("15:00", transfer("K", "A", 100), ann).status() == 201
-    expect record("13:30", cleanout("K"), ann).status() == 201
-    expect record("14:30", cleanout("K"), ann).status() == 403
+    record_each([("13:00", rework("B2", "K", 100)), ("14:00", rework("B3", "K", 100))], ana)
+    expect record("15:00", transfer("K", "A", 100), ana).status() == 201
+    expect record("13:30", cleanout("K"), ana).status() == 201
+    expect record("14:30", cleanout("K"), ana).status() == 403
 
     expect void("/movements/{id}").status() == 204
-    expect record("14:30", cleanout("K"), ann).status() == 201
+    expect record("14:30", cleanout("K"), ana).status() == 201
   })
 }
 
@@ -1277,22 +1285,22 @@ fn is_out_of_order(reply: Reply) -> Bool {
 }
 
 test "a rework has to follow its batch's draws, and have a moment of its own in its bin" {
-  with_b1_packed(ann => {
+  with_b1_packed(ana => {
     for time in ["08:30", "09:00"] {
-      expect is_out_of_order(record(time, rework("B1", "H", 1000), ann))
+      expect is_out_of_order(record(time, rework("B1", "H", 1000), ana))
     }
 
-    expect record("09:30", rework("B1", "A", 1000), ann).status() == 409
-    expect is_too_heavy(record("10:00", rework("B2", "H", 1000), ann))
+    expect record("09:30", rework("B1", "A", 1000), ana).status() == 409
+    expect is_too_heavy(record("10:00", rework("B2", "H", 1000), ana))
     expect count_movements() == 3
   })
 }
 
 test "a reworked batch takes no later draw, and keeps the draws that its reworks need" {
-  with_b1_packed(ann => {
-    id = record("10:00", rework("B1", "H", 4000), ann).int_at("id")
+  with_b1_packed(ana => {
+    id = record("10:00", rework("B1", "H", 4000), ana).int_at("id")
     for time in ["10:00", "11:00"] {
-      expect is_out_of_order(record(time, draw("K", "B1", 100), ann))
+      expect is_out_of_order(record(time, draw("K", "B1", 100), ana))
     }
 
     expect is_too_heavy(void("/movements/2"))
@@ -1302,19 +1310,19 @@ test "a reworked batch takes no later draw, and keeps the draws that its reworks
 
     expect replace_with(2, "09:00", draw("A", "B1", 4000)).status() == 201
     expect void("/movements/{id}").status() == 204
-    expect record("11:00", draw("K", "B1", 100), ann).status() == 201
+    expect record("11:00", draw("K", "B1", 100), ana).status() == 201
   })
 }
 
 test "a batch's shipments and reworks share its weight, even when they're sent at once" {
-  with_rework((ann, _) => {
+  with_rework((ana, _) => {
     expect ship("N1", "DELI", "B1", 15_000).status() == 201
     expect is_too_heavy(ship("N2", "DELI", "B1", 1001))
-    expect is_too_heavy(record("13:00", rework("B1", "K", 1001), ann))
+    expect is_too_heavy(record("13:00", rework("B1", "K", 1001), ana))
 
     statuses = simulate(only: [], () => tasks.map_index(3, i => {
       if i == 0 { return ship("N2", "DELI", "B1", 1000).status() }
-      record("13:0{i}", rework("B1", ["A", "K"][i - 1], 1000), ann).status()
+      record("13:0{i}", rework("B1", ["A", "K"][i - 1], 1000), ana).status()
     }))
 
     expect statuses.sorted() == [201, 409, 409]
@@ -1323,14 +1331,14 @@ test "a batch's shipments and reworks share its weight, even when they're sent a
 
 test "of a rework and a draw or a correction that would clash with it, one is kept" {
   rival = each(0..3)
-  with_b1_packed(ann => {
+  with_b1_packed(ana => {
     statuses = simulate(only: [], () => tasks.map_index(2, i => {
       if i == 0 {
-        return record("10:00", rework("B1", "H", 4000), ann).status()
+        return record("10:00", rework("B1", "H", 4000), ana).status()
       }
 
       match rival {
-        0 => record("11:00", draw("K", "B1", 100), ann).status()
+        0 => record("11:00", draw("K", "B1", 100), ana).status()
         1 => replace_with(2, "10:15", draw("A", "B1", 20_000)).status()
         else => void("/movements/2").status()
       }
@@ -1401,20 +1409,6 @@ test "the database takes each kind of movement with just its own columns" {
 
 // ## Taking back a slip
 
-// Ana, who is account 2, has just poured all of P1 into A at 08:00, and drawn 20,000 g of it for B1
-// at 09:00. Those are movements 1 and 2. The scene is given Ana and Ben, who are both operators.
-fn with_shift(scene: fn(TestClient, TestClient)) {
-  with_server(() => {
-    for code in ["A", "H"] { expect add_bin(code).status() == 201 }
-    expect add_lot("P1", 25_000).status() == 201 and add_lot("P2", 50_000).status() == 201
-    for code in ["B1", "B2"] { expect add_batch(code).status() == 201 }
-    expect add_customer("DELI").status() == 201
-    (ana, ben) = (add_account("Ana", :operator), add_account("Ben", :operator))
-    record_each([("08:00", pour("P1", "A", 25_000)), ("09:00", draw("A", "B1", 20_000))], ana)
-    scene(ana, ben)
-  })
-}
-
 fn path_of(added: Reply) -> Text { "/movements/{added.int_at("id")}" }
 
 // Whether a void is refused with an error that has `why` in it, and changes nothing.
@@ -1428,7 +1422,8 @@ fn is_left_to_manager(path: Str, operator: TestClient, why: Str) -> Bool {
 }
 
 test "an operator takes back a pour into the wrong bin, which stays on record" {
-  with_shift((ana, ben) => {
+  with_paprika(b1_drawn, ana => {
+    ben = add_account("Ben", :operator)
     wrong = path_of(record("10:00", pour("P2", "A", 50_000), ana))
     expect record("10:00", pour("P2", "H", 50_000), ana).status() == 409
     expect ana.post("{wrong}/void", `{"reason":"Wrong bin"}`).status() == 204
@@ -1444,7 +1439,8 @@ test "an operator takes back a pour into the wrong bin, which stays on record" {
 }
 
 test "an operator doesn't void another's movement, or a manager's replacement of their own" {
-  with_shift((ana, ben) => {
+  with_paprika(b1_drawn, ana => {
+    ben = add_account("Ben", :operator)
     expect is_left_to_manager("/movements/2", ben, "Another account")
     replaced = replace_with(2, "09:00", draw("A", "B1", 19_000))
     expect is_left_to_manager(path_of(replaced), ana, "Another account")
@@ -1454,7 +1450,7 @@ test "an operator doesn't void another's movement, or a manager's replacement of
 
 test "an operator has 15 minutes from when a movement was recorded, and a manager has longer" {
   (first_age, second_age) = each((16m, 14m), (15m + 1s, 15m - 1s))
-  with_shift((ana, _) => {
+  with_paprika(b1_drawn, ana => {
     first = path_of(record("10:00", pour("P2", "H", 1000), ana))
     move_clock(first_age - second_age)
     second = path_of(record("10:05", pour("P2", "H", 1000), ana))
@@ -1469,7 +1465,7 @@ test "an operator has 15 minutes from when a movement was recorded, and a manage
 
 test "an operator doesn't void a draw that was shipped, or the shipment, or replace the draw" {
   is_withdrawn = each(false, true)
-  with_shift((ana, _) => {
+  with_paprika(b1_drawn, ana => {
     if is_withdrawn { expect withdraw("P1").status() == 201 }
     shipped = ana.post("/shipments", shipment_body("N1", "DELI", "B1", 15_000)).int_at("id")
     refused = void("/movements/2", ana)
@@ -1481,7 +1477,7 @@ test "an operator doesn't void a draw that was shipped, or the shipment, or repl
 }
 
 test "an operator takes back a rework, and not the draw that it needs" {
-  with_shift((ana, _) => {
+  with_paprika(b1_drawn, ana => {
     tipped = path_of(record("10:00", rework("B1", "H", 4000), ana))
     expect is_too_heavy(void("/movements/2", ana))
     expect void(tipped, ana).status() == 204 and withdraw("P1").status() == 201
@@ -1489,12 +1485,12 @@ test "an operator takes back a rework, and not the draw that it needs" {
     summary = admin().get("/recalls/P1")
     expect summary.json_at("reworks") == "[]"
     expect stock_at(summary, "affected_stock") == [0, 0, 20_000]
-    expect items_at(summary, "suspect_bins", path => summary.text_at("{path}.bin")) == ["A"]
+    expect suspect_bins("P1") == ["A"]
   })
 }
 
 test "an operator takes back a cleanout, which widens a recall" {
-  with_shift((ana, _) => {
+  with_paprika(b1_drawn, ana => {
     wrong = path_of(record("09:30", cleanout("A"), ana))
     record_each([("10:00", pour("P2", "A", 50_000)), ("11:00", draw("A", "B2", 40_000))], ana)
     expect withdraw("P1").status() == 201
@@ -1505,7 +1501,7 @@ test "an operator takes back a cleanout, which widens a recall" {
 }
 
 test "an operator's void takes a reason, a token and a movement that exists" {
-  with_shift((ana, _) => {
+  with_paprika(b1_drawn, ana => {
     blank = ana.post("/movements/2/void", `{"reason":""}`)
     expect blank.status() == 400 and blank.text_at("field") == "reason"
     expect void("/movements/2", anonymous()).status() == 401
@@ -1514,7 +1510,7 @@ test "an operator's void takes a reason, a token and a movement that exists" {
 }
 
 test "it takes a manager to void any step of a withdrawn lot's way to a batch" {
-  with_shift((ana, _) => {
+  with_paprika(b1_drawn, ana => {
     record_each(
       [
         ("10:00", rework("B1", "H", 4000)),
@@ -1539,8 +1535,7 @@ test "it takes a manager to void any step of a withdrawn lot's way to a batch" {
 }
 
 test "a void needs a manager for whichever withdrawn lot its movement could have carried" {
-  with_shift((ana, _) => {
-    expect withdraw("P1").status() == 201 and withdraw("P2").status() == 201
+  with_paprika(b1_drawn, withdrawn: ["P1", "P2"], ana => {
     expect void(path_of(record("10:00", draw("H", "B1", 10), ana)), ana).status() == 204
     for (time, slip) in [
       ("10:00", pour("P2", "H", 50_000)),
@@ -1552,31 +1547,17 @@ test "a void needs a manager for whichever withdrawn lot its movement could have
   })
 }
 
-// Ana, who is account 2, has just poured all of P2 into H at 07:00, and all of P1 into A at 08:00.
-// Those are movements 1 and 2. The scene is given Ana and Ben, who are both operators.
-fn with_both_poured(scene: fn(TestClient, TestClient)) {
-  with_server(() => {
-    for code in ["A", "H"] { expect add_bin(code).status() == 201 }
-    expect add_lot("P1", 25_000).status() == 201 and add_lot("P2", 50_000).status() == 201
-    for code in ["B1", "B2"] { expect add_batch(code).status() == 201 }
-    (ana, ben) = (add_account("Ana", :operator), add_account("Ben", :operator))
-    record_each([("07:00", pour("P2", "H", 50_000)), ("08:00", pour("P1", "A", 25_000))], ana)
-    scene(ana, ben)
-  })
-}
-
-fn suspect_for_p1() -> List<Text> {
-  summary = admin().get("/recalls/P1")
+fn suspect_bins(lot: Str) -> List<Text> {
+  summary = admin().get("/recalls/{lot}")
   items_at(summary, "suspect_bins", path => summary.text_at("{path}.bin"))
 }
 
 test "it takes a manager to void what made a bin suspect, even before any draw" {
-  with_both_poured((ana, _) => {
-    expect withdraw("P1").status() == 201
+  with_paprika(both_poured, withdrawn: ["P1"], ana => {
     expect is_left_to_manager("/movements/2", ana, "narrow a recall")
     moved = path_of(record("08:30", transfer("A", "H", 5000), ana))
     expect is_left_to_manager(moved, ana, "narrow a recall")
-    expect suspect_for_p1() == ["A", "H"]
+    expect suspect_bins("P1") == ["A", "H"]
 
     expect record("09:00", draw("H", "B1", 20_000), ana).status() == 201
     expect marked_batches(lot: "P1") == ["B1 possibly_affected 0..5000 of 20000"]
@@ -1586,8 +1567,7 @@ test "it takes a manager to void what made a bin suspect, even before any draw" 
 }
 
 test "it takes a manager to void a draw or a rework of a withdrawn lot, even if no limit would fall" {
-  with_both_poured((ana, _) => {
-    expect withdraw("P1").status() == 201
+  with_paprika(both_poured, withdrawn: ["P1"], ana => {
     first = path_of(record("09:00", draw("A", "B1", 25_000), ana))
     second = path_of(record("09:10", draw("A", "B1", 100), ana))
     expect is_left_to_manager(second, ana, "narrow a recall")
@@ -1598,8 +1578,7 @@ test "it takes a manager to void a draw or a rework of a withdrawn lot, even if 
 }
 
 test "during a recall, an operator takes back what couldn't have carried the lot" {
-  with_both_poured((ana, _) => {
-    expect withdraw("P1").status() == 201
+  with_paprika(both_poured, withdrawn: ["P1"], ana => {
     [moved, drawn, cleaned, drawn_later] = [
       ("08:30", transfer("H", "A", 1000)),
       ("09:00", draw("H", "B1", 1000)),
@@ -1611,7 +1590,7 @@ test "during a recall, an operator takes back what couldn't have carried the lot
       expect void(path, ana).status() == 204
     }
 
-    expect suspect_for_p1() == ["A"]
+    expect suspect_bins("P1") == ["A"]
   })
 }
 
@@ -1621,7 +1600,7 @@ test "a void needs a manager just if the lot was in a source when that fed the b
   (poured_at, status) = each((1, 403), (6, 204), (15, 204), (21, 403), (26, 204), (31, 403))
   is_reworked = each(false, true)
   with_plant(() => {
-    ann = add_account("ann", :operator)
+    ana = add_account("Ana", :operator)
     for at in [10, 20, 30] { expect record(minute(at), cleanout("A")).status() == 201 }
     for at in [5, 25, 35] {
       fed = if is_reworked { draw("A", "X", 1) } else { transfer("A", "B", 1) }
@@ -1631,7 +1610,7 @@ test "a void needs a manager just if the lot was in a source when that fed the b
     if is_reworked { expect record("08:40", rework("X", "B", 1)).status() == 201 }
     expect record(minute(poured_at), pour("L", "A", 10)).status() == 201
       and withdraw("L").status() == 201
-    expect void(path_of(record("08:50", draw("B", "Y", 1), ann)), ann).status() == status
+    expect void(path_of(record("08:50", draw("B", "Y", 1), ana)), ana).status() == status
   })
 }
 
@@ -1639,15 +1618,15 @@ test "a batch that a report has shown isn't taken out by an operator's void that
   last = each(Widening.all)
 
   // The slip is B2's draw, or if that's still to come, the pour before it.
-  race_with_widening(last, ann => {
+  race_with_widening(last, ana => {
     query = if last == :drawing { "bin=H&lot=P2" } else { "batch=B2" }
-    void("/movements/{ann.get("/movements?{query}").int_at("items.0.id")}", ann).status() == 403
+    void("/movements/{ana.get("/movements?{query}").int_at("items.0.id")}", ana).status() == 403
   })
 }
 
-test "of two voids that would narrow a recall together, neither is kept" {
-  with_shift((ana, ben) => {
-    expect withdraw("P1").status() == 201
+test "operators' voids that race are both refused, if each draw could have carried a withdrawn lot" {
+  with_paprika(b1_drawn, withdrawn: ["P1"], ana => {
+    ben = add_account("Ben", :operator)
     operators = [ana, ben]
     paths = [0, 1].map(i => path_of(record("10:0{i}", draw("A", "B2", 25_000), operators[i])))
     statuses =
@@ -1659,7 +1638,7 @@ test "of two voids that would narrow a recall together, neither is kept" {
 
 test "of an operator's void and a manager's void or a shipment that races it, one is kept" {
   is_shipment = each(false, true)
-  with_shift((ana, _) => {
+  with_paprika(b1_drawn, ana => {
     statuses = simulate(only: [], () => tasks.map_index(2, i => {
       if i == 0 { return void("/movements/2", ana).status() }
       if is_shipment {
@@ -1680,7 +1659,7 @@ test "of an operator's void and a manager's void or a shipment that races it, on
 }
 
 test "an operator's void that's retried gets its first answer, even after the 15 minutes" {
-  with_shift((ana, _) => {
+  with_paprika(b1_drawn, ana => {
     client = ana.with_header("idempotency-key", "k")
     _ = simulate(only: [:lost_reply], () => void("/movements/2", client))
     expect void("/movements/2", client).status() == 204
@@ -1702,7 +1681,8 @@ fn is_over_its_lot(reply: Reply) -> Bool {
 }
 
 test "a pour that's refused for exceeding its lot is in the summary, until it's recorded" {
-  with_both_poured((ana, ben) => {
+  with_paprika(both_poured, ana => {
+    ben = add_account("Ben", :operator)
     (keyed, second_sack) = (ana.with_header("idempotency-key", "k"), pour("P1", "H", 25_000))
     for client in [keyed, ben] { expect is_over_its_lot(record("08:30", second_sack, client)) }
 
@@ -1727,8 +1707,7 @@ test "a pour that's refused for exceeding its lot is in the summary, until it's 
 }
 
 test "refused pours are listed in time order and don't count, and no other refusal is listed" {
-  with_both_poured((ana, _) => {
-    expect withdraw("P1").status() == 201
+  with_paprika(both_poured, withdrawn: ["P1"], ana => {
     expect is_over_its_lot(record("11:00", pour("P1", "H", 300), ana))
     expect is_over_its_lot(record("10:00", pour("P1", "H", 200), ana))
 
@@ -1776,7 +1755,7 @@ test "whatever fails, a pour that's told that it exceeds its lot is listed" {
 test "an operator records, but doesn't correct others' records, withdraw or read a recall" {
   with_recall(() => {
     ship_everything()
-    ann = add_account("ann", :operator)
+    ana = add_account("Ana", :operator)
     for path in [
       "",
       "/L",
@@ -1785,18 +1764,18 @@ test "an operator records, but doesn't correct others' records, withdraw or read
       "/L/extra-cleanout?bin=A&at={on_the_day("08:01")}",
     ] {
       expect admin().get("/recalls{path}").status() == 200
-      expect ann.get("/recalls{path}").status() == 403
+      expect ana.get("/recalls{path}").status() == 403
       expect anonymous().get("/recalls{path}").status() == 401
     }
 
-    expect void("/movements/1", ann).status() == 403
+    expect void("/movements/1", ana).status() == 403
     for path in ["/movements/1/replace", "/shipments/1/void", "/accounts"] {
-      expect ann.post(path, "\{}").status() == 403
+      expect ana.post(path, "\{}").status() == 403
     }
 
-    expect ann.put("/lots/L/weight", `{"grams":2000}`).status() == 403
+    expect ana.put("/lots/L/weight", `{"grams":2000}`).status() == 403
     for path in ["/bins", "/lots", "/batches", "/customers", "/movements", "/shipments"] {
-      expect ann.get(path).status() == 200
+      expect ana.get(path).status() == 200
       expect anonymous().get(path).status() == 401 and anonymous().post(path, "\{}").status() == 401
     }
   })
@@ -2257,19 +2236,19 @@ test "nothing that an operator records or voids narrows a recall, and each is re
 ) {
   set_time_limit(5m)
   with_plant(() => {
-    ann = add_account("ann", :operator)
+    ana = add_account("Ana", :operator)
     var books = Books { weights: [1000, 1000] }
     for lot in Lot.all {
-      enter(edit books, Done { at: 0, deed: :add(lot, Bin.all[Int(lot)], 6) }, :operator, ann)
+      enter(edit books, Done { at: 0, deed: :add(lot, Bin.all[Int(lot)], 6) }, :operator, ana)
     }
 
     for index, deed in deeds {
-      enter(edit books, Done { at: 2 * index + 2, deed }, :operator, ann)
+      enter(edit books, Done { at: 2 * index + 2, deed }, :operator, ana)
     }
 
     for lot in withdrawn { withdraw_in(edit books, lot) }
-    enter_late(edit books, late, ann)
-    take_all_back(edit books, ann)
+    enter_late(edit books, late, ana)
+    take_all_back(edit books, ana)
   })
 }
 
@@ -2280,11 +2259,11 @@ test "nothing that an operator records or voids narrows a recall that has spread
 ) {
   set_time_limit(5m)
   with_plant(() => {
-    ann = add_account("ann", :operator)
+    ana = add_account("Ana", :operator)
     var books = Books { weights: [1000, 1000] }
-    pack_and_rework(edit books, generations, ann)
+    pack_and_rework(edit books, generations, ana)
     for lot in withdrawn { withdraw_in(edit books, lot) }
-    enter_late(edit books, late, ann)
-    take_all_back(edit books, ann)
+    enter_late(edit books, late, ana)
+    take_all_back(edit books, ana)
   })
 }
