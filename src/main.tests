@@ -1,222 +1,42 @@
 // These tests run the real server beside an empty database, on a simulated network and clock.
 import json
-import keys { FakeKeys }
 import sim
 import sql
 import tasks
 import server/access_test { Customer }
 import server/db { Schema }
 import server/request_search
-import server/scenarios { Reply, TestClient, anonymous, as_user, kill, move_clock, start }
+import server/scenarios { Reply, TestClient, anonymous, kill, move_clock, start }
 import server/test_db
 import ./books { Books, Deed, Done, Kept, Lot, Minute, Recall, Sale }
 import ./fixtures { cleanout, draw, pour, rework, transfer }
 import ./movement { Movement }
 import ./plant { Bin, Buyer, Few, Made }
-
-with scenarios
-
-const admin_token: Str = "the admin's token for tests"
-
-// The test database accepts any client, so its password is empty.
-with Keys, KeyChecks =
-  FakeKeys.with_keys([("DATABASE_URL", "".bytes), ("ADMIN_TOKEN", admin_token.bytes)])
-
-fn with_server(scene: fn()) { test_db.run(main, database.Migrations.steps, scene) }
-
-fn with_token(name: Str, token: Str) -> TestClient {
-  as_user(name).with_header("authorization", "Bearer {token}")
+import ./scenes/calls {
+  add_account, add_batch, add_bin, add_customer, add_lot, admin, is_accepted, minute, movement_body,
+  on_the_day, path_of, record, record_each, replace_with, replace_with_body, ship, shipment_body,
+  try_cleanout_at, void, withdraw,
+}
+import ./scenes/plants {
+  b1_drawn, both_poured, ship_everything, with_b1_packed, with_paprika, with_plant, with_recall,
+  with_rework,
+}
+import ./scenes/replies {
+  batch_stocks, count_movements, finding_at, in_summary, is_out_of_order, is_too_heavy, items_at,
+  marked_batches, marked_rework, quantities_at, refused_pour, shortfall, status_of_b1, stock_at,
+  suspect_bins,
 }
 
-fn admin() -> TestClient { with_token("admin", admin_token) }
+with main
 
-fn add_account(name: Str, role: Role) -> TestClient {
-  body = json.object().put("name", name).put("role", role).finish()
-  id = admin().post("/accounts", body).int_at("id")
-  with_token(name, admin().post("/accounts/{id}/token", "").text_at("token"))
-}
+pub fn with_server(scene: fn()) { test_db.run(main, database.Migrations.steps, scene) }
 
-// Reads each item of one of a reply's lists, given its path.
-fn items_at<T: Owned>(reply: Reply, path: Str, item: fn(Str) -> T) -> List<T> {
-  List.filled_by(reply.int_at("{path}.size"), index => item("{path}.{index}"))
-}
-
-// ## Accounts
-
-test "only a manager hands out tokens, and a new token ends the last one" {
-  with_server(() => {
-    ana = add_account("Ana", :operator)
-    expect ana.get("/bins").status() == 200 and anonymous().get("/bins").status() == 401
-    expect ana.post("/accounts/2/token", "").status() == 403
-    expect add_account("Ben", :manager).post("/accounts/2/token", "").status() == 201
-    expect ana.get("/bins").status() == 401
-  })
-}
-
-test "a manager lists the accounts a page at a time, with nothing of their tokens" {
-  with_server(() => {
-    (ana, ben) = (add_account("Ana", :operator), add_account("Ben", :manager))
-    first_two = `{"id":1,"name":"admin","role":"manager"},{"id":2,"name":"Ana","role":"operator"}`
-    third = `{"id":3,"name":"Ben","role":"manager"}`
-    expect ben.get("/accounts").json_at("items") == "[{first_two},{third}]"
-
-    page = admin().get("/accounts?limit=2")
-    expect page.json_at("items") == "[{first_two}]"
-    expect admin().get("/accounts?limit=2&after={page.text_at("next")}").json_at("items")
-      == "[{third}]"
-    expect ana.get("/accounts").status() == 403 and anonymous().get("/accounts").status() == 401
-  })
-}
-
-test "a new token for each listed account shuts out a manager who had issued others" {
-  with_server(() => {
-    ben = add_account("Ben", :manager)
-    _ = add_account("Ana", :operator)
-    spare = ben.post("/accounts", `{"name":"Spare","role":"manager"}`).int_at("id")
-    kept =
-      [3, spare].map(id => with_token("Ben", ben.post("/accounts/{id}/token", "").text_at("token")))
-
-    listed = admin().get("/accounts")
-    for id in items_at(listed, "items", path => listed.int_at("{path}.id")) {
-      if id != 1 {
-        expect admin().post("/accounts/{id}/token", "").status() == 201
-      }
-    }
-
-    for client in [ben, kept[0], kept[1]] { expect client.get("/bins").status() == 401 }
-  })
-}
-
-test "the admin's account isn't given a token, since that couldn't end ADMIN_TOKEN" {
-  with_server(() => {
-    expect admin().post("/accounts/1/token", "").status() == 409
-    expect admin().get("/recalls").status() == 200
-  })
-}
-
-test "an upgrade ends a token that was stored for the admin, and no other" {
-  inserts: List<Sql> = [
-    "update account set token_hash = sha256('for-admin')",
-    "insert into account (name, role, token_hash) values ('bo', 'manager', sha256('for-bo'))",
-  ]
-
-  // The first 17 steps are those from before that was refused.
-  test_db.run(main, database.Migrations.steps[..17], inserts: inserts, () => {
-    expect with_token("old admin", "for-admin").get("/bins").status() == 401
-    expect with_token("bo", "for-bo").get("/bins").status() == 200
-  })
-}
-
-// The admin, a manager and an operator, in order of their accounts.
-type Holder = Int where 0 <= it <= 2
-
-test "each account has one token that works, whoever asks for new ones" (
-  requests: [(Holder, Holder); 6],
-) {
-  with_server(() => {
-    var current = [admin(), add_account("Ben", :manager), add_account("Ana", :operator)]
-    var ended = List<TestClient>()
-    for (asker, holder) in requests {
-      reply = current[asker].post("/accounts/{holder + 1}/token", "")
-      if reply.status() == 201 {
-        ended.push(replace(edit current[holder], with_token("next", reply.text_at("token"))))
-      }
-
-      for client in current { expect client.get("/bins").status() == 200 }
-      for client in ended { expect client.get("/bins").status() == 401 }
-    }
-  })
-}
-
-// ## Registers
-
-fn add_bin(code: Str) -> Reply {
-  admin().post("/bins", json.object().put("code", code).put("name", "Bin {code}").finish())
-}
-
-fn add_lot(code: Str, grams: Int) -> Reply {
-  body = json.object().put("code", code).put("ingredient", "paprika").put("supplier", "Vega")
-  admin().post("/lots", body.put("grams", grams).finish())
-}
-
-fn add_batch(code: Str) -> Reply {
-  admin().post("/batches", json.object().put("code", code).put("product", "Rub").finish())
-}
-
-fn add_customer(code: Str) -> Reply {
-  admin().post("/customers", json.object().put("code", code).put("name", "{code} Ltd").finish())
-}
-
-test "a bin is registered once, under one spelling" {
-  with_server(() => {
-    expect add_bin("A").status() == 201
-    expect add_bin("A").text_at("code") == "code_taken"
-    expect add_bin("a").status() == 400
-    expect admin().get("/bins").json_at("items") == `[{"code":"A","name":"Bin A"}]`
-  })
-}
-
-test "a lot is registered once, with a weight that's in range" {
-  with_server(() => {
-    for grams in [-1, 0, 1_000_000_001] { expect add_lot("L", grams).status() == 400 }
-    expect add_lot("L", 100).status() == 201 and add_lot("L", 5).status() == 409
-    expect admin().get("/lots").json_at("items")
-      == `[{"code":"L","ingredient":"paprika","supplier":"Vega","grams":100}]`
-  })
-}
-
-test "batches are listed a page at a time, in order of their codes" {
-  with_server(() => {
-    for code in ["B2", "B1"] { expect add_batch(code).status() == 201 }
-    expect add_batch("B1").status() == 409
-    first = admin().get("/batches?limit=1")
-    expect first.json_at("items") == `[{"code":"B1","product":"Rub"}]`
-    expect admin().get("/batches?after={first.text_at("next")}").text_at("items.0.code") == "B2"
-  })
-}
-
-test "a customer is registered once" {
-  with_server(() => {
-    expect add_customer("DELI").status() == 201 and add_customer("DELI").status() == 409
-    expect admin().get("/customers").json_at("items") == `[{"code":"DELI","name":"DELI Ltd"}]`
-  })
+// The server starts on a database that has run its first `steps` migrations, and then `inserts`.
+pub fn with_upgraded_server(steps: Size, inserts: [Sql], scene: fn()) {
+  test_db.run(main, database.Migrations.steps[..steps], inserts: inserts, scene)
 }
 
 // ## Movements
-
-// Has bins A, B and C, lots L and M of 1,000 g each, batches X, Y and Z, and two customers.
-fn with_plant(scene: fn()) {
-  with_server(() => {
-    for code in ["A", "B", "C"] { expect add_bin(code).status() == 201 }
-    for code in ["L", "M"] { expect add_lot(code, 1000).status() == 201 }
-    for code in ["X", "Y", "Z"] { expect add_batch(code).status() == 201 }
-    for code in ["DELI", "MART"] { expect add_customer(code).status() == 201 }
-    scene()
-  })
-}
-
-// Tests give a time such as "08:30". It's on this day, which is before a scene's clock starts.
-fn on_the_day(time: Str) -> Text { "2026-05-04T{time}:00Z" }
-
-// For a time that's worked out or drawn.
-fn minute(number: Int) -> Text { "08:{number.zero_pad(2)}" }
-
-fn movement_body(at: Str, movement: Movement) -> Text {
-  "\{\"at\":\"{at}\",{json.encode(movement).trim_prefix("\{")}"
-}
-
-fn record(time: Str, movement: Movement, client: TestClient = admin()) -> Reply {
-  client.post("/movements", movement_body(on_the_day(time), movement))
-}
-
-type Timed = (Str, Movement)
-
-// Enters them in the order that they're given, whatever their times.
-fn record_each(movements: [Timed], client: TestClient = admin()) {
-  for (time, movement) in movements { expect record(time, movement, client).status() == 201 }
-}
-
-fn count_movements(query: Str = "") -> Int { admin().get("/movements{query}").int_at("items.size") }
 
 test "movements are listed in the order that they happened, with who recorded them" {
   with_plant(() => {
@@ -316,15 +136,6 @@ test "a retry records a movement once, and it outlasts a kill" {
 
 // ## Shipments
 
-fn shipment_body(note: Str, customer: Str, batch: Str, grams: Int) -> Text {
-  body = json.object().put("note", note).put("customer", customer).put("batch", batch)
-  body.put("grams", grams).put("shipped_on", "2027-03-01").finish()
-}
-
-fn ship(note: Str, customer: Str, batch: Str, grams: Int) -> Reply {
-  admin().post("/shipments", shipment_body(note, customer, batch, grams))
-}
-
 test "a shipment is recorded once, for a customer and a batch that are registered" {
   with_plant(() => {
     expect record("08:01", draw("A", "X", 100)).status() == 201
@@ -350,48 +161,6 @@ test "shipments that race can't add up to more than was drawn" {
 }
 
 // ## Recalls
-
-fn withdraw(lot: Str, client: TestClient = admin()) -> Reply {
-  client.post("/recalls", json.object().put("lot", lot).put("reason", "Salmonella").finish())
-}
-
-// Lot L is withdrawn. X was drawn before it came, Y is mostly made of it, and Z followed a top-up.
-fn with_recall(scene: fn()) {
-  with_plant(() => {
-    expect record("08:01", pour("M", "A", 300)).status() == 201
-    rest: List<Timed> = [
-      ("08:10", draw("A", "X", 200)),
-      ("08:20", pour("L", "A", 400)),
-      ("08:30", draw("A", "Y", 450)),
-      ("08:40", pour("M", "A", 700)),
-      ("08:50", draw("A", "Z", 600)),
-    ]
-    record_each(rest.reversed())
-    expect withdraw("L").status() == 201
-    scene()
-  })
-}
-
-// No plant here is large enough for a search to be cut short. test/long_runs.py has one that is.
-fn finding_at(reply: Reply, path: Str) -> Text {
-  expect not reply.json_at(path).contains("search_cut_short")
-  (least, most) = (reply.int_at("{path}.at_least_grams"), reply.int_at("{path}.at_most_grams"))
-  "{reply.text_at("{path}.status")} {least}..{most} of {reply.int_at("{path}.grams")}"
-}
-
-fn marked_batches(query: Str = "", lot: Str = "L") -> List<Text> {
-  reply = admin().get("/recalls/{lot}/batches{query}")
-  items_at(reply, "items", path => "{reply.text_at("{path}.batch")} {finding_at(reply, path)}")
-}
-
-// The JSON of each entry in one of the summary's lists.
-fn in_summary(lot: Str, list: Str) -> List<Text> {
-  summary = admin().get("/recalls/{lot}")
-  items_at(summary, list, path => summary.json_at(path))
-}
-
-// As a reply writes it.
-fn written_time(time: Str) -> Text { on_the_day(time).replace("Z", ".000Z") }
 
 test "a manager withdraws a registered lot, once" {
   with_plant(() => {
@@ -465,21 +234,6 @@ test "movements of two bins at one moment give the same limits, whichever is ent
   })
 }
 
-fn ship_everything() {
-  expect ship("N1", "MART", "X", 200).status() == 201
-  expect ship("N2", "DELI", "Y", 50).status() == 201
-  expect ship("N2", "DELI", "Z", 100).status() == 201
-  expect ship("N3", "MART", "Z", 500).status() == 201
-}
-
-fn quantities_at(reply: Reply, path: Str) -> (Int, Int, Int) {
-  (
-    reply.int_at("{path}.certainly_affected_grams"),
-    reply.int_at("{path}.possibly_affected_grams"),
-    reply.int_at("{path}.at_most_grams"),
-  )
-}
-
 test "a recall gives each customer's quantities, and a limit for each shipment" {
   with_recall(() => {
     ship_everything()
@@ -494,10 +248,6 @@ test "a recall gives each customer's quantities, and a limit for each shipment" 
 }
 
 // ## An extra cleanout
-
-fn try_cleanout_at(bin: Str, time: Str, lot: Str = "L") -> Reply {
-  admin().get("/recalls/{lot}/extra-cleanout?bin={bin}&at={on_the_day(time)}")
-}
 
 test "an extra cleanout shows what it would have spared and cost, and records nothing" {
   with_recall(() => {
@@ -535,20 +285,6 @@ test "an extra cleanout of another bin, or after the last draw, spares nothing" 
 }
 
 // ## Corrections
-
-fn void(path: Str, client: TestClient = admin()) -> Reply {
-  client.post("{path}/void", `{"reason":"Typo"}`)
-}
-
-fn replace_with(id: Int, time: Str, movement: Movement, client: TestClient = admin()) -> Reply {
-  replace_with_body(id, movement_body(on_the_day(time), movement), client)
-}
-
-fn replace_with_body(id: Int, new: Str, client: TestClient = admin()) -> Reply {
-  replacement = json.decode<json.RawJson>(new)
-  body = json.object().put("reason", "Typo").put("replacement", replacement).finish()
-  client.post("/movements/{id}/replace", body)
-}
 
 test "a voided cleanout stays on record, and no longer clears anything" {
   with_recall(() => {
@@ -596,25 +332,6 @@ test "a voided shipment leaves the recall, and can be entered again" {
     expect ship("N1", "MART", "Z", 600).status() == 201
     expect admin().get("/shipments").int_at("items.0.voided_by") == 1
   })
-}
-
-test "a lot's weight can be corrected, but not to less than was poured" {
-  with_recall(() => {
-    expect admin().put("/lots/L/weight", `{"grams":399}`).status() == 409
-    expect admin().put("/lots/Q/weight", `{"grams":400}`).status() == 404
-    expect record("08:55", pour("L", "B", 601)).status() == 409
-    expect admin().put("/lots/L/weight", `{"grams":1001}`).int_at("grams") == 1001
-    expect record("08:55", pour("L", "B", 601)).status() == 201
-  })
-}
-
-// Sends a statement as another program might.
-fn is_accepted(statement: Sql) -> Bool {
-  with db.Pool = db.new_pool(), Db = test_db.of_scene() {
-    db.transaction(tx => tx.execute(db.unchecked(statement))) catch _ { return false }
-  }
-
-  true
 }
 
 test "the database refuses to lose or rewrite a record" {
@@ -736,20 +453,6 @@ test "a draw isn't voided while it's being shipped" {
   })
 }
 
-test "a lot's weight isn't lowered while it's being poured" {
-  with_plant(() => {
-    statuses = simulate(only: [], () => tasks.map_index(2, i => {
-      if i == 0 {
-        admin().put("/lots/L/weight", `{"grams":100}`).status()
-      } else {
-        record("08:01", pour("L", "A", 101)).status()
-      }
-    }))
-
-    expect statuses == [200, 409] or statuses == [409, 201]
-  })
-}
-
 test "a report never sees the gap between a pour and its replacement" {
   with_recall(() => {
     id = admin().get("/movements?lot=L").int_at("items.0.id")
@@ -783,35 +486,6 @@ test "whatever fails, a shipment and a replacement that are retried each count o
 }
 
 // ## Late cleanouts
-
-// All of P1 goes into A, and B1 draws most of it.
-const b1_drawn: List<Timed> = [
-  ("08:00", pour("P1", "A", 25_000)),
-  ("09:00", draw("A", "B1", 20_000)),
-]
-
-const both_poured: List<Timed> = [
-  ("07:00", pour("P2", "H", 50_000)),
-  ("08:00", pour("P1", "A", 25_000)),
-]
-
-// Has bins A, H and K, lots P1 of 25,000 g and P2 of 50,000 g, batches B1, B2 and B3, and customer
-// DELI. The scene is given Ana, an operator whose account is 2. She has just recorded `history`, as
-// movements 1, 2 and so on.
-fn with_paprika(history: [Timed], withdrawn: [Str] = [], scene: fn(TestClient)) {
-  with_server(() => {
-    for code in ["A", "H", "K"] { expect add_bin(code).status() == 201 }
-    expect add_lot("P1", 25_000).status() == 201 and add_lot("P2", 50_000).status() == 201
-    for code in ["B1", "B2", "B3"] { expect add_batch(code).status() == 201 }
-    expect add_customer("DELI").status() == 201
-    ana = add_account("Ana", :operator)
-    record_each(history, ana)
-    for lot in withdrawn { expect withdraw(lot).status() == 201 }
-    scene(ana)
-  })
-}
-
-fn status_of_b1() -> Text { admin().get("/recalls/P1/batches").text_at("items.0.status") }
 
 test "it takes a manager to record a cleanout that clears a recalled batch" {
   with_paprika(b1_drawn, withdrawn: ["P1"], ana => {
@@ -1034,13 +708,6 @@ test "a movement of any kind is taken just if it's dated from 2000 until now" (
 
 // ## Shortfalls
 
-// An entry as the summary writes it.
-fn shortfall(id: Int, time: Str, bin: Str, batch: Str?, grams: Int) -> Text {
-  var entry = json.object().put("id", id).put("at", written_time(time)).put("bin", bin)
-  if batch is some(code) { entry = entry.put("batch", code) }
-  entry.put("short_grams", grams).finish()
-}
-
 test "the summary lists what took more than its bin had, until the records are put right" {
   with_paprika(b1_drawn, withdrawn: ["P1"], _ => {
     last = record("12:00", draw("H", "B3", 2000)).int_at("id")
@@ -1067,30 +734,6 @@ test "shortfalls of one moment go by id, and are listed for a lot that never rea
 }
 
 // ## Rework
-
-// P1 is withdrawn, and A was cleaned out once B1 was drawn. So only a rework can take it further.
-fn with_b1_packed(scene: fn(TestClient)) {
-  with_paprika(b1_drawn + [("09:30", cleanout("A"))], withdrawn: ["P1"], scene)
-}
-
-// H is filled with P2 for B2, and then takes 4,000 g of B1 before B3 is drawn. The scene is given
-// an operator and the rework's id.
-fn with_rework(is_entered_last: Bool = false, scene: fn(TestClient, Int)) {
-  with_b1_packed(ana => {
-    record_each([("10:00", pour("P2", "H", 30_000)), ("10:30", draw("H", "B2", 10_000))], ana)
-    last_draw: List<Timed> = [("12:00", draw("H", "B3", 12_000))]
-    if is_entered_last { record_each(last_draw, ana) }
-    id = record("11:00", rework("B1", "H", 4000), ana).int_at("id")
-    if not is_entered_last { record_each(last_draw, ana) }
-    scene(ana, id)
-  })
-}
-
-// An entry as the summary writes it.
-fn marked_rework(id: Int, time: Str, batch: Str, bin: Str, grams: Int, at_most: Int) -> Text {
-  entry = json.object().put("id", id).put("at", written_time(time)).put("batch", batch)
-  entry.put("bin", bin).put("grams", grams).put("at_most_grams", at_most).finish()
-}
 
 test "a rework takes a recall on to the next batch from its bin, until it's voided" {
   with_rework(each(false, true), (_, id) => {
@@ -1231,20 +874,6 @@ test "as with a transfer, a pour elsewhere at the same moment doesn't raise a re
   })
 }
 
-// The grams that are shipped, reworked and on hand.
-fn stock_at(reply: Reply, path: Str) -> [Int; 3] {
-  [
-    reply.int_at("{path}.shipped_grams"),
-    reply.int_at("{path}.reworked_grams"),
-    reply.int_at("{path}.on_hand_grams"),
-  ]
-}
-
-fn batch_stocks(lot: Str) -> List<[Int; 3]> {
-  reply = admin().get("/recalls/{lot}/batches")
-  items_at(reply, "items", path => stock_at(reply, path))
-}
-
 test "a recall accounts for each gram as shipped, reworked or on hand" {
   with_rework((_, _) => {
     expect ship("N1", "DELI", "B1", 15_000).status() == 201
@@ -1273,15 +902,6 @@ test "an operator's cleanout needs a manager in a bin that a rework made suspect
     expect void("/movements/{id}").status() == 204
     expect record("14:30", cleanout("K"), ana).status() == 201
   })
-}
-
-// The error says which of a batch's two rules a request would have broken.
-fn is_too_heavy(reply: Reply) -> Bool {
-  reply.status() == 409 and reply.text_at("error").contains("reworks would add up to more")
-}
-
-fn is_out_of_order(reply: Reply) -> Bool {
-  reply.status() == 409 and reply.text_at("error").contains("later than all of its draws")
 }
 
 test "a rework has to follow its batch's draws, and have a moment of its own in its bin" {
@@ -1368,7 +988,7 @@ test "a database from before rework keeps its records, and takes a rework" {
   ]
 
   // The first 19 steps are those from before rework.
-  test_db.run(main, database.Migrations.steps[..19], inserts: inserts, () => {
+  with_upgraded_server(steps: 19, inserts, () => {
     expect count_movements() == 4 and withdraw("L").status() == 201
     record_each([("10:20", draw("B", "Y", 40)), ("10:10", rework("X", "B", 30))])
     expect marked_batches()
@@ -1408,8 +1028,6 @@ test "the database takes each kind of movement with just its own columns" {
 }
 
 // ## Taking back a slip
-
-fn path_of(added: Reply) -> Text { "/movements/{added.int_at("id")}" }
 
 // Whether a void is refused with an error that has `why` in it, and changes nothing.
 fn is_left_to_manager(path: Str, operator: TestClient, why: Str) -> Bool {
@@ -1547,11 +1165,6 @@ test "a void needs a manager for whichever withdrawn lot its movement could have
   })
 }
 
-fn suspect_bins(lot: Str) -> List<Text> {
-  summary = admin().get("/recalls/{lot}")
-  items_at(summary, "suspect_bins", path => summary.text_at("{path}.bin"))
-}
-
 test "it takes a manager to void what made a bin suspect, even before any draw" {
   with_paprika(both_poured, withdrawn: ["P1"], ana => {
     expect is_left_to_manager("/movements/2", ana, "narrow a recall")
@@ -1669,12 +1282,6 @@ test "an operator's void that's retried gets its first answer, even after the 15
 }
 
 // ## Refused pours
-
-// An entry as the summary writes it.
-fn refused_pour(time: Str, bin: Str, grams: Int, by: Int) -> Text {
-  entry = json.object().put("at", written_time(time)).put("bin", bin)
-  entry.put("grams", grams).put("recorded_by", by).finish()
-}
 
 fn is_over_its_lot(reply: Reply) -> Bool {
   reply.status() == 409 and reply.text_at("error").contains("manager can correct the lot's weight")
