@@ -22,6 +22,9 @@ pub data Done { at: Minute, deed: Deed }
 pub type Note = first | second | third
 pub data Sale { note: Note, buyer: Buyer, made: Made, grams: Few }
 
+// A transfer within one bin can't be written as a Movement. A plain test has it refused.
+pub fn Deed.is_nonsense(self) -> Bool { self is :move(from, to, _) and from == to }
+
 pub fn Deed.movement(self) -> Movement {
   match self {
     :add(lot, bin, grams) => pour(lot.code(), bin.code(), grams)

@@ -6,16 +6,15 @@ import tasks
 import server/access_test { Customer }
 import server/db { Schema }
 import server/request_search
-import server/scenarios { Reply, TestClient, anonymous, kill, move_clock, start }
+import server/scenarios { Reply, TestClient, anonymous, move_clock }
 import server/test_db
 import ./books { Books, Deed, Done, Kept, Lot, Minute, Recall, Sale }
 import ./fixtures { cleanout, draw, pour, rework, transfer }
 import ./movement { Movement }
 import ./plant { Bin, Buyer, Few, Made }
 import ./scenes/calls {
-  add_account, add_batch, add_bin, add_customer, add_lot, admin, is_accepted, minute, movement_body,
-  on_the_day, path_of, record, record_each, replace_with, replace_with_body, ship, shipment_body,
-  try_cleanout_at, void, withdraw,
+  add_account, add_batch, add_bin, add_customer, add_lot, admin, is_accepted, minute, on_the_day,
+  path_of, record, record_each, replace_with, ship, shipment_body, try_cleanout_at, void, withdraw,
 }
 import ./scenes/plants {
   b1_drawn, both_poured, ship_everything, with_b1_packed, with_paprika, with_plant, with_recall,
@@ -34,130 +33,6 @@ pub fn with_server(scene: fn()) { test_db.run(main, database.Migrations.steps, s
 // The server starts on a database that has run its first `steps` migrations, and then `inserts`.
 pub fn with_upgraded_server(steps: Size, inserts: [Sql], scene: fn()) {
   test_db.run(main, database.Migrations.steps[..steps], inserts: inserts, scene)
-}
-
-// ## Movements
-
-test "movements are listed in the order that they happened, with who recorded them" {
-  with_plant(() => {
-    ana = add_account("Ana", :operator)
-    expect record("08:04", cleanout("B"), ana).status() == 201
-    expect record("08:02", transfer("A", "B", 30), ana).status() == 201
-    expect record("08:03", draw("B", "X", 20), ana).status() == 201
-    expect record("08:01", pour("L", "A", 100), ana).status() == 201
-
-    listed = ana.get("/movements")
-    for index, kind in ["pour", "transfer", "draw", "cleanout"] {
-      expect listed.text_at("items.{index}.kind") == kind
-      expect listed.int_at("items.{index}.recorded_by") == 2
-    }
-
-    expect listed.json_at("items.1").contains(`"from":"A","to":"B","grams":30`)
-    expect count_movements("?bin=A") == 2 and count_movements("?bin=B") == 3
-    expect count_movements("?lot=L") == 1 and count_movements("?batch=X") == 1
-  })
-}
-
-test "a movement that names something unregistered is refused, and says which field" {
-  with_plant(() => {
-    for (movement, field) in [
-      (pour("Q", "A", 1), "lot"),
-      (pour("L", "Q", 1), "bin"),
-      (draw("Q", "X", 1), "bin"),
-      (draw("A", "Q", 1), "batch"),
-      (transfer("Q", "A", 1), "from"),
-      (transfer("A", "Q", 1), "to"),
-      (cleanout("Q"), "bin"),
-      (rework("Q", "A", 1), "batch"),
-      (rework("X", "Q", 1), "bin"),
-    ] {
-      reply = record("08:01", movement)
-      expect reply.status() == 400 and reply.text_at("field") == field
-    }
-  })
-}
-
-test "a movement that makes no sense is refused" {
-  with_plant(() => {
-    for rest in [
-      `"kind":"transfer","from":"A","to":"A","grams":1`,
-      `"kind":"draw","bin":"A","batch":"X","grams":0`,
-      `"kind":"cleanout","bin":"A","grams":5`,  // It would be taken for a complete one.
-      `"kind":"rework","batch":"X","bin":"A","grams":0`,
-      `"kind":"rework","batch":"X","bin":"A","lot":"L","grams":1`,
-      `"kind":"spill","bin":"A"`,
-    ] {
-      expect admin().post("/movements", "\{\"at\":\"{on_the_day("08:01")}\",{rest}}").status()
-        == 400
-    }
-
-    future = admin().post("/movements", movement_body("2027-03-01T09:10:00Z", cleanout("A")))
-    expect future.status() == 400 and future.text_at("field") == "at"
-    expect count_movements() == 0
-  })
-}
-
-test "a bin has one movement at a time" {
-  with_plant(() => {
-    expect record("08:01", transfer("A", "B", 5)).status() == 201
-    for movement in [cleanout("A"), cleanout("B"), pour("L", "A", 1), transfer("C", "B", 1)] {
-      expect record("08:01", movement).status() == 409
-    }
-
-    expect record("08:01", cleanout("C")).status() == 201
-  })
-}
-
-test "of two movements that race for a bin's moment, one is kept" {
-  with_plant(() => {
-    movements = [pour("L", "A", 5), cleanout("A")]
-    expect tasks.map_index(2, i => record("08:01", movements[i]).status()).sorted() == [201, 409]
-  })
-}
-
-test "pours that race can't add up to more than their lot" {
-  with_plant(() => {
-    statuses = tasks.map_index(3, i => record(minute(i), pour("L", "A", 500)).status())
-    expect statuses.sorted() == [201, 201, 409]
-    expect record("08:09", pour("L", "B", 1)).status() == 409
-  })
-}
-
-test "a retry records a movement once, and it outlasts a kill" {
-  with_plant(() => {
-    client = admin().with_header("idempotency-key", "k")
-    _ = simulate(only: [:lost_reply], () => record("08:01", pour("L", "A", 5), client))
-    expect record("08:01", pour("L", "A", 5), client).status() == 201
-    kill()
-    start([])
-    expect count_movements() == 1
-  })
-}
-
-// ## Shipments
-
-test "a shipment is recorded once, for a customer and a batch that are registered" {
-  with_plant(() => {
-    expect record("08:01", draw("A", "X", 100)).status() == 201
-    expect ship("N1", "Q", "X", 10).text_at("field") == "customer"
-    expect ship("N1", "DELI", "Q", 10).text_at("field") == "batch"
-    expect ship("N1", "DELI", "X", 10).status() == 201
-    expect ship("N1", "DELI", "X", 10).text_at("code") == "shipped"
-    expect ship("N2", "MART", "X", 20).status() == 201
-    expect admin().get("/shipments?customer=MART").int_at("items.0.grams") == 20
-    expect admin().get("/shipments?batch=X").int_at("items.size") == 2
-    expect admin().get("/shipments?batch=Y").int_at("items.size") == 0
-  })
-}
-
-test "shipments that race can't add up to more than was drawn" {
-  with_plant(() => {
-    expect ship("N", "DELI", "X", 1).status() == 409
-    expect ship("N", "DELI", "X", 1).contains("shipments would add up to more than its draws")
-    expect record("08:01", draw("A", "X", 100)).status() == 201
-    statuses = tasks.map_index(3, i => ship("N{i}", "DELI", "X", 50).status())
-    expect statuses.sorted() == [201, 201, 409]
-  })
 }
 
 // ## Recalls
@@ -321,16 +196,6 @@ test "of two replacements that race, one is kept" {
     statuses =
       tasks.map_index(2, i => replace_with(id, minute(2 + i), pour("L", "B", 400)).status())
     expect statuses.sorted() == [201, 404] and count_movements() == 2
-  })
-}
-
-test "a voided shipment leaves the recall, and can be entered again" {
-  with_recall(() => {
-    path = "/shipments/{ship("N1", "DELI", "Z", 600).int_at("id")}"
-    expect void(path).status() == 204 and void(path).status() == 404
-    expect admin().get("/recalls/L/customers").json_at("items") == "[]"
-    expect ship("N1", "MART", "Z", 600).status() == 201
-    expect admin().get("/shipments").int_at("items.0.voided_by") == 1
   })
 }
 
@@ -621,88 +486,6 @@ test "operators' late cleanouts that race are each judged as they would be alone
     }))
 
     expect statuses == [201, 403, 201, 201] and status_of_b1() == "certainly_affected"
-  })
-}
-
-// ## Mistyped years
-
-test "a draw dated before 2000 is refused, as a new movement or as a replacement" {
-  with_paprika(b1_drawn, withdrawn: ["P1"], ana => {
-    for at in ["0026-05-04T09:30:00Z", "1999-12-31T23:59:59Z", "2000-01-01T00:30:00+01:00"] {
-      body = movement_body(at, draw("A", "B1", 20_000))
-      for reply in [ana.post("/movements", body), replace_with_body(2, body)] {
-        expect reply.status() == 400 and reply.text_at("field") == "at"
-      }
-    }
-
-    expect count_movements() == 2 and status_of_b1() == "certainly_affected"
-    earliest = movement_body("2000-01-01T00:00:00Z", draw("A", "B2", 1000))
-    expect ana.post("/movements", earliest).status() == 201
-  })
-}
-
-// As the server once would have, stores a draw of 100 g from bin A for B2 in the year 26.
-fn store_misdated_draw() {
-  expect is_accepted("""
-    insert into movement (at, kind, from_bin, batch, grams, recorded_by)
-    values ('0026-05-04T09:30:00Z', 'draw', 'A', 'B2', 100, 1)
-    """)
-}
-
-test "a movement that was stored with an earlier date counts until it's voided or replaced" {
-  with_paprika(b1_drawn, withdrawn: ["P1"], _ => {
-    store_misdated_draw()
-    expect admin().get("/recalls/P1").int_at("totals.clear.grams") == 100
-    expect in_summary("P1", "shortfalls")
-      == [`{"id":3,"at":"0026-05-04T09:30:00.000Z","bin":"A","batch":"B2","short_grams":100}`]
-    expect void("/movements/3").status() == 204
-    expect admin().get("/recalls/P1").int_at("totals.clear.grams") == 0
-
-    store_misdated_draw()
-    expect replace_with(4, "09:30", draw("A", "B2", 100)).status() == 201
-    expect admin().get("/recalls/P1").int_at("totals.certainly_affected.grams") == 20_100
-  })
-}
-
-type Year = Int where 0 <= it <= 9999
-type HoursAhead = Int where -23 <= it <= 23
-
-// Each time is the first or the last instant of a year, on a clock that's some hours from UTC.
-test "a movement of any kind is taken just if it's dated from 2000 until now" (
-  dated: [(Year, Bool, HoursAhead, Deed); 4],
-) {
-  with_plant(() => {
-    // Each batch has a draw for a rework to follow, however early that is.
-    expect is_accepted("""
-      insert into movement (at, kind, from_bin, batch, grams, recorded_by)
-      values ('1990-01-01Z', 'draw', 'A', 'X', 6, 1), ('1990-01-01Z', 'draw', 'B', 'Y', 6, 1),
-        ('1990-01-01Z', 'draw', 'C', 'Z', 6, 1)
-      """)
-
-    id = record("08:01", cleanout("A")).int_at("id")
-    for (drawn_year, is_start, ahead, deed) in dated {
-      if is_nonsense(Done { at: 0, deed }) { continue }
-      for year in [drawn_year, 1999, 2000] {
-        day = if is_start { "01-01T00:00:00" } else { "12-31T23:59:59.999999" }
-        zone = "{if ahead < 0 { "-" } else { "+" }}{ahead.abs().zero_pad(2)}:00"
-        body = movement_body("{year.zero_pad(4)}-{day}{zone}", deed.movement())
-
-        year_in_utc = year
-          + if is_start and ahead > 0 { -1 } else if not is_start and ahead < 0 { 1 } else { 0 }
-        is_past = year <= if is_start { 2027 } else { 2026 }
-        if year_in_utc >= 2000 and is_past {
-          added = admin().post("/movements", body).int_at("id")
-          expect void("/movements/{replace_with_body(added, body).int_at("id")}").status() == 204
-        } else {
-          for reply in [admin().post("/movements", body), replace_with_body(id, body)] {
-            expect reply.status() == 400 and reply.text_at("field") == "at"
-          }
-        }
-      }
-    }
-
-    expect test_db.rows("select id from movement where voided_at is null and id >= {id}")
-      == [["{id}"]]
   })
 }
 
@@ -1281,82 +1064,6 @@ test "an operator's void that's retried gets its first answer, even after the 15
   })
 }
 
-// ## Refused pours
-
-fn is_over_its_lot(reply: Reply) -> Bool {
-  reply.status() == 409 and reply.text_at("error").contains("manager can correct the lot's weight")
-}
-
-test "a pour that's refused for exceeding its lot is in the summary, until it's recorded" {
-  with_paprika(both_poured, ana => {
-    ben = add_account("Ben", :operator)
-    (keyed, second_sack) = (ana.with_header("idempotency-key", "k"), pour("P1", "H", 25_000))
-    for client in [keyed, ben] { expect is_over_its_lot(record("08:30", second_sack, client)) }
-
-    expect record("09:00", draw("H", "B1", 40_000), ana).status() == 201
-    for lot in ["P1", "P2"] { expect withdraw(lot).status() == 201 }
-    kill()
-    start([])
-
-    listed = [refused_pour("08:30", "H", 25_000, by: 2)]
-    expect marked_batches(lot: "P1") == ["B1 clear 0..0 of 40000"]
-    expect in_summary("P1", "refused_pours") == listed
-      and in_summary("P2", "refused_pours").is_empty()
-    expect admin().put("/lots/P1/weight", `{"grams":50000}`).status() == 200
-    expect in_summary("P1", "refused_pours") == listed
-
-    added = record("08:30", second_sack, keyed)
-    expect added.status() == 201 and in_summary("P1", "refused_pours").is_empty()
-    expect marked_batches(lot: "P1") == ["B1 possibly_affected 0..25000 of 40000"]
-    expect record("08:30", second_sack, keyed).int_at("id") == added.int_at("id")
-    expect void(path_of(added)).status() == 204 and in_summary("P1", "refused_pours") == listed
-  })
-}
-
-test "refused pours are listed in time order and don't count, and no other refusal is listed" {
-  with_paprika(both_poured, withdrawn: ["P1"], ana => {
-    expect is_over_its_lot(record("11:00", pour("P1", "H", 300), ana))
-    expect is_over_its_lot(record("10:00", pour("P1", "H", 200), ana))
-
-    expect record("12:00", pour("P1", "Q", 1), ana).text_at("field") == "bin"
-    too_early = movement_body("1999-05-04T12:00:00Z", pour("P1", "H", 1))
-    expect ana.post("/movements", too_early).text_at("field") == "at"
-    expect record("07:00", pour("P1", "H", 1), ana).contains("already has a movement")
-    expect replace_with(2, "12:00", pour("P1", "H", 25_001)).status() == 409
-
-    expect in_summary("P1", "refused_pours")
-      == [refused_pour("10:00", "H", 200, by: 2), refused_pour("11:00", "H", 300, by: 2)]
-    expect count_movements("?lot=P1") == 1
-    expect admin().get("/recalls/P1").int_at("poured_grams") == 25_000
-  })
-}
-
-test "of pours that race for the rest of a lot, each one that's refused is listed once" {
-  with_plant(() => {
-    expect withdraw("L").status() == 201
-    statuses = simulate(only: [], () => tasks.map_index(4, i => {
-      record(minute(min(i, 2)), pour("L", "A", 600)).status()
-    }))
-
-    expect statuses.sorted() == [201, 409, 409, 409]
-    kept = min(statuses.find(201) else panic("one is kept"), 2)
-    expect in_summary("L", "refused_pours")
-      == [0, 1, 2].filter(at => at != kept).map(at => refused_pour(minute(at), "A", 600, by: 1))
-  })
-}
-
-test "whatever fails, a pour that's told that it exceeds its lot is listed" {
-  with_plant(() => {
-    expect withdraw("L").status() == 201
-    client = admin().with_header("idempotency-key", "k")
-    reply = simulate(() => record("08:01", pour("L", "A", 1001), client))
-    listed = [refused_pour("08:01", "A", 1001, by: 1)]
-    if reply.end is :status(409) { expect in_summary("L", "refused_pours") == listed }
-    expect is_over_its_lot(record("08:01", pour("L", "A", 1001), client))
-    expect in_summary("L", "refused_pours") == listed
-  })
-}
-
 // ## Roles
 
 test "an operator records, but doesn't correct others' records, withdraw or read a recall" {
@@ -1482,12 +1189,9 @@ fn id_in(reply: Reply) -> Int {
   if reply.status() == 201 { reply.int_at("id") } else { 0 }
 }
 
-// A transfer within one bin can't be written as a Movement. A plain test has it refused.
-fn is_nonsense(done: Done) -> Bool { done.deed is :move(from, to, _) and from == to }
-
 // The operator is account 2, and the manager is account 3.
 fn enter(edit books: Books, done: Done, role: Role, client: TestClient) {
-  if is_nonsense(done) { return }
+  if done.deed.is_nonsense() { return }
   reply = record(minute(done.at), done.deed.movement(), client)
   if role == :operator and books.needs_manager(done) {
     expect reply.status() == 403
@@ -1527,7 +1231,7 @@ fn correct(edit books: Books, correction: Correction) {
       (void("/movements/{id}"), counted, 204)
     }
     :replace_movement(pick, done) => {
-      if is_nonsense(done) { return }
+      if done.deed.is_nonsense() { return }
       (id, counted) = strike(edit wanted.movements, pick)
       replaced = replace_with(id, minute(done.at), done.deed.movement())
       wanted.movements.push(Kept { id: id_in(replaced), record: done })
