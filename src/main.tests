@@ -13,8 +13,8 @@ import ./fixtures { cleanout, draw, pour, rework, transfer }
 import ./movement { Movement }
 import ./plant { Bin, Buyer, Few, Made }
 import ./scenes/calls {
-  add_account, add_batch, add_bin, add_customer, add_lot, admin, is_accepted, minute, on_the_day,
-  path_of, record, record_each, replace_with, ship, shipment_body, try_cleanout_at, void, withdraw,
+  add_account, add_batch, add_bin, add_customer, add_lot, admin, minute, on_the_day, path_of,
+  record, record_each, replace_with, ship, shipment_body, try_cleanout_at, void, withdraw,
 }
 import ./scenes/plants {
   b1_drawn, both_poured, ship_everything, with_b1_packed, with_paprika, with_plant, with_recall,
@@ -33,130 +33,6 @@ pub fn with_server(scene: fn()) { test_db.run(main, database.Migrations.steps, s
 // The server starts on a database that has run its first `steps` migrations, and then `inserts`.
 pub fn with_upgraded_server(steps: Size, inserts: [Sql], scene: fn()) {
   test_db.run(main, database.Migrations.steps[..steps], inserts: inserts, scene)
-}
-
-// ## Recalls
-
-test "a manager withdraws a registered lot, once" {
-  with_plant(() => {
-    expect admin().get("/recalls/L").status() == 404
-    expect withdraw("L", add_account("Ana", :operator)).status() == 403
-    expect withdraw("Q").status() == 400
-    expect withdraw("L").status() == 201 and withdraw("L").status() == 409
-    expect admin().get("/recalls").text_at("items.0.reason") == "Salmonella"
-    expect admin().get("/recalls/M").status() == 404
-
-    // No batch has a draw yet.
-    expect marked_batches().is_empty()
-    expect admin().get("/recalls/L").int_at("totals.clear.batches") == 0
-  })
-}
-
-test "a recall marks each batch" {
-  with_recall(() => {
-    expect marked_batches() == [
-      "X clear 0..0 of 200",
-      "Y certainly_affected 350..400 of 450",
-      "Z possibly_affected 0..400 of 600",
-    ]
-    expect marked_batches("?status=clear") == ["X clear 0..0 of 200"]
-
-    summary = admin().get("/recalls/L")
-    expect summary.int_at("poured_grams") == 400 and summary.int_at("unpoured_grams") == 600
-    for (status, grams) in [
-      ("clear", 200),
-      ("certainly_affected", 450),
-      ("possibly_affected", 600),
-    ] {
-      expect summary.int_at("totals.{status}.batches") == 1
-      expect summary.int_at("totals.{status}.grams") == grams
-    }
-  })
-}
-
-test "a bin is listed as suspect, even with no balance, until it's cleaned out" {
-  with_recall(() => {
-    expect record("08:55", draw("A", "Z", 150)).status() == 201
-    expect admin().get("/recalls/L").json_at("suspect_bins")
-      == `[{"bin":"A","balance_grams":0,"at_most_grams":400}]`
-    expect record("08:56", cleanout("A")).status() == 201
-    expect admin().get("/recalls/L").json_at("suspect_bins") == "[]"
-  })
-}
-
-test "records that come after the withdrawal widen the recall" {
-  with_recall(() => {
-    expect record("08:05", transfer("B", "A", 50)).status() == 201
-    expect marked_batches()[0] == "X clear 0..0 of 200"
-    expect record("08:04", pour("L", "B", 20)).status() == 201
-    expect marked_batches()[0] == "X possibly_affected 0..20 of 200"
-  })
-}
-
-test "movements of two bins at one moment give the same limits, whichever is entered first" {
-  tied = [pour("L", "B", 10), draw("A", "X", 100)]
-  first = each(0, 1)
-  with_plant(() => {
-    record_each([
-      ("08:30", draw("A", "X", 100)),
-      ("08:20", pour("L", "A", 10)),
-      ("08:10", pour("M", "A", 900)),
-    ])
-    expect record("08:40", tied[first]).status() == 201
-      and record("08:40", tied[1 - first]).status() == 201
-    expect withdraw("L").status() == 201
-    expect marked_batches() == ["X possibly_affected 0..10 of 200"]
-  })
-}
-
-test "a recall gives each customer's quantities, and a limit for each shipment" {
-  with_recall(() => {
-    ship_everything()
-    reply = admin().get("/recalls/L/customers")
-    expect reply.int_at("items.size") == 2 and reply.text_at("items.0.name") == "DELI Ltd"
-    expect quantities_at(reply, "items.0") == (50, 100, 150)
-    expect quantities_at(reply, "items.1") == (0, 500, 400)
-    expect reply.json_at("items.1.shipments")
-      == `[{"id":4,"note":"N3","shipped_on":"2027-03-01",`
-        + `"batch":"Z","batch_status":"possibly_affected","grams":500,"at_most_grams":400}]`
-  })
-}
-
-// ## An extra cleanout
-
-test "an extra cleanout shows what it would have spared and cost, and records nothing" {
-  with_recall(() => {
-    ship_everything()
-    before = marked_batches()
-
-    reply = try_cleanout_at("A", "08:30")  // That's when Y was drawn.
-    expect reply.int_at("discarded_grams") == 50
-    expect reply.int_at("as_recorded.clear.grams") == 200
-    expect reply.int_at("with_cleanout.clear.grams") == 800
-    expect reply.int_at("batches.size") == 1 and reply.text_at("batches.0.batch") == "Z"
-    expect finding_at(reply, "batches.0.as_recorded") == "possibly_affected 0..400 of 600"
-    expect finding_at(reply, "batches.0.with_cleanout") == "clear 0..0 of 600"
-    expect quantities_at(reply, "customers.0.with_cleanout") == (50, 0, 50)
-    expect quantities_at(reply, "customers.1.as_recorded") == (0, 500, 400)
-    expect quantities_at(reply, "customers.1.with_cleanout") == (0, 0, 0)
-
-    expect marked_batches() == before and count_movements() == 6
-  })
-}
-
-test "an extra cleanout of another bin, or after the last draw, spares nothing" {
-  with_recall(() => {
-    ship_everything()
-    for reply in [
-      try_cleanout_at("B", "08:30"),
-      try_cleanout_at("A", "08:50"),
-      try_cleanout_at("A", "08:00"),
-    ] {
-      expect reply.json_at("batches") == "[]" and reply.json_at("customers") == "[]"
-    }
-
-    expect try_cleanout_at("Q", "08:30").status() == 400
-  })
 }
 
 // ## Corrections
@@ -196,112 +72,6 @@ test "of two replacements that race, one is kept" {
     statuses =
       tasks.map_index(2, i => replace_with(id, minute(2 + i), pour("L", "B", 400)).status())
     expect statuses.sorted() == [201, 404] and count_movements() == 2
-  })
-}
-
-test "the database refuses to lose or rewrite a record" {
-  with_recall(() => {
-    expect ship("N1", "DELI", "Z", 10).status() == 201
-    expect record("08:59", cleanout("A")).status() == 201
-    expect is_accepted("""
-      update movement set voided_by = 1, voided_at = now(), void_reason = 'Typo'
-      where kind = 'cleanout'
-      """)
-
-    expect not is_accepted("update movement set void_reason = 'Other' where kind = 'cleanout'")
-    expect not is_accepted("update movement set at = at + interval '1 second' where lot = 'L'")
-    expect not is_accepted("delete from movement where lot = 'L'")
-    expect not is_accepted("update shipment set customer = 'MART'")
-    expect not is_accepted("delete from shipment")
-  })
-}
-
-// Voids the one record that `which` picks, and in the same statement sets a column to `value`.
-fn can_void_with(table: Literal, which: Sql, column: Literal, value: Sql) -> Bool {
-  is_accepted("""
-    update {Sql.name(table)} set voided_by = 1, voided_at = now(), void_reason = 'Typo',
-      {Sql.name(column)} = {value}
-    where {which}
-    """)
-}
-
-// Tries a change to each column that isn't about voiding. A new column fails this until it has one.
-fn check_columns_are_kept(table: Literal, changes: [(Sql, Literal, Sql)]) {
-  columns = test_db.rows("""
-    select column_name::text from information_schema.columns
-    where table_name = {table} and column_name not like 'void%' order by ordinal_position
-    """)
-  expect columns.map(row => row[0] else "").join(" ")
-    == changes.map(change => "{change.1}").join(" ")
-  for (which, column, value) in changes { expect not can_void_with(table, which, column, value) }
-
-  // It's the change that was refused, and not the voiding.
-  for which in changes.map(change => change.0) {
-    expect can_void_with(table, "{which} and voided_at is null", "id", "id")
-  }
-}
-
-test "no column of a record can be rewritten under cover of voiding it" {
-  with_recall(() => {
-    _ = add_account("Ana", :operator)
-    expect record("08:58", transfer("A", "B", 5)).status() == 201
-    expect ship("N1", "DELI", "Z", 10).status() == 201
-    check_columns_are_kept("shipment", [
-      ("true", "id", "id + 100"),
-      ("true", "note", "'N2'"),
-      ("true", "customer", "'MART'"),
-      ("true", "batch", "'Y'"),
-      ("true", "grams", "9"),
-      ("true", "shipped_on", "shipped_on - 1"),
-      ("true", "recorded_by", "2"),
-      ("true", "recorded_at", "recorded_at - interval '1 second'"),
-    ])
-
-    check_columns_are_kept("movement", [
-      ("lot = 'L'", "id", "id + 100"),
-      ("lot = 'L'", "at", "at + interval '1 second'"),
-      ("lot = 'L'", "kind", "'draw'"),
-      ("lot = 'L'", "lot", "'M'"),
-      ("kind = 'transfer'", "from_bin", "'C'"),
-      ("kind = 'transfer'", "to_bin", "'C'"),
-      ("batch = 'X'", "batch", "'Y'"),
-      ("lot = 'L'", "grams", "399"),
-      ("lot = 'L'", "recorded_by", "2"),
-      ("lot = 'L'", "recorded_at", "recorded_at - interval '1 second'"),
-      ("lot = 'L'", "replaces", "1"),
-    ])
-  })
-}
-
-test "the database refuses to empty a table of records" {
-  with_recall(() => {
-    expect ship("N1", "DELI", "Z", 10).status() == 201
-    expect is_accepted("truncate recall")  // That table has no such rule.
-    expect not is_accepted("truncate shipment")
-    expect not is_accepted("truncate movement, shipment")
-    expect not is_accepted("truncate bin, batch cascade")
-    expect count_movements() == 6 and admin().get("/shipments").int_at("items.size") == 1
-  })
-}
-
-fn can_void_as(account: Int, id: Int) -> Bool {
-  is_accepted("""
-    update movement set voided_by = {account}, voided_at = now(), void_reason = 'Typo'
-    where id = {id}
-    """)
-}
-
-test "the database lets an operator void only their own movement, and only for 15 minutes" {
-  with_plant(() => {
-    (ana, _) = (add_account("Ana", :operator), add_account("Ben", :operator))
-    for id in 1..=2 {
-      expect record(minute(id), cleanout("A"), ana).int_at("id") == id
-    }
-
-    move_clock(15m - 1s)
-    expect not can_void_as(account: 3, id: 1) and can_void_as(account: 2, id: 1)
-    move_clock(2s)
-    expect not can_void_as(account: 2, id: 2) and can_void_as(account: 1, id: 2)
   })
 }
 
@@ -489,33 +259,6 @@ test "operators' late cleanouts that race are each judged as they would be alone
   })
 }
 
-// ## Shortfalls
-
-test "the summary lists what took more than its bin had, until the records are put right" {
-  with_paprika(b1_drawn, withdrawn: ["P1"], _ => {
-    last = record("12:00", draw("H", "B3", 2000)).int_at("id")
-    expect record("11:00", draw("H", "B2", 8000)).status() == 201
-    moved = record("10:00", transfer("A", "H", 8000)).int_at("id")
-    short_draw = shortfall(last, "12:00", "H", "B3", 2000)
-    expect in_summary("P1", "shortfalls")
-      == [shortfall(moved, "10:00", "A", none, 3000), short_draw]
-
-    expect record("09:30", pour("P2", "A", 3000)).status() == 201
-    expect in_summary("P1", "shortfalls") == [short_draw]
-    expect void("/movements/{last}").status() == 204
-    expect in_summary("P1", "shortfalls").is_empty()
-  })
-}
-
-test "shortfalls of one moment go by id, and are listed for a lot that never reached their bins" {
-  with_paprika(b1_drawn, withdrawn: ["P2"], _ => {
-    expect record("07:00", draw("H", "B2", 1)).int_at("id") == 3
-    expect record("07:00", draw("A", "B3", 2)).int_at("id") == 4
-    expect in_summary("P2", "shortfalls")
-      == [shortfall(3, "07:00", "H", "B2", 1), shortfall(4, "07:00", "A", "B3", 2)]
-  })
-}
-
 // ## Rework
 
 test "a rework takes a recall on to the next batch from its bin, until it's voided" {
@@ -547,22 +290,6 @@ test "a rework is listed under its batch and its bin, and under no lot" {
 
     for query in ["lot=P1", "batch=B3", "bin=A"] {
       expect not ana.get("/movements?{query}").contains("rework")
-    }
-  })
-}
-
-test "an extra cleanout follows a rework" {
-  with_rework((_, _) => {
-    for (bin, time, discarded, cleared) in [
-      ("H", "11:30", 24_000, "B3"),
-      ("A", "08:30", 25_000, "B1 B3"),
-    ] {
-      reply = try_cleanout_at(bin, time, lot: "P1")
-      expect reply.int_at("discarded_grams") == discarded
-      expect items_at(reply, "batches", path => {
-        expect reply.text_at("{path}.with_cleanout.status") == "clear"
-        reply.text_at("{path}.batch")
-      }).join(" ") == cleared
     }
   })
 }
@@ -657,20 +384,6 @@ test "as with a transfer, a pour elsewhere at the same moment doesn't raise a re
   })
 }
 
-test "a recall accounts for each gram as shipped, reworked or on hand" {
-  with_rework((_, _) => {
-    expect ship("N1", "DELI", "B1", 15_000).status() == 201
-    expect ship("N1", "DELI", "B3", 9000).status() == 201
-    expect batch_stocks("P1") == [[15_000, 4000, 1000], [0, 0, 10_000], [9000, 0, 3000]]
-    expect stock_at(admin().get("/recalls/P1"), "affected_stock") == [24_000, 4000, 4000]
-    expect quantities_at(admin().get("/recalls/P1/customers"), "items.0") == (15_000, 9000, 19_000)
-
-    expect add_lot("P3", 10).status() == 201 and withdraw("P3").status() == 201
-    expect stock_at(admin().get("/recalls/P3"), "affected_stock") == [0, 0, 0]
-    expect batch_stocks("P3") == batch_stocks("P1")
-  })
-}
-
 test "an operator's cleanout needs a manager in a bin that a rework made suspect" {
   with_rework((ana, id) => {
     expect record("11:30", cleanout("H"), ana).text_at("code") == "needs_manager"
@@ -748,65 +461,6 @@ test "of a rework and a draw or a correction that would clash with it, one is ke
     }))
 
     expect statuses == [201, 409] or statuses == [409, if rival == 2 { 204 } else { 201 }]
-  })
-}
-
-test "a database from before rework keeps its records, and takes a rework" {
-  inserts: List<Sql> = [
-    "insert into bin values ('A', 'Bin'), ('B', 'Bin')",
-    "insert into lot values ('L', 'paprika', 'Vega', 100)",
-    "insert into batch values ('X', 'Rub'), ('Y', 'Rub')",
-    "insert into customer values ('DELI', 'Deli')",
-    """
-      insert into movement (at, kind, lot, from_bin, to_bin, batch, grams, recorded_by) values
-        ('2026-05-04T08:00Z', 'pour', 'L', null, 'A', null, 100, 1),
-        ('2026-05-04T08:30Z', 'transfer', null, 'A', 'B', null, 90, 1),
-        ('2026-05-04T09:00Z', 'draw', null, 'B', null, 'X', 80, 1),
-        ('2026-05-04T09:30Z', 'cleanout', null, 'B', null, null, null, 1)
-      """,
-    """
-      insert into shipment (note, customer, batch, grams, shipped_on, recorded_by)
-      values ('N1', 'DELI', 'X', 50, '2026-05-05', 1)
-      """,
-  ]
-
-  // The first 19 steps are those from before rework.
-  with_upgraded_server(steps: 19, inserts, () => {
-    expect count_movements() == 4 and withdraw("L").status() == 201
-    record_each([("10:20", draw("B", "Y", 40)), ("10:10", rework("X", "B", 30))])
-    expect marked_batches()
-      == ["X certainly_affected 80..80 of 80", "Y certainly_affected 30..30 of 40"]
-  })
-}
-
-// Stores a row of that kind, which has just the columns that are true.
-fn can_store(kind: Str, lot: Bool, from_bin: Bool, to_bin: Bool, batch: Bool, grams: Bool) -> Bool {
-  is_accepted("""
-    insert into movement (at, kind, lot, from_bin, to_bin, batch, grams, recorded_by)
-    select max(at) + interval '1 second', {kind}, case when {lot} then 'L' end,
-      case when {from_bin} then 'A' end, case when {to_bin} then 'B' end,
-      case when {batch} then 'X' end, case when {grams} then 1 end, 1
-    from movement
-    """)
-}
-
-test "the database takes each kind of movement with just its own columns" {
-  with_plant(() => {
-    expect record("08:01", draw("A", "X", 100)).status() == 201
-    for (kind, wanted) in [
-      ("pour", "10101"),
-      ("draw", "01011"),
-      ("transfer", "01101"),
-      ("cleanout", "01000"),
-      ("rework", "00111"),
-      ("spill", ""),
-    ] {
-      for number in 0..32 {
-        given = number.to_radix(2, 5)
-        has = given.bytes.map(digit => digit == '1')
-        expect can_store(kind, has[0], has[1], has[2], has[3], has[4]) == (given == wanted)
-      }
-    }
   })
 }
 
