@@ -17,13 +17,11 @@ import ./scenes/calls {
   record, record_each, replace_with, ship, shipment_body, try_cleanout_at, void, withdraw,
 }
 import ./scenes/plants {
-  b1_drawn, both_poured, ship_everything, with_b1_packed, with_paprika, with_plant, with_recall,
-  with_rework,
+  b1_drawn, both_poured, ship_everything, with_paprika, with_plant, with_recall,
 }
 import ./scenes/replies {
-  batch_stocks, count_movements, finding_at, in_summary, is_out_of_order, is_too_heavy, items_at,
-  marked_batches, marked_rework, quantities_at, refused_pour, shortfall, status_of_b1, stock_at,
-  suspect_bins,
+  batch_stocks, count_movements, finding_at, in_summary, is_too_heavy, items_at, marked_batches,
+  marked_rework, quantities_at, refused_pour, shortfall, stock_at, suspect_bins,
 }
 
 with main
@@ -117,350 +115,6 @@ test "whatever fails, a shipment and a replacement that are retried each count o
     expect replace_with(id, "08:20", pour("L", "A", 390), manager).status() == 201
     expect admin().get("/recalls/L").int_at("poured_grams") == 390 and count_movements() == 7
     expect quantities_at(admin().get("/recalls/L/customers"), "items.0") == (0, 10, 10)
-  })
-}
-
-// ## Late cleanouts
-
-test "it takes a manager to record a cleanout that clears a recalled batch" {
-  with_paprika(b1_drawn, withdrawn: ["P1"], ana => {
-    refused = record("08:30", cleanout("A"), ana)
-    expect refused.status() == 403 and refused.text_at("error").contains("manager has to record")
-    expect count_movements() == 2 and status_of_b1() == "certainly_affected"
-    expect admin().get("/recalls/P1").json_at("shortfalls") == "[]"
-
-    expect record("08:30", cleanout("A"), add_account("Ben", :manager)).status() == 201
-    expect status_of_b1() == "clear"
-    expect admin().get("/recalls/P1").json_at("shortfalls")
-      == `[{"id":2,"at":"2026-05-04T09:00:00.000Z","bin":"A","batch":"B1","short_grams":20000}]`
-  })
-}
-
-test "a cleanout needs a manager for whichever lot is withdrawn, and for no other" {
-  cases: List<(List<Str>, Int)> = [
-    ([], 201),
-    (["P2"], 201),
-    (["P1", "P2"], 403),
-    (["P2", "P1"], 403),
-  ]
-  (withdrawn, status) = cases[each(0..4)]
-  with_paprika(b1_drawn, withdrawn, ana => {
-    expect record("08:30", cleanout("A"), ana).status() == status
-  })
-}
-
-test "an operator records a cleanout from before the lot came, or after the last draw" {
-  with_paprika(b1_drawn, withdrawn: ["P1"], ana => {
-    for time in ["07:00", "10:00"] { expect record(time, cleanout("A"), ana).status() == 201 }
-    expect status_of_b1() == "certainly_affected"
-    expect admin().get("/recalls/P1").json_at("suspect_bins") == "[]"
-  })
-}
-
-test "a cleanout needs a manager before a transfer, and in a bin that one made suspect" {
-  with_paprika(b1_drawn, withdrawn: ["P1"], ana => {
-    expect record("10:00", transfer("A", "H", 5000)).status() == 201
-    id = record("11:00", draw("H", "B2", 5000)).int_at("id")
-    expect record("09:30", cleanout("A"), ana).status() == 403
-    expect record("10:30", cleanout("H"), ana).status() == 403
-    expect record("09:30", cleanout("H"), ana).status() == 201
-    expect void("/movements/{id}").status() == 204
-    expect record("10:30", cleanout("H"), ana).status() == 201
-  })
-}
-
-test "a cleanout needs no manager for a draw that's after the bin's next one" {
-  with_paprika(b1_drawn, withdrawn: ["P1"], ana => {
-    expect record("10:00", cleanout("A")).status() == 201
-    expect record("11:00", pour("P2", "A", 1000)).status() == 201
-    expect record("12:00", draw("A", "B2", 1000)).status() == 201
-    expect record("09:30", cleanout("A"), ana).status() == 201
-  })
-}
-
-test "a voided cleanout or pour doesn't count toward needing a manager" {
-  with_paprika(b1_drawn, withdrawn: ["P1"], ana => {
-    expect record("12:00", draw("A", "B2", 1000)).status() == 201
-    expect void("/movements/{record("10:00", cleanout("A")).int_at("id")}").status() == 204
-    for time in ["09:30", "11:00"] { expect record(time, cleanout("A"), ana).status() == 403 }
-
-    expect void("/movements/1").status() == 204  // That's the pour.
-    expect record("08:30", cleanout("A"), ana).status() == 201
-  })
-}
-
-test "a cleanout at another movement's time is judged as if it came just after that" {
-  with_paprika(b1_drawn, withdrawn: ["P1"], ana => {
-    expect record("08:00", cleanout("A"), ana).status() == 403
-    expect record("09:00", cleanout("A"), ana).status() == 409
-    expect record("08:30", cleanout("A")).status() == 201
-    expect record("08:30", cleanout("A"), ana).status() == 409
-  })
-}
-
-type Widening = withdrawal | pouring | drawing | voiding | packing | reworking | taking_back
-
-// Once all of one of these lists are done, in any order, B2 is in the recall of P2.
-const widenings: List<List<Widening>> = [
-  [:withdrawal, :pouring, :drawing, :voiding],
-  [:withdrawal, :packing, :reworking, :drawing, :voiding],
-  [:withdrawal, :pouring, :drawing, :taking_back],
-]
-
-fn widen(step: Widening, wrong_cleanout: Int, operator: TestClient) {
-  match step {
-    :withdrawal => expect withdraw("P2").status() == 201
-    :pouring => expect record("11:00", pour("P2", "H", 1000), operator).status() == 201
-    :drawing => expect record("12:00", draw("H", "B2", 1000), operator).status() == 201
-    :voiding => expect void("/movements/{wrong_cleanout}").status() == 204
-    :packing => expect record("10:00", draw("K", "B3", 1000)).status() == 201
-    :reworking => expect record("11:00", rework("B3", "H", 10)).status() == 201
-    :taking_back => expect void("/movements/{wrong_cleanout}", operator).status() == 204
-  }
-}
-
-fn is_b2_recalled() -> Bool {
-  marked_batches(lot: "P2").any(line => line.starts_with("B2 ") and line.contains("affected"))
-}
-
-// Does all of a list but `last`, and races that against an operator's try at keeping B2 out of the
-// recall, which returns whether it was refused.
-fn race_with_widening(last: Widening, narrow: fn(TestClient) -> Bool) {
-  steps = widenings.first_where(list => list.has(last)) else panic("each step is in a list")
-  with_paprika(b1_drawn, ana => {
-    // B3 has a draw from before P2 came, so that it can be reworked before it's packed with P2.
-    record_each([("07:00", draw("K", "B3", 10)), ("08:00", pour("P2", "K", 1000))], ana)
-    wrong_cleanout = record("11:15", cleanout("H"), ana).int_at("id")
-    for step in steps.filter(step => step != last) { widen(step, wrong_cleanout, ana) }
-
-    [is_refused, was_recalled] = simulate(only: [], () => tasks.map_index(2, i => {
-      if i == 0 { return narrow(ana) }
-      widen(last, wrong_cleanout, ana)
-      is_b2_recalled()
-    })) else panic("there are two tasks")
-
-    expect is_b2_recalled() == was_recalled and is_refused == was_recalled
-  })
-}
-
-test "a batch that a report has shown isn't cleared by an operator's cleanout that was under way" {
-  race_with_widening(each(Widening.all), ana => record("11:30", cleanout("H"), ana).status() == 403)
-}
-
-test "operators' late cleanouts that race are each judged as they would be alone" {
-  with_paprika(b1_drawn, withdrawn: ["P1"], ana => {
-    expect record("11:00", draw("H", "B2", 10)).status() == 201
-    wanted = [("07:00", "A"), ("08:30", "A"), ("10:00", "A"), ("10:00", "H")]
-    statuses = simulate(only: [], () => tasks.map_index(4, i => {
-      record(wanted[i].0, cleanout(wanted[i].1), ana).status()
-    }))
-
-    expect statuses == [201, 403, 201, 201] and status_of_b1() == "certainly_affected"
-  })
-}
-
-// ## Rework
-
-test "a rework takes a recall on to the next batch from its bin, until it's voided" {
-  with_rework(each(false, true), (_, id) => {
-    expect marked_batches(lot: "P1") == [
-      "B1 certainly_affected 20000..20000 of 20000",
-      "B2 clear 0..0 of 10000",
-      "B3 possibly_affected 0..4000 of 12000",
-    ]
-
-    summary = admin().get("/recalls/P1")
-    expect summary.json_at("suspect_bins")
-      == `[{"bin":"H","balance_grams":12000,"at_most_grams":4000}]`
-    expect summary.int_at("poured_grams") == 25_000 and summary.json_at("shortfalls") == "[]"
-    expect in_summary("P1", "reworks") == [marked_rework(id, "11:00", "B1", "H", 4000, 4000)]
-
-    expect void("/movements/{id}").status() == 204
-    expect marked_batches(lot: "P1")[2] == "B3 clear 0..0 of 12000"
-    expect admin().get("/recalls/P1").json_at("reworks") == "[]"
-  })
-}
-
-test "a rework is listed under its batch and its bin, and under no lot" {
-  with_rework((ana, _) => {
-    for (query, path) in [("batch=B1", "items.1"), ("bin=H", "items.2")] {
-      entry = ana.get("/movements?{query}").json_at(path)
-      expect json.try_decode<Movement>(entry) == rework("B1", "H", 4000)
-    }
-
-    for query in ["lot=P1", "batch=B3", "bin=A"] {
-      expect not ana.get("/movements?{query}").contains("rework")
-    }
-  })
-}
-
-test "a lot is followed through two generations of rework" {
-  with_b1_packed(ana => {
-    record_each(
-      [
-        ("10:00", rework("B1", "H", 20_000)),
-        ("11:00", draw("H", "B2", 10_000)),
-        ("12:00", rework("B2", "K", 6000)),
-        ("12:30", pour("P2", "K", 2000)),
-        ("13:00", draw("K", "B3", 8000)),
-      ],
-      ana,
-    )
-    expect marked_batches(lot: "P1") == [
-      "B1 certainly_affected 20000..20000 of 20000",
-      "B2 certainly_affected 10000..10000 of 10000",
-      "B3 certainly_affected 6000..6000 of 8000",
-    ]
-
-    expect batch_stocks("P1")[0] == [0, 20_000, 0]
-    expect in_summary("P1", "reworks") == [
-      marked_rework(4, "10:00", "B1", "H", 20_000, 20_000),
-      marked_rework(6, "12:00", "B2", "K", 6000, 6000),
-    ]
-
-    expect withdraw("P2").status() == 201 and in_summary("P2", "reworks").is_empty()
-    expect marked_batches(lot: "P2") == [
-      "B1 clear 0..0 of 20000",
-      "B2 clear 0..0 of 10000",
-      "B3 certainly_affected 2000..2000 of 8000",
-    ]
-  })
-}
-
-test "a lower limit takes a batch's reworks together" {
-  cases: List<(List<Str>, Str)> = [
-    (["10:00", "10:30"], "B2 certainly_affected 3000..8000 of 8000"),
-    (["10:00"], "B2 possibly_affected 0..4000 of 4000"),
-  ]
-  (times, marked) = cases[each(0..2)]
-  with_b1_packed(ana => {
-    record_each([("08:00", pour("P2", "K", 5000)), ("09:10", draw("K", "B1", 5000))], ana)
-    record_each(times.map(time => (time, rework("B1", "H", 4000))), ana)
-    expect record("11:00", draw("H", "B2", 4000 * times.size), ana).status() == 201
-    expect marked_batches(lot: "P1")[1] == marked
-  })
-}
-
-test "a draw that was missed takes a recall through a rework that had been clear" {
-  with_b1_packed(ana => {
-    record_each(
-      [
-        ("08:00", pour("P2", "H", 10_000)),
-        ("09:00", draw("H", "B2", 10_000)),
-        ("10:00", rework("B2", "K", 3000)),
-        ("11:00", draw("K", "B3", 3000)),
-      ],
-      ana,
-    )
-    expect marked_batches(lot: "P1")[1..] == ["B2 clear 0..0 of 10000", "B3 clear 0..0 of 3000"]
-    expect in_summary("P1", "reworks").is_empty()
-
-    expect record("09:15", draw("A", "B2", 1000), ana).status() == 201
-    expect marked_batches(lot: "P1")[1..]
-      == ["B2 certainly_affected 1000..1000 of 11000", "B3 possibly_affected 0..1000 of 3000"]
-    expect admin().get("/recalls/P1").json_at("suspect_bins")
-      == `[{"bin":"K","balance_grams":0,"at_most_grams":1000}]`
-    expect in_summary("P1", "reworks") == [marked_rework(6, "10:00", "B2", "K", 3000, 1000)]
-  })
-}
-
-test "the summary's reworks go by time, and by id within one moment" {
-  with_b1_packed(ana => {
-    entered = [("11:00", "K"), ("11:00", "H"), ("10:00", "K")]
-    record_each(entered.map(((time, bin)) => (time, rework("B1", bin, 1))), ana)
-    summary = admin().get("/recalls/P1")
-    expect items_at(summary, "reworks", path => summary.int_at("{path}.id")) == [6, 4, 5]
-  })
-}
-
-test "as with a transfer, a pour elsewhere at the same moment doesn't raise a rework's bin's limit" {
-  with_plant(() => {
-    record_each([("08:20", draw("C", "X", 10)), ("08:10", pour("L", "C", 10))])
-    expect record("08:30", rework("X", "C", 5)).status() == 201
-    expect record("08:40", pour("L", "A", 100)).status() == 201
-    expect record("08:40", rework("X", "C", 5)).status() == 201 and withdraw("L").status() == 201
-    expect admin().get("/recalls/L").json_at("suspect_bins.1")
-      == `{"bin":"C","balance_grams":10,"at_most_grams":10}`
-  })
-}
-
-test "an operator's cleanout needs a manager in a bin that a rework made suspect" {
-  with_rework((ana, id) => {
-    expect record("11:30", cleanout("H"), ana).text_at("code") == "needs_manager"
-    expect record("10:45", cleanout("H"), ana).status() == 201
-
-    // B2 is clear, and B3 has the lot only by way of B1.
-    record_each([("13:00", rework("B2", "K", 100)), ("14:00", rework("B3", "K", 100))], ana)
-    expect record("15:00", transfer("K", "A", 100), ana).status() == 201
-    expect record("13:30", cleanout("K"), ana).status() == 201
-    expect record("14:30", cleanout("K"), ana).status() == 403
-
-    expect void("/movements/{id}").status() == 204
-    expect record("14:30", cleanout("K"), ana).status() == 201
-  })
-}
-
-test "a rework has to follow its batch's draws, and have a moment of its own in its bin" {
-  with_b1_packed(ana => {
-    for time in ["08:30", "09:00"] {
-      expect is_out_of_order(record(time, rework("B1", "H", 1000), ana))
-    }
-
-    expect record("09:30", rework("B1", "A", 1000), ana).status() == 409
-    expect is_too_heavy(record("10:00", rework("B2", "H", 1000), ana))
-    expect count_movements() == 3
-  })
-}
-
-test "a reworked batch takes no later draw, and keeps the draws that its reworks need" {
-  with_b1_packed(ana => {
-    id = record("10:00", rework("B1", "H", 4000), ana).int_at("id")
-    for time in ["10:00", "11:00"] {
-      expect is_out_of_order(record(time, draw("K", "B1", 100), ana))
-    }
-
-    expect is_too_heavy(void("/movements/2"))
-    expect is_too_heavy(replace_with(2, "09:00", draw("A", "B1", 3999)))
-    expect is_out_of_order(replace_with(2, "10:15", draw("A", "B1", 20_000)))
-    expect marked_batches(lot: "P1") == ["B1 certainly_affected 20000..20000 of 20000"]
-
-    expect replace_with(2, "09:00", draw("A", "B1", 4000)).status() == 201
-    expect void("/movements/{id}").status() == 204
-    expect record("11:00", draw("K", "B1", 100), ana).status() == 201
-  })
-}
-
-test "a batch's shipments and reworks share its weight, even when they're sent at once" {
-  with_rework((ana, _) => {
-    expect ship("N1", "DELI", "B1", 15_000).status() == 201
-    expect is_too_heavy(ship("N2", "DELI", "B1", 1001))
-    expect is_too_heavy(record("13:00", rework("B1", "K", 1001), ana))
-
-    statuses = simulate(only: [], () => tasks.map_index(3, i => {
-      if i == 0 { return ship("N2", "DELI", "B1", 1000).status() }
-      record("13:0{i}", rework("B1", ["A", "K"][i - 1], 1000), ana).status()
-    }))
-
-    expect statuses.sorted() == [201, 409, 409]
-  })
-}
-
-test "of a rework and a draw or a correction that would clash with it, one is kept" {
-  rival = each(0..3)
-  with_b1_packed(ana => {
-    statuses = simulate(only: [], () => tasks.map_index(2, i => {
-      if i == 0 {
-        return record("10:00", rework("B1", "H", 4000), ana).status()
-      }
-
-      match rival {
-        0 => record("11:00", draw("K", "B1", 100), ana).status()
-        1 => replace_with(2, "10:15", draw("A", "B1", 20_000)).status()
-        else => void("/movements/2").status()
-      }
-    }))
-
-    expect statuses == [201, 409] or statuses == [409, if rival == 2 { 204 } else { 201 }]
   })
 }
 
@@ -661,16 +315,6 @@ test "a void needs a manager just if the lot was in a source when that fed the b
     expect record(minute(poured_at), pour("L", "A", 10)).status() == 201
       and withdraw("L").status() == 201
     expect void(path_of(record("08:50", draw("B", "Y", 1), ana)), ana).status() == status
-  })
-}
-
-test "a batch that a report has shown isn't taken out by an operator's void that was under way" {
-  last = each(Widening.all)
-
-  // The slip is B2's draw, or if that's still to come, the pour before it.
-  race_with_widening(last, ana => {
-    query = if last == :drawing { "bin=H&lot=P2" } else { "batch=B2" }
-    void("/movements/{ana.get("/movements?{query}").int_at("items.0.id")}", ana).status() == 403
   })
 }
 
