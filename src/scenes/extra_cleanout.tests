@@ -1,7 +1,9 @@
 // Trying what one more cleanout would have done.
-import /src/main { with_server }
-import ./calls { try_cleanout_at }
-import ./plants { ship_everything, with_recall, with_rework }
+import server/scenarios { Reply }
+import /src/fixtures { draw }
+import /src/main
+import ./calls { admin, try_cleanout_at }
+import ./plants { b1_drawn, ship_everything, with_paprika, with_recall, with_rework }
 import ./replies { count_movements, finding_at, items_at, marked_batches, quantities_at }
 
 with main
@@ -41,6 +43,14 @@ test "an extra cleanout of another bin, or after the last draw, spares nothing" 
   })
 }
 
+// The batches that the reply lists, each of which would have to be clear.
+fn cleared_by(reply: Reply) -> Text {
+  items_at(reply, "batches", path => {
+    expect reply.text_at("{path}.with_cleanout.status") == "clear"
+    reply.text_at("{path}.batch")
+  }).join(" ")
+}
+
 test "an extra cleanout follows a rework" {
   with_rework((_, _) => {
     for (bin, time, discarded, cleared) in [
@@ -48,11 +58,16 @@ test "an extra cleanout follows a rework" {
       ("A", "08:30", 25_000, "B1 B3"),
     ] {
       reply = try_cleanout_at(bin, time, lot: "P1")
-      expect reply.int_at("discarded_grams") == discarded
-      expect items_at(reply, "batches", path => {
-        expect reply.text_at("{path}.with_cleanout.status") == "clear"
-        reply.text_at("{path}.batch")
-      }).join(" ") == cleared
+      expect reply.int_at("discarded_grams") == discarded and cleared_by(reply) == cleared
+    }
+  })
+}
+
+test "an extra cleanout's time can be in any zone, and goes just after a draw at that time" {
+  with_paprika(b1_drawn + [("10:00", draw("A", "B2", 5000))], withdrawn: ["P1"], _ => {
+    for (time, discarded, cleared) in [("11:00:00", 5000, "B2"), ("10:59:59", 25_000, "B1 B2")] {
+      reply = admin().get("/recalls/P1/extra-cleanout?bin=A&at=2026-05-04T{time}%2B02:00")
+      expect reply.int_at("discarded_grams") == discarded and cleared_by(reply) == cleared
     }
   })
 }

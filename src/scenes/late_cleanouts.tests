@@ -1,10 +1,10 @@
 // Which of an operator's cleanouts need a manager.
 import tasks
 import /src/fixtures { cleanout, draw, pour, rework, transfer }
-import /src/main { with_server }
+import /src/main
 import ./calls { add_account, admin, record, record_each, void }
-import ./plants { b1_drawn, with_paprika, with_rework }
-import ./replies { count_movements, status_of_b1 }
+import ./plants { b1_drawn, p1_poured, with_paprika, with_rework }
+import ./replies { count_movements, marked_batches, status_of_b1, suspect_bins }
 
 with main
 
@@ -61,6 +61,22 @@ test "a cleanout needs no manager for a draw that's after the bin's next one" {
     expect record("11:00", pour("P2", "A", 1000)).status() == 201
     expect record("12:00", draw("A", "B2", 1000)).status() == 201
     expect record("09:30", cleanout("A"), ana).status() == 201
+  })
+}
+
+test "a late cleanout needs no manager if it's entered before the draw that follows it" {
+  is_entered_first = each(true, false)
+  with_paprika(p1_poured, withdrawn: ["P1"], ana => {
+    expect record("10:00", pour("P2", "A", 50_000), ana).status() == 201
+    if is_entered_first {
+      record_each([("09:00", cleanout("A")), ("11:00", draw("A", "B1", 40_000))], ana)
+      expect status_of_b1() == "clear" and suspect_bins("P1").is_empty()
+    } else {
+      expect record("11:00", draw("A", "B1", 40_000), ana).status() == 201
+      refused = record("09:00", cleanout("A"), ana)
+      expect refused.status() == 403 and refused.text_at("code") == "needs_manager"
+      expect marked_batches(lot: "P1") == ["B1 possibly_affected 0..25000 of 40000"]
+    }
   })
 }
 

@@ -5,7 +5,7 @@ import sim
 import server/scenarios { Reply, TestClient, move_clock }
 import /src/access { Role }
 import /src/books { Books, Deed, Done, Kept, Lot, Minute, Recall, Sale }
-import /src/main { with_server }
+import /src/main
 import /src/movement { Movement }
 import /src/plant { Bin, Buyer, Few, Made }
 import ./calls {

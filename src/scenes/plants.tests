@@ -46,6 +46,8 @@ pub fn ship_everything() {
 
 // ## README.md's plant, whose lots are P1 and P2
 
+pub const p1_poured: List<Timed> = [("08:00", pour("P1", "A", 25_000))]
+
 // All of P1 goes into A, and B1 draws most of it.
 pub const b1_drawn: List<Timed> = [
   ("08:00", pour("P1", "A", 25_000)),

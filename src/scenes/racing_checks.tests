@@ -3,7 +3,7 @@
 import tasks
 import server/scenarios { TestClient }
 import /src/fixtures { cleanout, draw, pour, rework }
-import /src/main { with_server }
+import /src/main
 import ./calls { record, record_each, void, withdraw }
 import ./plants { b1_drawn, with_paprika }
 import ./replies { marked_batches }

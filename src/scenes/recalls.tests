@@ -1,9 +1,15 @@
 // Withdrawing a lot, and the reports on it.
 import /src/fixtures { cleanout, draw, pour, transfer }
-import /src/main { with_server }
-import ./calls { add_account, add_lot, admin, record, record_each, ship, void, withdraw }
-import ./plants { b1_drawn, ship_everything, with_paprika, with_plant, with_recall, with_rework }
-import ./replies { batch_stocks, in_summary, marked_batches, quantities_at, shortfall, stock_at }
+import /src/main
+import ./calls {
+  add_account, add_lot, admin, record, record_each, ship, shipment_body, void, withdraw,
+}
+import ./plants {
+  b1_drawn, p1_poured, ship_everything, with_paprika, with_plant, with_recall, with_rework,
+}
+import ./replies {
+  batch_stocks, in_summary, marked_batches, quantities_at, shortfall, status_of_b1, stock_at,
+}
 
 with main
 
@@ -60,6 +66,19 @@ test "records that come after the withdrawal widen the recall" {
     expect marked_batches()[0] == "X clear 0..0 of 200"
     expect record("08:04", pour("L", "B", 20)).status() == 201
     expect marked_batches()[0] == "X possibly_affected 0..20 of 200"
+  })
+}
+
+test "an operator's late pour can make a certainly affected batch only possibly affected" {
+  with_paprika(p1_poured, withdrawn: ["P1"], ana => {
+    expect record("09:00", draw("A", "B1", 20_000), ana).status() == 201
+    expect ana.post("/shipments", shipment_body("N1", "DELI", "B1", 10_000)).status() == 201
+    expect status_of_b1() == "certainly_affected"
+    expect quantities_at(admin().get("/recalls/P1/customers"), "items.0") == (10_000, 0, 10_000)
+
+    expect record("08:30", pour("P2", "A", 20_000), ana).status() == 201
+    expect marked_batches(lot: "P1") == ["B1 possibly_affected 0..20000 of 20000"]
+    expect quantities_at(admin().get("/recalls/P1/customers"), "items.0") == (0, 10_000, 10_000)
   })
 }
 

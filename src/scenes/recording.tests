@@ -4,13 +4,13 @@ import server/scenarios { kill, start }
 import server/test_db
 import /src/books { Deed }
 import /src/fixtures { cleanout, draw, pour, rework, transfer }
-import /src/main { with_server }
+import /src/main
 import ./calls {
-  add_account, admin, is_accepted, minute, movement_body, on_the_day, record, replace_with,
-  replace_with_body, void,
+  add_account, admin, is_accepted, minute, movement_body, on_the_day, record, record_each,
+  replace_with, replace_with_body, void,
 }
-import ./plants { b1_drawn, with_paprika, with_plant }
-import ./replies { count_movements, in_summary, status_of_b1 }
+import ./plants { b1_drawn, p1_poured, with_paprika, with_plant }
+import ./replies { count_movements, in_summary, items_at, status_of_b1 }
 
 with main
 
@@ -31,6 +31,37 @@ test "movements are listed in the order that they happened, with who recorded th
     expect listed.json_at("items.1").contains(`"from":"A","to":"B","grams":30`)
     expect count_movements("?bin=A") == 2 and count_movements("?bin=B") == 3
     expect count_movements("?lot=L") == 1 and count_movements("?batch=X") == 1
+  })
+}
+
+test "movements are paged with the voided ones among them, and filters narrow each other" {
+  with_paprika(p1_poured, withdrawn: ["P1"], ana => {
+    record_each([("08:00", pour("P2", "H", 1000)), ("07:00", pour("P2", "A", 1000))], ana)
+    expect void("/movements/2", ana).status() == 204
+
+    var page = ana.get("/movements?limit=1")
+    for id in [3, 1] {
+      expect items_at(page, "items", path => page.int_at("{path}.id")) == [id]
+      page = ana.get("/movements?limit=1&after={page.text_at("next")}")
+    }
+
+    expect items_at(page, "items", path => page.int_at("{path}.id")) == [2]
+    expect page.contains("voided_at") and not page.body.contains(`"next"`)
+
+    narrowed = ana.get("/movements?bin=A&lot=P2")
+    expect items_at(narrowed, "items", path => narrowed.int_at("{path}.id")) == [3]
+  })
+}
+
+test "a filter that's blank or unknown is refused, and says which field" {
+  with_paprika(p1_poured, withdrawn: ["P1"], ana => {
+    for (reply, field) in [
+      (ana.get("/movements?bin="), "bin"),
+      (ana.get("/shipments?customer="), "customer"),
+      (admin().get("/recalls/P1/batches?status=affected"), "status"),
+    ] {
+      expect reply.status() == 400 and reply.text_at("field") == field
+    }
   })
 }
 
@@ -70,6 +101,16 @@ test "a movement that makes no sense is refused" {
     future = admin().post("/movements", movement_body("2027-03-01T09:10:00Z", cleanout("A")))
     expect future.status() == 400 and future.text_at("field") == "at"
     expect count_movements() == 0
+  })
+}
+
+// A scene's clock starts just after 09:00.
+test "a movement can be dated up to 5 minutes ahead of the server's clock" {
+  with_paprika(p1_poured, withdrawn: ["P1"], ana => {
+    expect ana.post("/movements", movement_body("2027-03-01T09:04:00Z", cleanout("H"))).status()
+      == 201
+    refused = ana.post("/movements", movement_body("2027-03-01T09:06:00Z", cleanout("H")))
+    expect refused.status() == 400 and refused.text_at("field") == "at"
   })
 }
 

@@ -2,11 +2,11 @@
 import tasks
 import server/scenarios { Reply, kill, start }
 import /src/fixtures { draw, pour }
-import /src/main { with_server }
+import /src/main
 import ./calls {
   add_account, admin, minute, movement_body, path_of, record, replace_with, void, withdraw,
 }
-import ./plants { both_poured, with_paprika, with_plant }
+import ./plants { both_poured, p1_poured, with_paprika, with_plant }
 import ./replies { count_movements, in_summary, marked_batches, refused_pour }
 
 with main
@@ -56,6 +56,21 @@ test "refused pours are listed in time order and don't count, and no other refus
       == [refused_pour("10:00", "H", 200, by: 2), refused_pour("11:00", "H", 300, by: 2)]
     expect count_movements("?lot=P1") == 1
     expect admin().get("/recalls/P1").int_at("poured_grams") == 25_000
+  })
+}
+
+test "a pour under another's idempotency key is refused for that, and isn't listed" {
+  with_paprika(p1_poured, withdrawn: ["P1"], ana => {
+    keyed = ana.with_header("idempotency-key", "k")
+    first = record("09:00", pour("P2", "H", 1000), keyed)
+    expect first.status() == 201
+    reused = record("10:00", pour("P2", "H", 50_000), keyed)
+    expect reused.status() == 409 and reused.text_at("code") == "key_reused"
+    repeated = record("09:00", pour("P2", "H", 1000), keyed)
+    expect repeated.status() == 201 and repeated.int_at("id") == first.int_at("id")
+
+    expect count_movements("?lot=P2") == 1
+    expect withdraw("P2").status() == 201 and in_summary("P2", "refused_pours").is_empty()
   })
 }
 

@@ -1,4 +1,5 @@
 // The registers of bins, lots, batches and customers.
+import json
 import tasks
 import /src/fixtures { pour }
 import /src/main { with_server }
@@ -13,6 +14,17 @@ test "a bin is registered once, under one spelling" {
     expect add_bin("A").text_at("code") == "code_taken"
     expect add_bin("a").status() == 400
     expect admin().get("/bins").json_at("items") == `[{"code":"A","name":"Bin A"}]`
+  })
+}
+
+test "a name has up to 200 characters, however many bytes those take" {
+  with_server(() => {
+    [too_long, longest] = [201, 200].map(count => {
+      admin().post("/bins", json.object().put("code", "A").put("name", "é".repeat(count)).finish())
+    }) else panic("there are two")
+
+    expect too_long.status() == 400 and too_long.text_at("field") == "name"
+    expect longest.status() == 201
   })
 }
 

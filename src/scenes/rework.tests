@@ -2,7 +2,7 @@
 import json
 import tasks
 import /src/fixtures { draw, pour, rework }
-import /src/main { with_server }
+import /src/main
 import /src/movement { Movement }
 import ./calls { admin, record, record_each, replace_with, ship, void, withdraw }
 import ./plants { with_b1_packed, with_plant, with_rework }

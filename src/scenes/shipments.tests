@@ -1,7 +1,7 @@
 // Recording and voiding shipments.
 import tasks
 import /src/fixtures { draw }
-import /src/main { with_server }
+import /src/main
 import ./calls { admin, record, ship, void }
 import ./plants { with_plant, with_recall }
 

@@ -1,13 +1,16 @@
 // Voiding and replacing movements.
+import json
 import tasks
 import server/scenarios { TestClient, anonymous, move_clock }
 import /src/fixtures { cleanout, draw, pour, rework, transfer }
-import /src/main { with_server }
+import /src/main
 import ./calls {
   add_account, admin, minute, path_of, record, record_each, replace_with, ship, shipment_body,
   try_cleanout_at, void, withdraw,
 }
-import ./plants { b1_drawn, both_poured, ship_everything, with_paprika, with_plant, with_recall }
+import ./plants {
+  b1_drawn, both_poured, p1_poured, ship_everything, with_paprika, with_plant, with_recall,
+}
 import ./replies {
   count_movements, is_too_heavy, marked_batches, quantities_at, stock_at, suspect_bins,
 }
@@ -134,6 +137,15 @@ test "an operator's void takes a reason, a token and a movement that exists" {
   })
 }
 
+test "a void's reason has up to 2,000 characters, however many bytes those take" {
+  with_paprika(p1_poured, withdrawn: ["P1"], ana => {
+    path = "{path_of(record("09:00", cleanout("H"), ana))}/void"
+    too_long = ana.post(path, json.object().put("reason", "é".repeat(2001)).finish())
+    expect too_long.status() == 400 and too_long.text_at("field") == "reason"
+    expect ana.post(path, json.object().put("reason", "é".repeat(2000)).finish()).status() == 204
+  })
+}
+
 // ## By an operator, during a recall
 
 test "an operator takes back a cleanout, which widens a recall" {
@@ -161,6 +173,19 @@ test "during a recall, an operator takes back what couldn't have carried the lot
     }
 
     expect suspect_bins("P1") == ["A"]
+  })
+}
+
+test "an operator's void of a draw from a clean bin leaves a recalled batch lighter" {
+  with_paprika(p1_poured, withdrawn: ["P1"], ana => {
+    record_each([("07:00", pour("P2", "H", 50_000)), ("09:00", draw("A", "B1", 20_000))], ana)
+    clean = path_of(record("09:10", draw("H", "B1", 30_000), ana))
+    expect marked_batches(lot: "P1") == ["B1 certainly_affected 20000..20000 of 50000"]
+    expect stock_at(admin().get("/recalls/P1"), "affected_stock") == [0, 0, 50_000]
+
+    expect void(clean, ana).status() == 204
+    expect marked_batches(lot: "P1") == ["B1 certainly_affected 20000..20000 of 20000"]
+    expect stock_at(admin().get("/recalls/P1"), "affected_stock") == [0, 0, 20_000]
   })
 }
 
