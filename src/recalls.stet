@@ -40,7 +40,7 @@ data Recall is Json, Row { lot: Id<Recalls>, reason: Text, recorded_by: Int, rec
 
 fn withdraw(manager: Manager, edit tx: Tx, new: NewRecall) -> Created<Recall> {
   registers.check_lot(access.as_operator(manager), edit tx, new.lot)
-  journal.conflict_with_cleanouts(access.as_operator(manager), edit tx)
+  journal.lock_before_widening(access.as_operator(manager), edit tx)
   added = tx.execute_one<Recall>("""
     insert into {access.recalls(manager)} (lot, reason, recorded_by)
     values ({new.lot}, {new.reason}, {access.account_id(access.as_operator(manager))})

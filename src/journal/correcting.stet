@@ -2,8 +2,6 @@
 // operator's void that passes their checks.
 part of journal
 
-data Replacing is Json { reason: Reason, replacement: NewMovement }
-
 // It's 404 if the movement is already void.
 fn void_movement(operator: Operator, edit tx: Tx, id: Int, voiding: Voiding) {
   claim if succeeds and not access.is_manager(operator) {
@@ -11,25 +9,37 @@ fn void_movement(operator: Operator, edit tx: Tx, id: Int, voiding: Voiding) {
       and last could_carry_a_withdrawn_lot(slip: found) returned false
   }
 
-  var is_refused = false
-  if not access.is_manager(operator) {
-    slip = find_slip(operator, edit tx, id)
-    is_refused = could_carry_a_withdrawn_lot(operator, edit tx, slip)
-    if not is_refused { conflict_with_widenings(operator, edit tx, slip.bin) }
+  if access.is_manager(operator) {
+    mark_void(operator, edit tx, id, voiding)
+  } else {
+    take_back_slip(operator, edit tx, id, voiding)
+  }
+}
+
+fn take_back_slip(operator: Operator, edit tx: Tx, id: Int, voiding: Voiding) {
+  slip = find_slip(operator, edit tx, id)
+  if could_carry_a_withdrawn_lot(operator, edit tx, slip) {
+    // If a manager would get 409, that's the better answer. So the void is first tried against the
+    // database's rules. Either failure rolls it back.
+    mark_void(operator, edit tx, id, voiding)
+    _ = tx.execute_and_count("set constraints all immediate")
+    fail needs_manager("Voiding that movement could narrow a recall, so a manager has to do it.")
   }
 
-  conflict_with_cleanouts(operator, edit tx)
+  lock_after_operator_check(operator, edit tx, slip.bin)
+  mark_void(operator, edit tx, id, voiding)
+}
+
+fn mark_void(operator: Operator, edit tx: Tx, id: Int, voiding: Voiding) {
+  lock_before_widening(operator, edit tx)  // The movement may be a cleanout.
   tx.must_change("""
     update {access.movements(operator)}
     set voided_by = {access.account_id(operator)}, voided_at = now(), void_reason = {voiding.reason}
     where id = {id}
     """)
-  if is_refused {
-    // If a manager would get 409, that's the better answer. So the database's rules go first.
-    _ = tx.execute_and_count("set constraints all immediate")
-    fail needs_manager("Voiding that movement could narrow a recall, so a manager has to do it.")
-  }
 }
+
+data Replacing is Json { reason: Reason, replacement: NewMovement }
 
 // This is one change, so no report sees the gap, and a draw can be corrected after its batch has
 // been shipped.

@@ -16,7 +16,7 @@ fn check_late_cleanout(operator: Operator, edit tx: Tx, bin: Code, at: Moment) {
     fail needs_manager("That cleanout could narrow a recall, so a manager has to record it.")
   }
 
-  conflict_with_widenings(operator, edit tx, bin)
+  lock_after_operator_check(operator, edit tx, bin)
 }
 
 // Whether a draw or a transfer leaves the bin after `at`, and before its next cleanout.

@@ -22,7 +22,7 @@ fn record(operator: Operator, edit tx: Tx, new: NewMovement, replaces: Int?) -> 
   if new.movement.value is :cleanout(cleanout) and not access.is_manager(operator) {
     check_late_cleanout(operator, edit tx, cleanout.bin, new.at)
   } else {
-    conflict_with_cleanouts(operator, edit tx)
+    lock_before_widening(operator, edit tx)
   }
 
   Columns { kind, lot, from_bin, to_bin, batch, grams } = Columns.of(new.movement.value)
