@@ -16,7 +16,6 @@ import server/row
 import server/verbs { Verbs }
 import ./access { Manager, Operator }
 import ./movement { Cleanout, Draw, History, Movement, Pour, Rework, Stamp, Transfer }
-import ./refused_pours { OverItsLot }
 import ./registers { Paging }
 import ./terms { Code, Grams, Reason }
 import ./tracing

@@ -8,9 +8,8 @@ import server/http { Created }
 import server/row_ids { Id }
 import server/verbs { Verbs }
 import ./access { Manager, Recalls }
-import ./journal
+import ./journal { RefusedPour }
 import ./movement { History }
-import ./refused_pours { RefusedPour }
 import ./registers { Lot, Paging }
 import ./report { AffectedCustomer, MarkedBatch, Outgoings, Shipment, Stock, SuspectBin, Totals }
 import ./reworks { MarkedRework }
@@ -138,7 +137,7 @@ fn show_summary(manager: Manager, request: http.Request, lot: Code) -> Summary {
   (records, refused) = db.snapshot(
     tx => (
       read_records(manager, edit tx, lot),
-      refused_pours.still_missing(access.as_operator(manager), edit tx, lot),
+      journal.refused_pours(access.as_operator(manager), edit tx, lot),
     )
   )
 

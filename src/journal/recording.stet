@@ -1,22 +1,8 @@
-// Checks a new movement, and adds it.
+// Checks a movement and adds it, whether it's new or replaces another.
 part of journal
 
 data NewMovement is Json { at: Moment, movement: Flat<Movement> }
 data Added is Json, Row { id: Int }
-
-// How far ahead of the server's clock an operator's may be.
-const clock_allowance = 5m
-
-const start_of_2000 = Moment.from_seconds(946_684_800)
-
-fn add_movement(operator: Operator, edit tx: Tx, new: NewMovement) -> Added {
-  check_fields(operator, edit tx, new)
-  if new.movement.value is :pour(pour) {
-    refused_pours.check_weight(operator, edit tx, new.at, pour)
-  }
-
-  record(operator, edit tx, new, replaces: none)
-}
 
 fn record(operator: Operator, edit tx: Tx, new: NewMovement, replaces: Int?) -> Added {
   if new.movement.value is :cleanout(cleanout) and not access.is_manager(operator) {
@@ -39,6 +25,11 @@ fn check_fields(operator: Operator, edit tx: Tx, new: NewMovement) {
   check_time(new.at)
   check_codes(operator, edit tx, new.movement.value)
 }
+
+// How far ahead of the server's clock an operator's may be.
+const clock_allowance = 5m
+
+const start_of_2000 = Moment.from_seconds(946_684_800)
 
 // A pour that's misdated into the future would clear the batches that really followed it, and a
 // draw that's misdated into the past would clear its own.
