@@ -3,7 +3,8 @@
 //
 // The two limits rest on different things. The upper one trusts no balance, so all of the lot that
 // could have entered a bin could be there until its cleanout. The lower one goes by the books.
-part amounts, cuts, dilution, limits, narrowing, parcels, paths, search
+part amounts, limits, lower_limits, narrowing, paths
+part lower_limits/cuts, lower_limits/dilution, lower_limits/parcels, lower_limits/search
 part proofs/late_records, proofs/tracing
 
 import graph { UnionFind }

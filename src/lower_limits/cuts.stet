@@ -57,8 +57,8 @@ fn Cut.extend(edit self, network: Network, steps: [Size]) {
     @most += network.uncounted(edit @counted, step.held)
       + network.uncounted(edit @counted, step.added)
       + step.fresh
-    @counted.add(2 * index)
-    @counted.add(2 * index + 1)
+    @counted.add(kept_by(index))
+    @counted.add(moved_by(index))
   }
 }
 

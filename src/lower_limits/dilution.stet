@@ -1,63 +1,18 @@
-// The lower limits. By the books, a batch has at least as much of the lot as other material
-// couldn't have made up, across all of its draws.
+// Turns a history into a network of parcels, and notes which of them each batch drew.
 part of tracing
 
-data Stock { grams: Int = 0, parcel: Size = nothing }
+// What a bin holds now, by the books.
+data Contents { grams: Int = 0, parcel: Size = nothing }
 
 data Drawn { grams: Int = 0, parcels: List<Size> = [], bins: List<Code> = [] }
 
 type Dilution {
   network: Network = Network(),
-  bins: Map<Code, Stock> = Map(),
+  bins: Map<Code, Contents> = Map(),
   batches: Map<Code, Drawn> = Map(),
 
   // A batch that's ever reworked is also like a bin, which its draws fill and its reworks empty.
-  reworkable: Map<Code, Stock>,
-}
-
-// If `is_cut_short`, the books may allow a higher limit.
-data LowerLimit { grams: Int, is_cut_short: Bool }
-
-// A limit for each batch that the trace doesn't call clear.
-fn lower_limits(trace: Trace, history: [Movement], effort: Effort) -> Map<Code, LowerLimit> {
-  claim every real: Reality {
-    if real.explains(trace.lot, history) and real.fits_the_books() {
-      every batch, least in result { least.grams <= real.in_batch(history.size, batch) }
-    }
-  }
-
-  dilution = Dilution.of(trace.lot, history)
-  var search = Search(dilution.network, dilution.batches, effort), limits = Map<Code, LowerLimit>()
-  var cuts = Map<List<Code>, Cut>()  // by the bins that a batch was drawn from
-
-  // The search has to finish with a batch before it brings anything through that batch's reworks,
-  // so they go in order of their last draws. Taking one group at a time keeps it in the CPU's
-  // cache.
-  var affected = dilution.batches.filter_map((batch, drawn) => {
-    if trace.batch(batch).status() == :clear { none } else { (batch, try drawn.parcels.last()) }
-  })
-
-  affected.sort_by_int(entry => entry.1)
-  affected.sort_by_int(entry => search.group_of([entry.1]))
-  for (batch, _) in affected {
-    invariant every real: Reality {
-      if real.explains(trace.lot, history) and real.fits_the_books() {
-        (every _, cut in cuts { cut.holds(dilution.network, real) })
-          and every code, least in limits { least.grams <= real.in_batch(history.size, code) }
-      }
-    }
-
-    drawn = dilution.batches[batch]
-    takers = search.begin(drawn.parcels)
-    edit cut = cuts.get_or_insert(Set.of(drawn.bins).keys().sorted(), Cut {})
-    most = cut.update(edit search, dilution.network, drawn.parcels)
-    search.finish(drawn.parcels, takers)
-
-    // If the search brought the batch as much as the cut allows, no other cut could allow less.
-    limits[batch] = LowerLimit { grams: drawn.grams - most, is_cut_short: search.brought < most }
-  }
-
-  limits
+  reworkable: Map<Code, Contents>,
 }
 
 fn Dilution.of(lot: Code, history: [Movement]) -> Dilution {
@@ -67,9 +22,9 @@ fn Dilution.of(lot: Code, history: [Movement]) -> Dilution {
     }
   }
 
-  var reworkable = Map<Code, Stock>()
+  var reworkable = Map<Code, Contents>()
   for movement in history {
-    if movement is :rework(rework) { reworkable[rework.batch] = Stock {} }
+    if movement is :rework(rework) { reworkable[rework.batch] = Contents {} }
   }
 
   var dilution = Dilution { reworkable }
@@ -128,8 +83,14 @@ fn Dilution.apply(edit self, lot: Code, movement: Movement, index: Size) {
       drawn.grams += draw.grams
       drawn.parcels.push(parcel)
       if drawn.bins.last() != draw.bin { drawn.bins.push(draw.bin) }
-      if edit @reworkable.get(draw.batch) is some(stock) {
-        stock.fill(edit @network, draw.grams, parcel, 0, proof_only(:left(index + 1, draw.batch)))
+      if edit @reworkable.get(draw.batch) is some(contents) {
+        contents.fill(
+          edit @network,
+          draw.grams,
+          parcel,
+          0,
+          proof_only(:left(index + 1, draw.batch)),
+        )
       }
 
       prove every real: Reality {
@@ -157,11 +118,15 @@ fn Dilution.apply(edit self, lot: Code, movement: Movement, index: Size) {
         if (old self).is_ready(real, lot, movement, index) { @describes(real, index + 1) }
       }
     }
-    :cleanout(cleanout) => @bins[cleanout.bin] = Stock {}
+    :cleanout(cleanout) => @bins[cleanout.bin] = Contents {}
     :rework(rework) => {
-      edit stock = @reworkable[rework.batch]
-      parcel =
-        stock.remove(edit @network, rework.grams, proof_only(:left(index + 1, rework.batch)), index)
+      edit contents = @reworkable[rework.batch]
+      parcel = contents.remove(
+        edit @network,
+        rework.grams,
+        proof_only(:left(index + 1, rework.batch)),
+        index,
+      )
       prove every real: Reality {
         if (old self).is_ready(real, lot, movement, index) {
           @network.fits(real) and @network.other_in(real, parcel) == real.other_at(:carried(index))
@@ -180,19 +145,19 @@ fn Dilution.apply(edit self, lot: Code, movement: Movement, index: Size) {
   }
 }
 
-spec fn Dilution.stock(self, bin: Code) -> Stock { @bins.get(bin) else Stock {} }
+spec fn Dilution.contents(self, bin: Code) -> Contents { @bins.get(bin) else Contents {} }
 
 fn Dilution.fill(edit self, bin: Code, grams: Grams, added: Size, fresh: Int, index: Size) {
-  edit stock = @bins.get_or_insert(bin, Stock {})
-  stock.fill(edit @network, grams, added, fresh, proof_only(:held(index + 1, bin)))
+  edit contents = @bins.get_or_insert(bin, Contents {})
+  contents.fill(edit @network, grams, added, fresh, proof_only(:held(index + 1, bin)))
 }
 
 fn Dilution.remove(edit self, bin: Code, grams: Grams, index: Size) -> Size {
-  edit stock = @bins.get_or_insert(bin, Stock {})
-  stock.remove(edit @network, grams, proof_only(:held(index + 1, bin)), index)
+  edit contents = @bins.get_or_insert(bin, Contents {})
+  contents.remove(edit @network, grams, proof_only(:held(index + 1, bin)), index)
 }
 
-fn Stock.fill(
+fn Contents.fill(
   edit self,
   edit network: Network,
   grams: Grams,
@@ -203,11 +168,11 @@ fn Stock.fill(
   balance = @grams + grams
   step = Step { held: @parcel, added, fresh }
   (kept, _) = network.add(step, balance, place, 0, proof_only(:nowhere))
-  self = Stock { grams: balance, parcel: kept }
+  self = Contents { grams: balance, parcel: kept }
 }
 
 // Whatever the balance doesn't cover is other material.
-fn Stock.remove(
+fn Contents.remove(
   edit self,
   edit network: Network,
   grams: Grams,
@@ -217,7 +182,7 @@ fn Stock.remove(
   balance = max(@grams - grams, 0)
   step = Step { held: @parcel, added: nothing, fresh: max(grams - @grams, 0) }
   (kept, moved) = network.add(step, balance, place, grams, proof_only(:carried(index)))
-  self = Stock { grams: balance, parcel: kept }
+  self = Contents { grams: balance, parcel: kept }
   moved
 }
 
@@ -233,14 +198,14 @@ spec fn Dilution.describes(self, real: Reality, count: Int) -> Bool {
   @network.fits(real)
     and @network.other_in(real, nothing) == 0
     and (every bin: Code {
-      @stock(bin).grams == balance(real.history, count, bin)
-        and @stock(bin).parcel < @network.parcels.size
-        and @network.other_in(real, @stock(bin).parcel) == real.other_at(:held(count, bin))
+      @contents(bin).grams == balance(real.history, count, bin)
+        and @contents(bin).parcel < @network.parcels.size
+        and @network.other_in(real, @contents(bin).parcel) == real.other_at(:held(count, bin))
     })
-    and (every batch, stock in @reworkable {
-      stock.grams == batch_balance(real.history, count, batch)
-        and stock.parcel < @network.parcels.size
-        and @network.other_in(real, stock.parcel) == real.other_at(:left(count, batch))
+    and (every batch, contents in @reworkable {
+      contents.grams == batch_balance(real.history, count, batch)
+        and contents.parcel < @network.parcels.size
+        and @network.other_in(real, contents.parcel) == real.other_at(:left(count, batch))
     })
     and every batch: Code {
       drawn = @batches.get(batch) else Drawn {}

@@ -1,6 +1,5 @@
 // Finds the cut that gives a batch its highest lower limit, by steering as much other material into
 // the batch as can get there. That's a maximum flow, and the steps that run dry are a minimum cut.
-// A mistake here can't make a limit too high, since `Cut` works the limit out.
 part of tracing
 
 // How many steps the search may look at. Most draws need a few, but one may need all since the lot
@@ -37,8 +36,6 @@ data Visit {
   is_in_a_cut: Bool = false,
   by_parcel: Size = nothing,  // The way from here toward the draw, in the last round that saw it.
 }
-
-fn maker_of(parcel: Size) -> Size { parcel / 2 }
 
 fn Search.new(network: Network, batches: Map<Code, Drawn>, effort: Effort) -> Search {
   var taken_by = List<Size>.filled(network.parcels.size, 0)
@@ -165,7 +162,7 @@ fn Search.finds_spare(edit self, network: Network, draw: Size) -> Bool {
       if @room_in(network, parcel) > 0 { @see(maker_of(parcel), parcel) }
     }
 
-    for parcel in [2 * at, 2 * at + 1] {
+    for parcel in [kept_by(at), moved_by(at)] {
       if @flows[parcel] > 0 { @see(@taken_by[parcel], parcel) }
     }
   }
@@ -197,7 +194,8 @@ fn Search.pass_on(edit self, network: Network, from: Size) {
 fn Search.keep_in_bin(edit self, network: Network, from: Size, draw: Size) {
   var at = from
   loop {
-    (kept, next) = (2 * at, @taken_by[2 * at])
+    kept = kept_by(at)
+    next = @taken_by[kept]
     grams = min(@visits[at].spare, @room_in(network, kept))
     if grams == 0 or not (at < next <= draw) or @visits[next].seen_in != @round { return }
     @send(kept, grams)

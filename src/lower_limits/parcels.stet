@@ -8,8 +8,16 @@ spec type Place = nowhere | held(Int, Code) | left(Int, Code) | carried(Int)
 
 data Parcel { most_other: Int, place: ProofOnly<Place> }
 
-// Step n makes parcels 2n and 2n + 1. `fresh` is other material that comes from no parcel.
+// It takes in the parcel that its bin `held`, and one that's `added`. `fresh` is other material
+// that comes from no parcel.
 data Step { held: Size, added: Size, fresh: Int }
+
+// Each step makes two parcels, which are what stays in its bin and what leaves.
+fn kept_by(step: Size) -> Size { 2 * step }
+
+fn moved_by(step: Size) -> Size { 2 * step + 1 }
+
+fn maker_of(parcel: Size) -> Size { parcel / 2 }
 
 // The first step makes this parcel, which stands in wherever there's none.
 const nothing: Size = 0
@@ -91,6 +99,8 @@ spec fn Network.other_into(self, real: Reality, step: Step) -> Int {
 }
 
 // Each parcel is within its limit, and no step gives out more other material than it takes in.
+// This numbers a step's parcels for itself, so that a slip in `kept_by` or `moved_by` fails a
+// proof.
 spec fn Network.fits(self, real: Reality) -> Bool {
   (every id, parcel in @parcels { 0 <= @other_in(real, id) <= parcel.most_other })
     and every index, step in @steps {
