@@ -45,8 +45,9 @@ fn lower_limits(trace: Trace, history: [Movement], effort: Effort) -> Map<Code, 
     takers = search.begin(drawn.parcels)
     edit cut = cuts.get_or_insert(Set.of(drawn.bins).keys().sorted(), Cut {})
     most = cut.update(edit search, dilution.network, drawn.parcels)
+    is_cut_short = search.grams_brought() < most
     search.finish(drawn.parcels, takers)
-    limits[batch] = LowerLimit { grams: drawn.grams - most, is_cut_short: search.brought < most }
+    limits[batch] = LowerLimit { grams: drawn.grams - most, is_cut_short }
   }
 
   limits

@@ -9,14 +9,13 @@ data Cut {
   most: Int = 0,
   counted: Set<Size> = Set(),
   open: Set<Size> = Set(),
-  closed_before: Size = 0,
+  closed_before: Size? = none,
 }
 
 // The most other material that could be in `drawn`, all together.
 //
 // In a long run, a batch's cut is that of the last one from the same bins, with a few more steps.
-// So the search first stops at that cut's steps, and the cut is extended. If the search can then
-// bring as much as that allows, it needn't go back through the run to see that there's no more.
+// So the search first stops at that cut's closed steps, and if it comes to one, the cut carries on.
 fn Cut.update(edit self, edit search: Search, network: Network, drawn: [Size]) -> Int {
   claim every real: Reality {
     if network.fits(real) and (old self).holds(network, real) {
@@ -24,21 +23,42 @@ fn Cut.update(edit self, edit search: Search, network: Network, drawn: [Size]) -
     }
   }
 
-  apart = drawn.sum(parcel => network.parcels[parcel].most_other)
-  var dry = search.find_dry(network, drawn, enough: apart, closed_before: @closed_before)
-  if dry.any(step => search.is_closed(step)) {
-    @extend(network, dry.filter(step => not search.is_closed(step) and not @open.has(step)))
-    most = @most_other(network, drawn)
-    all_dry = search.find_dry(network, drawn, enough: most, closed_before: 0)
-    if search.brought == most {
-      @close(edit search, dry, drawn)
-      return most
-    }
-
-    dry = all_dry
+  goal = Goal { enough: network.most_apart(drawn), closed_before: @closed_before }
+  dry = search.find_dry(network, drawn, goal)
+  if dry.any(step => search.is_closed(step, @closed_before)) {
+    @carry_on(edit search, network, drawn, dry)
+  } else {
+    @start_over(edit search, network, drawn, dry)
   }
+}
 
-  if dry.is_empty() { return apart }
+// Adds the dry steps that are new, and searches again with none closed. If that brings as much as
+// the cut now allows, it needn't go back through the run to see that there's no more.
+fn Cut.carry_on(
+  edit self,
+  edit search: Search,
+  network: Network,
+  drawn: [Size],
+  dry: [Size],
+) -> Int {
+  added = dry.filter(step => not search.is_closed(step, @closed_before) and not @open.has(step))
+  @extend(network, added)
+  most = @most_other(network, drawn)
+  all_dry = search.find_dry(network, drawn, Goal { enough: most })
+  if search.grams_brought() != most { return @start_over(edit search, network, drawn, all_dry) }
+  @close(edit search, dry, drawn)
+  most
+}
+
+// Makes a new cut of the dry steps. If there are none, the old one is kept for a later batch.
+fn Cut.start_over(
+  edit self,
+  edit search: Search,
+  network: Network,
+  drawn: [Size],
+  dry: [Size],
+) -> Int {
+  if dry.is_empty() { return network.most_apart(drawn) }
   self = Cut {}
   @extend(network, dry)
   most = @most_other(network, drawn)
@@ -72,16 +92,18 @@ fn Cut.close(edit self, edit search: Search, dry: [Size], drawn: [Size]) {
   }
 
   earlier = dry.partition_point(step => step < maker_of(drawn[0]))
-  first_open = max(@closed_before, dry[max(2 * earlier - dry.size, 0)])
-  if first_open == dry[0] and @closed_before == 0 {
+  var first_open = dry[max(2 * earlier - dry.size, 0)]
+  if @closed_before is some(already) {
+    first_open = max(first_open, already)
+  } else if first_open == dry[0] {
     self = Cut {}  // With nothing closed, it would save no work.
     return
   }
 
-  for step in dry { search.visits[step].is_in_a_cut = true }
+  search.mark_in_a_cut(dry)
   @closed_before = first_open
   @open = Set.of(dry.filter(step => step >= first_open))
-  @counted.retain(parcel => max(maker_of(parcel), search.taken_by[parcel]) >= first_open)
+  @counted.retain(parcel => search.last_step_of(parcel) >= first_open)
   @counted.shrink_to_fit()
 }
 
@@ -123,6 +145,11 @@ fn Cut.most_other(edit self, network: Network, drawn: [Size]) -> Int {
   }
 
   most
+}
+
+// The most other material in the parcels, if each is counted alone.
+fn Network.most_apart(self, parcels: [Size]) -> Int {
+  parcels.sum(parcel => @parcels[parcel].most_other)
 }
 
 // Uses a parcel up, and returns the most other material in it that hasn't been counted.

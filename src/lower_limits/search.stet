@@ -14,7 +14,7 @@ data Effort {
 }
 
 // One batch's flow is where the next one's starts, so material that's brought from far back stays
-// near at hand.
+// near at hand. For each batch, call `begin`, then `find_dry` once or more, and then `finish`.
 type Search {
   effort: Effort,
   effort_left: Int = 0,
@@ -24,7 +24,6 @@ type Search {
   flows: List<Int>,      // by parcel
   taken_by: List<Size>,  // by parcel
   brought: Int = 0,      // to this batch's draws
-  closed_before: Size = 0,
   round: Int = 0,
   queue: List<Size> = [],
 }
@@ -36,6 +35,9 @@ data Visit {
   is_in_a_cut: Bool = false,
   by_parcel: Size = nothing,  // The way from here toward the draw, in the last round that saw it.
 }
+
+// One search stops once the batch has `enough`, and doesn't go through steps that are closed.
+data Goal { enough: Int, closed_before: Size? = none }
 
 fn Search.new(network: Network, batches: Map<Code, Drawn>, effort: Effort) -> Search {
   var taken_by = List<Size>.filled(network.parcels.size, 0)
@@ -96,37 +98,44 @@ fn Search.finish(edit self, drawn: [Size], takers: [Size]) {
 
 fn Search.group_of(self, drawn: [Size]) -> Size { @groups[maker_of(drawn[0])] }
 
-// It may be in another cut than the one that's being extended, and then that won't be tight.
-fn Search.is_closed(self, step: Size) -> Bool {
-  step < @closed_before and @visits[step].is_in_a_cut
+// ## What a cut needs
+
+// How much other material has reached this batch's draws.
+fn Search.grams_brought(self) -> Int { @brought }
+
+fn Search.mark_in_a_cut(edit self, steps: [Size]) {
+  for step in steps { @visits[step].is_in_a_cut = true }
 }
 
-// Brings other material to the draws until they have `enough`, and returns the steps that ran dry,
-// in time order. If the effort runs out there are none, so each draw counts alone.
-fn Search.find_dry(
-  edit self,
-  network: Network,
-  drawn: [Size],
-  enough: Int,
-  closed_before: Size,
-) -> List<Size> {
-  @closed_before = closed_before
+// It may be in another cut than the one that's being extended, and then that won't be tight.
+fn Search.is_closed(self, step: Size, closed_before: Size?) -> Bool {
+  closed_before is some(first_open) and step < first_open and @visits[step].is_in_a_cut
+}
+
+// The step that takes the parcel in, or if none does, the one that made it.
+fn Search.last_step_of(self, parcel: Size) -> Size { max(maker_of(parcel), @taken_by[parcel]) }
+
+// Brings other material to the draws until they have enough, and returns the steps that ran dry, in
+// time order. If the effort runs out there are none, so each draw counts alone.
+fn Search.find_dry(edit self, network: Network, drawn: [Size], goal: Goal) -> List<Size> {
   var dry = List<Size>()
-  for parcel in drawn { @fill(network, parcel, enough, edit dry) }
+  for parcel in drawn { @fill(network, parcel, goal, edit dry) }
   for step in dry { @visits[step].is_dry = false }
   if @effort_left < 0 { return [] }
   dry.sort_by_int(step => step)
   dry
 }
 
+// ## Steering the flow
+
 // Brings other material to one draw, until it's full or no more can reach it.
-fn Search.fill(edit self, network: Network, parcel: Size, enough: Int, edit dry: List<Size>) {
+fn Search.fill(edit self, network: Network, parcel: Size, goal: Goal, edit dry: List<Size>) {
   draw = maker_of(parcel)
-  while @brought < enough
+  while @brought < goal.enough
       and @room_in(network, parcel) > 0
       and not @visits[draw].is_dry
       and @effort_left >= 0 {
-    if not @finds_spare(network, draw) {
+    if not @finds_spare(network, draw, goal.closed_before) {
       for step in @queue { @visits[step].is_dry = true }
       dry.extend(@queue)
       return
@@ -146,7 +155,7 @@ fn Search.fill(edit self, network: Network, parcel: Size, enough: Int, edit dry:
 // Looks outward from the draw, back along parcels that have room, and forward along those whose
 // flow could be taken back. It leaves the steps that it saw in the queue. Once it finds spare
 // material it looks as far again, so that the next draws needn't each come back for their own.
-fn Search.finds_spare(edit self, network: Network, draw: Size) -> Bool {
+fn Search.finds_spare(edit self, network: Network, draw: Size, closed_before: Size?) -> Bool {
   @round += 1
   @queue.clear()
   @see(draw, nothing)
@@ -157,7 +166,7 @@ fn Search.finds_spare(edit self, network: Network, draw: Size) -> Bool {
     if nearest is some(found) and next >= 2 * found { break }
     next += 1
     @effort_left -= 1
-    if @is_closed(at) { continue }
+    if @is_closed(at, closed_before) { continue }
     for parcel in [network.steps[at].held, network.steps[at].added] {
       if @room_in(network, parcel) > 0 { @see(maker_of(parcel), parcel) }
     }
