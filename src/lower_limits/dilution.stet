@@ -39,113 +39,33 @@ fn Dilution.of(lot: Code, history: [Movement]) -> Dilution {
   dilution
 }
 
+// `index` is the movement's place in the history, which only the claims need.
 fn Dilution.apply(edit self, lot: Code, movement: Movement, index: Size) {
   claim every real: Reality {
     if (old self).is_ready(real, lot, movement, index) { @describes(real, index + 1) }
   }
 
-  // By the books, the lot in a bin or a batch is between nothing and its balance, so the rest is
-  // too.
-  prove every real: Reality {
-    if real.is_possible() and real.fits_the_books() and index < real.history.size {
-      every code: Code {
-        0 <= real.other_at(:held(index + 1, code)) <= balance(real.history, index + 1, code)
-          and 0
-            <= real.other_at(:left(index + 1, code))
-            <= batch_balance(real.history, index + 1, code)
-      }
-    }
-  } by {
-    no_more_than_poured(real, index + 1)
-  }
-
+  proof other_is_within_balances(index)
   match movement {
     :pour(pour) => {
       fresh = if pour.lot == lot { 0 } else { pour.grams }
       @fill(pour.bin, pour.grams, nothing, fresh, index)
-      prove every real: Reality {
-        if (old self).is_ready(real, lot, movement, index) { @network.fits(real) }
-      }
-
-      prove every real: Reality {
-        if (old self).is_ready(real, lot, movement, index) { @describes(real, index + 1) }
-      }
     }
     :draw(draw) => {
       parcel = @remove(draw.bin, draw.grams, index)
-      prove every real: Reality {
-        if (old self).is_ready(real, lot, movement, index) {
-          @network.fits(real) and @network.other_in(real, parcel) == real.other_at(:carried(index))
-        }
-      }
-
-      edit drawn = @batches.get_or_insert(draw.batch, Drawn {})
-      drawn.grams += draw.grams
-      drawn.parcels.push(parcel)
-      if drawn.bins.last() != draw.bin { drawn.bins.push(draw.bin) }
-      if edit @reworkable.get(draw.batch) is some(contents) {
-        contents.fill(
-          edit @network,
-          draw.grams,
-          parcel,
-          0,
-          proof_only(:left(index + 1, draw.batch)),
-        )
-      }
-
-      prove every real: Reality {
-        if (old self).is_ready(real, lot, movement, index) { @network.fits(real) }
-      }
-
-      prove every real: Reality {
-        if (old self).is_ready(real, lot, movement, index) { @describes(real, index + 1) }
-      }
+      @pack(draw, parcel, index)
     }
     :transfer(transfer) => {
       parcel = @remove(transfer.from, transfer.grams, index)
-      prove every real: Reality {
-        if (old self).is_ready(real, lot, movement, index) {
-          @network.fits(real) and @network.other_in(real, parcel) == real.other_at(:carried(index))
-        }
-      }
-
       @fill(transfer.to, transfer.grams, parcel, 0, index)
-      prove every real: Reality {
-        if (old self).is_ready(real, lot, movement, index) { @network.fits(real) }
-      }
-
-      prove every real: Reality {
-        if (old self).is_ready(real, lot, movement, index) { @describes(real, index + 1) }
-      }
     }
     :cleanout(cleanout) => @bins[cleanout.bin] = Contents {}
     :rework(rework) => {
-      edit contents = @reworkable[rework.batch]
-      parcel = contents.remove(
-        edit @network,
-        rework.grams,
-        proof_only(:left(index + 1, rework.batch)),
-        index,
-      )
-      prove every real: Reality {
-        if (old self).is_ready(real, lot, movement, index) {
-          @network.fits(real) and @network.other_in(real, parcel) == real.other_at(:carried(index))
-        }
-      }
-
+      parcel = @unpack(rework, index)
       @fill(rework.bin, rework.grams, parcel, 0, index)
-      prove every real: Reality {
-        if (old self).is_ready(real, lot, movement, index) { @network.fits(real) }
-      }
-
-      prove every real: Reality {
-        if (old self).is_ready(real, lot, movement, index) { @describes(real, index + 1) }
-      }
     }
   }
 }
-
-spec fn Dilution.contents(self, bin: Code) -> Contents { @bins.get(bin) else Contents {} }
 
 fn Dilution.fill(edit self, bin: Code, grams: Grams, added: Size, fresh: Int, index: Size) {
   edit contents = @bins.get_or_insert(bin, Contents {})
@@ -155,6 +75,21 @@ fn Dilution.fill(edit self, bin: Code, grams: Grams, added: Size, fresh: Int, in
 fn Dilution.remove(edit self, bin: Code, grams: Grams, index: Size) -> Size {
   edit contents = @bins.get_or_insert(bin, Contents {})
   contents.remove(edit @network, grams, proof_only(:held(index + 1, bin)), index)
+}
+
+fn Dilution.pack(edit self, draw: Draw, parcel: Size, index: Size) {
+  edit drawn = @batches.get_or_insert(draw.batch, Drawn {})
+  drawn.grams += draw.grams
+  drawn.parcels.push(parcel)
+  if drawn.bins.last() != draw.bin { drawn.bins.push(draw.bin) }
+  if edit @reworkable.get(draw.batch) is some(contents) {
+    contents.fill(edit @network, draw.grams, parcel, 0, proof_only(:left(index + 1, draw.batch)))
+  }
+}
+
+fn Dilution.unpack(edit self, rework: Rework, index: Size) -> Size {
+  edit contents = @reworkable[rework.batch]
+  contents.remove(edit @network, rework.grams, proof_only(:left(index + 1, rework.batch)), index)
 }
 
 fn Contents.fill(
@@ -186,6 +121,10 @@ fn Contents.remove(
   moved
 }
 
+// ## For claims
+
+spec fn Dilution.contents(self, bin: Code) -> Contents { @bins.get(bin) else Contents {} }
+
 spec fn Dilution.is_ready(self, real: Reality, lot: Code, next: Movement, index: Int) -> Bool {
   real.is_possible()
     and real.fits_the_books()
@@ -212,4 +151,20 @@ spec fn Dilution.describes(self, real: Reality, count: Int) -> Bool {
       (every parcel in drawn.parcels { parcel < @network.parcels.size })
         and drawn.grams - @network.other_in_all(real, drawn.parcels) == real.in_batch(count, batch)
     }
+}
+
+// By the books, the lot in a bin or a batch is between nothing and its balance, so the rest is too.
+proof fn other_is_within_balances(index: Size) {
+  claim every real: Reality {
+    if real.is_possible() and real.fits_the_books() and index < real.history.size {
+      every code: Code {
+        (in_bin, in_batch) =
+          (real.other_at(:held(index + 1, code)), real.other_at(:left(index + 1, code)))
+        0 <= in_bin <= balance(real.history, index + 1, code)
+          and 0 <= in_batch <= batch_balance(real.history, index + 1, code)
+      }
+    }
+  } by {
+    no_more_than_poured(real, index + 1)
+  }
 }
