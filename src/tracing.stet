@@ -3,7 +3,7 @@
 //
 // The two limits rest on different things. The upper one trusts no balance, so all of the lot that
 // could have entered a bin could be there until its cleanout. The lower one goes by the books.
-part amounts, limits, lower_limits, narrowing, paths
+part amounts, limits, lower_limits, paths, reach
 part lower_limits/cuts, lower_limits/dilution, lower_limits/parcels, lower_limits/search
 part proofs/late_records, proofs/tracing
 
@@ -135,46 +135,6 @@ pub fn follow_upper_limits(lot: Code, history: [Movement]) -> Trace {
   }
 
   trace
-}
-
-// The bins that are suspect for any of the lots.
-pub fn bins_reached(lots: Set<Code>, history: [Movement]) -> Set<Code> {
-  claim every bin: Code {
-    result.has(bin) == any lot in lots { reaches_bin(lot, history, history.size, bin) }
-  }
-
-  places_reached(lots, history, history.size).0
-}
-
-// The bins and the batches that any of the lots may be in after `count` movements. It takes one
-// pass, however many lots there are.
-fn places_reached(lots: Set<Code>, history: [Movement], count: Size) -> (Set<Code>, Set<Code>) {
-  require count <= history.size
-  claim every code: Code {
-    result.0.has(code) == (any lot in lots { reaches_bin(lot, history, count, code) })
-      and result.1.has(code) == any lot in lots { reaches_batch(lot, history, count, code) }
-  }
-
-  var reached = Set<Code>(), batches = Set<Code>()
-  for done in 0..count {
-    invariant every bin: Code {
-      reached.has(bin) == any lot in lots { reaches_bin(lot, history, done, bin) }
-    }
-
-    invariant every batch: Code {
-      batches.has(batch) == any lot in lots { reaches_batch(lot, history, done, batch) }
-    }
-
-    match history[done] {
-      :pour(pour) => if lots.has(pour.lot) { reached.add(pour.bin) }
-      :transfer(transfer) => if reached.has(transfer.from) { reached.add(transfer.to) }
-      :cleanout(cleanout) => _ = reached.swap_remove(cleanout.bin)
-      :draw(draw) => if reached.has(draw.bin) { batches.add(draw.batch) }
-      :rework(rework) => if batches.has(rework.batch) { reached.add(rework.bin) }
-    }
-  }
-
-  (reached, batches)
 }
 
 pub fn Trace.used_bins(self) -> List<Code> {
