@@ -19,7 +19,7 @@ pub fn could_carry(lots: Set<Code>, history: [Movement], position: Size) -> Bool
 
   // If it says no, the lots' recalls are as wide without the movement.
   claim if not result {
-    every lot in lots { is_as_wide_without(lot, history, position) }
+    every lot in lots { void_lowers_no_limit(lot, history, position) }
   }
 
   proof only_a_path_narrows(history, position)
@@ -73,7 +73,7 @@ spec fn without(history: [Movement], position: Int) -> [Movement] {
 }
 
 // No bin or batch has a lower upper limit, and each that the lot reached is still reached.
-spec fn is_as_wide_without(lot: Code, history: [Movement], position: Int) -> Bool {
+spec fn void_lowers_no_limit(lot: Code, history: [Movement], position: Int) -> Bool {
   (rest, count) = (without(history, position), history.size)
   every code: Code {
     bin_limit(lot, rest, count - 1, code) >= bin_limit(lot, history, count, code)

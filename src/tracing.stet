@@ -5,7 +5,7 @@
 // could have entered a bin could be there until its cleanout. The lower one goes by the books.
 part amounts, limits, lower_limits, paths, reach
 part lower_limits/cuts, lower_limits/dilution, lower_limits/parcels, lower_limits/search
-part proofs/late_records, proofs/tracing
+part proofs/one_movement, proofs/tracing
 
 import graph { UnionFind }
 import json { Json }

@@ -59,6 +59,42 @@ proof fn paths_step(lot: Code, history: [Movement], done: Int) {
   }
 }
 
+// ## A limit is above zero just where a path leads
+
+proof fn limits_follow_paths(lot: Code, history: [Movement], count: Int) {
+  require 0 <= count <= history.size
+  claim poured_by(lot, history, count) >= 0
+  claim every bin: Code {
+    0 <= bin_limit(lot, history, count, bin) <= poured_by(lot, history, count)
+      and if bin_limit(lot, history, count, bin) > 0 { reaches_bin(lot, history, count, bin) }
+  }
+
+  claim every batch: Code {
+    0 <= batch_limit(lot, history, count, batch) <= poured_by(lot, history, count)
+      and if batch_limit(lot, history, count, batch) > 0 {
+        reaches_batch(lot, history, count, batch)
+      }
+  }
+
+  if count > 0 { limits_follow_paths(lot, history, count - 1) }
+}
+
+proof fn paths_have_limits(lot: Code, history: [Movement], count: Int) {
+  require 0 <= count <= history.size
+  claim every bin: Code {
+    if reaches_bin(lot, history, count, bin) { bin_limit(lot, history, count, bin) > 0 }
+  }
+
+  claim every batch: Code {
+    if reaches_batch(lot, history, count, batch) { batch_limit(lot, history, count, batch) > 0 }
+  }
+
+  if count > 0 {
+    paths_have_limits(lot, history, count - 1)
+    limits_follow_paths(lot, history, count - 1)
+  }
+}
+
 // ## The lot isn't multiplied
 
 spec fn Reality.in_bins(self, count: Int, bins: [Code]) -> Int {
@@ -221,85 +257,6 @@ proof fn reworks_add_up(real: Reality, index: Int, count: Int, batch: Code) {
   claim real.carried_by(index) <= real.reworked_from(count, batch)
 
   if count > index + 1 { reworks_add_up(real, index, count - 1, batch) }
-}
-
-// ## One more cleanout
-
-// `changed` is `history` with a cleanout put in after its first `position` movements.
-pub spec fn has_one_more_cleanout(changed: [Movement], history: [Movement], position: Int) -> Bool {
-  has_one_more(changed, history, position) and changed[position] is :cleanout(_)
-}
-
-// After `steps` of `changed`, as much is poured and drawn as after `count` of `history`, and no
-// limit is higher.
-spec fn is_no_wider(
-  lot: Code,
-  changed: [Movement],
-  steps: Int,
-  history: [Movement],
-  count: Int,
-) -> Bool {
-  0 <= steps <= changed.size
-    and 0 <= count <= history.size
-    and poured_by(lot, changed, steps) == poured_by(lot, history, count)
-    and (every bin: Code {
-      bin_limit(lot, changed, steps, bin) <= bin_limit(lot, history, count, bin)
-    })
-    and every batch: Code {
-      batch_limit(lot, changed, steps, batch) <= batch_limit(lot, history, count, batch)
-        and changed[..steps].sum(movement => grams_drawn(batch, movement))
-          == history[..count].sum(movement => grams_drawn(batch, movement))
-    }
-}
-
-proof fn limit_is_not_negative(lot: Code, history: [Movement], count: Int) {
-  claim every bin: Code { bin_limit(lot, history, count, bin) >= 0 }
-  claim every batch: Code { batch_limit(lot, history, count, batch) >= 0 }
-
-  if count > 0 { limit_is_not_negative(lot, history, count - 1) }
-}
-
-proof fn the_cleanout(lot: Code, changed: [Movement], history: [Movement], count: Int) {
-  require is_no_wider(lot, changed, count, history, count)
-  require count < changed.size, changed[count] is :cleanout(_)
-  claim is_no_wider(lot, changed, count + 1, history, count)
-
-  limit_is_not_negative(lot, history, count)
-}
-
-proof fn stays_no_wider(
-  lot: Code,
-  changed: [Movement],
-  history: [Movement],
-  position: Int,
-  steps: Int,
-) {
-  require has_one_more_cleanout(changed, history, position), 0 <= steps <= changed.size
-  claim is_no_wider(lot, changed, steps, history, if steps > position { steps - 1 } else { steps })
-
-  if steps > 0 {
-    stays_no_wider(lot, changed, history, position, steps - 1)
-    if steps - 1 == position { the_cleanout(lot, changed, history, position) }
-  }
-}
-
-pub proof fn cleanout_raises_no_limit(
-  lot: Code,
-  changed: [Movement],
-  history: [Movement],
-  position: Int,
-) {
-  require has_one_more_cleanout(changed, history, position)
-
-  claim changed.sum(movement => grams_poured(lot, movement))
-    == history.sum(movement => grams_poured(lot, movement))
-  claim every batch: Code {
-    batch_limit(lot, changed, changed.size, batch) <= batch_limit(lot, history, history.size, batch)
-      and changed.sum(movement => grams_drawn(batch, movement))
-        == history.sum(movement => grams_drawn(batch, movement))
-  }
-
-  stays_no_wider(lot, changed, history, position, changed.size)
 }
 
 // ## The claims aren't empty
