@@ -6,7 +6,10 @@ import time
 from concurrent.futures import ThreadPoolExecutor
 from datetime import datetime, timedelta
 
-from harness import add_operator, call, enter, insert_unchecked, serving, take_back
+from harness import (
+    add_batch, add_bin, add_lot, add_operator, draw, insert_unchecked, pour, record, serving,
+    status_of, void, withdraw,
+)
 from large_plant import PLANT
 
 # A silo feeds a hopper, and neither is ever cleaned out.
@@ -24,16 +27,15 @@ def pouring_each_second(day, operator):
     """Each pour has to get 201."""
     is_over = threading.Event()
 
-    def pour():
+    def keep_pouring():
         at = datetime(2026, 1, day)
         while not is_over.is_set():
             at += timedelta(seconds=1)
-            movement = {"kind": "pour", "lot": "OTHER", "bin": "Y", "grams": 1}
-            enter(f"{at.isoformat()}Z", movement, operator)
+            record(at, pour("OTHER", "Y", 1), operator)
             is_over.wait(1)
 
     with ThreadPoolExecutor() as pool:
-        pours = pool.submit(pour)
+        pours = pool.submit(keep_pouring)
         try:
             yield
         finally:
@@ -42,19 +44,19 @@ def pouring_each_second(day, operator):
 
 
 def check_slip(at, bin, operator):
-    slip = enter(at, {"kind": "draw", "bin": bin, "batch": "NEW", "grams": 100}, operator)
+    slip = record(at, draw(bin, "NEW", 100), operator)
     began = time.monotonic()
-    assert take_back(slip, operator) == 204, (at, bin)
+    assert status_of(void, slip, operator) == 204, (at, bin)
     assert time.monotonic() - began < 10, (at, bin)
 
 
 with serving():
     insert_unchecked(PLANT)
-    call("/recalls", {"lot": "EARLY", "reason": "Salmonella"})
+    withdraw("EARLY")
     for bin in ["X", "Y"]:
-        call("/bins", {"code": bin, "name": "Bin"})
-    call("/batches", {"code": "NEW", "product": "Rub"})
-    call("/lots", {"code": "OTHER", "ingredient": "salt", "supplier": "Vega", "grams": 1000})
+        add_bin(bin)
+    add_batch("NEW")
+    add_lot("OTHER", grams=1000)
     ana, ben = add_operator(), add_operator()
     with pouring_each_second(1, ben):
         check_slip("2006-05-04T09:00:00Z", "X", ana)

@@ -59,18 +59,64 @@ def wait_until_up():
     raise SystemExit("the server didn't start")
 
 
+def status_of(request, *arguments):
+    """For `record` or `void`. It's the refusal's status, or else 201 for an id and 204 for none."""
+    try:
+        return 204 if request(*arguments) is None else 201
+    except urllib.error.HTTPError as refusal:
+        return refusal.code
+
+
 def add_operator():
     account = call("/accounts", {"name": "Ana", "role": "operator"})["id"]
     return call(f"/accounts/{account}/token", {})["token"]
 
 
-def enter(at, movement, operator):
-    return call("/movements", {"at": at, **movement}, operator)["id"]
+def add_bin(code):
+    return call("/bins", {"code": code, "name": "Bin"})
 
 
-def take_back(id, operator):
-    try:
-        call(f"/movements/{id}/void", {"reason": "Typo"}, operator)
-        return 204
-    except urllib.error.HTTPError as refusal:
-        return refusal.code
+def add_batch(code):
+    return call("/batches", {"code": code, "product": "Rub"})
+
+
+def add_lot(code, grams=10**9):
+    return call("/lots", {"code": code, "ingredient": "paprika", "supplier": "Vega", "grams": grams})
+
+
+def withdraw(lot):
+    return call("/recalls", {"lot": lot, "reason": "Salmonella"})
+
+
+def record(at, movement, token=TOKEN):
+    """Gives the new movement's id. `at` is a time in UTC, as a datetime or as RFC 3339 text."""
+    text = at if isinstance(at, str) else f"{at.isoformat()}Z"
+    return call("/movements", {"at": text, **movement}, token)["id"]
+
+
+def void(id, token=TOKEN):
+    return call(f"/movements/{id}/void", {"reason": "Typo"}, token)
+
+
+def batches_of(lot):
+    return {each["batch"]: each for each in call(f"/recalls/{lot}/batches")["items"]}
+
+
+def pour(lot, bin, grams):
+    return {"kind": "pour", "lot": lot, "bin": bin, "grams": grams}
+
+
+def draw(bin, batch, grams):
+    return {"kind": "draw", "bin": bin, "batch": batch, "grams": grams}
+
+
+def transfer(source, to, grams):
+    return {"kind": "transfer", "from": source, "to": to, "grams": grams}
+
+
+def cleanout(bin):
+    return {"kind": "cleanout", "bin": bin}
+
+
+def rework(batch, bin, grams):
+    return {"kind": "rework", "batch": batch, "bin": bin, "grams": grams}

@@ -9,11 +9,13 @@ import os
 import random
 import subprocess
 import time
-import urllib.error
 from concurrent.futures import ThreadPoolExecutor
 from datetime import datetime, timedelta
 
-from harness import add_operator, call, enter, insert, serving, take_back
+from harness import (
+    add_batch, add_bin, add_lot, add_operator, batches_of, call, cleanout, draw, insert, pour,
+    record, rework, serving, status_of, transfer, void, withdraw,
+)
 
 ROUNDS = int(os.environ.get("ROUNDS", 25_000))
 GENERATIONS = ROUNDS // 50
@@ -95,7 +97,7 @@ insert into recall (lot, reason, recorded_by)
 
 def check_narrow_recall():
     """The lot went into round 13, and its bins were next cleaned out after round 19."""
-    call("/recalls", {"lot": "EARLY", "reason": "Salmonella"})
+    withdraw("EARLY")
     summary = call("/recalls/EARLY")
     assert summary["shortfalls"] == []
     assert summary["totals"] == {
@@ -116,7 +118,7 @@ def check_narrow_recall():
 
 def check_widest_recall():
     """All but one batch are made of this lot."""
-    call("/recalls", {"lot": "REST", "reason": "Lead"})
+    withdraw("REST")
     assert len(call("/recalls/REST/batches?status=certainly_affected")["items"]) == ROUNDS - 1
     customers = call("/recalls/REST/customers")["items"]
     assert sum(each["certainly_affected_grams"] for each in customers) == (ROUNDS - 1) * 1000
@@ -125,18 +127,9 @@ def check_widest_recall():
 
 def check_recording():
     """A record that's years late is taken, and shows in the next report."""
-    pour = {"kind": "pour", "at": "2010-01-01T00:05:00Z", "lot": "REST", "bin": "S0", "grams": 1}
-    call("/movements", pour)
+    record("2010-01-01T00:05:00Z", pour("REST", "S0", 1))
     assert call("/recalls/REST")["poured_grams"] == (ROUNDS - 1) * 1000 + 1
     assert len(call("/movements?bin=S0")["items"]) == 500
-
-
-def clean_out(bin, at, operator):
-    try:
-        call("/movements", {"kind": "cleanout", "at": at, "bin": bin}, operator)
-        return 201
-    except urllib.error.HTTPError as refusal:
-        return refusal.code
 
 
 def check_late_cleanouts(operator):
@@ -144,7 +137,7 @@ def check_late_cleanouts(operator):
 
     def clean_hopper(n, seconds):
         at = datetime(2010, 1, 1) + timedelta(minutes=10 * n, seconds=seconds)
-        return clean_out(f"H{n // 10 % 20}", f"{at.isoformat()}Z", operator)
+        return status_of(record, at, cleanout(f"H{n // 10 % 20}"), operator)
 
     last_run = (ROUNDS - 1) // 10 * 10
     assert clean_hopper(last_run, 90) == 403  # between its first transfer and the draws
@@ -196,39 +189,33 @@ def check_little_is_read(operator):
     draws = random.Random(1)
     for n in [5, ROUNDS - 5] + [draws.randrange(2, ROUNDS // 10) * 10 + 5 for _ in range(4)]:
         at = datetime(2010, 1, 1) + timedelta(minutes=10 * n, seconds=270)
-        at, silo, hopper = f"{at.isoformat()}Z", f"S{n // 10 % 20}", f"H{n // 10 % 20}"
-        spare = {"kind": "draw", "bin": hopper, "batch": f"B{n}", "grams": 1}
-        unshipped = enter(at.replace(":30Z", ":20Z"), spare, operator)  # The rework needs this.
-        for slip in [
-            spare,
-            {**spare, "kind": "rework"},
-            {"kind": "transfer", "from": hopper, "to": silo, "grams": 1},
-        ]:
-            id = enter(at, slip, operator)
-            assert reading_little(hopper, lambda: take_back(id, operator)) == 204
+        silo, hopper = f"S{n // 10 % 20}", f"H{n // 10 % 20}"
+        spare = draw(hopper, f"B{n}", 1)
+        unshipped = record(at - timedelta(seconds=10), spare, operator)  # The rework needs this.
+        for slip in [spare, rework(f"B{n}", hopper, 1), transfer(hopper, silo, 1)]:
+            id = record(at, slip, operator)
+            assert reading_little(hopper, lambda: status_of(void, id, operator)) == 204
 
-        cleanout = {"kind": "cleanout", "bin": hopper}
-        cleaned = reading_little(hopper, lambda: enter(at, cleanout, operator))
+        cleaned = reading_little(hopper, lambda: record(at, cleanout(hopper), operator))
         for id in [cleaned, unshipped]:
-            assert take_back(id, operator) == 204
+            assert status_of(void, id, operator) == 204
 
 
 def check_racing_cleanouts(operator):
     """Writes to small tables conflict by chance, so only large ones show that these are made to."""
-    def record(day, movement):
-        return call("/movements", {"at": f"2010-{day}T00:00:05Z", **movement})["id"]
+    def on(day):
+        return f"2010-{day}T00:00:05Z"
 
-    insert("""
-        insert into bin values ('T1', 'Bin'), ('T2', 'Bin'), ('T3', 'Bin');
-        insert into lot values ('RACE', 'salt', 'Vega', 10);
-        insert into batch values ('RACE', 'Rub')
-        """)
-    call("/recalls", {"lot": "RACE", "reason": "Glass"})
-    record("01-05", {"kind": "pour", "lot": "RACE", "bin": "T1", "grams": 10})
-    record("02-05", {"kind": "transfer", "from": "T2", "to": "T3", "grams": 5})
-    wrong = record("02-20", {"kind": "cleanout", "bin": "T1"})
+    for bin in ["T1", "T2", "T3"]:
+        add_bin(bin)
+    add_lot("RACE", grams=10)
+    add_batch("RACE")
+    withdraw("RACE")
+    record(on("01-05"), pour("RACE", "T1", 10))
+    record(on("02-05"), transfer("T2", "T3", 5))
+    wrong = record(on("02-20"), cleanout("T1"))
     for bin in ["T1", "T3"]:
-        record("04-05", {"kind": "draw", "bin": bin, "batch": "RACE", "grams": 5})
+        record(on("04-05"), draw(bin, "RACE", 5))
 
     # These keep the rows above off the index pages that a new cleanout writes to.
     insert("""
@@ -238,12 +225,11 @@ def check_racing_cleanouts(operator):
           from generate_series(1, 2000) n;
         analyze bin
         """)
-    upstream = {"kind": "transfer", "from": "T1", "to": "T2", "grams": 5}
     for bin, widen in [
-        ("T3", lambda: record("01-20", upstream)),
-        ("T1", lambda: call(f"/movements/{wrong}/void", {"reason": "Typo"})),
+        ("T3", lambda: record(on("01-20"), transfer("T1", "T2", 5))),
+        ("T1", lambda: void(wrong)),
     ]:
-        narrow = lambda: clean_out(bin, "2010-03-05T00:00:05Z", operator)
+        narrow = lambda: status_of(record, on("03-05"), cleanout(bin), operator)
         assert status_during(widen, bin, narrow) == 403, bin
 
 
@@ -260,13 +246,13 @@ def check_shortfalls():
 
 def check_reworks(operator):
     """Every batch has all 900 g of the lot."""
-    call("/recalls", {"lot": "AGAIN", "reason": "Glass"})
+    withdraw("AGAIN")
     summary = call("/recalls/AGAIN")
     assert [each["at_most_grams"] for each in summary["reworks"]] == [500] * 2 * GENERATIONS
     assert summary["affected_stock"] == {
         "shipped_grams": 0, "reworked_grams": GENERATIONS * 1000, "on_hand_grams": 1000,
     }
-    found = {each["batch"]: each for each in call("/recalls/AGAIN/batches")["items"]}
+    found = batches_of("AGAIN")
     for n in range(GENERATIONS + 1):
         batch = found[f"G{n}"]
         assert batch["at_most_grams"] == 900
@@ -279,13 +265,13 @@ def check_reworks(operator):
     last = datetime(2020, 1, 1) + timedelta(minutes=GENERATIONS - 1)
     for seconds, status in [(30, 403), (5, 201)]:  # after the last reworks, and before them
         at = last + timedelta(seconds=seconds)
-        assert clean_out("MIXER", f"{at.isoformat()}Z", operator) == status
+        assert status_of(record, at, cleanout("MIXER"), operator) == status
 
 
 def check_long_run():
     """Other material could make up 900 g of any batch."""
-    call("/recalls", {"lot": "LONG", "reason": "Glass"})
-    found = {each["batch"]: each for each in call("/recalls/LONG/batches")["items"]}
+    withdraw("LONG")
+    found = batches_of("LONG")
     for n in range(ROUNDS):
         batch = found[f"LONG{n}"]
         assert batch["at_most_grams"] == 1000
@@ -294,26 +280,20 @@ def check_long_run():
 
 def check_slips(operator):
     """A hundred withdrawn lots reach the vat, and none reaches the tub."""
-    def draw(bin):
-        return {"kind": "draw", "bin": bin, "batch": "BLEND", "grams": 10}
-
-    def transfer(source, to):
-        return {"kind": "transfer", "from": source, "to": to, "grams": 10}
-
     for year in [2026, 2006]:
         for slip, status in [
-            (transfer("VAT", "TUB"), 403), (draw("VAT"), 403),
-            (transfer("TUB", "VAT"), 204), (draw("TUB"), 204),
+            (transfer("VAT", "TUB", 10), 403), (draw("VAT", "BLEND", 10), 403),
+            (transfer("TUB", "VAT", 10), 204), (draw("TUB", "BLEND", 10), 204),
         ]:
-            id = enter(f"{year}-01-01T00:00:00Z", slip, operator)
-            assert take_back(id, operator) == status
+            id = record(f"{year}-01-01T00:00:00Z", slip, operator)
+            assert status_of(void, id, operator) == status
             if status == 403:
-                call(f"/movements/{id}/void", {"reason": "Typo"})
+                void(id)
 
     # This carries nothing, until a transfer is recorded while it's being voided.
-    slip = enter("2026-02-02T00:00:00Z", draw("TUB"), operator)
-    widen = lambda: enter("2026-02-01T00:00:00Z", transfer("VAT", "TUB"), operator)
-    assert status_during(widen, "TUB", lambda: take_back(slip, operator)) == 403
+    slip = record("2026-02-02T00:00:00Z", draw("TUB", "BLEND", 10), operator)
+    widen = lambda: record("2026-02-01T00:00:00Z", transfer("VAT", "TUB", 10), operator)
+    assert status_during(widen, "TUB", lambda: status_of(void, slip, operator)) == 403
 
 
 if __name__ == "__main__":

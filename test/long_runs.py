@@ -6,13 +6,9 @@ Set RUNS for a larger plant than the default, as slow/million_movements.sh does.
 import os
 import time
 
-from harness import call, insert_unchecked, serving
+from harness import add_lot, batches_of, call, insert_unchecked, serving, withdraw
 
 RUNS = int(os.environ.get("RUNS", 5))
-
-
-def add_lot(code):
-    call("/lots", {"code": code, "ingredient": "paprika", "supplier": "Vega", "grams": 10**9})
 
 
 def add_run(name, lot, year, batches, draws=40, is_at_once=False):
@@ -35,14 +31,6 @@ def add_run(name, lot, year, batches, draws=40, is_at_once=False):
           union all select at, 'transfer', null, '{silo}', '{hopper}', null, 1000, 1 from scoop
           union all select at + '1 s', 'draw', null, '{hopper}', null, batch, 1000, 1 from scoop
         """)
-
-
-def withdraw(lot):
-    call("/recalls", {"lot": lot, "reason": "Salmonella"})
-
-
-def batches_of(lot):
-    return {each["batch"]: each for each in call(f"/recalls/{lot}/batches")["items"]}
 
 
 def check_certain(found, name, batches, least):
