@@ -4,6 +4,8 @@
 Each round is a pour, a transfer, two draws and two shipments, and every tenth ends in a cleanout
 of both its bins. One lot is then reworked over and over, and another has as many rounds with no
 cleanout. Set ROUNDS for a larger plant than the default, as slow/million_movements.sh does.
+
+The checks share one database, so their order matters. `main` says how.
 """
 import os
 import random
@@ -95,56 +97,6 @@ insert into recall (lot, reason, recorded_by)
 """
 
 
-def check_narrow_recall():
-    """The lot went into round 13, and its bins were next cleaned out after round 19."""
-    withdraw("EARLY")
-    summary = call("/recalls/EARLY")
-    assert summary["shortfalls"] == []
-    assert summary["totals"] == {
-        "certainly_affected": {"batches": 1, "grams": 1000},
-        "possibly_affected": {"batches": 6, "grams": 6000},
-        "clear": {"batches": ROUNDS - 7, "grams": (ROUNDS - 7) * 1000},
-    }
-    assert len(call("/recalls/EARLY/customers")["items"]) == 14
-
-    # After round 15, the other bin of the pair would have kept the lot going.
-    tried = call("/recalls/EARLY/extra-cleanout?bin=S1&at=2010-01-01T02:33:00Z")
-    assert tried["with_cleanout"] == tried["as_recorded"]
-
-    # Right after its pour, all of it would have been thrown away.
-    tried = call("/recalls/EARLY/extra-cleanout?bin=S1&at=2010-01-01T02:10:00Z")
-    assert tried["discarded_grams"] == 1000 and tried["with_cleanout"]["clear"]["batches"] == ROUNDS
-
-
-def check_widest_recall():
-    """All but one batch are made of this lot."""
-    withdraw("REST")
-    assert len(call("/recalls/REST/batches?status=certainly_affected")["items"]) == ROUNDS - 1
-    customers = call("/recalls/REST/customers")["items"]
-    assert sum(each["certainly_affected_grams"] for each in customers) == (ROUNDS - 1) * 1000
-    assert sum(len(each["shipments"]) for each in customers) == 2 * ROUNDS
-
-
-def check_recording():
-    """A record that's years late is taken, and shows in the next report."""
-    record("2010-01-01T00:05:00Z", pour("REST", "S0", 1))
-    assert call("/recalls/REST")["poured_grams"] == (ROUNDS - 1) * 1000 + 1
-    assert len(call("/movements?bin=S0")["items"]) == 500
-
-
-def check_late_cleanouts(operator):
-    """To check a late cleanout near the end, the server reads back to the start."""
-
-    def clean_hopper(n, seconds):
-        at = datetime(2010, 1, 1) + timedelta(minutes=10 * n, seconds=seconds)
-        return status_of(record, at, cleanout(f"H{n // 10 % 20}"), operator)
-
-    last_run = (ROUNDS - 1) // 10 * 10
-    assert clean_hopper(last_run, 90) == 403  # between its first transfer and the draws
-    assert clean_hopper(last_run, 30) == 201  # before that transfer
-    assert clean_hopper(ROUNDS - 1, 210) == 201  # after its last draw
-
-
 def status_during(widen, bin, narrow):
     """Holds `narrow` after its check, by locking its bin's row, until `widen` has committed."""
     command = ["psql", "-qXAt", os.environ["DATABASE_URL"]]
@@ -177,6 +129,26 @@ def tables_read_whole():
     ).stdout.split()
 
 
+def check_narrow_recall():
+    """The lot went into round 13, and its bins were next cleaned out after round 19."""
+    summary = call("/recalls/EARLY")
+    assert summary["shortfalls"] == []
+    assert summary["totals"] == {
+        "certainly_affected": {"batches": 1, "grams": 1000},
+        "possibly_affected": {"batches": 6, "grams": 6000},
+        "clear": {"batches": ROUNDS - 7, "grams": (ROUNDS - 7) * 1000},
+    }
+    assert len(call("/recalls/EARLY/customers")["items"]) == 14
+
+    # After round 15, the other bin of the pair would have kept the lot going.
+    tried = call("/recalls/EARLY/extra-cleanout?bin=S1&at=2010-01-01T02:33:00Z")
+    assert tried["with_cleanout"] == tried["as_recorded"]
+
+    # Right after its pour, all of it would have been thrown away.
+    tried = call("/recalls/EARLY/extra-cleanout?bin=S1&at=2010-01-01T02:10:00Z")
+    assert tried["discarded_grams"] == 1000 and tried["with_cleanout"]["clear"]["batches"] == ROUNDS
+
+
 def check_little_is_read(operator):
     """A check that reads the history at large takes longer as that grows, until it loses to every
     other write. These records are in the middle of runs from all through the plant's life."""
@@ -199,6 +171,44 @@ def check_little_is_read(operator):
         cleaned = reading_little(hopper, lambda: record(at, cleanout(hopper), operator))
         for id in [cleaned, unshipped]:
             assert status_of(void, id, operator) == 204
+
+
+def check_widest_recall():
+    """All but one batch are made of this lot."""
+    assert len(call("/recalls/REST/batches?status=certainly_affected")["items"]) == ROUNDS - 1
+    customers = call("/recalls/REST/customers")["items"]
+    assert sum(each["certainly_affected_grams"] for each in customers) == (ROUNDS - 1) * 1000
+    assert sum(len(each["shipments"]) for each in customers) == 2 * ROUNDS
+
+
+def check_recording():
+    """A record that's years late is taken, and shows in the next report."""
+    record("2010-01-01T00:05:00Z", pour("REST", "S0", 1))
+    assert call("/recalls/REST")["poured_grams"] == (ROUNDS - 1) * 1000 + 1
+    assert len(call("/movements?bin=S0")["items"]) == 500
+
+
+def check_late_cleanouts(operator):
+    """In the last run of rounds, only a cleanout that would clear a batch needs a manager."""
+    def clean_hopper(n, seconds):
+        at = datetime(2010, 1, 1) + timedelta(minutes=10 * n, seconds=seconds)
+        return status_of(record, at, cleanout(f"H{n // 10 % 20}"), operator)
+
+    last_run = (ROUNDS - 1) // 10 * 10
+    assert clean_hopper(last_run, 90) == 403  # between its first transfer and the draws
+    assert clean_hopper(last_run, 30) == 201  # before that transfer
+    assert clean_hopper(ROUNDS - 1, 210) == 201  # after its last draw
+
+
+def check_shortfalls():
+    """With a cleanout before each round's transfer, every one of those is short."""
+    insert("""
+        insert into movement (at, kind, from_bin, recorded_by)
+          select at - interval '20 s', 'cleanout', from_bin, 1 from movement where kind = 'transfer'
+        """)
+    shortfalls = call("/recalls/EARLY")["shortfalls"]
+    assert len(shortfalls) == ROUNDS and all(each["short_grams"] == 1000 for each in shortfalls)
+    assert [each["at"] for each in shortfalls] == sorted(each["at"] for each in shortfalls)
 
 
 def check_racing_cleanouts(operator):
@@ -233,19 +243,9 @@ def check_racing_cleanouts(operator):
         assert status_during(widen, bin, narrow) == 403, bin
 
 
-def check_shortfalls():
-    """With a cleanout before each round's transfer, every one of those is short."""
-    insert("""
-        insert into movement (at, kind, from_bin, recorded_by)
-          select at - interval '20 s', 'cleanout', from_bin, 1 from movement where kind = 'transfer'
-        """)
-    shortfalls = call("/recalls/EARLY")["shortfalls"]
-    assert len(shortfalls) == ROUNDS and all(each["short_grams"] == 1000 for each in shortfalls)
-    assert [each["at"] for each in shortfalls] == sorted(each["at"] for each in shortfalls)
-
-
 def check_reworks(operator):
     """Every batch has all 900 g of the lot."""
+    insert(REWORKS)
     withdraw("AGAIN")
     summary = call("/recalls/AGAIN")
     assert [each["at_most_grams"] for each in summary["reworks"]] == [500] * 2 * GENERATIONS
@@ -270,6 +270,7 @@ def check_reworks(operator):
 
 def check_long_run():
     """Other material could make up 900 g of any batch."""
+    insert(LONG_RUN)
     withdraw("LONG")
     found = batches_of("LONG")
     for n in range(ROUNDS):
@@ -280,6 +281,7 @@ def check_long_run():
 
 def check_slips(operator):
     """A hundred withdrawn lots reach the vat, and none reaches the tub."""
+    insert(MANY_RECALLS)
     for year in [2026, 2006]:
         for slip, status in [
             (transfer("VAT", "TUB", 10), 403), (draw("VAT", "BLEND", 10), 403),
@@ -296,20 +298,30 @@ def check_slips(operator):
     assert status_during(widen, "TUB", lambda: status_of(void, slip, operator)) == 403
 
 
+def main():
+    insert(PLANT)
+    operator = add_operator()
+
+    # REST isn't withdrawn yet, since that would refuse the voids of `check_little_is_read`.
+    withdraw("EARLY")
+    check_narrow_recall()
+    check_little_is_read(operator)
+
+    # These count on the rounds as PLANT left them. `check_shortfalls` goes last, since it adds a
+    # cleanout to every round.
+    withdraw("REST")
+    check_widest_recall()
+    check_recording()
+    check_late_cleanouts(operator)
+    check_shortfalls()
+
+    # Each of these adds bins and batches of its own, which would change the totals above.
+    check_racing_cleanouts(operator)
+    check_reworks(operator)
+    check_long_run()
+    check_slips(operator)
+
+
 if __name__ == "__main__":
     with serving():
-        insert(PLANT)
-        check_narrow_recall()
-        operator = add_operator()
-        check_little_is_read(operator)
-        check_widest_recall()
-        check_recording()
-        check_late_cleanouts(operator)
-        check_shortfalls()
-        check_racing_cleanouts(operator)
-        insert(REWORKS)
-        check_reworks(operator)
-        insert(LONG_RUN)
-        check_long_run()
-        insert(MANY_RECALLS)
-        check_slips(operator)
+        main()
