@@ -2,9 +2,24 @@
 // operator have to be quick on a plant of any age, since one that takes over 2 s loses to every
 // other write, however often it's tried.
 //
-// A stretch is the time between two cleanouts of a bin. The query goes back from the bin's own to
-// each that may have fed it, and then reads what went into those.
+// The query has four stages. It's one statement, since nesting them took longer to plan.
+// 1. A `stretch` is the time between two cleanouts of a bin, up to `at` at the latest. It finds the
+//    bin's own, and goes back to each that may have fed one that it has found.
+// 2. `first_pour` is when one of the lots was first poured into a stretch. Nothing before that
+//    matters. Usually none was, and then no more is read.
+// 3. `inflow` has the transfers, the reworks and the lots' pours into each stretch from then on.
+// 4. To those it adds the draws of the batches that were reworked, and `opening_cleanouts`.
 part of journal
+
+const traced_columns: Sql = "at, kind, lot, from_bin, to_bin, batch, grams"
+
+// Several stretches may be of one bin, and without the cleanouts between them, the lot would seem
+// to stay on from one to the next. A stretch already has the bin and the time of the cleanout that
+// began it, which is all that there is to one, so its row is made up here and not read again.
+const opening_cleanouts: Sql = """
+  select since, 'cleanout', null, bin, null, null, null from stretch, first_pour
+  where first_pour.at < since
+  """
 
 // The movements that decide whether any of the lots is in the bin at `at`, in time order.
 //
@@ -23,68 +38,24 @@ fn ways_into(
 
   // Postgres takes a recursive query to be huge, and would spend most of the time compiling it.
   tx.execute("set local jit = off")
-  movements = access.movements(operator).read_only()
-  rows = tx.all<Columns>("""
-    with stretch as (select * from {stretches_feeding(movements, bin, at)}),
-      -- Nothing matters before one of the lots is first poured into a stretch, and usually none is.
-      first_pour as materialized (
-        select min(pours.at) as at from stretch, lateral (
-          select min(at) as at from {movements}
-          where kind = 'pour' and lot = any({lots}) and to_bin = stretch.bin
-            and at between stretch.since and stretch.until) pours),
-      -- The transfers, the reworks and the lots' pours that went into each stretch from then on.
-      inflow as (
-        select found.* from first_pour, stretch, lateral (
-          select * from {movements}
-          where (kind <> 'pour' or lot = any({lots})) and to_bin = stretch.bin
-            and at between greatest(stretch.since, first_pour.at) and stretch.until
-          order by at) found
-        where first_pour.at <= stretch.until)
-    select at, kind, lot, from_bin, to_bin, batch, grams from inflow
-    union all
-    -- The draws of the batches that were reworked.
-    select at, kind, lot, from_bin, to_bin, batch, grams from {movements}
-    where kind = 'draw' and batch = any(array(select batch from inflow where kind = 'rework'))
-    union all {opening_cleanouts}
-    order by at
-    """)
-  rows.map(columns => columns.stored_movement())
-}
-
-// Several stretches may be of one bin, and without the cleanouts between them, the lot would seem
-// to stay on from one to the next. A stretch already has the bin and the time of the cleanout that
-// began it, which is all that there is to one, so its row is made up here and not read again.
-const opening_cleanouts: Sql = """
-  select since, 'cleanout', null, bin, null, null, null from stretch, first_pour
-  where first_pour.at < since
-  """
-
-// One with no cleanout before it is since minus infinity.
-data Stretch is Row { bin: Code, since: Moment, until: Moment }
-
-// The bin's own stretch, and each that may have fed it. None goes on past `at`.
-//
-// A `feeder` is a bin that was transferred from, or a batch that was reworked. Taking all of its
-// movements into a stretch together keeps a long stretch quick.
-fn stretches_feeding(
-  movements: sql.Rows<access.Movements>,
-  bin: Code,
-  at: Moment,
-) -> sql.Rows<Stretch> {
+  movements = access.movements(operator)
   cleanouts = movements.where("kind = 'cleanout' and at <= {at}")
-  """
-    with recursive found (bin, since, until) as (
+  rows = tx.all<Columns>("""
+    -- 1. The bin's own stretch, and then those that fed each.
+    with recursive stretch (bin, since, until) as (
       select {bin}::text, coalesce(max(at), '-infinity'), {at}::timestamptz
       from {cleanouts} where from_bin = {bin}
       union
       select source.bin, start.at,
         (select coalesce(min(at), {at}) from {cleanouts}
           where from_bin = source.bin and at > start.at)
-      from found,
-        -- Each feeder, with its first and last movement into the stretch.
+      from stretch,
+        -- Each bin that was transferred from, and each batch that was reworked. Taking all of a
+        -- feeder's movements together keeps a long stretch quick.
         lateral (
           select from_bin, batch, min(at) as first, max(at) as last from {movements}
-          where kind <> 'pour' and to_bin = found.bin and at between found.since and found.until
+          where kind <> 'pour' and to_bin = stretch.bin
+            and at between stretch.since and stretch.until
           group by from_bin, batch) feeder,
         -- The feeder itself if it's a bin, and otherwise each bin that it was drawn from.
         lateral (
@@ -98,7 +69,31 @@ fn stretches_feeding(
           where from_bin = source.bin and at < source.first
           union all
           select at from {cleanouts}
-          where from_bin = source.bin and at between source.first and source.last) start)
-    select bin, since, until from found
-    """
+          where from_bin = source.bin and at between source.first and source.last) start
+    ),
+    -- 2. When the lots first came into any of them.
+    first_pour as materialized (
+      select min(pours.at) as at from stretch, lateral (
+        select min(at) as at from {movements}
+        where kind = 'pour' and lot = any({lots}) and to_bin = stretch.bin
+          and at between stretch.since and stretch.until) pours
+    ),
+    -- 3. What went into them since.
+    inflow as (
+      select found.* from first_pour, stretch, lateral (
+        select {traced_columns} from {movements}
+        where (kind <> 'pour' or lot = any({lots})) and to_bin = stretch.bin
+          and at between greatest(stretch.since, first_pour.at) and stretch.until
+        order by at) found
+      where first_pour.at <= stretch.until
+    )
+    -- 4. The answer.
+    select {traced_columns} from inflow
+    union all
+    select {traced_columns} from {movements}
+    where kind = 'draw' and batch = any(array(select batch from inflow where kind = 'rework'))
+    union all {opening_cleanouts}
+    order by at
+    """)
+  rows.map(columns => columns.stored_movement())
 }
