@@ -81,7 +81,8 @@ def add_batch(code):
 
 
 def add_lot(code, grams=10**9):
-    return call("/lots", {"code": code, "ingredient": "paprika", "supplier": "Vega", "grams": grams})
+    lot = {"code": code, "ingredient": "paprika", "supplier": "Vega", "grams": grams}
+    return call("/lots", lot)
 
 
 def withdraw(lot):
