@@ -165,6 +165,6 @@ proof fn other_is_within_balances(index: Size) {
       }
     }
   } by {
-    no_more_than_poured(real, index + 1)
+    no_more_than_poured(real, index + 1)  // This shows that the lot is never negative.
   }
 }
