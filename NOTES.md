@@ -46,6 +46,8 @@
   carried on to the bin's next movement. A transfer's destination gets its whole weight.
 - A pour that exceeds its lot and is also at the time of another of its bin's movements is refused
   for its time, and isn't in `refused_pours`. Nor is a replacement that exceeds its lot.
+- `refused_pours` is in order of `at`, `bin` and `grams`. A repeat is listed once, with its first
+  sender as `recorded_by`, whether it was refused before or after the withdrawal.
 - A refused pour is listed again if the pour that took its place is voided. Nothing else dismisses
   one, even if it was only mistyped.
 - A delivery note has each batch once. A shipment's date is shown, and affects no result or rework.
@@ -65,7 +67,8 @@
 - Each draw, transfer and rework counts in full toward an upper limit, up to all that was poured of
   the lot. If only 10 g of it went into this bin and more went elsewhere, a batch of three draws has
   a limit of 30 g, and two reworks of a batch with a limit of 10 g add 20 g to their bin's.
-- A rework lowers no shipment's limit, and a shipment lowers no rework's.
+- A rework's limit is the lesser of its weight and its batch's limit. A rework lowers no shipment's
+  limit, and a shipment lowers no rework's.
 - A shipment counts toward its customer's certainly affected grams if its batch is certainly
   affected, even though those particular jars may have none of the lot.
 - An extra cleanout goes just after any movement at the same time. It discards the bin's balance,

@@ -1,6 +1,6 @@
 #!/bin/sh
 # Runs test/large_plant.py on over a million movements, with ten thousand reworks among them, and
-# test/long_runs.py on as many. It takes about seven minutes. Run it from the project's top, after
+# test/long_runs.py on as many. It takes about ten minutes. Run it from the project's top, after
 # `stet build`.
 set -eu
 TOP=$(mktemp -d)

@@ -6,6 +6,15 @@ part of tracing
 // was poured, and so a long run can be quadratic. Each draw brings some effort of its own, and the
 // rest is its group's. That goes by the group's own size, so that no group can spoil another's
 // limits, and a report on any number of them is still quick.
+//
+// A group's size is its steps. A transfer or a rework is two, and so is a draw of a reworked batch.
+// These were measured, counting a group's movements and affected batches since it was last clean:
+// - No search was cut short in a group of 200 movements or fewer.
+// - Nor was one in runs of up to 12,000 batches or a million movements, where batches are packed in
+//   turn from one bin that only pours fill, or from a hopper that a silo tops up by the same weight
+//   for each draw, or where each is reworked into the next.
+// - Others can be from about 100 batches, or sooner if batches × movements is over 10 million.
+// - If transfers are far smaller than draws, one can be from just over 200 movements.
 data Effort {
   per_draw: Int = 100,
   per_group: Int = 250_000,
